@@ -1,0 +1,61 @@
+// The facade that both lists describe.
+import json { Json }
+
+// A place on the facade. Drops count from 1 at the left, as seen from the street.
+pub data Spot { floor: Int, drop: Int }
+pub Spot is Json
+
+// A run of windows on one floor. Its name is empty if the plan gave it none.
+pub data Office { name: Text, floor: Int, first_drop: Int, last_drop: Int }
+
+pub fn Office.windows(self) -> List<Spot> {
+  List.filled_by(@last_drop - @first_drop + 1, i => Spot { floor: @floor, drop: @first_drop + i })
+}
+
+pub type Building {
+  pub readonly offices: List<Office> = [],
+  // From the top down. A number that the plan leaves out, such as 13, isn't a floor.
+  pub readonly floors: List<Int> = [],
+  pub readonly drop_count: Int = 0,
+  office_names: Map<Spot, Text> = Map(),
+}
+
+pub fn Building.new() -> Building { Building {} }
+
+pub data Overlap { spot: Spot }
+
+// Adds all of the offices, or none if a window would then belong to two.
+pub fn Building.add(edit self, offices: [Office]) {
+  var claimed = Set<Spot>()
+  for spot in offices.flat_map(office => office.windows()) {
+    if @has_window(spot) or not claimed.add(spot) { fail Overlap { spot } }
+  }
+
+  for office in offices {
+    for spot in office.windows() { @office_names[spot] = office.name }
+    if not @floors.has(office.floor) { @floors.push(office.floor) }
+    @drop_count = max(@drop_count, office.last_drop)
+    @offices.push(office)
+  }
+
+  @floors.sort_by(floor => -floor)
+  @offices.sort_by(office => (-office.floor, office.first_drop))
+}
+
+pub fn Building.has_window(self, spot: Spot) -> Bool { @office_names.has(spot) }
+
+pub fn Building.window_count(self) -> Int { @office_names.size }
+
+pub fn Building.office_name(self, spot: Spot) -> Text? { @office_names.get(spot) }
+
+// A rope may hang just past either edge, since an end drop can be noted one column over too.
+pub fn Building.can_hang_rope(self, drop: Int) -> Bool { 0 <= drop <= @drop_count + 1 }
+
+// Returns the nearest window in one direction, passing over any blank wall.
+pub fn Building.next_window(self, from: Spot, up: Int, right: Int) -> Spot? {
+  in_line = @office_names.keys().filter(spot => {
+    (spot.floor - from.floor).clamp(-1, 1) == up and (spot.drop - from.drop).clamp(-1, 1) == right
+  })
+
+  in_line.min_by(spot => (spot.floor - from.floor).abs() + (spot.drop - from.drop).abs())
+}

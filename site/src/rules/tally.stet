@@ -1,0 +1,118 @@
+// Sorts windows by what was ordered and what was logged. The bill is decided here.
+import ./building { Spot }
+
+pub type Reason = Text where not it.is_blank(), "Give a reason."
+
+pub type Tally {
+  pub readonly ordered: Set<Spot>,
+  pub readonly cleaned: Set<Spot>,
+  pub readonly missed: Set<Spot>,
+  pub readonly excused: Map<Spot, Reason>,
+  pub readonly extra: Set<Spot>,
+  pub readonly logged_twice: Set<Spot>,
+}
+  // Every ordered window is counted once, as cleaned, missed or excused, and no other window is.
+  claim every spot: Spot {
+    @ordered.has(spot) == (@cleaned.has(spot) or @missed.has(spot) or @excused.has(spot))
+  }
+  claim every spot in @cleaned { not @missed.has(spot) and not @excused.has(spot) }
+  claim every spot in @missed { not @excused.has(spot) }
+  claim @ordered.size == @cleaned.size + @missed.size + @excused.size
+
+// Either list may name a window any number of times.
+pub fn Tally.new(ordered: [Spot], logged: [Spot], excuses: Map<Spot, Reason>) -> Tally {
+  claim every spot: Spot { result.ordered.has(spot) == ordered.has(spot) }
+  claim every spot: Spot {
+    result.cleaned.has(spot) == (ordered.has(spot) and logged.has(spot))
+  }
+
+  claim every spot: Spot {
+    result.extra.has(spot) == (logged.has(spot) and not ordered.has(spot))
+  }
+
+  claim every spot: Spot {
+    result.logged_twice.has(spot) == (logged.count(it => it == spot) > 1)
+  }
+
+  claim every spot, reason in result.excused { excuses.get(spot) == reason }
+  claim every spot in result.missed { not excuses.has(spot) }
+
+  (wanted, done) = (Set.of(ordered), Set.of(logged))
+  var cleaned = Set<Spot>(), missed = Set<Spot>(), excused = Map<Spot, Reason>()
+  for spot in wanted {
+    invariant cleaned.size + missed.size + excused.size + _rest.size() == wanted.size
+    invariant every other: Spot {
+      (cleaned.has(other) or missed.has(other) or excused.has(other))
+        == (wanted.has(other) and not _rest.has(other))
+    }
+
+    if done.has(spot) {
+      cleaned.add(spot)
+    } else if excuses.get(spot) is some(reason) {
+      excused[spot] = reason
+    } else {
+      missed.add(spot)
+    }
+  }
+
+  extra = done.difference(wanted)
+  Tally { ordered: wanted, cleaned, missed, excused, extra, logged_twice: repeats(logged) }
+}
+
+fn repeats(spots: [Spot]) -> Set<Spot> {
+  claim every spot: Spot { result.has(spot) == (spots.count(it => it == spot) > 1) }
+
+  var seen = Set<Spot>(), repeated = Set<Spot>()
+  for at, spot in spots {
+    invariant every other: Spot {
+      seen.has(other) == (spots[..at].count(it => it == other) > 0)
+    }
+
+    invariant every other: Spot {
+      repeated.has(other) == (spots[..at].count(it => it == other) > 1)
+    }
+
+    if not seen.add(spot) { repeated.add(spot) }
+  }
+
+  repeated
+}
+
+pub fn Tally.to_bill(self) -> Int {
+  // The manager never pays for more than was ordered, nor for what was missed or excused.
+  claim result == @ordered.size - @missed.size - @excused.size
+
+  @cleaned.size
+}
+
+// Two logs that name the same windows give the same bill, however often each names them.
+pub proof fn cleaning_twice_bills_once(
+  ordered: [Spot],
+  log: [Spot],
+  other_log: [Spot],
+  excuses: Map<Spot, Reason>,
+) {
+  require every spot: Spot { log.has(spot) == other_log.has(spot) }
+  claim Tally(ordered, log, excuses).to_bill() == Tally(ordered, other_log, excuses).to_bill()
+
+  // Each bill's windows are all on the other, so neither can be the longer.
+  billed = Tally(ordered, log, excuses).cleaned.keys()
+  other_billed = Tally(ordered, other_log, excuses).cleaned.keys()
+  pigeonhole(billed, spot => spot, other_billed)
+  pigeonhole(other_billed, spot => spot, billed)
+}
+
+pub table Status | label: Str {
+  cleaned        | "Cleaned"
+  missed         | "Missed"
+  excused        | "Excused"
+  extra          | "Extra"
+  unlisted       | "Not ordered"
+}
+
+pub fn Tally.status(self, spot: Spot) -> Status {
+  if @cleaned.has(spot) { return :cleaned }
+  if @missed.has(spot) { return :missed }
+  if @excused.has(spot) { return :excused }
+  if @extra.has(spot) { :extra } else { :unlisted }
+}

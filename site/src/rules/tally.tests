@@ -1,0 +1,15 @@
+fn at(drop: Int) -> Spot { Spot { floor: 1, drop } }
+
+test "each window gets one status, and repeats count once" {
+  var excuses = Map<Spot, Reason>()
+  for drop in [1, 3, 5] { excuses[at(drop)] = "Scaffold" }
+  tally = Tally([at(1), at(1), at(2), at(3)], [at(1), at(1), at(4), at(4)], excuses)
+
+  statuses = [1, 2, 3, 4, 5].map(drop => tally.status(at(drop)))
+  expect statuses == [:cleaned, :missed, :excused, :extra, :unlisted]
+  expect tally.ordered.size == 3 and tally.to_bill() == 1
+  expect tally.logged_twice.keys() == [at(1), at(4)]
+}
+
+expect Tally([], [], Map()).to_bill() == 0
+expect Reason.of("  ") is none
