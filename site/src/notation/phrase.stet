@@ -1,0 +1,129 @@
+// Walks along a line's tokens, and reads the numbers and ranges that all three lists have.
+import unicode
+import ./tokens { Kind, Token, tokenize }
+
+// Why a line can't be read, in a sentence for the person who pasted it.
+pub data Unreadable { why: Text }
+
+// An end is none if it was given as the roof or the ground, which depend on where the rope hangs.
+pub data Span { low: Int?, high: Int? }
+
+pub fn Span.has(self, number: Int) -> Bool { (@low else number) <= number <= (@high else number) }
+
+pub fn Span.ends(self) -> List<Int> { [@low, @high].filter_map(end => end) }
+
+pub type Phrase { tokens: List<Token>, ground_floor: Int, at: Int = 0 }
+
+pub fn Phrase.new(tokens: [Token], ground_floor: Int = 0) -> Phrase {
+  Phrase { tokens: tokens.filter(token => token.kind != :note), ground_floor }
+}
+
+pub fn Phrase.rest(self) -> [Token] { @tokens[@at..] }
+
+pub fn Phrase.is_over(self) -> Bool { @at == @tokens.size }
+
+pub fn Phrase.sees(self, kind: Kind, ahead: Int = 0) -> Bool {
+  @tokens.get(@at + ahead)?.kind == kind
+}
+
+pub fn Phrase.advance(edit self, count: Int) { @at += count }
+
+// Moves past any run of these kinds, and says whether there was one.
+pub fn Phrase.pass(edit self, kinds: [Kind]) -> ignorable Bool {
+  start = @at
+  while kinds.any(kind => @sees(kind)) { @at += 1 }
+  @at > start
+}
+
+pub fn Phrase.surprise(self, expected: Str) -> Unreadable {
+  token = @rest().first()
+    else return Unreadable { why: "Expected {expected}, but there's no more." }
+  Unreadable { why: "Expected {expected}, but found “{token.text}”." }
+}
+
+pub fn Phrase.number_ahead(self, ahead: Int = 0) -> Int? {
+  if @sees(:number, ahead: ahead) { @tokens[@at + ahead].text.to_int() } else { none }
+}
+
+pub fn Phrase.sees_level(self, ahead: Int = 0) -> Bool {
+  [Kind.number, Kind.roof, Kind.ground].any(kind => @sees(kind, ahead: ahead))
+}
+
+type Level = ground | numbered(Int) | roof
+
+fn Phrase.level(edit self) -> Level {
+  level: Level = if @sees(:ground) {
+    :ground
+  } else if @sees(:roof) {
+    :roof
+  } else {
+    :numbered(@number_ahead() else fail @surprise("a number"))
+  }
+
+  @at += 1
+  level
+}
+
+// Reads "7", or a range in either direction such as "9-2" or "from roof down to 4".
+pub fn Phrase.span(edit self, pause_joins: Bool = true) -> Span {
+  needs_range = @pass([:starting])
+  first = @level()
+  is_paused = @sees(:pause) and (@sees_level(ahead: 1) or @sees(:through, ahead: 1))
+  if @sees(:through) or (pause_joins and is_paused) {
+    @pass([:through, :pause])
+    return span_between(first, @level())
+  }
+
+  match first {
+    :numbered(number) if not needs_range => Span { low: number, high: number }
+    :ground if not needs_range => Span { low: @ground_floor, high: @ground_floor }
+    else => fail @surprise("the other end of the range")
+  }
+}
+
+fn span_between(first: Level, second: Level) -> Span {
+  match (first, second) {
+    (:numbered(a), :numbered(b)) => Span { low: min(a, b), high: max(a, b) }
+    (:numbered(high), :ground) | (:ground, :numbered(high)) => Span { low: none, high }
+    (:numbered(low), :roof) | (:roof, :numbered(low)) => Span { low, high: none }
+    (:roof, :ground) | (:ground, :roof) => Span { low: none, high: none }
+    else => fail Unreadable { why: "That range starts and ends in the same place." }
+  }
+}
+
+// Reads the numbers that a line begins with, as in "Floor 7", "7th floor" or "Drops 3-5 and 8".
+pub fn Phrase.heading(edit self, noun: Kind) -> List<Span> {
+  // In "Drop 3 - 9 to 1" only the 3 is a drop. It takes a plural or a colon to say otherwise.
+  is_plural = @sees(noun) and @rest()[0].text.ends_with("s")
+  has_noun = @pass([noun])
+  is_list = is_plural or @numbers_end_at(:colon) or (not has_noun and @numbers_end_at(noun))
+
+  var spans: List<Span> = [@span(pause_joins: is_list)]
+  while (@sees(:also) or (is_list and @sees(:comma))) and @sees_level(ahead: 1) {
+    @at += 1
+    spans.push(@span(pause_joins: is_list))
+  }
+
+  if not has_noun { @pass([noun]) }
+  spans
+}
+
+fn Phrase.numbers_end_at(self, kind: Kind) -> Bool {
+  next =
+    @rest().first_where(it => it.kind is not :number | :ground | :through | :pause | :comma | :also)
+  next?.kind == kind
+}
+
+// A line that says nothing about windows: a blank, a rule, a comment or a day's heading.
+pub fn is_remark(line: Str) -> Bool {
+  tokens = tokenize(line)
+  is_comment = line.trim().starts_with("#") and tokens.all(token => token.kind == :note)
+  is_rule = unicode.trim(line).char_list().all(c => c is '-' | '=' | '_' | '—')
+  is_comment or is_rule or is_day_heading(tokens)
+}
+
+fn is_day_heading(tokens: [Token]) -> Bool {
+  tokens.all(token => token.kind is :calendar | :number | :comma | :colon)
+    and tokens.any(token => token.kind == :calendar)
+    and tokens.count(token => token.kind == :number and token.text.size != 4) <= 1
+}
