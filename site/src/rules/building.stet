@@ -5,6 +5,12 @@ import json { Json }
 pub data Spot { floor: Int, drop: Int }
 pub Spot is Json
 
+pub fn Spot.label(self) -> Text { "Floor {floor_label(@floor)}, drop {@drop}" }
+
+pub fn floor_label(floor: Int) -> Text {
+  if floor == 0 { "G" } else { "{floor}" }
+}
+
 // A run of windows on one floor. Its name is empty if the plan gave it none.
 pub data Office { name: Text, floor: Int, first_drop: Int, last_drop: Int }
 

@@ -1,0 +1,58 @@
+// Reads a pasted list a line at a time, and keeps every line whether or not it makes sense.
+import json { Json }
+import ./phrase { Unreadable, is_remark }
+
+// A line is known by its words and by how many lines above it have the same ones. So an adjustment
+// stays with its line when others are added or removed.
+pub data LineId { words: Text, repeat: Int }
+pub LineId is Json
+
+// What the owner has decided about a line that can't be read.
+pub type Fix = read_as(Text) | set_aside
+pub Fix is Json
+
+pub type Reading<T> = remark | understood(List<T>) | unreadable(why: Text)
+
+pub data Line<T> { number: Int, text: Text, id: LineId, reading: Reading<T>, fix: Fix? }
+
+pub fn Line.items<T: Copy>(self) -> List<T> {
+  if @reading is :understood(items) { items } else { [] }
+}
+
+pub fn Line.problem(self) -> Text? {
+  if @reading is :unreadable(why) { why } else { none }
+}
+
+pub fn read_lines<T: Owned>(
+  text: Str,
+  fixes: Map<LineId, Fix>,
+  read_line: fn(Str) -> List<T> fails Unreadable,
+) -> List<Line<T>> {
+  // No line is dropped, moved or reworded, whatever it says and however it has been fixed.
+  claim result.size == text.lines().size
+  claim every i in 0..result.size { result[i].text == text.lines()[i] }
+
+  var lines = List<Line<T>>(), seen = Map<Text, Int>()
+  for at, line in text.lines() {
+    id = LineId { words: line.trim(), repeat: seen.get(line.trim()) else 0 }
+    seen.increment(line.trim())
+
+    // A fix never overrules a line that can be read, so it can't take a window off the order.
+    as_written = reading_of(line, read_line)
+    fix: Fix? = if as_written is :unreadable(_) { fixes.get(id) } else { none }
+    reading: Reading<T> = match fix {
+      none => as_written
+      some(:read_as(wording)) => reading_of(wording, read_line)
+      some(:set_aside) => :remark
+    }
+
+    lines.push(Line { number: at + 1, text: line, id, reading, fix })
+  }
+
+  lines
+}
+
+fn reading_of<T: Owned>(line: Str, read_line: fn(Str) -> List<T> fails Unreadable) -> Reading<T> {
+  if is_remark(line) { return :remark }
+  :understood(read_line(line) catch problem { return :unreadable(problem.why) })
+}

@@ -1,0 +1,80 @@
+// Reads the building's plan, whose lines are like "Floors 2-4: 201 Acme 1-5, Stairs 6".
+import ../rules/building { Building, Office }
+import ./lines { Line, read_lines }
+import ./phrase { Phrase, Span, Unreadable }
+import ./tokens { tokenize }
+
+// These are past any real facade, and keep a slip such as "1-9999" from freezing the page.
+pub const max_floor = 200
+const max_drop = 150
+
+pub data Plan { building: Building, lines: List<Line<Office>> }
+
+pub fn read_plan(text: Str) -> Plan {
+  var building = Building()
+  lines = read_lines(text, Map(), line => {
+    offices = read_offices(line)
+    building.add(offices) catch overlap {
+      fail Unreadable { why: "{overlap.spot.label()} is already part of another office." }
+    }
+
+    offices
+  })
+
+  Plan { building, lines }
+}
+
+const separators = ascii_set(",;")
+
+fn read_offices(line: Str) -> List<Office> {
+  (heading, some(entries)) = line.cut(':') else fail Unreadable {
+    why: "Write the floor, a colon and its offices, as in “Floor 2: Acme 1-5”.",
+  }
+
+  floors = read_floors(heading)
+  var offices = List<Office>()
+  for entry in entries.split_in(separators) {
+    if entry.is_blank() { continue }
+    (name, first_drop, last_drop) = read_entry(entry.trim())
+    for floor in floors { offices.push(Office { name, floor, first_drop, last_drop }) }
+  }
+
+  if offices.is_empty() { fail Unreadable { why: "This floor has no offices." } }
+  offices
+}
+
+fn read_floors(heading: Str) -> List<Int> {
+  var phrase = Phrase(tokenize(heading))
+  spans = phrase.heading(:floor)
+  if not phrase.is_over() { fail phrase.surprise("a colon") }
+  if spans.any(span => span.high is none or span.ends().any(end => end > max_floor)) {
+    fail Unreadable { why: "Give each floor a number up to {max_floor}, or G." }
+  }
+
+  List.filled_by(max_floor + 1, floor => floor).filter(floor => spans.any(span => span.has(floor)))
+}
+
+// An office's name may have numbers in it too, so its drops are the range that the entry ends with.
+fn read_entry(entry: Str) -> (Text, Int, Int) {
+  words = entry.words().list().map(word => "{word}")
+  for start in 0..words.size {
+    (first, last) = read_drops(words[start..].join(" ")) else continue
+    if first < 1 or last > max_drop { break }
+    return (words[..start].join(" "), first, last)
+  }
+
+  fail Unreadable {
+    why: "End “{entry}” with its drops, such as 1-5. They go from 1 to {max_drop}.",
+  }
+}
+
+fn read_drops(text: Str) -> (Int, Int)? {
+  tokens = tokenize(text)
+  if tokens.any(token => token.kind == :note) { return none }
+  var phrase = Phrase(tokens)
+
+  // A lone "D" is more likely the end of a name, as in "Unit D 1-5".
+  if tokens.first()?.text != "d" { phrase.pass([:drop]) }
+  span = phrase.span() catch _ { return none }
+  if phrase.is_over() { (try span.low, try span.high) } else { none }
+}

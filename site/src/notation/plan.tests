@@ -1,0 +1,22 @@
+fn offices_in(text: Str) -> List<Text> {
+  read_plan(text).building.offices.map(it => "{it.floor}|{it.name}|{it.first_drop}|{it.last_drop}")
+}
+
+fn problems_in(text: Str) -> List<Text> { read_plan(text).lines.filter_map(line => line.problem()) }
+
+expect offices_in("Floor 2: Suite 201 1-5, Stairs 6") == ["2|Suite 201|1|5", "2|Stairs|6|6"]
+expect offices_in("Floors 1, 3: Studio 3 drops 4 to 2;") == ["3|Studio 3|2|4", "1|Studio 3|2|4"]
+expect offices_in("G: 1 - 4\n1: Unit D 2") == ["1|Unit D|2|2", "0||1|4"]
+expect offices_in("").is_empty()
+
+test "a line that overlaps an earlier one adds nothing" {
+  text = "1: Acme 1-3\n1-2: Bolt 3-4"
+  expect offices_in(text) == ["1|Acme|1|3"]
+  expect problems_in(text) == ["Floor 1, drop 3 is already part of another office."]
+}
+
+test "a line that can't be read says why" {
+  line =
+    each("Acme 1-5", "2:", "2: Acme", "2: Acme 0-3", "2: Acme 1-151", "201: A 1", "2-roof: A 1")
+  expect offices_in(line).is_empty() and problems_in(line).size == 1
+}
