@@ -1,5 +1,6 @@
 // Walks along a line's tokens, and reads the numbers and ranges that all three lists have.
 import unicode
+import ../rules/building { Building, floor_label }
 import ./tokens { Kind, Token, tokenize }
 
 // Why a line can't be read, in a sentence for the person who pasted it.
@@ -126,4 +127,15 @@ fn is_day_heading(tokens: [Token]) -> Bool {
   tokens.all(token => token.kind is :calendar | :number | :comma | :colon)
     and tokens.any(token => token.kind == :calendar)
     and tokens.count(token => token.kind == :number and token.text.size != 4) <= 1
+}
+
+// Returns the building's floors that are in any of the spans, from the top down.
+pub fn floors_in(spans: [Span], building: Building) -> List<Int> {
+  for end in spans.flat_map(span => span.ends()) {
+    if not building.floors.has(end) {
+      fail Unreadable { why: "This building has no floor {floor_label(end)}." }
+    }
+  }
+
+  building.floors.filter(floor => spans.any(span => span.has(floor)))
 }

@@ -54,6 +54,11 @@ pub fn Building.window_count(self) -> Int { @office_names.size }
 
 pub fn Building.office_name(self, spot: Spot) -> Text? { @office_names.get(spot) }
 
+// In a building that has no G, the ground floor is the first.
+pub fn Building.ground_floor(self) -> Int {
+  if @floors.has(0) { 0 } else { 1 }
+}
+
 // A rope may hang just past either edge, since an end drop can be noted one column over too.
 pub fn Building.can_hang_rope(self, drop: Int) -> Bool { 0 <= drop <= @drop_count + 1 }
 

@@ -1,0 +1,101 @@
+import ./plan { read_plan }
+
+const layout = """
+  3: 301 Kite Studio 2-3, Studio 2 4-5
+  2: 201 Finch & Rowe 1-2, Stairs 3, 202 All Saints 4-6
+  1: Northwind 1-2, Stairs 3, Northwind 4-6
+  G: Café 1-2, Shop 5-6
+  """
+
+// Writes each window as its floor and then its drop, so 24 is floor 2, drop 4.
+fn ordered(line: Str) -> List<Int> {
+  read_order_line(line, read_plan(layout).building)
+    .map(spot => spot.floor * 10 + spot.drop)
+    .sorted()
+}
+
+fn problem(line: Str) -> Text {
+  spots = ordered(line) catch it { return it.why }
+  "It ordered {spots.size}."
+}
+
+test "a whole floor can be ordered in many ways" {
+  line = each(
+    "Floor 2",
+    "2: all",
+    "L2 - everything, please",
+    "2nd floor: the whole floor",
+    "- Fl. 2 all windows",
+  )
+  expect ordered(line) == [21, 22, 23, 24, 25, 26]
+}
+
+test "an office can be ordered by its number or any part of its name" {
+  line = each(
+    "Floor 2: 202",
+    "2\tAll Saints",
+    "Floor 2, saints, all windows",
+    "Suite 202",
+    "202: all",
+    "Floor 2: all of suite 202",
+  )
+  expect ordered(line) == [24, 25, 26]
+}
+
+test "windows count from the left of the office that's named, or else of the floor" {
+  expect ordered("Floor 2: All Saints, windows 1 and 3") == [24, 26]
+  expect ordered("Floor 2: Finch and Rowe 2, 202") == [22, 24, 25, 26]
+  expect ordered("Floor 1: Northwind windows 2-3") == [12, 14]
+  expect ordered("Floor 3: windows 1, 2") == [32, 33]
+  expect ordered("Ground floor: 2-3") == [2, 5]
+}
+
+test "a line can cover several floors, and leave things out" {
+  expect ordered("Floors 1-2: all except stairs, Northwind") == [21, 22, 24, 25, 26]
+  expect ordered("Floors 1 & 2: stairs") == [13, 23]
+  expect ordered("Floor 2: 202 but not window 2") == [24, 26]
+  expect ordered("Suites 201, 301") == [21, 22, 32, 33]
+}
+
+expect ordered("G: CAFÉ, café") == [1, 2]
+
+test "a line that could mean two things isn't guessed at" {
+  line = each(
+    "Floor 2:",
+    "Floor 2, 3",
+    "Floor 3: studio",
+    "Floor 3: 2",
+    "Floor 2: 4 windows",
+    "Floor 2: all 6",
+    "Floor 2: all plus stairs",
+    "Floor 2: all except",
+    "Floor 2: 201 except window 1, 202",
+    "Floor 2: all (not the stairs)",
+    "Floor 2: 201?",
+    "Floor 2: 201 next month",
+    "Not floor 2",
+    "Floor 2: 201, floor 3",
+    "Suite",
+    "Suite 999",
+    "999",
+    "Floor 2: windows",
+  )
+  expect ordered(line) fails Unreadable { .. }
+}
+
+expect problem("Floor 4: all") == "This building has no floor 4."
+expect problem("Hi Dana,") == "Start with a floor, as in “Floor 3: all”."
+expect problem("G: Bakery") == "No office there is called “bakery”. Try Café, Shop."
+expect problem("G: Shop window 3") == "The windows there are numbered from 1 to 2."
+
+const pieces: List<Text> = [
+  "floor", "2", "3", "0", "202", "G", "roof", ":", "-", "to", ",", "all", "except", "windows",
+  "suite", "stairs",
+]
+
+test "whatever a line says, it orders only windows that the building has" (picks: List<u8>) {
+  line = "Floor 2 " + picks.first_items(6).map(pick => pieces[Int(pick) % pieces.size]).join(" ")
+  building = read_plan(layout).building
+  spots = read_order_line(line, building) catch _ { return }
+  expect spots.all(spot => building.has_window(spot))
+}
