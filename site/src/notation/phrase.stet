@@ -53,6 +53,7 @@ pub fn Phrase.sees_level(self, ahead: Int = 0) -> Bool {
 type Level = ground | numbered(Int) | roof
 
 fn Phrase.level(edit self) -> Level {
+  @pass([:floor])
   level: Level = if @sees(:ground) {
     :ground
   } else if @sees(:roof) {

@@ -1,0 +1,108 @@
+// Reads a line of the crew's log, such as "Drop 4: roof to 1, skip 6 (window open)".
+import ../rules/building { Building, Spot }
+import ./notes { check_notes }
+import ./phrase { Phrase, Span, Unreadable, floors_in }
+import ./tokens { Token, tokenize }
+
+// One trip down the rope. Its floors stay as they were written, since "all" means other floors
+// once it has been slid to a taller column.
+pub data Descent { noted_drop: Int, floors: List<Span>, skips: List<Span>, skip_note: Text }
+
+// What the descent logs if it was made at this drop. Floors that are given by number are logged
+// even where there's no window, which is a sign that the drop is wrong.
+pub fn Descent.logged_at(self, drop: Int, building: Building) -> List<Spot> {
+  building.floors.map(floor => Spot { floor, drop }).filter(spot => {
+    is_window = building.has_window(spot)
+    not @skips_floor(spot.floor)
+      and @floors.any(span => span.has(spot.floor) and (is_window or span.ends().size == 2))
+  })
+}
+
+pub fn Descent.skips_floor(self, floor: Int) -> Bool { @skips.any(span => span.has(floor)) }
+
+pub fn read_log_line(line: Str, building: Building) -> List<Descent> {
+  tokens = tokenize(line)
+  check_notes(tokens)
+  var phrase = Phrase(tokens, ground_floor: building.ground_floor())
+  pass_date(edit phrase)
+  drops = read_drops(edit phrase, building)
+  floors = read_cleaned_floors(edit phrase, building)
+  skips = read_skips(edit phrase, building, floors)
+  if not phrase.is_over() { fail phrase.surprise("floors, or a note in brackets") }
+
+  drops.map(noted_drop => Descent { noted_drop, floors, skips, skip_note: note_after_skip(tokens) })
+}
+
+// Only a date or a time may come before the drop, since other words could be "didn't do".
+fn pass_date(edit phrase: Phrase) {
+  length = phrase.rest().find_where(token => token.kind == :drop)
+  if length is some(count) and phrase.rest()[..count].all(is_part_of_date) {
+    return phrase.advance(count)
+  }
+
+  fail Unreadable { why: "Start with a drop, as in “Drop 3: 9-1”." }
+}
+
+fn is_part_of_date(token: Token) -> Bool {
+  token.kind is :calendar | :number | :colon | :comma | :through | :pause or token.text is "/" | "."
+}
+
+fn read_drops(edit phrase: Phrase, building: Building) -> List<Int> {
+  var drops = Set<Int>()
+  for span in phrase.heading(:drop) {
+    [first, last] = span.ends() else fail Unreadable { why: "Give the drops by number." }
+    if not building.can_hang_rope(last) {
+      fail Unreadable { why: "This building has no drop {last}." }
+    }
+
+    for drop in first..=last { drops.add(drop) }
+  }
+
+  phrase.pass([:colon, :pause, :comma])
+  drops.keys()
+}
+
+fn read_cleaned_floors(edit phrase: Phrase, building: Building) -> List<Span> {
+  is_done = phrase.pass([:done, :comma])
+  if phrase.pass([:everything]) or (is_done and (phrase.is_over() or phrase.sees(:leaving_out))) {
+    phrase.pass([:floor, :window, :drop, :done, :comma, :pause])
+    return [Span { low: none, high: none }]
+  }
+
+  read_floors(edit phrase, building)
+}
+
+fn read_skips(edit phrase: Phrase, building: Building, cleaned: [Span]) -> List<Span> {
+  if not phrase.pass([:leaving_out]) { return [] }
+  phrase.pass([:colon])
+  says_done = phrase.rest().any(token => token.kind == :done)
+  skips = read_floors(edit phrase, building)
+
+  // In "9-6, skip 5, 4-1" the crew probably went on cleaning, but it doesn't say so.
+  listed = floors_in(cleaned, building)
+  if says_done or not floors_in(skips[1..], building).all(floor => listed.has(floor)) {
+    fail Unreadable { why: "It isn't clear where the skip ends. Put all the cleaned floors first." }
+  }
+
+  skips
+}
+
+fn read_floors(edit phrase: Phrase, building: Building) -> List<Span> {
+  var spans = List<Span>()
+  phrase.pass([:floor])
+  while phrase.sees_level() or phrase.sees(:starting) {
+    spans.push(phrase.span())
+
+    // "9 floors" is a count, which doesn't say which ones.
+    if phrase.sees(:floor) and not phrase.sees_level(ahead: 1) { break }
+    phrase.pass([:comma, :also, :floor, :done, :pause])
+  }
+
+  if floors_in(spans, building).is_empty() { fail phrase.surprise("floors, such as 9-1 or “all”") }
+  spans
+}
+
+fn note_after_skip(tokens: [Token]) -> Text {
+  skip = tokens.find_where(token => token.kind == :leaving_out) else return ""
+  tokens[skip..].filter(token => token.kind == :note).map(token => token.text).join("; ")
+}

@@ -1,0 +1,74 @@
+import ./plan { read_plan }
+
+// Drop 1 has floors 1 to 3, and drops 2 and 3 go up to 6. There's no floor 4.
+fn tower() -> Building { read_plan("1-3: 1-3\n5-6: 2-3").building }
+
+// Writes each spot as its drop and then its floor, so 25 is drop 2, floor 5.
+fn logged(line: Str) -> List<Int> {
+  spots = read_log_line(line, tower()).flat_map(it => it.logged_at(it.noted_drop, tower()))
+  spots.map(spot => spot.drop * 10 + spot.floor)
+}
+
+test "a whole drop can be logged in many ways" {
+  line = each(
+    "Drop 2: 6-1",
+    "D2 1 to 6",
+    "drop #2 - all floors done",
+    "Col 2, roof down to ground",
+    "Drop 2 ✓",
+    "Tue 5 Jan 09:30 drop 2 full (windy)",
+    "5/1/27\tD2\tL6-L1",
+    "Drop 2: 6, 5, 3 and 2 1",
+    "Drop 2 - 6 - 1",
+    "Drop 2: cleaned from floor 6 to floor 1",
+  )
+  expect logged(line) == [26, 25, 23, 22, 21]
+}
+
+expect logged("Drops 1 & 3: top to 3") == [13, 36, 35, 33]
+expect logged("Drop 2: 6-3, 3-2") == [26, 25, 23, 22]
+expect logged("Drop 2: G") == [21]
+
+test "skipped floors aren't logged, and the crew's reason is kept" {
+  line = "Drop 2 (Ria): all, skip 5 and 2-1 (Blind down)"
+  expect logged(line) == [26, 23]
+  expect read_log_line(line, tower())[0].skip_note == "Blind down"
+  expect logged("Drop 2: 6-5, 2-1 but not 3") == [26, 25, 22, 21]
+}
+
+test "numbered floors are logged even where there's no window, but “all” isn't" {
+  expect logged("Drop 1: 5-3") == [15, 13]
+  expect logged("Drop 4: 2-1") == [42, 41]
+  expect logged("Drop 4: all").is_empty()
+}
+
+test "a line that could mean two things isn't guessed at" {
+  line = each(
+    "Drop 2",
+    "Drop 2 not done",
+    "Drop 2: 3 floors",
+    "Skipped drop 2: all",
+    "Drop 2: 6-1, 3 skipped",
+    "Drop 2: 6-5, skip 3, 2-1",
+    "Drop 2: all (except 3)",
+    "Drop 2: all?",
+    "Drop 2: 5 down",
+    "Drop 1-3-1",
+    "Drop 5: all",
+    "Drop 2: 7-1",
+    "Drop 2: 4",
+    "Drop 2: all, drop 3: all",
+    "Drop 2: all, skip 3, 2 done",
+  )
+  expect logged(line) fails Unreadable { .. }
+}
+
+const pieces: List<Text> = [
+  "1", "3", "6", "G", "roof", ":", "-", "to", ",", "all", "skip", "done", "floor", "(", "from",
+]
+
+test "whatever a line says, it logs no window twice" (picks: List<u8>) {
+  line = "Drops 2 " + picks.first_items(6).map(pick => pieces[Int(pick) % pieces.size]).join(" ")
+  spots = logged(line) catch _ { return }
+  expect Set.of(spots).size == spots.size
+}
