@@ -1,0 +1,34 @@
+import ../notation/lines { LineId }
+import ./adjustments { DescentId }
+
+test "any adjustments can be undone a step at a time, and redone" (
+  pasted: Pasted,
+  changes: List<Change>,
+) {
+  var job = Job(pasted), history = History<Adjustments>.new()
+  var versions: List<Job> = [job]
+  for change in changes {
+    job.adjust(edit history, change)
+    if versions.last() != job { versions.push(job) }
+  }
+
+  for earlier in reverse versions[..versions.size - 1] {
+    job.undo(edit history)
+    expect job == earlier
+  }
+
+  expect not history.can_undo()
+  for later in versions[1..] {
+    job.redo(edit history)
+    expect job == later
+  }
+}
+
+test "sliding a drop back to where it was noted leaves no adjustment" {
+  id = DescentId { line: LineId { words: "D3 all", repeat: 0 }, noted_drop: 3 }
+  var job = Job(Pasted {}), history = History<Adjustments>.new()
+  job.adjust(edit history, :slide([(id, 4)]))
+  expect job.adjustments.slides.get(id) == 4
+  job.adjust(edit history, :slide([(id, 3)]))
+  expect job.adjustments == Adjustments {}
+}
