@@ -1,0 +1,13 @@
+import ./building { Spot }
+import ./job { Job, Pasted }
+import ./lists { Lists, read_lists }
+
+// Drop 1 has floors 1 and 2, and drops 2 to 5 have floors 1 to 4.
+pub fn small_job(order: Str, log: Str) -> Pasted {
+  Pasted { name: "Mill", plan: "1-2: Acme 1-3, Bolt 4-5\n3-4: Cove 2-5", order, log }
+}
+
+pub fn small_lists(order: Str, log: Str) -> Lists { read_lists(Job(small_job(order, log))) }
+
+// Writes each spot as its drop and then its floor, so 24 is drop 2, floor 4.
+pub fn codes(spots: [Spot]) -> List<Int> { spots.map(spot => spot.drop * 10 + spot.floor).sorted() }

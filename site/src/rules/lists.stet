@@ -1,0 +1,34 @@
+// The pasted texts, once they've been read.
+import ../notation/crew_log { Descent, read_log_line }
+import ../notation/lines { Line, read_lines }
+import ../notation/order { read_order_line }
+import ../notation/plan { read_plan }
+import ./building { Building, Office, Spot }
+import ./job { Job }
+
+pub data Lists {
+  building: Building,
+  plan: List<Line<Office>>,
+  order: List<Line<Spot>>,
+  log: List<Line<Descent>>,
+}
+
+pub fn read_lists(job: Job) -> Lists {
+  claim result.order.size == job.pasted.order.lines().size
+  claim result.log.size == job.pasted.log.lines().size
+  claim every i in 0..result.order.size { result.order[i].text == job.pasted.order.lines()[i] }
+  claim every i in 0..result.log.size { result.log[i].text == job.pasted.log.lines()[i] }
+
+  plan = read_plan(job.pasted.plan)
+  building = plan.building
+  order =
+    read_lines(job.pasted.order, job.adjustments.order_fixes, it => read_order_line(it, building))
+  log = read_lines(job.pasted.log, job.adjustments.log_fixes, it => read_log_line(it, building))
+  Lists { building, plan: plan.lines, order, log }
+}
+
+pub fn Lists.unreadable_count(self) -> Int {
+  count_unreadable(@plan) + count_unreadable(@order) + count_unreadable(@log)
+}
+
+fn count_unreadable<T>(lines: [Line<T>]) -> Int { lines.count(line => line.problem() is not none) }

@@ -1,0 +1,67 @@
+// Lays the log over the order, with the owner's adjustments.
+import ../notation/crew_log { Descent }
+import ./adjustments { Adjustments, DescentId }
+import ./building { Building, Spot }
+import ./lists { Lists }
+import ./return_visit { drops_to_catch }
+import ./tally { Tally }
+
+// A descent in its place on the facade. Its strays are floors that it logs where there's no window.
+pub data Strip {
+  id: DescentId,
+  line_number: Int,
+  descent: Descent,
+  drop: Int,
+  windows: List<Spot> = [],
+  strays: List<Spot> = [],
+}
+
+pub fn Strip.hung_at(self, drop: Int, building: Building) -> Strip {
+  spots = @descent.logged_at(drop, building)
+  windows = spots.filter(spot => building.has_window(spot))
+  strays = spots.filter(spot => not building.has_window(spot))
+  Strip { ..self, drop, windows, strays }
+}
+
+pub fn Strip.skips(self, spot: Spot) -> Bool {
+  spot.drop == @drop and @descent.skips_floor(spot.floor)
+}
+
+pub data Review { strips: List<Strip>, tally: Tally }
+
+pub fn reconcile(lists: Lists, adjustments: Adjustments) -> Review {
+  // Whatever has been adjusted, a window is counted just if some line of the order asks for it,
+  // and billed just if some descent passes over it too.
+  claim every spot: Spot {
+    result.tally.ordered.has(spot) == (any line in lists.order { line.items().has(spot) })
+  }
+
+  claim every spot: Spot {
+    result.tally.cleaned.has(spot)
+      == (result.tally.ordered.has(spot) and any strip in result.strips { strip.windows.has(spot) })
+  }
+
+  strips = hang_strips(lists, adjustments.slides)
+  ordered = lists.order.flat_map(line => line.items())
+  logged = strips.flat_map(strip => strip.windows)
+  Review { strips, tally: Tally(ordered, logged, adjustments.excuses) }
+}
+
+fn hang_strips(lists: Lists, slides: Map<DescentId, Int>) -> List<Strip> {
+  lists.log.flat_map(line => line.items().map(descent => {
+    id = DescentId { line: line.id, noted_drop: descent.noted_drop }
+    slid_to = slides.get(id) else id.noted_drop
+
+    // The building may have been made narrower since the slide.
+    drop = if lists.building.can_hang_rope(slid_to) { slid_to } else { id.noted_drop }
+    Strip { id, line_number: line.number, descent, drop }.hung_at(drop, lists.building)
+  }))
+}
+
+pub fn Review.times_logged(self) -> Map<Spot, Int> {
+  var times = Map<Spot, Int>()
+  for spot in @strips.flat_map(strip => strip.windows) { times.increment(spot) }
+  times
+}
+
+pub fn Review.return_drops(self) -> List<Int> { drops_to_catch(@tally.missed.keys()) }
