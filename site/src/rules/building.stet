@@ -50,7 +50,8 @@ pub fn Building.add(edit self, offices: [Office]) {
 
 pub fn Building.has_window(self, spot: Spot) -> Bool { @office_names.has(spot) }
 
-pub fn Building.window_count(self) -> Int { @office_names.size }
+// In reading order, from the top left.
+pub fn Building.windows(self) -> List<Spot> { @offices.flat_map(office => office.windows()) }
 
 pub fn Building.office_name(self, spot: Spot) -> Text? { @office_names.get(spot) }
 
@@ -64,7 +65,7 @@ pub fn Building.can_hang_rope(self, drop: Int) -> Bool { 0 <= drop <= @drop_coun
 
 // Returns the nearest window in one direction, passing over any blank wall.
 pub fn Building.next_window(self, from: Spot, up: Int, right: Int) -> Spot? {
-  in_line = @office_names.keys().filter(spot => {
+  in_line = @windows().filter(spot => {
     (spot.floor - from.floor).clamp(-1, 1) == up and (spot.drop - from.drop).clamp(-1, 1) == right
   })
 

@@ -6,7 +6,7 @@ test "a building has windows only where its offices are" {
   var building = Building()
   building.add([office(12, 1, 4), office(14, 2, 3)])
   expect building.floors == [14, 12] and building.drop_count == 4
-  expect building.window_count() == 6
+  expect building.windows().size == 6
   expect building.office_name(Spot { floor: 14, drop: 3 }) == "Acme"
   expect not building.has_window(Spot { floor: 14, drop: 4 })
 }
@@ -16,7 +16,7 @@ test "offices that share a window are refused together" {
   building.add([office(1, 1, 2)])
   expect building.add([office(2, 1, 2), office(1, 2, 3)]) fails Overlap { .. }
   expect building.add([office(2, 1, 2), office(2, 2, 3)]) fails Overlap { .. }
-  expect building.window_count() == 2
+  expect building.windows().size == 2
 }
 
 test "the next window may be across a gap, and there's none past the edge" {

@@ -1,0 +1,33 @@
+import json
+import test_tabs { BrowserTab, css, open_tab }
+import ./rules/helpers { small_job }
+import ./rules/job { Job }
+
+// Opens the page on the small building in rules/helpers.tests.
+pub fn open_job(order: Str, log: Str) -> BrowserTab {
+  tab = open_tab("/")
+  tab.store(:local, "job", json.encode(Job(small_job(order, log))))
+  tab.reload()
+  tab
+}
+
+// Reads the small building's drawing back, a floor at a time from the top. A capital is a window
+// that's marked as logged twice.
+pub fn drawing(tab: BrowserTab) -> List<Text> {
+  [4, 3, 2, 1].map(floor => [1, 2, 3, 4, 5].map(drop => letter_at(tab, floor, drop)).join(""))
+}
+
+fn letter_at(tab: BrowserTab, floor: Int, drop: Int) -> Text {
+  id = "#window-{floor}-{drop}"
+  if tab.count(css(id)) == 0 { return " " }
+  letter = match tab.attribute(css("{id} > g:first-of-type"), "data-status") else "" {
+    "cleaned" => "c"
+    "missed" => "m"
+    "excused" => "e"
+    "extra" => "x"
+    "unlisted" => "."
+    else => "?"
+  }
+
+  if tab.count(css("{id} .repeat")) == 1 { letter.upper_ascii() } else { letter }
+}

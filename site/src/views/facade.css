@@ -1,0 +1,11 @@
+.facade {
+  container-type: size;
+  height: 100%;
+  min-height: 0;
+  overflow: hidden;
+  user-select: none;
+  background: var(--sky);
+}
+
+svg { width: 100cqw; height: 100cqh; overflow: visible }
+.stray { fill: #9459e833; stroke: #9459e8; stroke-width: 2; stroke-dasharray: 4 3 }

@@ -1,0 +1,23 @@
+// Where things are in the drawing, in its own units.
+import ../rules/building { Building }
+
+pub const column_width = 48
+pub const row_height = 48
+pub const sky_height = 84
+const street_height = 40
+const side_margin = 12
+
+// There's a spare column on each side, for a rope that was noted past the edge.
+pub fn left_of(drop: Int) -> Int { side_margin + drop * column_width }
+
+pub fn middle_of(drop: Int) -> Int { left_of(drop) + column_width / 2 }
+
+pub fn top_of(floor: Int, building: Building) -> Int {
+  sky_height + building.floors.count(other => other > floor) * row_height
+}
+
+pub fn street_level(building: Building) -> Int { sky_height + building.floors.size * row_height }
+
+pub fn width_of(building: Building) -> Int { left_of(building.drop_count + 2) + side_margin }
+
+pub fn height_of(building: Building) -> Int { street_level(building) + street_height }

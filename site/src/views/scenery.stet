@@ -1,0 +1,86 @@
+// The parts of the drawing that only the building's plan changes.
+import unicode
+import ../rules/building { Building, Office, floor_label }
+import ./geometry { column_width, left_of, middle_of, row_height, street_level, top_of, width_of }
+
+pub view Scenery(building: Building) {
+  live tenants = Set.of(building.offices.map(office => office.name))
+
+  <g aria-hidden="true">
+    <Sky width={width_of(building)}/>
+    <g transform="translate(0 {street_level(building)})"><Street building={building}/></g>
+    for floor in building.floors { <Storey building={building} floor={floor}/> }
+    for i, office in building.offices key i {
+      <OfficeFront
+        office={office}
+        top={top_of(office.floor, building)}
+        tenant={@tenants.position(office.name) else 0}
+      />
+    }
+  </g>
+}
+
+view Sky(width: Int) {
+  <circle class="sun" cx={width - 84} cy="132" r="30"/>
+  for i, (x, y) in [(64, 128), (width - 170, 166), (-130, 70), (width + 60, 80)] key i {
+    <path
+      class="cloud"
+      transform="translate({x} {y})"
+      d="M0 0a13 13 0 0 1 6-25a21 21 0 0 1 40-6a16 16 0 1 1 12 31z"
+    />
+  }
+}
+
+// The street and the skyline run past the drawing's edges, to fill a frame of any shape.
+view Street(building: Building) {
+  for block in -12..building.drop_count + 14 {
+    height = building.floors.size * (13 + (block * block * 7 + block * 3).floor_mod(17))
+    <rect class="skyline" x={block * 62} y={-height} width="56" height={height}/>
+  }
+  <rect class="road" x="-9000" y="0" width="26000" height="9000"/>
+  <rect class="pavement" x="-9000" y="0" width="26000" height="8"/>
+  <text class="drop-number" x={middle_of(0) - 6} y="29">"Drop"</text>
+  for drop in 1..=building.drop_count {
+    <text class="drop-number" x={middle_of(drop)} y="29">"{drop}"</text>
+  }
+  <g transform="translate({middle_of(building.drop_count + 1) + 6} 0)">
+    <rect class="trunk" x="-2.5" y="-30" width="5" height="30"/>
+    <path class="leaves" d="M-10-22a13 13 0 0 1-5-24a15 15 0 0 1 30 0a13 13 0 0 1-5 24z"/>
+  </g>
+}
+
+view Storey(building: Building, floor: Int) {
+  offices = building.offices.filter(office => office.floor == floor)
+  left = left_of(offices.first()?.first_drop else return)
+  right = left_of((offices.last()?.last_drop else return) + 1)
+
+  <g transform="translate(0 {top_of(floor, building)})">
+    <rect class="wall" x={left - 5} y="0" width={right - left + 10} height={row_height}/>
+    <rect class="cornice" x={left - 9} y="-4" width={right - left + 18} height="5" rx="2"/>
+    <text class="floor-number" x="26" y="25">{floor_label(floor)}</text>
+    if floor == building.floors.last() {
+      // A gap between offices at street level is taken for the way in.
+      for i in 1..offices.size {
+        (from, to) = (left_of(offices[i - 1].last_drop + 1), left_of(offices[i].first_drop))
+        if from < to { <Entrance middle={(from + to) / 2}/> }
+      }
+    }
+  </g>
+}
+
+view Entrance(middle: Int) {
+  <path
+    class="door"
+    transform="translate({middle} {row_height})"
+    d="M-19 0v-22a19 19 0 0 1 38 0v22zM0 0v-22M-19-22h38"
+  />
+}
+
+view OfficeFront(office: Office, top: Int, tenant: Int) {
+  width = (office.last_drop - office.first_drop + 1) * column_width
+
+  <g class="office paint-{tenant % 5}" transform="translate({left_of(office.first_drop)} {top})">
+    <rect x="1.5" y="1" width={width - 3} height={row_height - 4} rx="3"/>
+    <text x={width / 2} y="42">{unicode.truncate(office.name, width / 6)}</text>
+  </g>
+}
