@@ -1,9 +1,11 @@
 import ./desk
-import ./views/facade { Facade }
+import ./views/totals { Totals }
+import ./views/workspace { Workspace }
 
 view Page() {
   <main class="app">
     <h1>{desk.pasted.name}</h1>
-    <div style.height="40rem"><Facade/></div>
+    <Totals/>
+    <Workspace/>
   </main>
 }

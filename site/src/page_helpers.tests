@@ -31,3 +31,7 @@ fn letter_at(tab: BrowserTab, floor: Int, drop: Int) -> Text {
 
   if tab.count(css("{id} .repeat")) == 1 { letter.upper_ascii() } else { letter }
 }
+
+pub fn totals(tab: BrowserTab) -> Text { tab.texts(css(".bill, .figure > span")).join(", ") }
+
+pub fn bill(tab: BrowserTab) -> Text { tab.texts(css(".bill")).join("") }

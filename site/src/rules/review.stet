@@ -27,6 +27,10 @@ pub fn Strip.skips(self, spot: Spot) -> Bool {
   spot.drop == @drop and @descent.skips_floor(spot.floor)
 }
 
+pub fn Strip.is_slid(self) -> Bool { @drop != @id.noted_drop }
+
+pub fn Strip.is_astray(self) -> Bool { @windows.is_empty() or not @strays.is_empty() }
+
 pub data Review { strips: List<Strip>, tally: Tally }
 
 pub fn reconcile(lists: Lists, adjustments: Adjustments) -> Review {
@@ -56,6 +60,10 @@ fn hang_strips(lists: Lists, slides: Map<DescentId, Int>) -> List<Strip> {
     drop = if lists.building.can_hang_rope(slid_to) { slid_to } else { id.noted_drop }
     Strip { id, line_number: line.number, descent, drop }.hung_at(drop, lists.building)
   }))
+}
+
+pub fn Review.strips_on(self, line_number: Int) -> List<Strip> {
+  @strips.filter(strip => strip.line_number == line_number)
 }
 
 pub fn Review.times_logged(self) -> Map<Spot, Int> {

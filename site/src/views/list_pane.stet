@@ -1,0 +1,56 @@
+// One of the two pasted lists, with what each line was taken to mean.
+import icons { Icon }
+import ../desk
+import ../notation/lines { Line }
+import ../rules/adjustments { Side }
+import ../rules/wording { describe_order, describe_strip }
+
+pub view OrderPane() {
+  <ListPane side={:order} title="Manager's order" subtitle="By floor and office">
+    for line in desk.lists.order key (line.id.words, line.id.repeat) {
+      <LineRow side={:order} line={line}>
+        if line.reading is :understood(spots) {
+          <small>{describe_order(spots, desk.building)}</small>
+        }
+      </LineRow>
+    }
+  </ListPane>
+}
+
+pub view LogPane() {
+  <ListPane side={:log} title="Crew's log" subtitle="By drop, from the roof down">
+    for line in desk.lists.log key (line.id.words, line.id.repeat) {
+      <LineRow side={:log} line={line}>
+        for strip in desk.review.strips_on(line.number) key strip.id.noted_drop {
+          <small class.adjusted={strip.is_slid()} class.warning={strip.is_astray()}>
+            {describe_strip(strip, desk.building)}
+          </small>
+        }
+      </LineRow>
+    }
+  </ListPane>
+}
+
+view ListPane(side: Side, title: Str, subtitle: Str, children: view()) {
+  <section id="list-{side.name}" class="list-pane" aria-label={title}>
+    <header>
+      <hgroup><h2>{title}</h2><p>{subtitle}</p></hgroup>
+    </header>
+    <ol>children()</ol>
+  </section>
+}
+
+view LineRow<T: Owned + Copy + Equal>(side: Side, line: Line<T>, children: view()) {
+  <li id="line-{side.name}-{line.number}" class.unreadable={line.problem() is not none}>
+    if not line.text.is_blank() {
+      <div class="line" class.remark={line.reading is :remark}>
+        <span class="line-number">"{line.number}"</span>
+        <span class="words">{line.text}</span>
+        children()
+        if line.problem() is some(why) {
+          <small class="problem"><Icon name={icons.triangle_alert}/>"Not counted. {why}"</small>
+        }
+      </div>
+    }
+  </li>
+}

@@ -1,0 +1,22 @@
+import test_tabs { css }
+import ../page_helpers { open_job }
+
+with test_tabs
+
+test "every line shows as it was pasted, with its meaning or why it has none" {
+  tab = open_job("Floors 1-2: bolt\n\nThanks, Sam\nL4", "D1 4-1\nD2 all skip 3\nD9 all\nD6 all")
+  expect tab.texts(css("#list-order .words")) == ["Floors 1-2: bolt", "Thanks, Sam", "L4"]
+  expect tab.texts(css("#list-order .line-number")) == ["1", "3", "4"]
+  expect tab.texts(css("#list-order small")) == [
+    "4 windows on floors 2–1: Bolt",
+    "Not counted. Start with a floor, as in “Floor 3: all”.",
+    "4 windows on floor 4: Cove",
+  ]
+  expect tab.texts(css("#list-log small")) == [
+    "Drop 1: 2 windows on floors 2–1, but there's none on floors 4–3",
+    "Drop 2: 3 windows on floors 4, 2–1",
+    "Not counted. This building has no drop 9.",
+    "Drop 6: 0 windows",
+  ]
+  expect tab.count(css("#list-log .warning")) == 2
+}

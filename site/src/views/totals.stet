@@ -1,0 +1,37 @@
+// The counts, which are also the key to the drawing.
+import ../desk
+import ../rules/tally { Status }
+import ./glass { Glass }
+
+pub view Totals() {
+  <section class="totals" aria-label="Totals">
+    <p class="bill"><strong>"{desk.tally.to_bill()}"</strong>" to bill"</p>
+    <div class="sum">
+      <p class="figure"><span><strong>"{desk.tally.ordered.size}"</strong>" ordered"</span></p>
+      <span class="sign">"="</span>
+      <Figure status={:cleaned} count={desk.tally.cleaned.size} label="cleaned"/>
+      <span class="sign">"+"</span>
+      <Figure status={:missed} count={desk.tally.missed.size} label="missed"/>
+      <span class="sign">"+"</span>
+      <Figure status={:excused} count={desk.tally.excused.size} label="excused"/>
+    </div>
+    <div class="sum">
+      <Figure status={:extra} count={desk.tally.extra.size} label="extra"/>
+      <Figure
+        status={:cleaned}
+        times_logged={2}
+        count={desk.tally.logged_twice.size}
+        label="logged twice"
+      />
+    </div>
+  </section>
+}
+
+view Figure(status: Status, count: Int, label: Str, times_logged: Int = 0) {
+  <p class="figure">
+    <svg viewBox="0 0 34 24" aria-hidden="true">
+      <Glass status={status} times_logged={times_logged}/>
+    </svg>
+    <span><strong>"{count}"</strong>" {label}"</span>
+  </p>
+}

@@ -1,0 +1,6 @@
+.frame { overflow: hidden; border: 1px solid var(--border); border-radius: 14px; background: var(--card) }
+.side-by-side { height: clamp(35rem, 100dvh - 9.5rem, 64rem) }
+.lists { display: grid; grid-template-columns: repeat(auto-fit, minmax(17rem, 1fr)); gap: 12px }
+.stage { display: flex; flex-direction: column; height: 100% }
+.picture { height: min(85vw, 70dvh) }
+.side-by-side .picture { flex: 1; height: auto; min-height: 0 }

@@ -1,0 +1,39 @@
+// The facade, with a list on each side of it, or below it on a narrow screen.
+import extra/panes { Pane, Panes }
+import ../screen
+import ./facade { Facade }
+import ./list_pane { LogPane, OrderPane }
+
+const layout = [
+  Pane { label: "Order", size: 300, least: 220 },
+  Pane { label: "Drawing", least: 480 },
+  Pane { label: "Log", size: 310, least: 220 },
+]
+
+pub view Workspace() {
+  if screen.is_wide {
+    <div class="frame side-by-side">
+      <Panes panes={layout}>
+        view pane(index) {
+          match index {
+            0 => <OrderPane/>
+            1 => <Stage/>
+            else => <LogPane/>
+          }
+        }
+      </Panes>
+    </div>
+  } else {
+    <div class="frame"><Stage/></div>
+    <div class="lists">
+      <div class="frame"><OrderPane/></div>
+      <div class="frame"><LogPane/></div>
+    </div>
+  }
+}
+
+view Stage() {
+  <div class="stage">
+    <div class="picture"><Facade/></div>
+  </div>
+}
