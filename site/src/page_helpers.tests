@@ -35,3 +35,5 @@ fn letter_at(tab: BrowserTab, floor: Int, drop: Int) -> Text {
 pub fn totals(tab: BrowserTab) -> Text { tab.texts(css(".bill, .figure > span")).join(", ") }
 
 pub fn bill(tab: BrowserTab) -> Text { tab.texts(css(".bill")).join("") }
+
+pub fn window_at(floor: Int, drop: Int) -> Text { css("#window-{floor}-{drop}") }

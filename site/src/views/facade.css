@@ -9,3 +9,7 @@
 
 svg { width: 100cqw; height: 100cqh; overflow: visible }
 .stray { fill: #9459e833; stroke: #9459e8; stroke-width: 2; stroke-dasharray: 4 3 }
+.window { cursor: pointer; outline: none }
+.halo { fill: transparent; stroke: transparent; stroke-width: 3 }
+.window:hover .halo { stroke: light-dark(#1c254166, #fff8) }
+.window.lit .halo, .window:focus-visible .halo { fill: #ffe14d; stroke: light-dark(#1c2541, #fff) }

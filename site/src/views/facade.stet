@@ -2,9 +2,17 @@
 import extra/zoomable { Zoomable }
 import ../desk
 import ../rules/building { Spot }
+import ../selection
 import ./geometry { height_of, left_of, top_of, width_of }
 import ./glass { Glass }
 import ./scenery { Scenery }
+
+// The windows are one stop for the Tab key, and the arrow keys move among them.
+live tab_stop: Spot? = if selection.window is some(spot) {
+  spot
+} else {
+  desk.building.windows().first()
+}
 
 pub view Facade() {
   (width, height) = (width_of(desk.building), height_of(desk.building))
@@ -39,10 +47,33 @@ view FacadeWindow(spot: Spot) {
   <g
     id="window-{spot.floor}-{spot.drop}"
     class="window"
-    role="img"
+    class.lit={selection.lit_windows.has(spot)}
+    role="button"
+    tabindex={if spot == @tab_stop { 0 } else { -1 }}
+    aria-pressed={spot == selection.window}
     aria-label="{spot.label()}: {@status.label}{@repeats}"
     transform="translate({left_of(spot.drop) + 7} {top_of(spot.floor, desk.building) + 6})"
+    on.click={selection.select_window(spot)}
+    on.keydown={move_selection(spot, event)}
   >
+    <rect class="halo" x="-5" y="-5" width="44" height="34" rx="7"/>
     <Glass status={@status} times_logged={@times}/>
   </g>
+}
+
+fn move_selection(from: Spot, event: KeyEvent) {
+  (up, right) = match event.key {
+    "ArrowUp" => (1, 0)
+    "ArrowDown" => (-1, 0)
+    "ArrowLeft" => (0, -1)
+    "ArrowRight" => (0, 1)
+    "Enter" | " " => (0, 0)
+    else => return
+  }
+
+  event.prevent_default()
+  event.stop_propagation()
+  next = desk.building.next_window(from, up, right) else return
+  selection.select_window(next)
+  Window.focus("window-{next.floor}-{next.drop}")
 }

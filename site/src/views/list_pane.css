@@ -37,3 +37,5 @@ small.adjusted { color: var(--primary-text); font-weight: 600 }
 small.warning, small.problem { color: var(--warning) }
 .problem :global(svg) { display: inline; margin-right: 4px; vertical-align: -2px }
 .unreadable { margin: 2px 0; background: var(--warning-soft) }
+.line:hover { background: var(--muted) }
+.line[aria-pressed="true"] { background: var(--highlight); box-shadow: inset 0 0 0 2px #e3b400 }

@@ -4,6 +4,7 @@ import ../desk
 import ../notation/lines { Line }
 import ../rules/adjustments { Side }
 import ../rules/wording { describe_order, describe_strip }
+import ../selection
 
 pub view OrderPane() {
   <ListPane side={:order} title="Manager's order" subtitle="By floor and office">
@@ -43,14 +44,19 @@ view ListPane(side: Side, title: Str, subtitle: Str, children: view()) {
 view LineRow<T: Owned + Copy + Equal>(side: Side, line: Line<T>, children: view()) {
   <li id="line-{side.name}-{line.number}" class.unreadable={line.problem() is not none}>
     if not line.text.is_blank() {
-      <div class="line" class.remark={line.reading is :remark}>
+      <button
+        class="plain line"
+        class.remark={line.reading is :remark}
+        aria-pressed={selection.is_lit(side, line.number)}
+        on.click={selection.toggle_line(side, line.id)}
+      >
         <span class="line-number">"{line.number}"</span>
         <span class="words">{line.text}</span>
         children()
         if line.problem() is some(why) {
           <small class="problem"><Icon name={icons.triangle_alert}/>"Not counted. {why}"</small>
         }
-      </div>
+      </button>
     }
   </li>
 }

@@ -2,6 +2,7 @@
 import extra/panes { Pane, Panes }
 import ../screen
 import ./facade { Facade }
+import ./inspector { Inspector }
 import ./list_pane { LogPane, OrderPane }
 
 const layout = [
@@ -35,5 +36,6 @@ pub view Workspace() {
 view Stage() {
   <div class="stage">
     <div class="picture"><Facade/></div>
+    <Inspector/>
   </div>
 }
