@@ -1,11 +1,33 @@
+import widgets/shortcuts { Command }
 import ./desk
 import ./selection
+import ./views/top_bar { TopBar }
 import ./views/totals { Totals }
 import ./views/workspace { Workspace }
 
+type Shortcut = undo | redo | let_go
+
+live commands = [
+  Command { id: Shortcut.undo, label: "Undo", keys: "mod+z" },
+  Command { id: Shortcut.redo, label: "Redo", keys: "mod+shift+z" },
+  Command { id: Shortcut.let_go, label: "Let go", keys: "escape" },
+]
+
+var listener = shortcuts.Listener()
+
+fn run(shortcut: Shortcut) {
+  // In the middle of a drag, any of them just puts the rope back.
+  if desk.is_trying { return desk.drop_trial() }
+  match shortcut {
+    :undo => desk.undo_step()
+    :redo => desk.redo_step()
+    :let_go => selection.clear()
+  }
+}
+
 view Page() {
-  <main class="app" on.keydown.escape={selection.clear()}>
-    <h1>{desk.pasted.name}</h1>
+  <main class="app" on.keydown={if @listener.press(event, @commands) is some(id) { run(id) }}>
+    <TopBar/>
     <Totals/>
     <Workspace/>
   </main>

@@ -1,4 +1,4 @@
-import test_tabs { BrowserTab, browser_only, css }
+import test_tabs { BrowserTab, css }
 import ./page_helpers { open_job, window_at }
 
 with test_tabs
@@ -41,7 +41,6 @@ test "a line lights up its windows, until it's pressed again" {
 }
 
 test "the arrow keys move among the windows, and stop at the edge" {
-  browser_only()
   tab = open_job(order, log)
   tab.click(window_at(2, 2))
   for key in ["up", "left", "right"] { tab.press(key) }

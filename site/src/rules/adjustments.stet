@@ -36,6 +36,11 @@ pub fn Adjustments.apply(edit self, change: Change) {
   }
 }
 
+pub fn Adjustments.after(take self, change: Change) -> Adjustments {
+  @apply(change)
+  self
+}
+
 fn set_or_remove<K: Key + Copy + Owned, V: Copy + Owned>(edit map: Map<K, V>, id: K, wanted: V?) {
   if wanted is some(value) { map[id] = value } else { map.swap_remove(id) }
 }

@@ -5,6 +5,7 @@ import ../rules/building { Spot }
 import ../selection
 import ./geometry { height_of, left_of, top_of, width_of }
 import ./glass { Glass }
+import ./rigging { RopeLines, RopeTags }
 import ./scenery { Scenery }
 
 // The windows are one stop for the Tab key, and the arrow keys move among them.
@@ -20,7 +21,7 @@ pub view Facade() {
   <div class="facade">
     <Zoomable label="Facade" fills={true}>
       <svg viewBox="0 0 {width} {height}" role="group" aria-label="Windows">
-        <Scenery building={desk.building}/>
+        <Scenery building={desk.building}><RopeLines/></Scenery>
         for spot in desk.building.windows() key (spot.floor, spot.drop) {
           <FacadeWindow spot={spot}/>
         }
@@ -34,6 +35,7 @@ pub view Facade() {
             rx="3"
           />
         }
+        <RopeTags/>
       </svg>
     </Zoomable>
   </div>

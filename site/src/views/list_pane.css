@@ -34,8 +34,9 @@ li { min-height: 6px; margin: 0; border-radius: 8px }
 .remark .words { color: var(--muted-foreground) }
 small { grid-column: 2; color: var(--muted-foreground); font-size: 0.76rem; overflow-wrap: anywhere }
 small.adjusted { color: var(--primary-text); font-weight: 600 }
-small.warning, small.problem { color: var(--warning) }
+small.warning { color: var(--warning) }
+small.problem { color: var(--destructive) }
 .problem :global(svg) { display: inline; margin-right: 4px; vertical-align: -2px }
-.unreadable { margin: 2px 0; background: var(--warning-soft) }
+.unreadable { margin: 2px 0; border: 1px dashed var(--destructive); background: var(--destructive-soft) }
 .line:hover { background: var(--muted) }
 .line[aria-pressed="true"] { background: var(--highlight); box-shadow: inset 0 0 0 2px #e3b400 }

@@ -17,10 +17,20 @@
 text { text-anchor: middle; font-size: 14px; font-weight: 700 }
 .drop-number { fill: #fff }
 .floor-number { fill: light-dark(#27405c, #c6d0ee) }
-.office text { font-size: 10.5px; font-weight: 600; fill: light-dark(#4a3526, #f0e6dc) }
 
-.paint-0 rect { fill: light-dark(#fff3dc, #55483f) }
-.paint-1 rect { fill: light-dark(#eee6e0, #49474f) }
-.paint-2 rect { fill: light-dark(#ffe0cf, #5e4442) }
-.paint-3 rect { fill: light-dark(#f3f1cd, #4c4e3e) }
-.paint-4 rect { fill: light-dark(#fde4e8, #54414f) }
+.office {
+  fill: light-dark(#4a3526, #f0e6dc);
+  stroke: var(--paint);
+  stroke-width: 4;
+  stroke-linejoin: round;
+  paint-order: stroke;
+  font-size: 10.5px;
+  font-weight: 600;
+}
+
+rect[class*="paint-"] { fill: var(--paint) }
+.paint-0 { --paint: light-dark(#fff3dc, #55483f) }
+.paint-1 { --paint: light-dark(#eee6e0, #49474f) }
+.paint-2 { --paint: light-dark(#ffe0cf, #5e4442) }
+.paint-3 { --paint: light-dark(#f3f1cd, #4c4e3e) }
+.paint-4 { --paint: light-dark(#fde4e8, #54414f) }

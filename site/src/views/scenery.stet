@@ -3,7 +3,8 @@ import unicode
 import ../rules/building { Building, Office, floor_label }
 import ./geometry { column_width, left_of, middle_of, row_height, street_level, top_of, width_of }
 
-pub view Scenery(building: Building) {
+// The children are drawn over the walls, but under the offices' names.
+pub view Scenery(building: Building, children: view()) {
   live tenants = Set.of(building.offices.map(office => office.name))
 
   <g aria-hidden="true">
@@ -11,14 +12,29 @@ pub view Scenery(building: Building) {
     <g transform="translate(0 {street_level(building)})"><Street building={building}/></g>
     for floor in building.floors { <Storey building={building} floor={floor}/> }
     for i, office in building.offices key i {
-      <OfficeFront
-        office={office}
-        top={top_of(office.floor, building)}
-        tenant={@tenants.position(office.name) else 0}
+      <rect
+        class="paint-{(@tenants.position(office.name) else 0) % 5}"
+        x={left_of(office.first_drop) + 2}
+        y={top_of(office.floor, building) + 1}
+        width={frontage(office) - 4}
+        height={row_height - 4}
+        rx="3"
       />
+    }
+    children()
+    for i, office in building.offices key i {
+      <text
+        class="office paint-{(@tenants.position(office.name) else 0) % 5}"
+        x={left_of(office.first_drop) + frontage(office) / 2}
+        y={top_of(office.floor, building) + 42}
+      >
+        {unicode.truncate(office.name, frontage(office) / 6)}
+      </text>
     }
   </g>
 }
+
+fn frontage(office: Office) -> Int { (office.last_drop - office.first_drop + 1) * column_width }
 
 view Sky(width: Int) {
   <circle class="sun" cx={width - 84} cy="132" r="30"/>
@@ -74,13 +90,4 @@ view Entrance(middle: Int) {
     transform="translate({middle} {row_height})"
     d="M-19 0v-22a19 19 0 0 1 38 0v22zM0 0v-22M-19-22h38"
   />
-}
-
-view OfficeFront(office: Office, top: Int, tenant: Int) {
-  width = (office.last_drop - office.first_drop + 1) * column_width
-
-  <g class="office paint-{tenant % 5}" transform="translate({left_of(office.first_drop)} {top})">
-    <rect x="1.5" y="1" width={width - 3} height={row_height - 4} rx="3"/>
-    <text x={width / 2} y="42">{unicode.truncate(office.name, width / 6)}</text>
-  </g>
 }

@@ -1,0 +1,79 @@
+import test_tabs { BrowserTab, css, open_tab }
+import ../page_helpers { bill, drawing, open_job, window_at }
+
+with test_tabs
+
+const tag = "Drop noted as 2"
+const as_noted: List<Text> = [" xm..", " xm..", ".....", "....."]
+const as_slid: List<Text> = [" .c..", " .c..", ".....", "....."]
+
+fn open_misnoted() -> BrowserTab {
+  tab = open_job("Floors 3-4: window 2", "Drop 2: 4\nDrop 2: 3")
+  tab.resize(1400, 900)
+  tab
+}
+
+fn pull_to(tab: BrowserTab, drop: Int) {
+  tab.hover(tag)
+  tab.pointer_down()
+  tab.hover(window_at(4, 5))
+  tab.hover(window_at(4, drop))
+}
+
+test "mismatches clear during a drag, which is one step to undo and leaves the text alone" {
+  tab = open_misnoted()
+  pull_to(tab, 3)
+  expect drawing(tab) == as_slid and bill(tab) == "2 to bill"
+  tab.pointer_up()
+  expect drawing(tab) == as_slid
+  expect tab.texts(css("#list-log .words")) == ["Drop 2: 4", "Drop 2: 3"]
+  expect tab.is_visible("Slid to drop 3: 1 window on floor 4")
+
+  tab.click("Undo")
+  expect drawing(tab) == as_noted and tab.is_disabled("Undo")
+  tab.click("Redo")
+  expect drawing(tab) == as_slid and tab.is_disabled("Redo")
+}
+
+test "Escape in the middle of a drag puts the rope back" {
+  tab = open_misnoted()
+  pull_to(tab, 3)
+  tab.press("escape")
+  tab.hover(window_at(4, 4))
+  tab.pointer_up()
+  expect drawing(tab) == as_noted and tab.is_disabled("Undo")
+}
+
+test "a touch that the browser takes over puts the rope back" {
+  tab = open_misnoted()
+  tab.finger_down(tag, 20.0, 10.0)
+  tab.finger_move(window_at(4, 3), 15.0, 10.0)
+  expect drawing(tab) == as_slid
+  tab.cancel_touch()
+  expect drawing(tab) == as_noted and tab.is_disabled("Undo")
+}
+
+test "the keys slide a rope as far as one column past the edge, and undo that" {
+  tab = open_misnoted()
+  for _ in 0..4 { tab.press_in(tag, "left") }
+  expect tab.attribute(tag, "aria-valuenow") == "0" and tab.count(css(".stray")) == 2
+  tab.press("ctrl+z")
+  tab.press("ctrl+z")
+  expect drawing(tab) == as_noted and tab.is_disabled("Undo")
+}
+
+test "another tab sees a slide, and Undo can't erase that tab's work" {
+  tab = open_misnoted()
+  tab.press_in(tag, "right")
+  other = open_tab("/")
+  expect drawing(other) == as_slid
+  other.press_in(tag, "right")
+  expect tab.attribute(tag, "aria-valuenow") == "4" and tab.is_disabled("Undo")
+}
+
+test "the page still works when nothing can be saved" {
+  tab = open_misnoted()
+  tab.set_storage_full(true)
+  tab.press_in(tag, "right")
+  expect drawing(tab) == as_slid
+}
