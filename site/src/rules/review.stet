@@ -66,6 +66,12 @@ pub fn Review.strips_on(self, line_number: Int) -> List<Strip> {
   @strips.filter(strip => strip.line_number == line_number)
 }
 
+// The crew's own reason for skipping a window.
+pub fn Review.skip_note(self, spot: Spot) -> Text? {
+  skipping = @strips.filter(strip => strip.skips(spot))
+  skipping.first_where(strip => not strip.descent.skip_note.is_blank())?.descent.skip_note
+}
+
 pub fn Review.times_logged(self) -> Map<Spot, Int> {
   var times = Map<Spot, Int>()
   for spot in @strips.flat_map(strip => strip.windows) { times.increment(spot) }

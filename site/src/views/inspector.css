@@ -7,6 +7,7 @@
   height: 7rem;
   padding: 6px 14px;
   overflow-y: auto;
+  outline: none;
 }
 
 .invitation { flex: 1; margin: 0; color: var(--muted-foreground); text-align: center }

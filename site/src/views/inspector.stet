@@ -2,15 +2,22 @@
 import ../desk
 import ../rules/building { Spot }
 import ../selection
+import ./excuse_form { ExcuseForm }
 import ./glass { Glass }
 
 pub view Inspector() {
-  <section class="inspector" aria-label="Selected window">
+  <section class="inspector" aria-label="Selected window" tabindex="-1">
     if selection.window is some(spot) {
-      <Details key={spot.label()} spot={spot}/>
+      <Details spot={spot}/>
+      if desk.tally.missed.has(spot) { <ExcuseForm key={spot.label()} spot={spot}/> }
+      if desk.tally.excused.has(spot) {
+        <button on.click={desk.adjust(:excuse([spot], none))}>"Count as missed"</button>
+      }
     } else {
       <p class="invitation">
         "Select a window to light up its lines, or a line to light up its windows."
+        <br/>
+        "Drag a tag above the roof to slide its drop across."
       </p>
     }
   </section>

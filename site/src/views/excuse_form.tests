@@ -1,0 +1,53 @@
+import test_tabs
+import ../page_helpers { drawing, open_job, totals, window_at }
+
+with test_tabs
+
+test "an excuse needs a reason, isn't billed, and can be taken back" {
+  tab = open_job("Floor 1", "D1 1")
+  tab.click(window_at(1, 2))
+  tab.type("Reason", " \u{a0}")
+  expect tab.is_disabled("Excuse")
+  tab.type("Reason", "Nesting gulls")
+  tab.press("enter")
+  expect tab.is_visible("Excused: Nesting gulls") and drawing(tab)[3] == "cemmm"
+  expect totals(tab)
+    == "1 to bill, 5 ordered, 1 cleaned, 3 missed, 1 excused, 0 extra, 0 logged twice"
+  tab.click("Count as missed")
+  expect drawing(tab)[3] == "cmmmm"
+}
+
+test "the missed windows of an office or a drop are excused in one step" {
+  tab = open_job("Floors 1-3", "D1 1")
+  tab.click(window_at(1, 2))
+  tab.type("Reason", "Scaffold")
+  tab.type("Windows to excuse", "2 missed in this office")
+  tab.click("Excuse")
+  expect drawing(tab) == [" ....", " mmmm", "mmmmm", "ceemm"]
+
+  tab.click("Undo")
+  tab.type("Reason", "Scaffold")
+  tab.type("Windows to excuse", "3 missed on this drop")
+  tab.click("Excuse")
+  expect drawing(tab) == [" ....", " emmm", "memmm", "cemmm"]
+}
+
+test "the crew's reason is offered, and a half-typed one doesn't follow to the next window" {
+  tab = open_job("Floor 1", "D2 all skip 1 (blind down)")
+  tab.click(window_at(1, 3))
+  tab.type("Reason", "Scaff")
+  tab.click(window_at(1, 2))
+  expect tab.value("Reason") == "blind down"
+  tab.click(window_at(1, 4))
+  expect tab.value("Reason") == ""
+}
+
+test "an excused window that turns out to be cleaned is counted only as cleaned" {
+  tab = open_job("Floor 1: window 2", "D1 1")
+  tab.click(window_at(1, 2))
+  tab.type("Reason", "Scaffold")
+  tab.click("Excuse")
+  tab.press_in("Drop noted as 1", "right")
+  expect totals(tab)
+    == "1 to bill, 1 ordered, 1 cleaned, 0 missed, 0 excused, 0 extra, 0 logged twice"
+}
