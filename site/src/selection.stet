@@ -52,8 +52,10 @@ pub fn select_window(spot: Spot) {
   if @log_lines.first() is some(line) { Window.scroll_into_view("line-log-{line.number}") }
 }
 
+pub fn is_line(side: Side, id: LineId) -> Bool { @selected == :line(side, id) }
+
 pub fn toggle_line(side: Side, id: LineId) {
-  @selected = if @selected == :line(side, id) { :nothing } else { :line(side, id) }
+  @selected = if is_line(side, id) { :nothing } else { :line(side, id) }
 }
 
 pub fn clear() { @selected = :nothing }

@@ -1,4 +1,5 @@
 // Says where windows are, in the manager's terms or the crew's.
+import ../notation/lines { Fix }
 import ./building { Building, Spot, floor_label }
 import ./review { Strip }
 
@@ -31,4 +32,11 @@ pub fn describe_strip(strip: Strip, building: Building) -> Text {
   }
 
   text
+}
+
+pub fn describe_fix(fix: Fix) -> Text {
+  match fix {
+    :read_as(words) => "Read as “{words}”"
+    :set_aside => "Set aside"
+  }
 }

@@ -5,6 +5,7 @@ import ../notation/lines { Line }
 import ../rules/adjustments { Side }
 import ../rules/wording { describe_order, describe_strip }
 import ../selection
+import ./line_tools { FixTools, SlideTools }
 
 pub view OrderPane() {
   <ListPane side={:order} title="Manager's order" subtitle="By floor and office">
@@ -57,6 +58,10 @@ view LineRow<T: Owned + Copy + Equal>(side: Side, line: Line<T>, children: view(
           <small class="problem"><Icon name={icons.triangle_alert}/>"Not counted. {why}"</small>
         }
       </button>
+      <FixTools side={side} id={line.id} fix={line.fix} is_unreadable={line.problem() is not none}/>
+      if side == :log and line.reading is :understood(_) and selection.is_line(side, line.id) {
+        <SlideTools strips={desk.review.strips_on(line.number)}/>
+      }
     }
   </li>
 }
