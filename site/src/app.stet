@@ -1,6 +1,8 @@
+import widgets/dialog { ConfirmDialog }
 import widgets/shortcuts { Command }
 import ./desk
 import ./selection
+import ./views/editor { Editor }
 import ./views/top_bar { TopBar }
 import ./views/totals { Totals }
 import ./views/workspace { Workspace }
@@ -30,5 +32,7 @@ view Page() {
     <TopBar/>
     <Totals/>
     <Workspace/>
+    <Editor/>
+    <ConfirmDialog/>
   </main>
 }

@@ -2,7 +2,7 @@
 import storage
 import extra/undo { History }
 import ./rules/adjustments { Adjustments, Change }
-import ./rules/job { Job }
+import ./rules/job { Job, Pasted }
 import ./rules/lists { read_lists }
 import ./rules/review { Review, reconcile }
 import ./sample
@@ -14,6 +14,7 @@ var history = History<Adjustments>.new()
 var trial: Change? = none
 
 pub live pasted = @saved.value.pasted
+pub live is_sample = @pasted == sample.marlowe_house
 pub live adjustments = @saved.value.adjustments
 pub live lists = read_lists(@saved.value)
 pub live building = @lists.building
@@ -29,6 +30,13 @@ pub live times_logged = @review.times_logged()
 pub live is_trying = @trial is not none
 pub live can_undo = @history.can_undo()
 pub live can_redo = @history.can_redo()
+
+pub fn paste(texts: Pasted) { update(job => job.paste(texts)) }
+
+pub fn start(texts: Pasted) {
+  @saved.set(Job(texts))
+  forget_steps()
+}
 
 pub fn adjust(change: Change) { update(job => job.adjust(edit @history, change)) }
 

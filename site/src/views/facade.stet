@@ -3,7 +3,7 @@ import extra/zoomable { Zoomable }
 import ../desk
 import ../rules/building { Spot }
 import ../selection
-import ./geometry { height_of, left_of, top_of, width_of }
+import ./geometry { height_of, place_of, width_of }
 import ./glass { Glass }
 import ./rigging { RopeLines, RopeTags }
 import ./scenery { Scenery }
@@ -28,8 +28,7 @@ pub view Facade() {
         for i, spot in desk.review.strips.flat_map(strip => strip.strays) key i {
           <rect
             class="stray"
-            x={left_of(spot.drop) + 7}
-            y={top_of(spot.floor, desk.building) + 6}
+            transform={place_of(spot, desk.building)}
             width="34"
             height="24"
             rx="3"
@@ -54,7 +53,7 @@ view FacadeWindow(spot: Spot) {
     tabindex={if spot == @tab_stop { 0 } else { -1 }}
     aria-pressed={spot == selection.window}
     aria-label="{spot.label()}: {@status.label}{@repeats}"
-    transform="translate({left_of(spot.drop) + 7} {top_of(spot.floor, desk.building) + 6})"
+    transform={place_of(spot, desk.building)}
     on.click={selection.select_window(spot)}
     on.keydown={move_selection(spot, event)}
   >

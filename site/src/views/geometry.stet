@@ -1,5 +1,5 @@
 // Where things are in the drawing, in its own units.
-import ../rules/building { Building }
+import ../rules/building { Building, Spot }
 
 pub const column_width = 48
 pub const row_height = 48
@@ -21,3 +21,8 @@ pub fn street_level(building: Building) -> Int { sky_height + building.floors.si
 pub fn width_of(building: Building) -> Int { left_of(building.drop_count + 2) + side_margin }
 
 pub fn height_of(building: Building) -> Int { street_level(building) + street_height }
+
+// The transform that puts a pane of glass in its place.
+pub fn place_of(spot: Spot, building: Building) -> Text {
+  "translate({left_of(spot.drop) + 7} {top_of(spot.floor, building) + 6})"
+}

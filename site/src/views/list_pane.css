@@ -11,6 +11,7 @@ header {
   border-bottom: 1px solid var(--border);
 }
 
+.empty { margin: 14px }
 hgroup { gap: 0 }
 h2 { margin: 0; font-size: 1.15rem }
 hgroup p { margin: 0; font-size: 0.78rem }

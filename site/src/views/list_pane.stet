@@ -3,12 +3,14 @@ import icons { Icon }
 import ../desk
 import ../notation/lines { Line }
 import ../rules/adjustments { Side }
+import ../rules/documents { Document }
 import ../rules/wording { describe_order, describe_strip }
 import ../selection
+import ./editor
 import ./line_tools { FixTools, SlideTools }
 
 pub view OrderPane() {
-  <ListPane side={:order} title="Manager's order" subtitle="By floor and office">
+  <ListPane document={:order} subtitle="By floor and office">
     for line in desk.lists.order key (line.id.words, line.id.repeat) {
       <LineRow side={:order} line={line}>
         if line.reading is :understood(spots) {
@@ -20,7 +22,7 @@ pub view OrderPane() {
 }
 
 pub view LogPane() {
-  <ListPane side={:log} title="Crew's log" subtitle="By drop, from the roof down">
+  <ListPane document={:log} subtitle="By drop, from the roof down">
     for line in desk.lists.log key (line.id.words, line.id.repeat) {
       <LineRow side={:log} line={line}>
         for strip in desk.review.strips_on(line.number) key strip.id.noted_drop {
@@ -33,12 +35,20 @@ pub view LogPane() {
   </ListPane>
 }
 
-view ListPane(side: Side, title: Str, subtitle: Str, children: view()) {
-  <section id="list-{side.name}" class="list-pane" aria-label={title}>
+view ListPane(document: Document, subtitle: Str, children: view()) {
+  <section id="list-{document.name}" class="list-pane" aria-label={document.title}>
     <header>
-      <hgroup><h2>{title}</h2><p>{subtitle}</p></hgroup>
+      <hgroup><h2>{document.title}</h2><p>{subtitle}</p></hgroup>
+      <button class="small" aria-label="Paste or edit the {document.noun}" on.click={editor.open(document)}>"Paste or edit"</button>
     </header>
-    <ol>children()</ol>
+    if document.text_in(desk.pasted).is_blank() {
+      <div class="empty">
+        <p>"Nothing here yet."</p>
+        <button on.click={editor.open(document)}><Icon name={icons.clipboard_paste}/>"Paste the {document.noun}"</button>
+      </div>
+    } else {
+      <ol>children()</ol>
+    }
   </section>
 }
 

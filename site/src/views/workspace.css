@@ -4,3 +4,4 @@
 .stage { display: flex; flex-direction: column; height: 100% }
 .picture { height: min(85vw, 70dvh) }
 .side-by-side .picture { flex: 1; height: auto; min-height: 0 }
+.empty { flex: 1; place-content: center; border: 0; border-radius: 0; background: var(--sky) }

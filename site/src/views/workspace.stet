@@ -1,6 +1,8 @@
 // The facade, with a list on each side of it, or below it on a narrow screen.
 import extra/panes { Pane, Panes }
+import ../desk
 import ../screen
+import ./editor
 import ./facade { Facade }
 import ./inspector { Inspector }
 import ./list_pane { LogPane, OrderPane }
@@ -35,7 +37,14 @@ pub view Workspace() {
 
 view Stage() {
   <div class="stage">
-    <div class="picture"><Facade/></div>
-    <Inspector/>
+    if desk.building.floors.is_empty() {
+      <div class="empty">
+        <p>"Say which offices are on each floor, and the facade will be drawn here."</p>
+        <button class="primary" on.click={editor.open(:plan)}>"Describe the building"</button>
+      </div>
+    } else {
+      <div class="picture"><Facade/></div>
+      <Inspector/>
+    }
   </div>
 }

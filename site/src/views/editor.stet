@@ -1,0 +1,107 @@
+// The dialog in which a list or the building's plan is pasted.
+import extra/code_view { CodeField, Mark }
+import widgets/dialog { AlertDialog }
+import ../desk
+import ../rules/building { Building }
+import ../rules/documents { Document, Problem }
+import ../rules/job { Job, Pasted }
+import ../rules/lists { read_lists }
+import ./geometry { height_of, place_of, width_of }
+import ./glass { Glass }
+import ./scenery { Scenery }
+
+var open_document: Document? = none
+
+pub fn open(document: Document) { @open_document = document }
+
+pub view Editor() {
+  if @open_document is some(document) { <EditorDialog key={document.name} document={document}/> }
+}
+
+view EditorDialog(document: Document) {
+  var text = document.text_in(desk.pasted)
+  var name: Text = desk.pasted.name
+  live draft = Pasted { ..document.replaced_in(desk.pasted, @text), name: @name }
+  live lists = read_lists(Job(@draft))
+  live problems = document.problems_in(@lists)
+
+  action cancel() {
+    skip if running
+
+    if @draft == desk.pasted
+        or await dialog.confirm(
+          "Discard your changes?",
+          accept: "Discard",
+          decline: "Keep editing",
+        ) {
+      @open_document = none
+    }
+  }
+
+  fn save() {
+    desk.paste(@draft)
+    @open_document = none
+  }
+
+  <AlertDialog class="editor" aria-label="Edit the {document.noun}" on.close={cancel()}>
+    <form on.submit={save()}>
+      <h2>{document.title}</h2>
+      <div class="halves">
+        <div class="stack">
+          if document == :plan { <label>"Name" <input value={edit @name}/></label> }
+          <CodeField
+            autofocus
+            aria-label="Pasted text"
+            value={edit @text}
+            marks={@problems.map(it => Mark { line: it.line_number, start: 0, end: it.text.size })}
+          />
+          if not @text.is_blank() { <Problems problems={@problems}/> }
+        </div>
+        <div class="stack">
+          if document == :plan and not @lists.building.floors.is_empty() {
+            <Preview building={@lists.building}/>
+          }
+          <Guide document={document}/>
+        </div>
+      </div>
+      <footer>
+        <button type="button" on.click={cancel()}>"Cancel"</button>
+        <button class="primary">"Use this {document.noun}"</button>
+      </footer>
+    </form>
+  </AlertDialog>
+}
+
+view Problems(problems: List<Problem>) {
+  <ul class="problems">
+    for problem in problems {
+      <li class="danger">"Line {problem.line_number}: {problem.why}"</li>
+    }
+    if problems.is_empty() { <li class="success">"Every line can be read."</li> }
+  </ul>
+}
+
+view Guide(document: Document) {
+  <dl class="guide" aria-label="Examples">
+    for (example, meaning) in document.examples() key example {
+      <dt>{example}</dt>
+      <dd>{meaning}</dd>
+    }
+    <dt>"# Anything"</dt>
+    <dd>"A note, which isn't counted"</dd>
+  </dl>
+}
+
+view Preview(building: Building) {
+  <svg
+    class="preview"
+    viewBox="0 0 {width_of(building)} {height_of(building)}"
+    role="img"
+    aria-label="Preview"
+  >
+    <Scenery building={building}/>
+    for i, spot in building.windows() key i {
+      <g transform={place_of(spot, building)}><Glass status={:unlisted}/></g>
+    }
+  </svg>
+}

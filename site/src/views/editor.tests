@@ -1,0 +1,65 @@
+import test_tabs { BrowserTab, css, open_tab }
+import ../page_helpers { bill, open_job, window_at }
+
+with test_tabs
+
+fn paste(tab: BrowserTab, opener: Str, noun: Str, text: Str) {
+  tab.click(opener)
+  tab.type("Pasted text", text)
+  tab.click("Use this {noun}")
+}
+
+test "a job at a new building goes from nothing to a bill, and outlasts a reload" {
+  tab = open_tab("/")
+  tab.click("New job")
+  tab.click("At another building")
+  expect bill(tab) == "0 to bill"
+  paste(tab, "Describe the building", "building", "Floors 1-3: Acme 1-2, Bolt 3")
+  paste(tab, "Paste the order", "order", "  Floors 2-3: Acme\n\n???")
+  paste(tab, "Paste the log", "log", "Drops 2-3: all")
+  tab.reload()
+  expect bill(tab) == "2 to bill" and tab.count(css(".window")) == 9
+  tab.click("Paste or edit the order")
+  expect tab.value("Pasted text") == "  Floors 2-3: Acme\n\n???"
+}
+
+test "the plan is previewed and checked as it's typed, and isn't discarded unasked" {
+  tab = open_job("Floor 1", "D1 1")
+  tab.click("Building")
+  tab.type("Pasted text", "1: Acme 1-3\n2:")
+  expect tab.count(css(".preview .pane")) == 3
+  expect tab.texts(css(".problems li")) == ["Line 2: This floor has no offices."]
+  tab.click("Cancel")
+  tab.click("Keep editing")
+  expect tab.value("Pasted text") == "1: Acme 1-3\n2:"
+  tab.click("Cancel")
+  tab.click("Discard")
+  expect tab.count(css(".window")) == 18
+}
+
+test "a slide outlasts an edit of other lines, but not a new job" {
+  tab = open_job("Floor 1: window 2", "D1 1")
+  tab.press_in("Drop noted as 1", "right")
+  paste(tab, "Paste or edit the log", "log", "D5 all\nD1 1")
+  expect bill(tab) == "1 to bill"
+
+  tab.click("New job")
+  tab.click("At this building")
+  tab.click("Cancel")
+  expect bill(tab) == "1 to bill"
+  tab.click("New job")
+  tab.click("At this building")
+  tab.click("Start over")
+  paste(tab, "Paste the order", "order", "Floor 1: window 2")
+  paste(tab, "Paste the log", "log", "D1 1")
+  expect bill(tab) == "0 to bill" and tab.is_disabled("Undo")
+}
+
+test "the selected window can be taken out of the building" {
+  tab = open_job("Floor 4", "")
+  tab.press_in(window_at(4, 5), "enter")
+  expect tab.count(css(".verdict")) == 1
+  paste(tab, "Building", "building", "1: 1-2")
+  expect tab.count(css(".verdict")) == 0
+  expect tab.is_visible("Not counted. This building has no floor 4.")
+}
