@@ -25,4 +25,5 @@
   max-width: 110rem;
   margin: 0 auto;
   padding: 12px 16px 48px;
+  print-color-adjust: exact;
 }

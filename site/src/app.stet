@@ -1,8 +1,10 @@
 import widgets/dialog { ConfirmDialog }
 import widgets/shortcuts { Command }
+import widgets/toasts { ToastList }
 import ./desk
 import ./selection
 import ./views/editor { Editor }
+import ./views/results { Results }
 import ./views/top_bar { TopBar }
 import ./views/totals { Totals }
 import ./views/workspace { Workspace }
@@ -32,7 +34,9 @@ view Page() {
     <TopBar/>
     <Totals/>
     <Workspace/>
+    <Results/>
     <Editor/>
+    <ToastList/>
     <ConfirmDialog/>
   </main>
 }

@@ -3,3 +3,7 @@ hgroup { display: flex; flex-flow: row wrap; align-items: baseline; gap: 0 14px;
 h1 { margin: 0; font-size: 1.6rem; white-space: nowrap }
 p { margin: 0; font-size: 1.05rem; overflow-wrap: anywhere }
 .row { --gap: 4px }
+
+@media print {
+  .row { display: none }
+}

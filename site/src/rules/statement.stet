@@ -1,0 +1,67 @@
+// The result, by office for the manager and by drop for the crew.
+import fields { Fields }
+import ./building { Building, floor_label }
+import ./lists { Lists }
+import ./review { Review }
+import ./tally { Tally }
+import ./wording { count_windows, floors_of }
+
+pub data OfficeRow { floor: Int, office: Text, ordered: Int, cleaned: Int, missed: Int, excused: Int, extra: Int }
+pub OfficeRow is Fields
+
+// Leaves out the offices that are in neither list.
+pub fn office_rows(tally: Tally, building: Building) -> List<OfficeRow> {
+  groups = building.windows().group_by(spot => (spot.floor, building.office_name(spot) else ""))
+  rows = groups.map((place, spots) => OfficeRow {
+    floor: place.0,
+    office: place.1,
+    ordered: spots.count(spot => tally.ordered.has(spot)),
+    cleaned: spots.count(spot => tally.cleaned.has(spot)),
+    missed: spots.count(spot => tally.missed.has(spot)),
+    excused: spots.count(spot => tally.excused.has(spot)),
+    extra: spots.count(spot => tally.extra.has(spot)),
+  })
+
+  rows.filter(row => row.ordered > 0 or row.extra > 0)
+}
+
+// These are in the log's own notation, so they can be added to it once they're done.
+pub fn return_lines(review: Review, building: Building) -> List<Text> {
+  missed = review.tally.missed.keys()
+  review.return_drops().map(drop => "Drop {drop}: {floors_of(missed.filter(spot => spot.drop == drop), building)}")
+}
+
+pub fn caveat(lists: Lists) -> Text? {
+  count = lists.unreadable_count()
+  if count == 0 { return none }
+  "{count.with_noun("line", "lines")} couldn't be read, so these counts may change."
+}
+
+pub fn summary(name: Str, lists: Lists, review: Review) -> Text {
+  tally = review.tally
+  counts = """
+    To bill: {count_windows(tally.to_bill())}
+    {tally.ordered.size} ordered = {tally.cleaned.size} cleaned + {tally.missed.size} missed + {tally.excused.size} excused
+    {tally.extra.size} extra, {tally.logged_twice.size} logged twice
+    """
+  ordered_rows = office_rows(tally, lists.building).filter(row => row.ordered > 0)
+
+  parts: List<Text> = [
+    name,
+    caveat(lists) else "",
+    counts,
+    section("Cleaned", ordered_rows.map(describe_row)),
+    section("Excused", tally.excused.map((spot, reason) => "{spot.label()}: {reason}")),
+    section("Return visit", return_lines(review, lists.building)),
+  ]
+  parts.filter(part => not part.is_blank()).join("\n\n")
+}
+
+fn describe_row(row: OfficeRow) -> Text {
+  office = if row.office.is_empty() { "" } else { ", {row.office}" }
+  "Floor {floor_label(row.floor)}{office}: {row.cleaned} of {row.ordered}"
+}
+
+fn section(title: Str, lines: [Text]) -> Text {
+  if lines.is_empty() { "" } else { "{title}\n{lines.join("\n")}" }
+}

@@ -1,0 +1,25 @@
+.card { --gap: 14px; border-radius: 14px }
+h2, h3, p { margin: 0 }
+.body { display: grid; grid-template-columns: 22rem minmax(0, 1fr); align-items: start; gap: 20px }
+.result { padding: 16px 18px; border-radius: 12px; break-inside: avoid }
+.result h3 { font-size: 0.9rem }
+.result strong { font: 700 2.3rem/1.25 var(--font-heading) }
+.result p { font-size: 0.85rem }
+.to-bill { background: light-dark(#d5f7f0, #123d39) }
+.return-visit { background: light-dark(#ffe9dc, #452a20) }
+ul { margin: 10px 0 0; padding: 0; list-style: none }
+li { margin: 0; padding: 6px 0; border-top: 1px solid #a5603c44; font: 0.85rem var(--font-pasted) }
+.flag { margin-right: -8px; padding: 2px 8px; border-radius: 1em; background: var(--glass); color: var(--mark) }
+
+@media screen {
+  .offices { max-height: 34rem }
+}
+
+@media (width < 60rem) {
+  .body { grid-template-columns: minmax(0, 1fr) }
+}
+
+@media print {
+  .card { padding: 0; border: 0 }
+  button { display: none }
+}

@@ -1,0 +1,93 @@
+// What the owner finishes with: a count to bill, and the drops to go back for.
+import icons { Icon }
+import extra/data_table { column }
+import widgets/toasts
+import ../desk
+import ../rules/building { floor_label }
+import ../rules/statement { caveat, office_rows, return_lines, summary }
+import ../rules/wording { count_windows }
+
+live tally = desk.settled_review.tally
+
+action copy_summary() {
+  skip if running
+
+  if await Clipboard.write(summary(desk.pasted.name, desk.lists, desk.settled_review)) {
+    toasts.show("The statement is copied.", kind: :success)
+  } else {
+    toasts.show("This browser wouldn't copy it.", kind: :error)
+  }
+}
+
+pub view Results() {
+  <section id="statement" class="card stack" aria-label="Statement">
+    <header class="row">
+      <h2>"Statement"</h2>
+      <button class="end" on.click={copy_summary()}>
+        <Icon name={icons.clipboard_copy}/>"Copy as text"
+      </button>
+      <button on.click={Window.print()}><Icon name={icons.printer}/>"Print"</button>
+    </header>
+    if caveat(desk.lists) is some(warning) { <p class="alert warning">{warning}</p> }
+    <div class="body">
+      <div class="stack"><Bill/><ReturnVisit/></div>
+      <Offices/>
+    </div>
+  </section>
+}
+
+view Bill() {
+  <div class="result to-bill">
+    <h3>"To bill"</h3>
+    <strong>{count_windows(@tally.to_bill())}</strong>
+    <p>"Each was ordered and cleaned. Extras and repeats aren't billed."</p>
+  </div>
+}
+
+view ReturnVisit() {
+  live lines = return_lines(desk.settled_review, desk.building)
+
+  <div class="result return-visit">
+    <h3>"Return visit"</h3>
+    if @lines.is_empty() {
+      <strong>"No drops"</strong>
+      <p>"There are no missed windows to go back for."</p>
+    } else {
+      <strong>{@lines.size.with_noun("drop", "drops")}</strong>
+      <p>"The fewest that will catch the {count_windows(@tally.missed.size)} missed."</p>
+      <ul>
+        for line in @lines { <li>{line}</li> }
+      </ul>
+    }
+  </div>
+}
+
+view Offices() {
+  live columns = [
+    column("office", "Office"), column("floor", "Floor"), column("ordered", "Ordered"),
+    column("cleaned", "Cleaned"), column("missed", "Missed"), column("excused", "Excused"),
+    column("extra", "Extra"),
+  ]
+  live rows = office_rows(@tally, desk.building)
+  live table = data_table.table(@rows, row => "{row.floor} {row.office}", @columns, is_paged: false)
+
+  <data_table.Table
+    class="offices"
+    table={@table}
+    label="Windows by office"
+    cards={false}
+    empty="Neither list has any windows yet."
+  >
+    view cell(row, field) {
+      text = @table.cell_text(row, field)
+      match field {
+        "floor" => "{floor_label(row.floor)}"
+        "missed" | "excused" | "extra" if text != "0" => <b class="flag" data-status={field}>
+          {text}
+        </b>
+        "missed" | "excused" | "extra" => <span class="muted">{text}</span>
+        else => "{text}"
+      }
+    }
+  </data_table.Table>
+}

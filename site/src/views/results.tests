@@ -1,0 +1,62 @@
+import test_tabs { BrowserTab, css }
+import ../page_helpers { open_job, window_at }
+
+with test_tabs
+
+const order = "Floors 1-2\nFloor 4: window 4"
+const log = "D1 all\nD2 3-1\nD2 1\nD3 1\nD4 1"
+
+fn open_with_excuse() -> BrowserTab {
+  tab = open_job(order, "{log}\nD5 some")
+  tab.press_in(window_at(2, 3), "enter")
+  tab.type("Reason", "Scaffold")
+  tab.click("Excuse")
+  tab
+}
+
+test "the statement has the bill, each office, and drops for just what's still missed" {
+  tab = open_with_excuse()
+  expect tab.texts(css(".result strong")) == ["6 windows", "2 drops"]
+  expect tab.is_visible("The fewest that will catch the 4 windows missed.")
+  expect tab.texts(css(".return-visit li")) == ["Drop 4: floor 2", "Drop 5: floors 4, 2–1"]
+  expect tab.is_visible("1 line couldn't be read, so these counts may change.")
+  expect tab.texts(css("tbody td")).chunks(7).list().map(row => row.join(" ")) == [
+    "Cove 4 1 0 1 0 0", "Cove 3 0 0 0 0 1", "Acme 2 3 2 0 1 0", "Bolt 2 2 0 2 0 0",
+    "Acme 1 3 3 0 0 0", "Bolt 1 2 1 1 0 0",
+  ]
+}
+
+test "the statement can be copied as text" {
+  tab = open_with_excuse()
+  tab.click("Copy as text")
+  expect tab.copied() == """
+    Mill
+
+    1 line couldn't be read, so these counts may change.
+
+    To bill: 6 windows
+    11 ordered = 6 cleaned + 4 missed + 1 excused
+    1 extra, 1 logged twice
+
+    Cleaned
+    Floor 4, Cove: 0 of 1
+    Floor 2, Acme: 2 of 3
+    Floor 2, Bolt: 0 of 2
+    Floor 1, Acme: 3 of 3
+    Floor 1, Bolt: 1 of 2
+
+    Excused
+    Floor 2, drop 3: Scaffold
+
+    Return visit
+    Drop 4: floor 2
+    Drop 5: floors 4, 2–1
+    """
+}
+
+test "adding the return visit to the log leaves nothing missed" {
+  visit = open_job(order, log).texts(css(".return-visit li")).join("\n")
+  tab = open_job(order, "{log}\n{visit}")
+  expect tab.texts(css(".result strong")) == ["11 windows", "No drops"]
+  expect tab.count(css("#statement .alert")) == 0
+}
