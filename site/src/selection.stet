@@ -58,4 +58,10 @@ pub fn toggle_line(side: Side, id: LineId) {
   @selected = if is_line(side, id) { :nothing } else { :line(side, id) }
 }
 
+pub fn show_line(side: Side, number: Int) {
+  id = if side == :order { desk.lists.order[number - 1].id } else { desk.lists.log[number - 1].id }
+  @selected = :line(side, id)
+  Window.scroll_into_view("line-{side.name}-{number}")
+}
+
 pub fn clear() { @selected = :nothing }

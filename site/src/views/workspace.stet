@@ -6,6 +6,7 @@ import ./editor
 import ./facade { Facade }
 import ./inspector { Inspector }
 import ./list_pane { LogPane, OrderPane }
+import ./prompts { Prompts }
 
 const layout = [
   Pane { label: "Order", size: 300, least: 220 },
@@ -43,6 +44,7 @@ view Stage() {
         <button class="primary" on.click={editor.open(:plan)}>"Describe the building"</button>
       </div>
     } else {
+      <Prompts/>
       <div class="picture"><Facade/></div>
       <Inspector/>
     }

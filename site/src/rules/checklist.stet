@@ -1,0 +1,50 @@
+// What's worth a look before the invoice goes out.
+import ./building { Spot }
+import ./documents { Document }
+import ./lists { Lists }
+import ./review { Review }
+import ./suggestions { Suggestion, suggest_slides }
+
+pub type Step = slide(Suggestion) | show_line(Document, Int) | show_window(Spot)
+
+pub data Prompt { headline: Text, detail: Text, step: Step }
+
+pub fn prompts_for(lists: Lists, review: Review) -> List<Prompt> {
+  var prompts = suggest_slides(review, lists.building).map(slide_prompt)
+  for document in Document.all {
+    for problem in document.problems_in(lists) {
+      prompts.push(Prompt {
+        headline: "Line {problem.line_number} of the {document.noun} can't be read.",
+        detail: problem.text,
+        step: :show_line(document, problem.line_number),
+      })
+    }
+  }
+
+  for strip in review.strips.filter(it => it.is_astray()) {
+    prompts.push(Prompt {
+      headline: "Drop {strip.drop} is logged where there's no window.",
+      detail: strip.id.line.words,
+      step: :show_line(:log, strip.line_number),
+    })
+  }
+
+  for spot in review.tally.missed {
+    note = review.skip_note(spot) else continue
+    prompts.push(Prompt { headline: "{spot.label()} was skipped.", detail: "The crew wrote “{note}”.", step: :show_window(spot) })
+  }
+
+  prompts
+}
+
+fn slide_prompt(suggestion: Suggestion) -> Prompt {
+  drops = suggestion.strips.map(strip => strip.drop).sorted()
+  (first, last) = (drops[0], drops[drops.size - 1])
+  subject = if first == last { "Drop {first} looks" } else { "Drops {first}–{last} look" }
+  direction = if suggestion.distance < 0 { "left" } else { "right" }
+  Prompt {
+    headline: "{subject} one column over.",
+    detail: "A slide to the {direction} would clear {suggestion.cleared} mismatches.",
+    step: :slide(suggestion),
+  }
+}

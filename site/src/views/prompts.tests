@@ -1,0 +1,47 @@
+import test_tabs { BrowserTab, css, open_tab }
+import ../page_helpers { bill, open_job, totals }
+
+with test_tabs
+
+fn prompt(tab: BrowserTab) -> Text { tab.texts(css(".prompts strong, .prompts p span")).join(" ") }
+
+fn reword(tab: BrowserTab, line: Str, words: Str) {
+  tab.click(css("{line} button", text: "Read it as…"))
+  tab.type("Read it as", words)
+  tab.click("Use this reading")
+}
+
+test "following the prompts settles the sample" {
+  tab = open_tab("/")
+  expect prompt(tab)
+    == "Drop 8 looks one column over. A slide to the right would clear 16 mismatches."
+  tab.click("Slide it")
+  expect bill(tab) == "88 to bill"
+
+  expect prompt(tab) == "Line 9 of the order can't be read. and the florist's two by the door"
+  reword(tab, "#line-order-9", "Ground: florist 1-2")
+  tab.click("Show me")
+  expect tab.texts(css(".line[aria-pressed=true] .words")) == ["Drop 14: six, five, 3-1"]
+  reword(tab, "#line-log-15", "Drop 14: 6, 5, 3-1")
+
+  expect prompt(tab) == "Floor 7, drop 4 was skipped. The crew wrote “window left open”."
+  tab.click("Show me")
+  tab.click("Excuse")
+  expect prompt(tab) == "Nothing more to check. 95 windows to bill, and 1 drop to go back for."
+  expect totals(tab)
+    == "95 to bill, 98 ordered, 95 cleaned, 2 missed, 1 excused, 0 extra, 2 logged twice"
+}
+
+test "a prompt can be passed over, and comes round again" {
+  tab = open_job("Hello", "D1 3")
+  tab.click("Next thing to check")
+  expect prompt(tab) == "Drop 1 is logged where there's no window. D1 3"
+  tab.click("Next thing to check")
+  expect prompt(tab) == "Line 1 of the order can't be read. Hello"
+}
+
+test "a double click accepts only the slide that was on show" {
+  tab = open_job("Floors 1-2: windows 1, 5", "D2 2-1\nD4 2-1")
+  tab.double_click("Slide it")
+  expect bill(tab) == "2 to bill" and tab.is_visible("Slide it")
+}
