@@ -3,6 +3,7 @@ import widgets/shortcuts { Command }
 import widgets/toasts { ToastList }
 import ./desk
 import ./selection
+import ./views/adjustment_list { AdjustmentList }
 import ./views/editor { Editor }
 import ./views/results { Results }
 import ./views/top_bar { TopBar }
@@ -35,6 +36,7 @@ view Page() {
     <Totals/>
     <Workspace/>
     <Results/>
+    <AdjustmentList/>
     <Editor/>
     <ToastList/>
     <ConfirmDialog/>

@@ -1,0 +1,37 @@
+// Lists the adjustments in words, so that none affects the bill unseen.
+import ../notation/lines { Fix, Line, LineId }
+import ./adjustments { Adjustments, Change, Side }
+import ./lists { Lists }
+import ./review { Review }
+import ./wording { describe_fix }
+
+// An adjustment falls out of use if its line is edited, or its window is no longer missed.
+pub data Entry { subject: Text, action: Text, is_in_use: Bool, removal: Change }
+
+pub fn entries(adjustments: Adjustments, lists: Lists, review: Review) -> List<Entry> {
+  slides = adjustments.slides.map((id, drop) => Entry {
+    subject: id.line.words,
+    action: "Slid from drop {id.noted_drop} to {drop}",
+    is_in_use: review.strips.any(strip => strip.id == id and strip.is_slid()),
+    removal: :slide([(id, id.noted_drop)]),
+  })
+
+  excuses = adjustments.excuses.map((spot, reason) => Entry {
+    subject: spot.label(),
+    action: "Excused: {reason}",
+    is_in_use: review.tally.excused.has(spot),
+    removal: :excuse([spot], none),
+  })
+
+  order_fixes = fix_entries(:order, adjustments.order_fixes, lists.order)
+  slides + excuses + order_fixes + fix_entries(:log, adjustments.log_fixes, lists.log)
+}
+
+fn fix_entries<T>(side: Side, fixes: Map<LineId, Fix>, lines: [Line<T>]) -> List<Entry> {
+  fixes.map((id, fix) => Entry {
+    subject: id.words,
+    action: describe_fix(fix),
+    is_in_use: lines.any(line => line.id == id and line.fix is not none),
+    removal: :fix(side, id, none),
+  })
+}

@@ -1,0 +1,36 @@
+import test_tabs { BrowserTab, css, in_row }
+import ../page_helpers { drawing, open_job, window_at }
+
+with test_tabs
+
+fn open_adjusted() -> BrowserTab {
+  tab = open_job("Hello\nFloor 1", "D1 1")
+  tab.press_in("Drop noted as 1", "right")
+  tab.press_in(window_at(1, 4), "enter")
+  tab.type("Reason", "Scaffold")
+  tab.click("Excuse")
+  tab.click("Set aside")
+  tab
+}
+
+test "after a reload, each adjustment can still be removed by itself" {
+  tab = open_adjusted()
+  tab.reload()
+  expect tab.texts(css(".action")) == ["Slid from drop 1 to 2", "Excused: Scaffold", "Set aside"]
+  expect tab.texts(css("#adjustments small")) == ["D1 1", "Floor 1, drop 4", "Hello"]
+  tab.click(in_row("D1 1", "Remove"))
+  expect drawing(tab)[3] == "cmmem"
+  tab.click(in_row("Hello", "Remove"))
+  tab.click("Remove")
+  expect drawing(tab)[3] == "cmmmm" and tab.count(css(".unreadable")) == 1
+}
+
+test "an adjustment that a new log has overtaken says so" {
+  tab = open_adjusted()
+  expect tab.count(css("#adjustments .badge")) == 0
+  tab.click("Paste or edit the log")
+  tab.type("Pasted text", "D4 1")
+  tab.click("Use this log")
+  expect tab.texts(css("li:has(.badge) .action")) == ["Slid from drop 1 to 2", "Excused: Scaffold"]
+  expect drawing(tab)[3] == "mmmcm"
+}
