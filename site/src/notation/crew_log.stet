@@ -36,11 +36,18 @@ pub fn read_log_line(line: Str, building: Building) -> List<Descent> {
 // Only a date or a time may come before the drop, since other words could be "didn't do".
 fn pass_date(edit phrase: Phrase) {
   length = phrase.rest().find_where(token => token.kind == :drop)
-  if length is some(count) and phrase.rest()[..count].all(is_part_of_date) {
+  if length is some(count) and (count == 0 or is_date(phrase.rest()[..count])) {
     return phrase.advance(count)
   }
 
   fail Unreadable { why: "Start with a drop, as in “Drop 3: 9-1”." }
+}
+
+// Bare numbers, as in "9-5 drop 4 done", may be floors.
+fn is_date(tokens: [Token]) -> Bool {
+  is_time = tokens.map(token => token.kind) is [:number, :colon, :number, ..]
+  is_day = tokens.any(token => token.kind is :calendar | :symbol or token.text.size == 4)
+  (is_time or is_day) and tokens.all(is_part_of_date)
 }
 
 fn is_part_of_date(token: Token) -> Bool {
@@ -56,6 +63,12 @@ fn read_drops(edit phrase: Phrase, building: Building) -> List<Int> {
     }
 
     for drop in first..=last { drops.add(drop) }
+  }
+
+  if phrase.sees(:comma)
+      and phrase.sees(:number, ahead: 1)
+      and not phrase.sees(:through, ahead: 2) {
+    fail Unreadable { why: "Those could be drops or floors. Put a colon after the drops." }
   }
 
   phrase.pass([:colon, :pause, :comma])

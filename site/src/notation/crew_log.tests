@@ -16,6 +16,8 @@ test "a whole drop can be logged in many ways" {
     "drop #2 - all floors done",
     "Col 2, roof down to ground",
     "Drop 2 ✓",
+    "9:30 D2, 6-1",
+    "2027-01-05 D2 all",
     "Tue 5 Jan 09:30 drop 2 full (windy)",
     "5/1/27\tD2\tL6-L1",
     "Drop 2: 6, 5, 3 and 2 1",
@@ -57,6 +59,8 @@ test "a line that could mean two things isn't guessed at" {
     "Drop 5: all",
     "Drop 2: 7-1",
     "Drop 2: 4",
+    "Drop 2, 3 done",
+    "6-3 drop 2 done",
     "Drop 2: all, drop 3: all",
     "Drop 2: all, skip 3, 2 done",
   )

@@ -9,8 +9,8 @@ pub fn check_notes(tokens: [Token]) {
     if token.kind != :note { continue }
 
     // "skip 4 (no access)" only gives a reason, but "skip 4 (not 3 either)" does more.
-    words = tokenize(token.text)
-    if words.any(is_doubtful) and (not explains_skip or words.any(word => word.kind == :number)) {
+    has_number = tokenize(token.text).any(word => word.kind == :number)
+    if is_doubtful(token.text) and (has_number or not explains_skip) {
       fail Unreadable {
         why: "The note “{token.text}” may leave some windows out. Say which with “skip”.",
       }
@@ -18,10 +18,17 @@ pub fn check_notes(tokens: [Token]) {
   }
 }
 
-fn is_doubtful(word: Token) -> Bool {
-  word.kind == :leaving_out
-    or word.text is "no" | "never" | "dont" | "didnt" | "cant" | "cannot" | "couldnt" | "unable"
-    or word.text is "cancel" | "canceled" | "cancelled" | "blocked" | "todo" | "tomorrow"
+const doubtful_words = """
+  no never dont didnt cant cannot couldnt unable cancel canceled cancelled blocked todo tomorrow
+  just half partial partly
+  """
+
+fn is_doubtful(note: Str) -> Bool {
+  // Elsewhere "only" adds nothing, so it isn't among the tokens.
+  note.lower_ascii().contains("only")
+    or tokenize(note)
+      .any(it => it.kind == :leaving_out or doubtful_words.words().list().has(it.text))
+    or tokenize(note).map(it => it.kind) is [:number, :through, :number]
 }
 
 fn is_accepted(line: Str) -> Bool {
@@ -31,3 +38,4 @@ fn is_accepted(line: Str) -> Bool {
 
 expect is_accepted(each("9-1 (windy)", "9-1 # Ria, 2 hours", "9-1 skip 4 (no access)"))
 expect not is_accepted(each("9-1 (skipped 4)", "all # didn't finish", "9-1 skip 4 (not 3 either)"))
+expect not is_accepted(each("done (top half)", "done (9-5)", "Floor 7 (kitchen only)"))

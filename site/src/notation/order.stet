@@ -3,7 +3,7 @@ import ../rules/building { Building, Office, Spot }
 import ./notes { check_notes }
 import ./office_names { Directory, Mention }
 import ./phrase { Phrase, Unreadable, floors_in }
-import ./tokens { tokenize }
+import ./tokens { Token, tokenize }
 
 // Returns each window that the line orders, once.
 pub fn read_order_line(line: Str, building: Building) -> List<Spot> {
@@ -11,7 +11,7 @@ pub fn read_order_line(line: Str, building: Building) -> List<Spot> {
   check_notes(tokens)
   var reader = Reader.after_floors(Phrase(tokens, ground_floor: building.ground_floor()), building)
 
-  wanted = Set.of(reader.windows() else reader.offices.flat_map(office => office.windows()))
+  wanted = Set.of(reader.windows() else reader.whole_floors(tokens))
   if not reader.phrase.pass([:leaving_out]) { return wanted.keys() }
 
   unwanted = Set.of(reader.windows() else fail reader.phrase.surprise("what to leave out"))
@@ -73,6 +73,17 @@ fn Reader.windows(edit self) -> List<Spot>? {
   }
 
   if spots.is_empty() { none } else { spots }
+}
+
+fn Reader.whole_floors(self, tokens: [Token]) -> List<Spot> {
+  for token in tokens {
+    if token.kind == :leaving_out { break }
+    if token.kind == :note and @directory.mention(tokenize(token.text)) is not none {
+      fail Unreadable { why: "That could be the whole floor, or just “{token.text}”." }
+    }
+  }
+
+  @offices.flat_map(office => office.windows())
 }
 
 fn Reader.is_at_stop(self) -> Bool {
@@ -148,6 +159,11 @@ fn Reader.numbered_windows(edit self) -> List<Spot> {
 
   if @phrase.sees(:window) and not @phrase.sees(:number, ahead: 1) {
     fail Unreadable { why: "That says how many windows, but not which." }
+  }
+
+  // In "windows 1-2 of Acme", the numbers would have been counted along the floor.
+  if @mention() is not none or @phrase.sees(:office) {
+    fail Unreadable { why: "Put an office before its windows, and a comma after them." }
   }
 
   spots

@@ -79,6 +79,8 @@ test "a line that could mean two things isn't guessed at" {
     "Suite 999",
     "999",
     "Floor 2: windows",
+    "Floor 2: windows 1-2 of All Saints",
+    "Floor 2 (Finch)",
   )
   expect ordered(line) fails Unreadable { .. }
 }

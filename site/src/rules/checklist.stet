@@ -31,7 +31,11 @@ pub fn prompts_for(lists: Lists, review: Review) -> List<Prompt> {
 
   for spot in review.tally.missed {
     note = review.skip_note(spot) else continue
-    prompts.push(Prompt { headline: "{spot.label()} was skipped.", detail: "The crew wrote “{note}”.", step: :show_window(spot) })
+    prompts.push(Prompt {
+      headline: "{spot.label()} was skipped.",
+      detail: "The crew wrote “{note}”.",
+      step: :show_window(spot),
+    })
   }
 
   prompts

@@ -6,7 +6,16 @@ import ./review { Review }
 import ./tally { Tally }
 import ./wording { count_windows, floors_of }
 
-pub data OfficeRow { floor: Int, office: Text, ordered: Int, cleaned: Int, missed: Int, excused: Int, extra: Int }
+pub data OfficeRow {
+  floor: Int,
+  office: Text,
+  ordered: Int,
+  cleaned: Int,
+  missed: Int,
+  excused: Int,
+  extra: Int,
+}
+
 pub OfficeRow is Fields
 
 // Leaves out the offices that are in neither list.
@@ -28,7 +37,8 @@ pub fn office_rows(tally: Tally, building: Building) -> List<OfficeRow> {
 // These are in the log's own notation, so they can be added to it once they're done.
 pub fn return_lines(review: Review, building: Building) -> List<Text> {
   missed = review.tally.missed.keys()
-  review.return_drops().map(drop => "Drop {drop}: {floors_of(missed.filter(spot => spot.drop == drop), building)}")
+  review.return_drops()
+    .map(drop => "Drop {drop}: {floors_of(missed.filter(spot => spot.drop == drop), building)}")
 }
 
 pub fn caveat(lists: Lists) -> Text? {
