@@ -7,6 +7,7 @@
   --font-heading: "Iowan Old Style", "Palatino Linotype", Georgia, serif;
   --font-pasted: ui-monospace, "SF Mono", Menlo, Consolas, "Liberation Mono", monospace;
   --sky: linear-gradient(light-dark(#9fd4f5, #141a3a), light-dark(#e3f3fb, #2c2f5c) 60%, light-dark(#ffeed6, #59406a));
+  --return-visit: light-dark(#ffe9dc, #452a20);
   --highlight: light-dark(#fff0a8, #4d4212);
 }
 

@@ -38,6 +38,11 @@ view EditorDialog(document: Document) {
     }
   }
 
+  fn clear() {
+    @text = ""
+    Window.focus("pasted-text")
+  }
+
   fn save() {
     desk.paste(@draft)
     @open_document = none
@@ -50,6 +55,7 @@ view EditorDialog(document: Document) {
         <div class="stack">
           if document == :plan { <label>"Name" <input value={edit @name}/></label> }
           <CodeField
+            id="pasted-text"
             autofocus
             aria-label="Pasted text"
             value={edit @text}
@@ -65,6 +71,9 @@ view EditorDialog(document: Document) {
         </div>
       </div>
       <footer>
+        <button type="button" class="ghost clear" disabled={@text.is_empty()} on.click={clear()}>
+          "Clear"
+        </button>
         <button type="button" on.click={cancel()}>"Cancel"</button>
         <button class="primary">"Use this {document.noun}"</button>
       </footer>

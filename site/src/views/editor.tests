@@ -21,6 +21,8 @@ test "a job at a new building goes from nothing to a bill, and outlasts a reload
   expect bill(tab) == "2 to bill" and tab.count(css(".window")) == 9
   tab.click("Paste or edit the order")
   expect tab.value("Pasted text") == "  Floors 2-3: Acme\n\n???"
+  tab.click("Clear")
+  expect tab.value("Pasted text") == "" and tab.is_focused("Pasted text")
 }
 
 test "the plan is previewed and checked as it's typed, and isn't discarded unasked" {

@@ -15,6 +15,7 @@ header {
 hgroup { gap: 0 }
 h2 { margin: 0; font-size: 1.15rem }
 hgroup p { margin: 0; font-size: 0.78rem }
+hgroup p.danger { color: var(--destructive) }
 ol { position: relative; margin: 0; padding: 6px; overflow-y: auto; list-style: none }
 li { min-height: 6px; margin: 0; border-radius: 8px }
 
@@ -34,7 +35,7 @@ li { min-height: 6px; margin: 0; border-radius: 8px }
 .words { font: 0.82rem/1.4 var(--font-pasted); white-space: pre-wrap; overflow-wrap: anywhere }
 .remark .words { color: var(--muted-foreground) }
 small { grid-column: 2; color: var(--muted-foreground); font-size: 0.76rem; overflow-wrap: anywhere }
-small.adjusted { color: var(--primary-text); font-weight: 600 }
+small.adjusted { color: light-dark(#a84200, #ffa863); font-weight: 600 }
 small.warning { color: var(--warning) }
 small.problem { color: var(--destructive) }
 .problem :global(svg) { display: inline; margin-right: 4px; vertical-align: -2px }

@@ -36,15 +36,33 @@ pub view LogPane() {
 }
 
 view ListPane(document: Document, subtitle: Str, children: view()) {
+  // A long list scrolls, so its heading says if anything in it needs a look.
+  live unreadable = document.problems_in(desk.lists).size
+
   <section id="list-{document.name}" class="list-pane" aria-label={document.title}>
     <header>
-      <hgroup><h2>{document.title}</h2><p>{subtitle}</p></hgroup>
-      <button class="small" aria-label="Paste or edit the {document.noun}" on.click={editor.open(document)}>"Paste or edit"</button>
+      <hgroup>
+        <h2>{document.title}</h2>
+        if @unreadable == 0 {
+          <p>{subtitle}</p>
+        } else {
+          <p class="danger">"{@unreadable.with_noun("line", "lines")} can't be read"</p>
+        }
+      </hgroup>
+      <button
+        class="small"
+        aria-label="Paste or edit the {document.noun}"
+        on.click={editor.open(document)}
+      >
+        "Paste or edit"
+      </button>
     </header>
     if document.text_in(desk.pasted).is_blank() {
       <div class="empty">
         <p>"Nothing here yet."</p>
-        <button on.click={editor.open(document)}><Icon name={icons.clipboard_paste}/>"Paste the {document.noun}"</button>
+        <button on.click={editor.open(document)}>
+          <Icon name={icons.clipboard_paste}/>"Paste the {document.noun}"
+        </button>
       </div>
     } else {
       <ol>children()</ol>

@@ -18,5 +18,6 @@ test "every line shows as it was pasted, with its meaning or why it has none" {
     "Not counted. This building has no drop 9.",
     "Drop 6: 0 windows",
   ]
+  expect tab.texts(css("#list-log hgroup p")) == ["1 line can't be read"]
   expect tab.count(css("#list-log .warning")) == 2
 }

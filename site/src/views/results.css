@@ -1,18 +1,21 @@
 .card { --gap: 14px; border-radius: 14px }
-h2, h3, p { margin: 0 }
+header, h2, h3, p { margin: 0 }
 .body { display: grid; grid-template-columns: 22rem minmax(0, 1fr); align-items: start; gap: 20px }
 .result { padding: 16px 18px; border-radius: 12px; break-inside: avoid }
 .result h3 { font-size: 0.9rem }
 .result strong { font: 700 2.3rem/1.25 var(--font-heading) }
 .result p { font-size: 0.85rem }
 .to-bill { background: light-dark(#d5f7f0, #123d39) }
-.return-visit { background: light-dark(#ffe9dc, #452a20) }
+.return-visit { background: var(--return-visit) }
 ul { margin: 10px 0 0; padding: 0; list-style: none }
 li { margin: 0; padding: 6px 0; border-top: 1px solid #a5603c44; font: 0.85rem var(--font-pasted) }
+.offices { border: 1px solid var(--border); border-radius: 12px }
+.offices :global(:is(th, td):first-child) { padding-inline-start: 16px }
+.offices :global(:is(th, td):last-child) { padding-inline-end: 20px }
 .flag { margin-right: -8px; padding: 2px 8px; border-radius: 1em; background: var(--glass); color: var(--mark) }
 
 @media screen {
-  .offices { max-height: 34rem }
+  .offices { max-height: 32.5rem }
 }
 
 @media (width < 60rem) {

@@ -4,6 +4,12 @@ h1 { margin: 0; font-size: 1.6rem; white-space: nowrap }
 p { margin: 0; font-size: 1.05rem; overflow-wrap: anywhere }
 .row { --gap: 4px }
 
+@media (width < 44rem) {
+  hgroup { gap: 0 10px }
+  h1 { font-size: 1.35rem }
+  p { font-size: 0.95rem }
+}
+
 @media print {
   .row { display: none }
 }

@@ -13,7 +13,16 @@ action start_job(pasted: Pasted, what_goes: Text) {
 
   has_work = not (desk.is_sample or desk.pasted == Pasted {}) or desk.adjustments != Adjustments {}
   detail = "This clears {what_goes}, and can't be undone."
-  if has_work and not await dialog.confirm("Start over?", detail: detail, accept: "Start over", is_destructive: true) { return }
+  if has_work
+      and not await dialog.confirm(
+        "Start over?",
+        detail: detail,
+        accept: "Start over",
+        is_destructive: true,
+      ) {
+    return
+  }
+
   desk.start(pasted)
   selection.clear()
 }
@@ -23,7 +32,14 @@ view NewJobMenu() {
 
   <Menu>
     view label() { "New job" <Icon name={icons.chevron_down}/> }
-    <MenuItem on.click={start_job(Pasted { ..desk.pasted, order: "", log: "" }, "both lists and your adjustments")}>"At this building"</MenuItem>
+    <MenuItem
+      on.click={start_job(
+        Pasted { ..desk.pasted, order: "", log: "" },
+        "both lists and your adjustments",
+      )}
+    >
+      "At this building"
+    </MenuItem>
     <MenuItem on.click={start_job(Pasted {}, everything)}>"At another building"</MenuItem>
     <MenuItem on.click={start_job(sample.marlowe_house, everything)}>"The sample"</MenuItem>
   </Menu>

@@ -17,19 +17,15 @@ strong { font-size: 1.4rem; font-variant-numeric: tabular-nums }
 .figure svg { width: 30px; overflow: visible }
 .sign { color: var(--muted-foreground); font-size: 1.2rem }
 
-.bill {
-  padding: 2px 20px;
-  border-radius: 10px;
-  background: var(--primary);
-  color: var(--primary-foreground);
-  font-weight: 600;
-}
-
-.bill strong { font-size: 1.8rem }
+.answers { display: flex; gap: 6px }
+.answers p { flex: 1; padding: 2px 16px; border-radius: 10px; font-weight: 600; text-align: center }
+.answers strong { font-size: 1.8rem }
+.bill { background: var(--primary); color: var(--primary-foreground) }
+.returns { background: var(--return-visit) }
 
 @media (width < 44rem) {
-  .totals { padding: 8px }
-  .bill { width: 100%; text-align: center }
+  .totals { gap: 0; padding: 8px }
+  .answers { width: 100%; margin-bottom: 6px }
   .sum { display: grid; grid-template-columns: 1fr 1fr; gap: 0 8px; width: 100%; padding-left: 6px }
   .sign { display: none }
 }

@@ -4,8 +4,15 @@ import ../rules/tally { Status }
 import ./glass { Glass }
 
 pub view Totals() {
+  live drops = desk.review.return_drops().size
+
   <section class="totals" aria-label="Totals">
-    <p class="bill"><strong>"{desk.tally.to_bill()}"</strong>" to bill"</p>
+    <div class="answers">
+      <p class="bill"><strong>"{desk.tally.to_bill()}"</strong>" to bill"</p>
+      <p class="returns">
+        <strong>"{@drops}"</strong> if @drops == 1 { " return drop" } else { " return drops" }
+      </p>
+    </div>
     <div class="sum">
       <p class="figure"><span><strong>"{desk.tally.ordered.size}"</strong>" ordered"</span></p>
       <span class="sign">"="</span>

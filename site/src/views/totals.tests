@@ -1,4 +1,4 @@
-import test_tabs
+import test_tabs { css }
 import ../page_helpers { open_job, totals }
 
 with test_tabs
@@ -7,4 +7,5 @@ test "a window that's ordered twice and cleaned twice is billed once" {
   tab = open_job("Floors 1-2\nFloor 2: Acme", "D2 all\nD3 3-1\nD2 2")
   expect totals(tab)
     == "4 to bill, 10 ordered, 4 cleaned, 6 missed, 0 excused, 3 extra, 1 logged twice"
+  expect tab.texts(css(".returns")) == ["3 return drops"]
 }

@@ -2,7 +2,7 @@
 .side-by-side { height: clamp(35rem, 100dvh - 9.5rem, 64rem) }
 .lists { display: grid; grid-template-columns: repeat(auto-fit, minmax(17rem, 1fr)); gap: 12px }
 .stage { display: flex; flex-direction: column; height: 100% }
-.picture { height: min(85vw, 70dvh) }
+.picture { height: min(72vw, 70dvh) }
 .side-by-side .picture { flex: 1; height: auto; min-height: 0 }
 .empty { flex: 1; place-content: center; border: 0; border-radius: 0; background: var(--sky) }
 
