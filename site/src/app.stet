@@ -33,6 +33,9 @@ fn run(shortcut: Shortcut) {
 view Page() {
   <main class="app" on.keydown={if @listener.press(event, @commands) is some(id) { run(id) }}>
     <TopBar/>
+    if desk.is_save_unreadable {
+      <p class="alert warning">"Your saved job couldn't be opened, so this is the sample."</p>
+    }
     <Totals/>
     <Workspace/>
     <Results/>

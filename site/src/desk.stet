@@ -14,6 +14,7 @@ var history = History<Adjustments>.new()
 var trial: Change? = none
 
 pub live pasted = @saved.value.pasted
+pub live is_save_unreadable = @saved.is_unreadable
 pub live is_sample = @pasted == sample.marlowe_house
 pub live adjustments = @saved.value.adjustments
 pub live lists = read_lists(@saved.value)

@@ -10,7 +10,7 @@ pub type Step = slide(Suggestion) | show_line(Document, Int) | show_window(Spot)
 pub data Prompt { headline: Text, detail: Text, step: Step }
 
 pub fn prompts_for(lists: Lists, review: Review) -> List<Prompt> {
-  var prompts = suggest_slides(review, lists.building).map(slide_prompt)
+  var prompts = suggest_slides(review, lists.building).map(it => slide_prompt(it, review))
   for document in Document.all {
     for problem in document.problems_in(lists) {
       prompts.push(Prompt {
@@ -41,10 +41,17 @@ pub fn prompts_for(lists: Lists, review: Review) -> List<Prompt> {
   prompts
 }
 
-fn slide_prompt(suggestion: Suggestion) -> Prompt {
+fn slide_prompt(suggestion: Suggestion, review: Review) -> Prompt {
   drops = suggestion.strips.map(strip => strip.drop).sorted()
   (first, last) = (drops[0], drops[drops.size - 1])
-  subject = if first == last { "Drop {first} looks" } else { "Drops {first}–{last} look" }
+  subject = if first < last {
+    "Drops {first}–{last} look"
+  } else if review.strips.count(strip => strip.drop == first) > drops.size {
+    "Drop {first}, on line {suggestion.strips.map(it => "{it.line_number}").join(" and ")}, looks"
+  } else {
+    "Drop {first} looks"
+  }
+
   direction = if suggestion.distance < 0 { "left" } else { "right" }
   Prompt {
     headline: "{subject} one column over.",

@@ -51,7 +51,12 @@ fn judge(
   var caught = 0
   for spot, difference in differences(strips, moved) {
     before = times.get(spot) else 0
-    if tally.cleaned.has(spot) and before + difference == 0 { return none }
+    if tally.cleaned.has(spot) and before + difference == 0 {
+      // A skipped floor moves with its drop, but no other window may be left dirty.
+      if not moved.any(strip => strip.skips(spot)) { return none }
+      caught -= 1
+    }
+
     if tally.missed.has(spot) { caught += 1 }
     cleared += mismatches(spot, before, tally) - mismatches(spot, before + difference, tally)
   }
@@ -72,7 +77,8 @@ fn differences(before: [Strip], after: [Strip]) -> Map<Spot, Int> {
 
 fn mismatches(spot: Spot, times: Int, tally: Tally) -> Int {
   is_extra = times > 0 and not tally.ordered.has(spot)
-  [times == 0 and tally.missed.has(spot), is_extra, times > 1].count(is_so => is_so)
+  is_missed = times == 0 and tally.ordered.has(spot) and not tally.excused.has(spot)
+  [is_missed, is_extra, times > 1].count(is_so => is_so)
 }
 
 fn are_rivals(a: Suggestion, b: Suggestion) -> Bool {

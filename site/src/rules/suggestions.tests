@@ -22,6 +22,11 @@ test "a miscount that carries on is slid back together" {
   expect suggested("Floors 1-2", "D1 2-1\nD2 2-1\nD4 2-1\nD5 2-1\nD6 2-1") == [([3, 4, 5], -1, 4)]
 }
 
+test "a skipped floor doesn't hide a miscount" {
+  expect suggested("Floors 1-4", "D5 4-1 skip 2\nD6 4-1") == [([1, 2], -1, 8)]
+  expect suggested("Floors 1-4", "D5 4-1\nD6 4-1 skip 2") == [([1, 2], -1, 6)]
+}
+
 test "a drop that was simply missed, or one stray window, isn't explained away" {
   expect suggested("Floors 1-4", "D1 all\nD3 all").is_empty()
   expect suggested("Floor 4: window 2", "D2 all").is_empty()

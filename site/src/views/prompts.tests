@@ -45,3 +45,10 @@ test "a double click accepts only the slide that was on show" {
   tab.double_click("Slide it")
   expect bill(tab) == "2 to bill" and tab.is_visible("Slide it")
 }
+
+test "a prompt says just which drops it would slide" {
+  twins = open_job("Floors 1-2", "D1 2-1\nD1 2-1")
+  expect prompt(twins).starts_with("Drop 1, on line 2, looks one column over.")
+  miscount = open_job("Floors 1-2", "D5 2-1\nD6 2-1")
+  expect prompt(miscount).starts_with("Drops 5–6 look one column over. A slide to the left")
+}

@@ -9,6 +9,14 @@ const tag_spacing = 26
 // Ropes are grouped as they were before a drag, so the one that's held never merges with another.
 live ropes = ropes_of(desk.settled_review.strips)
 
+// After either of these, the tag may never hear that the pointer has let go.
+task abandon_drag {
+  run while desk.is_trying
+
+  await Window.wait_for(["blur", "resize"])
+  desk.drop_trial()
+}
+
 pub view RopeLines() {
   for strip in desk.review.strips key (strip.line_number, strip.id.noted_drop) {
     lowest = (strip.windows + strip.strays).map(spot => spot.floor).min() else continue

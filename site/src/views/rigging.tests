@@ -77,3 +77,11 @@ test "the page still works when nothing can be saved" {
   tab.press_in(tag, "right")
   expect drawing(tab) == as_slid
 }
+
+test "a drag that's cut short by a change of layout isn't left on the bill" {
+  tab = open_misnoted()
+  pull_to(tab, 3)
+  tab.resize(700, 900)
+  tab.pointer_up()
+  expect bill(tab) == "0 to bill"
+}

@@ -1,0 +1,26 @@
+import test_tabs { css, open_tab }
+import ./page_helpers { open_job, window_at }
+
+with test_tabs
+
+test "the page fits a phone, where a tap shows a window's lines" {
+  tab = open_tab("/")
+  tab.resize(360, 740)
+  tab.tap(window_at(7, 4))
+  expect tab.texts(css(".inspector dd"))
+    == ["Suites 701-702", "Drop 4: 8-1, skip 7 (window left open)"]
+  expect not tab.overflows_horizontally(css("html"))
+}
+
+test "a saved job that's damaged isn't passed off as the sample" {
+  tab = open_tab("/")
+  tab.store(:local, "job", "\{")
+  tab.reload()
+  expect tab.is_visible("Your saved job couldn't be opened, so this is the sample.")
+}
+
+test "clicking and typing at random breaks nothing" {
+  set_time_limit(120s)
+  tab = open_job("Floors 1-2\nHello", "D2 all skip 1 (open)\nD6 2-1\nD2 all\nlunch")
+  tab.run_random_steps(80)
+}
