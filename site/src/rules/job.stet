@@ -16,6 +16,9 @@ pub fn Job.paste(edit self, pasted: Pasted) { @pasted = pasted }
 pub fn Job.adjust(edit self, edit history: History<Adjustments>, change: Change) {
   claim @pasted == old @pasted
 
+  // One Undo brings back the job as it was.
+  claim self == old self or history.max_steps == 0 or @undone(history) == old self
+
   history.change(edit @adjustments, it => it.apply(change))
 }
 
@@ -29,4 +32,9 @@ pub fn Job.redo(edit self, edit history: History<Adjustments>) {
   claim @pasted == old @pasted
 
   history.redo(edit @adjustments)
+}
+
+fn Job.undone(take self, take history: History<Adjustments>) -> Job {
+  @undo(edit history)
+  self
 }

@@ -78,4 +78,11 @@ pub fn Review.times_logged(self) -> Map<Spot, Int> {
   times
 }
 
-pub fn Review.return_drops(self) -> List<Int> { drops_to_catch(@tally.missed.keys()) }
+pub fn Review.return_drops(self) -> List<Int> {
+  // After the visit, nothing that was ordered is left without a cleaning or a reason.
+  claim every spot in @tally.ordered {
+    @tally.cleaned.has(spot) or @tally.excused.has(spot) or result.has(spot.drop)
+  }
+
+  drops_to_catch(@tally.missed.keys())
+}

@@ -111,6 +111,11 @@ pub table Status | label: Str {
 }
 
 pub fn Tally.status(self, spot: Spot) -> Status {
+  // The drawing agrees with the counts.
+  claim (result == :cleaned) == @cleaned.has(spot)
+  claim (result == :missed) == @missed.has(spot)
+  claim (result == :excused) == @excused.has(spot)
+
   if @cleaned.has(spot) { return :cleaned }
   if @missed.has(spot) { return :missed }
   if @excused.has(spot) { return :excused }
