@@ -2,4 +2,4 @@
 .tools small { font-size: 0.76rem; overflow-wrap: anywhere }
 .fix { color: var(--primary-text); font-weight: 600 }
 .pasted { font-family: var(--font-pasted); overflow-wrap: anywhere }
-p.pasted { padding: 8px 12px; border-radius: 8px; background: var(--secondary) }
+p.pasted { margin: 0; padding: 8px 12px; border-radius: 8px; background: var(--secondary) }

@@ -12,5 +12,5 @@
 
 .prompts.clear { background: light-dark(#e4faf5, #153330) }
 p { flex: 1 1 14rem; min-width: 0; margin: 0; line-height: 1.35 }
-span { display: block; overflow: hidden; font-size: 0.85rem; text-overflow: ellipsis; white-space: nowrap }
+span { display: block; max-height: 2lh; overflow: hidden; font-size: 0.85rem; overflow-wrap: anywhere }
 .row { --gap: 4px }

@@ -64,8 +64,12 @@ view ReturnVisit() {
 
 view Offices() {
   live columns = [
-    column("office", "Office"), column("floor", "Floor"), column("ordered", "Ordered"),
-    column("cleaned", "Cleaned"), column("missed", "Missed"), column("excused", "Excused"),
+    column("office", "Office", width: 210, cell_class: "wrap"),
+    column("floor", "Floor"),
+    column("ordered", "Ordered"),
+    column("cleaned", "Cleaned"),
+    column("missed", "Missed"),
+    column("excused", "Excused"),
     column("extra", "Extra"),
   ]
   live rows = office_rows(@tally, desk.building)

@@ -23,6 +23,14 @@ strong { font-size: 1.4rem; font-variant-numeric: tabular-nums }
 .bill { background: var(--primary); color: var(--primary-foreground) }
 .returns { background: var(--return-visit) }
 
+@media (width < 78rem) {
+  .totals { column-gap: 12px; font-size: 0.8rem }
+  .sum { column-gap: 8px }
+  .figure { gap: 7px }
+  .figure svg { width: 24px }
+  strong { font-size: 1.2rem }
+}
+
 @media (width < 44rem) {
   .totals { gap: 0; padding: 8px }
   .answers { width: 100%; margin-bottom: 6px }
