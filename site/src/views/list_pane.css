@@ -13,7 +13,7 @@ header {
 
 .empty { margin: 14px }
 hgroup { gap: 0 }
-h2 { margin: 0; font-size: 1.15rem }
+h2 { margin: 0; font-size: 1rem; white-space: nowrap }
 hgroup p { margin: 0; font-size: 0.78rem }
 hgroup p.danger { color: var(--destructive) }
 ol { position: relative; margin: 0; padding: 6px; overflow-y: auto; list-style: none }

@@ -18,8 +18,9 @@ li { margin: 0; padding: 6px 0; border-top: 1px solid #a5603c44; font: 0.85rem v
   .offices { max-height: 32.5rem }
 }
 
-@media (width < 60rem) {
+@media (width < 77rem) {
   .body { grid-template-columns: minmax(0, 1fr) }
+  .body > .stack { display: grid; grid-template-columns: repeat(auto-fit, minmax(16rem, 1fr)) }
 }
 
 @media print {

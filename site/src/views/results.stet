@@ -64,13 +64,13 @@ view ReturnVisit() {
 
 view Offices() {
   live columns = [
-    column("office", "Office", width: 210, cell_class: "wrap"),
-    column("floor", "Floor"),
-    column("ordered", "Ordered"),
-    column("cleaned", "Cleaned"),
-    column("missed", "Missed"),
-    column("excused", "Excused"),
-    column("extra", "Extra"),
+    column("office", "Office", width: 180, cell_class: "wrap"),
+    column("floor", "Floor", width: 80),
+    column("ordered", "Ordered", width: 100),
+    column("cleaned", "Cleaned", width: 100),
+    column("missed", "Missed", width: 100),
+    column("excused", "Excused", width: 100),
+    column("extra", "Extra", width: 100),
   ]
   live rows = office_rows(@tally, desk.building)
   live table = data_table.table(@rows, row => "{row.floor} {row.office}", @columns, is_paged: false)
@@ -79,7 +79,6 @@ view Offices() {
     class="offices"
     table={@table}
     label="Windows by office"
-    cards={false}
     empty="Neither list has any windows yet."
   >
     view cell(row, field) {

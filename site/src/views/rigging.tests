@@ -85,3 +85,14 @@ test "a drag that's cut short by a change of layout isn't left on the bill" {
   tab.pointer_up()
   expect bill(tab) == "0 to bill"
 }
+
+test "a slid rope and its tag are drawn over the new column" {
+  tab = open_job("", "Drop 2: 4-3")
+  tab.set_reduced_motion(true)
+  tab.press_in(tag, "right")
+  pane = tab.bounding_box(window_at(3, 3))
+  (rope, face) = (tab.bounding_box(css(".rope")), tab.bounding_box(css(".tag .face")))
+  expect pane.x < rope.x < pane.x + pane.width
+  expect pane.y < rope.y + rope.height < pane.y + pane.height
+  expect face.x < rope.x < face.x + face.width
+}

@@ -9,9 +9,9 @@ import ./list_pane { LogPane, OrderPane }
 import ./prompts { Prompts }
 
 const layout = [
-  Pane { label: "Order", size: 300, least: 220 },
-  Pane { label: "Drawing", least: 480 },
-  Pane { label: "Log", size: 310, least: 220 },
+  Pane { label: "Order", size: 300, least: 256 },
+  Pane { label: "Drawing", least: 460 },
+  Pane { label: "Log", size: 310, least: 256 },
 ]
 
 pub view Workspace() {
