@@ -9,13 +9,17 @@ header, h2, h3, p { margin: 0 }
 .return-visit { background: var(--return-visit) }
 ul { margin: 10px 0 0; padding: 0; list-style: none }
 li { margin: 0; padding: 6px 0; border-top: 1px solid #a5603c44; font: 0.85rem var(--font-pasted) }
-.offices { margin: 0; padding: 0; border: 1px solid var(--border); border-radius: 12px }
-.offices :global(:is(th, td):first-child) { padding-inline-start: 16px }
-.offices :global(:is(th, td):last-child) { padding-inline-end: 20px }
 .flag { margin-right: -8px; padding: 2px 8px; border-radius: 1em; background: var(--glass); color: var(--mark) }
 
 @media screen {
   .offices { max-height: 32.5rem }
+}
+
+/* On a phone the rows become cards, which need no frame. */
+@media (width >= 44rem) {
+  .offices { margin: 0; padding: 0; border: 1px solid var(--border); border-radius: 12px }
+  .offices :global(:is(th, td):first-child) { padding-inline-start: 16px }
+  .offices :global(:is(th, td):last-child) { padding-inline-end: 20px }
 }
 
 @media (width < 77rem) {
