@@ -1,3 +1,4 @@
+import ../rules/helpers { codes, marlowe_tally }
 import ./plan { read_plan }
 
 const layout = """
@@ -101,3 +102,19 @@ test "whatever a line says, it orders only windows that the building has" (picks
   spots = read_order_line(line, building) catch _ { return }
   expect spots.all(spot => building.has_window(spot))
 }
+
+test "an office that's given by number and name is named once" {
+  order = each(
+    "Suite 701 - Orchid Health - windows 1-2",
+    "Floor 7: Orchid Health, Suite 701, windows 1-2",
+    "7\t701\tOrchid Health\t1-2",
+    "Orchid Health - Suite 701 - windows 1-2",
+  )
+  tally = marlowe_tally(order, log: "Drops 4-7: 7")
+  expect codes(tally.cleaned.keys()) == [47, 57] and codes(tally.extra.keys()) == [67, 77]
+}
+
+expect codes(marlowe_tally("Floor 7: all except 701 - Orchid Health - window 1").ordered.keys())
+  == [57, 67, 77, 87, 97, 107, 117, 127]
+
+expect marlowe_tally("Floor 7: 701, Tidewater windows 1-2").ordered.size == 6

@@ -1,6 +1,9 @@
+import ../sample
 import ./building { Spot }
 import ./job { Job, Pasted }
 import ./lists { Lists, read_lists }
+import ./review { reconcile }
+import ./tally { Tally }
 
 // Drop 1 has floors 1 and 2, and drops 2 to 5 have floors 1 to 4.
 pub fn small_job(order: Str, log: Str) -> Pasted {
@@ -8,6 +11,12 @@ pub fn small_job(order: Str, log: Str) -> Pasted {
 }
 
 pub fn small_lists(order: Str, log: Str) -> Lists { read_lists(Job(small_job(order, log))) }
+
+// Counts two lists on Marlowe House, with no adjustments.
+pub fn marlowe_tally(order: Str, log: Str = "") -> Tally {
+  job = Job(Pasted { ..sample.marlowe_house, order, log })
+  reconcile(read_lists(job), job.adjustments).tally
+}
 
 // Writes each spot as its drop and then its floor, so 24 is drop 2, floor 4.
 pub fn codes(spots: [Spot]) -> List<Int> { spots.map(spot => spot.drop * 10 + spot.floor).sorted() }
