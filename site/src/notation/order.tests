@@ -1,4 +1,5 @@
 import ../rules/helpers { codes, marlowe_tally }
+import ../sample
 import ./plan { read_plan }
 
 const layout = """
@@ -118,3 +119,31 @@ expect codes(marlowe_tally("Floor 7: all except 701 - Orchid Health - window 1")
   == [57, 67, 77, 87, 97, 107, 117, 127]
 
 expect marlowe_tally("Floor 7: 701, Tidewater windows 1-2").ordered.size == 6
+
+const marlowe = read_plan(sample.marlowe_house.plan).building
+
+// Gives none for a line that can't be read.
+fn reading(line: Str, building: Building) -> List<Int>? {
+  codes(read_order_line(line, building) catch _ { return none })
+}
+
+test "an office's number and name together order just what either would alone" {
+  office = marlowe.offices[each(0..marlowe.offices.size)]
+  (digits, some(whole_name)) = office.name.cut(' ') else return
+  if digits.to_int() is none { return }
+
+  (number, name) = (each("", "Suite ") + digits, each(whole_name, whole_name.cut(' ').0))
+  (ending, count) = each(("", office.windows().size), (" - window 1", 1), ("\t1-2", 2))
+  named = office.windows()[..count]
+  others = marlowe.windows().filter(spot => spot.floor == office.floor and not named.has(spot))
+
+  var namings: List<Text> = [number, name]
+  for gap in [" ", " - ", "-", " – ", ", ", "\t"] {
+    namings += ["{number}{gap}{name}", "{name}{gap}{number}"]
+  }
+
+  for naming in namings {
+    expect reading("Floor {office.floor}: {naming}{ending}", marlowe) == codes(named)
+    expect reading("Floor {office.floor} except {naming}{ending}", marlowe) == codes(others)
+  }
+}
