@@ -1,50 +1,121 @@
 // Finds which offices a manager means, from any part of a name.
 import ../rules/building { Office }
-import ./phrase { Unreadable }
+import ./phrase { Phrase, Unreadable }
 import ./tokens { Token, tokenize }
 
-// One tenant may have several runs of windows. `length` is how many tokens named them.
-pub data Mention { offices: List<Office>, length: Int }
+// One tenant may have several runs of windows. `length` is how many tokens named them. A bare
+// number is an office's number with no word such as "suite" before it, so it may mean something
+// else.
+pub data Mention { offices: List<Office>, length: Int, has_name: Bool, bare_number: Int? }
 
-pub type Directory { entries: List<(Office, List<Token>)> }
+pub const office_or_window = Unreadable {
+  why: "That number could be an office or a window. Put either word before it.",
+}
+
+type Entry { office: Office, name: List<Token> }
+
+pub type Directory { entries: List<Entry> }
 
 pub fn Directory.new(offices: [Office]) -> Directory {
-  Directory { entries: offices.map(office => (office, name_tokens(office.name))) }
+  Directory { entries: offices.map(office => Entry { office, name: name_tokens(office.name) }) }
 }
 
 fn name_tokens(name: Str) -> List<Token> { tokenize(name).filter(token => token.kind != :note) }
 
 // Returns the offices that these tokens begin by naming, if they name any.
 pub fn Directory.mention(self, tokens: [Token]) -> Mention? {
-  if @numbered_range(tokens) is some(range) { return range }
-
-  length = try @entries.map(((_, name)) => shared_length(name, tokens)).max()
-  if length == 0 { return none }
-  named = @entries.filter(((_, name)) => shared_length(name, tokens) == length)
-  (first, first_name) = named[0]
-  if named.first_where(((_, name)) => tenant(name) != tenant(first_name)) is some((other, _)) {
-    fail Unreadable { why: "That could be {first.name} or {other.name}." }
+  single = try @longest_match(tokens)
+  found = @number_with_name(single, tokens) else single
+  first = found.entries[0]
+  if not found.is_range
+      and found.entries.first_where(it => tenant(it.name) != tenant(first.name)) is some(other) {
+    fail Unreadable { why: "That could be {first.office.name} or {other.office.name}." }
   }
 
-  Mention { offices: named.map(((office, _)) => office), length }
+  offices = found.entries.map(entry => entry.office)
+  Mention {
+    offices,
+    length: found.length,
+    has_name: found.has_name,
+    bare_number: found.bare_number,
+  }
+}
+
+// A Mention that may still fit more than one tenant.
+type Match {
+  entries: List<Entry>,
+  length: Int,
+  has_name: Bool,
+  bare_number: Int?,
+  is_range: Bool = false,
+}
+
+fn Directory.longest_match(self, tokens: [Token]) -> Match? {
+  if @numbered_range(tokens) is some(range) { return range }
+
+  length = try @entries.map(entry => shared_length(entry.name, tokens)).max()
+  if length == 0 { return none }
+  entries = @entries.filter(entry => shared_length(entry.name, tokens) == length)
+  has_name = tokens[..length].any(it => it.kind is not :number | :office | :through | :pause)
+  Match {
+    entries,
+    length,
+    has_name,
+    bare_number: if has_name { none } else { tokens[0].text.to_int() },
+  }
+}
+
+// "701 - Orchid" and "Orchid, Suite 701" each name one office, once.
+fn Directory.number_with_name(self, first: Match, tokens: [Token]) -> Match? {
+  var rest = Phrase(tokens[first.length..])
+  rest.pass([:comma, :colon, :pause, :through])
+  is_announced = rest.sees(:office) and @longest_match(rest.rest()) is none and rest.pass([:office])
+  second = try @longest_match(rest.rest())
+  if first.has_name == second.has_name { return none }
+  name = if first.has_name { first } else { second }
+  number = if first.has_name { second } else { first }
+
+  // If an office is called just Studio, then "301, Studio" doesn't mean 301 Kite Studio alone.
+  in_full = name.entries.filter(entry => tenant(entry.name).size == name.length)
+  named = if in_full.is_empty() { name.entries } else { in_full }
+  entries = number.entries.filter(entry => named.has(entry))
+  if entries.is_empty() or (number.is_range and entries != number.entries) { return none }
+
+  // In "Acme 1, 3-4" the 1 may be a window, even though it's Acme's number.
+  bare_number: Int? = if is_announced { none } else { number.bare_number }
+  if first.has_name and bare_number is some(bare) and has_window_numbered(named, bare) {
+    fail office_or_window
+  }
+
+  length = tokens.size - rest.rest().size + second.length
+  Match { entries, length, has_name: true, bare_number }
+}
+
+fn has_window_numbered(entries: [Entry], number: Int) -> Bool {
+  windows = entries.flat_map(entry => entry.office.windows())
+  windows.group_by(spot => spot.floor).any((_, row) => number <= row.size)
 }
 
 // "701-703" is a range of offices if both ends are offices' numbers.
-fn Directory.numbered_range(self, tokens: [Token]) -> Mention? {
+fn Directory.numbered_range(self, tokens: [Token]) -> Match? {
   start = if tokens.first()?.kind == :office { 1 } else { 0 }
   [from, dash, to, ..] = tokens[start..] else return none
   if dash.kind is not :through | :pause { return none }
   (a, b) = (try from.text.to_int(), try to.text.to_int())
   if @numbered(a, a).is_empty() or @numbered(b, b).is_empty() { return none }
-  Mention { offices: @numbered(min(a, b), max(a, b)), length: start + 3 }
+  Match {
+    entries: @numbered(min(a, b), max(a, b)),
+    length: start + 3,
+    has_name: false,
+    bare_number: tokens[0].text.to_int(),
+    is_range: true,
+  }
 }
 
-fn Directory.numbered(self, low: Int, high: Int) -> List<Office> {
-  found = @entries.filter(((_, name)) => {
-    name.any(token => token.text.to_int() is some(number) and low <= number <= high)
+fn Directory.numbered(self, low: Int, high: Int) -> List<Entry> {
+  @entries.filter(entry => {
+    entry.name.any(token => token.text.to_int() is some(number) and low <= number <= high)
   })
-
-  found.map(((office, _)) => office)
 }
 
 // Counts how many of the first tokens appear together somewhere in the name. The notation's own

@@ -14,6 +14,8 @@ fn named_by(text: Str) -> List<Text> {
 expect named_by(each("701", "finch", "FINCH AND ROWE", "Rowe Legal")) == ["701 Finch & Rowe Legal"]
 expect named_by("Kite") == ["702 Kite Legal", "704 Kite Legal"]
 expect named_by("704 Kite") == ["704 Kite Legal"]
+expect named_by(each("704 - Kite", "Kite Legal, suite 704", "Legal 704")) == ["704 Kite Legal"]
+expect named_by(each("Kite, 701", "Kite, 702-704")) == ["702 Kite Legal", "704 Kite Legal"]
 expect named_by(each("704-702", "suites 702 - 704")) == names[1..]
 expect named_by("all saints") == ["703 All Saints"]
 expect named_by(each("all", "and", "Kit", "")).is_empty()

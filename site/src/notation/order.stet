@@ -1,7 +1,7 @@
 // Reads a line of the manager's order, such as "Floors 3-4: all except the stairs".
 import ../rules/building { Building, Office, Spot }
 import ./notes { check_notes }
-import ./office_names { Directory, Mention }
+import ./office_names { Directory, Mention, office_or_window }
 import ./phrase { Phrase, Unreadable, floors_in }
 import ./tokens { Token, tokenize }
 
@@ -34,12 +34,22 @@ type Reader {
 }
 
 fn Reader.after_floors(take phrase: Phrase, building: Building) -> Reader {
-  // "Suite 701" says enough without a floor.
-  is_suite = (phrase.number_ahead() else 0) > max(99, building.floors.first() else 0)
-  has_floors = not (is_suite or phrase.sees(:office))
+  has_floors = not starts_with_suite(phrase, building)
   floors = if has_floors { read_floors(edit phrase, building) } else { building.floors }
   offices = building.offices.filter(office => floors.has(office.floor))
   Reader { phrase, has_floors, directory: Directory(offices), offices }
+}
+
+// "Suite 701" says enough without a floor, and so does "Orchid, Suite 701".
+fn starts_with_suite(phrase: Phrase, building: Building) -> Bool {
+  suite = phrase.rest().find_where(token => {
+    token.kind == :office or (token.text.to_int() else 0) > max(99, building.floors.first() else 0)
+  }) else return false
+
+  if suite == 0 { return true }
+  if phrase.sees(:floor) or phrase.sees_level() { return false }
+  mention = Directory(building.offices).mention(phrase.rest()) else return false
+  suite < mention.length and phrase.rest()[suite..mention.length].any(it => it.kind == :number)
 }
 
 fn read_floors(edit phrase: Phrase, building: Building) -> List<Int> {
@@ -114,12 +124,12 @@ fn Reader.office(edit self) -> List<Office>? {
     return none
   }
 
-  is_only_numbers =
-    @phrase.rest()[..mention.length].all(it => it.kind is :number | :through | :pause)
-  if is_only_numbers and not is_announced and @sees_window_number() {
-    fail Unreadable {
-      why: "That number could be an office or a window. Put either word before it.",
-    }
+  // A name says what its number is, except in "Bolt 1, Acme", where the 1 may be Bolt's window.
+  is_settled = mention.has_name and (@named_last is none or @phrase.is_after_break())
+  if mention.bare_number is not none
+      and not (is_announced or is_settled)
+      and @sees_window_number() {
+    fail office_or_window
   }
 
   @phrase.advance(mention.length)
@@ -154,6 +164,10 @@ fn Reader.numbered_windows(edit self) -> List<Spot> {
   var spots = @window_range()
   while (@phrase.sees(:comma) or @phrase.sees(:also)) and @sees_window_number(ahead: 1) {
     @phrase.advance(1)
+
+    // In "window 3, 2 - Bolt" the 2 may be Bolt's number.
+    is_label = @phrase.rest().first_items(3).map(it => it.kind) is [_, :pause | :colon, :word]
+    if is_label and @mention() is some(mention) and mention.has_name { fail office_or_window }
     spots.append(@window_range())
   }
 

@@ -147,3 +147,17 @@ test "an office's number and name together order just what either would alone" {
     expect reading("Floor {office.floor} except {naming}{ending}", marlowe) == codes(others)
   }
 }
+
+// These offices' numbers are those of floors and windows too.
+const annex = read_plan("1: 1 Acme 1-4, 2 Bolt Labs 5-6, Labs 7\n2: 5 Cove 1-7\n3: 1-7").building
+
+test "a small number beside its name is the office's, unless it could be a window" {
+  expect reading("Floor 1: 1 - Acme - window 3, Suite 2 - Bolt - window 2", annex) == [31, 61]
+  expect reading("Floor 1: 1 - Acme - window 3, 2 - Bolt - window 2", annex) is none
+  expect reading("Floor 1: Acme, Suite 1, windows 3-4", annex) == [31, 41]
+  expect reading("Floor 1: Acme 1, 3-4", annex) is none
+  expect reading("Floor 1: Bolt 1, Acme", annex) is none
+}
+
+expect reading("Floor 1: Suite 2, Labs", annex) is none
+expect reading(each("Orchid Health", "Orchid Health, Suite 702"), marlowe) is none

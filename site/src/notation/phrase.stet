@@ -27,6 +27,12 @@ pub fn Phrase.sees(self, kind: Kind, ahead: Int = 0) -> Bool {
   @tokens.get(@at + ahead)?.kind == kind
 }
 
+// Whether a comma, an "and" or an "except" parts what's next from what came before.
+pub fn Phrase.is_after_break(self) -> Bool {
+  last = @tokens[..@at].last_where(token => token.kind is not :colon | :pause) else return false
+  last.kind is :comma | :also | :leaving_out
+}
+
 pub fn Phrase.advance(edit self, count: Int) { @at += count }
 
 // Moves past any run of these kinds, and says whether there was one.

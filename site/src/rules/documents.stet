@@ -55,6 +55,7 @@ pub fn Document.examples(self) -> List<(Text, Text)> {
       ("Floor 7: Orchid, 702", "Offices, by number or part of a name"),
       ("L5-6 all except stairs", "Whole floors, with something left out"),
       ("3rd floor - Moss windows 1-3", "From the office's left, seen from the street"),
+      ("Suite 701 - Orchid - windows 1-2", "One office, by its number and its name"),
     ]
     :log => [
       ("Drop 5: 9-6, 3", "The drop, then the floors that were cleaned"),
