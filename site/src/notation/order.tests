@@ -161,3 +161,22 @@ test "a small number beside its name is the office's, unless it could be a windo
 
 expect reading("Floor 1: Suite 2, Labs", annex) is none
 expect reading(each("Orchid Health", "Orchid Health, Suite 702"), marlowe) is none
+
+test "a floor that's left out isn't ordered, missed or gone back for" {
+  tally = marlowe_tally("Floors 1-9 except the 4th", log: "Drops 1-15: roof to 1, skip 4")
+  expect tally.ordered.size == 96 and tally.to_bill() == 96
+  expect tally.missed.is_empty() and tally.extra.is_empty()
+}
+
+fn marlowe_count(line: Str) -> Int? { reading(line, marlowe)?.size }
+
+test marlowe_count {
+  "Floors 5-7 except 6"                       => 22
+  "Floors 5-7 except floor 6"                 => 22
+  "Floors 5-7: all but the 6th floor"         => 22
+  "Floors 5-7: all except stairs and floor 6" => 20
+  "Floors G-2 except ground"                  => 30
+  "Floors 5-7 except window 6"                => 32
+  "Floors 5-7 except 701"                     => 31
+  "Floors 5-7 except 2"                       => none
+}
