@@ -180,3 +180,45 @@ test marlowe_count {
   "Floors 5-7 except 701"                     => 31
   "Floors 5-7 except 2"                       => none
 }
+
+// Ways to leave something out of Marlowe House's floors G to 8, each with the windows that it
+// means.
+fn ways_to_leave_out() -> List<(Text, List<Spot>)> {
+  var ways = List<(Text, List<Spot>)>()
+  for words in ["G", "ground", "the ground floor"] { ways.push((words, on_floors(0, 0))) }
+  for low in 4..=7 {
+    for words in ["{low}", "the {low}th", "floor {low}", "L{low}", "the {low}th floor"] {
+      ways.push((words, on_floors(low, low)))
+    }
+
+    for words in ["{low}-8", "8 - {low}", "floors {low}-8", "the {low}th to 8th floors"] {
+      ways.push((words, on_floors(low, 8)))
+    }
+  }
+
+  for words in ["701", "suite 701", "Orchid", "701 - Orchid Health"] {
+    ways.push((words, on_floors(7, 7).filter(spot => spot.drop <= 7)))
+  }
+
+  ways.push(("the stairs", on_floors(1, 8).filter(spot => spot.drop == 8)))
+  ways
+}
+
+fn on_floors(low: Int, high: Int) -> List<Spot> {
+  marlowe.windows().filter(spot => low <= spot.floor <= high)
+}
+
+test "whole floors are ordered without any window that's left out, and with all the others" (
+  first: u8,
+  more: List<u8>,
+) {
+  ways = ways_to_leave_out()
+  left_out = ([first] + more.first_items(3)).map(pick => ways[Int(pick) % ways.size])
+  kept = on_floors(0, 8).filter(spot => not left_out.any(way => way.1.has(spot)))
+  for word in [" except", ", skip", ": all but", " not", " excluding:"] {
+    for gap in [", ", " and ", ", and "] {
+      line = "Floors G-8{word} {left_out.map(way => way.0).join(gap)}"
+      expect (line, reading(line, marlowe)) == (line, some(codes(kept)))
+    }
+  }
+}
