@@ -1,5 +1,5 @@
 // Reads a line of the manager's order, such as "Floors 3-4: all except the stairs".
-import ../rules/building { Building, Office, Spot }
+import ../rules/building { Building, Office, Spot, floor_label }
 import ./notes { check_notes }
 import ./office_names { Directory, Mention, office_or_window }
 import ./phrase { Phrase, Unreadable, floors_in }
@@ -11,7 +11,9 @@ pub fn read_order_line(line: Str, building: Building) -> List<Spot> {
   check_notes(tokens)
   var reader = Reader.after_floors(Phrase(tokens, ground_floor: building.ground_floor()), building)
 
-  wanted = Set.of(reader.windows() else reader.whole_floors(tokens))
+  named = reader.windows()
+  reader.can_leave_out_floors = named is none and reader.floors.size > 1
+  wanted = Set.of(named else reader.whole_floors(tokens))
   if not reader.phrase.pass([:leaving_out]) { return wanted.keys() }
 
   unwanted = Set.of(reader.windows() else fail reader.phrase.surprise("what to leave out"))
@@ -25,19 +27,24 @@ pub fn read_order_line(line: Str, building: Building) -> List<Spot> {
 
 type Reader {
   phrase: Phrase,
+  building: read Building,
   has_floors: Bool,
+  floors: List<Int>,
   // The offices on the line's floors.
   offices: List<Office>,
   directory: Directory,
   // Windows are numbered within the office that was named last, or else along the whole floor.
   named_last: List<Office>? = none,
+  // True after the "except" of a line that orders several whole floors, where a bare number is a
+  // floor.
+  can_leave_out_floors: Bool = false,
 }
 
 fn Reader.after_floors(take phrase: Phrase, building: Building) -> Reader {
   has_floors = not starts_with_suite(phrase, building)
   floors = if has_floors { read_floors(edit phrase, building) } else { building.floors }
   offices = building.offices.filter(office => floors.has(office.floor))
-  Reader { phrase, has_floors, directory: Directory(offices), offices }
+  Reader { phrase, building, has_floors, floors, directory: Directory(offices), offices }
 }
 
 // "Suite 701" says enough without a floor, and so does "Orchid, Suite 701".
@@ -69,16 +76,21 @@ fn read_floors(edit phrase: Phrase, building: Building) -> List<Int> {
   floors
 }
 
-// Reads offices and windows up to an "except" or the end. Returns none if it finds neither.
+// Reads what's named up to an "except" or the end. Returns none if nothing is.
 fn Reader.windows(edit self) -> List<Spot>? {
   @phrase.pass([:comma, :colon, :pause])
   @pass_everything()
 
   var spots = List<Spot>()
   while not @is_at_stop() {
-    spots.append(
-      if @office() is some(offices) { @windows_of(offices) } else { @numbered_windows() }
-    )
+    if @sees_floor() {
+      spots.append(@left_out_floors())
+    } else if @office() is some(offices) {
+      spots.append(@windows_of(offices))
+    } else {
+      spots.append(@numbered_windows())
+    }
+
     @phrase.pass([:comma, :also, :colon, :pause])
   }
 
@@ -104,7 +116,8 @@ fn Reader.mention(self) -> Mention? { @directory.mention(@phrase.rest()) }
 
 // Moves past "all windows" or "the whole floor", which mean the same as saying nothing.
 fn Reader.pass_everything(edit self) {
-  if @mention() is not none or not @phrase.pass([:everything]) { return }
+  if not @phrase.sees(:everything) or @mention() is not none { return }
+  @phrase.pass([:everything])
   @phrase.pass([:window, :office, :floor])
   if @phrase.pass([:comma, :also, :pause]) and not @is_at_stop() {
     fail @phrase.surprise("“except” after “all”")
@@ -112,6 +125,54 @@ fn Reader.pass_everything(edit self) {
 
   // In "all 12 windows", the 12 is a count and not a place.
   if @phrase.sees(:number) and @mention() is none { fail @phrase.surprise("“except” after “all”") }
+}
+
+fn Reader.sees_floor(self) -> Bool {
+  if not @can_leave_out_floors { return false }
+  @sees_nth_floor() or ((@phrase.sees(:floor) or @phrase.sees_level()) and @mention() is none)
+}
+
+// "The 4th floor" is a floor even where a 4 alone would be an office or a window.
+fn Reader.sees_nth_floor(self) -> Bool {
+  length = if @phrase.sees(:through, ahead: 1) { 3 } else { 1 }
+  @can_leave_out_floors
+    and @phrase.sees(:number)
+    and @phrase.sees(:floor, ahead: length)
+    and not @phrase.sees(:word, ahead: length + 1)
+}
+
+// Reads "floor 4", "the 4th" or "3-4 and ground".
+fn Reader.left_out_floors(edit self) -> List<Spot> {
+  @check_floor_is_apart()
+  var floors = List<Int>()
+  while @sees_floor() {
+    is_one = @phrase.sees(:floor) and not @phrase.sees_plural(:floor)
+    floors.append(floors_in([@phrase.span(pause_joins: not is_one)], @building))
+    if floors.size == 1 and @phrase.sees_plural(:floor) {
+      fail Unreadable { why: "That says how many floors, but not which." }
+    }
+
+    @phrase.pass([:floor])
+    @phrase.pass([:comma, :also, :colon, :pause])
+    @check_floor_is_apart()
+  }
+
+  if floors.first_where(floor => not @floors.has(floor)) is some(floor) {
+    fail Unreadable {
+      why: "This line doesn't order floor {floor_label(floor)}. For a window, write “window” first.",
+    }
+  }
+
+  @offices.filter(office => floors.has(office.floor)).flat_map(office => office.windows())
+}
+
+// "Stairs on floor 4" and "floor 4 window 2" mean less than the whole floor.
+fn Reader.check_floor_is_apart(self) {
+  if not (@phrase.is_over() or @phrase.is_after_break()) {
+    fail Unreadable {
+      why: "Put commas between what's left out. To leave out part of a floor, give it its own line.",
+    }
+  }
 }
 
 fn Reader.office(edit self) -> List<Office>? {
@@ -124,16 +185,24 @@ fn Reader.office(edit self) -> List<Office>? {
     return none
   }
 
-  // A name says what its number is, except in "Bolt 1, Acme", where the 1 may be Bolt's window.
-  is_settled = mention.has_name and (@named_last is none or @phrase.is_after_break())
-  if mention.bare_number is not none
-      and not (is_announced or is_settled)
-      and @sees_window_number() {
-    fail office_or_window
-  }
-
+  if not is_announced { @check_is_office(mention) }
   @phrase.advance(mention.length)
   mention.offices
+}
+
+// Fails if the office's number could as well be a floor's or a window's.
+fn Reader.check_is_office(self, mention: Mention) {
+  // An office may be called "Floor 4 Lobby".
+  is_like_floor = mention.length == 2 and @phrase.sees(:floor)
+  number = if is_like_floor { @phrase.number_ahead(ahead: 1) } else { mention.bare_number }
+  if @can_leave_out_floors and number is some(floor) and @floors.has(floor) {
+    fail Unreadable { why: "{floor} could be a floor or an office. Put either word before it." }
+  }
+
+  // In "Bolt 1, Acme" the 1 may be Bolt's window, even though it's Acme's number.
+  is_apart = @named_last is none or @phrase.is_after_break()
+  if is_apart and (mention.has_name or @can_leave_out_floors) { return }
+  if mention.bare_number is not none and @sees_window_number() { fail office_or_window }
 }
 
 fn Reader.unknown_office(self) -> Unreadable {
@@ -148,7 +217,8 @@ fn Reader.windows_of(edit self, offices: List<Office>) -> List<Spot> {
   @named_last = offices
   @phrase.pass([:comma, :colon, :pause])
   is_numbered = @phrase.sees(:number, ahead: if @phrase.sees(:window) { 1 } else { 0 })
-  if @mention() is none {
+  is_floor_next = @phrase.is_after_break() and @sees_floor()
+  if not is_floor_next and @mention() is none {
     if is_numbered { return @numbered_windows() }
     @phrase.pass([:everything, :window])
   }
@@ -159,16 +229,17 @@ fn Reader.windows_of(edit self, offices: List<Office>) -> List<Spot> {
 // Reads "windows 1-3, 5".
 fn Reader.numbered_windows(edit self) -> List<Spot> {
   if not @has_floors and @named_last is none { fail @unknown_office() }
-  @phrase.pass([:window])
+  is_announced = @phrase.pass([:window])
 
-  var spots = @window_range()
+  var spots = @window_range(is_announced)
   while (@phrase.sees(:comma) or @phrase.sees(:also)) and @sees_window_number(ahead: 1) {
     @phrase.advance(1)
+    if @sees_nth_floor() { return spots }
 
     // In "window 3, 2 - Bolt" the 2 may be Bolt's number.
     is_label = @phrase.rest().first_items(3).map(it => it.kind) is [_, :pause | :colon, :word]
     if is_label and @mention() is some(mention) and mention.has_name { fail office_or_window }
-    spots.append(@window_range())
+    spots.append(@window_range(is_announced))
   }
 
   if @phrase.sees(:window) and not @phrase.sees(:number, ahead: 1) {
@@ -183,9 +254,13 @@ fn Reader.numbered_windows(edit self) -> List<Spot> {
   spots
 }
 
-fn Reader.window_range(edit self) -> List<Spot> {
+fn Reader.window_range(edit self, is_announced: Bool) -> List<Spot> {
   if not @phrase.sees(:number) { fail @phrase.surprise("a window's number") }
   [first, last] = @phrase.span().ends() else fail Unreadable { why: "Give the windows by number." }
+  if @can_leave_out_floors and not is_announced and (@floors.has(first) or @floors.has(last)) {
+    fail Unreadable { why: "That number could be a floor or a window. Put either word before it." }
+  }
+
   @rows().flat_map(row => {
     if first < 1 or last > row.size {
       fail Unreadable { why: "The windows there are numbered from 1 to {row.size}." }

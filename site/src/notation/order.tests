@@ -222,3 +222,49 @@ test "whole floors are ordered without any window that's left out, and with all 
     }
   }
 }
+
+test "windows can still be left out of several floors" {
+  expect marlowe_count("Floors 5-7 except windows 1, 6") == 35 - 6
+  expect marlowe_count("Floors 5-7 except window 1 and the 6th floor") == 22 - 2
+  expect marlowe_count("Floors 5-7 except 6 and window 1") == 22 - 2
+  expect marlowe_count("Floors 5-7 except Orchid 1-2") == 35 - 2
+}
+
+test "a bare number is a window unless the line orders several whole floors" {
+  expect marlowe_count("Floor 7 except 7") == 9 - 1
+  expect marlowe_count("Floors 5-6: Northwind except 6") == 24 - 2
+}
+
+test "what's left out isn't taken for a whole floor if it may be something else" {
+  ending = each(
+    "stairs on floor 4",
+    "the 4th floor stairs",
+    "floor 7: Orchid",
+    "floor 4 window 2",
+    "floor 7 - 2",
+    "window 2 on the 4th floor",
+    "2 on the 4th",
+    "the 4th window",
+    "2 floors",
+    "Northwind 5-6",
+    "Northwind 10-11, 6",
+    "ground",
+    "G-2",
+    "8-12",
+    "floor",
+  )
+  expect marlowe_count("Floors 1-9 except {ending}") is none
+}
+
+test "a number that's both a floor's and an office's needs a word before it" {
+  expect reading("Floors 1-3 except {each("2", "1-2", "3, 2", "2, Bolt")}", annex) is none
+  expect reading("Floors 1-3 except {each("floor 2", "the 2nd floor", "5")}", annex)?.size == 14
+  expect reading("Floors 1-3 except suite 2", annex)?.size == 19
+}
+
+test "an office that's named for its floor isn't taken for the floor" {
+  building = read_plan("1: Floor 1 Lobby 1, 2-3\n2: 2nd Floor Kitchen 1, 2-3").building
+  expect reading("Floors 1-2 except Floor 1 Lobby, 2nd Floor Kitchen", building) == [21, 22, 31, 32]
+  expect reading("Floors 1-2 except the 2nd floor", building) == [11, 21, 31]
+  expect reading("Floors 1-2 except floor 1", building) is none
+}

@@ -27,6 +27,10 @@ pub fn Phrase.sees(self, kind: Kind, ahead: Int = 0) -> Bool {
   @tokens.get(@at + ahead)?.kind == kind
 }
 
+pub fn Phrase.sees_plural(self, noun: Kind) -> Bool {
+  @sees(noun) and @rest()[0].text.ends_with("s")
+}
+
 // Whether a comma, an "and" or an "except" parts what's next from what came before.
 pub fn Phrase.is_after_break(self) -> Bool {
   last = @tokens[..@at].last_where(token => token.kind is not :colon | :pause) else return false
@@ -102,7 +106,7 @@ fn span_between(first: Level, second: Level) -> Span {
 // Reads the numbers that a line begins with, as in "Floor 7", "7th floor" or "Drops 3-5 and 8".
 pub fn Phrase.heading(edit self, noun: Kind) -> List<Span> {
   // In "Drop 3 - 9 to 1" only the 3 is a drop. It takes a plural or a colon to say otherwise.
-  is_plural = @sees(noun) and @rest()[0].text.ends_with("s")
+  is_plural = @sees_plural(noun)
   has_noun = @pass([noun])
   is_list = is_plural or @numbers_end_at(:colon) or (not has_noun and @numbers_end_at(noun))
 

@@ -54,6 +54,7 @@ pub fn Document.examples(self) -> List<(Text, Text)> {
     :order => [
       ("Floor 7: Orchid, 702", "Offices, by number or part of a name"),
       ("L5-6 all except stairs", "Whole floors, with something left out"),
+      ("Floors 1-9 except the 4th", "A floor left out. For a window, write “window 4”"),
       ("3rd floor - Moss windows 1-3", "From the office's left, seen from the street"),
       ("Suite 701 - Orchid - windows 1-2", "One office, by its number and its name"),
     ]
