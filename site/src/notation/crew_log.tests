@@ -1,3 +1,5 @@
+import ../rules/helpers { codes }
+import ../sample
 import ./plan { read_plan }
 
 // Drop 1 has floors 1 to 3, and drops 2 and 3 go up to 6. There's no floor 4.
@@ -76,3 +78,13 @@ test "whatever a line says, it logs no window twice" (picks: List<u8>) {
   spots = logged(line) catch _ { return }
   expect Set.of(spots).size == spots.size
 }
+
+const marlowe = read_plan(sample.marlowe_house.plan).building
+
+fn logged_on_marlowe(line: Str) -> List<Int> {
+  codes(read_log_line(line, marlowe).flat_map(it => it.logged_at(it.noted_drop, marlowe)))
+}
+
+expect logged_on_marlowe("Drop 5: 6 of 9 done") fails Unreadable { .. }
+expect logged_on_marlowe("Drop 10: all but the bottom 2") fails Unreadable { .. }
+expect logged_on_marlowe("Drop 10: 9 to bottom").size == 10

@@ -268,3 +268,6 @@ test "an office that's named for its floor isn't taken for the floor" {
   expect reading("Floors 1-2 except the 2nd floor", building) == [11, 21, 31]
   expect reading("Floors 1-2 except floor 1", building) is none
 }
+
+expect marlowe_count("Floor 7: Orchid Health - 4") is none
+expect reading("Floor 7: Orchid window 4", marlowe) == [77]
