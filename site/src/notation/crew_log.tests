@@ -88,3 +88,26 @@ fn logged_on_marlowe(line: Str) -> List<Int> {
 expect logged_on_marlowe("Drop 5: 6 of 9 done") fails Unreadable { .. }
 expect logged_on_marlowe("Drop 10: all but the bottom 2") fails Unreadable { .. }
 expect logged_on_marlowe("Drop 10: 9 to bottom").size == 10
+
+test "a number that says how many floors is never logged as one that says which" {
+  start = each("Drop 10:", "Tue 5th of Jan D10 cleaned", "Drop 10: 9,", "Drops 10-11: all but")
+  n = each(1..=9)
+  counts: List<Text> = [
+    "{n} of 9", "{n} OF the 9 floors", "{n} out of 9", "{n} floors of 9", "{n} done of 9",
+    "{n} (windy) of 9", "bottom {n}", "the bottom {n} floors", "the top {n}", "{n} floors",
+  ]
+  for count in counts {
+    expect logged_on_marlowe("{start} {count}") fails Unreadable { .. }
+  }
+
+  for places in [
+    "{n} and 9",
+    "{n} 9",
+    "{n} to bottom",
+    "bottom, {n}",
+    "G {n}",
+    "{n} (day 1 of 2)",
+  ] {
+    expect logged_on_marlowe("{start} {places}") succeeds
+  }
+}

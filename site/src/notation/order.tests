@@ -271,3 +271,18 @@ test "an office that's named for its floor isn't taken for the floor" {
 
 expect marlowe_count("Floor 7: Orchid Health - 4") is none
 expect reading("Floor 7: Orchid window 4", marlowe) == [77]
+
+test "numbers after an office are windows only as a range, a list or with the word “window”" {
+  office = each("Orchid", "701", "Suite 701 - Orchid Health", "Orchid, 701", "stairs, Orchid")
+  (start, end) = each(("Floor 7:", ""), ("Floor 7:", ", 702"), ("Floor 7 except", " and Tidewater"))
+  for gap in [" ", " - ", ", ", ": ", "\t"] {
+    before = "{start} {office}{gap}"
+    for n in 1..=4 {
+      expect reading("{before}{n}{end}", marlowe) is none
+      for places in ["1-{n}", "1 - {n}", "1, {n}", "1 {n}", "1, and {n}", "1, window {n}"] {
+        spelled_out = reading("{before}windows {places}{end}", marlowe)
+        expect spelled_out is not none and reading("{before}{places}{end}", marlowe) == spelled_out
+      }
+    }
+  }
+}
