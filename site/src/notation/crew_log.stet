@@ -2,7 +2,7 @@
 import ../rules/building { Building, Spot }
 import ./notes { check_notes }
 import ./phrase { Phrase, Span, Unreadable, floors_in }
-import ./tokens { Token, tokenize }
+import ./tokens { Token, every_token, tokenize }
 
 // One trip down the rope. Its floors stay as they were written, since "all" means other floors
 // once it has been slid to a taller column.
@@ -23,6 +23,7 @@ pub fn Descent.skips_floor(self, floor: Int) -> Bool { @skips.any(span => span.h
 pub fn read_log_line(line: Str, building: Building) -> List<Descent> {
   tokens = tokenize(line)
   check_notes(tokens)
+  check_for_count(line)
   var phrase = Phrase(tokens, ground_floor: building.ground_floor())
   pass_date(edit phrase)
   drops = read_drops(edit phrase, building)
@@ -31,6 +32,20 @@ pub fn read_log_line(line: Str, building: Building) -> List<Descent> {
   if not phrase.is_over() { fail phrase.surprise("floors, or a note in brackets") }
 
   drops.map(noted_drop => Descent { noted_drop, floors, skips, skip_note: note_after_skip(tokens) })
+}
+
+// "6 of 9" and "6 floors done of the 9" mustn't pass for floors 6 and 9.
+fn check_for_count(line: Str) {
+  tokens = every_token(line)
+    .filter(it => it.kind is not :filler | :note | :floor | :done or it.text == "of")
+  for at in 0..tokens.size {
+    [part, middle, whole, ..] = tokens[at..] else return
+    if part.kind == :number and middle.text == "of" and whole.kind == :number {
+      fail Unreadable {
+        why: "“{part.text} of {whole.text}” says how many, but not which. Give the floors, as in “9-4”.",
+      }
+    }
+  }
 }
 
 // Only a date or a time may come before the drop, since other words could be "didn't do".

@@ -85,8 +85,14 @@ fn logged_on_marlowe(line: Str) -> List<Int> {
   codes(read_log_line(line, marlowe).flat_map(it => it.logged_at(it.noted_drop, marlowe)))
 }
 
-expect logged_on_marlowe("Drop 5: 6 of 9 done") fails Unreadable { .. }
-expect logged_on_marlowe("Drop 10: all but the bottom 2") fails Unreadable { .. }
+expect logged_on_marlowe("Drop 5: 6 of 9 done") fails Unreadable {
+  why: "“6 of 9” says how many, but not which. Give the floors, as in “9-4”.",
+}
+
+expect logged_on_marlowe("Drop 10: all but the bottom 2") fails Unreadable {
+  why: "“Bottom 2” says how many floors, but not which. Give their numbers, as in “2-1”.",
+}
+
 expect logged_on_marlowe("Drop 10: 9 to bottom").size == 10
 
 test "a number that says how many floors is never logged as one that says which" {

@@ -133,12 +133,12 @@ fn Reader.sees_floor(self) -> Bool {
 }
 
 // "The 4th floor" is a floor even where a 4 alone would be an office or a window.
-fn Reader.sees_nth_floor(self) -> Bool {
-  length = if @phrase.sees(:through, ahead: 1) { 3 } else { 1 }
+fn Reader.sees_nth_floor(self, ahead: Int = 0) -> Bool {
+  end = ahead + if @phrase.sees(:through, ahead: ahead + 1) { 3 } else { 1 }
   @can_leave_out_floors
-    and @phrase.sees(:number)
-    and @phrase.sees(:floor, ahead: length)
-    and not @phrase.sees(:word, ahead: length + 1)
+    and @phrase.sees(:number, ahead: ahead)
+    and @phrase.sees(:floor, ahead: end)
+    and not @phrase.sees(:word, ahead: end + 1)
 }
 
 // Reads "floor 4", "the 4th" or "3-4 and ground".
@@ -219,11 +219,27 @@ fn Reader.windows_of(edit self, offices: List<Office>) -> List<Spot> {
   is_numbered = @phrase.sees(:number, ahead: if @phrase.sees(:window) { 1 } else { 0 })
   is_floor_next = @phrase.is_after_break() and @sees_floor()
   if not is_floor_next and @mention() is none {
+    @check_for_count()
     if is_numbered { return @numbered_windows() }
     @phrase.pass([:everything, :window])
   }
 
   offices.flat_map(office => office.windows())
+}
+
+// In "Orchid - 4" the manager may mean all four windows. A range or a list can't be a count.
+fn Reader.check_for_count(self) {
+  if not @sees_window_number() or @phrase.sees(:through, ahead: 1) { return }
+  gap = @phrase.rest()[1..]
+    .find_where(it => it.kind is not :comma | :also | :colon | :pause | :window)
+  if gap is some(n) and @sees_window_number(ahead: n + 1) and not @sees_nth_floor(ahead: n + 1) {
+    return
+  }
+
+  number = @phrase.rest()[0].text
+  fail Unreadable {
+    why: "{number} could be how many windows, or which one. Write “window {number}”, a range or “all”.",
+  }
 }
 
 // Reads "windows 1-3, 5".

@@ -46,7 +46,7 @@ test "an office can be ordered by its number or any part of its name" {
 
 test "windows count from the left of the office that's named, or else of the floor" {
   expect ordered("Floor 2: All Saints, windows 1 and 3") == [24, 26]
-  expect ordered("Floor 2: Finch and Rowe 2, 202") == [22, 24, 25, 26]
+  expect ordered("Floor 2: Finch and Rowe window 2, 202") == [22, 24, 25, 26]
   expect ordered("Floor 1: Northwind windows 2-3") == [12, 14]
   expect ordered("Floor 3: windows 1, 2") == [32, 33]
   expect ordered("Ground floor: 2-3") == [2, 5]
@@ -69,6 +69,7 @@ test "a line that could mean two things isn't guessed at" {
     "Floor 3: 2",
     "Floor 2: 4 windows",
     "Floor 2: all 6",
+    "Floor 2: Finch and Rowe 2, 202",
     "Floor 2: all plus stairs",
     "Floor 2: all except",
     "Floor 2: 201 except window 1, 202",
@@ -91,6 +92,9 @@ expect problem("Floor 4: all") == "This building has no floor 4."
 expect problem("Hi Dana,") == "Start with a floor, as in “Floor 3: all”."
 expect problem("G: Bakery") == "No office there is called “bakery”. Try Café, Shop."
 expect problem("G: Shop window 3") == "The windows there are numbered from 1 to 2."
+
+expect problem("G: Shop - 2")
+  == "2 could be how many windows, or which one. Write “window 2”, a range or “all”."
 
 const pieces: List<Text> = [
   "floor", "2", "3", "0", "202", "G", "roof", ":", "-", "to", ",", "all", "except", "windows",

@@ -64,6 +64,12 @@ type Level = ground | numbered(Int) | roof
 
 fn Phrase.level(edit self) -> Level {
   @pass([:floor])
+  if @number_ahead(ahead: 1) is some(count) and @rest()[0].text == "bottom" {
+    fail Unreadable {
+      why: "“Bottom {count}” says how many floors, but not which. Give their numbers, as in “2-1”.",
+    }
+  }
+
   level: Level = if @sees(:ground) {
     :ground
   } else if @sees(:roof) {

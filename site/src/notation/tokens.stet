@@ -55,11 +55,16 @@ const calendar_words = """
   """
 
 pub fn tokenize(line: Str) -> List<Token> {
-  chars = without_bullet(unicode.trim(line)).char_list()
+  every_token(without_bullet(unicode.trim(line))).filter(token => token.kind != :filler)
+}
+
+// This keeps a bullet, the spaces and words such as "of".
+pub fn every_token(text: Str) -> List<Token> {
+  chars = text.char_list()
   var tokens = List<Token>(), at = 0
   while at < chars.size {
     (token, end) = token_at(chars, at)
-    if token.kind != :filler { tokens.push(token) }
+    tokens.push(token)
     at = end
   }
 

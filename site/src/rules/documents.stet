@@ -57,6 +57,7 @@ pub fn Document.examples(self) -> List<(Text, Text)> {
       ("Floors 1-9 except the 4th", "A floor left out. For a window, write “window 4”"),
       ("3rd floor - Moss windows 1-3", "From the office's left, seen from the street"),
       ("Suite 701 - Orchid - windows 1-2", "One office, by its number and its name"),
+      ("Floor 7: Orchid window 4", "A single window needs the word “window”"),
     ]
     :log => [
       ("Drop 5: 9-6, 3", "The drop, then the floors that were cleaned"),
