@@ -117,3 +117,10 @@ test "a number that says how many floors is never logged as one that says which"
     expect logged_on_marlowe("{start} {places}") succeeds
   }
 }
+
+expect logged_on_marlowe(each("Drops 5-6, 9-1 done", "Drops 10-11, 1-9 done")) fails Unreadable {
+  ..,
+}
+
+expect logged_on_marlowe("Drops 5-6: 9-1 done").size == 18
+expect logged_on_marlowe("Drops 1-3, 5-7 done").size == 48
