@@ -124,3 +124,36 @@ expect logged_on_marlowe(each("Drops 5-6, 9-1 done", "Drops 10-11, 1-9 done")) f
 
 expect logged_on_marlowe("Drops 5-6: 9-1 done").size == 18
 expect logged_on_marlowe("Drops 1-3, 5-7 done").size == 48
+
+fn drops_in(line: Str) -> List<Int> {
+  read_log_line(line, marlowe).map(it => it.noted_drop).sorted()
+}
+
+test "drops with a comma among them are read just if they rise, or a colon follows" {
+  (a, b, c, d) = (each(1..=5), each(1..=5), each(1..=5), each(1..=5))
+  drops = [1, 2, 3, 4, 5].filter(n => min(a, b) <= n <= max(a, b) or min(c, d) <= n <= max(c, d))
+  for line in ["Drops {a}-{b}, {c}-{d} done", "Tue cols {a} to {b}; {c} - {d}, all, skip 1"] {
+    if a < b < c < d {
+      expect drops_in(line) == drops
+    } else {
+      expect drops_in(line) fails Unreadable {
+        why: "Those could be drops or floors. Put a colon after the drops.",
+      }
+    }
+  }
+
+  expect drops_in("Drops {a}-{b}, {c}-{d}: done") == drops
+  expect drops_in("Drops {a}-{b}, {c}-{d}\t4-1") == drops
+  expect drops_in("Drops {a}-{b} and {c}-{d}, done") == drops
+}
+
+expect drops_in(
+  each(
+    "Drops 5, 6, 4 done",
+    "Drops 5 & 6, 9-1 done",
+    "Drops 5-6, 9-G",
+    "Drops 5, 6, 4 done, skip: 2",
+  )
+) fails Unreadable { why: "Those could be drops or floors. Put a colon after the drops." }
+
+expect drops_in("Drops 1-2, 3-9 done").size == 9
