@@ -70,8 +70,14 @@ fn is_part_of_date(token: Token) -> Bool {
 }
 
 fn read_drops(edit phrase: Phrase, building: Building) -> List<Int> {
+  tokens = phrase.rest().list()
+  spans = phrase.heading(:drop)
+  if may_run_into_floors(tokens[..tokens.size - phrase.rest().size], phrase) {
+    fail Unreadable { why: "Those could be drops or floors. Put a colon after the drops." }
+  }
+
   var drops = Set<Int>()
-  for span in phrase.heading(:drop) {
+  for span in spans {
     [first, last] = span.ends() else fail Unreadable { why: "Give the drops by number." }
     if not building.can_hang_rope(last) {
       fail Unreadable { why: "This building has no drop {last}." }
@@ -80,14 +86,20 @@ fn read_drops(edit phrase: Phrase, building: Building) -> List<Int> {
     for drop in first..=last { drops.add(drop) }
   }
 
-  if phrase.sees(:comma)
-      and phrase.sees(:number, ahead: 1)
-      and not phrase.sees(:through, ahead: 2) {
-    fail Unreadable { why: "Those could be drops or floors. Put a colon after the drops." }
-  }
-
   phrase.pass([:colon, :pause, :comma])
   drops.keys()
+}
+
+fn may_run_into_floors(heading: [Token], after: Phrase) -> Bool {
+  if after.sees(:colon) { return false }
+
+  // "Drops 1-3, 5-7" rises all the way, but "Drops 5-6, 9-1" and "Drops 5-6, 9-G" don't.
+  numbers = heading.filter_map(it => if it.kind == :ground { 0 } else { it.text.to_int() })
+  is_rising = numbers.is_sorted() and Set.of(numbers).size == numbers.size
+  if heading.any(token => token.kind == :comma) and not is_rising { return true }
+
+  // In "Drop 2, 3 done" the 3 could be either.
+  after.sees(:comma) and after.sees(:number, ahead: 1) and not after.sees(:through, ahead: 2)
 }
 
 fn read_cleaned_floors(edit phrase: Phrase, building: Building) -> List<Span> {

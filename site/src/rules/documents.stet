@@ -61,6 +61,7 @@ pub fn Document.examples(self) -> List<(Text, Text)> {
     ]
     :log => [
       ("Drop 5: 9-6, 3", "The drop, then the floors that were cleaned"),
+      ("Drops 5-6: 9-1 done", "Several drops, with a colon before their floors"),
       ("Tue D2-3 roof to ground", "Whole drops. “All” or “done” works too"),
       ("Drop 4 all, skip 7 (window open)", "A skipped floor, with the reason"),
     ]
