@@ -1,12 +1,14 @@
 import json
 import test_tabs { BrowserTab, css, open_tab }
 import ./rules/helpers { small_job }
-import ./rules/job { Job }
+import ./rules/job { Job, Pasted }
 
 // Opens the page on the small building in rules/helpers.tests.
-pub fn open_job(order: Str, log: Str) -> BrowserTab {
+pub fn open_job(order: Str, log: Str) -> BrowserTab { open_pasted(small_job(order, log)) }
+
+pub fn open_pasted(pasted: Pasted) -> BrowserTab {
   tab = open_tab("/")
-  tab.store(:local, "job", json.encode(Job(small_job(order, log))))
+  tab.store(:local, "job", json.encode(Job(pasted)))
   tab.reload()
   tab
 }

@@ -1,5 +1,7 @@
 import test_tabs { BrowserTab, css, open_tab }
-import ../page_helpers { bill, open_job, totals }
+import ../page_helpers { bill, open_job, open_pasted, totals }
+import ../rules/job { Pasted }
+import ../sample { marlowe_house }
 
 with test_tabs
 
@@ -51,4 +53,22 @@ test "a prompt says just which drops it would slide" {
   expect prompt(twins).starts_with("Drop 1, on line 2, looks one column over.")
   miscount = open_job("Floors 1-2", "D5 2-1\nD6 2-1")
   expect prompt(miscount).starts_with("Drops 5–6 look one column over. A slide to the left")
+}
+
+test "a note about a floor that's billed is quoted, and leads to its line" {
+  tab = open_pasted(Pasted {
+    ..marlowe_house,
+    order: "Floors 1-9",
+    log: "Monday\nDrop 5: 9-1 (4 locked)",
+  })
+
+  expect bill(tab) == "9 to bill"
+  expect prompt(tab) == "Line 2 logs floor 4 as cleaned, but has a note. The crew wrote “4 locked”."
+  tab.click("Show me")
+  expect tab.texts(css(".line[aria-pressed=true] .words")) == ["Drop 5: 9-1 (4 locked)"]
+}
+
+test "a note about a floor that isn't logged needs no look" {
+  tab = open_pasted(Pasted { ..marlowe_house, order: "Floors 1-9", log: "Drop 5: 9-5 (4 locked)" })
+  expect prompt(tab) == "Nothing more to check. 5 windows to bill, and 15 drops to go back for."
 }
