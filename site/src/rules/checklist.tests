@@ -1,0 +1,27 @@
+import ./adjustments { Adjustments }
+import ./helpers { small_lists }
+import ./review { reconcile }
+
+fn review_of(log: Str) -> Review { reconcile(small_lists("Floors 1-4", log), Adjustments {}) }
+
+fn note_prompts_on(lists: Lists) -> List<Prompt> {
+  prompts_for(lists, reconcile(lists, Adjustments {})).filter(it => it.headline.contains("note"))
+}
+
+test "a note is listed once if it has the number of a cleaned floor, and never changes the count" {
+  (floors, cleaned) = each(("4-1", "4 3 2 1"), ("4-3", "4 3"), ("2", "2"), ("all, skip 3", "4 2 1"))
+  n = each(1, 2, 3, 4, 5, 14, 41)
+  note =
+    each("{n} locked", "L{n} Shut", "the {n}th", "{n}. locked", "fl.{n}", "#{n}", "Ria ({n} shut")
+  plain = "Drops 2-3: {floors}"
+  for line in ["{plain} ({note})", "{plain} # {note}", "Drops 2-3 [{note}]: {floors} (windy)"] {
+    expect review_of(line).tally == review_of(plain).tally
+    prompts = note_prompts_on(small_lists("Floors 1-4", "Drop 4: all\n{line}"))
+    if cleaned.words().list().has("{n}") {
+      expect prompts.map(it => (it.detail, it.step))
+        == [("The crew wrote “{note}”.", :show_line(:log, 2))]
+    } else {
+      expect prompts.is_empty()
+    }
+  }
+}
