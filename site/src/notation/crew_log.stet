@@ -6,7 +6,13 @@ import ./tokens { Token, every_token, tokenize }
 
 // One trip down the rope. Its floors stay as they were written, since "all" means other floors
 // once it has been slid to a taller column.
-pub data Descent { noted_drop: Int, floors: List<Span>, skips: List<Span>, skip_note: Text }
+pub data Descent {
+  noted_drop: Int,
+  floors: List<Span>,
+  skips: List<Span>,
+  skip_note: Text,
+  notes: List<Text>,
+}
 
 // What the descent logs if it was made at this drop. Floors that are given by number are logged
 // even where there's no window, which is a sign that the drop is wrong.
@@ -31,7 +37,8 @@ pub fn read_log_line(line: Str, building: Building) -> List<Descent> {
   skips = read_skips(edit phrase, building, floors)
   if not phrase.is_over() { fail phrase.surprise("floors, or a note in brackets") }
 
-  drops.map(noted_drop => Descent { noted_drop, floors, skips, skip_note: note_after_skip(tokens) })
+  (skip_note, notes) = (note_after_skip(tokens), notes_in(tokens))
+  drops.map(noted_drop => Descent { noted_drop, floors, skips, skip_note, notes })
 }
 
 // "6 of 9" and "6 floors done of the 9" mustn't pass for floors 6 and 9.
@@ -144,5 +151,9 @@ fn read_floors(edit phrase: Phrase, building: Building) -> List<Span> {
 
 fn note_after_skip(tokens: [Token]) -> Text {
   skip = tokens.find_where(token => token.kind == :leaving_out) else return ""
-  tokens[skip..].filter(token => token.kind == :note).map(token => token.text).join("; ")
+  notes_in(tokens[skip..]).join("; ")
+}
+
+fn notes_in(tokens: [Token]) -> List<Text> {
+  tokens.filter(token => token.kind == :note).map(token => token.text)
 }

@@ -1,6 +1,6 @@
 // Notes in brackets don't count as windows, so one that seems to take some back needs a person.
 import ./phrase { Unreadable }
-import ./tokens { Token, tokenize }
+import ./tokens { Token, every_token, tokenize }
 
 pub fn check_notes(tokens: [Token]) {
   var explains_skip = false
@@ -29,6 +29,13 @@ fn is_doubtful(note: Str) -> Bool {
     or tokenize(note)
       .any(it => it.kind == :leaving_out or doubtful_words.words().list().has(it.text))
     or tokenize(note).map(it => it.kind) is [:number, :through, :number]
+}
+
+// Every number in the note, whatever it stands for, with "G" as the ground floor's.
+pub fn numbers_in(note: Str, ground_floor: Int) -> List<Int> {
+  // A note may have another inside it, as in "# Ria (4 locked)".
+  words = note.replace("(", " ").replace("[", " ").replace("#", " ")
+  every_token(words).filter_map(it => if it.kind == :ground { ground_floor } else { it.text.to_int() })
 }
 
 fn is_accepted(line: Str) -> Bool {

@@ -1,9 +1,11 @@
 // What's worth a look before the invoice goes out.
-import ./building { Spot }
+import ../notation/notes { numbers_in }
+import ./building { Building, Spot }
 import ./documents { Document }
 import ./lists { Lists }
-import ./review { Review }
+import ./review { Review, Strip }
 import ./suggestions { Suggestion, suggest_slides }
+import ./wording { floors_of }
 
 pub type Step = slide(Suggestion) | show_line(Document, Int) | show_window(Spot)
 
@@ -29,6 +31,10 @@ pub fn prompts_for(lists: Lists, review: Review) -> List<Prompt> {
     })
   }
 
+  for strips in review.strips.chunks_by(strip => strip.line_number) {
+    prompts.append(note_prompts(strips, lists.building))
+  }
+
   for spot in review.tally.missed {
     note = review.skip_note(spot) else continue
     prompts.push(Prompt {
@@ -39,6 +45,21 @@ pub fn prompts_for(lists: Lists, review: Review) -> List<Prompt> {
   }
 
   prompts
+}
+
+// Takes the strips of one line, which all have the same notes.
+fn note_prompts(strips: [Strip], building: Building) -> List<Prompt> {
+  line_number = strips[0].line_number
+  strips[0].descent.notes.filter_map(note => {
+    numbers = numbers_in(note, building.ground_floor())
+    spots = strips.flat_map(strip => strip.windows.filter(spot => numbers.has(spot.floor)))
+    if spots.is_empty() { return none }
+    Prompt {
+      headline: "Line {line_number} logs {floors_of(spots, building)} as cleaned, but has a note.",
+      detail: "The crew wrote “{note}”.",
+      step: :show_line(:log, line_number),
+    }
+  })
 }
 
 fn slide_prompt(suggestion: Suggestion, review: Review) -> Prompt {

@@ -25,3 +25,17 @@ test "a note is listed once if it has the number of a cleaned floor, and never c
     }
   }
 }
+
+fn headlines(log: Str) -> List<Text> {
+  note_prompts_on(small_lists("", log)).map(it => it.headline)
+}
+
+test "each note is listed with the cleaned floors that it has" {
+  expect headlines("D2 all (G locked), skip 3 (2, 3 and 4 were wet)") == [
+    "Line 1 logs floor 1 as cleaned, but has a note.",
+    "Line 1 logs floors 4, 2 as cleaned, but has a note.",
+  ]
+}
+
+// Drop 1 doesn't reach floor 4.
+expect headlines("D1 all (4 locked)").is_empty()

@@ -64,6 +64,7 @@ pub fn Document.examples(self) -> List<(Text, Text)> {
       ("Drops 5-6: 9-1 done", "Several drops, with a colon before their floors"),
       ("Tue D2-3 roof to ground", "Whole drops. “All” or “done” works too"),
       ("Drop 4 all, skip 7 (window open)", "A skipped floor, with the reason"),
+      ("Drop 6: 9-1 (4 locked)", "A note to check. Floor 4 still counts as cleaned"),
     ]
   }
 }
