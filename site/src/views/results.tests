@@ -60,3 +60,13 @@ test "adding the return visit to the log leaves nothing missed" {
   expect tab.texts(css(".result strong")) == ["11 windows", "No drops"]
   expect tab.count(css("#statement .alert")) == 0
 }
+
+test "the counts are evenly spaced, however wide the screen is" {
+  tab = open_job(order, log)
+  for width in [1920, 2560, 1280, 1100, 820] {
+    tab.resize(width, 900)
+    ends = tab.bounding_boxes(css(".offices th button"))[2..].map(box => box.x + box.width)
+    gaps = List.filled_by(ends.size - 1, i => ends[i + 1] - ends[i]).sorted()
+    expect gaps.size == 4 and gaps[3] - gaps[0] <= 1.0
+  }
+}
