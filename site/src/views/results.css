@@ -19,7 +19,10 @@ li { margin: 0; padding: 6px 0; border-top: 1px solid #a5603c44; font: 0.85rem v
 @media (width >= 44rem) {
   .offices { margin: 0; padding: 0; border: 1px solid var(--border); border-radius: 12px }
   .offices :global(:is(th, td):first-child) { padding-inline-start: 16px }
-  .offices :global(:is(th, td):last-child) { padding-inline-end: 20px }
+  .offices :global(:is(th, td):nth-child(n + 3)) { padding-inline: 4px 20px }
+
+  /* The last count is as wide as the others, or it would take all of the spare room. */
+  .offices :global(th:last-child) { width: 100px }
 }
 
 @media (width < 77rem) {
