@@ -35,7 +35,8 @@ fn is_doubtful(note: Str) -> Bool {
 pub fn numbers_in(note: Str, ground_floor: Int) -> List<Int> {
   // A note may have another inside it, as in "# Ria (4 locked)".
   words = note.replace("(", " ").replace("[", " ").replace("#", " ")
-  every_token(words).filter_map(it => if it.kind == :ground { ground_floor } else { it.text.to_int() })
+  every_token(words)
+    .filter_map(it => if it.kind == :ground { ground_floor } else { it.text.to_int() })
 }
 
 fn is_accepted(line: Str) -> Bool {

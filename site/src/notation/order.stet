@@ -163,6 +163,7 @@ fn Reader.left_out_floors(edit self) -> List<Spot> {
     }
   }
 
+  @named_last = none
   @offices.filter(office => floors.has(office.floor)).flat_map(office => office.windows())
 }
 
@@ -248,8 +249,8 @@ fn Reader.numbered_windows(edit self) -> List<Spot> {
   is_announced = @phrase.pass([:window])
 
   var spots = @window_range(is_announced)
-  while (@phrase.sees(:comma) or @phrase.sees(:also)) and @sees_window_number(ahead: 1) {
-    @phrase.advance(1)
+  while @gap_in_window_list() is some(gap) {
+    @phrase.advance(gap)
     if @sees_nth_floor() { return spots }
 
     // In "window 3, 2 - Bolt" the 2 may be Bolt's number.
@@ -268,6 +269,15 @@ fn Reader.numbered_windows(edit self) -> List<Spot> {
   }
 
   spots
+}
+
+// Counts the tokens before the list's next number, if it has one.
+fn Reader.gap_in_window_list(self) -> Int? {
+  gap = try @phrase.rest().find_where(token => token.kind is not :comma | :also)
+
+  // If "windows 1, 3, and 6" ended at the 3, the 6 could be taken for a floor.
+  goes_on = gap == 1 or (gap > 1 and @can_leave_out_floors)
+  if goes_on and @sees_window_number(ahead: gap) { gap } else { none }
 }
 
 fn Reader.window_range(edit self, is_announced: Bool) -> List<Spot> {

@@ -229,6 +229,8 @@ test "whole floors are ordered without any window that's left out, and with all 
 
 test "windows can still be left out of several floors" {
   expect marlowe_count("Floors 5-7 except windows 1, 6") == 35 - 6
+  expect marlowe_count("Floors 5-7 except windows 1, 3, and 6") == 35 - 9
+  expect marlowe_count("Floors 5-7 except stairs, floor 6 and window 1") == 20 - 2
   expect marlowe_count("Floors 5-7 except window 1 and the 6th floor") == 22 - 2
   expect marlowe_count("Floors 5-7 except 6 and window 1") == 22 - 2
   expect marlowe_count("Floors 5-7 except Orchid 1-2") == 35 - 2
