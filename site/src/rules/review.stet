@@ -45,6 +45,15 @@ pub fn reconcile(lists: Lists, adjustments: Adjustments) -> Review {
       == (result.tally.ordered.has(spot) and any strip in result.strips { strip.windows.has(spot) })
   }
 
+  // A line that can't be read orders nothing and logs nothing.
+  claim every spot in result.tally.ordered {
+    any line in lists.order { line.problem() is none and line.items().has(spot) }
+  }
+
+  claim every strip in result.strips {
+    any line in lists.log { line.problem() is none and line.number == strip.line_number }
+  }
+
   strips = hang_strips(lists, adjustments.slides)
   ordered = lists.order.flat_map(line => line.items())
   logged = strips.flat_map(strip => strip.windows)

@@ -1,5 +1,5 @@
 import test_tabs { css }
-import ../page_helpers { open_job }
+import ../page_helpers { open_job, totals }
 
 with test_tabs
 
@@ -20,4 +20,13 @@ test "every line shows as it was pasted, with its meaning or why it has none" {
   ]
   expect tab.texts(css("#list-log hgroup p")) == ["1 line can't be read"]
   expect tab.count(css("#list-log .warning")) == 2
+}
+
+test "a line with two meanings counts nothing, and stays in view as it was pasted" {
+  order: List<Text> = ["Floors 1-2 except 3", "Floor 1: Acme - 3"]
+  log: List<Text> = ["Drop 2: 3 of 4 done", "Drop 3: all but the Bottom 2", "Drops 4-5, 4-1 done"]
+  tab = open_job(order.join("\n"), log.join("\n"))
+  expect tab.texts(css(".unreadable .words")) == order + log
+  expect totals(tab)
+    == "0 to bill, 0 ordered, 0 cleaned, 0 missed, 0 excused, 0 extra, 0 logged twice"
 }
