@@ -222,10 +222,24 @@ fn Reader.windows_of(edit self, offices: List<Office>) -> List<Spot> {
   if not is_floor_next and @mention() is none {
     @check_for_count()
     if is_numbered { return @numbered_windows() }
-    @phrase.pass([:everything, :window])
+    if @labeled_windows() is some(spots) { return spots }
   }
 
   offices.flat_map(office => office.windows())
+}
+
+// Reads "windows: 1-2" after an office. If no numbers follow, it just moves past "all windows".
+fn Reader.labeled_windows(edit self) -> List<Spot>? {
+  @phrase.pass([:everything])
+  (has_label, is_plural) = (@phrase.sees(:window), @phrase.sees_plural(:window))
+  @phrase.pass([:everything, :window])
+  @phrase.pass([:comma, :colon, :pause])
+  if not has_label or not @sees_window_number() { return none }
+  if @sees_nth_floor() or @mention() is not none { return none }
+  if is_plural { @check_for_count() }
+
+  // After a comma, the numbers may be floors again.
+  @numbered_windows(has_label: not @phrase.is_after_break())
 }
 
 // In "Orchid - 4" the manager may mean all four windows. A range or a list can't be a count.
@@ -244,9 +258,9 @@ fn Reader.check_for_count(self) {
 }
 
 // Reads "windows 1-3, 5".
-fn Reader.numbered_windows(edit self) -> List<Spot> {
+fn Reader.numbered_windows(edit self, has_label: Bool = false) -> List<Spot> {
   if not @has_floors and @named_last is none { fail @unknown_office() }
-  is_announced = @phrase.pass([:window])
+  is_announced = @phrase.pass([:window]) or has_label
 
   var spots = @window_range(is_announced)
   while @gap_in_window_list() is some(gap) {

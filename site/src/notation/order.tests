@@ -292,3 +292,33 @@ test "numbers after an office are windows only as a range, a list or with the wo
     }
   }
 }
+
+expect reading("Floor 7: Orchid windows: 1-2", marlowe) == [47, 57]
+
+test "a mark after the word “windows” doesn't part an office from its numbers" {
+  office = each("Orchid", "Suite 701 - Orchid Health", "701,")
+  mark = each(": ", " - ", "\t", " = ", ", ", ": - ")
+  ways: List<(Text, Text, List<Int>)> = [
+    ("windows", "1-2", [47, 57]),
+    ("panes", "2, 4", [57, 77]),
+    ("all of windows", "3 to 4", [67, 77]),
+    ("window", "4", [77]),
+  ]
+  for (label, numbers, wanted) in ways {
+    named = "{office} {label}{mark}{numbers}"
+    others = codes(on_floors(7, 7)).filter(code => not wanted.has(code))
+    expect reading("Floor 7: {named}", marlowe) == wanted
+    expect reading("Floor 7 except {named}", marlowe) == others
+  }
+
+  // This may be how many the office has.
+  expect reading("Floor 7: {office} windows{mark}4", marlowe) is none
+  expect marlowe_count("Floor 7: {office} windows{mark}702") == 8
+}
+
+test marlowe_count {
+  "Floors 5-7 except Northwind windows: 5-6"           => 31
+  "Floors 5-7 except Northwind windows, 5-6"           => none
+  "Floors 5-7 except Northwind windows, the 7th floor" => 2
+  "Floors 5-7 except Orchid windows, 6"                => 18
+}
