@@ -40,6 +40,10 @@ type Reader {
   can_leave_out_floors: Bool = false,
 }
 
+// One thing in a line's list.
+data Item { extent: Extent, spots: List<Spot> }
+type Extent = floors | part_of_floor | office | part_of_office
+
 fn Reader.after_floors(take phrase: Phrase, building: Building) -> Reader {
   has_floors = not starts_with_suite(phrase, building)
   floors = if has_floors { read_floors(edit phrase, building) } else { building.floors }
@@ -81,20 +85,37 @@ fn Reader.windows(edit self) -> List<Spot>? {
   @phrase.pass([:comma, :colon, :pause])
   @pass_everything()
 
-  var spots = List<Spot>()
+  var items = List<Item>()
   while not @is_at_stop() {
-    if @sees_floor() {
-      spots.append(@left_out_floors())
-    } else if @office() is some(offices) {
-      spots.append(@windows_of(offices))
-    } else {
-      spots.append(@numbered_windows())
-    }
-
+    items.push(@item())
     @phrase.pass([:comma, :also, :colon, :pause])
   }
 
-  if spots.is_empty() { none } else { spots }
+  check_numbers_matter(items)
+  if items.is_empty() { none } else { items.flat_map(item => item.spots) }
+}
+
+fn Reader.item(edit self) -> Item {
+  if @sees_floor() { return Item { extent: :floors, spots: @left_out_floors() } }
+  if @office() is some(offices) {
+    @named_last = offices
+    if @windows_after_office() is some(spots) { return Item { extent: :part_of_office, spots } }
+    return Item { extent: :office, spots: offices.flat_map(office => office.windows()) }
+  }
+
+  extent: Extent = if @named_last is none { :part_of_floor } else { :part_of_office }
+  Item { extent, spots: @numbered_windows() }
+}
+
+// Nobody lists a whole office and some of its windows too. So however a line came to be read that
+// way, its numbers were meant for something else.
+fn check_numbers_matter(items: [Item]) {
+  whole = Set.of(items.filter(item => item.extent == :office).flat_map(item => item.spots))
+  if items.any(item => item.extent == :part_of_office and item.spots.any(spot => whole.has(spot))) {
+    fail Unreadable {
+      why: "This names a whole office and some of its windows. Put an office's windows straight after its name, and a floor's before any office.",
+    }
+  }
 }
 
 fn Reader.whole_floors(self, tokens: [Token]) -> List<Spot> {
@@ -213,19 +234,18 @@ fn Reader.unknown_office(self) -> Unreadable {
   Unreadable { why: "No office there is called “{word.text}”.{choices}" }
 }
 
-// Returns all of an office's windows, unless some are numbered after its name.
-fn Reader.windows_of(edit self, offices: List<Office>) -> List<Spot> {
-  @named_last = offices
+// Reads the windows that are numbered after an office's name, if any are.
+fn Reader.windows_after_office(edit self) -> List<Spot>? {
   @phrase.pass([:comma, :colon, :pause])
-  is_numbered = @phrase.sees(:number, ahead: if @phrase.sees(:window) { 1 } else { 0 })
-  is_floor_next = @phrase.is_after_break() and @sees_floor()
-  if not is_floor_next and @mention() is none {
-    @check_for_count()
-    if is_numbered { return @numbered_windows() }
-    if @labeled_windows() is some(spots) { return spots }
+  if @mention() is not none or (@phrase.is_after_break() and @sees_floor()) { return none }
+  @check_for_count()
+  if not @phrase.sees(:number, ahead: if @phrase.sees(:window) { 1 } else { 0 }) {
+    return @labeled_windows()
   }
 
-  offices.flat_map(office => office.windows())
+  // In "stairs, window 1", the stairs' only window would hardly be given a number.
+  if @phrase.is_after_break() and @rows().all(row => row.size == 1) { return none }
+  @numbered_windows()
 }
 
 // Reads "windows: 1-2" after an office. If no numbers follow, it just moves past "all windows".
@@ -277,7 +297,8 @@ fn Reader.numbered_windows(edit self, has_label: Bool = false) -> List<Spot> {
     fail Unreadable { why: "That says how many windows, but not which." }
   }
 
-  // In "windows 1-2 of Acme", the numbers would have been counted along the floor.
+  // In "windows 1-2 of Acme" or "1-2: Acme", the numbers would have been counted along the floor.
+  if @named_last is none { @phrase.pass([:colon, :pause]) }
   if @mention() is not none or @phrase.sees(:office) {
     fail Unreadable { why: "Put an office before its windows, and a comma after them." }
   }

@@ -322,3 +322,28 @@ test marlowe_count {
   "Floors 5-7 except Northwind windows, the 7th floor" => 2
   "Floors 5-7 except Orchid windows, 6"                => 18
 }
+
+const padding: List<Text> = [
+  "", "Health", "701", "suite", "windows", "all", "and", "of", "only", ",", ":", "-", "(dusty)",
+]
+
+test "whatever stands between an office and a range, no other window is ordered" {
+  (a, b) = (each(padding), each(padding))
+  for c in padding {
+    for line in ["Floor 7: Orchid {a} {b} {c} 2-3", "Floor 7: Orchid {a} 2-3 {b} {c}"] {
+      expect (line, reading(line, marlowe) else [57, 67]) == (line, [57, 67])
+    }
+  }
+}
+
+test marlowe_count {
+  "Floor 8: Finch Rowe windows 1-2"       => none
+  "Floor 7: Orchid all 4"                 => none
+  "Floor 7: windows 1-2 - Tidewater"      => none
+  "Floors 5-7 except stairs and window 1" => none
+  "Floors 5-7 except stairs, window 1"    => none
+  "Floors 5-7 except window 1 and stairs" => 29
+  "Floors 5-7 except window 1 and Orchid" => 29
+  "Floor 7: Orchid 1-2 - Tidewater"       => 6
+  "Floor 7: stairs window 1"              => 1
+}
