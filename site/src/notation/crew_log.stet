@@ -1,8 +1,9 @@
 // Reads a line of the crew's log, such as "Drop 4: roof to 1, skip 6 (window open)".
 import ../rules/building { Building, Spot }
+import ./fillers { check_for_fraction }
 import ./notes { check_notes }
 import ./phrase { Phrase, Span, Unreadable, floors_in }
-import ./tokens { Token, every_token, tokenize }
+import ./tokens { Token, tokenize }
 
 // One trip down the rope. Its floors stay as they were written, since "all" means other floors
 // once it has been slid to a taller column.
@@ -29,7 +30,7 @@ pub fn Descent.skips_floor(self, floor: Int) -> Bool { @skips.any(span => span.h
 pub fn read_log_line(line: Str, building: Building) -> List<Descent> {
   tokens = tokenize(line)
   check_notes(tokens)
-  check_for_count(line)
+  check_for_fraction(line, "Give the floors, as in “9-4”.")
   var phrase = Phrase(tokens, ground_floor: building.ground_floor())
   pass_date(edit phrase)
   drops = read_drops(edit phrase, building)
@@ -39,20 +40,6 @@ pub fn read_log_line(line: Str, building: Building) -> List<Descent> {
 
   (skip_note, notes) = (note_after_skip(tokens), notes_in(tokens))
   drops.map(noted_drop => Descent { noted_drop, floors, skips, skip_note, notes })
-}
-
-// "6 of 9" and "6 floors done of the 9" mustn't pass for floors 6 and 9.
-fn check_for_count(line: Str) {
-  tokens = every_token(line)
-    .filter(it => it.kind is not :filler | :note | :floor | :done or it.text == "of")
-  for at in 0..tokens.size {
-    [part, middle, whole, ..] = tokens[at..] else return
-    if part.kind == :number and middle.text == "of" and whole.kind == :number {
-      fail Unreadable {
-        why: "“{part.text} of {whole.text}” says how many, but not which. Give the floors, as in “9-4”.",
-      }
-    }
-  }
 }
 
 // Only a date or a time may come before the drop, since other words could be "didn't do".
@@ -105,6 +92,9 @@ fn may_run_into_floors(heading: [Token], after: Phrase) -> Bool {
   is_rising = numbers.is_sorted() and Set.of(numbers).size == numbers.size
   if heading.any(token => token.kind == :comma) and not is_rising { return true }
 
+  // "Drop 5 down to 3" may say how far the rope went.
+  if not heading[0].text.ends_with("s") and heading.any(it => it.text == "down") { return true }
+
   // In "Drop 2, 3 done" the 3 could be either.
   after.sees(:comma) and after.sees(:number, ahead: 1) and not after.sees(:through, ahead: 2)
 }
@@ -138,10 +128,12 @@ fn read_floors(edit phrase: Phrase, building: Building) -> List<Span> {
   var spans = List<Span>()
   phrase.pass([:floor])
   while phrase.sees_level() or phrase.sees(:starting) {
-    spans.push(phrase.span())
+    span = phrase.span()
+    spans.push(span)
 
-    // "9 floors" is a count, which doesn't say which ones.
+    // "9 floors" is a count, and so is the 3 in "3 floors 9-7".
     if phrase.sees(:floor) and not phrase.sees_level(ahead: 1) { break }
+    if span.is_single() and phrase.sees_plural(:floor) { break }
     phrase.pass([:comma, :also, :floor, :done, :pause])
   }
 

@@ -101,6 +101,7 @@ test "a number that says how many floors is never logged as one that says which"
   counts: List<Text> = [
     "{n} of 9", "{n} OF the 9 floors", "{n} out of 9", "{n} floors of 9", "{n} done of 9",
     "{n} (windy) of 9", "bottom {n}", "the bottom {n} floors", "the top {n}", "{n} floors",
+    "{n} floors 9-7",
   ]
   for count in counts {
     expect logged_on_marlowe("{start} {count}") fails Unreadable { .. }
@@ -112,6 +113,7 @@ test "a number that says how many floors is never logged as one that says which"
     "{n} to bottom",
     "bottom, {n}",
     "G {n}",
+    "floor {n} floor 9",
     "{n} (day 1 of 2)",
   ] {
     expect logged_on_marlowe("{start} {places}") succeeds
@@ -157,3 +159,9 @@ expect drops_in(
 ) fails Unreadable { why: "Those could be drops or floors. Put a colon after the drops." }
 
 expect drops_in("Drops 1-2, 3-9 done").size == 9
+
+test "a heading isn't read if its numbers could be either drops or floors" {
+  expect drops_in(each("Drops 5 6 7 done", "Drop 5 down to 3 done")) fails Unreadable { .. }
+  expect drops_in(each("Drops 5 down to 3 done", "Drop 5 down to 3: done")) == [3, 4, 5]
+  expect logged_on_marlowe("Drop 5 9 down to 7") == [57, 58, 59]
+}

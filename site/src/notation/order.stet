@@ -1,5 +1,6 @@
 // Reads a line of the manager's order, such as "Floors 3-4: all except the stairs".
 import ../rules/building { Building, Office, Spot, floor_label }
+import ./fillers { check_for_fraction }
 import ./notes { check_notes }
 import ./office_names { Directory, Mention, office_or_window }
 import ./phrase { Phrase, Unreadable, floors_in }
@@ -9,6 +10,7 @@ import ./tokens { Token, tokenize }
 pub fn read_order_line(line: Str, building: Building) -> List<Spot> {
   tokens = tokenize(line)
   check_notes(tokens)
+  check_for_fraction(line, "Give an office and then its windows, as in “Acme windows 1-2”.")
   var reader = Reader.after_floors(Phrase(tokens, ground_floor: building.ground_floor()), building)
 
   named = reader.windows()
@@ -293,9 +295,7 @@ fn Reader.numbered_windows(edit self, has_label: Bool = false) -> List<Spot> {
     spots.append(@window_range(is_announced))
   }
 
-  if @phrase.sees(:window) and not @phrase.sees(:number, ahead: 1) {
-    fail Unreadable { why: "That says how many windows, but not which." }
-  }
+  @check_end_of_numbers()
 
   // In "windows 1-2 of Acme" or "1-2: Acme", the numbers would have been counted along the floor.
   if @named_last is none { @phrase.pass([:colon, :pause]) }
@@ -304,6 +304,21 @@ fn Reader.numbered_windows(edit self, has_label: Bool = false) -> List<Spot> {
   }
 
   spots
+}
+
+// The 2 in "2 windows", "2 windows 3-4" or "3-4 = 2" isn't the second window.
+fn Reader.check_end_of_numbers(self) {
+  if @phrase.sees(:window) and not @phrase.sees(:number, ahead: 1) {
+    fail Unreadable { why: "That says how many windows, but not which." }
+  }
+
+  gap = @phrase.rest().find_where(token => token.kind is not :colon | :pause) else return
+  has_more = @sees_window_number(ahead: gap + if @phrase.sees(:window, ahead: gap) { 1 } else { 0 })
+  if has_more and (gap > 0 or @phrase.sees_plural(:window)) {
+    fail Unreadable {
+      why: "One of those numbers could be how many windows. Give just which, as in “1-2, 4”.",
+    }
+  }
 }
 
 // Counts the tokens before the list's next number, if it has one.

@@ -347,3 +347,29 @@ test marlowe_count {
   "Floor 7: Orchid 1-2 - Tidewater"       => 6
   "Floor 7: stairs window 1"              => 1
 }
+
+test "a count that stands beside the windows isn't ordered as one more of them" {
+  start = each("Floor 7: Orchid ", "7\t701\tOrchid\t", "Floor 7: ", "Floor 7 except Orchid - ")
+  ending = each(
+    "2 of 4",
+    "window 2 of the 4",
+    "windows: 2 of 4",
+    "2 windows of 4",
+    "2 windows 3-4",
+    "2 - windows 3-4",
+    "2\t3-4",
+    "3-4\t2",
+    "windows 3-4 = 2",
+    "windows 3, 4: 2",
+  )
+  expect reading(start + ending, marlowe) is none
+  expect reading("{start}windows 2, 3-4", marlowe) is not none
+}
+
+test marlowe_count {
+  "3 floors"           => none
+  "Floors 5 6 7"       => none
+  "Floors 5, 6, 7"     => 35
+  "5th and 6th floors" => 26
+  "Floors 7: Orchid"   => 4
+}

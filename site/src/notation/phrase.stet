@@ -13,6 +13,8 @@ pub fn Span.has(self, number: Int) -> Bool { (@low else number) <= number <= (@h
 
 pub fn Span.ends(self) -> List<Int> { [@low, @high].filter_map(end => end) }
 
+pub fn Span.is_single(self) -> Bool { @low is not none and @low == @high }
+
 pub type Phrase { tokens: List<Token>, ground_floor: Int, at: Int = 0 }
 
 pub fn Phrase.new(tokens: [Token], ground_floor: Int = 0) -> Phrase {
@@ -120,6 +122,12 @@ pub fn Phrase.heading(edit self, noun: Kind) -> List<Span> {
   while (@sees(:also) or (is_list and @sees(:comma))) and @sees_level(ahead: 1) {
     @at += 1
     spans.push(@span(pause_joins: is_list))
+  }
+
+  // "3 floors" isn't floor 3, and "Drops 5 6 7" isn't two floors of drop 5.
+  means_several = if has_noun { is_plural and @sees(:number) } else { @sees_plural(noun) }
+  if means_several and spans is [span] and span.is_single() {
+    fail Unreadable { why: "Say which {noun.name}s, as in “{noun.name}s 3, 4” or “{noun.name} 3”." }
   }
 
   if not has_noun { @pass([noun]) }

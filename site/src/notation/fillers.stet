@@ -1,0 +1,17 @@
+// Words such as "of" are passed over, so a line whose meaning turns on one has to be refused.
+import ./phrase { Unreadable }
+import ./tokens { every_token }
+
+// "6 of 9" and "6 floors done of the 9" mustn't pass for a 6 and a 9.
+pub fn check_for_fraction(line: Str, advice: Str) {
+  tokens = every_token(line)
+    .filter(it => it.kind is not :filler | :note | :floor | :done or it.text == "of")
+  for at in 0..tokens.size {
+    [part, middle, whole, ..] = tokens[at..] else return
+    if part.kind == :number and middle.text == "of" and whole.kind == :number {
+      fail Unreadable {
+        why: "“{part.text} of {whole.text}” says how many, but not which. {advice}",
+      }
+    }
+  }
+}
