@@ -1,6 +1,6 @@
 // Reads a line of the crew's log, such as "Drop 4: roof to 1, skip 6 (window open)".
 import ../rules/building { Building, Spot }
-import ./fillers { check_for_fraction }
+import ./fillers { check_for_fraction, check_for_reversal }
 import ./notes { check_notes }
 import ./phrase { Phrase, Span, Unreadable, floors_in }
 import ./tokens { Token, tokenize }
@@ -37,6 +37,7 @@ pub fn read_log_line(line: Str, building: Building) -> List<Descent> {
   floors = read_cleaned_floors(edit phrase, building)
   skips = read_skips(edit phrase, building, floors)
   if not phrase.is_over() { fail phrase.surprise("floors, or a note in brackets") }
+  if not skips.is_empty() { check_for_reversal(line) }
 
   (skip_note, notes) = (note_after_skip(tokens), notes_in(tokens))
   drops.map(noted_drop => Descent { noted_drop, floors, skips, skip_note, notes })

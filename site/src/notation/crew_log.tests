@@ -165,3 +165,10 @@ test "a heading isn't read if its numbers could be either drops or floors" {
   expect drops_in(each("Drops 5 down to 3 done", "Drop 5 down to 3: done")) == [3, 4, 5]
   expect logged_on_marlowe("Drop 5 9 down to 7") == [57, 58, 59]
 }
+
+test "what was cleaned after “but” or “skip” isn't taken for what was skipped" {
+  ending = each("done but only 9-5", "9-1, but 4 only", "all, skip 4, clean 3")
+  expect logged_on_marlowe("Drop 5: {ending}") fails Unreadable { .. }
+}
+
+expect logged_on_marlowe(each("Drop 5: 3-1, missed only 2", "Drop 5: only 3-1 but 2")) == [51, 53]

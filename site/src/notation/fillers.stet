@@ -15,3 +15,18 @@ pub fn check_for_fraction(line: Str, advice: Str) {
     }
   }
 }
+
+// Without its "only", "but only 9-5" would leave out just the floors that it means to keep.
+pub fn check_for_reversal(line: Str) {
+  var is_leaving_out = false, has_turned = false
+  for token in every_token(line) {
+    if token.kind == :leaving_out { is_leaving_out = true }
+    if not is_leaving_out { continue }
+    if token.kind is :comma | :pause or token.text is "but" | "." { has_turned = true }
+    if token.kind == :filler and (token.text == "clean" or (token.text == "only" and has_turned)) {
+      fail Unreadable {
+        why: "With “{token.text}” there, it isn't clear what's left out. Put all that's cleaned first.",
+      }
+    }
+  }
+}

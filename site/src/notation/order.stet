@@ -1,6 +1,6 @@
 // Reads a line of the manager's order, such as "Floors 3-4: all except the stairs".
 import ../rules/building { Building, Office, Spot, floor_label }
-import ./fillers { check_for_fraction }
+import ./fillers { check_for_fraction, check_for_reversal }
 import ./notes { check_notes }
 import ./office_names { Directory, Mention, office_or_window }
 import ./phrase { Phrase, Unreadable, floors_in }
@@ -18,6 +18,7 @@ pub fn read_order_line(line: Str, building: Building) -> List<Spot> {
   wanted = Set.of(named else reader.whole_floors(tokens))
   if not reader.phrase.pass([:leaving_out]) { return wanted.keys() }
 
+  check_for_reversal(line)
   unwanted = Set.of(reader.windows() else fail reader.phrase.surprise("what to leave out"))
   if not reader.phrase.is_over() { fail reader.phrase.surprise("the end of the line") }
   if not wanted.has_all(unwanted) {

@@ -373,3 +373,20 @@ test marlowe_count {
   "5th and 6th floors" => 26
   "Floors 7: Orchid"   => 4
 }
+
+test "what a line asks for after “but” or “skip” isn't taken for what it leaves out" {
+  line = each(
+    "Floor 7: Orchid but only windows 1-2",
+    "Floor 7, but Orchid only",
+    "Floor 7: not Orchid, only Tidewater",
+    "Floor 7: not Orchid. Tidewater only",
+    "Floor 7: skip Orchid and clean Tidewater",
+  )
+  expect reading(line, marlowe) is none
+}
+
+test marlowe_count {
+  "Floor 7: clean only Orchid, but not window 1" => 3
+  "Floor 7, skip only the stairs"                => 8
+  "Floor 7 except stairs and Orchid only"        => 4
+}
