@@ -1,5 +1,5 @@
 // Notes in brackets don't count as windows, so one that seems to take some back needs a person.
-import ./phrase { Unreadable }
+import ./phrase { Phrase, Unreadable }
 import ./tokens { Token, every_token, tokenize }
 
 pub fn check_notes(tokens: [Token]) {
@@ -16,6 +16,26 @@ pub fn check_notes(tokens: [Token]) {
       }
     }
   }
+}
+
+// In the order, "Orchid (windows 1-2)" means less than all of Orchid.
+pub fn check_for_windows_in_notes(tokens: [Token], drop_count: Int) {
+  for token in tokens {
+    if token.kind == :note and is_window_list(tokenize(token.text), drop_count) {
+      fail Unreadable {
+        why: "The note “{token.text}” may say which windows. If so, take it out of the note.",
+      }
+    }
+  }
+}
+
+fn is_window_list(words: [Token], drop_count: Int) -> Bool {
+  var phrase = Phrase(words)
+  has_label = phrase.pass([:window, :colon])
+  numbers = words.filter_map(word => word.text.to_int())
+  phrase.rest().all(it => it.kind is :window | :number | :through | :pause | :comma | :also)
+    and numbers.all(number => number <= drop_count)
+    and numbers.size >= if has_label { 1 } else { 2 }
 }
 
 const doubtful_words = """

@@ -1,7 +1,7 @@
 // Reads a line of the manager's order, such as "Floors 3-4: all except the stairs".
 import ../rules/building { Building, Office, Spot, floor_label }
 import ./fillers { check_for_fraction, check_for_reversal }
-import ./notes { check_notes }
+import ./notes { check_for_windows_in_notes, check_notes }
 import ./office_names { Directory, Mention, office_or_window }
 import ./phrase { Phrase, Unreadable, floors_in }
 import ./tokens { Token, tokenize }
@@ -10,6 +10,7 @@ import ./tokens { Token, tokenize }
 pub fn read_order_line(line: Str, building: Building) -> List<Spot> {
   tokens = tokenize(line)
   check_notes(tokens)
+  check_for_windows_in_notes(tokens, building.drop_count)
   check_for_fraction(line, "Give an office and then its windows, as in “Acme windows 1-2”.")
   var reader = Reader.after_floors(Phrase(tokens, ground_floor: building.ground_floor()), building)
 

@@ -390,3 +390,14 @@ test marlowe_count {
   "Floor 7, skip only the stairs"                => 8
   "Floor 7 except stairs and Orchid only"        => 4
 }
+
+test "windows that are numbered in brackets aren't passed over as a note" {
+  (start, count) = each(("Floor 7: Orchid", 4), ("Floor 7: Orchid windows", 4), ("Floor 7", 9))
+  for note in ["(windows 1-2)", "(window 1)", "[W1, W3]", "(1 - 2)", "(1, 2)", "# 1 and 2"] {
+    expect reading("{start} {note}", marlowe) is none
+  }
+
+  for note in ["({count} windows)", "({count})", "(window 2 is cracked)", "(555 0142)", "(9:15)"] {
+    expect marlowe_count("{start} {note}") == count
+  }
+}
