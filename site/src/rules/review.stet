@@ -31,7 +31,18 @@ pub fn Strip.is_slid(self) -> Bool { @drop != @id.noted_drop }
 
 pub fn Strip.is_astray(self) -> Bool { @windows.is_empty() or not @strays.is_empty() }
 
-pub data Review { strips: List<Strip>, tally: Tally }
+pub type Review { pub readonly strips: List<Strip>, pub readonly tally: Tally }
+  // The tally is of these strips, and of no others.
+  claim every spot: Spot {
+    (@tally.cleaned.has(spot) or @tally.extra.has(spot)) == (passes_over(@strips, spot) > 0)
+  }
+  claim every spot: Spot {
+    @tally.logged_twice.has(spot) == (passes_over(@strips, spot) > 1)
+  }
+
+spec fn passes_over(strips: [Strip], spot: Spot) -> Int {
+  strips.flat_map(strip => strip.windows).count(it => it == spot)
+}
 
 pub fn reconcile(lists: Lists, adjustments: Adjustments) -> Review {
   // Whatever has been adjusted, a window is counted just if some line of the order asks for it,
@@ -82,6 +93,13 @@ pub fn Review.skip_note(self, spot: Spot) -> Text? {
 }
 
 pub fn Review.times_logged(self) -> Map<Spot, Int> {
+  claim every spot: Spot { (result.get(spot) else 0) == passes_over(@strips, spot) }
+
+  // The drawing marks a repeat on just the windows that the totals count as logged twice.
+  claim every spot: Spot {
+    ((result.get(spot) else 0) > 1) == @tally.logged_twice.has(spot)
+  }
+
   var times = Map<Spot, Int>()
   for spot in @strips.flat_map(strip => strip.windows) { times.increment(spot) }
   times

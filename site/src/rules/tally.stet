@@ -18,6 +18,10 @@ pub type Tally {
   claim every spot in @cleaned { not @missed.has(spot) and not @excused.has(spot) }
   claim every spot in @missed { not @excused.has(spot) }
   claim @ordered.size == @cleaned.size + @missed.size + @excused.size
+  // An extra wasn't ordered, so it's never billed.
+  claim every spot in @extra { not @ordered.has(spot) }
+  // A window that's marked as logged twice is never also missed or excused.
+  claim every spot in @logged_twice { @cleaned.has(spot) or @extra.has(spot) }
 
 // Either list may name a window any number of times.
 pub fn Tally.new(ordered: [Spot], logged: [Spot], excuses: Map<Spot, Reason>) -> Tally {
@@ -115,6 +119,8 @@ pub fn Tally.status(self, spot: Spot) -> Status {
   claim (result == :cleaned) == @cleaned.has(spot)
   claim (result == :missed) == @missed.has(spot)
   claim (result == :excused) == @excused.has(spot)
+  claim (result == :extra) == @extra.has(spot)
+  claim (result == :unlisted) == not (@ordered.has(spot) or @extra.has(spot))
 
   if @cleaned.has(spot) { return :cleaned }
   if @missed.has(spot) { return :missed }
