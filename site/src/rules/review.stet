@@ -3,7 +3,7 @@ import ../notation/crew_log { Descent }
 import ./adjustments { Adjustments, DescentId }
 import ./building { Building, Spot }
 import ./lists { Lists }
-import ./return_visit { drops_to_catch }
+import ./return_visit { drops_to_catch, no_visit_has_fewer_drops }
 import ./tally { Tally }
 
 // A descent in its place on the facade. Its strays are floors that it logs where there's no window.
@@ -111,5 +111,17 @@ pub fn Review.return_drops(self) -> List<Int> {
     @tally.cleaned.has(spot) or @tally.excused.has(spot) or result.has(spot.drop)
   }
 
+  // The crew isn't sent back for a window that's cleaned, excused or not ordered.
+  claim every drop in result {
+    any spot in @tally.missed { spot.drop == drop }
+  }
+
   drops_to_catch(@tally.missed.keys())
+}
+
+pub proof fn return_drops_are_fewest(review: Review, other_visit: [Int]) {
+  require every spot in review.tally.missed { other_visit.has(spot.drop) }
+  claim review.return_drops().size <= other_visit.size
+
+  no_visit_has_fewer_drops(review.tally.missed.keys(), other_visit)
 }
