@@ -32,8 +32,14 @@ pub fn read_lines<T: Owned>(
   claim result.size == text.lines().size
   claim every i in 0..result.size { result[i].text == text.lines()[i] }
 
+  // No two lines share a number or an id, so an adjustment to one can't reach another.
+  claim every i in 0..result.size { result[i].number == i + 1 }
+  claim result.all_distinct(line => line.id)
+
   var lines = List<Line<T>>(), seen = Map<Text, Int>()
   for at, line in text.lines() {
+    invariant every kept in lines { kept.id.repeat < (seen.get(kept.id.words) else 0) }
+
     id = LineId { words: line.trim(), repeat: seen.get(line.trim()) else 0 }
     seen.increment(line.trim())
 

@@ -25,6 +25,9 @@ pub type Building {
   pub readonly drop_count: Int = 0,
   office_names: Map<Spot, Text> = Map(),
 }
+  // A rope passes each window once, by going down this list of floors.
+  claim @floors.all_distinct(floor => floor)
+  claim every spot, _ in @office_names { @floors.has(spot.floor) }
 
 pub fn Building.new() -> Building { Building {} }
 
@@ -38,8 +41,10 @@ pub fn Building.add(edit self, offices: [Office]) {
   }
 
   for office in offices {
-    for spot in office.windows() { @office_names[spot] = office.name }
+    invariant every spot, _ in @office_names { @floors.has(spot.floor) }
+
     if not @floors.has(office.floor) { @floors.push(office.floor) }
+    for spot in office.windows() { @office_names[spot] = office.name }
     @drop_count = max(@drop_count, office.last_drop)
     @offices.push(office)
   }

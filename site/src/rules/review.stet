@@ -1,5 +1,6 @@
 // Lays the log over the order, with the owner's adjustments.
 import ../notation/crew_log { Descent }
+import ../notation/phrase { Span }
 import ./adjustments { Adjustments, DescentId }
 import ./building { Building, Spot }
 import ./lists { Lists }
@@ -16,7 +17,27 @@ pub data Strip {
   strays: List<Spot> = [],
 }
 
+// Whether a descent that's made at this drop cleans a window at this spot.
+spec fn cleans(descent: Descent, drop: Int, spot: Spot, building: Building) -> Bool {
+  building.has_window(spot)
+    and spot.drop == drop
+    and is_among(spot.floor, descent.floors)
+    and not is_among(spot.floor, descent.skips)
+}
+
+spec fn is_among(floor: Int, spans: [Span]) -> Bool {
+  any span in spans {
+    not (span.low is some(low) and floor < low) and not (span.high is some(high) and floor > high)
+  }
+}
+
 pub fn Strip.hung_at(self, drop: Int, building: Building) -> Strip {
+  claim every spot: Spot {
+    result.windows.has(spot) == cleans(@descent, drop, spot, building)
+  }
+
+  claim result.windows.all_distinct(spot => spot)
+
   spots = @descent.logged_at(drop, building)
   windows = spots.filter(spot => building.has_window(spot))
   strays = spots.filter(spot => not building.has_window(spot))
