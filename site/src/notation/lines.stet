@@ -15,7 +15,16 @@ pub type Reading<T> = remark | understood(List<T>) | unreadable(why: Text)
 
 pub data Line<T> { number: Int, text: Text, id: LineId, reading: Reading<T>, fix: Fix? }
 
+pub spec fn Line.understood(self) -> [T] {
+  match @reading {
+    :understood(items) => items
+    :remark | :unreadable(_) => []
+  }
+}
+
 pub fn Line.items<T: Copy>(self) -> List<T> {
+  claim identical(result[..], @understood())
+
   if @reading is :understood(items) { items } else { [] }
 }
 

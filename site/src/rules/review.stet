@@ -86,10 +86,44 @@ pub fn reconcile(lists: Lists, adjustments: Adjustments) -> Review {
     any line in lists.log { line.problem() is none and line.number == strip.line_number }
   }
 
+  // Every descent gets one strip, in the log's order, and nothing else gets any.
+  claim result.strips.map(strip => (strip.line_number, strip.id.line, strip.descent))
+    == lists.log.flat_map(line => line.understood().map(descent => (line.number, line.id, descent)))
+
+  // Each hangs where it was noted, unless its own slide moves it, and cleans what its line says.
+  claim every strip in result.strips {
+    strip.id.noted_drop == strip.descent.noted_drop
+      and strip.drop == drop_of(strip.id, adjustments.slides, lists.building)
+  }
+
+  claim every strip in result.strips {
+    strip.windows.all_distinct(spot => spot) and every spot: Spot {
+      strip.windows.has(spot) == cleans(strip.descent, strip.drop, spot, lists.building)
+    }
+  }
+
+  // An excuse counts, with its own reason, just if its window was ordered and wasn't cleaned.
+  claim every spot: Spot {
+    result.tally.excused.has(spot)
+      == (adjustments.excuses.has(spot)
+        and result.tally.ordered.has(spot)
+        and not result.tally.cleaned.has(spot))
+  }
+
+  claim every spot, reason in result.tally.excused { adjustments.excuses.get(spot) == reason }
+
   strips = hang_strips(lists, adjustments.slides)
   ordered = lists.order.flat_map(line => line.items())
   logged = strips.flat_map(strip => strip.windows)
   Review { strips, tally: Tally(ordered, logged, adjustments.excuses) }
+}
+
+spec fn drop_of(id: DescentId, slides: Map<DescentId, Int>, building: Building) -> Int {
+  if slides.get(id) is some(drop) and 0 <= drop <= building.drop_count + 1 {
+    drop
+  } else {
+    id.noted_drop
+  }
 }
 
 fn hang_strips(lists: Lists, slides: Map<DescentId, Int>) -> List<Strip> {
