@@ -25,18 +25,65 @@ pub type Change =
   | excuse(List<Spot>, Reason?)
   | fix(Side, LineId, Fix?)
 
+// Whether these are the earlier adjustments with all of the change made, and nothing else.
+pub spec fn Adjustments.follows(self, earlier: Adjustments, change: Change) -> Bool {
+  (every id: DescentId {
+    @slides.get(id) == slide_after(change, id, earlier.slides.get(id))
+  })
+    and (every spot: Spot {
+      @excuses.get(spot) == excuse_after(change, spot, earlier.excuses.get(spot))
+    })
+    and every id: LineId {
+      @order_fixes.get(id) == fix_after(change, :order, id, earlier.order_fixes.get(id))
+        and @log_fixes.get(id) == fix_after(change, :log, id, earlier.log_fixes.get(id))
+    }
+}
+
+spec fn slide_after(change: Change, id: DescentId, earlier: Int?) -> Int? {
+  if change is :slide(moves) { moved(moves, id, earlier) } else { earlier }
+}
+
+// A descent's last move wins, and a move to where it was noted leaves it with no slide.
+spec fn moved(moves: [(DescentId, Int)], id: DescentId, earlier: Int?) -> Int? {
+  (last, drop) = moves.last() else return earlier
+  if last != id { return moved(moves[..moves.size - 1], id, earlier) }
+  if drop == id.noted_drop { none } else { drop }
+}
+
+spec fn excuse_after(change: Change, spot: Spot, earlier: Reason?) -> Reason? {
+  if change is :excuse(spots, reason) and spots.has(spot) { reason } else { earlier }
+}
+
+spec fn fix_after(change: Change, side: Side, id: LineId, earlier: Fix?) -> Fix? {
+  if change is :fix(its_side, its_id, fix) and its_side == side and its_id == id {
+    fix
+  } else {
+    earlier
+  }
+}
+
 pub fn Adjustments.apply(edit self, change: Change) {
+  claim @follows(old self, change)
+
   match change {
     :slide(moves) => for (id, drop) in moves {
       set_or_remove(edit @slides, id, if drop == id.noted_drop { none } else { drop })
     }
-    :excuse(spots, reason) => for spot in spots { set_or_remove(edit @excuses, spot, reason) }
+    :excuse(spots, reason) => for at, spot in spots {
+      invariant every other: Spot {
+        @excuses.get(other) == if spots[..at].has(other) { reason } else { (old @excuses).get(other) }
+      }
+
+      set_or_remove(edit @excuses, spot, reason)
+    }
     :fix(:order, id, fix) => set_or_remove(edit @order_fixes, id, fix)
     :fix(:log, id, fix) => set_or_remove(edit @log_fixes, id, fix)
   }
 }
 
 pub fn Adjustments.after(take self, change: Change) -> Adjustments {
+  claim result.follows(old self, change)
+
   @apply(change)
   self
 }

@@ -16,8 +16,13 @@ pub fn Job.paste(edit self, pasted: Pasted) { @pasted = pasted }
 pub fn Job.adjust(edit self, edit history: History<Adjustments>, change: Change) {
   claim @pasted == old @pasted
 
+  claim @adjustments.follows(old @adjustments, change)
+
   // One Undo brings back the job as it was.
   claim self == old self or history.max_steps == 0 or @undone(history) == old self
+
+  // Redo can't bring back what was undone before this change.
+  claim self == old self or not history.can_redo()
 
   history.change(edit @adjustments, it => it.apply(change))
 }
@@ -25,16 +30,27 @@ pub fn Job.adjust(edit self, edit history: History<Adjustments>, change: Change)
 pub fn Job.undo(edit self, edit history: History<Adjustments>) {
   claim @pasted == old @pasted
 
+  // Redo reverses it.
+  claim if old history.can_undo() { @redone(history) == old self } else { self == old self }
+
   history.undo(edit @adjustments)
 }
 
 pub fn Job.redo(edit self, edit history: History<Adjustments>) {
   claim @pasted == old @pasted
 
+  // Undo reverses it.
+  claim if old history.can_redo() { @undone(history) == old self } else { self == old self }
+
   history.redo(edit @adjustments)
 }
 
 fn Job.undone(take self, take history: History<Adjustments>) -> Job {
   @undo(edit history)
+  self
+}
+
+fn Job.redone(take self, take history: History<Adjustments>) -> Job {
+  @redo(edit history)
   self
 }
