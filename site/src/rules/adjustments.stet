@@ -71,7 +71,8 @@ pub fn Adjustments.apply(edit self, change: Change) {
     }
     :excuse(spots, reason) => for at, spot in spots {
       invariant every other: Spot {
-        @excuses.get(other) == if spots[..at].has(other) { reason } else { (old @excuses).get(other) }
+        @excuses.get(other)
+          == if spots[..at].has(other) { reason } else { (old @excuses).get(other) }
       }
 
       set_or_remove(edit @excuses, spot, reason)

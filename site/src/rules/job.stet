@@ -3,6 +3,8 @@ import json { Json }
 import extra/undo { History }
 import ./adjustments { Adjustments, Change }
 
+part proofs/job
+
 pub data Pasted { name: Text = "", plan: Text = "", order: Text = "", log: Text = "" }
 pub Pasted is Json
 

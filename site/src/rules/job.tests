@@ -32,3 +32,16 @@ test "sliding a drop back to where it was noted leaves no adjustment" {
   job.adjust(edit history, :slide([(id, 3)]))
   expect job.adjustments == Adjustments {}
 }
+
+test "the proofs take a history to be full only once it's at its limit" {
+  var history = History<Adjustments>.new(max_steps: each(0, 1, 30))
+  for _ in 0..copy history.max_steps {
+    expect not is_full(history)
+    history.record(Adjustments {})
+  }
+
+  expect is_full(history)
+}
+
+// README.md gives this limit.
+expect History<Adjustments>.new().max_steps == 1000
