@@ -2,6 +2,7 @@ import widgets/dialog { ConfirmDialog }
 import widgets/shortcuts { Command }
 import widgets/toasts { ToastList }
 import ./desk
+import ./rules/job { Job }
 import ./selection
 import ./views/adjustment_list { AdjustmentList }
 import ./views/editor { Editor }
@@ -9,6 +10,12 @@ import ./views/results { Results }
 import ./views/top_bar { TopBar }
 import ./views/totals { Totals }
 import ./views/workspace { Workspace }
+
+// No control but the editor and New job can replace the pasted text.
+claim never uses desk.paste except [Editor]
+claim never uses desk.start except [top_bar.start_job]
+claim never uses Job.paste except [desk.paste]
+claim never uses Job.new except [desk.start, desk.saved, Editor]
 
 type Shortcut = undo | redo | let_go
 

@@ -9,11 +9,18 @@ pub data Pasted { name: Text = "", plan: Text = "", order: Text = "", log: Text 
 pub Pasted is Json
 
 pub type Job { pub readonly pasted: Pasted, pub readonly adjustments: Adjustments = Adjustments {} }
+  // Only pasting changes the pasted text, whatever methods are added.
+  claim every method except [paste] { @pasted == old @pasted }
+
 pub Job is Json
 
 pub fn Job.new(pasted: Pasted) -> Job { Job { pasted } }
 
-pub fn Job.paste(edit self, pasted: Pasted) { @pasted = pasted }
+pub fn Job.paste(edit self, pasted: Pasted) {
+  claim @pasted == pasted and identical(@adjustments, old @adjustments)
+
+  @pasted = pasted
+}
 
 pub fn Job.adjust(edit self, edit history: History<Adjustments>, change: Change) {
   claim @pasted == old @pasted
