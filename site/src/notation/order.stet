@@ -57,9 +57,8 @@ fn Reader.after_floors(take phrase: Phrase, building: Building) -> Reader {
 
 // "Suite 701" says enough without a floor, and so does "Orchid, Suite 701".
 fn starts_with_suite(phrase: Phrase, building: Building) -> Bool {
-  suite = phrase.rest().find_where(token => {
-    token.kind == :office or (token.text.to_int() else 0) > max(99, building.floors.first() else 0)
-  }) else return false
+  suite = phrase.rest().find_where(it => it.kind == :office or is_suite_number(it, building))
+    else return false
 
   if suite == 0 { return true }
   if phrase.sees(:floor) or phrase.sees_level() { return false }
@@ -67,12 +66,18 @@ fn starts_with_suite(phrase: Phrase, building: Building) -> Bool {
   suite < mention.length and phrase.rest()[suite..mention.length].any(it => it.kind == :number)
 }
 
+fn is_suite_number(token: Token, building: Building) -> Bool {
+  (token.text.to_int() else 0) > max(99, building.floors.first() else 0)
+}
+
 fn read_floors(edit phrase: Phrase, building: Building) -> List<Int> {
   if not (phrase.sees(:floor) or phrase.sees_level()) {
     fail Unreadable { why: "Start with a floor, as in “Floor 3: all”." }
   }
 
-  floors = floors_in(phrase.heading(:floor), building)
+  // "Floor 7 - 701: all" isn't floors 7 to 701.
+  has_suite = phrase.rest().get(3) is some(token) and is_suite_number(token, building)
+  floors = floors_in(phrase.heading(:floor, colon_joins: not has_suite), building)
   if (phrase.sees(:comma) or phrase.sees(:pause))
       and phrase.number_ahead(ahead: 1) is some(number)
       and building.floors.has(number) {

@@ -401,3 +401,5 @@ test "windows that are numbered in brackets aren't passed over as a note" {
     expect marlowe_count("{start} {note}") == count
   }
 }
+
+expect reading("Floor 7{each(" -", ",")} 701: windows 1-2", marlowe) == [47, 57]

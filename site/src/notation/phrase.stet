@@ -112,11 +112,11 @@ fn span_between(first: Level, second: Level) -> Span {
 }
 
 // Reads the numbers that a line begins with, as in "Floor 7", "7th floor" or "Drops 3-5 and 8".
-pub fn Phrase.heading(edit self, noun: Kind) -> List<Span> {
+pub fn Phrase.heading(edit self, noun: Kind, colon_joins: Bool = true) -> List<Span> {
   // In "Drop 3 - 9 to 1" only the 3 is a drop. It takes a plural or a colon to say otherwise.
   is_plural = @sees_plural(noun)
   has_noun = @pass([noun])
-  is_list = is_plural or @numbers_end_at(:colon) or (not has_noun and @numbers_end_at(noun))
+  is_list = is_plural or (colon_joins and @numbers_end_at(:colon)) or (not has_noun and @numbers_end_at(noun))
 
   var spans: List<Span> = [@span(pause_joins: is_list)]
   while (@sees(:also) or (is_list and @sees(:comma))) and @sees_level(ahead: 1) {
