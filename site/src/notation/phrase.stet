@@ -116,7 +116,9 @@ pub fn Phrase.heading(edit self, noun: Kind, colon_joins: Bool = true) -> List<S
   // In "Drop 3 - 9 to 1" only the 3 is a drop. It takes a plural or a colon to say otherwise.
   is_plural = @sees_plural(noun)
   has_noun = @pass([noun])
-  is_list = is_plural or (colon_joins and @numbers_end_at(:colon)) or (not has_noun and @numbers_end_at(noun))
+  is_list = is_plural
+    or (colon_joins and @numbers_end_at(:colon))
+    or (not has_noun and @numbers_end_at(noun))
 
   var spans: List<Span> = [@span(pause_joins: is_list)]
   while (@sees(:also) or (is_list and @sees(:comma))) and @sees_level(ahead: 1) {
@@ -149,6 +151,8 @@ pub fn is_remark(line: Str) -> Bool {
 }
 
 fn is_day_heading(tokens: [Token]) -> Bool {
+  // "3: Sun" is a floor and an office.
+  if tokens.map(token => token.kind) is [:number, :colon, ..] { return false }
   tokens.all(token => token.kind is :calendar | :number | :comma | :colon)
     and tokens.any(token => token.kind == :calendar)
     and tokens.count(token => token.kind == :number and token.text.size != 4) <= 1

@@ -29,3 +29,6 @@ expect drops_in("Drops 3, 5 and 7 all") == [3, 5, 7]
 
 expect is_remark(each("", "  ", "-----", "# Drop 4 is next", "Mon 4 Jan 2027:", "Tuesday"))
 expect not is_remark(each("Mon 3: 9-1", "3: 9", "#4 9-1", "(drop 4 all)", "Thanks!", "???"))
+
+// A tenant may be called Sun or May, and a remark is passed over with no warning.
+expect not is_remark(each("3: Sun", "7\tMay", "701: August"))
