@@ -1,3 +1,4 @@
+import json
 import ../notation/lines { LineId }
 import ./adjustments { DescentId }
 
@@ -45,3 +46,12 @@ test "the proofs take a history to be full only once it's at its limit" {
 
 // README.md gives this limit.
 expect History<Adjustments>.new().max_steps == 1000
+
+test "a job is read back from its saved form with every adjustment" (
+  pasted: Pasted,
+  changes: List<Change>,
+) {
+  var job = Job(pasted), history = History<Adjustments>.new()
+  for change in changes { job.adjust(edit history, change) }
+  expect json.decode<Job>(json.encode(job)) == job
+}

@@ -1,0 +1,62 @@
+import test_tabs { BrowserTab, css }
+import ./page_helpers { bill, drawing, open_job, window_at }
+
+with test_tabs
+
+const order: List<Text> = ["Floor 1", "and Bolt upstairs"]
+const log: List<Text> = ["D1 2-1", "D2 1", "lunch"]
+
+// The bottom two floors, the bill and how many lines can't be read.
+fn state(tab: BrowserTab) -> Text {
+  expect tab.texts(css(".list-pane .words")) == order + log
+  "{drawing(tab)[2..].join("/")}, {bill(tab)}, {tab.count(css(".unreadable"))} unread"
+}
+
+const states: List<Text> = [
+  "x..../ccmmm, 2 to bill, 2 unread",
+  ".x.../mCmmm, 1 to bill, 2 unread",
+  ".x.../mCemm, 1 to bill, 2 unread",
+  ".x.../mCemm, 1 to bill, 1 unread",
+  ".x.mm/mCemm, 1 to bill, 0 unread",
+]
+
+fn open_with_each_adjustment() -> BrowserTab {
+  tab = open_job(order.join("\n"), log.join("\n"))
+  tab.press_in("Drop noted as 1", "right")
+  tab.press_in(window_at(1, 3), "enter")
+  tab.type("Reason", "Scaffold")
+  tab.click("Excuse")
+  tab.click(css("#list-log button", text: "Set aside"))
+  tab.click("Read it as…")
+  tab.type("Read it as", "Floor 2: Bolt")
+  tab.click("Use this reading")
+  tab
+}
+
+test "each kind of adjustment is undone and redone in turn, and outlasts a reload" {
+  tab = open_with_each_adjustment()
+  for earlier in reverse states[..4] {
+    tab.click("Undo")
+    expect state(tab) == earlier
+  }
+
+  expect tab.is_disabled("Undo")
+  for later in states[1..] {
+    tab.click("Redo")
+    expect state(tab) == later
+  }
+
+  tab.reload()
+  expect state(tab) == states[4]
+}
+
+test "undoing past an edit of the text keeps the edit, and is saved" {
+  tab = open_with_each_adjustment()
+  tab.click("Paste or edit the log")
+  tab.type("Pasted text", "{log.join("\n")}\nD5 1")
+  tab.click("Use this log")
+  for _ in 0..4 { tab.click("Undo") }
+  tab.reload()
+  expect tab.texts(css("#list-log .words")) == log + ["D5 1"]
+  expect drawing(tab)[2..].join("/") == "x..../ccmmc"
+}
