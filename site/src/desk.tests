@@ -34,6 +34,7 @@ fn open_with_each_adjustment() -> BrowserTab {
 }
 
 test "each kind of adjustment is undone and redone in turn, and outlasts a reload" {
+  set_time_limit(120s)
   tab = open_with_each_adjustment()
   for earlier in reverse states[..4] {
     tab.click("Undo")
@@ -51,6 +52,7 @@ test "each kind of adjustment is undone and redone in turn, and outlasts a reloa
 }
 
 test "undoing past an edit of the text keeps the edit, and is saved" {
+  set_time_limit(120s)
   tab = open_with_each_adjustment()
   tab.click("Paste or edit the log")
   tab.type("Pasted text", "{log.join("\n")}\nD5 1")

@@ -84,6 +84,9 @@ test "a line that could mean two things isn't guessed at" {
     "Floor 2: windows",
     "Floor 2: windows 1-2 of All Saints",
     "Floor 2 (Finch)",
+    "Floor 2 except 202 but not window 1",
+    "Floor 2: windows 2 to top",
+    "Nobody, Suite 201",
   )
   expect ordered(line) fails Unreadable { .. }
 }

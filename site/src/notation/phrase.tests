@@ -12,6 +12,7 @@ expect span_of("5 to G") == (none, 5)
 expect span_of("ground") == (1, 1)
 expect span_of("from 5") fails Unreadable { .. }
 expect span_of("roof") fails Unreadable { .. }
+expect span_of(each("roof to top", "G to bottom")) fails Unreadable { .. }
 expect span_of("5-") fails Unreadable { .. }
 expect span_of("99999999999999999999") fails Unreadable { .. }
 

@@ -16,7 +16,16 @@ test "a line that overlaps an earlier one adds nothing" {
 }
 
 test "a line that can't be read says why" {
-  line =
-    each("Acme 1-5", "2:", "2: Acme", "2: Acme 0-3", "2: Acme 1-151", "201: A 1", "2-roof: A 1")
+  line = each(
+    "Acme 1-5",
+    "2:",
+    "2: Acme",
+    "2: Acme 0-3",
+    "2: Acme 1-151",
+    "201: A 1",
+    "2-roof: A 1",
+    "1-5 except 3: A 1",
+    "2: A 1-3 (and 5)",
+  )
   expect offices_in(line).is_empty() and problems_in(line).size == 1
 }

@@ -60,6 +60,8 @@ test "the keys slide a rope as far as one column past the edge, and undo that" {
   tab.press("ctrl+z")
   tab.press("ctrl+z")
   expect drawing(tab) == as_noted and tab.is_disabled("Undo")
+  tab.press("ctrl+shift+z")
+  expect tab.attribute(tag, "aria-valuenow") == "1"
 }
 
 test "another tab sees a slide, and Undo can't erase that tab's work" {
