@@ -119,8 +119,8 @@ fn Reader.item(edit self) -> Item {
 // Nobody lists a whole office and some of its windows too. So however a line came to be read that
 // way, its numbers were meant for something else.
 fn check_numbers_matter(items: [Item]) {
-  whole = Set.of(items.filter(item => item.extent == :office).flat_map(item => item.spots))
-  if items.any(item => item.extent == :part_of_office and item.spots.any(spot => whole.has(spot))) {
+  numbered = Set.of(items.filter(it => it.extent == :part_of_office).flat_map(it => it.spots))
+  if items.any(item => item.extent == :office and item.spots.any(spot => numbered.has(spot))) {
     fail Unreadable {
       why: "This names a whole office and some of its windows. Put an office's windows straight after its name, and a floor's before any office.",
     }
