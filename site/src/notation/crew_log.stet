@@ -28,6 +28,9 @@ pub fn Descent.logged_at(self, drop: Int, building: Building) -> List<Spot> {
 pub fn Descent.skips_floor(self, floor: Int) -> Bool { @skips.any(span => span.has(floor)) }
 
 pub fn read_log_line(line: Str, building: Building) -> List<Descent> {
+  // A drop that one line repeats is one descent, so it has one slide and isn't logged twice.
+  claim if succeeds { result.all_distinct(descent => descent.noted_drop) }
+
   tokens = tokenize(line)
   check_notes(tokens)
   check_for_fraction(line, "Give the floors, as in “9-4”.")
@@ -65,6 +68,8 @@ fn is_part_of_date(token: Token) -> Bool {
 }
 
 fn read_drops(edit phrase: Phrase, building: Building) -> List<Int> {
+  claim if succeeds { result.all_distinct(drop => drop) }
+
   tokens = phrase.rest().list()
   spans = phrase.heading(:drop)
   if may_run_into_floors(tokens[..tokens.size - phrase.rest().size], phrase) {
