@@ -65,3 +65,12 @@ test "the selected window can be taken out of the building" {
   expect tab.count(css(".verdict")) == 0
   expect tab.is_visible("Not counted. This building has no floor 4.")
 }
+
+test "an editor that was left open doesn't put back the log that another tab has added to" {
+  set_time_limit(120s)
+  tab = open_job("Floor 1", "D1 1")
+  tab.click("Paste or edit the log")
+  paste(open_tab("/"), "Paste or edit the log", "log", "D1 1\nD2 1")
+  tab.click("Use this log")
+  expect bill(tab) == "2 to bill"
+}
