@@ -74,3 +74,38 @@ test "an editor that was left open doesn't put back the log that another tab has
   tab.click("Use this log")
   expect bill(tab) == "2 to bill"
 }
+
+table Field | opener: Str             | label: Str    | noun: Str {
+  title     | "Building"              | "Name"        | "building"
+  plan      | "Building"              | "Pasted text" | "building"
+  log       | "Paste or edit the log" | "Pasted text" | "log"
+}
+
+test "whatever two tabs edit at once, both edits are kept, or the later one asks first" {
+  set_time_limit(240s)
+  (mine, theirs) = (each(Field.all), each(Field.all))
+  (tab, other) = (open_job("", ""), open_tab("/"))
+  tab.click(mine.opener)
+  tab.type(mine.label, "# Mine")
+  other.click(theirs.opener)
+  other.type(theirs.label, "# Theirs")
+  other.click("Use this {theirs.noun}")
+  tab.click("Use this {mine.noun}")
+  if mine != theirs {
+    expect saved_edits(tab) == ["Mine", "Theirs"]
+    return
+  }
+
+  expect saved_edits(tab) == ["Theirs"]
+  tab.click("Keep editing")
+  expect saved_edits(tab) == ["Theirs"] and tab.value(mine.label) == "# Mine"
+  tab.click("Use this {mine.noun}")
+  tab.click("Replace")
+  expect saved_edits(tab) == ["Mine"]
+}
+
+fn saved_edits(tab: BrowserTab) -> List<Text> {
+  edits: List<Text> = ["Mine", "Theirs"]
+  saved = tab.stored(:local, "job") else ""
+  edits.filter(it => saved.contains(it))
+}
