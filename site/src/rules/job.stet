@@ -8,6 +8,25 @@ part proofs/job
 pub data Pasted { name: Text = "", plan: Text = "", order: Text = "", log: Text = "" }
 pub Pasted is Json
 
+// An edit takes time, so the texts that it began from may no longer be the ones in use.
+pub data Edit { before: Pasted, after: Pasted }
+
+// Replaces just the texts that the edit has changed.
+pub fn Edit.applied_to(self, in_use: Pasted) -> Pasted {
+  Pasted {
+    name: if @after.name == @before.name { in_use.name } else { @after.name },
+    plan: if @after.plan == @before.plan { in_use.plan } else { @after.plan },
+    order: if @after.order == @before.order { in_use.order } else { @after.order },
+    log: if @after.log == @before.log { in_use.log } else { @after.log },
+  }
+}
+
+// Whether the edit would replace a change that has been made since it began.
+pub fn Edit.clashes_with(self, in_use: Pasted) -> Bool {
+  other = Edit { before: @before, after: in_use }
+  @applied_to(in_use) != other.applied_to(@after)
+}
+
 pub type Job { pub readonly pasted: Pasted, pub readonly adjustments: Adjustments = Adjustments {} }
   // Only pasting changes the pasted text, whatever methods are added.
   claim every method except [paste] { @pasted == old @pasted }

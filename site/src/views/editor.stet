@@ -4,7 +4,7 @@ import widgets/dialog { AlertDialog }
 import ../desk
 import ../rules/building { Building }
 import ../rules/documents { Document, Problem }
-import ../rules/job { Job, Pasted }
+import ../rules/job { Edit, Job, Pasted }
 import ../rules/lists { read_lists }
 import ./geometry { height_of, place_of, width_of }
 import ./glass { Glass }
@@ -19,9 +19,12 @@ pub view Editor() {
 }
 
 view EditorDialog(document: Document) {
+  var before = desk.pasted
   var text = document.text_in(desk.pasted)
   var name: Text = desk.pasted.name
-  live draft = Pasted { ..document.replaced_in(desk.pasted, @text), name: @name }
+  live after = Pasted { ..document.replaced_in(@before, @text), name: @name }
+  live changes = Edit { before: @before, after: @after }
+  live draft = @changes.applied_to(desk.pasted)
   live lists = read_lists(Job(@draft))
   live problems = document.problems_in(@lists)
 
@@ -43,7 +46,20 @@ view EditorDialog(document: Document) {
     Window.focus("pasted-text")
   }
 
-  fn save() {
+  action save() {
+    skip if running
+
+    if @changes.clashes_with(desk.pasted)
+        and not await dialog.confirm(
+          "Replace the other tab's changes?",
+          detail: "The {document.noun} was changed in another tab while you were editing it.",
+          accept: "Replace",
+          decline: "Keep editing",
+          is_destructive: true,
+        ) {
+      return
+    }
+
     desk.paste(@draft)
     @open_document = none
   }
