@@ -1,5 +1,7 @@
+import json
 import test_tabs { BrowserTab, css }
 import ./page_helpers { bill, drawing, open_job, window_at }
+import ./rules/helpers { small_job }
 
 with test_tabs
 
@@ -61,4 +63,18 @@ test "undoing past an edit of the text keeps the edit, and is saved" {
   tab.reload()
   expect tab.texts(css("#list-log .words")) == log + ["D5 1"]
   expect drawing(tab)[2..].join("/") == "x..../ccmmc"
+}
+
+// A tab that the browser has frozen isn't told of another tab's save.
+fn save_unheard(tab: BrowserTab, pasted: Pasted) {
+  tab.store(:local, "job", json.encode(Job(pasted)), is_heard: false)
+}
+
+fn saved_job(tab: BrowserTab) -> Job { json.decode<Job>(tab.stored(:local, "job") else "") }
+
+test "a slide in a tab that has missed a save doesn't put back the old log" {
+  tab = open_job("Floor 1", "D1 1")
+  save_unheard(tab, small_job("Floor 1", "D1 1\nD4 1"))
+  tab.press_in("Drop noted as 1", "right")
+  expect saved_job(tab).pasted.log == "D1 1\nD4 1" and bill(tab) == "2 to bill"
 }
