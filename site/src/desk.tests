@@ -78,3 +78,34 @@ test "a slide in a tab that has missed a save doesn't put back the old log" {
   tab.press_in("Drop noted as 1", "right")
   expect saved_job(tab).pasted.log == "D1 1\nD4 1" and bill(tab) == "2 to bill"
 }
+
+type Step = adjust | undo | redo | paste | new_job
+
+test "no step in a tab that has missed a save changes a text that it wasn't asked to" {
+  set_time_limit(120s)
+  tab = open_job("Floor 1", "D1 1")
+  for key in ["right", "right", "right", "ctrl+z"] { tab.press_in("Drop noted as 1", key) }
+  var expected = Pasted { name: "Forge", plan: "1-2: 1-5", order: "Floor 2", log: "D1 1" }
+  save_unheard(tab, expected)
+
+  step = each(Step.all)
+  match step {
+    :adjust => tab.press("right")
+    :undo => tab.click("Undo")
+    :redo => tab.click("Redo")
+    :paste => {
+      expected.log = "D5 1"
+      tab.click("Paste or edit the log")
+      tab.type("Pasted text", expected.log)
+      tab.click("Use this log")
+    }
+    :new_job => {
+      expected = Pasted { name: expected.name, plan: expected.plan }
+      for label in ["New job", "At this building", "Start over"] { tab.click(label) }
+    }
+  }
+
+  // The old job's slides don't come back either.
+  expect saved_job(tab).pasted == expected
+  expect saved_job(tab).adjustments.slides.is_empty() == (step != :adjust)
+}
