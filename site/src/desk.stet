@@ -53,7 +53,11 @@ pub fn keep_trial() {
 
 pub fn drop_trial() { @trial = none }
 
+// A tab that was frozen may have missed another's save, which its own would then erase.
+pub fn catch_up() { @saved.read_again() }
+
 fn update(change: fn(edit Job)) {
+  catch_up()
   var job = copy @saved.value
   change(edit job)
   @saved.set(job)

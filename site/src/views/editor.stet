@@ -49,6 +49,7 @@ view EditorDialog(document: Document) {
   action save() {
     skip if running
 
+    desk.catch_up()
     if @changes.clashes_with(desk.pasted)
         and not await dialog.confirm(
           "Replace the other tab's changes?",

@@ -78,6 +78,9 @@ test "the page still works when nothing can be saved" {
   tab.set_storage_full(true)
   tab.press_in(tag, "right")
   expect drawing(tab) == as_slid
+  tab.press_in(tag, "right")
+  tab.click("Undo")
+  expect drawing(tab) == as_slid
 }
 
 test "a drag that's cut short by a change of layout isn't left on the bill" {

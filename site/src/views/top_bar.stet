@@ -8,11 +8,18 @@ import ../sample
 import ../selection
 import ./editor
 
-action start_job(pasted: Pasted, what_goes: Text) {
+table NewJob     | label: Str            | what_goes: Str {
+  same_building  | "At this building"    | "both lists"
+  other_building | "At another building" | "the building, both lists"
+  sample         | "The sample"          | "the building, both lists"
+}
+
+action start_job(choice: NewJob) {
   skip if running
 
+  desk.catch_up()
   has_work = not (desk.is_sample or desk.pasted == Pasted {}) or desk.adjustments != Adjustments {}
-  detail = "This clears {what_goes}, and can't be undone."
+  detail = "This clears {choice.what_goes} and your adjustments, and can't be undone."
   if has_work
       and not await dialog.confirm(
         "Start over?",
@@ -23,25 +30,21 @@ action start_job(pasted: Pasted, what_goes: Text) {
     return
   }
 
-  desk.start(pasted)
+  desk.start(match choice {
+    :same_building => Pasted { ..desk.pasted, order: "", log: "" }
+    :other_building => Pasted {}
+    :sample => sample.marlowe_house
+  })
+
   selection.clear()
 }
 
 view NewJobMenu() {
-  everything = "the building, both lists and your adjustments"
-
   <Menu>
     view label() { "New job" <Icon name={icons.chevron_down}/> }
-    <MenuItem
-      on.click={start_job(
-        Pasted { ..desk.pasted, order: "", log: "" },
-        "both lists and your adjustments",
-      )}
-    >
-      "At this building"
-    </MenuItem>
-    <MenuItem on.click={start_job(Pasted {}, everything)}>"At another building"</MenuItem>
-    <MenuItem on.click={start_job(sample.marlowe_house, everything)}>"The sample"</MenuItem>
+    for choice in NewJob.all {
+      <MenuItem on.click={start_job(choice)}>{choice.label}</MenuItem>
+    }
   </Menu>
 }
 
