@@ -109,3 +109,16 @@ fn saved_edits(tab: BrowserTab) -> List<Text> {
   saved = tab.stored(:local, "job") else ""
   edits.filter(it => saved.contains(it))
 }
+
+test "the browser asks before a reload, just while the editor has changes to lose" {
+  set_time_limit(120s)
+  tab = open_job("", "")
+  paste(tab, "Building", "building", "1: Acme 1-3")
+  tab.click("Building")
+  tab.reload()
+  expect tab.browser_messages().is_empty()
+  tab.click("Building")
+  tab.type("Pasted text", "1: Acme 1-9")
+  tab.reload()
+  expect tab.browser_messages() == ["Leave site?"]
+}
