@@ -1,4 +1,5 @@
 // The dialog in which a list or the building's plan is pasted.
+import router
 import extra/code_view { CodeField, Mark }
 import widgets/dialog { AlertDialog }
 import ../desk
@@ -27,6 +28,12 @@ view EditorDialog(document: Document) {
   live draft = @changes.applied_to(desk.pasted)
   live lists = read_lists(Job(@draft))
   live problems = document.problems_in(@lists)
+
+  task guard_changes {
+    run while @draft != desk.pasted
+
+    await router.ask_before_leaving("Discard your changes?")
+  }
 
   action cancel() {
     skip if running
