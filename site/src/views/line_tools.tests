@@ -42,3 +42,13 @@ test "one of two lines with the same drop can be slid alone" {
   tab.click("Slide left")
   expect drawing(tab)[3] == "mCmmm"
 }
+
+test "a reading that's half typed outlasts turning a tablet" {
+  tab = open_job("Floors 1-2", "second drop, both floors")
+  tab.resize(1180, 820)
+  tab.click("Read it as…")
+  tab.type("Read it as", "Drop 2: 2-1")
+  tab.resize(820, 1180)
+  tab.click("Use this reading")
+  expect bill(tab) == "2 to bill"
+}
