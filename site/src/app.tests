@@ -24,3 +24,21 @@ test "clicking and typing at random breaks nothing" {
   tab = open_job("Floors 1-2\nHello", "D2 all skip 1 (open)\nD6 2-1\nD2 all\nlunch")
   tab.run_random_steps(80)
 }
+
+test "every field keeps what's typed in it when the layout changes" {
+  set_time_limit(120s)
+  fields: List<(Text, Text)> = [
+    (window_at(1, 2), "Reason"),
+    ("Read it as…", "Read it as"),
+    ("Building", "Name"),
+    ("Paste or edit the log", "Pasted text"),
+  ]
+  (opener, field) = each(fields)
+  tab = open_job("Floor 1", "lunch")
+  tab.click(opener)
+  tab.type(field, "Half typed")
+  for width in [820, 1180, 390] {
+    tab.resize(width, 900)
+    expect tab.value(field) == "Half typed"
+  }
+}
