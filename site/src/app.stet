@@ -6,6 +6,7 @@ import ./rules/job { Job }
 import ./selection
 import ./views/adjustment_list { AdjustmentList }
 import ./views/editor { Editor }
+import ./views/line_tools { Rewording }
 import ./views/results { Results }
 import ./views/top_bar { TopBar }
 import ./views/totals { Totals }
@@ -48,6 +49,7 @@ view Page() {
     <Results/>
     <AdjustmentList/>
     <Editor/>
+    <Rewording/>
     <ToastList/>
     <ConfirmDialog/>
   </main>

@@ -6,12 +6,27 @@ import widgets/floating
 import ../desk
 import ../rules/building { Spot }
 import ../rules/tally { Reason }
+import ../selection
 
 const usual_reasons: List<Text> = [
   "Window left open", "Tenant declined", "No safe access", "Damaged glass",
 ]
 
 type Scope = window | office | drop
+
+var typed: Text? = none
+var chosen_scope = Scope.window
+
+fn reset() {
+  @typed = none
+  @chosen_scope = :window
+}
+
+task reset_for_each_window {
+  restart on selection.window
+
+  reset()
+}
 
 fn missed_in(scope: Scope, spot: Spot) -> List<Spot> {
   office = desk.building.office_name(spot)
@@ -31,24 +46,26 @@ fn describe(scope: Scope, count: Int) -> Text {
 }
 
 pub view ExcuseForm(spot: Spot) {
-  var typed = desk.review.skip_note(spot) else ""
-  var chosen_scope = Scope.window
+  live text = @typed else desk.review.skip_note(spot) else ""
   live scopes = Scope.all.filter(it => it == :window or missed_in(it, spot).size > 1)
   live scope = if @scopes.has(@chosen_scope) { @chosen_scope } else { Scope.window }
-  live reason = Reason.of(unicode.trim(@typed))
+  live reason = Reason.of(unicode.trim(@text))
   live known = Set.of(desk.tally.excused.map((_, used) => "{used}") + usual_reasons).keys()
 
-  <form
-    class="excuse"
-    on.submit={if @reason is not none { desk.adjust(:excuse(missed_in(@scope, spot), @reason)) }}
-  >
+  fn excuse() {
+    if @reason is none { return }
+    desk.adjust(:excuse(missed_in(@scope, spot), @reason))
+    reset()
+  }
+
+  <form class="excuse" on.submit={excuse()}>
     <div class="reason">
       <Combobox
         aria-label="Reason"
         placeholder="A reason to excuse it"
         placement={floating.Placement { side: :top }}
-        text={@typed}
-        options={@known.filter(it => text_search.contains(it, @typed))}
+        text={@text}
+        options={@known.filter(it => text_search.contains(it, @text))}
         on.input={@typed = value}
         on.pick={@typed = value}
       >

@@ -10,9 +10,9 @@ import ../rules/review { Strip }
 import ../rules/ropes { can_slide, slide }
 import ../rules/wording { describe_fix, describe_order, describe_strip }
 
-pub view FixTools(side: Side, id: LineId, fix: Fix?, is_unreadable: Bool) {
-  var is_rewording = false
+var line_to_reword: (Side, LineId)? = none
 
+pub view FixTools(side: Side, id: LineId, fix: Fix?, is_unreadable: Bool) {
   if fix is some(chosen) {
     <div class="tools">
       <small class="fix">{describe_fix(chosen)}</small>
@@ -20,16 +20,19 @@ pub view FixTools(side: Side, id: LineId, fix: Fix?, is_unreadable: Bool) {
     </div>
   } else if is_unreadable {
     <div class="tools">
-      <button class="small" on.click={@is_rewording = true}>"Read it as…"</button>
+      <button class="small" on.click={@line_to_reword = (side, id)}>"Read it as…"</button>
       <button class="small" on.click={desk.adjust(:fix(side, id, :set_aside))}>"Set aside"</button>
     </div>
   }
-  if @is_rewording {
-    <Rewording side={side} id={id} on.close={@is_rewording = false}/>
+}
+
+pub view Rewording() {
+  if @line_to_reword is some((side, id)) {
+    <RewordingDialog side={side} id={id} on.close={@line_to_reword = none}/>
   }
 }
 
-view Rewording(side: Side, id: LineId, on.close) {
+view RewordingDialog(side: Side, id: LineId, on.close) {
   var typed: Text = id.words
   live preview = (true, meaning(side, id, @typed)) catch problem { (false, problem.why) }
 

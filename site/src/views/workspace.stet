@@ -14,6 +14,7 @@ const layout = [
   Pane { label: "Log", size: 310, least: 256 },
 ]
 
+// A change of layout starts each of these views afresh, so none keeps typing in a var of its own.
 pub view Workspace() {
   if screen.is_wide {
     <div class="frame side-by-side">
