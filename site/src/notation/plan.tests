@@ -29,3 +29,5 @@ test "a line that can't be read says why" {
   )
   expect offices_in(line).is_empty() and problems_in(line).size == 1
 }
+
+expect offices_in("Floor 2: Acme 1-3 and 5-6").is_empty()
