@@ -31,3 +31,26 @@ test "a line that can't be read says why" {
 }
 
 expect offices_in("Floor 2: Acme 1-3 and 5-6").is_empty()
+
+test "a line that's read has every window that it gives, however its offices are parted" {
+  (first, count) = each(
+    ("Acme 1-3", 3),
+    ("201 Acme 1 to 3", 3),
+    ("1 - 3", 3),
+    ("Acme 1 & 2", 2),
+    ("Acme 1 2 3", 3),
+  )
+  second = each("5-6", "Bolt 5-6", "Suite 202 5-6")
+  gap = each(", ", "; ", " ", "\t", " and ", " + ", ". ", " / ", " | ")
+  plan = read_plan("Floor 2: {first}{gap}{second}")
+  is_read = plan.lines[0].problem() is none
+  expect plan.building.windows().size == if is_read { count + 2 } else { 0 }
+  if first == "Acme 1-3" and gap is ", " | "; " { expect is_read }
+}
+
+expect offices_in("2: Stairs 1 # was 4").is_empty()
+
+test "numbers that aren't like drops stay in a name" {
+  name = each("Suites 1-2", "Units 3 & 4", "101-102 Acme", "24/7 Gym", "7-Eleven", "1 - Acme")
+  expect offices_in("1: {name} 5-6") == ["1|{name}|5|6"]
+}
