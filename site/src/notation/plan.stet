@@ -2,7 +2,7 @@
 import ../rules/building { Building, Office }
 import ./lines { Line, read_lines }
 import ./phrase { Phrase, Span, Unreadable }
-import ./tokens { tokenize }
+import ./tokens { Token, every_token, tokenize }
 
 // These are past any real facade, and keep a slip such as "1-9999" from freezing the page.
 pub const max_floor = 200
@@ -59,8 +59,15 @@ fn read_entry(entry: Str) -> (Text, Int, Int) {
   words = entry.words().list().map(word => "{word}")
   for start in 0..words.size {
     (first, last) = read_drops(words[start..].join(" ")) else continue
-    if first < 1 or last > max_drop { break }
-    return (words[..start].join(" "), first, last)
+    if first < 1 or last > max_drop or tokenize(entry).last()?.kind == :note { break }
+    name = words[..start].join(" ")
+    if seems_to_give_drops(name) {
+      fail Unreadable {
+        why: "“{entry}” gives drops more than once. Part them as in “Acme 1-3, Acme 5-6”.",
+      }
+    }
+
+    return (name, first, last)
   }
 
   fail Unreadable {
@@ -68,8 +75,22 @@ fn read_entry(entry: Str) -> (Text, Int, Int) {
   }
 }
 
+// "Acme 1-3" and "Acme 1 and" do, but "Suites 1-3" and "101-103" are offices' numbers.
+fn seems_to_give_drops(name: Str) -> Bool {
+  tokens = tokenize(name)
+  for at, token in tokens {
+    if not is_small_number(token) or tokens.get(at - 1)?.kind == :office { continue }
+    next = tokens[at + 1..].first_where(it => it.kind is not :through | :pause) else continue
+    if next.kind == :also or is_small_number(next) { return true }
+  }
+
+  false
+}
+
+fn is_small_number(token: Token) -> Bool { token.text.to_int() is some(0..=99) }
+
 fn read_drops(text: Str) -> (Int, Int)? {
-  tokens = tokenize(text)
+  tokens = every_token(text).filter(token => token.kind != :filler)
   if tokens.any(token => token.kind == :note) { return none }
   var phrase = Phrase(tokens)
 
