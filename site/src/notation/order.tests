@@ -406,3 +406,5 @@ test "windows that are numbered in brackets aren't passed over as a note" {
 }
 
 expect reading("Floor 7{each(" -", ",")} 701: windows 1-2", marlowe) == [47, 57]
+
+expect reading("Floor 1: Unit D", read_plan("1: Unit C 1, Unit D 2").building) == [21]

@@ -54,3 +54,5 @@ test "numbers that aren't like drops stay in a name" {
   name = each("Suites 1-2", "Units 3 & 4", "101-102 Acme", "24/7 Gym", "7-Eleven", "1 - Acme")
   expect offices_in("1: {name} 5-6") == ["1|{name}|5|6"]
 }
+
+expect offices_in("1: Unit F 1-2, Unit L 3-4") == ["1|Unit F|1|2", "1|Unit L|3|4"]
