@@ -408,3 +408,14 @@ test "windows that are numbered in brackets aren't passed over as a note" {
 expect reading("Floor 7{each(" -", ",")} 701: windows 1-2", marlowe) == [47, 57]
 
 expect reading("Floor 1: Unit D", read_plan("1: Unit C 1, Unit D 2").building) == [21]
+
+test "an office keeps the name that the building gives it, and is ordered by that name" {
+  var names: List<Text> = ["Next Level", "Trading Floor", "Mr Clean", "Plug In", "Post Room"]
+  for letter in "ABCDEFGHIJKLMNOPQRSTUVWXY".chars { names += ["Unit {letter}", "Suite {letter}"] }
+  name = each(names)
+  building = read_plan("1: {name} {each("1-2", "drops 1 to 2")}, Unit Z 3-4").building
+  expect building.offices[0].name == name
+  expect reading("Floor 1: {name}", building) == [11, 21]
+  expect reading("Floor 1: {name} window 2", building) == [21]
+  expect reading("Floor 1 except {name}", building) == [31, 41]
+}
