@@ -124,7 +124,8 @@ fn shared_length(name: [Token], tokens: [Token]) -> Int {
   var longest = 0
   for start in 0..name.size {
     shared = name[start..].common_prefix(tokens)
-    if shared.any(token => token.kind is :word | :number | :calendar | :roof) {
+    is_lettered = shared is [noun, letter, ..] and noun.kind == :office and letter.is_letter()
+    if is_lettered or shared.any(token => token.kind is :word | :number | :calendar | :roof) {
       longest = max(longest, shared.size)
     }
   }

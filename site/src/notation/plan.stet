@@ -90,12 +90,16 @@ fn seems_to_give_drops(name: Str) -> Bool {
 fn is_small_number(token: Token) -> Bool { token.text.to_int() is some(0..=99) }
 
 fn read_drops(text: Str) -> (Int, Int)? {
-  tokens = every_token(text).filter(token => token.kind != :filler)
+  tokens = every_token(text)
   if tokens.any(token => token.kind == :note) { return none }
-  var phrase = Phrase(tokens)
 
-  // A lone "D" is more likely the end of a name, as in "Unit D 1-5".
-  if tokens.first()?.text != "d" { phrase.pass([:drop]) }
+  // Any other word is the end of the name, as in "Next Level 1-5" or "Unit D 1-5".
+  first = tokens[0]
+  if first.kind is not :number | :drop | :starting and first.text != "#" { return none }
+  if first.text == "d" { return none }
+
+  var phrase = Phrase(tokens.filter(token => token.kind != :filler))
+  phrase.pass([:drop])
   span = phrase.span() catch _ { return none }
   if phrase.is_over() { (try span.low, try span.high) } else { none }
 }

@@ -27,6 +27,8 @@ pub type Kind =
 // The text is in lower case, unless it's a note.
 pub data Token { kind: Kind, text: Text }
 
+pub fn Token.is_letter(self) -> Bool { @text.bytes is ['a'..='z'] }
+
 table kind_of_word(word: Str) -> Kind {
   "to" or "thru" or "through" or "down"        => :through
   "and" or "plus"                              => :also
