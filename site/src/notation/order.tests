@@ -422,3 +422,5 @@ test "an office keeps the name that the building gives it, and is ordered by tha
   others = reading("Floor 1 except {name}", building)
   if name == "Mr Clean" { expect others is none } else { expect others == [31, 41] }
 }
+
+expect marlowe_tally("Floor 7\n  701\nFloor 8\n  Suite 802").ordered.size == 8
