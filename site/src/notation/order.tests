@@ -424,3 +424,29 @@ test "an office keeps the name that the building gives it, and is ordered by tha
 }
 
 expect marlowe_tally("Floor 7\n  701\nFloor 8\n  Suite 802").ordered.size == 8
+
+test "offices that are listed under their floor are all that's ordered" {
+  heading = each("Floor 7", "Floor 7:", "7TH FLOOR", "* L7 (monthly)", "7", "Floors 7-8 please")
+  gap = each("\n", "\n\t", "\n - ", "\n-------\n\n", "\n# Ask Sam\n")
+  for below in ["701", "Suite 701", "Orchid, Suite 701", "701 all", "Suite 701 windows 1-4"] {
+    expect codes(marlowe_tally("{heading}{gap}{below}").ordered.keys()) == [47, 57, 67, 77]
+  }
+
+  // These can't be read without their floor.
+  for below in ["Orchid", "Windows 1-2", "all except the stairs", "not Orchid"] {
+    expect marlowe_tally("{heading}{gap}{below}").ordered.is_empty()
+  }
+}
+
+fn order_count(order: Str) -> Int { marlowe_tally(order).ordered.size }
+
+// A floor is still ordered whole if it says so, or isn't followed by its offices.
+test order_count {
+  "Floor 7: all\n701"              => 9
+  "Floor 7\n802"                   => 13
+  "Floor 7\nSuite 802 windows 1-2" => 11
+  "Floor 7\nFloor 8 except stairs" => 17
+  "701\nFloor 7\nThanks, Sam"      => 9
+  "Floor 7\nAll the best"          => 9
+  "Floor 7\n\nFloor 8\n9"          => 25
+}
