@@ -32,10 +32,11 @@ pub fn Line.problem(self) -> Text? {
   if @reading is :unreadable(why) { why } else { none }
 }
 
+// `read_line` is given a line, and the next one that isn't a remark.
 pub fn read_lines<T: Owned>(
   text: Str,
   fixes: Map<LineId, Fix>,
-  read_line: fn(Str) -> List<T> fails Unreadable,
+  read_line: fn(Str, Str) -> List<T> fails Unreadable,
 ) -> List<Line<T>> {
   // No line is dropped, moved or reworded, whatever it says and however it has been fixed.
   claim result.size == text.lines().size
@@ -45,19 +46,20 @@ pub fn read_lines<T: Owned>(
   claim every i in 0..result.size { result[i].number == i + 1 }
   claim result.all_distinct(line => line.id)
 
+  written = text.lines()
   var lines = List<Line<T>>(), seen = Map<Text, Int>()
-  for at, line in text.lines() {
+  for at, line in written {
     invariant every kept in lines { kept.id.repeat < (seen.get(kept.id.words) else 0) }
 
     id = LineId { words: line.trim(), repeat: seen.get(line.trim()) else 0 }
     seen.increment(line.trim())
 
     // A fix never overrules a line that can be read, so it can't take a window off the order.
-    as_written = reading_of(line, read_line)
+    as_written = reading_of(line, written[at + 1..], read_line)
     fix: Fix? = if as_written is :unreadable(_) { fixes.get(id) } else { none }
     reading: Reading<T> = match fix {
       none => as_written
-      some(:read_as(wording)) => reading_of(wording, read_line)
+      some(:read_as(wording)) => reading_of(wording, [], read_line)
       some(:set_aside) => :remark
     }
 
@@ -67,7 +69,12 @@ pub fn read_lines<T: Owned>(
   lines
 }
 
-fn reading_of<T: Owned>(line: Str, read_line: fn(Str) -> List<T> fails Unreadable) -> Reading<T> {
+fn reading_of<T: Owned>(
+  line: Str,
+  below: [Str],
+  read_line: fn(Str, Str) -> List<T> fails Unreadable,
+) -> Reading<T> {
   if is_remark(line) { return :remark }
-  :understood(read_line(line) catch problem { return :unreadable(problem.why) })
+  next = below.first_where(it => not is_remark(it)) else ""
+  :understood(read_line(line, next) catch problem { return :unreadable(problem.why) })
 }

@@ -1,5 +1,7 @@
 fn read_numbers(text: Str, fixes: List<(LineId, Fix)> = []) -> List<Line<Int>> {
-  read_lines(text, Map.of_pairs(fixes), line => [line.to_int() else fail Unreadable { why: "No." }])
+  read_lines(text, Map.of_pairs(fixes), (line, _) => [
+    line.to_int() else fail Unreadable { why: "No." },
+  ])
 }
 
 test "every line is kept as it was written" {

@@ -41,6 +41,14 @@ pub fn Directory.mention(self, tokens: [Token]) -> Mention? {
   }
 }
 
+// Every office that these tokens might begin by naming, of however many tenants.
+pub fn Directory.offices_at(self, tokens: [Token]) -> List<Office> {
+  if @longest_match(tokens) is some(found) { return found.entries.map(entry => entry.office) }
+  if tokens.first()?.kind != :office { return [] }
+  announced = @longest_match(tokens[1..]) else return []
+  announced.entries.map(entry => entry.office)
+}
+
 // A Mention that may still fit more than one tenant.
 type Match {
   entries: List<Entry>,

@@ -7,12 +7,17 @@ import ./phrase { Phrase, Unreadable, floors_in }
 import ./tokens { Token, tokenize }
 
 // Returns each window that the line orders, once.
-pub fn read_order_line(line: Str, building: Building) -> List<Spot> {
+pub fn read_order_line(line: Str, building: Building, next_line: Str = "") -> List<Spot> {
   tokens = tokenize(line)
   check_notes(tokens)
   check_for_windows_in_notes(tokens, building.drop_count)
   check_for_fraction(line, "Give an office and then its windows, as in “Acme windows 1-2”.")
   var reader = Reader.after_floors(Phrase(tokens, ground_floor: building.ground_floor()), building)
+  if reader.phrase.is_over() and reader.is_continued_by(next_line) {
+    fail Unreadable {
+      why: "This could be the whole floor, or a heading for the lines below. Add “all”, or set it aside.",
+    }
+  }
 
   named = reader.windows()
   reader.can_leave_out_floors = named is none and reader.floors.size > 1
@@ -87,6 +92,16 @@ fn read_floors(edit phrase: Phrase, building: Building) -> List<Int> {
   // This may be a heading over a list of offices, so it isn't taken for the whole floor.
   if phrase.pass([:colon, :pause]) and phrase.is_over() { fail phrase.surprise("offices or “all”") }
   floors
+}
+
+// Whether that line has no floor of its own, and says which of this line's windows are meant.
+fn Reader.is_continued_by(self, next_line: Str) -> Bool {
+  var next = Phrase(tokenize(next_line))
+  if next.sees(:floor) { return false }
+  if next.sees_level() and not is_suite_number(next.rest()[0], @building) { return false }
+  if not @directory.offices_at(next.rest()).is_empty() { return true }
+  next.pass([:everything, :comma])
+  next.sees(:window) or next.sees(:leaving_out)
 }
 
 // Reads what's named up to an "except" or the end. Returns none if nothing is.

@@ -12,7 +12,7 @@ pub data Plan { building: Building, lines: List<Line<Office>> }
 
 pub fn read_plan(text: Str) -> Plan {
   var building = Building()
-  lines = read_lines(text, Map(), line => {
+  lines = read_lines(text, Map(), (line, _) => {
     offices = read_offices(line)
     building.add(offices) catch overlap {
       fail Unreadable { why: "{overlap.spot.label()} is already part of another office." }

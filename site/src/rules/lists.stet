@@ -21,9 +21,14 @@ pub fn read_lists(job: Job) -> Lists {
 
   plan = read_plan(job.pasted.plan)
   building = plan.building
-  order =
-    read_lines(job.pasted.order, job.adjustments.order_fixes, it => read_order_line(it, building))
-  log = read_lines(job.pasted.log, job.adjustments.log_fixes, it => read_log_line(it, building))
+  order = read_lines(job.pasted.order, job.adjustments.order_fixes, (line, next) => {
+    read_order_line(line, building, next_line: next)
+  })
+
+  log = read_lines(job.pasted.log, job.adjustments.log_fixes, (line, _) => {
+    read_log_line(line, building)
+  })
+
   Lists { building, plan: plan.lines, order, log }
 }
 
