@@ -450,3 +450,6 @@ test order_count {
   "Floor 7\nAll the best"          => 9
   "Floor 7\n\nFloor 8\n9"          => 25
 }
+
+expect marlowe_count("Floor 7: all except stairs (not Orchid either)") is none
+expect marlowe_count("Floor 7 (suite 701)") is none
