@@ -453,3 +453,24 @@ test order_count {
 
 expect marlowe_count("Floor 7: all except stairs (not Orchid either)") is none
 expect marlowe_count("Floor 7 (suite 701)") is none
+
+test "a line isn't read if a note may narrow it to an office, or leave one out" {
+  start = each("Floor 7", "Floors 5-7: all", "Floor 7 except stairs", "701-702 except 702 window 1")
+  for words in ["", "and ", "for ", "also skip ", "not "] {
+    for office in ["Orchid", "701", "suite 701", "the Orchid Health offices"] {
+      expect reading("{start} ({words}{office})", marlowe) is none
+      expect reading("{start} # {words}{office}", marlowe) is none
+    }
+  }
+
+  plain = reading(start, marlowe)
+  expect plain is not none and reading("{start} (Atlas has the key)", marlowe) == plain
+}
+
+test marlowe_count {
+  "Floor 7 except Orchid (Orchid is closed)"         => 5
+  "Floor 7: Orchid except window 1 (ask Orchid)"     => 3
+  "Floor 7: Orchid (ask at Orchid first), Tidewater" => 8
+}
+
+expect reading("1: Acme (west)", read_plan("1: Acme (east) 1-3, Acme (west) 4-6").building) is none
