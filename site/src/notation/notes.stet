@@ -1,4 +1,6 @@
 // Notes in brackets don't count as windows, so one that seems to take some back needs a person.
+import ../rules/building { Spot }
+import ./office_names { Directory }
 import ./phrase { Phrase, Unreadable }
 import ./tokens { Token, every_token, tokenize }
 
@@ -36,6 +38,40 @@ fn is_window_list(words: [Token], drop_count: Int) -> Bool {
   phrase.rest().all(it => it.kind is :window | :number | :through | :pause | :comma | :also)
     and numbers.all(number => number <= drop_count)
     and numbers.size >= if has_label { 1 } else { 2 }
+}
+
+// "Floor 7 (for Orchid)" may order just that office, and "except stairs (and Orchid)" may not.
+pub fn check_for_offices_in_notes(
+  tokens: [Token],
+  directory: Directory,
+  ordered: Set<Spot>,
+  is_whole_floors: Bool,
+) {
+  var may_narrow = is_whole_floors
+  for token in tokens {
+    if token.kind == :leaving_out { may_narrow = true }
+    if token.kind != :note { continue }
+    if directory.has_names_that_differ_by(token.text) {
+      fail Unreadable {
+        why: "Brackets don't tell offices apart. Write “{token.text}” without them, here and in the building.",
+      }
+    }
+
+    if may_narrow and names_part_of(ordered, tokenize(token.text), directory) {
+      fail Unreadable {
+        why: "The note “{token.text}” may change which offices are meant. If so, take it out of the note.",
+      }
+    }
+  }
+}
+
+fn names_part_of(ordered: Set<Spot>, words: [Token], directory: Directory) -> Bool {
+  for at in 0..words.size {
+    named = Set.of(directory.offices_at(words[at..]).flat_map(office => office.windows()))
+    if 0 < named.intersection(ordered).size < ordered.size { return true }
+  }
+
+  false
 }
 
 const doubtful_words = """

@@ -1,4 +1,5 @@
 // Finds which offices a manager means, from any part of a name.
+import unicode
 import ../rules/building { Office }
 import ./phrase { Phrase, Unreadable }
 import ./tokens { Token, tokenize }
@@ -12,15 +13,19 @@ pub const office_or_window = Unreadable {
   why: "That number could be an office or a window. Put either word before it.",
 }
 
-type Entry { office: Office, name: List<Token> }
+type Entry { office: Office, name: List<Token>, notes: List<Text> }
 
 pub type Directory { entries: List<Entry> }
 
 pub fn Directory.new(offices: [Office]) -> Directory {
-  Directory { entries: offices.map(office => Entry { office, name: name_tokens(office.name) }) }
+  Directory { entries: offices.map(office => Entry(office)) }
 }
 
-fn name_tokens(name: Str) -> List<Token> { tokenize(name).filter(token => token.kind != :note) }
+fn Entry.new(office: Office) -> Entry {
+  tokens = tokenize(office.name)
+  notes = tokens.filter(token => token.kind == :note).map(note => unicode.lower(note.text))
+  Entry { office, name: tokens.filter(token => token.kind != :note), notes }
+}
 
 // Returns the offices that these tokens begin by naming, if they name any.
 pub fn Directory.mention(self, tokens: [Token]) -> Mention? {
@@ -47,6 +52,12 @@ pub fn Directory.offices_at(self, tokens: [Token]) -> List<Office> {
   if tokens.first()?.kind != :office { return [] }
   announced = @longest_match(tokens[1..]) else return []
   announced.entries.map(entry => entry.office)
+}
+
+// As "Acme (east)" and "Acme (west)" do, which are otherwise one tenant.
+pub fn Directory.has_names_that_differ_by(self, note: Str) -> Bool {
+  noted = @entries.filter(entry => entry.notes.has(unicode.lower(note)))
+  noted.any(one => @entries.any(other => other.name == one.name and other.notes != one.notes))
 }
 
 // A Mention that may still fit more than one tenant.

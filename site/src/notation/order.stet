@@ -1,7 +1,7 @@
 // Reads a line of the manager's order, such as "Floors 3-4: all except the stairs".
 import ../rules/building { Building, Office, Spot, floor_label }
 import ./fillers { check_for_fraction, check_for_reversal }
-import ./notes { check_for_windows_in_notes, check_notes }
+import ./notes { check_for_offices_in_notes, check_for_windows_in_notes, check_notes }
 import ./office_names { Directory, Mention, office_or_window }
 import ./phrase { Phrase, Unreadable, floors_in }
 import ./tokens { Token, tokenize }
@@ -21,17 +21,20 @@ pub fn read_order_line(line: Str, building: Building, next_line: Str = "") -> Li
 
   named = reader.windows()
   reader.can_leave_out_floors = named is none and reader.floors.size > 1
-  wanted = Set.of(named else reader.whole_floors(tokens))
-  if not reader.phrase.pass([:leaving_out]) { return wanted.keys() }
+  var wanted = Set.of(named else reader.offices.flat_map(office => office.windows()))
+  if reader.phrase.pass([:leaving_out]) {
+    check_for_reversal(line)
+    unwanted = Set.of(reader.windows() else fail reader.phrase.surprise("what to leave out"))
+    if not reader.phrase.is_over() { fail reader.phrase.surprise("the end of the line") }
+    if not wanted.has_all(unwanted) {
+      fail Unreadable { why: "This leaves out windows that it doesn't order in the first place." }
+    }
 
-  check_for_reversal(line)
-  unwanted = Set.of(reader.windows() else fail reader.phrase.surprise("what to leave out"))
-  if not reader.phrase.is_over() { fail reader.phrase.surprise("the end of the line") }
-  if not wanted.has_all(unwanted) {
-    fail Unreadable { why: "This leaves out windows that it doesn't order in the first place." }
+    wanted = wanted.difference(unwanted)
   }
 
-  wanted.difference(unwanted).keys()
+  check_for_offices_in_notes(tokens, reader.directory, wanted, is_whole_floors: named is none)
+  wanted.keys()
 }
 
 type Reader {
@@ -140,17 +143,6 @@ fn check_numbers_matter(items: [Item]) {
       why: "This names a whole office and some of its windows. Put an office's windows straight after its name, and a floor's before any office.",
     }
   }
-}
-
-fn Reader.whole_floors(self, tokens: [Token]) -> List<Spot> {
-  for token in tokens {
-    if token.kind == :leaving_out { break }
-    if token.kind == :note and @directory.mention(tokenize(token.text)) is not none {
-      fail Unreadable { why: "That could be the whole floor, or just “{token.text}”." }
-    }
-  }
-
-  @offices.flat_map(office => office.windows())
 }
 
 fn Reader.is_at_stop(self) -> Bool {
