@@ -474,3 +474,5 @@ test marlowe_count {
 }
 
 expect reading("1: Acme (west)", read_plan("1: Acme (east) 1-3, Acme (west) 4-6").building) is none
+
+expect marlowe_count("Floor 7: 701-702 windows 1-2") is none
