@@ -476,3 +476,16 @@ test marlowe_count {
 expect reading("1: Acme (west)", read_plan("1: Acme (east) 1-3, Acme (west) 4-6").building) is none
 
 expect marlowe_count("Floor 7: 701-702 windows 1-2") is none
+
+test "windows are numbered within one tenant, and never across a range of them" {
+  range = each("701-702", "Suites 702 to 701", "Floor 4: 401 - 403", "Floor 4 except 401-402")
+  for gap in [" ", ": ", ", ", " except ", " but not "] {
+    for windows in ["window 1", "windows 1-2", "windows: 2, 3", "3-5"] {
+      expect reading("{range}{gap}{windows}", marlowe) is none
+    }
+  }
+
+  expect reading("{range}: all windows", marlowe) is not none
+}
+
+expect marlowe_count("701-702 except 702 window 1") == 7
