@@ -7,7 +7,13 @@ import ./tokens { Token, tokenize }
 // One tenant may have several runs of windows. `length` is how many tokens named them. A bare
 // number is an office's number with no word such as "suite" before it, so it may mean something
 // else.
-pub data Mention { offices: List<Office>, length: Int, has_name: Bool, bare_number: Int? }
+pub data Mention {
+  offices: List<Office>,
+  length: Int,
+  has_name: Bool,
+  bare_number: Int?,
+  is_range: Bool,
+}
 
 pub const office_or_window = Unreadable {
   why: "That number could be an office or a window. Put either word before it.",
@@ -43,6 +49,7 @@ pub fn Directory.mention(self, tokens: [Token]) -> Mention? {
     length: found.length,
     has_name: found.has_name,
     bare_number: found.bare_number,
+    is_range: found.is_range,
   }
 }
 

@@ -46,7 +46,7 @@ type Reader {
   offices: List<Office>,
   directory: Directory,
   // Windows are numbered within the office that was named last, or else along the whole floor.
-  named_last: List<Office>? = none,
+  named_last: Mention? = none,
   // True after the "except" of a line that orders several whole floors, where a bare number is a
   // floor.
   can_leave_out_floors: Bool = false,
@@ -124,10 +124,10 @@ fn Reader.windows(edit self) -> List<Spot>? {
 
 fn Reader.item(edit self) -> Item {
   if @sees_floor() { return Item { extent: :floors, spots: @left_out_floors() } }
-  if @office() is some(offices) {
-    @named_last = offices
+  if @office() is some(mention) {
+    @named_last = mention
     if @windows_after_office() is some(spots) { return Item { extent: :part_of_office, spots } }
-    return Item { extent: :office, spots: offices.flat_map(office => office.windows()) }
+    return Item { extent: :office, spots: mention.offices.flat_map(office => office.windows()) }
   }
 
   extent: Extent = if @named_last is none { :part_of_floor } else { :part_of_office }
@@ -213,7 +213,7 @@ fn Reader.check_floor_is_apart(self) {
   }
 }
 
-fn Reader.office(edit self) -> List<Office>? {
+fn Reader.office(edit self) -> Mention? {
   is_announced = @mention() is none and @phrase.pass([:office])
   mention = @mention() else {
     if is_announced or not (@phrase.sees(:window) or @phrase.sees(:number)) {
@@ -225,7 +225,7 @@ fn Reader.office(edit self) -> List<Office>? {
 
   if not is_announced { @check_is_office(mention) }
   @phrase.advance(mention.length)
-  mention.offices
+  mention
 }
 
 // Fails if the office's number could as well be a floor's or a window's.
@@ -296,6 +296,12 @@ fn Reader.check_for_count(self) {
 // Reads "windows 1-3, 5".
 fn Reader.numbered_windows(edit self, has_label: Bool = false) -> List<Spot> {
   if not @has_floors and @named_last is none { fail @unknown_office() }
+  if @named_last is some(mention) and mention.is_range {
+    fail Unreadable {
+      why: "It isn't clear which of those offices' windows are meant. Give each its own.",
+    }
+  }
+
   is_announced = @phrase.pass([:window]) or has_label
 
   var spots = @window_range(is_announced)
@@ -367,7 +373,7 @@ fn Reader.sees_window_number(self, ahead: Int = 0) -> Bool {
 
 // The windows that numbers refer to at this point, a floor at a time and from the left.
 fn Reader.rows(self) -> List<List<Spot>> {
-  (@named_last else @offices)
+  (@named_last?.offices else @offices)
     .flat_map(office => office.windows())
     .group_by(spot => spot.floor)
     .values()
