@@ -172,3 +172,5 @@ test "what was cleaned after “but” or “skip” isn't taken for what was sk
 }
 
 expect logged_on_marlowe(each("Drop 5: 3-1, missed only 2", "Drop 5: only 3-1 but 2")) == [51, 53]
+
+expect drops_in("Drops 1-15 done, skip 8") fails Unreadable { .. }

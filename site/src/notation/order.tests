@@ -489,3 +489,5 @@ test "windows are numbered within one tenant, and never across a range of them" 
 }
 
 expect marlowe_count("701-702 except 702 window 1") == 7
+
+expect marlowe_count("Floors 5-6: Northwind except the 6th") is none
