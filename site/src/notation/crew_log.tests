@@ -174,3 +174,23 @@ test "what was cleaned after “but” or “skip” isn't taken for what was sk
 expect logged_on_marlowe(each("Drop 5: 3-1, missed only 2", "Drop 5: only 3-1 but 2")) == [51, 53]
 
 expect drops_in("Drops 1-15 done, skip 8") fails Unreadable { .. }
+
+test "a bare number that's left out of whole drops is a floor only if it isn't one of them" {
+  (drops, n) = (each("Drops 5-7", "D5-7:", "Tue cols 5, 6 and 7"), each(1..=9))
+  without_floor = logged_on_marlowe("{drops} all").filter(code => code % 10 != n)
+  for word in [" except", ", skip", " but not"] {
+    for clear in ["all floors{word}", "9-G{word}", "done{word} floor", "roof to ground{word}"] {
+      expect logged_on_marlowe("{drops} {clear} {n}") == without_floor
+    }
+
+    for line in ["{drops} all{word} {n}", "{drops} done{word} {n} (wind)"] {
+      if 5 <= n <= 7 {
+        expect logged_on_marlowe(line) fails Unreadable { .. }
+      } else {
+        expect logged_on_marlowe(line) == without_floor
+      }
+    }
+  }
+}
+
+expect logged_on_marlowe("Drop 5 all except 5").size == 9

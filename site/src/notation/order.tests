@@ -491,3 +491,17 @@ test "windows are numbered within one tenant, and never across a range of them" 
 expect marlowe_count("701-702 except 702 window 1") == 7
 
 expect marlowe_count("Floors 5-6: Northwind except the 6th") is none
+
+test "a bare number that's left out is a window only if it isn't one of the line's floors" {
+  (start, count) = each(("Floors 5-6: Northwind", 24), ("L5 & 6 windows 1-9", 18))
+  n = each(1..=9)
+  for word in [" except", ", skip", " but not"] {
+    expect marlowe_count("{start}{word} window {n}") == count - 2
+    for bare in ["{n}", "the {n}th"] {
+      found = marlowe_count("{start}{word} {bare}")
+      if n is 5 | 6 { expect found is none } else { expect found == count - 2 }
+    }
+  }
+}
+
+expect marlowe_count("Suite 701 except 2") == 3
