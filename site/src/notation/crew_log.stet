@@ -37,10 +37,12 @@ pub fn read_log_line(line: Str, building: Building) -> List<Descent> {
   var phrase = Phrase(tokens, ground_floor: building.ground_floor())
   pass_date(edit phrase)
   drops = read_drops(edit phrase, building)
+  is_about_floors = speaks_of_floors(phrase.rest())
   floors = read_cleaned_floors(edit phrase, building)
   skips = read_skips(edit phrase, building, floors)
   if not phrase.is_over() { fail phrase.surprise("floors, or a note in brackets") }
   if not skips.is_empty() { check_for_reversal(line) }
+  if drops.size > 1 and not is_about_floors { check_skips_arent_drops(skips, drops) }
 
   (skip_note, notes) = (note_after_skip(tokens), notes_in(tokens))
   drops.map(noted_drop => Descent { noted_drop, floors, skips, skip_note, notes })
@@ -128,6 +130,19 @@ fn read_skips(edit phrase: Phrase, building: Building, cleaned: [Span]) -> List<
   }
 
   skips
+}
+
+// "9-1 except 6" and "all except floor 6" do, but "all except 6" doesn't.
+fn speaks_of_floors(tokens: [Token]) -> Bool {
+  tokens.any(token => token.kind is :floor | :roof | :ground)
+    or tokens.first_where(token => token.kind is :number | :leaving_out)?.kind == :number
+}
+
+fn check_skips_arent_drops(skips: [Span], drops: [Int]) {
+  number = skips.flat_map(span => span.ends()).first_where(end => drops.has(end)) else return
+  fail Unreadable {
+    why: "{number} could be a floor or a drop. Write “floor {number}”, or list just the drops that were done.",
+  }
 }
 
 fn read_floors(edit phrase: Phrase, building: Building) -> List<Span> {

@@ -134,7 +134,7 @@ fn drops_in(line: Str) -> List<Int> {
 test "drops with a comma among them are read just if they rise, or a colon follows" {
   (a, b, c, d) = (each(1..=5), each(1..=5), each(1..=5), each(1..=5))
   drops = [1, 2, 3, 4, 5].filter(n => min(a, b) <= n <= max(a, b) or min(c, d) <= n <= max(c, d))
-  for line in ["Drops {a}-{b}, {c}-{d} done", "Tue cols {a} to {b}; {c} - {d}, all, skip 1"] {
+  for line in ["Drops {a}-{b}, {c}-{d} done", "Tue cols {a} to {b}; {c} - {d}, all, skip floor 1"] {
     if a < b < c < d {
       expect drops_in(line) == drops
     } else {

@@ -23,6 +23,7 @@ pub fn read_order_line(line: Str, building: Building, next_line: Str = "") -> Li
   reader.can_leave_out_floors = named is none and reader.floors.size > 1
   var wanted = Set.of(named else reader.offices.flat_map(office => office.windows()))
   if reader.phrase.pass([:leaving_out]) {
+    reader.is_leaving_out = true
     check_for_reversal(line)
     unwanted = Set.of(reader.windows() else fail reader.phrase.surprise("what to leave out"))
     if not reader.phrase.is_over() { fail reader.phrase.surprise("the end of the line") }
@@ -50,6 +51,7 @@ type Reader {
   // True after the "except" of a line that orders several whole floors, where a bare number is a
   // floor.
   can_leave_out_floors: Bool = false,
+  is_leaving_out: Bool = false,
 }
 
 // One thing in a line's list.
@@ -353,7 +355,8 @@ fn Reader.gap_in_window_list(self) -> Int? {
 fn Reader.window_range(edit self, is_announced: Bool) -> List<Spot> {
   if not @phrase.sees(:number) { fail @phrase.surprise("a window's number") }
   [first, last] = @phrase.span().ends() else fail Unreadable { why: "Give the windows by number." }
-  if @can_leave_out_floors and not is_announced and (@floors.has(first) or @floors.has(last)) {
+  may_mean_floors = @is_leaving_out and @has_floors and @floors.size > 1 and not is_announced
+  if may_mean_floors and (@floors.has(first) or @floors.has(last)) {
     fail Unreadable { why: "That number could be a floor or a window. Put either word before it." }
   }
 

@@ -241,7 +241,7 @@ test "windows can still be left out of several floors" {
 
 test "a bare number is a window unless the line orders several whole floors" {
   expect marlowe_count("Floor 7 except 7") == 9 - 1
-  expect marlowe_count("Floors 5-6: Northwind except 6") == 24 - 2
+  expect marlowe_count("Floors 5-6: Northwind except 7") == 24 - 2
 }
 
 test "what's left out isn't taken for a whole floor if it may be something else" {

@@ -9,7 +9,8 @@ fn note_prompts_on(lists: Lists) -> List<Prompt> {
 }
 
 test "a note is listed once if it has the number of a cleaned floor, and never changes the count" {
-  (floors, cleaned) = each(("4-1", "4 3 2 1"), ("4-3", "4 3"), ("2", "2"), ("all, skip 3", "4 2 1"))
+  (floors, cleaned) =
+    each(("4-1", "4 3 2 1"), ("4-3", "4 3"), ("2", "2"), ("all, skip L3", "4 2 1"))
   n = each(1, 2, 3, 4, 5, 14, 41)
   note =
     each("{n} locked", "L{n} Shut", "the {n}th", "{n}. locked", "fl.{n}", "#{n}", "Ria ({n} shut")
