@@ -194,3 +194,6 @@ test "a bare number that's left out of whole drops is a floor only if it isn't o
 }
 
 expect logged_on_marlowe("Drop 5 all except 5").size == 9
+
+expect drops_in("Drop 5, 9-1: done") fails Unreadable { .. }
+expect drops_in("Drop 5 done, 6 done, 7 done") fails Unreadable { .. }
