@@ -197,3 +197,28 @@ expect logged_on_marlowe("Drop 5 all except 5").size == 9
 
 expect drops_in("Drop 5, 9-1: done") fails Unreadable { .. }
 expect drops_in("Drop 5 done, 6 done, 7 done") fails Unreadable { .. }
+
+test "whatever marks part a line's drops, floors and “done”, no floor is taken for a drop" {
+  ways: List<(Text, List<Int>)> = [("Drop 5", [5]), ("Tue D5", [5]), ("Drops 5 & 6", [5, 6])]
+  (start, drops) = each(ways)
+  floors = each("9-1", "9 - 1", "9 to 2", "4, 3, 2", "4 and 2", "4-G", "9-7, 3")
+  for gap in [" ", ", ", " - ", ": ", "\t"] {
+    for end in ["", " done", ", done", " - done", ": done", "\t✓", ": done, skip floor 3"] {
+      // After a plural, a colon is how a list of drops is meant to end.
+      if drops.size > 1 and end.bytes is [':' | '\t', ..] { continue }
+      line = "{start}{gap}{floors}{end}"
+      expect (line, drops_in(line) catch _ { drops }) == (line, drops)
+    }
+  }
+}
+
+test "drops that are each marked as done aren't taken for the first one's floors" {
+  (done, gap, more) = (each("done", "✓", "ok"), each(", ", "; ", " ", ". "), each("6", "6-8"))
+  expect drops_in("Drop 5 {done}{gap}{more} {done}") fails Unreadable { .. }
+  expect drops_in("Drop 5 {done}{gap}{more}") == [5]
+  expect drops_in("Drop 5 cleaned {more} {done}") == [5]
+}
+
+expect drops_in(each("Drop 9-1 done", "Tue 3rd drop 9 to 1 done")) fails Unreadable { .. }
+expect drops_in(each("Drop 3, 5: done", "Drop 5, 3: 4-1", "Drop 5 and 3 done")) == [3, 5]
+expect drops_in(each("Drops 5 - 6 - 9-1", "Drops 6 - 5 done", "D5-6 done", "D6-5 9-1")) == [5, 6]

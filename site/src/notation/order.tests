@@ -505,3 +505,10 @@ test "a bare number that's left out is a window only if it isn't one of the line
 }
 
 expect marlowe_count("Suite 701 except 2") == 3
+
+test "windows that follow a list of floors and a dash aren't taken for more floors" {
+  line = "{each("Floors 5, 6", "Floors 5 & 6", "Floors 5-6")} - {each("2", "1, 2", "1-2", "1 - 2")}"
+  expect (reading(line, marlowe) else []).all(code => code % 10 is 5 | 6)
+}
+
+expect marlowe_count(each("Floors 5, 6 - 7", "Floors 7, 6 - 5", "Floors 7 - 5")) == 35
