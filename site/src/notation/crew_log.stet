@@ -2,7 +2,7 @@
 import ../rules/building { Building, Spot }
 import ./fillers { check_for_fraction, check_for_reversal }
 import ./notes { check_notes }
-import ./phrase { Phrase, Span, Unreadable, floors_in }
+import ./phrase { Phrase, Span, Unreadable, floors_in, needs_colon }
 import ./tokens { Token, tokenize }
 
 // One trip down the rope. Its floors stay as they were written, since "all" means other floors
@@ -74,8 +74,12 @@ fn read_drops(edit phrase: Phrase, building: Building) -> List<Int> {
 
   tokens = phrase.rest().list()
   spans = phrase.heading(:drop)
-  if may_run_into_floors(tokens[..tokens.size - phrase.rest().size], phrase) {
-    fail Unreadable { why: "Those could be drops or floors. Put a colon after the drops." }
+  heading = tokens[..tokens.size - phrase.rest().size]
+  if may_run_into_floors(heading, phrase) { fail needs_colon(:drop) }
+  if may_be_one_drop(heading, phrase) or may_be_more_drops(phrase) {
+    fail Unreadable {
+      why: "Those could be drops or floors. Write it as in “Drops 5-7 done” or “Drop 5: 9-1”.",
+    }
   }
 
   var drops = Set<Int>()
@@ -96,15 +100,44 @@ fn may_run_into_floors(heading: [Token], after: Phrase) -> Bool {
   if after.sees(:colon) { return false }
 
   // "Drops 1-3, 5-7" rises all the way, but "Drops 5-6, 9-1" and "Drops 5-6, 9-G" don't.
-  numbers = heading.filter_map(it => if it.kind == :ground { 0 } else { it.text.to_int() })
-  is_rising = numbers.is_sorted() and Set.of(numbers).size == numbers.size
-  if heading.any(token => token.kind == :comma) and not is_rising { return true }
+  if heading.any(token => token.kind == :comma) and not is_rising(heading) { return true }
+
+  // Either dash in "Drops 5 & 6 - 9 - 1" may be the range's.
+  if heading.any(token => token.kind == :pause)
+      and after.sees(:pause)
+      and after.sees_level(ahead: 1) {
+    is_range = after.sees(:through, ahead: 2)
+      or (after.sees(:pause, ahead: 2) and after.sees_level(ahead: 3))
+    if not is_range { return true }
+  }
 
   // "Drop 5 down to 3" may say how far the rope went.
   if not heading[0].text.ends_with("s") and heading.any(it => it.text == "down") { return true }
 
   // In "Drop 2, 3 done" the 3 could be either.
   after.sees(:comma) and after.sees(:number, ahead: 1) and not after.sees(:through, ahead: 2)
+}
+
+fn is_rising(heading: [Token]) -> Bool {
+  numbers = heading.filter_map(it => if it.kind == :ground { 0 } else { it.text.to_int() })
+  numbers.is_sorted() and Set.of(numbers).size == numbers.size
+}
+
+// The falling numbers in "Drop 5, 9-1: done" and "Drop 9-1 done" are all that could be floors.
+fn may_be_one_drop(heading: [Token], after: Phrase) -> Bool {
+  if heading[0].text.ends_with("s") or is_rising(heading) or lists_floors(after.rest()) {
+    return false
+  }
+
+  heading.any(it => it.kind is :comma | :pause or (it.kind == :through and not after.sees(:colon)))
+}
+
+// "Drop 5 done, 6 done" says the same of 6 as it does of 5.
+fn may_be_more_drops(after: Phrase) -> Bool {
+  [first, second, ..] =
+    after.rest().filter(it => it.kind is not :colon | :pause | :comma) else return false
+
+  first.kind == :done and second.kind == :number and after.rest().count(it => it == first) > 1
 }
 
 fn read_cleaned_floors(edit phrase: Phrase, building: Building) -> List<Span> {
@@ -134,8 +167,12 @@ fn read_skips(edit phrase: Phrase, building: Building, cleaned: [Span]) -> List<
 
 // "9-1 except 6" and "all except floor 6" do, but "all except 6" doesn't.
 fn speaks_of_floors(tokens: [Token]) -> Bool {
-  tokens.any(token => token.kind is :floor | :roof | :ground)
-    or tokens.first_where(token => token.kind is :number | :leaving_out)?.kind == :number
+  lists_floors(tokens) or tokens.any(token => token.kind is :floor | :roof | :ground)
+}
+
+fn lists_floors(tokens: [Token]) -> Bool {
+  first = tokens.first_where(it => it.kind is :number | :roof | :ground | :leaving_out)
+  first is some(token) and token.kind != :leaving_out
 }
 
 fn check_skips_arent_drops(skips: [Span], drops: [Int]) {

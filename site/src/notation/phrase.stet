@@ -123,7 +123,13 @@ pub fn Phrase.heading(edit self, noun: Kind, colon_joins: Bool = true) -> List<S
   var spans: List<Span> = [@span(pause_joins: is_list)]
   while (@sees(:also) or (is_list and @sees(:comma))) and @sees_level(ahead: 1) {
     @at += 1
-    spans.push(@span(pause_joins: is_list))
+    is_paused = @sees(:pause, ahead: 1)
+    span = @span(pause_joins: is_list)
+
+    // If the dash in "Floors 5, 6 - 2" were a range's, floor 5 would be there twice.
+    is_repeat = spans.any(earlier => earlier.ends().any(end => span.has(end)))
+    if is_paused and is_repeat and not @numbers_end_at(:colon) { fail needs_colon(noun) }
+    spans.push(span)
   }
 
   // "3 floors" isn't floor 3, and "Drops 5 6 7" isn't two floors of drop 5.
@@ -134,6 +140,11 @@ pub fn Phrase.heading(edit self, noun: Kind, colon_joins: Bool = true) -> List<S
 
   if not has_noun { @pass([noun]) }
   spans
+}
+
+pub fn needs_colon(noun: Kind) -> Unreadable {
+  other = if noun == :drop { "floors" } else { "windows" }
+  Unreadable { why: "Those could be {noun.name}s or {other}. Put a colon after the {noun.name}s." }
 }
 
 fn Phrase.numbers_end_at(self, kind: Kind) -> Bool {
