@@ -222,3 +222,6 @@ test "drops that are each marked as done aren't taken for the first one's floors
 expect drops_in(each("Drop 9-1 done", "Tue 3rd drop 9 to 1 done")) fails Unreadable { .. }
 expect drops_in(each("Drop 3, 5: done", "Drop 5, 3: 4-1", "Drop 5 and 3 done")) == [3, 5]
 expect drops_in(each("Drops 5 - 6 - 9-1", "Drops 6 - 5 done", "D5-6 done", "D6-5 9-1")) == [5, 6]
+
+expect logged_on_marlowe("Drop 5: 9-6 done, 5 skipped (locked) 4-1") fails Unreadable { .. }
+expect logged_on_marlowe("Drop 5: 9-1 (wasn't done)") fails Unreadable { .. }
