@@ -225,3 +225,27 @@ expect drops_in(each("Drops 5 - 6 - 9-1", "Drops 6 - 5 done", "D5-6 done", "D6-5
 
 expect logged_on_marlowe("Drop 5: 9-6 done, 5 skipped (locked) 4-1") fails Unreadable { .. }
 expect logged_on_marlowe("Drop 5: 9-1 (wasn't done)") fails Unreadable { .. }
+
+test "a floor isn't logged if “skipped” is beside it, on either side" {
+  word = each("skipped", "missed")
+  for before in ["9-6, ", "9-6 done, ", "9-6 done. ", "9-6 and "] {
+    for after in ["", " 4-1", ", 4-1", ". 4-1", ": 4-1", " (locked) 4-1", " 4-1 done"] {
+      for skip in ["5 {word}", "floor 5 {word}", "{word} 5"] {
+        line = "Drop 5: {before}{skip}{after}"
+        expect (line, logged_on_marlowe(line).has(55) catch _ { false }) == (line, false)
+      }
+    }
+  }
+
+  for floors in ["9-6, {word} 5", "9-6 done {word} 5", "9-5 {word} 5"] {
+    expect logged_on_marlowe("Drop 5: {floors}") == [56, 57, 58, 59]
+  }
+}
+
+test "a note that says “not” makes its line unreadable, however that's spelled" {
+  verb = each("is are was were has have had do does did could would should".words().list())
+  for ending in [" not", "n't", "n’t", "nt", "N'T"] {
+    expect logged_on_marlowe("Drop 5: 9-1 ({verb}{ending} done)") fails Unreadable { .. }
+    expect logged_on_marlowe("Drop 5: 9-1, skip 4 ({verb}{ending} done)").size == 8
+  }
+}
