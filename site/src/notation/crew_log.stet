@@ -151,14 +151,17 @@ fn read_cleaned_floors(edit phrase: Phrase, building: Building) -> List<Span> {
 }
 
 fn read_skips(edit phrase: Phrase, building: Building, cleaned: [Span]) -> List<Span> {
-  if not phrase.pass([:leaving_out]) { return [] }
+  if not phrase.sees(:leaving_out) { return [] }
+  may_point_back = phrase.rest()[0].text is "skipped" | "missed" and phrase.sees_level(ahead: -1)
+  phrase.pass([:leaving_out])
   phrase.pass([:colon])
   says_done = phrase.rest().any(token => token.kind == :done)
   skips = read_floors(edit phrase, building)
 
-  // In "9-6, skip 5, 4-1" the crew probably went on cleaning, but it doesn't say so.
+  // In "9-6, skip 5, 4-1" and "9-6, 5 skipped 4-1", the crew probably went on cleaning.
+  doubtful = if may_point_back { skips[..] } else { skips[1..] }
   listed = floors_in(cleaned, building)
-  if says_done or not floors_in(skips[1..], building).all(floor => listed.has(floor)) {
+  if says_done or not floors_in(doubtful, building).all(floor => listed.has(floor)) {
     fail Unreadable { why: "It isn't clear where the skip ends. Put all the cleaned floors first." }
   }
 

@@ -75,8 +75,9 @@ fn names_part_of(ordered: Set<Spot>, words: [Token], directory: Directory) -> Bo
 }
 
 const doubtful_words = """
-  no never dont didnt cant cannot couldnt unable cancel canceled cancelled blocked todo tomorrow
-  just half partial partly
+  no none nothing never isnt arent wasnt werent hasnt havent hadnt dont doesnt didnt cant cannot
+  couldnt wont wouldnt shouldnt unable unfinished incomplete cancel canceled cancelled blocked todo
+  tomorrow just half partial partly
   """
 
 fn is_doubtful(note: Str) -> Bool {
