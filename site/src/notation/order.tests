@@ -1,4 +1,6 @@
 import ../rules/helpers { codes, marlowe_tally }
+import ../rules/job { Job, Pasted }
+import ../rules/lists { read_lists }
 import ../sample
 import ./plan { read_plan }
 
@@ -512,3 +514,9 @@ test "windows that follow a list of floors and a dash aren't taken for more floo
 }
 
 expect marlowe_count(each("Floors 5, 6 - 7", "Floors 7, 6 - 5", "Floors 7 - 5")) == 35
+
+fn count_unread(plan: Str, order: Str) -> Int {
+  read_lists(Job(Pasted { plan, order })).unreadable_count()
+}
+
+expect count_unread("7: Sun Life 1-4", "7 Sun") == 1
