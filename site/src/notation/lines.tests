@@ -21,3 +21,8 @@ test "a fix applies to just its own line, and only while that can't be read" {
     == [:understood([1]), :unreadable("No."), :understood([2]), :remark]
   expect lines.map(line => line.fix is none) == [true, true, false, false]
 }
+
+test "a reading that the owner has given is used, even if it looks like a date" {
+  fixes = Map.of_pairs([(LineId { words: "7 May", repeat: 0 }, Fix.read_as("7 May"))])
+  expect read_lines("7 May", fixes, (_, _) => [7])[0].items() == [7]
+}

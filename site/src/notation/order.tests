@@ -520,3 +520,20 @@ fn count_unread(plan: Str, order: Str) -> Int {
 }
 
 expect count_unread("7: Sun Life 1-4", "7 Sun") == 1
+
+test "a line that can order an office is never passed over as a remark" {
+  name = each("Sun", "May", "August", "PM", "Morning")
+  plan = "7: 701 {name} Partners 1-4, Bolt 5"
+  for number in ["7", "7th", "701"] {
+    for gap in [" ", ", ", ": ", "\t", " - "] {
+      for order in ["{number}{gap}{name}", "{name}{gap}{number}"] {
+        lists = read_lists(Job(Pasted { plan, order }))
+        if reading(order, lists.building) is none { continue }
+        expect (order, lists.order[0].reading) is not (_, :remark)
+        if number == "701" { expect lists.order[0].items().size == 4 }
+      }
+    }
+  }
+
+  expect count_unread(plan, "7 June\n8 {name}\nThu 7 Jan 2027") == 0
+}
