@@ -1,6 +1,6 @@
 // Reads a pasted list a line at a time, and keeps every line whether or not it makes sense.
 import json { Json }
-import ./phrase { Unreadable, is_remark }
+import ./phrase { Unreadable, is_day_heading, is_remark }
 
 // A line is known by its words and by how many lines above it have the same ones. So an adjustment
 // stays with its line when others are added or removed.
@@ -55,11 +55,11 @@ pub fn read_lines<T: Owned>(
     seen.increment(line.trim())
 
     // A fix never overrules a line that can be read, so it can't take a window off the order.
-    as_written = reading_of(line, written[at + 1..], read_line)
+    as_written = reading_as_written(line, written[at + 1..], read_line)
     fix: Fix? = if as_written is :unreadable(_) { fixes.get(id) } else { none }
     reading: Reading<T> = match fix {
       none => as_written
-      some(:read_as(wording)) => reading_of(wording, [], read_line)
+      some(:read_as(wording)) => reading_of(wording, "", read_line)
       some(:set_aside) => :remark
     }
 
@@ -69,12 +69,24 @@ pub fn read_lines<T: Owned>(
   lines
 }
 
-fn reading_of<T: Owned>(
+fn reading_as_written<T: Owned>(
   line: Str,
   below: [Str],
   read_line: fn(Str, Str) -> List<T> fails Unreadable,
 ) -> Reading<T> {
+  // A tenant may be called Sun or May.
+  if is_day_heading(line) and reading_of(line, "", read_line) is :understood(_) {
+    return :unreadable("That could be a date or an office. Put “Floor” first, or set it aside.")
+  }
+
   if is_remark(line) { return :remark }
-  next = below.first_where(it => not is_remark(it)) else ""
+  reading_of(line, below.first_where(it => not is_remark(it)) else "", read_line)
+}
+
+fn reading_of<T: Owned>(
+  line: Str,
+  next: Str,
+  read_line: fn(Str, Str) -> List<T> fails Unreadable,
+) -> Reading<T> {
   :understood(read_line(line, next) catch problem { return :unreadable(problem.why) })
 }

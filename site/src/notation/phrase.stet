@@ -155,18 +155,23 @@ fn Phrase.numbers_end_at(self, kind: Kind) -> Bool {
 
 // A line that says nothing about windows: a blank, a rule, a comment or a day's heading.
 pub fn is_remark(line: Str) -> Bool {
-  tokens = tokenize(line)
-  is_comment = line.trim().starts_with("#") and tokens.all(token => token.kind == :note)
+  is_comment = line.trim().starts_with("#") and tokenize(line).all(token => token.kind == :note)
   is_rule = unicode.trim(line).char_list().all(c => c is '-' | '=' | '_' | '—')
-  is_comment or is_rule or is_day_heading(tokens)
+  is_comment or is_rule or is_day_heading(line)
 }
 
-fn is_day_heading(tokens: [Token]) -> Bool {
+pub fn is_day_heading(line: Str) -> Bool {
+  tokens = tokenize(line)
+
   // "3: Sun" is a floor and an office.
   if tokens.map(token => token.kind) is [:number, :colon, ..] { return false }
+
+  // Four digits are a year or a time.
+  days = tokens.filter(token => token.kind == :number and token.text.size != 4)
   tokens.all(token => token.kind is :calendar | :number | :comma | :colon)
     and tokens.any(token => token.kind == :calendar)
-    and tokens.count(token => token.kind == :number and token.text.size != 4) <= 1
+    and days.size <= 1
+    and days.all(day => day.text.size <= 2)
 }
 
 // Returns the building's floors that are in any of the spans, from the top down.
