@@ -95,11 +95,11 @@ fn read_drops(text: Str) -> (Int, Int)? {
 
   // Any other word is the end of the name, as in "Next Level 1-5" or "Unit D 1-5".
   first = tokens[0]
-  if first.kind is not :number | :drop | :starting and first.text != "#" { return none }
+  if first.kind is not :number | :pause | :drop | :starting and first.text != "#" { return none }
   if first.text == "d" { return none }
 
   var phrase = Phrase(tokens.filter(token => token.kind != :filler))
-  phrase.pass([:drop])
+  phrase.pass([:pause, :drop])
   span = phrase.span() catch _ { return none }
   if phrase.is_over() { (try span.low, try span.high) } else { none }
 }
