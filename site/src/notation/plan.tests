@@ -58,3 +58,5 @@ test "numbers that aren't like drops stay in a name" {
 expect offices_in("1: Unit F 1-2, Unit L 3-4") == ["1|Unit F|1|2", "1|Unit L|3|4"]
 
 expect offices_in("1: Acme {each("-", "–", "—")} 1-3") == ["1|Acme|1|3"]
+
+expect offices_in("Floor 1: Suite 101 - 1-3, Suite 102 - 4").is_empty()
