@@ -60,3 +60,12 @@ expect offices_in("1: Unit F 1-2, Unit L 3-4") == ["1|Unit F|1|2", "1|Unit L|3|4
 expect offices_in("1: Acme {each("-", "–", "—")} 1-3") == ["1|Acme|1|3"]
 
 expect offices_in("Floor 1: Suite 101 - 1-3, Suite 102 - 4").is_empty()
+
+test "an office's number never widens the building" {
+  name = each("Suite 102", "Room 102", "Acme 102", "102")
+  ending = each("", " 4", " - 4", " – 4-5", ": 4", ", Acme 4", " drops 4 - 5")
+  expect read_plan("1: {name}{ending}").building.drop_count <= 5
+}
+
+expect offices_in("1: Acme {each("101-102", "101 - 102", "101 to 102")}") == ["1|Acme|101|102"]
+expect offices_in("1: Stairs drop 102") == ["1|Stairs|102|102"]
