@@ -8,6 +8,9 @@ import ./tokens { Token, every_token, tokenize }
 pub const max_floor = 200
 const max_drop = 150
 
+// A larger number is more likely an office's than a drop's.
+const max_small_number = 99
+
 pub data Plan { building: Building, lines: List<Line<Office>> }
 
 pub fn read_plan(text: Str) -> Plan {
@@ -67,6 +70,11 @@ fn read_entry(entry: Str) -> (Text, Int, Int) {
       }
     }
 
+    // Few buildings are as wide as "Suite 102" or "Suite 102 - 4" would make them.
+    if words[start].to_int() == last and last > max_small_number {
+      fail Unreadable { why: "{last} could be an office or a drop. Put “drop” before the drops." }
+    }
+
     return (name, first, last)
   }
 
@@ -87,7 +95,9 @@ fn seems_to_give_drops(name: Str) -> Bool {
   false
 }
 
-fn is_small_number(token: Token) -> Bool { token.text.to_int() is some(0..=99) }
+fn is_small_number(token: Token) -> Bool {
+  token.text.to_int() is some(number) and number <= max_small_number
+}
 
 fn read_drops(text: Str) -> (Int, Int)? {
   tokens = every_token(text)
