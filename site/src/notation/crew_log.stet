@@ -123,7 +123,7 @@ fn is_rising(heading: [Token]) -> Bool {
   numbers.is_sorted() and Set.of(numbers).size == numbers.size
 }
 
-// The falling numbers in "Drop 5, 9-1: done" and "Drop 9-1 done" are all that could be floors.
+// "Drop 5, 9-1: done" and "Drop 9-1 done" give no other floors, so the 9-1 is probably floors.
 fn may_be_one_drop(heading: [Token], after: Phrase) -> Bool {
   if heading[0].text.ends_with("s") or is_rising(heading) or lists_floors(after.rest()) {
     return false

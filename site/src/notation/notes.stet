@@ -40,7 +40,7 @@ fn is_window_list(words: [Token], drop_count: Int) -> Bool {
     and numbers.size >= if has_label { 1 } else { 2 }
 }
 
-// "Floor 7 (for Orchid)" may order just that office, and "except stairs (and Orchid)" may not.
+// "Floor 7 (for Orchid)" may mean just Orchid, and "except stairs (and Orchid)" may leave it out.
 pub fn check_for_offices_in_notes(
   tokens: [Token],
   directory: Directory,
