@@ -249,3 +249,6 @@ test "a note that says “not” makes its line unreadable, however that's spell
     expect logged_on_marlowe("Drop 5: 9-1, skip 4 ({verb}{ending} done)").size == 8
   }
 }
+
+expect read_log_line("Drop 4: 8-1, skip 7 (window open) # Sam", marlowe)[0].skip_note
+  == "window open"
