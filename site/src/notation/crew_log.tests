@@ -252,3 +252,17 @@ test "a note that says “not” makes its line unreadable, however that's spell
 
 expect read_log_line("Drop 4: 8-1, skip 7 (window open) # Sam", marlowe)[0].skip_note
   == "window open"
+
+test "a skip's reason is the first note after it, and every other note is an ordinary one" {
+  notes: List<Text> = ["", "open", "Sam"]
+  (before, first, second, third) = (each(notes), each(notes), each(notes), each(notes))
+  after = [first, second, third].filter(note => note != "")
+  for word in ["skip", "except floor", "but not"] {
+    line = "Drops 4-5 ({before}): 8-1 {word} 7 ({first}) [{second}] # {third}"
+    for descent in read_log_line(line, marlowe) {
+      expect descent.skip_note == (after.first() else "")
+      expect descent.notes
+        == [before].filter(note => note != "") + after[min(1, after.size)..].list()
+    }
+  }
+}
