@@ -1,7 +1,7 @@
 // Reads a line of the crew's log, such as "Drop 4: roof to 1, skip 6 (window open)".
 import ../rules/building { Building, Spot }
 import ./fillers { check_for_fraction, check_for_reversal }
-import ./notes { check_notes }
+import ./notes { check_notes, notes_in }
 import ./phrase { Phrase, Span, Unreadable, floors_in, needs_colon }
 import ./tokens { Token, tokenize }
 
@@ -12,6 +12,7 @@ pub data Descent {
   floors: List<Span>,
   skips: List<Span>,
   skip_note: Text,
+  // The line's notes, apart from the skip's reason.
   notes: List<Text>,
 }
 
@@ -44,7 +45,7 @@ pub fn read_log_line(line: Str, building: Building) -> List<Descent> {
   if not skips.is_empty() { check_for_reversal(line) }
   if drops.size > 1 and not is_about_floors { check_skips_arent_drops(skips, drops) }
 
-  (skip_note, notes) = (note_after_skip(tokens), notes_in(tokens))
+  (skip_note, notes) = reason_and_other_notes(tokens)
   drops.map(noted_drop => Descent { noted_drop, floors, skips, skip_note, notes })
 }
 
@@ -202,11 +203,9 @@ fn read_floors(edit phrase: Phrase, building: Building) -> List<Span> {
   spans
 }
 
-fn note_after_skip(tokens: [Token]) -> Text {
-  skip = tokens.find_where(token => token.kind == :leaving_out) else return ""
-  notes_in(tokens[skip..]).join("; ")
-}
-
-fn notes_in(tokens: [Token]) -> List<Text> {
-  tokens.filter(token => token.kind == :note).map(token => token.text)
+// The first note after a skip is its reason.
+fn reason_and_other_notes(tokens: [Token]) -> (Text, List<Text>) {
+  skip = tokens.find_where(token => token.kind == :leaving_out) else tokens.size
+  (before, after) = (notes_in(tokens[..skip]), notes_in(tokens[skip..]))
+  if after.is_empty() { ("", before) } else { (after[0], before + after[1..].list()) }
 }

@@ -4,6 +4,11 @@ import ./office_names { Directory }
 import ./phrase { Phrase, Unreadable }
 import ./tokens { Token, every_token, tokenize }
 
+// Empty brackets, or a "#" with nothing after it, aren't a note.
+pub fn notes_in(tokens: [Token]) -> List<Text> {
+  tokens.filter(token => token.kind == :note and not token.text.is_empty()).map(token => token.text)
+}
+
 pub fn check_notes(tokens: [Token]) {
   var explains_skip = false
   for token in tokens {

@@ -50,7 +50,8 @@ pub fn prompts_for(lists: Lists, review: Review) -> List<Prompt> {
 // Takes the strips of one line, which all have the same notes.
 fn note_prompts(strips: [Strip], building: Building) -> List<Prompt> {
   line_number = strips[0].line_number
-  strips[0].descent.notes.filter_map(note => {
+  descent = strips[0].descent
+  (descent.notes + [descent.skip_note]).filter_map(note => {
     numbers = numbers_in(note, building.ground_floor())
     spots = strips.flat_map(strip => strip.windows.filter(spot => numbers.has(spot.floor)))
     if spots.is_empty() { return none }
