@@ -40,3 +40,7 @@ test "each note is listed with the cleaned floors that it has" {
 
 // Drop 1 doesn't reach floor 4.
 expect headlines("D1 all (4 locked)").is_empty()
+
+expect note_prompts_on(small_lists("Floors 1-4", "Drop 5: all (rained off)")).size == 1
+expect note_prompts_on(small_lists("Floors 1-4", "Drop 5: 4, 3 (locked), 2-1")).size == 1
+expect note_prompts_on(small_lists("Floor 1: Acme (hold)", "Drop 1: 1")).size == 1
