@@ -44,3 +44,28 @@ expect headlines("D1 all (4 locked)").is_empty()
 expect note_prompts_on(small_lists("Floors 1-4", "Drop 5: all (rained off)")).size == 1
 expect note_prompts_on(small_lists("Floors 1-4", "Drop 5: 4, 3 (locked), 2-1")).size == 1
 expect note_prompts_on(small_lists("Floor 1: Acme (hold)", "Drop 1: 1")).size == 1
+
+test "a note is quoted wherever it stands on a line that's read, and leads to that line" {
+  note = each("hold", "Rained off", "41", "ask Zoë, 2pm", "?")
+  (document, line) = each(
+    (Document.order, "Floors 1-2 : Acme except window 1"),
+    (Document.order, "Floor 3"),
+    (Document.log, "Tue Drops 2-3 : 4 , 2-1 done"),
+    (Document.log, "Drop 6 all"),
+  )
+
+  words = line.words().list().map(word => "{word}")
+  var noted: List<Text> = ["{line} # {note}", "{line} ({note}"]
+  for at in 0..=words.size {
+    (before, after) = (words[..at].join(" "), words[at..].join(" "))
+    noted += ["{before} ({note}) {after}", "{before} [{note}] {after}"]
+  }
+
+  for written in noted {
+    text = "# January\n{line} ()\n{written}\nHello ({note})"
+    lists = if document == :order { small_lists(text, "") } else { small_lists("", text) }
+    prompts = note_prompts_on(lists)
+    expect (written, prompts.size) == (written, 1)
+    expect prompts[0].headline.starts_with("Line 3 ") and prompts[0].detail.ends_with("“{note}”.")
+  }
+}
