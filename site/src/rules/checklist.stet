@@ -1,13 +1,17 @@
 // What's worth a look before the invoice goes out.
-import ../notation/notes { numbers_in }
 import ./building { Building, Spot }
 import ./documents { Document }
 import ./lists { Lists }
-import ./review { Review, Strip }
+import ./note_checks { Note, cleaned_and_named, unchecked_notes }
+import ./review { Review }
 import ./suggestions { Suggestion, suggest_slides }
-import ./wording { floors_of }
+import ./wording { floors_of, runs_of }
 
-pub type Step = slide(Suggestion) | show_line(Document, Int) | show_window(Spot)
+pub type Step =
+  | slide(Suggestion)
+  | show_line(Document, Int)
+  | show_window(Spot)
+  | check_notes(List<Note>)
 
 pub data Prompt { headline: Text, detail: Text, step: Step }
 
@@ -31,9 +35,9 @@ pub fn prompts_for(lists: Lists, review: Review) -> List<Prompt> {
     })
   }
 
-  for strips in review.strips.chunks_by(strip => strip.line_number) {
-    prompts.append(note_prompts(strips, lists.building))
-  }
+  prompts.append(
+    unchecked_notes(lists, review).map(notes => note_prompt(notes, review, lists.building))
+  )
 
   for spot in review.tally.missed {
     note = review.skip_note(spot) else continue
@@ -47,20 +51,30 @@ pub fn prompts_for(lists: Lists, review: Review) -> List<Prompt> {
   prompts
 }
 
-// Takes the strips of one line, which all have the same notes.
-fn note_prompts(strips: [Strip], building: Building) -> List<Prompt> {
-  line_number = strips[0].line_number
-  descent = strips[0].descent
-  (descent.notes + [descent.skip_note]).filter_map(note => {
-    numbers = numbers_in(note, building.ground_floor())
-    spots = strips.flat_map(strip => strip.windows.filter(spot => numbers.has(spot.floor)))
-    if spots.is_empty() { return none }
-    Prompt {
-      headline: "Line {line_number} logs {floors_of(spots, building)} as cleaned, but has a note.",
-      detail: "The crew wrote “{note}”.",
-      step: :show_line(:log, line_number),
+fn note_prompt(notes: List<Note>, review: Review, building: Building) -> Prompt {
+  author = if notes[0].side == :order { "manager" } else { "crew" }
+  Prompt {
+    headline: note_headline(notes, review, building),
+    detail: "The {author} wrote “{notes[0].text}”.",
+    step: :check_notes(notes),
+  }
+}
+
+fn note_headline(notes: [Note], review: Review, building: Building) -> Text {
+  first = notes[0]
+  numbers = Set.of(notes.map(note => note.line_number)).keys()
+  if numbers.size > 1 {
+    return "Lines {runs_of(numbers)} of the {first.side.name} have the same note."
+  }
+
+  if first.side == :log {
+    spots = cleaned_and_named(first.text, first.line_number, review, building)
+    if not spots.is_empty() {
+      return "Line {first.line_number} logs {floors_of(spots, building)} as cleaned, but has a note."
     }
-  })
+  }
+
+  "Line {first.line_number} of the {first.side.name} has a note."
 }
 
 fn slide_prompt(suggestion: Suggestion, review: Review) -> Prompt {

@@ -16,6 +16,18 @@ pub fn floors_of(spots: [Spot], building: Building) -> Text {
   "{if floors.size == 1 { "floor" } else { "floors" }} {runs.join(", ")}"
 }
 
+// Takes numbers that rise.
+pub fn runs_of(numbers: [Int]) -> Text {
+  runs = List.filled_by(numbers.size, at => at).chunks_by(at => numbers[at] - at).map(run => {
+    (first, last) = (numbers[run[0]], numbers[run[run.size - 1]])
+    if first == last { "{first}" } else { "{first}–{last}" }
+  })
+
+  runs.join(", ")
+}
+
+expect runs_of([1, 2, 3, 5, 8, 9]) == "1–3, 5, 8–9"
+
 pub fn describe_order(spots: [Spot], building: Building) -> Text {
   if spots.is_empty() { return "No windows" }
   names = spots.filter_map(spot => building.office_name(spot)).filter(name => not name.is_empty())

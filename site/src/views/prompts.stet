@@ -2,6 +2,7 @@
 import icons { Icon }
 import ../desk
 import ../rules/checklist { Step, prompts_for }
+import ../rules/note_checks { Note }
 import ../rules/ropes { slide }
 import ../rules/wording { count_windows }
 import ../selection
@@ -16,7 +17,15 @@ fn take_step(step: Step) {
     :show_line(:order, number) => selection.show_line(:order, number)
     :show_line(:log, number) => selection.show_line(:log, number)
     :show_window(spot) => selection.select_window(spot)
+    :check_notes(notes) => show_next(notes)
   }
+}
+
+// Each press leads to the next of the lines that have the note.
+fn show_next(notes: [Note]) {
+  shown = notes.find_last_where(note => selection.is_line(note.side, note.line)) else -1
+  next = notes[(shown + 1) % notes.size]
+  selection.show_line(next.side, next.line_number)
 }
 
 pub view Prompts() {

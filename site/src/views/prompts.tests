@@ -26,10 +26,11 @@ test "following the prompts settles the sample" {
   expect tab.texts(css(".line[aria-pressed=true] .words")) == ["Drop 14: six, five, 3-1"]
   reword(tab, "#line-log-15", "Drop 14: 6, 5, 3-1")
 
+  tab.click("Next thing to check")
   expect prompt(tab) == "Floor 7, drop 4 was skipped. The crew wrote “window left open”."
   tab.click("Show me")
   tab.click("Excuse")
-  expect prompt(tab) == "Nothing more to check. 95 windows to bill, and 1 drop to go back for."
+  expect prompt(tab) == "Line 6 of the log has a note. The crew wrote “rain stopped us”."
   expect totals(tab)
     == "95 to bill, 98 ordered, 95 cleaned, 2 missed, 1 excused, 0 extra, 2 logged twice"
 }
@@ -68,7 +69,15 @@ test "a note about a floor that's billed is quoted, and leads to its line" {
   expect tab.texts(css(".line[aria-pressed=true] .words")) == ["Drop 5: 9-1 (4 locked)"]
 }
 
-test "a note about a floor that isn't logged needs no look" {
+test "a note about a floor that isn't logged is quoted too" {
   tab = open_pasted(Pasted { ..marlowe_house, order: "Floors 1-9", log: "Drop 5: 9-5 (4 locked)" })
-  expect prompt(tab) == "Nothing more to check. 5 windows to bill, and 15 drops to go back for."
+  expect prompt(tab) == "Line 1 of the log has a note. The crew wrote “4 locked”."
+}
+
+test "a note that several lines have leads to each in turn" {
+  tab = open_job("L1 (hold) # hold\nL2\nL3 (Hold)", "D1 1")
+  for line in ["L1 (hold) # hold", "L3 (Hold)", "L1 (hold) # hold"] {
+    tab.click("Show me")
+    expect tab.texts(css(".line[aria-pressed=true] .words")) == [line]
+  }
 }

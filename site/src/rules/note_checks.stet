@@ -1,0 +1,59 @@
+// A note never changes a count, so the owner has to see each one before she bills.
+import unicode
+import ../notation/crew_log { Descent }
+import ../notation/lines { Line, LineId }
+import ../notation/notes { notes_in, numbers_in }
+import ../notation/tokens { tokenize }
+import ./adjustments { Side }
+import ./building { Building, Spot }
+import ./lists { Lists }
+import ./review { Review }
+
+pub data Note { side: Side, line_number: Int, line: LineId, text: Text }
+
+// Each group has the notes of one list that have the same words, from the top down.
+pub fn unchecked_notes(lists: Lists, review: Review) -> List<List<Note>> {
+  notes_to_check(lists, review).group_by(note => (note.side, words_of(note.text))).values()
+}
+
+fn words_of(note: Str) -> Text {
+  unicode.name_key(note.words().list().map(it => "{it}").join(" "))
+}
+
+pub fn notes_to_check(lists: Lists, review: Review) -> List<Note> {
+  lists.order.flat_map(line => placed(order_notes(line), :order, line))
+    + lists.log.flat_map(line => placed(log_notes(line, review, lists.building), :log, line))
+}
+
+fn placed<T>(texts: [Text], side: Side, line: Line<T>) -> List<Note> {
+  texts.map(text => Note { side, line_number: line.number, line: line.id, text })
+}
+
+fn order_notes(line: Line<Spot>) -> List<Text> {
+  if line.reading is not :understood(_) { return [] }
+  notes_in(tokenize(if line.fix is some(:read_as(wording)) { wording } else { line.text }))
+}
+
+// A skip's reason is about windows that aren't billed, unless it names a floor that was cleaned.
+fn log_notes(line: Line<Descent>, review: Review, building: Building) -> List<Text> {
+  descents = line.items()
+  descent = descents.first() else return []
+  if cleaned_and_named(descent.skip_note, line.number, review, building).is_empty() {
+    return descent.notes
+  }
+
+  descent.notes + [descent.skip_note]
+}
+
+// The windows that a line of the log cleans, on the floors whose numbers are in the note.
+pub fn cleaned_and_named(
+  note: Str,
+  line_number: Int,
+  review: Review,
+  building: Building,
+) -> List<Spot> {
+  numbers = numbers_in(note, building.ground_floor())
+  if numbers.is_empty() { return [] }
+  review.strips_on(line_number)
+    .flat_map(strip => strip.windows.filter(spot => numbers.has(spot.floor)))
+}
