@@ -13,6 +13,12 @@ pub fn open_pasted(pasted: Pasted) -> BrowserTab {
   tab
 }
 
+pub fn paste_list(tab: BrowserTab, noun: Str, text: Str) {
+  tab.click("Paste or edit the {noun}")
+  tab.type("Pasted text", text)
+  tab.click("Use this {noun}")
+}
+
 // Reads the small building's drawing back, a floor at a time from the top. A capital is a window
 // that's marked as logged twice.
 pub fn drawing(tab: BrowserTab) -> List<Text> {

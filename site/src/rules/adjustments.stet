@@ -7,23 +7,31 @@ import ./tally { Reason }
 pub data DescentId { line: LineId, noted_drop: Int }
 pub DescentId is Json
 
+// These lines count as they're written, although each has this note.
+pub data Dismissal { side: Side, note: Text, lines: List<LineId> }
+pub Dismissal is Json
+
 pub data Adjustments {
   // The drop at which a descent was really made.
   slides: Map<DescentId, Int> = Map(),
   excuses: Map<Spot, Reason> = Map(),
   order_fixes: Map<LineId, Fix> = Map(),
   log_fixes: Map<LineId, Fix> = Map(),
+  dismissals: Set<Dismissal> = Set(),
 }
 
 pub Adjustments is Json
 
 pub type Side = order | log
+pub Side is Json
 
 // A none takes the excuse or the fix away again.
 pub type Change =
   | slide(List<(DescentId, Int)>)
   | excuse(List<Spot>, Reason?)
   | fix(Side, LineId, Fix?)
+  | dismiss(Dismissal)
+  | ask_again(Dismissal)
 
 // Whether these are the earlier adjustments with all of the change made, and nothing else.
 pub spec fn Adjustments.follows(self, earlier: Adjustments, change: Change) -> Bool {
@@ -32,6 +40,10 @@ pub spec fn Adjustments.follows(self, earlier: Adjustments, change: Change) -> B
   })
     and (every spot: Spot {
       @excuses.get(spot) == excuse_after(change, spot, earlier.excuses.get(spot))
+    })
+    and (every dismissal: Dismissal {
+      @dismissals.has(dismissal)
+        == is_dismissed_after(change, dismissal, earlier.dismissals.has(dismissal))
     })
     and every id: LineId {
       @order_fixes.get(id) == fix_after(change, :order, id, earlier.order_fixes.get(id))
@@ -62,6 +74,10 @@ spec fn fix_after(change: Change, side: Side, id: LineId, earlier: Fix?) -> Fix?
   }
 }
 
+spec fn is_dismissed_after(change: Change, dismissal: Dismissal, earlier: Bool) -> Bool {
+  change == :dismiss(dismissal) or (earlier and change != :ask_again(dismissal))
+}
+
 pub fn Adjustments.apply(edit self, change: Change) {
   claim @follows(old self, change)
 
@@ -79,6 +95,8 @@ pub fn Adjustments.apply(edit self, change: Change) {
     }
     :fix(:order, id, fix) => set_or_remove(edit @order_fixes, id, fix)
     :fix(:log, id, fix) => set_or_remove(edit @log_fixes, id, fix)
+    :dismiss(dismissal) => @dismissals.add(dismissal)
+    :ask_again(dismissal) => @dismissals.swap_remove(dismissal)
   }
 }
 

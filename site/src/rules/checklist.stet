@@ -1,4 +1,5 @@
 // What's worth a look before the invoice goes out.
+import ./adjustments { Adjustments }
 import ./building { Building, Spot }
 import ./documents { Document }
 import ./lists { Lists }
@@ -15,7 +16,7 @@ pub type Step =
 
 pub data Prompt { headline: Text, detail: Text, step: Step }
 
-pub fn prompts_for(lists: Lists, review: Review) -> List<Prompt> {
+pub fn prompts_for(lists: Lists, review: Review, adjustments: Adjustments) -> List<Prompt> {
   var prompts = suggest_slides(review, lists.building).map(it => slide_prompt(it, review))
   for document in Document.all {
     for problem in document.problems_in(lists) {
@@ -36,7 +37,8 @@ pub fn prompts_for(lists: Lists, review: Review) -> List<Prompt> {
   }
 
   prompts.append(
-    unchecked_notes(lists, review).map(notes => note_prompt(notes, review, lists.building))
+    unchecked_notes(lists, review, adjustments)
+      .map(notes => note_prompt(notes, review, lists.building))
   )
 
   for spot in review.tally.missed {

@@ -1,11 +1,15 @@
-import ./adjustments { Adjustments }
-import ./helpers { small_lists }
+import extra/undo { History }
+import ./helpers { small_job, small_lists }
+import ./job { Job }
+import ./lists { read_lists }
+import ./note_checks { dismissal_of }
 import ./review { reconcile }
 
 fn review_of(log: Str) -> Review { reconcile(small_lists("Floors 1-4", log), Adjustments {}) }
 
-fn note_prompts_on(lists: Lists) -> List<Prompt> {
-  prompts_for(lists, reconcile(lists, Adjustments {})).filter(it => it.headline.contains("note"))
+fn note_prompts_on(lists: Lists, adjustments: Adjustments = Adjustments {}) -> List<Prompt> {
+  prompts_for(lists, reconcile(lists, adjustments), adjustments)
+    .filter(it => it.headline.contains("note"))
 }
 
 fn lines_of(prompt: Prompt) -> Text {
@@ -86,4 +90,51 @@ test "notes with the same words in one list make one prompt, which gives their l
       "Lines 1–2, 4 of the log have the same note. The crew wrote “Zoë R”.",
       "Line 3 of the log has a note. The crew wrote “Zoë”.",
     ]
+}
+
+// Dismisses every prompt of the first log, and gives the lines that the new lists are asked about.
+fn asked_after_dismissing(first_log: Str, order: Str, log: Str) -> Text {
+  var adjustments = Adjustments {}
+  for prompt in note_prompts_on(small_lists("", first_log)) {
+    if prompt.step is :check_notes(notes) { adjustments.apply(:dismiss(dismissal_of(notes))) }
+  }
+
+  note_prompts_on(small_lists(order, log), adjustments: adjustments).map(lines_of).join("; ")
+}
+
+test asked_after_dismissing {
+  "D1 1 (Sam) # wet\nD2 1 (sam)", "", "D3 1\n  D2 1 (sam)\nD1 1 (Sam) # wet" => ""
+  "D1 1 (Sam)", "", "D1 1 (Sam)\nD2 1 (Sam)"                                 => "log 2"
+  "D1 1 (Sam)", "", "D1 1 (Sam)\nD1 1 (Sam)"                                 => "log 2"
+  "D1 1 (Sam)\nD2 1 (Sam)", "", "D1 2-1 (Sam)\nD2 1 (Sam)"                   => "log 1"
+  "D1 1 (Sam)", "L1 (Sam)", "D1 1 (Sam)"                                     => "order 1"
+}
+
+test "dismissing a prompt takes away just that one, in any order, and changes no count" (
+  picks: List<u8>,
+) {
+  var job =
+    Job(small_job("L1 (a) (b)\nL2 (A)", "D1 1 (a) # c\nD2 2-1, skip 2 (1 wet) (C)\nD1 1 (a) # c"))
+  var history = History<Adjustments>.new()
+  tally = reconcile(read_lists(job), job.adjustments).tally
+  var waiting = note_prompts_on(read_lists(job))
+  expect waiting.size == 5
+  for pick in picks.first_items(5) {
+    :check_notes(notes) = waiting.remove(Int(pick) % waiting.size).step else panic("It's a note's.")
+    job.adjust(edit history, :dismiss(dismissal_of(notes)))
+    expect note_prompts_on(read_lists(job), adjustments: job.adjustments) == waiting
+    expect reconcile(read_lists(job), job.adjustments).tally == tally
+  }
+}
+
+test "a line that has a reading is asked about that reading's notes, and one that's set aside isn't" {
+  var job = Job(small_job("one (a)\ntwo (b)", "one (c)\ntwo (d)"))
+  var history = History<Adjustments>.new()
+  lists = read_lists(job)
+  job.adjust(edit history, :fix(:order, lists.order[0].id, :read_as("L1 (hold)")))
+  job.adjust(edit history, :fix(:order, lists.order[1].id, :set_aside))
+  job.adjust(edit history, :fix(:log, lists.log[0].id, :read_as("D1 1 (wet)")))
+  job.adjust(edit history, :fix(:log, lists.log[1].id, :set_aside))
+  expect note_prompts_on(read_lists(job)).map(it => it.detail)
+    == ["The manager wrote “hold”.", "The crew wrote “wet”."]
 }

@@ -55,3 +55,12 @@ test "a job is read back from its saved form with every adjustment" (
   for change in changes { job.adjust(edit history, change) }
   expect json.decode<Job>(json.encode(job)) == job
 }
+
+test "a job that was saved before notes could be dismissed still opens, with its adjustments" {
+  saved = `{"pasted":{"name":"Mill","plan":"1: 1-3","order":"one","log":"D1 1\nlunch"},`
+    + `"adjustments":{"slides":[[{"line":{"words":"D1 1","repeat":0},"noted_drop":1},2]],`
+    + `"excuses":[[{"floor":1,"drop":3},"Gulls"]],`
+    + `"order_fixes":[[{"words":"one","repeat":0},{"read_as":"L1"}]],`
+    + `"log_fixes":[[{"words":"lunch","repeat":0},"set_aside"]]`
+  expect json.encode(json.decode<Job>(saved + `}}`)) == saved + `,"dismissals":[]}}`
+}

@@ -2,6 +2,7 @@
 import ../notation/lines { Fix, Line, LineId }
 import ./adjustments { Adjustments, Change, Side }
 import ./lists { Lists }
+import ./note_checks { notes_to_check }
 import ./review { Review }
 import ./wording { describe_fix }
 
@@ -23,8 +24,16 @@ pub fn entries(adjustments: Adjustments, lists: Lists, review: Review) -> List<E
     removal: :excuse([spot], none),
   })
 
+  notes = notes_to_check(lists, review)
+  dismissals = adjustments.dismissals.keys().map(dismissal => Entry {
+    subject: dismissal.lines.map(line => line.words).join(" · "),
+    action: "Counted as written: “{dismissal.note}”",
+    is_in_use: notes.any(note => note.is_dismissed_by(dismissal)),
+    removal: :ask_again(dismissal),
+  })
+
   order_fixes = fix_entries(:order, adjustments.order_fixes, lists.order)
-  slides + excuses + order_fixes + fix_entries(:log, adjustments.log_fixes, lists.log)
+  slides + excuses + order_fixes + fix_entries(:log, adjustments.log_fixes, lists.log) + dismissals
 }
 
 fn fix_entries<T>(side: Side, fixes: Map<LineId, Fix>, lines: [Line<T>]) -> List<Entry> {

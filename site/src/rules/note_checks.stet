@@ -4,7 +4,7 @@ import ../notation/crew_log { Descent }
 import ../notation/lines { Line, LineId }
 import ../notation/notes { notes_in, numbers_in }
 import ../notation/tokens { tokenize }
-import ./adjustments { Side }
+import ./adjustments { Adjustments, Dismissal, Side }
 import ./building { Building, Spot }
 import ./lists { Lists }
 import ./review { Review }
@@ -12,8 +12,22 @@ import ./review { Review }
 pub data Note { side: Side, line_number: Int, line: LineId, text: Text }
 
 // Each group has the notes of one list that have the same words, from the top down.
-pub fn unchecked_notes(lists: Lists, review: Review) -> List<List<Note>> {
-  notes_to_check(lists, review).group_by(note => (note.side, words_of(note.text))).values()
+pub fn unchecked_notes(lists: Lists, review: Review, adjustments: Adjustments) -> List<List<Note>> {
+  notes_to_check(lists, review)
+    .filter(note => not adjustments.dismissals.any(dismissal => note.is_dismissed_by(dismissal)))
+    .group_by(note => (note.side, words_of(note.text)))
+    .values()
+}
+
+pub fn dismissal_of(group: [Note]) -> Dismissal {
+  lines = Set.of(group.map(note => note.line)).keys()
+  Dismissal { side: group[0].side, note: group[0].text, lines }
+}
+
+pub fn Note.is_dismissed_by(self, dismissal: Dismissal) -> Bool {
+  @side == dismissal.side
+    and dismissal.lines.has(@line)
+    and words_of(@text) == words_of(dismissal.note)
 }
 
 fn words_of(note: Str) -> Text {

@@ -2,13 +2,13 @@
 import icons { Icon }
 import ../desk
 import ../rules/checklist { Step, prompts_for }
-import ../rules/note_checks { Note }
+import ../rules/note_checks { Note, dismissal_of }
 import ../rules/ropes { slide }
 import ../rules/wording { count_windows }
 import ../selection
 import ./editor
 
-live checks = prompts_for(desk.lists, desk.settled_review)
+live checks = prompts_for(desk.lists, desk.settled_review, desk.adjustments)
 
 fn take_step(step: Step) {
   match step {
@@ -37,13 +37,21 @@ pub view Prompts() {
       <Icon name={icons.lightbulb}/>
       <Message headline={prompt.headline} detail={prompt.detail}/>
       <div class="row">
-        // The second click of a double would otherwise accept the next slide unread.
+        // The second click of a double would otherwise accept the next slide or note unread.
         <button
           class="primary small"
           on.click={if event.click_count < 2 { take_step(prompt.step) }}
         >
           if prompt.step is :slide(_) { "Slide it" } else { "Show me" }
         </button>
+        if prompt.step is :check_notes(notes) {
+          <button
+            class="small"
+            on.click={if event.click_count < 2 { desk.adjust(:dismiss(dismissal_of(notes))) }}
+          >
+            "Count as written"
+          </button>
+        }
         if @checks.size > 1 {
           <button class="ghost small" aria-label="Next thing to check" on.click={@passed = @at + 1}>
             "{@at + 1} of {@checks.size}" <Icon name={icons.chevron_right}/>

@@ -1,5 +1,5 @@
 import test_tabs { BrowserTab, css, open_tab }
-import ../page_helpers { bill, open_job, open_pasted, totals }
+import ../page_helpers { bill, open_job, open_pasted, paste_list, totals }
 import ../rules/job { Pasted }
 import ../sample { marlowe_house }
 
@@ -26,11 +26,13 @@ test "following the prompts settles the sample" {
   expect tab.texts(css(".line[aria-pressed=true] .words")) == ["Drop 14: six, five, 3-1"]
   reword(tab, "#line-log-15", "Drop 14: 6, 5, 3-1")
 
-  tab.click("Next thing to check")
+  expect prompt(tab) == "Line 6 of the log has a note. The crew wrote “rain stopped us”."
+  tab.click("Count as written")
+
   expect prompt(tab) == "Floor 7, drop 4 was skipped. The crew wrote “window left open”."
   tab.click("Show me")
   tab.click("Excuse")
-  expect prompt(tab) == "Line 6 of the log has a note. The crew wrote “rain stopped us”."
+  expect prompt(tab) == "Nothing more to check. 95 windows to bill, and 1 drop to go back for."
   expect totals(tab)
     == "95 to bill, 98 ordered, 95 cleaned, 2 missed, 1 excused, 0 extra, 2 logged twice"
 }
@@ -70,7 +72,7 @@ test "a note about a floor that's billed is quoted, and leads to its line" {
 }
 
 test "a note about a floor that isn't logged is quoted too" {
-  tab = open_pasted(Pasted { ..marlowe_house, order: "Floors 1-9", log: "Drop 5: 9-5 (4 locked)" })
+  tab = open_marlowe("Floors 1-9", "Drop 5: 9-5 (4 locked)")
   expect prompt(tab) == "Line 1 of the log has a note. The crew wrote “4 locked”."
 }
 
@@ -80,4 +82,50 @@ test "a note that several lines have leads to each in turn" {
     tab.click("Show me")
     expect tab.texts(css(".line[aria-pressed=true] .words")) == [line]
   }
+}
+
+fn open_marlowe(order: Str, log: Str) -> BrowserTab {
+  open_pasted(Pasted { ..marlowe_house, order, log })
+}
+
+test "dismissing a note is an adjustment that's undone, saved, listed and removed" {
+  set_time_limit(120s)
+  asking = "Line 1 of the log has a note. The crew wrote “locked”."
+  settled = "Nothing more to check. 9 windows to bill, and 14 drops to go back for."
+  tab = open_marlowe("Floors 1-9", "Drop 5: 9-5, 4 (locked), 3-1")
+  expect bill(tab) == "9 to bill" and prompt(tab) == asking
+  tab.click("Count as written")
+  expect bill(tab) == "9 to bill" and prompt(tab) == settled
+  tab.click("Undo")
+  expect prompt(tab) == asking
+  tab.click("Redo")
+  tab.reload()
+  expect prompt(tab) == settled
+  expect tab.texts(css(".action, #adjustments small"))
+    == ["Counted as written: “locked”", "Drop 5: 9-5, 4 (locked), 3-1"]
+  tab.click("Remove")
+  expect prompt(tab) == asking
+}
+
+test "a dismissed note is asked about afresh on a new line, or an edited one" {
+  set_time_limit(120s)
+  log = "Drop 4: 7 (Sam)\nDrop 5: 7 (sam)\nDrop 6: 7 # rained off"
+  tab = open_marlowe("Floor 7: Orchid (hold)", log)
+  expect totals(tab).starts_with("3 to bill, 4 ordered, 3 cleaned, 1 missed")
+  expect prompt(tab) == "Line 1 of the order has a note. The manager wrote “hold”."
+  tab.click("Next thing to check")
+  expect prompt(tab) == "Lines 1–2 of the log have the same note. The crew wrote “Sam”."
+  expect tab.texts("Next thing to check") == ["2 of 3"]
+
+  // The second click mustn't dismiss “rained off” unread.
+  tab.double_click("Count as written")
+  expect tab.texts("Next thing to check") == ["2 of 2"] and tab.count(css(".action")) == 1
+
+  paste_list(tab, "log", "{log}\nDrop 7: 7 (Sam)")
+  expect bill(tab) == "4 to bill" and tab.count(css("#adjustments .badge")) == 0
+  tab.click("Next thing to check")
+  expect prompt(tab) == "Line 4 of the log has a note. The crew wrote “Sam”."
+
+  paste_list(tab, "log", "Drop 4: 8-7 (Sam)")
+  expect tab.texts(css("#adjustments .badge")) == ["No longer applies"]
 }
