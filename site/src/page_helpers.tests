@@ -2,9 +2,14 @@ import json
 import test_tabs { BrowserTab, css, open_tab }
 import ./rules/helpers { small_job }
 import ./rules/job { Job, Pasted }
+import ./sample
 
 // Opens the page on the small building in rules/helpers.tests.
 pub fn open_job(order: Str, log: Str) -> BrowserTab { open_pasted(small_job(order, log)) }
+
+pub fn open_marlowe(order: Str, log: Str) -> BrowserTab {
+  open_pasted(Pasted { ..sample.marlowe_house, order, log })
+}
 
 pub fn open_pasted(pasted: Pasted) -> BrowserTab {
   tab = open_tab("/")

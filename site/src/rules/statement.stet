@@ -1,7 +1,9 @@
 // The result, by office for the manager and by drop for the crew.
 import fields { Fields }
+import ./adjustments { Adjustments }
 import ./building { Building, floor_label }
 import ./lists { Lists }
+import ./note_checks { unchecked_notes }
 import ./review { Review }
 import ./tally { Tally }
 import ./wording { count_windows, floors_of }
@@ -41,13 +43,21 @@ pub fn return_lines(review: Review, building: Building) -> List<Text> {
     .map(drop => "Drop {drop}: {floors_of(missed.filter(spot => spot.drop == drop), building)}")
 }
 
-pub fn caveat(lists: Lists) -> Text? {
-  count = lists.unreadable_count()
-  if count == 0 { return none }
-  "{count.with_noun("line", "lines")} couldn't be read, so these counts may change."
+pub fn caveats(lists: Lists, review: Review, adjustments: Adjustments) -> List<Text> {
+  (lines, notes) = (lists.unreadable_count(), unchecked_notes(lists, review, adjustments).size)
+  var doubts = List<Text>()
+  if lines > 0 {
+    doubts.push("{lines.with_noun("line", "lines")} couldn't be read")
+  }
+
+  if notes > 0 {
+    doubts.push("{notes.with_noun("note is", "notes are")} unchecked")
+  }
+
+  doubts.map(doubt => "{doubt}, so these counts may change.")
 }
 
-pub fn summary(name: Str, lists: Lists, review: Review) -> Text {
+pub fn summary(name: Str, lists: Lists, review: Review, adjustments: Adjustments) -> Text {
   tally = review.tally
   counts = """
     To bill: {count_windows(tally.to_bill())}
@@ -58,7 +68,7 @@ pub fn summary(name: Str, lists: Lists, review: Review) -> Text {
 
   parts: List<Text> = [
     name,
-    caveat(lists) else "",
+    caveats(lists, review, adjustments).join("\n"),
     counts,
     section("Cleaned", ordered_rows.map(describe_row)),
     section("Excused", tally.excused.map((spot, reason) => "{spot.label()}: {reason}")),

@@ -1,5 +1,5 @@
 import test_tabs { BrowserTab, css, open_tab }
-import ../page_helpers { bill, open_job, open_pasted, paste_list, totals }
+import ../page_helpers { bill, open_job, open_marlowe, open_pasted, paste_list, totals }
 import ../rules/job { Pasted }
 import ../sample { marlowe_house }
 
@@ -82,10 +82,6 @@ test "a note that several lines have leads to each in turn" {
     tab.click("Show me")
     expect tab.texts(css(".line[aria-pressed=true] .words")) == [line]
   }
-}
-
-fn open_marlowe(order: Str, log: Str) -> BrowserTab {
-  open_pasted(Pasted { ..marlowe_house, order, log })
 }
 
 test "dismissing a note is an adjustment that's undone, saved, listed and removed" {

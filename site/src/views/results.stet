@@ -4,15 +4,17 @@ import extra/data_table { column }
 import widgets/toasts
 import ../desk
 import ../rules/building { floor_label }
-import ../rules/statement { caveat, office_rows, return_lines, summary }
+import ../rules/statement { caveats, office_rows, return_lines, summary }
 import ../rules/wording { count_windows }
 
 live tally = desk.settled_review.tally
+live warnings = caveats(desk.lists, desk.settled_review, desk.adjustments)
 
 action copy_summary() {
   skip if running
 
-  if await Clipboard.write(summary(desk.pasted.name, desk.lists, desk.settled_review)) {
+  text = summary(desk.pasted.name, desk.lists, desk.settled_review, desk.adjustments)
+  if await Clipboard.write(text) {
     toasts.show("The statement is copied.", kind: :success)
   } else {
     toasts.show("This browser wouldn't copy it.", kind: :error)
@@ -28,7 +30,7 @@ pub view Results() {
       </button>
       <button on.click={Window.print()}><Icon name={icons.printer}/>"Print"</button>
     </header>
-    if caveat(desk.lists) is some(warning) { <p class="alert warning">{warning}</p> }
+    for warning in @warnings { <p class="alert warning">{warning}</p> }
     <div class="body">
       <div class="stack"><Bill/><ReturnVisit/></div>
       <Offices/>

@@ -1,5 +1,5 @@
 import test_tabs { BrowserTab, css }
-import ../page_helpers { open_job, window_at }
+import ../page_helpers { open_job, open_marlowe, window_at }
 
 with test_tabs
 
@@ -69,4 +69,34 @@ test "the counts are evenly spaced, however wide the screen is" {
     gaps = List.filled_by(ends.size - 1, i => ends[i + 1] - ends[i]).sorted()
     expect gaps.size == 4 and gaps[3] - gaps[0] <= 1.0
   }
+}
+
+test "the statement counts the prompts for notes that are left, as shown, copied and printed" {
+  set_time_limit(120s)
+  tab = open_job("Floor 1 (hold)\nHello", "D1 1 (Sam)\nD2 1 (sam)")
+  unread = "1 line couldn't be read, so these counts may change."
+  for left in ["2 notes are", "1 note is"] {
+    warning = "{left} unchecked, so these counts may change."
+    expect tab.texts(css("#statement .alert")) == [unread, warning]
+    tab.click("Copy as text")
+    expect (tab.copied() else "").starts_with("Mill\n\n{unread}\n{warning}\n\nTo bill: 2 windows")
+    tab.set_printing(true)
+    expect tab.is_visible(warning) and not tab.is_visible("Copy as text")
+    tab.set_printing(false)
+    if not tab.is_visible("Count as written") { tab.click("Next thing to check") }
+    tab.click("Count as written")
+  }
+
+  expect tab.texts(css("#statement .alert")) == [unread]
+  tab.click("Copy as text")
+  expect (tab.copied() else "").starts_with("Mill\n\n{unread}\n\nTo bill: 2 windows")
+}
+
+test "a skip's reason is offered for its window, and only the note after it is unchecked" {
+  tab = open_marlowe("Floors 1-9", "Drop 4: 8-1, skip 7 (window open) # Sam")
+  expect tab.texts(css(".to-bill strong")) == ["7 windows"]
+  expect tab.texts(css("#statement .alert")) == ["1 note is unchecked, so these counts may change."]
+  expect tab.is_visible("The crew wrote “Sam”.")
+  tab.press_in(window_at(7, 4), "enter")
+  expect tab.value("Reason") == "window open"
 }
