@@ -1,5 +1,5 @@
 import test_tabs { BrowserTab, css, open_tab }
-import ../page_helpers { bill, open_job, window_at }
+import ../page_helpers { bill, open_job, paste_list, totals, window_at }
 
 with test_tabs
 
@@ -121,4 +121,26 @@ test "the browser asks before a reload, just while the editor has changes to los
   tab.type("Pasted text", "1: Acme 1-9")
   tab.reload()
   expect tab.browser_messages() == ["Leave site?"]
+}
+
+test "last month's adjustments can be cleared with a paste, and one Undo brings back just them" {
+  set_time_limit(120s)
+  tab = open_tab("/")
+  tab.click("Slide it")
+  tab.press_in(window_at(7, 4), "enter")
+  tab.click("Excuse")
+  paste_list(tab, "order", "Floor 7: Orchid")
+
+  tab.click("Paste or edit the log")
+  expect tab.is_visible("2 adjustments will carry over.") and not tab.is_checked("Clear them")
+  tab.type("Pasted text", "Drops 5-7: 7")
+  tab.click("Clear them")
+  tab.click("Use this log")
+  expect totals(tab).starts_with("3 to bill, 4 ordered, 3 cleaned, 1 missed, 0 excused")
+  expect tab.texts(css(".returns")) == ["1 return drop"] and tab.count(css(".action")) == 0
+
+  tab.click("Undo")
+  expect totals(tab).starts_with("3 to bill, 4 ordered, 3 cleaned, 0 missed, 1 excused")
+  expect tab.texts(css(".action")) == ["Slid from drop 8 to 9", "Excused: window left open"]
+  expect tab.texts(css(".list-pane .words")) == ["Floor 7: Orchid", "Drops 5-7: 7"]
 }
