@@ -1,6 +1,6 @@
 import json
-import test_tabs { BrowserTab, css }
-import ./page_helpers { bill, drawing, open_job, window_at }
+import test_tabs { BrowserTab, css, open_tab }
+import ./page_helpers { bill, drawing, open_job, paste_list, window_at }
 import ./rules/helpers { small_job }
 
 with test_tabs
@@ -108,4 +108,59 @@ test "no step in a tab that has missed a save changes a text that it wasn't aske
   // The old job's slides don't come back either.
   expect saved_job(tab).pasted == expected
   expect saved_job(tab).adjustments.slides.is_empty() == (step != :adjust)
+}
+
+test "either list's editor counts every kind of adjustment, and clears them only when it's told to" {
+  set_time_limit(120s)
+  tab = open_with_each_adjustment()
+  paste_list(tab, "log", "D2 1 (Sam)")
+  tab.click("Count as written")
+  before = saved_job(tab)
+
+  noun = each("order", "log")
+  tab.click("Paste or edit the {noun}")
+  expect tab.is_visible("5 adjustments will carry over.")
+  tab.click("Clear them")
+  tab.click("Cancel")
+  paste_list(tab, noun, "# Corrected")
+  expect saved_job(tab).adjustments == before.adjustments
+
+  tab.click("Paste or edit the {noun}")
+  tab.click("Clear them")
+  tab.type("Pasted text", "# February")
+  tab.click("Use this {noun}")
+  texts = if noun == "log" {
+    Pasted { ..before.pasted, log: "# February" }
+  } else {
+    Pasted { ..before.pasted, order: "# February" }
+  }
+
+  expect saved_job(tab) == Job(texts)
+
+  tab.click("Undo")
+  expect saved_job(tab).pasted == texts and saved_job(tab).adjustments == before.adjustments
+  tab.click("Building")
+  expect not tab.is_visible("Clear them")
+  tab.click("Cancel")
+
+  tab.click("Redo")
+  expect saved_job(tab) == Job(texts)
+  tab.click("Paste or edit the {noun}")
+  expect not tab.is_visible("Clear them")
+}
+
+test "an adjustment that another tab makes during an edit is counted, cleared and brought back too" {
+  set_time_limit(120s)
+  tab = open_job("Floor 1", "D1 1\nlunch")
+  tab.click("Set aside")
+  tab.click("Paste or edit the log")
+  expect tab.is_visible("1 adjustment will carry over.")
+  tab.click("Clear them")
+  open_tab("/").press_in("Drop noted as 1", "right")
+  expect tab.is_visible("2 adjustments will carry over.")
+  before = saved_job(tab)
+  tab.click("Use this log")
+  expect saved_job(tab) == Job(before.pasted)
+  tab.click("Undo")
+  expect saved_job(tab) == before
 }
