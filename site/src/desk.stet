@@ -32,7 +32,12 @@ pub live is_trying = @trial is not none
 pub live can_undo = @history.can_undo()
 pub live can_redo = @history.can_redo()
 
-pub fn paste(texts: Pasted) { update(job => job.paste(texts)) }
+pub fn paste(texts: Pasted, clears_adjustments: Bool) {
+  update(job => {
+    job.paste(texts)
+    if clears_adjustments { job.adjust(edit @history, :clear) }
+  })
+}
 
 pub fn start(texts: Pasted) {
   @saved.set(Job(texts))

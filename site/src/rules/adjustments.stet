@@ -22,6 +22,13 @@ pub data Adjustments {
 
 pub Adjustments is Json
 
+pub fn Adjustments.count(self) -> Int {
+  // No kind of adjustment can outlast a paste unannounced.
+  claim (result == 0) == (self == Adjustments {})
+
+  @slides.size + @excuses.size + @order_fixes.size + @log_fixes.size + @dismissals.size
+}
+
 pub type Side = order | log
 pub Side is Json
 
@@ -32,9 +39,11 @@ pub type Change =
   | fix(Side, LineId, Fix?)
   | dismiss(Dismissal)
   | ask_again(Dismissal)
+  | clear
 
 // Whether these are the earlier adjustments with all of the change made, and nothing else.
 pub spec fn Adjustments.follows(self, earlier: Adjustments, change: Change) -> Bool {
+  if change is :clear { return self == Adjustments {} }
   (every id: DescentId {
     @slides.get(id) == slide_after(change, id, earlier.slides.get(id))
   })
@@ -97,6 +106,7 @@ pub fn Adjustments.apply(edit self, change: Change) {
     :fix(:log, id, fix) => set_or_remove(edit @log_fixes, id, fix)
     :dismiss(dismissal) => @dismissals.add(dismissal)
     :ask_again(dismissal) => @dismissals.swap_remove(dismissal)
+    :clear => self = Adjustments {}
   }
 }
 

@@ -23,6 +23,7 @@ view EditorDialog(document: Document) {
   var before = desk.pasted
   var text = document.text_in(desk.pasted)
   var name: Text = desk.pasted.name
+  var clears_adjustments = false
   live after = Pasted { ..document.replaced_in(@before, @text), name: @name }
   live changes = Edit { before: @before, after: @after }
   live draft = @changes.applied_to(desk.pasted)
@@ -68,7 +69,7 @@ view EditorDialog(document: Document) {
       return
     }
 
-    desk.paste(@draft)
+    desk.paste(@draft, @clears_adjustments)
     @open_document = none
   }
 
@@ -94,6 +95,7 @@ view EditorDialog(document: Document) {
           <Guide document={document}/>
         </div>
       </div>
+      if document != :plan { <CarryOver is_cleared={edit @clears_adjustments}/> }
       <footer>
         <button type="button" class="ghost clear" disabled={@text.is_empty()} on.click={clear()}>
           "Clear"
@@ -103,6 +105,23 @@ view EditorDialog(document: Document) {
       </footer>
     </form>
   </AlertDialog>
+}
+
+// Adjustments outlast a paste so that a list can be corrected, but they don't suit next month's.
+view CarryOver(edit is_cleared: Bool) {
+  live count = desk.adjustments.count()
+
+  if @count > 0 {
+    <div class="carry-over">
+      <span id="carry-over">
+        "{@count.with_noun("adjustment", "adjustments")} will carry over."
+      </span>
+      <label>
+        <input type="checkbox" aria-describedby="carry-over" checked={edit @is_cleared}/>
+        "Clear them"
+      </label>
+    </div>
+  }
 }
 
 view Problems(problems: List<Problem>) {
