@@ -537,3 +537,12 @@ test "a line that can order an office is never passed over as a remark" {
 
   expect count_unread(plan, "7 June\n8 {name}\nThu 7 Jan 2027") == 0
 }
+
+const northwind = read_plan("Floors 10-20: Northwind 1-15").building
+
+test "a floor can be left out of a tenant's floors, if it's called a floor" {
+  line = "Floors 10-20: Northwind except {each("floor 13", "the 13th floor")}"
+  spots = read_order_line(line, northwind)
+  expect spots.size == 150 and spots.all(spot => spot.floor != 13)
+  expect reading("Floors 10-20: Northwind except 13", northwind) is none
+}
