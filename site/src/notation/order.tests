@@ -546,3 +546,55 @@ test "a floor can be left out of a tenant's floors, if it's called a floor" {
   expect spots.size == 150 and spots.all(spot => spot.floor != 13)
   expect reading("Floors 10-20: Northwind except 13", northwind) is none
 }
+
+test "any line with several floors loses just the floors that it names after “except”" {
+  start = each(
+    "Floors G-8",
+    "Floors G-8: Northwind",
+    "Floors G-8: stairs, Café, Orchid 1-2",
+    "Floors G-8: windows 2-4",
+    "L0-8 - Fenwick window 9 and Northwind",
+  )
+  ways: List<(Text, List<Int>)> = [
+    ("floor 5", [5]),
+    ("L6", [6]),
+    ("the 5th floor", [5]),
+    ("the ground floor", [0]),
+    ("floor G", [0]),
+    ("floors 2-5", [2, 3, 4, 5]),
+    ("floors 1, 5 and 7", [1, 5, 7]),
+    ("the 5th to 7th floors", [5, 6, 7]),
+    ("the 2nd and 6th floors", [2, 6]),
+    ("the ground and 1st floors", [0, 1]),
+    ("floor 2, floor 6", [2, 6]),
+    ("the 2nd floor and the 6th floor", [2, 6]),
+  ]
+  whole = reading(start, marlowe) else panic("It can be read.")
+  for (words, floors) in ways {
+    for word in [" except", ", skip", " but not"] {
+      line = "{start}{word} {words}"
+      expect (line, reading(line, marlowe))
+        == (line, some(whole.filter(code => not floors.has(code % 10))))
+    }
+  }
+}
+
+test marlowe_count {
+  "Suites 701-802 except floor 8"                     => 8
+  "Suites 701-802 except floor 6"                     => none
+  "Suite 701 except floor 7"                          => none
+  "Floor 7: Orchid except floor 7"                    => none
+  "Floors 5-6: Northwind except floor 7"              => none
+  "Floors 5-6: Northwind except 2 floors"             => none
+  "Floors 5-6: Northwind except floor 6, 5"           => none
+  "Floors 5-6: Northwind except floor 6 and 7"        => none
+  "Floors 5-6: Northwind except floor 6 window 2"     => none
+  "Floors 5-6: Northwind except window 2 on floor 6"  => none
+  "Floors 5-7: stairs, Orchid except floor 6 and 701" => 2
+}
+
+// Northwind's eighth window is at drop 10, past the stairs, and the floor's is at drop 9.
+test "after a floor that's left out, windows still count within the office that's ordered" {
+  left_out = each("floor 6 and windows 1-8", "windows 1-8 and the 6th floor")
+  expect reading("Floors 5-6: Northwind except {left_out}", marlowe) == [115, 125, 135, 145]
+}
