@@ -20,10 +20,9 @@ pub fn read_order_line(line: Str, building: Building, next_line: Str = "") -> Li
   }
 
   named = reader.windows()
-  reader.can_leave_out_floors = named is none and reader.floors.size > 1
   var wanted = Set.of(named else reader.offices.flat_map(office => office.windows()))
   if reader.phrase.pass([:leaving_out]) {
-    reader.is_leaving_out = true
+    reader.start_leaving_out(wanted.keys(), is_whole_floors: named is none)
     check_for_reversal(line)
     unwanted = Set.of(reader.windows() else fail reader.phrase.surprise("what to leave out"))
     if not reader.phrase.is_over() { fail reader.phrase.surprise("the end of the line") }
@@ -48,10 +47,17 @@ type Reader {
   directory: Directory,
   // Windows are numbered within the office that was named last, or else along the whole floor.
   named_last: Mention? = none,
-  // True after the "except" of a line that orders several whole floors, where a bare number is a
-  // floor.
+  // These two are what the line had come to at its "except".
+  ordered: List<Spot> = [],
+  ordered_last: Mention? = none,
+  // True after the "except" of a line with several floors.
   can_leave_out_floors: Bool = false,
-  is_leaving_out: Bool = false,
+  // A bare number there is a floor if the line orders whole floors, or has said "floors".
+  takes_numbers_for_floors: Bool = false,
+}
+
+const floor_or_window = Unreadable {
+  why: "That number could be a floor or a window. Put either word before it.",
 }
 
 // One thing in a line's list.
@@ -107,6 +113,14 @@ fn Reader.is_continued_by(self, next_line: Str) -> Bool {
   if not @directory.offices_at(next.rest()).is_empty() { return true }
   next.pass([:everything, :comma])
   next.sees(:window) or next.sees(:leaving_out)
+}
+
+fn Reader.start_leaving_out(edit self, ordered: List<Spot>, is_whole_floors: Bool) {
+  if not @has_floors { @floors = Set.of(ordered.map(spot => spot.floor)).keys() }
+  @ordered = ordered
+  @ordered_last = @named_last
+  @can_leave_out_floors = @floors.size > 1
+  @takes_numbers_for_floors = @can_leave_out_floors and is_whole_floors
 }
 
 // Reads what's named up to an "except" or the end. Returns none if nothing is.
@@ -168,14 +182,23 @@ fn Reader.pass_everything(edit self) {
 
 fn Reader.sees_floor(self) -> Bool {
   if not @can_leave_out_floors { return false }
-  @sees_nth_floor() or ((@phrase.sees(:floor) or @phrase.sees_level()) and @mention() is none)
+  if @sees_nth_floor() { return true }
+  is_listed = @phrase.sees_level() and (@takes_numbers_for_floors or @sees_list_of_floors())
+  (is_listed or @phrase.sees(:floor)) and @mention() is none
+}
+
+// As in "floors 3 and 5" or "the 3rd and 5th floors".
+fn Reader.sees_list_of_floors(self) -> Bool {
+  var after = copy @phrase
+  has_numbers = after.pass([:number, :ground, :through, :comma, :also])
+  after.sees_plural(:floor) and (not has_numbers or after.sees_level(ahead: -1))
 }
 
 // "The 4th floor" is a floor even where a 4 alone would be an office or a window.
 fn Reader.sees_nth_floor(self, ahead: Int = 0) -> Bool {
   end = ahead + if @phrase.sees(:through, ahead: ahead + 1) { 3 } else { 1 }
   @can_leave_out_floors
-    and @phrase.sees(:number, ahead: ahead)
+    and (@phrase.sees(:number, ahead: ahead) or @phrase.sees(:ground, ahead: ahead))
     and @phrase.sees(:floor, ahead: end)
     and not @phrase.sees(:word, ahead: end + 1)
 }
@@ -185,6 +208,7 @@ fn Reader.left_out_floors(edit self) -> List<Spot> {
   @check_floor_is_apart()
   var floors = List<Int>()
   while @sees_floor() {
+    if @sees_list_of_floors() { @takes_numbers_for_floors = true }
     is_one = @phrase.sees(:floor) and not @phrase.sees_plural(:floor)
     floors.append(floors_in([@phrase.span(pause_joins: not is_one)], @building))
     if floors.size == 1 and @phrase.sees_plural(:floor) {
@@ -202,8 +226,9 @@ fn Reader.left_out_floors(edit self) -> List<Spot> {
     }
   }
 
-  @named_last = none
-  @offices.filter(office => floors.has(office.floor)).flat_map(office => office.windows())
+  if @phrase.sees(:number) and @mention() is none { fail floor_or_window }
+  @named_last = @ordered_last
+  @ordered.filter(spot => floors.has(spot.floor))
 }
 
 // "Stairs on floor 4" and "floor 4 window 2" mean less than the whole floor.
@@ -235,13 +260,14 @@ fn Reader.check_is_office(self, mention: Mention) {
   // An office may be called "Floor 4 Lobby".
   is_like_floor = mention.length == 2 and @phrase.sees(:floor)
   number = if is_like_floor { @phrase.number_ahead(ahead: 1) } else { mention.bare_number }
-  if @can_leave_out_floors and number is some(floor) and @floors.has(floor) {
+  may_be_floor = if is_like_floor { @can_leave_out_floors } else { @takes_numbers_for_floors }
+  if may_be_floor and number is some(floor) and @floors.has(floor) {
     fail Unreadable { why: "{floor} could be a floor or an office. Put either word before it." }
   }
 
   // In "Bolt 1, Acme" the 1 may be Bolt's window, even though it's Acme's number.
   is_apart = @named_last is none or @phrase.is_after_break()
-  if is_apart and (mention.has_name or @can_leave_out_floors) { return }
+  if is_apart and (mention.has_name or @takes_numbers_for_floors) { return }
   if mention.bare_number is not none and @sees_window_number() { fail office_or_window }
 }
 
@@ -348,17 +374,15 @@ fn Reader.gap_in_window_list(self) -> Int? {
   gap = try @phrase.rest().find_where(token => token.kind is not :comma | :also)
 
   // If "windows 1, 3, and 6" ended at the 3, the 6 could be taken for a floor.
-  goes_on = gap == 1 or (gap > 1 and @can_leave_out_floors)
+  goes_on = gap == 1 or (gap > 1 and @takes_numbers_for_floors)
   if goes_on and @sees_window_number(ahead: gap) { gap } else { none }
 }
 
 fn Reader.window_range(edit self, is_announced: Bool) -> List<Spot> {
   if not @phrase.sees(:number) { fail @phrase.surprise("a window's number") }
   [first, last] = @phrase.span().ends() else fail Unreadable { why: "Give the windows by number." }
-  may_mean_floors = @is_leaving_out and @has_floors and @floors.size > 1 and not is_announced
-  if may_mean_floors and (@floors.has(first) or @floors.has(last)) {
-    fail Unreadable { why: "That number could be a floor or a window. Put either word before it." }
-  }
+  may_mean_floors = @can_leave_out_floors and @has_floors and not is_announced
+  if may_mean_floors and (@floors.has(first) or @floors.has(last)) { fail floor_or_window }
 
   @rows().flat_map(row => {
     if first < 1 or last > row.size {
