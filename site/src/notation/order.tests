@@ -598,3 +598,14 @@ test "after a floor that's left out, windows still count within the office that'
   left_out = each("floor 6 and windows 1-8", "windows 1-8 and the 6th floor")
   expect reading("Floors 5-6: Northwind except {left_out}", marlowe) == [115, 125, 135, 145]
 }
+
+fn acme_count(line: Str) -> Int? {
+  reading(line, read_plan("Floor 1: Acme 1-3, Acme Labs 5-6, Mr Clean 7-8").building)?.size
+}
+
+test acme_count {
+  "Floor 1: Acme"                => 3
+  "Floor 1: Acme Labs"           => 2
+  "Floor 1: all except Acme"     => 4
+  "Floor 1: all except Mr Clean" => 5
+}
