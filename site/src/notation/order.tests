@@ -609,3 +609,50 @@ test acme_count {
   "Floor 1: all except Acme"     => 4
   "Floor 1: all except Mr Clean" => 5
 }
+
+// Each of these is part of another, or has words that the notation uses or passes over.
+const awkward_names: List<Text> = [
+  "Acme", "Acme Labs", "Acme Labs Europe", "Labs", "Big Acme", "Acme & Sons", "Acme Window Co",
+  "Acme Clean", "Clean Acme", "Acme Only", "Mr Clean", "Mr. Smith", "Bank", "Bank of Acme",
+  "The Loft", "Loft Bar", "Complete Windows", "All Clean", "Skip Hire", "Not Only Books", "Office",
+  "Clean", "D", "May", "May Day", "Studio", "Studio 9",
+]
+
+test "an office's whole name means that office, whatever its neighbor is called" {
+  (name, number) = (each(awkward_names), each("", "101 "))
+  for other in awkward_names.filter(it => it != name) {
+    building = read_plan("1: {number}{name} 1-2, {other} drops 3-4, Bolt 5").building
+    ways: List<(Text, List<Int>)> = [
+      ("Floor 1: {name}", [11, 21]),
+      ("Floor 1 - {name} window 2", [21]),
+      ("Floor 1: {name} and Bolt", [11, 21, 51]),
+      ("Floor 1: {other}, {name}", [11, 21, 31, 41]),
+      ("Floor 1: all except {name}", [31, 41, 51]),
+      ("Floor 1, skip Bolt, {name}", [31, 41]),
+      ("Please clean floor 1: all", [11, 21, 31, 41, 51]),
+      ("Floor 1: clean Bolt only", [51]),
+    ]
+    for (line, wanted) in ways {
+      expect (other, line, reading(line, building)) == (other, line, some(wanted))
+    }
+  }
+}
+
+fn drops_named(offices: Str, line: Str) -> List<Int>? {
+  (try reading(line, read_plan("1: {offices}").building)).map(code => code / 10)
+}
+
+test drops_named {
+  "Acme 1, Labs 2, Acme Labs 3", "L1: Acme Labs"               => [3]
+  "Acme 1, Acme Labs Europe 2", "L1: Acme Labs"                => [2]
+  "Finch 1, Finch & Rowe Legal 2", "L1: Finch & Rowe"          => [2]
+  "Finch 1, Rowe 2, Finch & Rowe Legal 3", "L1: Finch & Rowe"  => [1, 2]
+  "Acme Labs 1, Acme Legal 2", "L1: Acme"                      => none
+  "Suite 101 Acme 1, Acme 102 2, Acme Labs 3", "L1: Acme"      => [1, 2]
+  "101 Acme 1, 102 Acme Clean 2", "Acme Clean, Suite 102"      => [2]
+  "Mr Clean 1, Mr Clean Express Ltd 2", "L1: Mr Clean Express" => [2]
+  "Mr Clean 1, Bolt 2", "L1: skip Mr Clean, clean Bolt"        => none
+  "101-103 1, 102 Bolt 2", "L1: 101-103"                       => [1]
+  "1 1-2, 2 3-4", "L1: 2"                                      => [3, 4]
+  "1 1-2, 2 3-4", "L1: 2, 3"                                   => none
+}
