@@ -3,7 +3,7 @@ import ../rules/building { Building, Spot }
 import ./fillers { check_for_fraction, check_for_reversal }
 import ./notes { check_notes, notes_in }
 import ./phrase { Phrase, Span, Unreadable, floors_in, needs_colon }
-import ./tokens { Token, tokenize }
+import ./tokens { Token, tokens_as_written }
 
 // One trip down the rope. Its floors stay as they were written, since "all" means other floors
 // once it has been slid to a taller column.
@@ -32,7 +32,7 @@ pub fn read_log_line(line: Str, building: Building) -> List<Descent> {
   // A drop that one line repeats is one descent, so it has one slide and isn't logged twice.
   claim if succeeds { result.all_distinct(descent => descent.noted_drop) }
 
-  tokens = tokenize(line)
+  tokens = tokens_as_written(line)
   check_notes(tokens)
   check_for_fraction(line, "Give the floors, as in “9-4”.")
   var phrase = Phrase(tokens, ground_floor: building.ground_floor())
@@ -42,7 +42,7 @@ pub fn read_log_line(line: Str, building: Building) -> List<Descent> {
   floors = read_cleaned_floors(edit phrase, building)
   skips = read_skips(edit phrase, building, floors)
   if not phrase.is_over() { fail phrase.surprise("floors, or a note in brackets") }
-  if not skips.is_empty() { check_for_reversal(line) }
+  if not skips.is_empty() { check_for_reversal(tokens) }
   if drops.size > 1 and not is_about_floors { check_skips_arent_drops(skips, drops) }
 
   (skip_note, notes) = reason_and_other_notes(tokens)

@@ -1,6 +1,6 @@
 // Words such as "of" are passed over, so a line whose meaning turns on one has to be refused.
 import ./phrase { Unreadable }
-import ./tokens { every_token }
+import ./tokens { Token, every_token }
 
 // "6 of 9" and "6 floors done of the 9" mustn't pass for a 6 and a 9.
 pub fn check_for_fraction(line: Str, advice: Str) {
@@ -17,9 +17,9 @@ pub fn check_for_fraction(line: Str, advice: Str) {
 }
 
 // Without its "only", "but only 9-5" would leave out just the floors that it means to keep.
-pub fn check_for_reversal(line: Str) {
+pub fn check_for_reversal(written: [Token]) {
   var is_leaving_out = false, has_turned = false
-  for token in every_token(line) {
+  for token in written {
     if token.kind == :leaving_out { is_leaving_out = true }
     if not is_leaving_out { continue }
     if token.kind is :comma | :pause or token.text is "but" | "." { has_turned = true }

@@ -1,8 +1,9 @@
-// Finds which offices a manager means, from any part of a name.
+// Finds which offices a manager means, from a whole name or any part of one.
 import unicode
 import ../rules/building { Office }
 import ./phrase { Phrase, Unreadable }
-import ./tokens { Token, tokenize }
+import ./tokens { Token, tokens_as_written }
+import ./whole_names { is_name_word, keep_names, whole_names_of }
 
 // One tenant may have several runs of windows. `length` is how many tokens named them. A bare
 // number is an office's number with no word such as "suite" before it, so it may mean something
@@ -13,13 +14,14 @@ pub data Mention {
   has_name: Bool,
   bare_number: Int?,
   is_range: Bool,
+  is_whole: Bool,
 }
 
 pub const office_or_window = Unreadable {
   why: "That number could be an office or a window. Put either word before it.",
 }
 
-type Entry { office: Office, name: List<Token>, notes: List<Text> }
+type Entry { office: Office, name: List<Token>, whole_names: List<List<Token>>, notes: List<Text> }
 
 pub type Directory { entries: List<Entry> }
 
@@ -28,9 +30,14 @@ pub fn Directory.new(offices: [Office]) -> Directory {
 }
 
 fn Entry.new(office: Office) -> Entry {
-  tokens = tokenize(office.name)
+  tokens = tokens_as_written(office.name)
   notes = tokens.filter(token => token.kind == :note).map(note => unicode.lower(note.text))
-  Entry { office, name: tokens.filter(token => token.kind != :note), notes }
+  name = tokens.filter(token => not token.is_passed_over())
+  Entry { office, name, whole_names: whole_names_of(tokens), notes }
+}
+
+pub fn Directory.with_names_kept(self, written: [Token]) -> List<Token> {
+  keep_names(written, @entries.flat_map(entry => entry.whole_names))
 }
 
 // Returns the offices that these tokens begin by naming, if they name any.
@@ -38,7 +45,7 @@ pub fn Directory.mention(self, tokens: [Token]) -> Mention? {
   single = try @longest_match(tokens)
   found = @number_with_name(single, tokens) else single
   first = found.entries[0]
-  if not found.is_range
+  if not (found.is_range or found.is_whole)
       and found.entries.first_where(it => tenant(it.name) != tenant(first.name)) is some(other) {
     fail Unreadable { why: "That could be {first.office.name} or {other.office.name}." }
   }
@@ -50,6 +57,7 @@ pub fn Directory.mention(self, tokens: [Token]) -> Mention? {
     has_name: found.has_name,
     bare_number: found.bare_number,
     is_range: found.is_range,
+    is_whole: found.is_whole,
   }
 }
 
@@ -74,21 +82,46 @@ type Match {
   has_name: Bool,
   bare_number: Int?,
   is_range: Bool = false,
+  is_whole: Bool = false,
+}
+
+fn Match.new(entries: List<Entry>, words: [Token], is_whole: Bool = false) -> Match {
+  has_name = words.any(it => it.kind is not :number | :office | :through | :pause)
+  bare_number: Int? = if has_name { none } else { words[0].text.to_int() }
+  Match { entries, length: words.size, has_name, bare_number, is_whole }
 }
 
 fn Directory.longest_match(self, tokens: [Token]) -> Match? {
-  if @numbered_range(tokens) is some(range) { return range }
-
-  length = try @entries.map(entry => shared_length(entry.name, tokens)).max()
-  if length == 0 { return none }
-  entries = @entries.filter(entry => shared_length(entry.name, tokens) == length)
-  has_name = tokens[..length].any(it => it.kind is not :number | :office | :through | :pause)
-  Match {
-    entries,
-    length,
-    has_name,
-    bare_number: if has_name { none } else { tokens[0].text.to_int() },
+  longest_whole = @whole_match(tokens)
+  if @numbered_range(tokens) is some(range) and range.length > (longest_whole?.length else 0) {
+    return range
   }
+
+  part = @partial_match(tokens) else return longest_whole
+  whole = longest_whole else return part
+
+  // "Acme Labs" goes on to name Acme Labs Europe, but "Acme and Bolt" doesn't name Acme & Sons.
+  if part.length <= whole.length { return whole }
+  more = tokens[whole.length..part.length].find_where(is_name_word) else return whole
+  if @whole_match(tokens[whole.length + more..]) is none { part } else { whole }
+}
+
+fn Directory.whole_match(self, tokens: [Token]) -> Match? {
+  fitting = @entries.flat_map(entry => entry.whole_names.filter(name => tokens.starts_with(name)))
+  name = try fitting.max_by(it => it.size)
+  Match(@entries.filter(entry => entry.whole_names.has(name)), name, is_whole: true)
+}
+
+fn Directory.partial_match(self, tokens: [Token]) -> Match? {
+  length = try @entries.map(entry => entry.shared_with(tokens)).max()
+  if length == 0 { return none }
+  Match(@entries.filter(entry => entry.shared_with(tokens) == length), tokens[..length])
+}
+
+// The "Clean" of "Mr Clean Express" is among the tokens only if there's a Mr Clean too.
+fn Entry.shared_with(self, tokens: [Token]) -> Int {
+  plain = shared_length(@name, tokens)
+  max(plain, shared_length(@whole_names.first() else return plain, tokens))
 }
 
 // "701 - Orchid" and "Orchid, Suite 701" each name one office, once.
@@ -151,7 +184,7 @@ fn shared_length(name: [Token], tokens: [Token]) -> Int {
   for start in 0..name.size {
     shared = name[start..].common_prefix(tokens)
     is_lettered = shared is [noun, letter, ..] and noun.kind == :office and letter.is_letter()
-    if is_lettered or shared.any(token => token.kind is :word | :number | :calendar | :roof) {
+    if is_lettered or shared.any(token => is_name_word(token) or token.kind == :number) {
       longest = max(longest, shared.size)
     }
   }

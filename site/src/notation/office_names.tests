@@ -1,3 +1,5 @@
+import ./tokens { tokenize }
+
 const names: List<Text> = [
   "701 Finch & Rowe Legal",
   "702 Kite Legal",

@@ -4,15 +4,15 @@ import ./fillers { check_for_fraction, check_for_reversal }
 import ./notes { check_for_offices_in_notes, check_for_windows_in_notes, check_notes }
 import ./office_names { Directory, Mention, office_or_window }
 import ./phrase { Phrase, Unreadable, floors_in }
-import ./tokens { Token, tokenize }
+import ./tokens { Token, tokenize, tokens_as_written }
 
 // Returns each window that the line orders, once.
 pub fn read_order_line(line: Str, building: Building, next_line: Str = "") -> List<Spot> {
-  tokens = tokenize(line)
+  tokens = tokens_as_written(line)
   check_notes(tokens)
   check_for_windows_in_notes(tokens, building.drop_count)
   check_for_fraction(line, "Give an office and then its windows, as in “Acme windows 1-2”.")
-  var reader = Reader.after_floors(Phrase(tokens, ground_floor: building.ground_floor()), building)
+  var reader = Reader.after_floors(tokens, building)
   if reader.phrase.is_over() and reader.is_continued_by(next_line) {
     fail Unreadable {
       why: "This could be the whole floor, or a heading for the lines below. Add “all”, or set it aside.",
@@ -23,7 +23,7 @@ pub fn read_order_line(line: Str, building: Building, next_line: Str = "") -> Li
   var wanted = Set.of(named else reader.offices.flat_map(office => office.windows()))
   if reader.phrase.pass([:leaving_out]) {
     reader.start_leaving_out(wanted.keys(), is_whole_floors: named is none)
-    check_for_reversal(line)
+    check_for_reversal(reader.written)
     unwanted = Set.of(reader.windows() else fail reader.phrase.surprise("what to leave out"))
     if not reader.phrase.is_over() { fail reader.phrase.surprise("the end of the line") }
     if not wanted.has_all(unwanted) {
@@ -38,6 +38,8 @@ pub fn read_order_line(line: Str, building: Building, next_line: Str = "") -> Li
 }
 
 type Reader {
+  // What follows the line's floors, with its spaces and words such as "of".
+  written: List<Token>,
   phrase: Phrase,
   building: read Building,
   has_floors: Bool,
@@ -64,22 +66,32 @@ const floor_or_window = Unreadable {
 data Item { extent: Extent, spots: List<Spot> }
 type Extent = floors | part_of_floor | office | part_of_office
 
-fn Reader.after_floors(take phrase: Phrase, building: Building) -> Reader {
-  has_floors = not starts_with_suite(phrase, building)
+fn Reader.after_floors(tokens: [Token], building: Building) -> Reader {
+  var phrase = Phrase(tokens, ground_floor: building.ground_floor())
+  has_floors = not starts_with_suite(tokens, building)
   floors = if has_floors { read_floors(edit phrase, building) } else { building.floors }
   offices = building.offices.filter(office => floors.has(office.floor))
-  Reader { phrase, building, has_floors, floors, directory: Directory(offices), offices }
+  directory = Directory(offices)
+  written = directory.with_names_kept(tokens[phrase.place_in(tokens)..])
+  phrase.replace_rest(written)
+
+  // This may be a heading over a list of offices, so it isn't taken for the whole floor.
+  if phrase.pass([:colon, :pause]) and phrase.is_over() { fail phrase.surprise("offices or “all”") }
+  Reader { written, phrase, building, has_floors, floors, directory, offices }
 }
 
 // "Suite 701" says enough without a floor, and so does "Orchid, Suite 701".
-fn starts_with_suite(phrase: Phrase, building: Building) -> Bool {
+fn starts_with_suite(tokens: [Token], building: Building) -> Bool {
+  phrase = Phrase(tokens)
   suite = phrase.rest().find_where(it => it.kind == :office or is_suite_number(it, building))
     else return false
 
   if suite == 0 { return true }
   if phrase.sees(:floor) or phrase.sees_level() { return false }
-  mention = Directory(building.offices).mention(phrase.rest()) else return false
-  suite < mention.length and phrase.rest()[suite..mention.length].any(it => it.kind == :number)
+  directory = Directory(building.offices)
+  words = Phrase(directory.with_names_kept(tokens)).rest().list()
+  mention = directory.mention(words) else return false
+  suite < mention.length and words[suite..mention.length].any(it => it.kind == :number)
 }
 
 fn is_suite_number(token: Token, building: Building) -> Bool {
@@ -100,8 +112,6 @@ fn read_floors(edit phrase: Phrase, building: Building) -> List<Int> {
     fail Unreadable { why: "{number} could be a floor or a window. Put a colon after the floors." }
   }
 
-  // This may be a heading over a list of offices, so it isn't taken for the whole floor.
-  if phrase.pass([:colon, :pause]) and phrase.is_over() { fail phrase.surprise("offices or “all”") }
   floors
 }
 
@@ -268,6 +278,11 @@ fn Reader.check_is_office(self, mention: Mention) {
   // In "Bolt 1, Acme" the 1 may be Bolt's window, even though it's Acme's number.
   is_apart = @named_last is none or @phrase.is_after_break()
   if is_apart and (mention.has_name or @takes_numbers_for_floors) { return }
+
+  // An office that has only a number has no other name to be ordered by.
+  is_alone =
+    @named_last is none and (@phrase.rest().size == 1 or @phrase.sees(:leaving_out, ahead: 1))
+  if mention.is_whole and is_alone { return }
   if mention.bare_number is not none and @sees_window_number() { fail office_or_window }
 }
 

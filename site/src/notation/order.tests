@@ -168,7 +168,7 @@ test "a small number beside its name is the office's, unless it could be a windo
   expect reading("Floor 1: Bolt 1, Acme", annex) is none
 }
 
-expect reading("Floor 1: Suite 2, Labs", annex) is none
+expect reading("Floor 1: Suite 2, Labs", annex) == [51, 61, 71]
 expect reading(each("Orchid Health", "Orchid Health, Suite 702"), marlowe) is none
 
 test "a floor that's left out isn't ordered, missed or gone back for" {
@@ -419,10 +419,7 @@ test "an office keeps the name that the building gives it, and is ordered by tha
   expect building.offices[0].name == name
   expect reading("Floor 1: {name}", building) == [11, 21]
   expect reading("Floor 1: {name} window 2", building) == [21]
-
-  // After "except", the word "clean" may turn the line round, so it's never read.
-  others = reading("Floor 1 except {name}", building)
-  if name == "Mr Clean" { expect others is none } else { expect others == [31, 41] }
+  expect reading("Floor 1 except {name}", building) == [31, 41]
 }
 
 expect marlowe_tally("Floor 7\n  701\nFloor 8\n  Suite 802").ordered.size == 8

@@ -18,10 +18,26 @@ pub fn Span.is_single(self) -> Bool { @low is not none and @low == @high }
 pub type Phrase { tokens: List<Token>, ground_floor: Int, at: Int = 0 }
 
 pub fn Phrase.new(tokens: [Token], ground_floor: Int = 0) -> Phrase {
-  Phrase { tokens: tokens.filter(token => token.kind != :note), ground_floor }
+  Phrase { tokens: tokens.filter(token => not token.is_passed_over()), ground_floor }
 }
 
 pub fn Phrase.rest(self) -> [Token] { @tokens[@at..] }
+
+// Takes the tokens that the phrase was made from, and counts them up to the last that it has read.
+pub fn Phrase.place_in(self, written: [Token]) -> Int {
+  var place = 0, left = @at
+  while left > 0 {
+    if not written[place].is_passed_over() { left -= 1 }
+    place += 1
+  }
+
+  place
+}
+
+pub fn Phrase.replace_rest(edit self, tokens: [Token]) {
+  @tokens.truncate(@at)
+  @tokens.append(Phrase(tokens).tokens)
+}
 
 pub fn Phrase.is_over(self) -> Bool { @at == @tokens.size }
 

@@ -29,6 +29,10 @@ pub data Token { kind: Kind, text: Text }
 
 pub fn Token.is_letter(self) -> Bool { @text.bytes is ['a'..='z'] }
 
+pub fn Token.is_passed_over(self) -> Bool { @kind is :filler | :note }
+
+pub fn Token.is_filler_word(self) -> Bool { @kind == :filler and @text.bytes is ['a'..='z', ..] }
+
 table kind_of_word(word: Str) -> Kind {
   "to" or "thru" or "through" or "down"        => :through
   "and" or "plus"                              => :also
@@ -57,10 +61,15 @@ const calendar_words = """
   """
 
 pub fn tokenize(line: Str) -> List<Token> {
-  every_token(without_bullet(unicode.trim(line))).filter(token => token.kind != :filler)
+  tokens_as_written(line).filter(token => token.kind != :filler)
 }
 
-// This keeps a bullet, the spaces and words such as "of".
+// This keeps the spaces and words such as "of".
+pub fn tokens_as_written(line: Str) -> List<Token> {
+  every_token(without_bullet(unicode.trim(line)))
+}
+
+// This keeps a bullet too.
 pub fn every_token(text: Str) -> List<Token> {
   chars = text.char_list()
   var tokens = List<Token>(), at = 0
