@@ -266,3 +266,7 @@ test "a skip's reason is the first note after it, and every other note is an ord
     }
   }
 }
+
+expect logged_on_marlowe("Drop 5: 9... 1") fails Unreadable {
+  why: "Those dots could be a range or a list. Write “9-1” or “9, 1”.",
+}

@@ -653,3 +653,12 @@ test drops_named {
   "1 1-2, 2 3-4", "L1: 2"                                      => [3, 4]
   "1 1-2, 2 3-4", "L1: 2, 3"                                   => none
 }
+
+test marlowe_count {
+  "Floor 7: 9"        => none
+  "Floor 7: window 9" => 1
+  "Floor 7: 701"      => 4
+  "Floors 1-3 5-7"    => none
+  "Floors 1-3: 5-7"   => 9
+  "Floors 1-3, 5-7"   => 80
+}

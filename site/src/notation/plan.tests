@@ -69,3 +69,9 @@ test "an office's number never widens the building" {
 
 expect offices_in("1: Acme {each("101-102", "101 - 102", "101 to 102")}") == ["1|Acme|101|102"]
 expect offices_in("1: Stairs drop 102") == ["1|Stairs|102|102"]
+
+expect problems_in("Floor 1: Acme 1-3, 5-6") == [
+  "“5-6” could be more of Acme, or have no office. Write “Acme 5-6”, or give it a line of its own.",
+]
+
+expect offices_in("Floor 1: Acme 1-3\nFloor 1: 5-6") == ["1|Acme|1|3", "1||5|6"]
