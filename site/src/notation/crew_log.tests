@@ -270,3 +270,21 @@ test "a skip's reason is the first note after it, and every other note is an ord
 expect logged_on_marlowe("Drop 5: 9... 1") fails Unreadable {
   why: "Those dots could be a range or a list. Write “9-1” or “9, 1”.",
 }
+
+test "several dots between floors are refused, however the floors are written" {
+  (high, low) = (
+    each("9", "9-7", "9, 8", "floor 9", "the 9th floor", "all, skip 9"),
+    each("1", "3-1", "L1", "G", "the ground"),
+  )
+  for dots in [
+    "..", ".. ", "... ", " ... ", " . . . ", "..... ", ", ..., ", "... (wet) ", "…", " … ",
+  ] {
+    line = "Drop 5: {high}{dots}{low}"
+    why = "It logs {logged_on_marlowe(line).size}." catch problem { problem.why }
+    expect (line, why.starts_with("Those dots could be a range or a list.")) == (line, true)
+  }
+}
+
+expect logged_on_marlowe(
+  each("Drop 5... 9, 1", "Drop 5: 9. 1...", "D5: fl. 9. Fl. 1", "4 Jan... 9:30 D5: 9, 1 (2... 3)")
+) == [51, 59]

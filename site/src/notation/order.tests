@@ -662,3 +662,47 @@ test marlowe_count {
   "Floors 1-3: 5-7"   => 9
   "Floors 1-3, 5-7"   => 80
 }
+
+test "one bare number after the floors is never a window, and a range or a list needs a mark" {
+  (floors, n) = (each("Floor 7", "7", "L7 (monthly)", "Floors 5-7", "Floors 5, 7"), each(1..=8))
+  for gap in [" ", ": ", " - ", ", ", "\t", ": the "] {
+    for end in ["", ", Orchid", " and 702", " please"] {
+      // After a plural, these marks give more floors.
+      if floors.starts_with("Floors") and gap is " - " | ", " { continue }
+      expect reading("{floors}{gap}{n}{end}", marlowe) is none
+    }
+  }
+
+  for numbers in ["{n}-9", "{n}, 9", "{n} 9", "{n} to 9"] {
+    spelled_out = reading("{floors} windows {numbers}", marlowe)
+    expect spelled_out is not none and reading("{floors}: {numbers}", marlowe) == spelled_out
+    expect reading("{floors} only {numbers}", marlowe) == spelled_out
+    for gap in [" ", "   ", "\u{a0}"] { expect reading("{floors}{gap}{numbers}", marlowe) is none }
+  }
+
+  expect marlowe_count("{floors} 701") == 4 and marlowe_count("{floors} 701-702") == 8
+}
+
+expect marlowe_count("7th floor 1-3") == 3 and marlowe_count("7th floor 3") is none
+expect reading("Floor 1 2 Bolt", annex) == [51, 61]
+
+expect problem("Floor 2: 5")
+  == "5 could be how many windows, or which one. Write “window 5”, a range or “all”."
+
+expect problem("Floors G-1 2-3")
+  == "2 could be a floor or a window. Put a comma between floors, or a colon before windows."
+
+test "several dots between floors, windows or offices aren't taken for a comma" {
+  dots = each("... ", " .. ", " . . . ", ", ..., ", "…")
+  for line in [
+    "Floor 1{dots}3-4",
+    "Floors 1-9 except 3{dots}5",
+    "Floors 1-9 except the 3rd floor{dots}the 5th floor",
+    "Floor 7: Orchid windows 1{dots}3",
+    "Floor 4: 401{dots}403",
+  ] {
+    expect (line, reading(line, marlowe)) is (_, none)
+  }
+}
+
+expect marlowe_count(each("Floor 7... 701", "Floor 7... Orchid...", "701... 1-4")) == 4

@@ -75,3 +75,18 @@ expect problems_in("Floor 1: Acme 1-3, 5-6") == [
 ]
 
 expect offices_in("Floor 1: Acme 1-3\nFloor 1: 5-6") == ["1|Acme|1|3", "1||5|6"]
+
+test "drops with no name are refused after a named office, and read before one" {
+  (named, gap) = (each("Acme 1-3", "101 1", "Acme 1, Stairs 2"), each(", ", "; "))
+  for bare in ["5", "5-6", "6 to 5", "drops 5-6", "- 5"] {
+    for line in [
+      "{named}{gap}{bare}",
+      "9{gap}{named}{gap}{bare}, Bolt 8",
+      "{named}{gap}and {bare}",
+    ] {
+      expect (line, offices_in("1: {line}")) == (line, [])
+    }
+
+    expect problems_in("1: 9{gap}{bare}{gap}{named}").is_empty()
+  }
+}
