@@ -1,6 +1,6 @@
 // Reads a line of the crew's log, such as "Drop 4: roof to 1, skip 6 (window open)".
 import ../rules/building { Building, Spot }
-import ./fillers { check_for_fraction, check_for_reversal }
+import ./fillers { check_for_dots, check_for_fraction, check_for_reversal }
 import ./notes { check_notes, notes_in }
 import ./phrase { Phrase, Span, Unreadable, floors_in, needs_colon }
 import ./tokens { Token, tokens_as_written }
@@ -38,6 +38,7 @@ pub fn read_log_line(line: Str, building: Building) -> List<Descent> {
   var phrase = Phrase(tokens, ground_floor: building.ground_floor())
   pass_date(edit phrase)
   drops = read_drops(edit phrase, building)
+  check_for_dots(tokens[phrase.place_in(tokens)..], _ => false)
   is_about_floors = speaks_of_floors(phrase.rest())
   floors = read_cleaned_floors(edit phrase, building)
   skips = read_skips(edit phrase, building, floors)

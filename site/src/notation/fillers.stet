@@ -1,4 +1,5 @@
 // Words such as "of" are passed over, so a line whose meaning turns on one has to be refused.
+import unicode
 import ./phrase { Unreadable }
 import ./tokens { Token, every_token }
 
@@ -27,6 +28,29 @@ pub fn check_for_reversal(written: [Token]) {
       fail Unreadable {
         why: "With “{token.text}” there, it isn't clear what's left out. Put all that's cleaned first.",
       }
+    }
+  }
+}
+
+// "9... 1" may be every floor from 9 to 1.
+pub fn check_for_dots(written: [Token], is_suite: fn(Token) -> Bool) {
+  var last: Token? = none, gap = ""
+  for token in written {
+    if token.kind is :number | :roof | :ground {
+      // In "Floor 7... 701" they only lead from a floor to its office.
+      if last is some(first) and gap.contains("..") and is_suite(first) == is_suite(token) {
+        (a, b) = (first.text, token.text)
+        fail Unreadable {
+          why: "Those dots could be a range or a list. Write “{a}-{b}” or “{a}, {b}”.",
+        }
+      }
+
+      last = token
+      gap = ""
+    } else if token.kind is :filler | :comma | :floor or token.text is "." | "…" {
+      gap += unicode.trim(token.text).replace("…", "...")
+    } else if token.kind != :note {
+      last = none
     }
   }
 }

@@ -1,6 +1,6 @@
 // Reads a line of the manager's order, such as "Floors 3-4: all except the stairs".
 import ../rules/building { Building, Office, Spot, floor_label }
-import ./fillers { check_for_fraction, check_for_reversal }
+import ./fillers { check_for_dots, check_for_fraction, check_for_reversal }
 import ./notes { check_for_offices_in_notes, check_for_windows_in_notes, check_notes }
 import ./office_names { Directory, Mention, office_or_window }
 import ./phrase { Phrase, Unreadable, floors_in }
@@ -12,6 +12,7 @@ pub fn read_order_line(line: Str, building: Building, next_line: Str = "") -> Li
   check_notes(tokens)
   check_for_windows_in_notes(tokens, building.drop_count)
   check_for_fraction(line, "Give an office and then its windows, as in “Acme windows 1-2”.")
+  check_for_dots(tokens, token => is_suite_number(token, building))
   var reader = Reader.after_floors(tokens, building)
   if reader.phrase.is_over() and reader.is_continued_by(next_line) {
     fail Unreadable {
@@ -19,6 +20,7 @@ pub fn read_order_line(line: Str, building: Building, next_line: Str = "") -> Li
     }
   }
 
+  if reader.has_floors { reader.check_number_after_floors() }
   named = reader.windows()
   var wanted = Set.of(named else reader.offices.flat_map(office => office.windows()))
   if reader.phrase.pass([:leaving_out]) {
@@ -113,6 +115,24 @@ fn read_floors(edit phrase: Phrase, building: Building) -> List<Int> {
   }
 
   floors
+}
+
+// "Floors 1-3 5-7" may be six floors, and "Floor 7: 9" may be nine windows.
+fn Reader.check_number_after_floors(edit self) {
+  next = @written.first_where(token => token.kind != :note and not token.is_space())
+  has_only_space = @phrase.sees_level(ahead: -1) and next?.kind == :number
+
+  @phrase.pass([:comma, :colon, :pause])
+  number = @phrase.number_ahead() else return
+  mention = @mention()
+  is_office = mention is some(found) and (found.has_name or not @building.floors.has(number))
+  if has_only_space and not is_office {
+    fail Unreadable {
+      why: "{number} could be a floor or a window. Put a comma between floors, or a colon before windows.",
+    }
+  }
+
+  if mention is none { @check_for_count() }
 }
 
 // Whether that line has no floor of its own, and says which of this line's windows are meant.

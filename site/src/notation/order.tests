@@ -274,7 +274,7 @@ test "a number that's both a floor's and an office's needs a word before it" {
 }
 
 test "an office that's named for its floor isn't taken for the floor" {
-  building = read_plan("1: Floor 1 Lobby 1, 2-3\n2: 2nd Floor Kitchen 1, 2-3").building
+  building = read_plan("1-2: 2-3\n1: Floor 1 Lobby 1\n2: 2nd Floor Kitchen 1").building
   expect reading("Floors 1-2 except Floor 1 Lobby, 2nd Floor Kitchen", building) == [21, 22, 31, 32]
   expect reading("Floors 1-2 except the 2nd floor", building) == [11, 21, 31]
   expect reading("Floors 1-2 except floor 1", building) is none

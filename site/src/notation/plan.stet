@@ -39,12 +39,22 @@ fn read_offices(line: Str) -> List<Office> {
   for entry in entries.split_in(separators) {
     if entry.is_blank() { continue }
     (name, first_drop, last_drop) = read_entry(entry.trim())
+    if offices.last() is some(earlier) and is_unnamed(name) and not is_unnamed(earlier.name) {
+      drops = if first_drop == last_drop { "{first_drop}" } else { "{first_drop}-{last_drop}" }
+      fail Unreadable {
+        why: "“{drops}” could be more of {earlier.name}, or have no office. Write “{earlier.name} {drops}”, or give it a line of its own.",
+      }
+    }
+
     for floor in floors { offices.push(Office { name, floor, first_drop, last_drop }) }
   }
 
   if offices.is_empty() { fail Unreadable { why: "This floor has no offices." } }
   offices
 }
+
+// The "and" of "Acme 1-3, and 5-6" is no name.
+fn is_unnamed(name: Str) -> Bool { every_token(name).all(token => token.text == "and") }
 
 fn read_floors(heading: Str) -> List<Int> {
   var phrase = Phrase(tokenize(heading))

@@ -45,7 +45,7 @@ test "a line that's read has every window that it gives, however its offices are
   plan = read_plan("Floor 2: {first}{gap}{second}")
   is_read = plan.lines[0].problem() is none
   expect plan.building.windows().size == if is_read { count + 2 } else { 0 }
-  if first == "Acme 1-3" and gap is ", " | "; " { expect is_read }
+  if first == "Acme 1-3" and gap is ", " | "; " { expect is_read == (second != "5-6") }
 }
 
 expect offices_in("2: Stairs 1 # was 4").is_empty()

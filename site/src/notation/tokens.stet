@@ -31,6 +31,8 @@ pub fn Token.is_letter(self) -> Bool { @text.bytes is ['a'..='z'] }
 
 pub fn Token.is_passed_over(self) -> Bool { @kind is :filler | :note }
 
+pub fn Token.is_space(self) -> Bool { @kind == :filler and is_space_at(@text.char_list(), 0) }
+
 pub fn Token.is_filler_word(self) -> Bool { @kind == :filler and @text.bytes is ['a'..='z', ..] }
 
 table kind_of_word(word: Str) -> Kind {
