@@ -46,6 +46,11 @@ pub fn read_lines<T: Owned>(
   claim every i in 0..result.size { result[i].number == i + 1 }
   claim result.all_distinct(line => line.id)
 
+  // A line is counted, shown as unreadable or set aside by the owner, unless it's only a remark.
+  claim every line in result {
+    line.reading is not :remark or fixes.get(line.id) == :set_aside or is_remark(line.text)
+  }
+
   written = text.lines()
   var lines = List<Line<T>>(), seen = Map<Text, Int>()
   for at, line in written {

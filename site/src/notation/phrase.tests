@@ -33,3 +33,33 @@ expect not is_remark(each("Mon 3: 9-1", "3: 9", "#4 9-1", "(drop 4 all)", "Thank
 
 // A tenant may be called Sun or May, and a remark is passed over with no warning.
 expect not is_remark(each("3: Sun", "7\tMay", "701: August"))
+
+test "a blank, a rule or a day's heading is no remark once anything else is on its line" {
+  remark = each("", "-----", "Tuesday", "Tue 5 Jan", "Mon, 4 Jan 2027:")
+  more = each(
+    "(drop 5 all done)",
+    "[all done]",
+    "()",
+    "drop",
+    "floor",
+    "suite",
+    "windows",
+    "all",
+    "done",
+    "✓",
+    "skip",
+    "from",
+    "to",
+    "and",
+    "roof",
+    "G",
+    "Orchid",
+    "?",
+    "9-1",
+    "9 - 1",
+    "9, 1",
+    "701",
+  )
+  expect not is_remark("{remark} {more}") and not is_remark("{more} {remark}")
+  expect is_remark("{remark} # {more}") == remark.is_empty()
+}

@@ -30,3 +30,14 @@ test "a line with two meanings counts nothing, and stays in view as it was paste
   expect totals(tab)
     == "0 to bill, 0 ordered, 0 cleaned, 0 missed, 0 excused, 0 extra, 0 logged twice"
 }
+
+test "only a blank, a rule, a comment or a day's heading is passed over with no warning" {
+  remarks: List<Text> = ["-----", "# drop 5 all done", "Tue 5 Jan"]
+  others: List<Text> = ["Tue 5 Jan (drop 5 all done)", "Tue # floor 2", "(floor 2)", "--- done ---"]
+  text = (remarks + others).join("\n\n")
+  tab = open_job(text, text)
+  expect tab.texts(css(".remark .words")) == remarks + remarks
+  expect tab.texts(css(".unreadable .words")) == others + others
+  expect tab.count(css(".problem")) == 8
+  expect tab.is_visible("8 lines couldn't be read, so these counts may change.")
+}
