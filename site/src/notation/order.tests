@@ -706,3 +706,5 @@ test "several dots between floors, windows or offices aren't taken for a comma" 
 }
 
 expect marlowe_count(each("Floor 7... 701", "Floor 7... Orchid...", "701... 1-4")) == 4
+
+expect count_unread("7: Sun Life 1-4", "Please clean Sun") == 1
