@@ -59,7 +59,14 @@ test "a blank, a rule or a day's heading is no remark once anything else is on i
     "9 - 1",
     "9, 1",
     "701",
+    "please",
+    "pls",
+    "thanks",
+    "clean",
+    "only",
   )
   expect not is_remark("{remark} {more}") and not is_remark("{more} {remark}")
   expect is_remark("{remark} # {more}") == remark.is_empty()
 }
+
+expect is_remark(each("On Tue. the 5th of Jan.", "Tuesday, in the morning"))
