@@ -1,7 +1,7 @@
 // Walks along a line's tokens, and reads the numbers and ranges that all three lists have.
 import unicode
 import ../rules/building { Building, floor_label }
-import ./tokens { Kind, Token, tokenize }
+import ./tokens { Kind, Token, tokenize, tokens_as_written }
 
 // Why a line can't be read, in a sentence for the person who pasted it.
 pub data Unreadable { why: Text }
@@ -188,6 +188,8 @@ pub fn is_day_heading(line: Str) -> Bool {
     and tokens.any(token => token.kind == :calendar)
     and days.size <= 1
     and days.all(day => day.text.size <= 2)
+    and tokens_as_written(line)
+      .all(it => not it.is_filler_word() or it.text is "the" | "of" | "on" | "in")
 }
 
 // Returns the building's floors that are in any of the spans, from the top down.
