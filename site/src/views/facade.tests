@@ -1,5 +1,6 @@
 import test_tabs { css, open_tab }
-import ../page_helpers { drawing, open_job }
+import ../page_helpers { drawing, open_job, open_pasted }
+import ../rules/job { Pasted }
 
 with test_tabs
 
@@ -16,4 +17,46 @@ test "higher floors are drawn higher, and drops go from the left" {
   expect tab.attribute(css("#window-1-5"), "transform") == "translate(259 234)"
   expect tab.texts(css(".floor-number")) == ["4", "3", "2", "1"]
   expect tab.texts(css(".office")) == ["Cove", "Cove", "Acme", "Bolt", "Acme", "Bolt"]
+}
+
+test "a tower whose log can't be read is drawn whole, as missed" {
+  log = "Tue 5 Jan (drop 5 all done)"
+  tab = open_pasted(Pasted { plan: "Floors 1-32: West 1-4", order: "Floors 1-32", log })
+  expect tab.count(css(".window")) == 128 and tab.count(css(".window [data-status=missed]")) == 128
+  expect tab.texts(css("#list-log .unreadable .words")) == [log]
+}
+
+// Between them, these have every floor and every drop that a building can, with gaps and without.
+test "every ordered window is drawn with its status, inside the picture and apart from the others" {
+  set_time_limit(240s)
+  shapes: List<(List<Int>, List<Int>)> = [
+    (List.filled_by(201, floor => floor), [1]),
+    ([7], List.filled_by(150, at => at + 1)),
+    ([0, 12, 14, 99, 200], [1, 2, 17, 100, 150]),
+  ]
+  (floors, drops) = each(shapes)
+  heading = "Floors {floors.map(floor => "{floor}").join(", ")}"
+  offices = drops.map(drop => "{if drop < 3 { "" } else { "West" }} drop {drop}").join(", ")
+  tab = open_pasted(Pasted {
+    plan: "{heading}: {offices}",
+    order: heading,
+    log: "Drop 1: {floors[0]}",
+  })
+
+  for floor in floors {
+    for drop in drops {
+      status = if drop == 1 and floor == floors[0] { "cleaned" } else { "missed" }
+      expect tab.is_visible(css("#window-{floor}-{drop} [data-status={status}] .pane"))
+    }
+  }
+
+  (picture, panes) = (tab.bounding_box(css(".facade")), tab.bounding_boxes(css(".window .pane")))
+  expect panes.size == floors.size * drops.size
+  for at, pane in panes {
+    expect picture.x <= pane.x < pane.x + pane.width <= picture.x + picture.width
+    expect picture.y <= pane.y < pane.y + pane.height <= picture.y + picture.height
+    expect panes[..at].all(
+      it => (it.x - pane.x).abs() >= pane.width or (it.y - pane.y).abs() >= pane.height
+    )
+  }
 }
