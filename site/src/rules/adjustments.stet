@@ -89,6 +89,9 @@ spec fn is_dismissed_after(change: Change, dismissal: Dismissal, earlier: Bool) 
 
 pub fn Adjustments.apply(edit self, change: Change) {
   claim @follows(old self, change)
+  claim if change is :dismiss(_) {
+    identical(self, Adjustments { ..old self, dismissals: @dismissals })
+  }
 
   match change {
     :slide(moves) => for (id, drop) in moves {

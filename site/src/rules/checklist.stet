@@ -3,7 +3,7 @@ import ./adjustments { Adjustments }
 import ./building { Building, Spot }
 import ./documents { Document }
 import ./lists { Lists }
-import ./note_checks { Note, cleaned_and_named, unchecked_notes }
+import ./note_checks { Note, cleaned_and_named, notes_to_check, unchecked_notes }
 import ./review { Review }
 import ./suggestions { Suggestion, suggest_slides }
 import ./wording { floors_of, runs_of }
@@ -17,6 +17,12 @@ pub type Step =
 pub data Prompt { headline: Text, detail: Text, step: Step }
 
 pub fn prompts_for(lists: Lists, review: Review, adjustments: Adjustments) -> List<Prompt> {
+  // So the strip never has nothing to check while a note is waiting.
+  claim every note in notes_to_check(lists, review) {
+    note.is_dismissed(adjustments)
+      or any prompt in result { prompt.step is :check_notes(notes) and notes.has(note) }
+  }
+
   var prompts = suggest_slides(review, lists.building).map(it => slide_prompt(it, review))
   for document in Document.all {
     for problem in document.problems_in(lists) {

@@ -7,14 +7,19 @@ import ../notation/tokens { tokenize }
 import ./adjustments { Adjustments, Dismissal, Side }
 import ./building { Building, Spot }
 import ./lists { Lists }
-import ./review { Review }
+import ./review { Review, reconcile }
 
 pub data Note { side: Side, line_number: Int, line: LineId, text: Text }
 
 // Each group has the notes of one list that have the same words, from the top down.
 pub fn unchecked_notes(lists: Lists, review: Review, adjustments: Adjustments) -> List<List<Note>> {
+  // A note waits until it's dismissed, and no longer.
+  claim every note in notes_to_check(lists, review) {
+    (any group in result { group.has(note) }) == not note.is_dismissed(adjustments)
+  }
+
   notes_to_check(lists, review)
-    .filter(note => not adjustments.dismissals.any(dismissal => note.is_dismissed_by(dismissal)))
+    .filter(note => not note.is_dismissed(adjustments))
     .group_by(note => (note.side, words_of(note.text)))
     .values()
 }
@@ -24,10 +29,22 @@ pub fn dismissal_of(group: [Note]) -> Dismissal {
   Dismissal { side: group[0].side, note: group[0].text, lines }
 }
 
+pub fn Note.is_dismissed(self, adjustments: Adjustments) -> Bool {
+  adjustments.dismissals.any(dismissal => @is_dismissed_by(dismissal))
+}
+
 pub fn Note.is_dismissed_by(self, dismissal: Dismissal) -> Bool {
   @side == dismissal.side
     and dismissal.lines.has(@line)
     and words_of(@text) == words_of(dismissal.note)
+}
+
+// The lists are read with the same fixes, and counted the same.
+pub proof fn dismissing_changes_no_count(lists: Lists, before: Adjustments, dismissal: Dismissal) {
+  spec after = before.after(:dismiss(dismissal))
+  claim identical(after.order_fixes, before.order_fixes)
+    and identical(after.log_fixes, before.log_fixes)
+  claim identical(reconcile(lists, after), reconcile(lists, before))
 }
 
 fn words_of(note: Str) -> Text {
