@@ -94,7 +94,11 @@ pub fn Adjustments.apply(edit self, change: Change) {
   }
 
   match change {
-    :slide(moves) => for (id, drop) in moves {
+    :slide(moves) => for at, (id, drop) in moves {
+      invariant every other: DescentId {
+        @slides.get(other) == moved(moves[..at], other, (old @slides).get(other))
+      }
+
       set_or_remove(edit @slides, id, if drop == id.noted_drop { none } else { drop })
     }
     :excuse(spots, reason) => for at, spot in spots {
