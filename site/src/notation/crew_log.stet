@@ -19,7 +19,7 @@ pub data Descent {
 // What the descent logs if it was made at this drop. Floors that are given by number are logged
 // even where there's no window, which is a sign that the drop is wrong.
 pub fn Descent.logged_at(self, drop: Int, building: Building) -> List<Spot> {
-  building.floors.map(floor => Spot { floor, drop }).filter(spot => {
+  building.floors.map(floor => Spot { floor, column: drop }).filter(spot => {
     is_window = building.has_window(spot)
     not @skips_floor(spot.floor)
       and @floors.any(span => span.has(spot.floor) and (is_window or span.ends().size == 2))

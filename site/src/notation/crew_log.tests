@@ -8,7 +8,7 @@ fn tower() -> Building { read_plan("1-3: 1-3\n5-6: 2-3").building }
 // Writes each spot as its drop and then its floor, so 25 is drop 2, floor 5.
 fn logged(line: Str) -> List<Int> {
   spots = read_log_line(line, tower()).flat_map(it => it.logged_at(it.noted_drop, tower()))
-  spots.map(spot => spot.drop * 10 + spot.floor)
+  spots.map(spot => spot.column * 10 + spot.floor)
 }
 
 test "a whole drop can be logged in many ways" {

@@ -26,9 +26,9 @@ pub fn check_notes(tokens: [Token]) {
 }
 
 // In the order, "Orchid (windows 1-2)" means less than all of Orchid.
-pub fn check_for_windows_in_notes(tokens: [Token], drop_count: Int) {
+pub fn check_for_windows_in_notes(tokens: [Token], column_count: Int) {
   for token in tokens {
-    if token.kind == :note and is_window_list(tokenize(token.text), drop_count) {
+    if token.kind == :note and is_window_list(tokenize(token.text), column_count) {
       fail Unreadable {
         why: "The note “{token.text}” may say which windows. If so, take it out of the note.",
       }
@@ -36,12 +36,12 @@ pub fn check_for_windows_in_notes(tokens: [Token], drop_count: Int) {
   }
 }
 
-fn is_window_list(words: [Token], drop_count: Int) -> Bool {
+fn is_window_list(words: [Token], column_count: Int) -> Bool {
   var phrase = Phrase(words)
   has_label = phrase.pass([:window, :colon])
   numbers = words.filter_map(word => word.text.to_int())
   phrase.rest().all(it => it.kind is :window | :number | :through | :pause | :comma | :also)
-    and numbers.all(number => number <= drop_count)
+    and numbers.all(number => number <= column_count)
     and numbers.size >= if has_label { 1 } else { 2 }
 }
 

@@ -8,7 +8,7 @@ const names: List<Text> = [
 ]
 
 fn named_by(text: Str) -> List<Text> {
-  offices = names.map(name => Office { name, floor: 7, first_drop: 1, last_drop: 1 })
+  offices = names.map(name => Office { name, floor: 7, first_column: 1, last_column: 1 })
   mention = Directory(offices).mention(tokenize(text)) else return []
   mention.offices.map(office => office.name)
 }

@@ -10,7 +10,7 @@ import ./tokens { Token, tokenize, tokens_as_written }
 pub fn read_order_line(line: Str, building: Building, next_line: Str = "") -> List<Spot> {
   tokens = tokens_as_written(line)
   check_notes(tokens)
-  check_for_windows_in_notes(tokens, building.drop_count)
+  check_for_windows_in_notes(tokens, building.column_count)
   check_for_fraction(line, "Give an office and then its windows, as in “Acme windows 1-2”.")
   check_for_dots(tokens, token => is_suite_number(token, building))
   var reader = Reader.after_floors(tokens, building)

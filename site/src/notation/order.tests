@@ -11,10 +11,10 @@ const layout = """
   G: Café 1-2, Shop 5-6
   """
 
-// Writes each window as its floor and then its drop, so 24 is floor 2, drop 4.
+// Writes each window as its floor and then its column, so 24 is floor 2, column 4.
 fn ordered(line: Str) -> List<Int> {
   read_order_line(line, read_plan(layout).building)
-    .map(spot => spot.floor * 10 + spot.drop)
+    .map(spot => spot.floor * 10 + spot.column)
     .sorted()
 }
 
@@ -206,10 +206,10 @@ fn ways_to_leave_out() -> List<(Text, List<Spot>)> {
   }
 
   for words in ["701", "suite 701", "Orchid", "701 - Orchid Health"] {
-    ways.push((words, on_floors(7, 7).filter(spot => spot.drop <= 7)))
+    ways.push((words, on_floors(7, 7).filter(spot => spot.column <= 7)))
   }
 
-  ways.push(("the stairs", on_floors(1, 8).filter(spot => spot.drop == 8)))
+  ways.push(("the stairs", on_floors(1, 8).filter(spot => spot.column == 8)))
   ways
 }
 

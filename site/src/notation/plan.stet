@@ -6,9 +6,9 @@ import ./tokens { Token, every_token, tokenize }
 
 // These are past any real facade, and keep a slip such as "1-9999" from freezing the page.
 pub const max_floor = 200
-const max_drop = 150
+const max_column = 150
 
-// A larger number is more likely an office's than a drop's.
+// A larger number is more likely an office's than a column's.
 const max_small_number = 99
 
 pub data Plan { building: Building, lines: List<Line<Office>> }
@@ -38,15 +38,22 @@ fn read_offices(line: Str) -> List<Office> {
   var offices = List<Office>()
   for entry in entries.split_in(separators) {
     if entry.is_blank() { continue }
-    (name, first_drop, last_drop) = read_entry(entry.trim())
+    (name, first_column, last_column) = read_entry(entry.trim())
     if offices.last() is some(earlier) and is_unnamed(name) and not is_unnamed(earlier.name) {
-      drops = if first_drop == last_drop { "{first_drop}" } else { "{first_drop}-{last_drop}" }
+      columns = if first_column == last_column {
+        "{first_column}"
+      } else {
+        "{first_column}-{last_column}"
+      }
+
       fail Unreadable {
-        why: "“{drops}” could be more of {earlier.name}, or have no office. Write “{earlier.name} {drops}”, or give it a line of its own.",
+        why: "“{columns}” could be more of {earlier.name}, or have no office. Write “{earlier.name} {columns}”, or give it a line of its own.",
       }
     }
 
-    for floor in floors { offices.push(Office { name, floor, first_drop, last_drop }) }
+    for floor in floors {
+      offices.push(Office { name, floor, first_column, last_column })
+    }
   }
 
   if offices.is_empty() { fail Unreadable { why: "This floor has no offices." } }
@@ -67,34 +74,36 @@ fn read_floors(heading: Str) -> List<Int> {
   List.filled_by(max_floor + 1, floor => floor).filter(floor => spans.any(span => span.has(floor)))
 }
 
-// An office's name may have numbers in it too, so its drops are the range that the entry ends with.
+// An office's name may have numbers in it too, so its columns are the range it ends with.
 fn read_entry(entry: Str) -> (Text, Int, Int) {
   words = entry.words().list().map(word => "{word}")
   for start in 0..words.size {
-    (first, last) = read_drops(words[start..].join(" ")) else continue
-    if first < 1 or last > max_drop or tokenize(entry).last()?.kind == :note { break }
+    (first, last) = read_columns(words[start..].join(" ")) else continue
+    if first < 1 or last > max_column or tokenize(entry).last()?.kind == :note { break }
     name = words[..start].join(" ")
-    if seems_to_give_drops(name) {
+    if seems_to_give_columns(name) {
       fail Unreadable {
-        why: "“{entry}” gives drops more than once. Part them as in “Acme 1-3, Acme 5-6”.",
+        why: "“{entry}” gives columns more than once. Part them as in “Acme 1-3, Acme 5-6”.",
       }
     }
 
     // Few buildings are as wide as "Suite 102" or "Suite 102 - 4" would make them.
     if words[start].to_int() == last and last > max_small_number {
-      fail Unreadable { why: "{last} could be an office or a drop. Put “drop” before the drops." }
+      fail Unreadable {
+        why: "{last} could be an office or a column. Put “column” before the columns.",
+      }
     }
 
     return (name, first, last)
   }
 
   fail Unreadable {
-    why: "End “{entry}” with its drops, such as 1-5. They go from 1 to {max_drop}.",
+    why: "End “{entry}” with its columns, such as 1-5. They go from 1 to {max_column}.",
   }
 }
 
 // "Acme 1-3" and "Acme 1 and" do, but "Suites 1-3" and "101-103" are offices' numbers.
-fn seems_to_give_drops(name: Str) -> Bool {
+fn seems_to_give_columns(name: Str) -> Bool {
   tokens = tokenize(name)
   for at, token in tokens {
     if not is_small_number(token) or tokens.get(at - 1)?.kind == :office { continue }
@@ -109,7 +118,7 @@ fn is_small_number(token: Token) -> Bool {
   token.text.to_int() is some(number) and number <= max_small_number
 }
 
-fn read_drops(text: Str) -> (Int, Int)? {
+fn read_columns(text: Str) -> (Int, Int)? {
   tokens = every_token(text)
   if tokens.any(token => token.kind == :note) { return none }
 

@@ -1,5 +1,6 @@
 fn offices_in(text: Str) -> List<Text> {
-  read_plan(text).building.offices.map(it => "{it.floor}|{it.name}|{it.first_drop}|{it.last_drop}")
+  read_plan(text).building.offices
+    .map(it => "{it.floor}|{it.name}|{it.first_column}|{it.last_column}")
 }
 
 fn problems_in(text: Str) -> List<Text> { read_plan(text).lines.filter_map(line => line.problem()) }
@@ -64,7 +65,7 @@ expect offices_in("Floor 1: Suite 101 - 1-3, Suite 102 - 4").is_empty()
 test "an office's number never widens the building" {
   name = each("Suite 102", "Room 102", "Acme 102", "102")
   ending = each("", " 4", " - 4", " – 4-5", ": 4", ", Acme 4", " drops 4 - 5")
-  expect read_plan("1: {name}{ending}").building.drop_count <= 5
+  expect read_plan("1: {name}{ending}").building.column_count <= 5
 }
 
 expect offices_in("1: Acme {each("101-102", "101 - 102", "101 to 102")}") == ["1|Acme|101|102"]

@@ -1,28 +1,33 @@
 // The facade that both lists describe.
 import json { Json }
 
-// A place on the facade. Drops count from 1 at the left, as seen from the street.
-pub data Spot { floor: Int, drop: Int }
-pub Spot is Json
+// A place on the facade. Columns count from 1 at the left, as seen from the street.
+pub data Spot { floor: Int, column: Int }
 
-pub fn Spot.label(self) -> Text { "Floor {floor_label(@floor)}, drop {@drop}" }
+// Saved jobs call a column a drop.
+pub Spot is Json { column as "drop" }
+
+pub fn Spot.label(self) -> Text { "Floor {floor_label(@floor)}, drop {@column}" }
 
 pub fn floor_label(floor: Int) -> Text {
   if floor == 0 { "G" } else { "{floor}" }
 }
 
 // A run of windows on one floor. Its name is empty if the plan gave it none.
-pub data Office { name: Text, floor: Int, first_drop: Int, last_drop: Int }
+pub data Office { name: Text, floor: Int, first_column: Int, last_column: Int }
 
 pub fn Office.windows(self) -> List<Spot> {
-  List.filled_by(@last_drop - @first_drop + 1, i => Spot { floor: @floor, drop: @first_drop + i })
+  List.filled_by(@last_column - @first_column + 1, i => Spot {
+    floor: @floor,
+    column: @first_column + i,
+  })
 }
 
 pub type Building {
   pub readonly offices: List<Office> = [],
   // From the top down. A number that the plan leaves out, such as 13, isn't a floor.
   pub readonly floors: List<Int> = [],
-  pub readonly drop_count: Int = 0,
+  pub readonly column_count: Int = 0,
   office_names: Map<Spot, Text> = Map(),
 }
   // A rope passes each window once, by going down this list of floors.
@@ -45,12 +50,12 @@ pub fn Building.add(edit self, offices: [Office]) {
 
     if not @floors.has(office.floor) { @floors.push(office.floor) }
     for spot in office.windows() { @office_names[spot] = office.name }
-    @drop_count = max(@drop_count, office.last_drop)
+    @column_count = max(@column_count, office.last_column)
     @offices.push(office)
   }
 
   @floors.sort_by(floor => -floor)
-  @offices.sort_by(office => (-office.floor, office.first_drop))
+  @offices.sort_by(office => (-office.floor, office.first_column))
 }
 
 pub fn Building.has_window(self, spot: Spot) -> Bool { @office_names.has(spot) }
@@ -66,13 +71,14 @@ pub fn Building.ground_floor(self) -> Int {
 }
 
 // A rope may hang just past either edge, since an end drop can be noted one column over too.
-pub fn Building.can_hang_rope(self, drop: Int) -> Bool { 0 <= drop <= @drop_count + 1 }
+pub fn Building.can_hang_rope(self, drop: Int) -> Bool { 0 <= drop <= @column_count + 1 }
 
 // Returns the nearest window in one direction, passing over any blank wall.
 pub fn Building.next_window(self, from: Spot, up: Int, right: Int) -> Spot? {
   in_line = @windows().filter(spot => {
-    (spot.floor - from.floor).clamp(-1, 1) == up and (spot.drop - from.drop).clamp(-1, 1) == right
+    (spot.floor - from.floor).clamp(-1, 1) == up
+      and (spot.column - from.column).clamp(-1, 1) == right
   })
 
-  in_line.min_by(spot => (spot.floor - from.floor).abs() + (spot.drop - from.drop).abs())
+  in_line.min_by(spot => (spot.floor - from.floor).abs() + (spot.column - from.column).abs())
 }

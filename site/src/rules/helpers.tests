@@ -18,5 +18,7 @@ pub fn marlowe_tally(order: Str, log: Str = "") -> Tally {
   reconcile(read_lists(job), job.adjustments).tally
 }
 
-// Writes each spot as its drop and then its floor, so 24 is drop 2, floor 4.
-pub fn codes(spots: [Spot]) -> List<Int> { spots.map(spot => spot.drop * 10 + spot.floor).sorted() }
+// Writes each spot as its column and then its floor, so 24 is column 2, floor 4.
+pub fn codes(spots: [Spot]) -> List<Int> {
+  spots.map(spot => spot.column * 10 + spot.floor).sorted()
+}

@@ -149,7 +149,7 @@ fn check_job(requests: [Request], trips: [Trip], excuses: [(Floor, Drop)]) {
   expect unread.map(line => line.text) == []
   expect lists.log.filter(line => line.problem() is not none).map(line => line.text) == []
 
-  excused = excuses.map(((floor, drop)) => Spot { floor, drop })
+  excused = excuses.map(((floor, drop)) => Spot { floor, column: drop })
   var adjustments = Adjustments {}.after(:excuse(excused, "Scaffold"))
   for at, trip in trips {
     distance = Int(trip.slid_to else continue) - trip.drop
@@ -161,7 +161,7 @@ fn check_job(requests: [Request], trips: [Trip], excuses: [(Floor, Drop)]) {
   var statuses = List<Status>(), return_drops = List<Int>()
   for drop in 0..=7 {
     for floor in 0..=5 {
-      spot = Spot { floor, drop }
+      spot = Spot { floor, column: drop }
       times = trips.count(trip => trip.cleans(floor, drop))
       status = status_of(requests.any(it => it.orders(floor, drop)), times > 0, excused.has(spot))
       expect review.tally.status(spot) == status

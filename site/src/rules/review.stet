@@ -20,7 +20,7 @@ pub data Strip {
 // Whether a descent that's made at this drop cleans a window at this spot.
 spec fn cleans(descent: Descent, drop: Int, spot: Spot, building: Building) -> Bool {
   building.has_window(spot)
-    and spot.drop == drop
+    and spot.column == drop
     and is_among(spot.floor, descent.floors)
     and not is_among(spot.floor, descent.skips)
 }
@@ -45,7 +45,7 @@ pub fn Strip.hung_at(self, drop: Int, building: Building) -> Strip {
 }
 
 pub fn Strip.skips(self, spot: Spot) -> Bool {
-  spot.drop == @drop and @descent.skips_floor(spot.floor)
+  spot.column == @drop and @descent.skips_floor(spot.floor)
 }
 
 pub fn Strip.is_slid(self) -> Bool { @drop != @id.noted_drop }
@@ -119,7 +119,7 @@ pub fn reconcile(lists: Lists, adjustments: Adjustments) -> Review {
 }
 
 spec fn drop_of(id: DescentId, slides: Map<DescentId, Int>, building: Building) -> Int {
-  if slides.get(id) is some(drop) and 0 <= drop <= building.drop_count + 1 {
+  if slides.get(id) is some(drop) and 0 <= drop <= building.column_count + 1 {
     drop
   } else {
     id.noted_drop
@@ -163,19 +163,19 @@ pub fn Review.times_logged(self) -> Map<Spot, Int> {
 pub fn Review.return_drops(self) -> List<Int> {
   // After the visit, nothing that was ordered is left without a cleaning or a reason.
   claim every spot in @tally.ordered {
-    @tally.cleaned.has(spot) or @tally.excused.has(spot) or result.has(spot.drop)
+    @tally.cleaned.has(spot) or @tally.excused.has(spot) or result.has(spot.column)
   }
 
   // The crew isn't sent back for a window that's cleaned, excused or not ordered.
   claim every drop in result {
-    any spot in @tally.missed { spot.drop == drop }
+    any spot in @tally.missed { spot.column == drop }
   }
 
   drops_to_catch(@tally.missed.keys())
 }
 
 pub proof fn return_drops_are_fewest(review: Review, other_visit: [Int]) {
-  require every spot in review.tally.missed { other_visit.has(spot.drop) }
+  require every spot in review.tally.missed { other_visit.has(spot.column) }
   claim review.return_drops().size <= other_visit.size
 
   no_visit_has_fewer_drops(review.tally.missed.keys(), other_visit)

@@ -54,7 +54,7 @@ test "lists that are written out and read back match a plain count" (
   tally = reconcile(small_lists(order, log), Adjustments {}).tally
   for floor in 1..=2 {
     for drop in 1..=5 {
-      spot = Spot { floor, drop }
+      spot = Spot { floor, column: drop }
       is_asked = asked.any(it => it.0 == floor and it.1 == drop)
       times = done.count(it => it.0 == floor and it.1 == drop)
       expect tally.cleaned.has(spot) == (is_asked and times > 0)

@@ -40,7 +40,7 @@ pub fn office_rows(tally: Tally, building: Building) -> List<OfficeRow> {
 pub fn return_lines(review: Review, building: Building) -> List<Text> {
   missed = review.tally.missed.keys()
   review.return_drops()
-    .map(drop => "Drop {drop}: {floors_of(missed.filter(spot => spot.drop == drop), building)}")
+    .map(drop => "Drop {drop}: {floors_of(missed.filter(spot => spot.column == drop), building)}")
 }
 
 pub fn caveats(lists: Lists, review: Review, adjustments: Adjustments) -> List<Text> {

@@ -1,11 +1,11 @@
-fn at(drop: Int) -> Spot { Spot { floor: 1, drop } }
+fn at(column: Int) -> Spot { Spot { floor: 1, column } }
 
 test "each window gets one status, and repeats count once" {
   var excuses = Map<Spot, Reason>()
-  for drop in [1, 3, 5] { excuses[at(drop)] = "Scaffold" }
+  for column in [1, 3, 5] { excuses[at(column)] = "Scaffold" }
   tally = Tally([at(1), at(1), at(2), at(3)], [at(1), at(1), at(4), at(4)], excuses)
 
-  statuses = [1, 2, 3, 4, 5].map(drop => tally.status(at(drop)))
+  statuses = [1, 2, 3, 4, 5].map(column => tally.status(at(column)))
   expect statuses == [:cleaned, :missed, :excused, :extra, :unlisted]
   expect tally.ordered.size == 3 and tally.to_bill() == 1
   expect tally.logged_twice.keys() == [at(1), at(4)]

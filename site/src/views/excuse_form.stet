@@ -33,7 +33,7 @@ fn missed_in(scope: Scope, spot: Spot) -> List<Spot> {
   desk.tally.missed.keys().filter(other => match scope {
     :window => other == spot
     :office => other.floor == spot.floor and desk.building.office_name(other) == office
-    :drop => other.drop == spot.drop
+    :drop => other.column == spot.column
   })
 }
 

@@ -22,7 +22,7 @@ pub view Facade() {
     <Zoomable label="Facade" fills={true}>
       <svg viewBox="0 0 {width} {height}" role="group" aria-label="Windows">
         <Scenery building={desk.building}><RopeLines/></Scenery>
-        for spot in desk.building.windows() key (spot.floor, spot.drop) {
+        for spot in desk.building.windows() key (spot.floor, spot.column) {
           <FacadeWindow spot={spot}/>
         }
         for i, spot in desk.review.strips.flat_map(strip => strip.strays) key i {
@@ -46,7 +46,7 @@ view FacadeWindow(spot: Spot) {
   live repeats = if @times > 1 { ", logged {@times} times" } else { "" }
 
   <g
-    id="window-{spot.floor}-{spot.drop}"
+    id="window-{spot.floor}-{spot.column}"
     class="window"
     class.lit={selection.lit_windows.has(spot)}
     role="button"
@@ -76,5 +76,5 @@ fn move_selection(from: Spot, event: KeyEvent) {
   event.stop_propagation()
   next = desk.building.next_window(from, up, right) else return
   selection.select_window(next)
-  Window.focus("window-{next.floor}-{next.drop}")
+  Window.focus("window-{next.floor}-{next.column}")
 }

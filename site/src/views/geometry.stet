@@ -8,9 +8,9 @@ const street_height = 40
 const side_margin = 12
 
 // There's a spare column on each side, for a rope that was noted past the edge.
-pub fn left_of(drop: Int) -> Int { side_margin + drop * column_width }
+pub fn left_of(column: Int) -> Int { side_margin + column * column_width }
 
-pub fn middle_of(drop: Int) -> Int { left_of(drop) + column_width / 2 }
+pub fn middle_of(column: Int) -> Int { left_of(column) + column_width / 2 }
 
 pub fn top_of(floor: Int, building: Building) -> Int {
   sky_height + building.floors.count(other => other > floor) * row_height
@@ -18,11 +18,11 @@ pub fn top_of(floor: Int, building: Building) -> Int {
 
 pub fn street_level(building: Building) -> Int { sky_height + building.floors.size * row_height }
 
-pub fn width_of(building: Building) -> Int { left_of(building.drop_count + 2) + side_margin }
+pub fn width_of(building: Building) -> Int { left_of(building.column_count + 2) + side_margin }
 
 pub fn height_of(building: Building) -> Int { street_level(building) + street_height }
 
 // The transform that puts a pane of glass in its place.
 pub fn place_of(spot: Spot, building: Building) -> Text {
-  "translate({left_of(spot.drop) + 7} {top_of(spot.floor, building) + 6})"
+  "translate({left_of(spot.column) + 7} {top_of(spot.floor, building) + 6})"
 }

@@ -30,7 +30,7 @@ pub view RopeLines() {
 }
 
 pub view RopeTags() {
-  <path class="rail" d="M{middle_of(0)} {tag_level}H{middle_of(desk.building.drop_count + 1)}"/>
+  <path class="rail" d="M{middle_of(0)} {tag_level}H{middle_of(desk.building.column_count + 1)}"/>
   for rope in @ropes key (rope.strips[0].line_number, rope.noted_drop) { <Tag rope={rope}/> }
 }
 
@@ -64,7 +64,7 @@ view Tag(rope: Rope) {
     held = @grip else return
     if not desk.is_trying { return }
     columns = ((event.client_x - held.x) / held.column).round()
-    distance = columns.to_int_clamped(-rope.drop, desk.building.drop_count + 1 - rope.drop)
+    distance = columns.to_int_clamped(-rope.drop, desk.building.column_count + 1 - rope.drop)
     desk.try_out(slide(rope.strips, distance))
   }
 
@@ -87,7 +87,7 @@ view Tag(rope: Rope) {
     tabindex="0"
     aria-label="Drop noted as {rope.noted_drop}"
     aria-valuemin="0"
-    aria-valuemax={desk.building.drop_count + 1}
+    aria-valuemax={desk.building.column_count + 1}
     aria-valuenow={@drop}
     // Browsers ignore touch-action inside an SVG, and would take the drag for a scroll.
     on.touchstart.prevent={}

@@ -14,7 +14,7 @@ pub view Scenery(building: Building, children: view()) {
     for i, office in building.offices key i {
       <rect
         class="paint-{(@tenants.position(office.name) else 0) % 5}"
-        x={left_of(office.first_drop) + 2}
+        x={left_of(office.first_column) + 2}
         y={top_of(office.floor, building) + 1}
         width={frontage(office) - 4}
         height={row_height - 4}
@@ -25,7 +25,7 @@ pub view Scenery(building: Building, children: view()) {
     for i, office in building.offices key i {
       <text
         class="office paint-{(@tenants.position(office.name) else 0) % 5}"
-        x={left_of(office.first_drop) + frontage(office) / 2}
+        x={left_of(office.first_column) + frontage(office) / 2}
         y={top_of(office.floor, building) + 42}
       >
         {unicode.truncate(office.name, frontage(office) / 6)}
@@ -34,7 +34,9 @@ pub view Scenery(building: Building, children: view()) {
   </g>
 }
 
-fn frontage(office: Office) -> Int { (office.last_drop - office.first_drop + 1) * column_width }
+fn frontage(office: Office) -> Int {
+  (office.last_column - office.first_column + 1) * column_width
+}
 
 view Sky(width: Int) {
   <circle class="sun" cx={width - 84} cy="132" r="30"/>
@@ -49,17 +51,17 @@ view Sky(width: Int) {
 
 // The street and the skyline run past the drawing's edges, to fill a frame of any shape.
 view Street(building: Building) {
-  for block in -12..building.drop_count + 14 {
+  for block in -12..building.column_count + 14 {
     height = building.floors.size * (13 + (block * block * 7 + block * 3).floor_mod(17))
     <rect class="skyline" x={block * 62} y={-height} width="56" height={height}/>
   }
   <rect class="road" x="-9000" y="0" width="26000" height="9000"/>
   <rect class="pavement" x="-9000" y="0" width="26000" height="8"/>
   <text class="drop-number" x={middle_of(0) - 6} y="29">"Drop"</text>
-  for drop in 1..=building.drop_count {
+  for drop in 1..=building.column_count {
     <text class="drop-number" x={middle_of(drop)} y="29">"{drop}"</text>
   }
-  <g transform="translate({middle_of(building.drop_count + 1) + 6} 0)">
+  <g transform="translate({middle_of(building.column_count + 1) + 6} 0)">
     <rect class="trunk" x="-2.5" y="-30" width="5" height="30"/>
     <path class="leaves" d="M-10-22a13 13 0 0 1-5-24a15 15 0 0 1 30 0a13 13 0 0 1-5 24z"/>
   </g>
@@ -67,8 +69,8 @@ view Street(building: Building) {
 
 view Storey(building: Building, floor: Int) {
   offices = building.offices.filter(office => office.floor == floor)
-  left = left_of(offices.first()?.first_drop else return)
-  right = left_of((offices.last()?.last_drop else return) + 1)
+  left = left_of(offices.first()?.first_column else return)
+  right = left_of((offices.last()?.last_column else return) + 1)
 
   <g transform="translate(0 {top_of(floor, building)})">
     <rect class="wall" x={left - 5} y="0" width={right - left + 10} height={row_height}/>
@@ -77,7 +79,7 @@ view Storey(building: Building, floor: Int) {
     if floor == building.floors.last() {
       // A gap between offices at street level is taken for the way in.
       for i in 1..offices.size {
-        (from, to) = (left_of(offices[i - 1].last_drop + 1), left_of(offices[i].first_drop))
+        (from, to) = (left_of(offices[i - 1].last_column + 1), left_of(offices[i].first_column))
         if from < to { <Entrance middle={(from + to) / 2}/> }
       }
     }
