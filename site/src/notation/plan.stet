@@ -1,5 +1,7 @@
-// Reads the building's plan, whose lines are like "Floors 2-4: 201 Acme 1-5, Stairs 6".
+// Reads the building's plan, whose lines are like "Floors 2-4: 201 Acme 1-5, Stairs 6", or else
+// list its drops.
 import ../rules/building { Building, Office }
+import ./drop_list { is_drop_list, list_drops }
 import ./lines { Line, read_lines }
 import ./phrase { Phrase, Span, Unreadable }
 import ./tokens { Token, every_token, tokenize }
@@ -14,11 +16,29 @@ const max_small_number = 99
 pub data Plan { building: Building, lines: List<Line<Office>> }
 
 pub fn read_plan(text: Str) -> Plan {
+  // A drop may be listed above the offices, so the drops are read once the facade is known.
+  var plan = read_facade(text, named_by: Building())
+  var problems = Map<Int, Text>()
+  for at, line in text.lines() {
+    if not is_drop_list(line) { continue }
+    _ = list_drops(line, edit plan.building) catch problem { problems[at] = problem.why }
+  }
+
+  // What a problem calls a window depends on whether drops are listed.
+  if plan.building.lists_drops() {
+    plan.lines = read_facade(text, named_by: plan.building).lines
+  }
+
+  for at, why in problems { plan.lines[at].reading = :unreadable(why) }
+  plan
+}
+
+fn read_facade(text: Str, named_by: Building) -> Plan {
   var building = Building()
   lines = read_lines(text, Map(), (line, _) => {
-    offices = read_offices(line)
+    offices: List<Office> = if is_drop_list(line) { [] } else { read_offices(line) }
     building.add(offices) catch overlap {
-      fail Unreadable { why: "{overlap.spot.label()} is already part of another office." }
+      fail Unreadable { why: "{named_by.label(overlap.spot)} is already part of another office." }
     }
 
     offices

@@ -29,6 +29,9 @@ pub data Token { kind: Kind, text: Text }
 
 pub fn Token.is_letter(self) -> Bool { @text.bytes is ['a'..='z'] }
 
+// The word is of the kind `drop`, but means something else in a building that lists its drops.
+pub fn Token.says_column(self) -> Bool { @kind == :drop and @text.starts_with("col") }
+
 pub fn Token.is_passed_over(self) -> Bool { @kind is :filler | :note }
 
 pub fn Token.is_space(self) -> Bool { @kind == :filler and is_space_at(@text.char_list(), 0) }

@@ -7,8 +7,6 @@ pub data Spot { floor: Int, column: Int }
 // Saved jobs call a column a drop.
 pub Spot is Json { column as "drop" }
 
-pub fn Spot.label(self) -> Text { "Floor {floor_label(@floor)}, drop {@column}" }
-
 pub fn floor_label(floor: Int) -> Text {
   if floor == 0 { "G" } else { "{floor}" }
 }
@@ -23,16 +21,29 @@ pub fn Office.windows(self) -> List<Spot> {
   })
 }
 
+// A place to hang a rope, and the columns that a cleaner can reach from it.
+pub data Drop { number: Int, first_column: Int, last_column: Int }
+
+pub fn Drop.reaches(self, column: Int) -> Bool { @first_column <= column <= @last_column }
+
+pub fn Drop.columns(self) -> List<Int> {
+  List.filled_by(@last_column - @first_column + 1, i => @first_column + i)
+}
+
 pub type Building {
   pub readonly offices: List<Office> = [],
   // From the top down. A number that the plan leaves out, such as 13, isn't a floor.
   pub readonly floors: List<Int> = [],
   pub readonly column_count: Int = 0,
+  // By first column, then last column, then number.
+  pub readonly listed_drops: List<Drop> = [],
   office_names: Map<Spot, Text> = Map(),
 }
   // A rope passes each window once, by going down this list of floors.
   claim @floors.all_distinct(floor => floor)
   claim every spot, _ in @office_names { @floors.has(spot.floor) }
+  // A number in the log can only mean one drop.
+  claim @listed_drops.all_distinct(drop => drop.number)
 
 pub fn Building.new() -> Building { Building {} }
 
@@ -56,6 +67,28 @@ pub fn Building.add(edit self, offices: [Office]) {
 
   @floors.sort_by(floor => -floor)
   @offices.sort_by(office => (-office.floor, office.first_column))
+}
+
+pub data Repeat { number: Int }
+
+// Lists all of the drops, or none if two would then have the same number.
+pub fn Building.list(edit self, drops: [Drop]) {
+  var listed = copy @listed_drops
+  for drop in drops {
+    invariant listed.all_distinct(it => it.number)
+
+    if listed.any(it => it.number == drop.number) { fail Repeat { number: drop.number } }
+    listed.push(drop)
+  }
+
+  listed.sort_by(drop => (drop.first_column, drop.last_column, drop.number))
+  @listed_drops = listed
+}
+
+pub fn Building.lists_drops(self) -> Bool { not @listed_drops.is_empty() }
+
+pub fn Building.label(self, spot: Spot) -> Text {
+  "Floor {floor_label(spot.floor)}, {if @lists_drops() { "column" } else { "drop" }} {spot.column}"
 }
 
 pub fn Building.has_window(self, spot: Spot) -> Bool { @office_names.has(spot) }

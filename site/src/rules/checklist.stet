@@ -50,7 +50,7 @@ pub fn prompts_for(lists: Lists, review: Review, adjustments: Adjustments) -> Li
   for spot in review.tally.missed {
     note = review.skip_note(spot) else continue
     prompts.push(Prompt {
-      headline: "{spot.label()} was skipped.",
+      headline: "{lists.building.label(spot)} was skipped.",
       detail: "The crew wrote “{note}”.",
       step: :show_window(spot),
     })

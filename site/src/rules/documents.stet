@@ -47,9 +47,14 @@ fn problems<T>(lines: [Line<T>]) -> List<Problem> {
 pub fn Document.examples(self) -> List<(Text, Text)> {
   match self {
     :plan => [
-      ("Floor 7: 701 Orchid 1-4, Stairs 5", "Each office, then the drops that it spans"),
+      ("Floor 7: 701 Orchid 1-4, Stairs 5", "Each office, then the columns that it spans"),
       ("Floors 1-6: Northwind 1-12", "Floors that are alike"),
       ("Ground: 1-5, 8-12", "Windows with no office, and a gap"),
+      (
+        "Drops 1-3: columns 1-9",
+        "Drops that share columns equally. With none listed, each column is a drop",
+      ),
+      ("Drop 4: columns 9-12", "One drop and its reach, which may overlap another's"),
     ]
     :order => [
       ("Floor 7: Orchid, 702", "Offices, by number or part of a name"),

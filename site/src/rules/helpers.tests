@@ -12,6 +12,12 @@ pub fn small_job(order: Str, log: Str) -> Pasted {
 
 pub fn small_lists(order: Str, log: Str) -> Lists { read_lists(Job(small_job(order, log))) }
 
+pub const quay_house = "Floors 1-4: Acme 1-6, Stairs 7, Bolt 8-12\nDrops 1-4: columns 1-12"
+
+pub fn lists_of(plan: Str, order: Str, log: Str) -> Lists {
+  read_lists(Job(Pasted { plan, order, log }))
+}
+
 // Counts two lists on Marlowe House, with no adjustments.
 pub fn marlowe_tally(order: Str, log: Str = "") -> Tally {
   job = Job(Pasted { ..sample.marlowe_house, order, log })

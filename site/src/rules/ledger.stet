@@ -18,7 +18,7 @@ pub fn entries(adjustments: Adjustments, lists: Lists, review: Review) -> List<E
   })
 
   excuses = adjustments.excuses.map((spot, reason) => Entry {
-    subject: spot.label(),
+    subject: lists.building.label(spot),
     action: "Excused: {reason}",
     is_in_use: review.tally.excused.has(spot),
     removal: :excuse([spot], none),

@@ -71,7 +71,10 @@ pub fn summary(name: Str, lists: Lists, review: Review, adjustments: Adjustments
     caveats(lists, review, adjustments).join("\n"),
     counts,
     section("Cleaned", ordered_rows.map(describe_row)),
-    section("Excused", tally.excused.map((spot, reason) => "{spot.label()}: {reason}")),
+    section(
+      "Excused",
+      tally.excused.map((spot, reason) => "{lists.building.label(spot)}: {reason}"),
+    ),
     section("Return visit", return_lines(review, lists.building)),
   ]
   parts.filter(part => not part.is_blank()).join("\n\n")

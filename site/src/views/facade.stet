@@ -52,7 +52,7 @@ view FacadeWindow(spot: Spot) {
     role="button"
     tabindex={if spot == @tab_stop { 0 } else { -1 }}
     aria-pressed={spot == selection.window}
-    aria-label="{spot.label()}: {@status.label}{@repeats}"
+    aria-label="{desk.building.label(spot)}: {@status.label}{@repeats}"
     transform={place_of(spot, desk.building)}
     on.click={selection.select_window(spot)}
     on.keydown={move_selection(spot, event)}

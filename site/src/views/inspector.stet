@@ -9,7 +9,9 @@ pub view Inspector() {
   <section class="inspector" aria-label="Selected window" tabindex="-1">
     if selection.window is some(spot) {
       <Details spot={spot}/>
-      if desk.tally.missed.has(spot) { <ExcuseForm key={spot.label()} spot={spot}/> }
+      if desk.tally.missed.has(spot) {
+        <ExcuseForm key={desk.building.label(spot)} spot={spot}/>
+      }
       if desk.tally.excused.has(spot) {
         <button on.click={desk.adjust(:excuse([spot], none))}>"Count as missed"</button>
       }
@@ -31,7 +33,7 @@ view Details(spot: Spot) {
       <svg viewBox="0 0 34 24" aria-hidden="true">
         <Glass status={desk.tally.status(spot)} times_logged={@times}/>
       </svg>
-      <span class="place">{spot.label()}</span>
+      <span class="place">{desk.building.label(spot)}</span>
       <small>{desk.building.office_name(spot) else ""}</small>
     </h2>
     <p class="verdict">{verdict(spot, @times)}</p>
