@@ -1,6 +1,6 @@
 import json
 import test_tabs { BrowserTab, css, open_tab }
-import ./rules/helpers { small_job }
+import ./rules/helpers { quay_house, small_job }
 import ./rules/job { Job, Pasted }
 import ./sample
 
@@ -9,6 +9,10 @@ pub fn open_job(order: Str, log: Str) -> BrowserTab { open_pasted(small_job(orde
 
 pub fn open_marlowe(order: Str, log: Str) -> BrowserTab {
   open_pasted(Pasted { ..sample.marlowe_house, order, log })
+}
+
+pub fn open_quay(order: Str, log: Str) -> BrowserTab {
+  open_pasted(Pasted { plan: quay_house, order, log })
 }
 
 pub fn open_pasted(pasted: Pasted) -> BrowserTab {

@@ -1,12 +1,12 @@
 // Reads a line of the crew's log, such as "Drop 4: roof to 1, skip 6 (window open)".
-import ../rules/building { Building, Spot }
+import ../rules/building { Building, Drop, Spot }
 import ./fillers { check_for_dots, check_for_fraction, check_for_reversal }
 import ./notes { check_notes, notes_in }
 import ./phrase { Phrase, Span, Unreadable, floors_in, needs_colon }
 import ./tokens { Token, tokens_as_written }
 
 // One trip down the rope. Its floors stay as they were written, since "all" means other floors
-// once it has been slid to a taller column.
+// once it has been slid to a taller drop.
 pub data Descent {
   noted_drop: Int,
   floors: List<Span>,
@@ -17,13 +17,16 @@ pub data Descent {
 }
 
 // What the descent logs if it was made at this drop. Floors that are given by number are logged
-// even where there's no window, which is a sign that the drop is wrong.
-pub fn Descent.logged_at(self, drop: Int, building: Building) -> List<Spot> {
-  building.floors.map(floor => Spot { floor, column: drop }).filter(spot => {
-    is_window = building.has_window(spot)
-    not @skips_floor(spot.floor)
-      and @floors.any(span => span.has(spot.floor) and (is_window or span.ends().size == 2))
-  })
+// even where the drop has no window, which is a sign that the drop is wrong.
+pub fn Descent.logged_at(self, drop: Drop, building: Building) -> List<Spot> {
+  building.floors.flat_map(floor => @logged_on(floor, drop, building))
+}
+
+fn Descent.logged_on(self, floor: Int, drop: Drop, building: Building) -> List<Spot> {
+  if @skips_floor(floor) or not @floors.any(span => span.has(floor)) { return [] }
+  windows = drop.spots_on(floor).filter(spot => building.has_window(spot))
+  is_numbered = @floors.any(span => span.has(floor) and span.ends().size == 2)
+  if windows.is_empty() and is_numbered { drop.spots_on(floor) } else { windows }
 }
 
 pub fn Descent.skips_floor(self, floor: Int) -> Bool { @skips.any(span => span.has(floor)) }
@@ -84,18 +87,30 @@ fn read_drops(edit phrase: Phrase, building: Building) -> List<Int> {
     }
   }
 
+  if building.lists_drops() and heading[0].says_column() {
+    fail Unreadable {
+      why: "A column isn't a drop in this building. Start with the drop's number, as in “Drop 3: 9-1”.",
+    }
+  }
+
   var drops = Set<Int>()
   for span in spans {
     [first, last] = span.ends() else fail Unreadable { why: "Give the drops by number." }
-    if not building.can_hang_rope(last) {
-      fail Unreadable { why: "This building has no drop {last}." }
+    check_drop(last, building)
+    for drop in first..=last {
+      check_drop(drop, building)
+      drops.add(drop)
     }
-
-    for drop in first..=last { drops.add(drop) }
   }
 
   phrase.pass([:colon, :pause, :comma])
   drops.keys()
+}
+
+fn check_drop(number: Int, building: Building) {
+  if building.drop(number) is none {
+    fail Unreadable { why: "This building has no drop {number}." }
+  }
 }
 
 fn may_run_into_floors(heading: [Token], after: Phrase) -> Bool {

@@ -5,9 +5,15 @@ import ./plan { read_plan }
 // Drop 1 has floors 1 to 3, and drops 2 and 3 go up to 6. There's no floor 4.
 fn tower() -> Building { read_plan("1-3: 1-3\n5-6: 2-3").building }
 
-// Writes each spot as its drop and then its floor, so 25 is drop 2, floor 5.
+fn spots_logged(line: Str, building: Building) -> List<Spot> {
+  read_log_line(line, building).flat_map(it => {
+    it.logged_at(building.drop(it.noted_drop) else panic("It's a drop."), building)
+  })
+}
+
+// Writes each spot as its column and then its floor, so 25 is column 2, floor 5.
 fn logged(line: Str) -> List<Int> {
-  spots = read_log_line(line, tower()).flat_map(it => it.logged_at(it.noted_drop, tower()))
+  spots = spots_logged(line, tower())
   spots.map(spot => spot.column * 10 + spot.floor)
 }
 
@@ -81,9 +87,7 @@ test "whatever a line says, it logs no window twice" (picks: List<u8>) {
 
 const marlowe = read_plan(sample.marlowe_house.plan).building
 
-fn logged_on_marlowe(line: Str) -> List<Int> {
-  codes(read_log_line(line, marlowe).flat_map(it => it.logged_at(it.noted_drop, marlowe)))
-}
+fn logged_on_marlowe(line: Str) -> List<Int> { codes(spots_logged(line, marlowe)) }
 
 expect logged_on_marlowe("Drop 5: 6 of 9 done") fails Unreadable {
   why: "“6 of 9” says how many, but not which. Give the floors, as in “9-4”.",
@@ -288,3 +292,30 @@ test "several dots between floors are refused, however the floors are written" {
 expect logged_on_marlowe(
   each("Drop 5... 9, 1", "Drop 5: 9. 1...", "D5: fl. 9. Fl. 1", "4 Jan... 9:30 D5: 9, 1 (2... 3)")
 ) == [51, 59]
+
+// Floor 2 has no window in column 2, and floor 3 has none in columns 1 to 3. There's no drop 3.
+const rigged = read_plan("""
+  1: 1-6
+  2: 1, 3-6
+  3: 4-6
+  Drops 1-2: columns 1-6
+  Drop 4: columns 3-4
+  """).building
+
+fn logged_on_rigged(line: Str) -> List<Int> { codes(spots_logged(line, rigged)) }
+
+test logged_on_rigged {
+  "Drop 1: all"         => [11, 12, 21, 31, 32]
+  "Drop 1: 2"           => [12, 32]
+  "Drop 1: 3"           => [13, 23, 33]
+  "Drop 4: 3-1, skip 2" => [31, 41, 43]
+}
+
+test "a line can't be read if it names a drop that isn't listed, or calls one a column" {
+  (line, drop) = each(("Drop 3", 3), ("Drops 2-4", 3), ("Drops 1, 5", 5), ("Drop 0", 0))
+  expect logged_on_rigged("{line}: all") fails Unreadable {
+    why: "This building has no drop {drop}.",
+  }
+
+  expect logged_on_rigged(each("Col 1: all", "Tue columns 1-2 done")) fails Unreadable { .. }
+}

@@ -26,8 +26,8 @@ pub data Drop { number: Int, first_column: Int, last_column: Int }
 
 pub fn Drop.reaches(self, column: Int) -> Bool { @first_column <= column <= @last_column }
 
-pub fn Drop.columns(self) -> List<Int> {
-  List.filled_by(@last_column - @first_column + 1, i => @first_column + i)
+pub fn Drop.spots_on(self, floor: Int) -> List<Spot> {
+  List.filled_by(@last_column - @first_column + 1, i => Spot { floor, column: @first_column + i })
 }
 
 pub type Building {
@@ -103,8 +103,34 @@ pub fn Building.ground_floor(self) -> Int {
   if @floors.has(0) { 0 } else { 1 }
 }
 
-// A rope may hang just past either edge, since an end drop can be noted one column over too.
-pub fn Building.can_hang_rope(self, drop: Int) -> Bool { 0 <= drop <= @column_count + 1 }
+// Everywhere that a rope can hang, from the left. With none listed, each column is a drop, and
+// there's one just past either edge, since an end drop can be noted one column over too.
+pub fn Building.drops(self) -> List<Drop> {
+  if @lists_drops() { @listed_drops } else { List.filled_by(@column_count + 2, column_drop) }
+}
+
+fn column_drop(column: Int) -> Drop {
+  Drop { number: column, first_column: column, last_column: column }
+}
+
+pub fn Building.drop(self, number: Int) -> Drop? {
+  claim if result is some(drop) { drop.number == number and @drops().has(drop) }
+  claim if result is none {
+    every drop in @drops() { drop.number != number }
+  }
+
+  if @lists_drops() {
+    return @listed_drops.first_where(drop => drop.number == number)
+  }
+
+  if 0 <= number <= @column_count + 1 { column_drop(number) } else { none }
+}
+
+// The drop that's so many places to the right, or to the left if that's negative.
+pub fn Building.drop_beside(self, drop: Drop, distance: Int) -> Drop? {
+  drops = @drops()
+  drops.get((try drops.find(drop)) + distance)
+}
 
 // Returns the nearest window in one direction, passing over any blank wall.
 pub fn Building.next_window(self, from: Spot, up: Int, right: Int) -> Spot? {

@@ -23,7 +23,8 @@ pub fn prompts_for(lists: Lists, review: Review, adjustments: Adjustments) -> Li
       or any prompt in result { prompt.step is :check_notes(notes) and notes.has(note) }
   }
 
-  var prompts = suggest_slides(review, lists.building).map(it => slide_prompt(it, review))
+  var prompts =
+    suggest_slides(review, lists.building).map(it => slide_prompt(it, review, lists.building))
   for document in Document.all {
     for problem in document.problems_in(lists) {
       prompts.push(Prompt {
@@ -36,7 +37,7 @@ pub fn prompts_for(lists: Lists, review: Review, adjustments: Adjustments) -> Li
 
   for strip in review.strips.filter(it => it.is_astray()) {
     prompts.push(Prompt {
-      headline: "Drop {strip.drop} is logged where there's no window.",
+      headline: "Drop {strip.drop.number} is logged where there's no window.",
       detail: strip.id.line.words,
       step: :show_line(:log, strip.line_number),
     })
@@ -85,12 +86,12 @@ fn note_headline(notes: [Note], review: Review, building: Building) -> Text {
   "Line {first.line_number} of the {first.side.name} has a note."
 }
 
-fn slide_prompt(suggestion: Suggestion, review: Review) -> Prompt {
-  drops = suggestion.strips.map(strip => strip.drop).sorted()
-  (first, last) = (drops[0], drops[drops.size - 1])
-  subject = if first < last {
-    "Drops {first}–{last} look"
-  } else if review.strips.count(strip => strip.drop == first) > drops.size {
+fn slide_prompt(suggestion: Suggestion, review: Review, building: Building) -> Prompt {
+  drops = Set.of(suggestion.strips.map(strip => strip.drop.number)).keys().sorted()
+  first = drops[0]
+  subject = if drops.size > 1 {
+    "Drops {runs_of(drops)} look"
+  } else if review.strips.count(strip => strip.drop.number == first) > suggestion.strips.size {
     "Drop {first}, on line {suggestion.strips.map(it => "{it.line_number}").join(" and ")}, looks"
   } else {
     "Drop {first} looks"
@@ -98,7 +99,7 @@ fn slide_prompt(suggestion: Suggestion, review: Review) -> Prompt {
 
   direction = if suggestion.distance < 0 { "left" } else { "right" }
   Prompt {
-    headline: "{subject} one column over.",
+    headline: "{subject} one {if building.lists_drops() { "drop" } else { "column" }} over.",
     detail: "A slide to the {direction} would clear {suggestion.cleared} mismatches.",
     step: :slide(suggestion),
   }

@@ -153,7 +153,7 @@ fn check_job(requests: [Request], trips: [Trip], excuses: [(Floor, Drop)]) {
   var adjustments = Adjustments {}.after(:excuse(excused, "Scaffold"))
   for at, trip in trips {
     distance = Int(trip.slid_to else continue) - trip.drop
-    adjustments.apply(slide(as_noted.strips_on(at + 1), distance))
+    adjustments.apply(slide(as_noted.strips_on(at + 1), distance, lists.building))
   }
 
   review = reconcile(lists, adjustments)

@@ -2,25 +2,26 @@
 import ../notation/crew_log { Descent }
 import ../notation/phrase { Span }
 import ./adjustments { Adjustments, DescentId }
-import ./building { Building, Spot }
+import ./building { Building, Drop, Spot }
 import ./lists { Lists }
 import ./return_visit { drops_to_catch, no_visit_has_fewer_drops }
 import ./tally { Tally }
 
-// A descent in its place on the facade. Its strays are floors that it logs where there's no window.
+// A descent in its place on the facade. Its strays are its whole width on each floor that it logs
+// where there's no window.
 pub data Strip {
   id: DescentId,
   line_number: Int,
   descent: Descent,
-  drop: Int,
+  drop: Drop,
   windows: List<Spot> = [],
   strays: List<Spot> = [],
 }
 
 // Whether a descent that's made at this drop cleans a window at this spot.
-spec fn cleans(descent: Descent, drop: Int, spot: Spot, building: Building) -> Bool {
+spec fn cleans(descent: Descent, drop: Drop, spot: Spot, building: Building) -> Bool {
   building.has_window(spot)
-    and spot.column == drop
+    and drop.first_column <= spot.column <= drop.last_column
     and is_among(spot.floor, descent.floors)
     and not is_among(spot.floor, descent.skips)
 }
@@ -31,7 +32,7 @@ spec fn is_among(floor: Int, spans: [Span]) -> Bool {
   }
 }
 
-pub fn Strip.hung_at(self, drop: Int, building: Building) -> Strip {
+pub fn Strip.hung_at(self, drop: Drop, building: Building) -> Strip {
   claim every spot: Spot {
     result.windows.has(spot) == cleans(@descent, drop, spot, building)
   }
@@ -45,10 +46,10 @@ pub fn Strip.hung_at(self, drop: Int, building: Building) -> Strip {
 }
 
 pub fn Strip.skips(self, spot: Spot) -> Bool {
-  spot.column == @drop and @descent.skips_floor(spot.floor)
+  @drop.reaches(spot.column) and @descent.skips_floor(spot.floor)
 }
 
-pub fn Strip.is_slid(self) -> Bool { @drop != @id.noted_drop }
+pub fn Strip.is_slid(self) -> Bool { @drop.number != @id.noted_drop }
 
 pub fn Strip.is_astray(self) -> Bool { @windows.is_empty() or not @strays.is_empty() }
 
@@ -93,12 +94,20 @@ pub fn reconcile(lists: Lists, adjustments: Adjustments) -> Review {
   // Each hangs where it was noted, unless its own slide moves it, and cleans what its line says.
   claim every strip in result.strips {
     strip.id.noted_drop == strip.descent.noted_drop
-      and strip.drop == drop_of(strip.id, adjustments.slides, lists.building)
+      and strip.drop.number == drop_of(strip.id, adjustments.slides, lists.building)
+      and lists.building.drops().has(strip.drop)
   }
 
   claim every strip in result.strips {
     strip.windows.all_distinct(spot => spot) and every spot: Spot {
       strip.windows.has(spot) == cleans(strip.descent, strip.drop, spot, lists.building)
+    }
+  }
+
+  // A descent never cleans outside the columns of the drop where it hangs.
+  claim every strip in result.strips {
+    every spot in strip.windows {
+      strip.drop.first_column <= spot.column <= strip.drop.last_column
     }
   }
 
@@ -119,8 +128,8 @@ pub fn reconcile(lists: Lists, adjustments: Adjustments) -> Review {
 }
 
 spec fn drop_of(id: DescentId, slides: Map<DescentId, Int>, building: Building) -> Int {
-  if slides.get(id) is some(drop) and 0 <= drop <= building.column_count + 1 {
-    drop
+  if slides.get(id) is some(number) and building.drops().any(drop => drop.number == number) {
+    number
   } else {
     id.noted_drop
   }
@@ -131,10 +140,22 @@ fn hang_strips(lists: Lists, slides: Map<DescentId, Int>) -> List<Strip> {
     id = DescentId { line: line.id, noted_drop: descent.noted_drop }
     slid_to = slides.get(id) else id.noted_drop
 
-    // The building may have been made narrower since the slide.
-    drop = if lists.building.can_hang_rope(slid_to) { slid_to } else { id.noted_drop }
-    Strip { id, line_number: line.number, descent, drop }.hung_at(drop, lists.building)
+    // The building may have lost that drop since the slide.
+    strip_at(id, line.number, descent, lists.building.drop(slid_to), lists.building)
   }))
+}
+
+// The descent hangs where it was noted, unless it has been slid.
+pub fn strip_at(
+  id: DescentId,
+  line_number: Int,
+  descent: Descent,
+  slid_to: Drop?,
+  building: Building,
+) -> Strip {
+  drop =
+    slid_to else building.drop(id.noted_drop) else panic("A line with no such drop isn't read.")
+  Strip { id, line_number, descent, drop }.hung_at(drop, building)
 }
 
 pub fn Review.strips_on(self, line_number: Int) -> List<Strip> {

@@ -1,7 +1,8 @@
 import ../sample
-import ./helpers { codes, small_lists }
+import ./helpers { codes, lists_of, quay_house, small_lists }
 import ./job { Job }
 import ./lists { read_lists }
+import ./ropes { can_slide, slide }
 
 fn sliding(lists: Lists, strip: Int, drop: Int) -> Adjustments {
   Adjustments { slides: Map.of_pairs([(reconcile(lists, Adjustments {}).strips[strip].id, drop)]) }
@@ -34,20 +35,20 @@ test "floors with no window are neither billed nor extra" {
 test "a slide stays with its own line, even among twins and when lines are added above" {
   slid = sliding(small_lists("", "D2 all\nD2 all"), 1, 3)
   review = reconcile(small_lists("", "D5 all\nD2 all\nD2 all"), slid)
-  expect review.strips.map(strip => strip.drop) == [5, 2, 3]
+  expect review.strips.map(strip => strip.drop.number) == [5, 2, 3]
 }
 
 test "a slide to a drop that the building no longer has is ignored" {
   lists = small_lists("", "D2 all")
-  expect reconcile(lists, sliding(lists, 0, 9)).strips[0].drop == 2
+  expect reconcile(lists, sliding(lists, 0, 9)).strips[0].drop.number == 2
 }
 
 type Floor = Int where 1 <= it <= 2
-type Drop = Int where 1 <= it <= 5
+type Column = Int where 1 <= it <= 5
 
 test "lists that are written out and read back match a plain count" (
-  asked: List<(Floor, Drop)>,
-  done: List<(Floor, Drop)>,
+  asked: List<(Floor, Column)>,
+  done: List<(Floor, Column)>,
 ) {
   order = asked.map(((floor, drop)) => "Floor {floor}: window {drop}").join("\n")
   log = done.map(((floor, drop)) => "Drop {drop}: {floor}").join("\n")
@@ -63,4 +64,42 @@ test "lists that are written out and read back match a plain count" (
       expect tally.logged_twice.has(spot) == (times > 1)
     }
   }
+}
+
+test "a descent cleans every window in its drop's columns" {
+  log = "Drops 1-2: all\nDrop 3: 4-2"
+  tally = reconcile(lists_of(quay_house, "Floors 1-4 except stairs", log), Adjustments {}).tally
+  expect (tally.to_bill(), tally.missed.size) == (30, 14)
+  expect codes(tally.extra.keys()) == [72, 73, 74]
+}
+
+test "a floor is logged where there's no window only if none of the drop's columns has one" {
+  plan = "{sample.marlowe_house.plan}\nDrops 1-5: columns 1-15"
+  review = reconcile(lists_of(plan, "Floors 1-9", "Drop 2: 9-7\nDrop 1: 7-5"), Adjustments {})
+  expect review.tally.to_bill() == 12
+  expect review.strips.map(strip => strip.is_astray()) == [false, true]
+  expect codes(review.strips[1].strays) == [17, 27, 37]
+}
+
+const out_of_order =
+  "Drop 1: columns 2-7\nDrop 2: columns 5-8\nDrop 3: columns 1-4\nFloor 1: Acme 1-8"
+
+test "a slide goes to the next listed drop and takes its columns, as far as the end ones" {
+  lists = lists_of(out_of_order, "Floor 1: all", "Drop 3: all")
+  var adjustments = Adjustments {}
+  for (number, columns) in [(3, "1234"), (1, "234567"), (2, "5678")] {
+    strips = reconcile(lists, adjustments).strips
+    expect strips[0].drop.number == number
+    expect strips[0].windows.map(spot => "{spot.column}").join("") == columns
+    expect can_slide(strips, -1, lists.building) == (number != 3)
+    expect can_slide(strips, 1, lists.building) == (number != 2)
+    if number != 2 { adjustments.apply(slide(strips, 1, lists.building)) }
+  }
+}
+
+test "a slide remembers its drop's number, and doesn't apply while that's unlisted" {
+  slid = sliding(lists_of(out_of_order, "", "Drop 3: all"), 0, 1)
+  (other, cleaned) = each(("Drop 1: column 8", 81), ("Drop 2: column 8", 11))
+  lists = lists_of("1: 1-8\nDrop 3: column 1\n{other}", "Floor 1", "Drop 3: all")
+  expect codes(reconcile(lists, slid).tally.cleaned.keys()) == [cleaned]
 }

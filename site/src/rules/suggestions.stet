@@ -1,16 +1,16 @@
-// Spots drops that seem to have been noted one column over.
-import ./building { Building, Spot }
+// Spots drops that seem to have been noted one place over.
+import ./building { Building, Drop, Spot }
 import ./review { Review, Strip }
-import ./ropes { can_slide, ropes_of }
+import ./ropes { can_slide, destination, ropes_of }
 import ./tally { Tally }
 
 // `cleared` is how many fewer windows would be missed, extra, logged twice or not there at all.
-pub data Suggestion { strips: List<Strip>, distance: Int, cleared: Int }
+pub data Suggestion { strips: List<Strip>, distance: Int, destinations: Set<Drop>, cleared: Int }
 
-// The best comes first. No two move the same descent, or fill the same column.
+// The best comes first. No two move the same descent, or fill the same drop.
 pub fn suggest_slides(review: Review, building: Building) -> List<Suggestion> {
   times = review.times_logged()
-  var found = candidates(review.strips).flat_map(strips => {
+  var found = candidates(review.strips, building).flat_map(strips => {
     [-1, 1].filter_map(distance => judge(strips, distance, review.tally, times, building))
   })
 
@@ -25,13 +25,13 @@ pub fn suggest_slides(review: Review, building: Building) -> List<Suggestion> {
 }
 
 // A wrong number may be on a whole drop or one of its lines, or carry on through the next drops.
-fn candidates(strips: [Strip]) -> List<List<Strip>> {
-  columns = strips.group_by(strip => strip.drop)
-  drops = List.filled_by((columns.keys().max() else 0) + 1, drop => drop)
-  runs = drops.split_where(drop => not columns.has(drop)).filter(run => run.size > 1)
+fn candidates(strips: [Strip], building: Building) -> List<List<Strip>> {
+  hanging = strips.group_by(strip => strip.drop)
+  drops = building.drops()
+  runs = drops.split_where(drop => not hanging.has(drop)).filter(run => run.size > 1)
   shared_ropes = ropes_of(strips).filter(rope => rope.strips.size > 1)
 
-  var groups = runs.map(run => run.flat_map(drop => columns[drop]))
+  var groups = runs.map(run => run.flat_map(drop => hanging[drop]))
   for rope in shared_ropes { groups.push(rope.strips) }
   for strip in reverse strips { groups.push([strip]) }
   groups
@@ -45,7 +45,7 @@ fn judge(
   building: Building,
 ) -> Suggestion? {
   if not can_slide(strips, distance, building) { return none }
-  moved = strips.map(strip => strip.hung_at(strip.drop + distance, building))
+  moved = strips.map(strip => strip.hung_at(destination(strip, distance, building), building))
   var cleared =
     strips.sum(strip => Int(strip.strays.size)) - moved.sum(strip => Int(strip.strays.size))
   var caught = 0
@@ -64,7 +64,8 @@ fn judge(
   // A slide raises the bill, so it has to explain most of a drop and not just a window or two.
   longest = moved.map(strip => strip.windows.size).max() else 0
   if caught < 2 or caught * 2 <= longest or cleared < caught { return none }
-  Suggestion { strips: strips.list(), distance, cleared }
+  destinations = Set.of(moved.map(strip => strip.drop))
+  Suggestion { strips: strips.list(), distance, destinations, cleared }
 }
 
 // How many more times each window is logged after a move.
@@ -82,5 +83,6 @@ fn mismatches(spot: Spot, times: Int, tally: Tally) -> Int {
 }
 
 fn are_rivals(a: Suggestion, b: Suggestion) -> Bool {
-  a.strips.any(x => b.strips.any(y => x.id == y.id or x.drop + a.distance == y.drop + b.distance))
+  a.strips.any(x => b.strips.any(y => x.id == y.id))
+    or a.destinations.any(drop => b.destinations.has(drop))
 }

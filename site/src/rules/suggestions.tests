@@ -33,7 +33,7 @@ test "a drop that was simply missed, or one stray window, isn't explained away" 
   expect suggested("", "").is_empty()
 }
 
-type Drop = Int where 0 <= it <= 6
+type Column = Int where 0 <= it <= 6
 
 fn count_mismatches(review: Review) -> Int {
   tally = review.tally
@@ -41,12 +41,15 @@ fn count_mismatches(review: Review) -> Int {
   tally.missed.size + tally.extra.size + tally.logged_twice.size + strays.size
 }
 
-test "a suggestion clears as many mismatches as it says" (drops: List<(Drop, Bool)>) {
+test "a suggestion clears as many mismatches as it says" (drops: List<(Column, Bool)>) {
   log = drops.first_items(5).map(((drop, is_all)) => "D{drop} {if is_all { "all" } else { "3-1" }}")
   lists = small_lists("Floors 1-4: all except Bolt", log.join("\n"))
   before = reconcile(lists, Adjustments {})
   for suggestion in suggest_slides(before, lists.building) {
-    after = reconcile(lists, Adjustments {}.after(slide(suggestion.strips, suggestion.distance)))
+    after = reconcile(
+      lists,
+      Adjustments {}.after(slide(suggestion.strips, suggestion.distance, lists.building)),
+    )
     expect count_mismatches(before) - count_mismatches(after) == suggestion.cleared
     expect after.tally.cleaned.has_all(before.tally.cleaned)
   }

@@ -36,8 +36,8 @@ pub fn describe_order(spots: [Spot], building: Building) -> Text {
 }
 
 pub fn describe_strip(strip: Strip, building: Building) -> Text {
-  place = if strip.is_slid() { "Slid to drop {strip.drop}" } else { "Drop {strip.drop}" }
-  var text = "{place}: {count_windows(strip.windows.size)}"
+  place = if strip.is_slid() { "Slid to drop" } else { "Drop" }
+  var text = "{place} {strip.drop.number}: {count_windows(strip.windows.size)}"
   if not strip.windows.is_empty() { text += " on {floors_of(strip.windows, building)}" }
   if not strip.strays.is_empty() {
     text += ", but there's none on {floors_of(strip.strays, building)}"

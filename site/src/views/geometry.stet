@@ -1,5 +1,5 @@
 // Where things are in the drawing, in its own units.
-import ../rules/building { Building, Spot }
+import ../rules/building { Building, Drop, Spot }
 
 pub const column_width = 48
 pub const row_height = 48
@@ -11,6 +11,11 @@ const side_margin = 12
 pub fn left_of(column: Int) -> Int { side_margin + column * column_width }
 
 pub fn middle_of(column: Int) -> Int { left_of(column) + column_width / 2 }
+
+// A rope hangs down the middle of its drop's columns.
+pub fn anchor_of(drop: Drop) -> Int {
+  (middle_of(drop.first_column) + middle_of(drop.last_column)) / 2
+}
 
 pub fn top_of(floor: Int, building: Building) -> Int {
   sky_height + building.floors.count(other => other > floor) * row_height

@@ -6,7 +6,7 @@ import ../notation/crew_log { read_log_line }
 import ../notation/lines { Fix, LineId }
 import ../notation/order { read_order_line }
 import ../rules/adjustments { DescentId, Side }
-import ../rules/review { Strip }
+import ../rules/review { Strip, strip_at }
 import ../rules/ropes { can_slide, slide }
 import ../rules/wording { describe_fix, describe_order, describe_strip }
 
@@ -69,7 +69,7 @@ fn meaning(side: Side, line: LineId, words: Str) -> Text {
 
   strips = read_log_line(words, building).map(descent => {
     id = DescentId { line, noted_drop: descent.noted_drop }
-    Strip { id, line_number: 0, descent, drop: id.noted_drop }.hung_at(id.noted_drop, building)
+    strip_at(id, 0, descent, none, building)
   })
 
   strips.map(strip => describe_strip(strip, building)).join(". ")
@@ -84,7 +84,7 @@ pub view SlideTools(strips: List<Strip>) {
         class="small icon"
         aria-label={label}
         disabled={not can_slide(strips, distance, desk.building)}
-        on.click={desk.adjust(slide(strips, distance))}
+        on.click={desk.adjust(slide(strips, distance, desk.building))}
       >
         <Icon name={if distance < 0 { icons.arrow_left } else { icons.arrow_right }}/>
       </button>

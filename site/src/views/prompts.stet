@@ -12,7 +12,7 @@ live checks = prompts_for(desk.lists, desk.settled_review, desk.adjustments)
 
 fn take_step(step: Step) {
   match step {
-    :slide(suggestion) => desk.adjust(slide(suggestion.strips, suggestion.distance))
+    :slide(suggestion) => desk.adjust(slide(suggestion.strips, suggestion.distance, desk.building))
     :show_line(:plan, _) => editor.open(:plan)
     :show_line(:order, number) => selection.show_line(:order, number)
     :show_line(:log, number) => selection.show_line(:log, number)

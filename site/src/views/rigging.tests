@@ -1,5 +1,5 @@
 import test_tabs { BrowserTab, css, open_tab }
-import ../page_helpers { bill, drawing, open_job, window_at }
+import ../page_helpers { bill, drawing, open_job, open_quay, window_at }
 
 with test_tabs
 
@@ -100,4 +100,21 @@ test "a slid rope and its tag are drawn over the new column" {
   expect pane.x < rope.x < pane.x + pane.width
   expect pane.y < rope.y + rope.height < pane.y + pane.height
   expect face.x < rope.x < face.x + face.width
+}
+
+test "a tag is dragged to the nearest listed drop, and no further than the end ones" {
+  tab = open_quay("Floors 1-4: Bolt", "Drop 2: all")
+  tab.resize(1400, 900)
+  tab.hover(tag)
+  tab.pointer_down()
+  for (column, drop, billed) in [(6, 2, 0), (7, 3, 8), (1, 1, 0), (12, 4, 12)] {
+    tab.hover(window_at(4, column))
+    expect tab.attribute(tag, "aria-valuenow") == "{drop}" and bill(tab) == "{billed} to bill"
+  }
+
+  tab.pointer_up()
+  tab.press_in(tag, "right")
+  expect tab.is_visible("Slid to drop 4: 12 windows on floors 4–1")
+  tab.click(css("#line-log-1 .line"))
+  expect tab.is_disabled("Slide right") and tab.is_enabled("Slide left")
 }
