@@ -5,7 +5,7 @@ import ./adjustments { Adjustments, DescentId }
 import ./building { Building, Drop, Spot }
 import ./lists { Lists }
 import ./return_visit { drops_to_catch, no_visit_has_fewer_drops }
-import ./tally { Tally }
+import ./tally { Pass, Tally, is_logged }
 
 // A descent in its place on the facade. Its strays are its whole width on each floor that it logs
 // where there's no window.
@@ -56,14 +56,24 @@ pub fn Strip.is_astray(self) -> Bool { @windows.is_empty() or not @strays.is_emp
 pub type Review { pub readonly strips: List<Strip>, pub readonly tally: Tally }
   // The tally is of these strips, and of no others.
   claim every spot: Spot {
-    (@tally.cleaned.has(spot) or @tally.extra.has(spot)) == (passes_over(@strips, spot) > 0)
+    (@tally.cleaned.has(spot) or @tally.extra.has(spot)) == is_logged(spot, passes_of(@strips))
   }
   claim every spot: Spot {
-    @tally.logged_twice.has(spot) == (passes_over(@strips, spot) > 1)
+    @tally.logged_twice.has(spot) == (any drop: Int { passes_over(@strips, drop, spot) > 1 })
   }
 
-spec fn passes_over(strips: [Strip], spot: Spot) -> Int {
-  strips.flat_map(strip => strip.windows).count(it => it == spot)
+pub fn passes_of(strips: [Strip]) -> List<Pass> {
+  claim every pass: Pass {
+    result.has(pass) == (any strip in strips {
+      strip.drop.number == pass.drop and strip.windows.has(pass.spot)
+    })
+  }
+
+  strips.flat_map(strip => strip.windows.map(spot => Pass { drop: strip.drop.number, spot }))
+}
+
+spec fn passes_over(strips: [Strip], drop: Int, spot: Spot) -> Int {
+  passes_of(strips).count(it => it == Pass { drop, spot })
 }
 
 pub fn reconcile(lists: Lists, adjustments: Adjustments) -> Review {
@@ -123,8 +133,7 @@ pub fn reconcile(lists: Lists, adjustments: Adjustments) -> Review {
 
   strips = hang_strips(lists, adjustments.slides)
   ordered = lists.order.flat_map(line => line.items())
-  logged = strips.flat_map(strip => strip.windows)
-  Review { strips, tally: Tally(ordered, logged, adjustments.excuses) }
+  Review { strips, tally: Tally(ordered, passes_of(strips), adjustments.excuses) }
 }
 
 spec fn drop_of(id: DescentId, slides: Map<DescentId, Int>, building: Building) -> Int {
@@ -168,17 +177,35 @@ pub fn Review.skip_note(self, spot: Spot) -> Text? {
   skipping.first_where(strip => not strip.descent.skip_note.is_blank())?.descent.skip_note
 }
 
+// The most times that any one drop has cleaned each window.
 pub fn Review.times_logged(self) -> Map<Spot, Int> {
-  claim every spot: Spot { (result.get(spot) else 0) == passes_over(@strips, spot) }
+  claim every spot: Spot {
+    every drop: Int {
+      passes_over(@strips, drop, spot) <= (result.get(spot) else 0)
+    }
+  }
+
+  claim every spot, times in result {
+    any drop: Int { passes_over(@strips, drop, spot) == times }
+  }
 
   // The drawing marks a repeat on just the windows that the totals count as logged twice.
   claim every spot: Spot {
     ((result.get(spot) else 0) > 1) == @tally.logged_twice.has(spot)
   }
 
-  var times = Map<Spot, Int>()
-  for spot in @strips.flat_map(strip => strip.windows) { times.increment(spot) }
-  times
+  var most = Map<Spot, Int>()
+  for pass, times in @pass_counts() {
+    if times > (most.get(pass.spot) else 0) { most[pass.spot] = times }
+  }
+
+  most
+}
+
+pub fn Review.pass_counts(self) -> Map<Pass, Int> {
+  var counts = Map<Pass, Int>()
+  for pass in passes_of(@strips) { counts.increment(pass) }
+  counts
 }
 
 pub fn Review.return_drops(self) -> List<Int> {

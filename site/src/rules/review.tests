@@ -103,3 +103,16 @@ test "a slide remembers its drop's number, and doesn't apply while that's unlist
   lists = lists_of("1: 1-8\nDrop 3: column 1\n{other}", "Floor 1", "Drop 3: all")
   expect codes(reconcile(lists, slid).tally.cleaned.keys()) == [cleaned]
 }
+
+test "a window is logged twice only by one drop, as slid, and its badge gives the most by any" {
+  plan = "Floors 1-2: Acme 1-5\nDrop 1: columns 1-3\nDrop 2: columns 3-5"
+  once = reconcile(lists_of(plan, "Floors 1-2", "Drops 1-2: all"), Adjustments {})
+  expect once.tally.to_bill() == 10 and once.tally.logged_twice.is_empty()
+  expect once.times_logged().all((_, times) => times == 1)
+
+  lists = lists_of(plan, "Floors 1-2", "Drops 1-2: all\nDrop 2: 1")
+  again = reconcile(lists, Adjustments {})
+  expect again.tally.to_bill() == 10 and codes(again.tally.logged_twice.keys()) == [31, 41, 51]
+  expect again.times_logged()[Spot { floor: 1, column: 3 }] == 2
+  expect codes(reconcile(lists, sliding(lists, 2, 1)).tally.logged_twice.keys()) == [11, 21, 31]
+}

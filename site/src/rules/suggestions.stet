@@ -1,17 +1,17 @@
 // Spots drops that seem to have been noted one place over.
 import ./building { Building, Drop, Spot }
-import ./review { Review, Strip }
+import ./review { Review, Strip, passes_of }
 import ./ropes { can_slide, destination, ropes_of }
-import ./tally { Tally }
+import ./tally { Pass, Tally }
 
 // `cleared` is how many fewer windows would be missed, extra, logged twice or not there at all.
 pub data Suggestion { strips: List<Strip>, distance: Int, destinations: Set<Drop>, cleared: Int }
 
 // The best comes first. No two move the same descent, or fill the same drop.
 pub fn suggest_slides(review: Review, building: Building) -> List<Suggestion> {
-  times = review.times_logged()
+  coverage = Coverage.of(review)
   var found = candidates(review.strips, building).flat_map(strips => {
-    [-1, 1].filter_map(distance => judge(strips, distance, review.tally, times, building))
+    [-1, 1].filter_map(distance => judge(strips, distance, review.tally, coverage, building))
   })
 
   found.sort_by(it => (-it.cleared, it.strips.size))
@@ -41,7 +41,7 @@ fn judge(
   strips: [Strip],
   distance: Int,
   tally: Tally,
-  times: Map<Spot, Int>,
+  coverage: Coverage,
   building: Building,
 ) -> Suggestion? {
   if not can_slide(strips, distance, building) { return none }
@@ -49,37 +49,84 @@ fn judge(
   var cleared =
     strips.sum(strip => Int(strip.strays.size)) - moved.sum(strip => Int(strip.strays.size))
   var caught = 0
-  for spot, difference in differences(strips, moved) {
-    before = times.get(spot) else 0
-    if tally.cleaned.has(spot) and before + difference == 0 {
+  covers = coverage.after(differences(strips, moved))
+  for spot, after in covers {
+    if tally.cleaned.has(spot) and after.drops == 0 {
       // A skipped floor moves with its drop, but no other window may be left dirty.
       if not moved.any(strip => strip.skips(spot)) { return none }
       caught -= 1
     }
 
     if tally.missed.has(spot) { caught += 1 }
-    cleared += mismatches(spot, before, tally) - mismatches(spot, before + difference, tally)
+    cleared += mismatches(spot, coverage.at(spot), tally) - mismatches(spot, after, tally)
   }
 
+  // A drop whose neighbors cover it can move and leave nothing dirty, but that's no sign of a slip.
+  if not strips.any(strip => looks_misplaced(strip, tally, covers)) { return none }
+
   // A slide raises the bill, so it has to explain most of a drop and not just a window or two.
-  longest = moved.map(strip => strip.windows.size).max() else 0
+  // Windows that it shares with the drop that it left, or with another that's logged, say nothing.
+  var longest = 0
+  for at, strip in moved {
+    telling = strip.windows.count(
+      spot => not strips[at].drop.reaches(spot.column) and covers[spot].drops == 1
+    )
+    longest = max(longest, telling)
+  }
+
   if caught < 2 or caught * 2 <= longest or cleared < caught { return none }
   destinations = Set.of(moved.map(strip => strip.drop))
   Suggestion { strips: strips.list(), distance, destinations, cleared }
 }
 
-// How many more times each window is logged after a move.
-fn differences(before: [Strip], after: [Strip]) -> Map<Spot, Int> {
-  var changes = Map<Spot, Int>()
-  for spot in before.flat_map(strip => strip.windows) { changes.get_or_insert(spot, 0) -= 1 }
-  for spot in after.flat_map(strip => strip.windows) { changes.get_or_insert(spot, 0) += 1 }
+fn looks_misplaced(strip: Strip, tally: Tally, after: Map<Spot, Cover>) -> Bool {
+  strip.is_astray() or strip.windows.any(spot => {
+    tally.logged_twice.has(spot) or (tally.extra.has(spot) and after[spot].drops == 0)
+  })
+}
+
+// How many more times each pass is logged after a move.
+fn differences(before: [Strip], after: [Strip]) -> Map<Pass, Int> {
+  var changes = Map<Pass, Int>()
+  for pass in passes_of(before) { changes.get_or_insert(pass, 0) -= 1 }
+  for pass in passes_of(after) { changes.get_or_insert(pass, 0) += 1 }
   changes
 }
 
-fn mismatches(spot: Spot, times: Int, tally: Tally) -> Int {
-  is_extra = times > 0 and not tally.ordered.has(spot)
-  is_missed = times == 0 and tally.ordered.has(spot) and not tally.excused.has(spot)
-  [is_missed, is_extra, times > 1].count(is_so => is_so)
+// How many drops clean a window, and how many of those do so more than once.
+data Cover { drops: Int = 0, repeaters: Int = 0 }
+
+type Coverage { times: Map<Pass, Int> = Map(), covers: Map<Spot, Cover> = Map() }
+
+fn Coverage.of(review: Review) -> Coverage {
+  times = review.pass_counts()
+  Coverage { covers: Coverage {}.after(times), times }
+}
+
+fn Coverage.at(self, spot: Spot) -> Cover { @covers.get(spot) else Cover {} }
+
+// Returns the new cover of just the windows that the changes touch.
+fn Coverage.after(self, changes: Map<Pass, Int>) -> Map<Spot, Cover> {
+  var covers = Map<Spot, Cover>()
+  for pass, change in changes {
+    before = @times.get(pass) else 0
+    edit cover = covers.get_or_insert(pass.spot, @at(pass.spot))
+    cover.drops += crossing(before, before + change, 0)
+    cover.repeaters += crossing(before, before + change, 1)
+  }
+
+  covers
+}
+
+// Gives 1 if a count rises past the level, and -1 if it falls back to it.
+fn crossing(before: Int, after: Int, level: Int) -> Int {
+  if before <= level < after { 1 } else if after <= level < before { -1 } else { 0 }
+}
+
+fn mismatches(spot: Spot, cover: Cover, tally: Tally) -> Int {
+  is_extra = cover.drops > 0 and not tally.ordered.has(spot)
+  is_missed = cover.drops == 0 and tally.ordered.has(spot) and not tally.excused.has(spot)
+  [is_missed, is_extra, cover.repeaters > 0].count(is_so => is_so)
 }
 
 fn are_rivals(a: Suggestion, b: Suggestion) -> Bool {

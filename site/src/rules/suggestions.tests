@@ -1,11 +1,16 @@
 import ./adjustments { Adjustments }
-import ./helpers { small_lists }
+import ./helpers { lists_of, small_job }
+import ./lists { Lists }
 import ./review { reconcile }
 import ./ropes { slide }
 
+fn rigged_lists(order: Str, log: Str, drops: Str) -> Lists {
+  lists_of("{small_job(order, log).plan}\n{drops}", order, log)
+}
+
 // Each is the log's lines that would move, how far, and how many mismatches that clears.
-fn suggested(order: Str, log: Str) -> List<(List<Int>, Int, Int)> {
-  lists = small_lists(order, log)
+fn suggested(order: Str, log: Str, drops: Str = "") -> List<(List<Int>, Int, Int)> {
+  lists = rigged_lists(order, log, drops)
   found = suggest_slides(reconcile(lists, Adjustments {}), lists.building)
   found.map(it => (it.strips.map(strip => strip.line_number), it.distance, it.cleared))
 }
@@ -33,6 +38,25 @@ test "a drop that was simply missed, or one stray window, isn't explained away" 
   expect suggested("", "").is_empty()
 }
 
+test "a slide to a listed drop is suggested, however much the two overlap" {
+  (drops, cleared) = each(
+    ("Drop 1: columns 1-2\nDrop 2: columns 3-4", 8),
+    ("Drop 1: columns 1-2\nDrop 2: columns 2-3", 6),
+    ("Drop 1: columns 1-4\nDrop 2: columns 2-5", 10),
+  )
+  expect suggested("Floors 1-2", "D1 2-1\nD1 2-1", drops: drops) == [([2], 1, cleared)]
+}
+
+test "a miscount carries on through drops that hang side by side, whatever their numbers" {
+  drops = "Drop 7: column 1\nDrop 2: columns 2-3\nDrop 9: columns 4-5"
+  expect suggested("Floors 1-2: windows 2-5", "D7 2-1\nD2 2-1", drops: drops) == [([1, 2], 1, 6)]
+}
+
+test "drops that overlap on purpose aren't slid apart" {
+  drops = "Drop 1: columns 1-3\nDrop 2: columns 2-4\nDrop 3: columns 3-5"
+  expect suggested("Floors 1-2", "D1 2-1\nD2 2-1", drops: drops).is_empty()
+}
+
 type Column = Int where 0 <= it <= 6
 
 fn count_mismatches(review: Review) -> Int {
@@ -43,7 +67,8 @@ fn count_mismatches(review: Review) -> Int {
 
 test "a suggestion clears as many mismatches as it says" (drops: List<(Column, Bool)>) {
   log = drops.first_items(5).map(((drop, is_all)) => "D{drop} {if is_all { "all" } else { "3-1" }}")
-  lists = small_lists("Floors 1-4: all except Bolt", log.join("\n"))
+  listed = each("", "Drops 1-2: columns 1-4\nDrops 3-4: columns 2-5\nDrop 5: columns 2-4")
+  lists = rigged_lists("Floors 1-4: all except Bolt", log.join("\n"), listed)
   before = reconcile(lists, Adjustments {})
   for suggestion in suggest_slides(before, lists.building) {
     after = reconcile(

@@ -3,6 +3,13 @@ import ./building { Spot }
 
 pub type Reason = Text where not it.is_blank(), "Give a reason."
 
+// A window is cleaned from the drop that has this number.
+pub data Pass { drop: Int, spot: Spot }
+
+pub spec fn is_logged(spot: Spot, passes: [Pass]) -> Bool {
+  any pass in passes { pass.spot == spot }
+}
+
 pub type Tally {
   pub readonly ordered: Set<Spot>,
   pub readonly cleaned: Set<Spot>,
@@ -24,24 +31,26 @@ pub type Tally {
   claim every spot in @logged_twice { @cleaned.has(spot) or @extra.has(spot) }
 
 // Either list may name a window any number of times.
-pub fn Tally.new(ordered: [Spot], logged: [Spot], excuses: Map<Spot, Reason>) -> Tally {
+pub fn Tally.new(ordered: [Spot], logged: [Pass], excuses: Map<Spot, Reason>) -> Tally {
   claim every spot: Spot { result.ordered.has(spot) == ordered.has(spot) }
   claim every spot: Spot {
-    result.cleaned.has(spot) == (ordered.has(spot) and logged.has(spot))
+    result.cleaned.has(spot) == (ordered.has(spot) and is_logged(spot, logged))
   }
 
   claim every spot: Spot {
-    result.extra.has(spot) == (logged.has(spot) and not ordered.has(spot))
+    result.extra.has(spot) == (is_logged(spot, logged) and not ordered.has(spot))
   }
 
+  // Neighbors overlap on purpose, so it takes two passes from one drop.
   claim every spot: Spot {
-    result.logged_twice.has(spot) == (logged.count(it => it == spot) > 1)
+    result.logged_twice.has(spot)
+      == (any drop: Int { logged.count(it => it == Pass { drop, spot }) > 1 })
   }
 
   claim every spot, reason in result.excused { excuses.get(spot) == reason }
   claim every spot in result.missed { not excuses.has(spot) }
 
-  (wanted, done) = (Set.of(ordered), Set.of(logged))
+  (wanted, done) = (Set.of(ordered), Set.of(logged.map(pass => pass.spot)))
   var cleaned = Set<Spot>(), missed = Set<Spot>(), excused = Map<Spot, Reason>()
   for spot in wanted {
     invariant cleaned.size + missed.size + excused.size + _rest.size() == wanted.size
@@ -63,20 +72,23 @@ pub fn Tally.new(ordered: [Spot], logged: [Spot], excuses: Map<Spot, Reason>) ->
   Tally { ordered: wanted, cleaned, missed, excused, extra, logged_twice: repeats(logged) }
 }
 
-fn repeats(spots: [Spot]) -> Set<Spot> {
-  claim every spot: Spot { result.has(spot) == (spots.count(it => it == spot) > 1) }
+fn repeats(passes: [Pass]) -> Set<Spot> {
+  claim every spot: Spot {
+    result.has(spot) == (any drop: Int { passes.count(it => it == Pass { drop, spot }) > 1 })
+  }
 
-  var seen = Set<Spot>(), repeated = Set<Spot>()
-  for at, spot in spots {
-    invariant every other: Spot {
-      seen.has(other) == (spots[..at].count(it => it == other) > 0)
+  var seen = Set<Pass>(), repeated = Set<Spot>()
+  for at, pass in passes {
+    invariant every other: Pass {
+      seen.has(other) == (passes[..at].count(it => it == other) > 0)
     }
 
-    invariant every other: Spot {
-      repeated.has(other) == (spots[..at].count(it => it == other) > 1)
+    invariant every spot: Spot {
+      repeated.has(spot)
+        == (any drop: Int { passes[..at].count(it => it == Pass { drop, spot }) > 1 })
     }
 
-    if not seen.add(spot) { repeated.add(spot) }
+    if not seen.add(pass) { repeated.add(pass.spot) }
   }
 
   repeated
@@ -89,14 +101,15 @@ pub fn Tally.to_bill(self) -> Int {
   @cleaned.size
 }
 
-// Two logs that name the same windows give the same bill, however often each names them.
+// Two logs that name the same windows give the same bill, however often each names them, and
+// from whichever drops.
 pub proof fn cleaning_twice_bills_once(
   ordered: [Spot],
-  log: [Spot],
-  other_log: [Spot],
+  log: [Pass],
+  other_log: [Pass],
   excuses: Map<Spot, Reason>,
 ) {
-  require every spot: Spot { log.has(spot) == other_log.has(spot) }
+  require every spot: Spot { is_logged(spot, log) == is_logged(spot, other_log) }
   claim Tally(ordered, log, excuses).to_bill() == Tally(ordered, other_log, excuses).to_bill()
 
   // Each bill's windows are all on the other, so neither can be the longer.

@@ -3,7 +3,11 @@ fn at(column: Int) -> Spot { Spot { floor: 1, column } }
 test "each window gets one status, and repeats count once" {
   var excuses = Map<Spot, Reason>()
   for column in [1, 3, 5] { excuses[at(column)] = "Scaffold" }
-  tally = Tally([at(1), at(1), at(2), at(3)], [at(1), at(1), at(4), at(4)], excuses)
+  tally = Tally(
+    [at(1), at(1), at(2), at(3)],
+    [1, 1, 4, 4].map(it => Pass { drop: it, spot: at(it) }),
+    excuses,
+  )
 
   statuses = [1, 2, 3, 4, 5].map(column => tally.status(at(column)))
   expect statuses == [:cleaned, :missed, :excused, :extra, :unlisted]

@@ -1,5 +1,5 @@
 import test_tabs { BrowserTab, css, open_tab }
-import ../page_helpers { bill, open_job, open_marlowe, open_pasted, paste_list, totals }
+import ../page_helpers { bill, open_job, open_marlowe, open_pasted, open_quay, paste_list, totals }
 import ../rules/job { Pasted }
 import ../sample { marlowe_house }
 
@@ -124,4 +124,17 @@ test "a dismissed note is asked about afresh on a new line, or an edited one" {
 
   paste_list(tab, "log", "Drop 4: 8-7 (Sam)")
   expect tab.texts(css("#adjustments .badge")) == ["No longer applies"]
+}
+
+test "one of two lines with the same listed drop is slid to the next, and that's undone" {
+  tab = open_quay("Floors 1-4", "Drop 1: all\nDrop 2: all\nDrop 2: 4-1\nDrop 4: all")
+  before = "36 to bill, 48 ordered, 36 cleaned, 12 missed, 0 excused, 0 extra, 12 logged twice"
+  expect totals(tab) == before
+  expect prompt(tab)
+    == "Drop 2, on line 3, looks one drop over. A slide to the right would clear 24 mismatches."
+  tab.click("Slide it")
+  expect totals(tab)
+    == "48 to bill, 48 ordered, 48 cleaned, 0 missed, 0 excused, 0 extra, 0 logged twice"
+  tab.click("Undo")
+  expect totals(tab) == before
 }
