@@ -11,6 +11,8 @@ pub data Descent {
   noted_drop: Int,
   floors: List<Span>,
   skips: List<Span>,
+  // The windows that the skip names, counted from the drop's left. With none, it takes them all.
+  skipped_places: List<Span>,
   skip_note: Text,
   // The line's notes, apart from the skip's reason.
   notes: List<Text>,
@@ -23,13 +25,35 @@ pub fn Descent.logged_at(self, drop: Drop, building: Building) -> List<Spot> {
 }
 
 fn Descent.logged_on(self, floor: Int, drop: Drop, building: Building) -> List<Spot> {
-  if @skips_floor(floor) or not @floors.any(span => span.has(floor)) { return [] }
-  windows = drop.spots_on(floor).filter(spot => building.has_window(spot))
+  if not @floors.any(span => span.has(floor)) { return [] }
+  windows = building.windows_at(floor, drop)
+  if not windows.is_empty() {
+    return windows.filter(spot => not @skips_window(spot, windows))
+  }
+
   is_numbered = @floors.any(span => span.has(floor) and span.ends().size == 2)
-  if windows.is_empty() and is_numbered { drop.spots_on(floor) } else { windows }
+  if is_numbered and not @skips_floor(floor) { drop.spots_on(floor) } else { [] }
 }
 
-pub fn Descent.skips_floor(self, floor: Int) -> Bool { @skips.any(span => span.has(floor)) }
+pub fn Descent.skipped_at(self, drop: Drop, building: Building) -> Set<Spot> {
+  Set.of(building.floors.filter(floor => @skips_floor(floor)).flat_map(floor => {
+    row = building.windows_at(floor, drop)
+    row.filter(spot => @skips_window(spot, row))
+  }))
+}
+
+fn Descent.skips_floor(self, floor: Int) -> Bool { @skips.any(span => span.has(floor)) }
+
+// `row` has the drop's windows on that floor.
+fn Descent.skips_window(self, window: Spot, row: [Spot]) -> Bool {
+  if not @skips_floor(window.floor) { return false }
+  if @skipped_places.is_empty() or @skipped_places.any(span => (span.high else 0) > row.size) {
+    return true
+  }
+
+  place = row.count(spot => spot.column <= window.column)
+  @skipped_places.any(span => span.has(place))
+}
 
 pub fn read_log_line(line: Str, building: Building) -> List<Descent> {
   // A drop that one line repeats is one descent, so it has one slide and isn't logged twice.
@@ -45,12 +69,18 @@ pub fn read_log_line(line: Str, building: Building) -> List<Descent> {
   is_about_floors = speaks_of_floors(phrase.rest())
   floors = read_cleaned_floors(edit phrase, building)
   skips = read_skips(edit phrase, building, floors)
+  skipped_places: List<Span> = if building.lists_drops() {
+    read_places(edit phrase, skips)
+  } else {
+    []
+  }
+
   if not phrase.is_over() { fail phrase.surprise("floors, or a note in brackets") }
   if not skips.is_empty() { check_for_reversal(tokens) }
   if drops.size > 1 and not is_about_floors { check_skips_arent_drops(skips, drops) }
 
   (skip_note, notes) = reason_and_other_notes(tokens)
-  drops.map(noted_drop => Descent { noted_drop, floors, skips, skip_note, notes })
+  drops.map(noted_drop => Descent { noted_drop, floors, skips, skipped_places, skip_note, notes })
 }
 
 // Only a date or a time may come before the drop, since other words could be "didn't do".
@@ -183,6 +213,33 @@ fn read_skips(edit phrase: Phrase, building: Building, cleaned: [Span]) -> List<
   }
 
   skips
+}
+
+// Reads the end of "skip 7 window 2", "skip 7 windows 1-2" or "skip 7 windows 1 and 3".
+fn read_places(edit phrase: Phrase, skips: [Span]) -> List<Span> {
+  if skips.is_empty() or not phrase.sees(:window) { return [] }
+  if skips.size > 1 or not skips[0].is_single() {
+    fail Unreadable { why: "Only a skip of one floor can name windows, as in “skip 7 window 2”." }
+  }
+
+  is_plural = phrase.sees_plural(:window)
+  phrase.advance(1)
+  are_numbers = phrase.rest().all(it => it.kind is :number | :through | :pause | :comma | :also)
+  var places: List<Span> = [phrase.span()]
+
+  // "Windows 2" alone may be a count. Once the plural is met, another number may be a floor.
+  if is_plural and places[0].is_single() {
+    phrase.pass([:comma, :also])
+    places.push(phrase.span())
+  }
+
+  if not are_numbers or not phrase.is_over() or places.any(span => span.has(0)) {
+    fail Unreadable {
+      why: "End the skip with its windows, as in “window 2”, “windows 1-2” or “windows 1 and 3”.",
+    }
+  }
+
+  places
 }
 
 // "9-1 except 6" and "all except floor 6" do, but "all except 6" doesn't.

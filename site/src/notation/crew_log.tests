@@ -319,3 +319,51 @@ test "a line can't be read if it names a drop that isn't listed, or calls one a 
 
   expect logged_on_rigged(each("Col 1: all", "Tue columns 1-2 done")) fails Unreadable { .. }
 }
+
+// Floor 1 has three windows in drop 1, and floor 2 has two, in columns 1 and 3.
+test "a skip's windows are counted along its floor from the drop's left, or else it takes them all" {
+  cases: List<(Text, List<Int>)> = [
+    ("1", [12, 32]),
+    ("1 window 2", [11, 12, 31, 32]),
+    ("floor 1, pane #2 (open)", [11, 12, 31, 32]),
+    ("1 windows 1-2", [12, 31, 32]),
+    ("1 W3 to 2", [11, 12, 32]),
+    ("1 windows 1 and 3", [12, 21, 32]),
+    ("1 windows 3, 1", [12, 21, 32]),
+    ("1 window 4", [12, 32]),
+    ("1 windows 2-4", [12, 32]),
+    ("2 window 2", [11, 12, 21, 31]),
+    ("2 window 3", [11, 21, 31]),
+  ]
+  (skip, cleaned) = each(cases)
+  expect logged_on_rigged("Drop 1: all, skip {skip}") == cleaned
+}
+
+expect logged_on_rigged("Drop 2: 1, skip 1 window 1") == [51, 61]
+expect logged_on_rigged("Drop 1: 3, skip 3 window 1").is_empty()
+
+test "only a skip of one floor names windows, and no floor can follow them" {
+  skip = each(
+    "3, 2 window 1",
+    "2-1 window 1",
+    "2 to roof window 1",
+    "window 1",
+    "2 window",
+    "2 windows",
+    "2 windows 2",
+    "2 window 0",
+    "2 window G",
+    "2 windows 1 to roof",
+    "2 window 1, 3",
+    "2 windows 1-2, 3",
+    "2 windows 1, floor 3",
+    "2 windows 1, 2, 3",
+    "2 window 1, 1 window 2",
+    "2 window 1 of 3",
+    "2 windows 1... 3",
+  )
+  expect logged_on_rigged("Drop 1: all, skip {skip}") fails Unreadable { .. }
+}
+
+expect logged_on_rigged("Drop 1: 2 window 1") fails Unreadable { .. }
+expect logged_on_marlowe("Drop 5: all, skip 7 window 1") fails Unreadable { .. }

@@ -96,6 +96,11 @@ pub fn Building.has_window(self, spot: Spot) -> Bool { @office_names.has(spot) }
 // In reading order, from the top left.
 pub fn Building.windows(self) -> List<Spot> { @offices.flat_map(office => office.windows()) }
 
+// From the left.
+pub fn Building.windows_at(self, floor: Int, drop: Drop) -> List<Spot> {
+  drop.spots_on(floor).filter(spot => @has_window(spot))
+}
+
 pub fn Building.office_name(self, spot: Spot) -> Text? { @office_names.get(spot) }
 
 // In a building that has no G, the ground floor is the first.

@@ -1,5 +1,6 @@
 // The three texts that can be pasted, and a guide to writing each.
 import ../notation/lines { Line }
+import ./building { Building }
 import ./job { Pasted }
 import ./lists { Lists }
 
@@ -44,7 +45,7 @@ fn problems<T>(lines: [Line<T>]) -> List<Problem> {
 }
 
 // Each is a line that fits the sample building, and what it means.
-pub fn Document.examples(self) -> List<(Text, Text)> {
+pub fn Document.examples(self, building: Building) -> List<(Text, Text)> {
   match self {
     :plan => [
       ("Floor 7: 701 Orchid 1-4, Stairs 5", "Each office, then the columns that it spans"),
@@ -70,6 +71,11 @@ pub fn Document.examples(self) -> List<(Text, Text)> {
       ("Tue D2-3 roof to ground", "Whole drops. “All” or “done” works too"),
       ("Drop 4 all, skip 7 (window open)", "A skipped floor, with the reason"),
       ("Drop 6: 9-1 (4 locked)", "A note to check. Floor 4 still counts as cleaned"),
-    ]
+    ] + skip_examples(building)
   }
+}
+
+fn skip_examples(building: Building) -> List<(Text, Text)> {
+  if not building.lists_drops() { return [] }
+  [("Drop 2 all, skip 7 windows 1-2", "Part of one floor, from the drop's left")]
 }

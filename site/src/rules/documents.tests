@@ -1,9 +1,10 @@
 import ../sample
-import ./job { Job }
+import ./job { Job, Pasted }
 import ./lists { read_lists }
 
 test "every example in the guide can be read" (document: Document) {
-  text = document.examples().map(example => example.0).join("\n")
-  lists = read_lists(Job(document.replaced_in(sample.marlowe_house, text)))
-  expect document.problems_in(lists).is_empty()
+  plan = sample.marlowe_house.plan + each("", "\nDrops 1-15: columns 1-15")
+  pasted = Pasted { ..sample.marlowe_house, plan }
+  text = document.examples(read_lists(Job(pasted)).building).map(example => example.0).join("\n")
+  expect document.problems_in(read_lists(Job(document.replaced_in(pasted, text)))).is_empty()
 }

@@ -16,6 +16,7 @@ pub data Strip {
   drop: Drop,
   windows: List<Spot> = [],
   strays: List<Spot> = [],
+  skipped: Set<Spot> = Set(),
 }
 
 // Whether a descent that's made at this drop cleans a window at this spot.
@@ -23,12 +24,21 @@ spec fn cleans(descent: Descent, drop: Drop, spot: Spot, building: Building) -> 
   building.has_window(spot)
     and drop.first_column <= spot.column <= drop.last_column
     and is_among(spot.floor, descent.floors)
-    and not is_among(spot.floor, descent.skips)
+    and not (is_among(spot.floor, descent.skips)
+      and is_taken(descent.skipped_places, drop, spot, building))
 }
 
-spec fn is_among(floor: Int, spans: [Span]) -> Bool {
+// A skip takes the windows that it names, or them all if it names none, or one that isn't there.
+spec fn is_taken(places: [Span], drop: Drop, spot: Spot, building: Building) -> Bool {
+  row = building.windows_at(spot.floor, drop)
+  places.is_empty()
+    or (any span in places { span.high is some(high) and high > row.size })
+    or is_among(row.count(other => other.column <= spot.column), places)
+}
+
+spec fn is_among(number: Int, spans: [Span]) -> Bool {
   any span in spans {
-    not (span.low is some(low) and floor < low) and not (span.high is some(high) and floor > high)
+    not (span.low is some(low) and number < low) and not (span.high is some(high) and number > high)
   }
 }
 
@@ -42,12 +52,10 @@ pub fn Strip.hung_at(self, drop: Drop, building: Building) -> Strip {
   spots = @descent.logged_at(drop, building)
   windows = spots.filter(spot => building.has_window(spot))
   strays = spots.filter(spot => not building.has_window(spot))
-  Strip { ..self, drop, windows, strays }
+  Strip { ..self, drop, windows, strays, skipped: @descent.skipped_at(drop, building) }
 }
 
-pub fn Strip.skips(self, spot: Spot) -> Bool {
-  @drop.reaches(spot.column) and @descent.skips_floor(spot.floor)
-}
+pub fn Strip.skips(self, spot: Spot) -> Bool { @drop.reaches(spot.column) and @skipped.has(spot) }
 
 pub fn Strip.is_slid(self) -> Bool { @drop.number != @id.noted_drop }
 

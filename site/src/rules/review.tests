@@ -116,3 +116,16 @@ test "a window is logged twice only by one drop, as slid, and its badge gives th
   expect again.times_logged()[Spot { floor: 1, column: 3 }] == 2
   expect codes(reconcile(lists, sliding(lists, 2, 1)).tally.logged_twice.keys()) == [11, 21, 31]
 }
+
+fn billed_after_skipping(skip: Str) -> Int {
+  lists = lists_of(quay_house, "Floors 1-4", "Drop 2: all, skip {skip}")
+  reconcile(lists, Adjustments {}).tally.to_bill()
+}
+
+test billed_after_skipping {
+  "3 window 2"    => 11
+  "3 windows 1-2" => 10
+  "3"             => 9
+  "3 window 4"    => 9
+  "3, 2 window 1" => 0
+}

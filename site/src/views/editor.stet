@@ -92,7 +92,7 @@ view EditorDialog(document: Document) {
           if document == :plan and not @lists.building.floors.is_empty() {
             <Preview building={@lists.building}/>
           }
-          <Guide document={document}/>
+          <Guide document={document} building={@lists.building}/>
         </div>
       </div>
       if document != :plan { <CarryOver is_cleared={edit @clears_adjustments}/> }
@@ -133,9 +133,9 @@ view Problems(problems: List<Problem>) {
   </ul>
 }
 
-view Guide(document: Document) {
+view Guide(document: Document, building: Building) {
   <dl class="guide" aria-label="Examples">
-    for (example, meaning) in document.examples() key example {
+    for (example, meaning) in document.examples(building) key example {
       <dt>{example}</dt>
       <dd>{meaning}</dd>
     }

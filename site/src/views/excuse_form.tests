@@ -1,5 +1,5 @@
 import test_tabs
-import ../page_helpers { drawing, open_job, totals, window_at }
+import ../page_helpers { bill, drawing, open_job, open_quay, totals, window_at }
 
 with test_tabs
 
@@ -50,4 +50,20 @@ test "an excused window that turns out to be cleaned is counted only as cleaned"
   tab.press_in("Drop noted as 1", "right")
   expect totals(tab)
     == "1 to bill, 1 ordered, 1 cleaned, 0 missed, 0 excused, 0 extra, 0 logged twice"
+}
+
+test "a skip's reason is offered for just the window that it names, which moves with a slide" {
+  set_time_limit(120s)
+  tab = open_quay("Floors 1-4", "Drop 2: all, skip 3 window 2 (open)")
+  for skipped in [5, 8] {
+    expect bill(tab) == "11 to bill"
+    expect tab.is_visible("Floor 3, column {skipped} was skipped.")
+    expect not tab.is_visible("Next thing to check")
+    for column in [5, 8] {
+      tab.press_in(window_at(3, column), "enter")
+      expect tab.value("Reason") == if column == skipped { "open" } else { "" }
+    }
+
+    tab.press_in("Drop noted as 2", "right")
+  }
 }
