@@ -11,7 +11,7 @@ import ./wording { floors_of, runs_of }
 pub type Step =
   | slide(Suggestion)
   | show_line(Document, Int)
-  | show_window(Spot)
+  | show_windows(List<Spot>)
   | check_notes(List<Note>)
 
 pub data Prompt { headline: Text, detail: Text, step: Step }
@@ -21,6 +21,11 @@ pub fn prompts_for(lists: Lists, review: Review, adjustments: Adjustments) -> Li
   claim every note in notes_to_check(lists, review) {
     note.is_dismissed(adjustments)
       or any prompt in result { prompt.step is :check_notes(notes) and notes.has(note) }
+  }
+
+  // Nor while a missed window is out of reach.
+  claim every spot in review.return_visit(lists.building).out_of_reach {
+    any prompt in result { prompt.step is :show_windows(spots) and spots.has(spot) }
   }
 
   var prompts =
@@ -53,11 +58,22 @@ pub fn prompts_for(lists: Lists, review: Review, adjustments: Adjustments) -> Li
     prompts.push(Prompt {
       headline: "{lists.building.label(spot)} was skipped.",
       detail: "The crew wrote “{note}”.",
-      step: :show_window(spot),
+      step: :show_windows([spot]),
     })
   }
 
+  out_of_reach = review.return_visit(lists.building).out_of_reach
+  if not out_of_reach.is_empty() { prompts.push(reach_prompt(out_of_reach)) }
   prompts
+}
+
+fn reach_prompt(spots: List<Spot>) -> Prompt {
+  columns = Set.of(spots.map(spot => spot.column)).keys().sorted()
+  Prompt {
+    headline: "{spots.size.with_noun("missed window is", "missed windows are")} out of reach.",
+    detail: "No drop reaches {if columns.size == 1 { "column" } else { "columns" }} {runs_of(columns)}.",
+    step: :show_windows(spots),
+  }
 }
 
 fn note_prompt(notes: List<Note>, review: Review, building: Building) -> Prompt {

@@ -174,7 +174,7 @@ fn check_job(requests: [Request], trips: [Trip], excuses: [(Floor, Drop)]) {
   }
 
   expect review.tally.to_bill() == statuses.count(it => it == :cleaned)
-  expect review.return_drops() == return_drops
+  expect review.return_drops(lists.building) == return_drops
 
   rows = office_rows(review.tally, lists.building)
   expect rows.all(row => row.ordered == row.cleaned + row.missed + row.excused)
@@ -184,7 +184,7 @@ fn check_job(requests: [Request], trips: [Trip], excuses: [(Floor, Drop)]) {
   expect rows.sum(row => row.extra) == statuses.count(it => it == :extra)
 
   // A crew that follows the return visit's lines cleans the missed windows, and no others.
-  visit = return_lines(review, lists.building).join("\n")
+  visit = return_lines(review.return_visit(lists.building), lists.building).join("\n")
   caught = reconcile(read_lists(Job(Pasted { plan, log: visit })), Adjustments {}).tally.extra
   expect caught == review.tally.missed
 }

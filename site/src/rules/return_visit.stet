@@ -1,33 +1,105 @@
 // Plans the drops that would catch the missed windows.
-import ./building { Spot }
+import ./building { Drop, Spot }
 
-// Returns the drops from left to right.
-pub fn drops_to_catch(missed: [Spot]) -> List<Int> {
-  claim every spot in missed { result.has(spot.column) }
+// A drop of the visit, with the missed windows that it's to catch.
+pub data Stop { drop: Drop, windows: List<Spot> }
+
+pub data Visit { stops: List<Stop>, out_of_reach: List<Spot> }
+
+pub spec fn is_reached(spot: Spot, drops: [Drop]) -> Bool {
+  any drop in drops { drop.first_column <= spot.column <= drop.last_column }
+}
+
+pub fn plan_visit(missed: [Spot], drops: [Drop]) -> Visit {
+  claim result.stops.map(stop => stop.drop) == drops_to_catch(missed, drops)
+
+  // Every missed window is either caught or out of reach, and never both.
+  claim every spot in missed {
+    result.out_of_reach.has(spot) != (any stop in result.stops { stop.windows.has(spot) })
+  }
+
+  claim every spot: Spot {
+    result.out_of_reach.has(spot) == (missed.has(spot) and not is_reached(spot, drops))
+  }
+
+  // A missed window goes under the first of the visit's drops that reaches it, and no other.
+  claim every at in 0..result.stops.size {
+    every spot: Spot {
+      result.stops[at].windows.has(spot)
+        == (missed.has(spot)
+          and result.stops[at].drop.reaches(spot.column)
+          and every earlier in 0..at { not result.stops[earlier].drop.reaches(spot.column) })
+    }
+  }
 
   // The crew is never sent down a drop that has nothing to clean.
+  claim every stop in result.stops { not stop.windows.is_empty() }
+
+  var stops = List<Stop>(), left = missed.list()
+  for drop in drops_to_catch(missed, drops) {
+    stops.push(Stop { drop, windows: left.filter(spot => drop.reaches(spot.column)) })
+    left = left.filter(spot => not drop.reaches(spot.column))
+  }
+
+  Visit { stops, out_of_reach: left }
+}
+
+// Returns the drops by number.
+pub fn drops_to_catch(missed: [Spot], drops: [Drop]) -> List<Drop> {
+  claim every drop in result { drops.has(drop) }
+  claim every spot in missed { is_reached(spot, result) == is_reached(spot, drops) }
+
+  // Each has a missed window that none of the others reaches.
   claim every drop in result {
-    any spot in missed { spot.column == drop }
+    any spot in missed {
+      drop.reaches(spot.column)
+        and every other in result { other == drop or not other.reaches(spot.column) }
+    }
   }
 
   claim result.all_distinct(drop => drop)
+  claim every at in 1..result.size { result[at - 1].number <= result[at].number }
 
-  Set.of(missed.map(spot => spot.column)).keys().sorted()
+  pick_drops(missed, drops).map(pick => pick.drop).sorted_by(drop => drop.number)
 }
 
-pub proof fn no_visit_has_fewer_drops(missed: [Spot], other_visit: [Int]) {
-  require every spot in missed { other_visit.has(spot.column) }
-  claim drops_to_catch(missed).size <= other_visit.size
+// A drop, and the column that it was picked for.
+data Pick { drop: Drop, column: Int }
 
-  pigeonhole(drops_to_catch(missed), drop => drop, other_visit)
+// Goes from the left. For each missed column that isn't yet caught, it takes the drop that reaches
+// that one and goes furthest right.
+fn pick_drops(missed: [Spot], drops: [Drop]) -> List<Pick> {
+  claim every pick in result {
+    drops.has(pick.drop)
+      and pick.drop.reaches(pick.column)
+      and any spot in missed { spot.column == pick.column }
+  }
+
+  claim every spot in missed {
+    not is_reached(spot, drops) or any pick in result { pick.drop.reaches(spot.column) }
+  }
+
+  // No drop reaches two of these columns, which is why no visit can be shorter.
+  claim every later in 0..result.size {
+    every earlier in 0..later {
+      every drop in drops {
+        not (drop.reaches(result[earlier].column) and drop.reaches(result[later].column))
+      }
+    }
+  }
+
+  var picks = List<Pick>()
+  for column in Set.of(missed.map(spot => spot.column)).keys().sorted() {
+    if picks.any(pick => pick.drop.reaches(column)) { continue }
+    drop = drops.filter(it => it.reaches(column)).max_by(it => it.last_column) else continue
+    picks.push(Pick { drop, column })
+  }
+
+  picks
 }
 
-test "one drop catches every missed window in its column" {
-  missed = [
-    Spot { floor: 2, column: 7 },
-    Spot { floor: 2, column: 3 },
-    Spot { floor: 9, column: 7 },
-  ]
-  expect drops_to_catch(missed) == [3, 7]
-  expect drops_to_catch([]).is_empty()
+pub proof fn no_visit_has_fewer_drops(missed: [Spot], drops: [Drop], other_visit: [Drop]) {
+  require every drop in other_visit { drops.has(drop) }
+  require every spot in missed { not is_reached(spot, drops) or is_reached(spot, other_visit) }
+  claim drops_to_catch(missed, drops).size <= other_visit.size
 }

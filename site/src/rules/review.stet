@@ -4,7 +4,7 @@ import ../notation/phrase { Span }
 import ./adjustments { Adjustments, DescentId }
 import ./building { Building, Drop, Spot }
 import ./lists { Lists }
-import ./return_visit { drops_to_catch, no_visit_has_fewer_drops }
+import ./return_visit { Visit, drops_to_catch, is_reached, no_visit_has_fewer_drops, plan_visit }
 import ./tally { Pass, Tally, is_logged }
 
 // A descent in its place on the facade. Its strays are its whole width on each floor that it logs
@@ -216,23 +216,44 @@ pub fn Review.pass_counts(self) -> Map<Pass, Int> {
   counts
 }
 
-pub fn Review.return_drops(self) -> List<Int> {
-  // After the visit, nothing that was ordered is left without a cleaning or a reason.
-  claim every spot in @tally.ordered {
-    @tally.cleaned.has(spot) or @tally.excused.has(spot) or result.has(spot.column)
-  }
-
-  // The crew isn't sent back for a window that's cleaned, excused or not ordered.
-  claim every drop in result {
-    any spot in @tally.missed { spot.column == drop }
-  }
-
-  drops_to_catch(@tally.missed.keys())
+pub fn Review.return_drops(self, building: Building) -> List<Int> {
+  drops_to_catch(@tally.missed.keys(), building.drops()).map(drop => drop.number)
 }
 
-pub proof fn return_drops_are_fewest(review: Review, other_visit: [Int]) {
-  require every spot in review.tally.missed { other_visit.has(spot.column) }
-  claim review.return_drops().size <= other_visit.size
+pub fn Review.return_visit(self, building: Building) -> Visit {
+  claim result.stops.map(stop => stop.drop.number) == @return_drops(building)
 
-  no_visit_has_fewer_drops(review.tally.missed.keys(), other_visit)
+  // After the visit, nothing that was ordered is left without a cleaning or a reason, unless it's
+  // listed as out of reach.
+  claim every spot in @tally.ordered {
+    @tally.cleaned.has(spot)
+      or @tally.excused.has(spot)
+      or result.out_of_reach.has(spot) != (any stop in result.stops { stop.windows.has(spot) })
+  }
+
+  claim every spot: Spot {
+    result.out_of_reach.has(spot)
+      == (@tally.missed.has(spot) and not is_reached(spot, building.drops()))
+  }
+
+  // The crew isn't sent back for a window that's cleaned, excused or not ordered, nor down a drop
+  // that isn't there or can't reach it.
+  claim every stop in result.stops {
+    building.drops().has(stop.drop)
+      and not stop.windows.is_empty()
+      and every spot in stop.windows { @tally.missed.has(spot) and stop.drop.reaches(spot.column) }
+  }
+
+  plan_visit(@tally.missed.keys(), building.drops())
+}
+
+pub proof fn return_drops_are_fewest(review: Review, building: Building, other_visit: [Drop]) {
+  require every drop in other_visit { building.drops().has(drop) }
+  require every spot in review.tally.missed {
+    not is_reached(spot, building.drops()) or is_reached(spot, other_visit)
+  }
+
+  claim review.return_drops(building).size <= other_visit.size
+
+  no_visit_has_fewer_drops(review.tally.missed.keys(), building.drops(), other_visit)
 }

@@ -17,7 +17,7 @@ test "the sample adds up as it does by hand" {
   expect review.tally.missed.size == 1 + 8 + 2 + 5
   expect review.tally.extra.size == 8 + 2
   expect review.tally.to_bill() == 80
-  expect review.return_drops() == [4, 9, 13, 14]
+  expect review.return_drops(lists.building) == [4, 9, 13, 14]
 }
 
 test "“all” covers the column that a drop is slid to" {

@@ -4,6 +4,7 @@ import ./adjustments { Adjustments }
 import ./building { Building, floor_label }
 import ./lists { Lists }
 import ./note_checks { unchecked_notes }
+import ./return_visit { Visit }
 import ./review { Review }
 import ./tally { Tally }
 import ./wording { count_windows, floors_of }
@@ -37,10 +38,8 @@ pub fn office_rows(tally: Tally, building: Building) -> List<OfficeRow> {
 }
 
 // These are in the log's own notation, so they can be added to it once they're done.
-pub fn return_lines(review: Review, building: Building) -> List<Text> {
-  missed = review.tally.missed.keys()
-  review.return_drops()
-    .map(drop => "Drop {drop}: {floors_of(missed.filter(spot => spot.column == drop), building)}")
+pub fn return_lines(visit: Visit, building: Building) -> List<Text> {
+  visit.stops.map(stop => "Drop {stop.drop.number}: {floors_of(stop.windows, building)}")
 }
 
 pub fn caveats(lists: Lists, review: Review, adjustments: Adjustments) -> List<Text> {
@@ -64,6 +63,7 @@ pub fn summary(name: Str, lists: Lists, review: Review, adjustments: Adjustments
     {tally.ordered.size} ordered = {tally.cleaned.size} cleaned + {tally.missed.size} missed + {tally.excused.size} excused
     {tally.extra.size} extra, {tally.logged_twice.size} logged twice
     """
+  visit = review.return_visit(lists.building)
   ordered_rows = office_rows(tally, lists.building).filter(row => row.ordered > 0)
 
   parts: List<Text> = [
@@ -75,7 +75,8 @@ pub fn summary(name: Str, lists: Lists, review: Review, adjustments: Adjustments
       "Excused",
       tally.excused.map((spot, reason) => "{lists.building.label(spot)}: {reason}"),
     ),
-    section("Return visit", return_lines(review, lists.building)),
+    section("Return visit", return_lines(visit, lists.building)),
+    section("Out of reach", visit.out_of_reach.map(spot => lists.building.label(spot))),
   ]
   parts.filter(part => not part.is_blank()).join("\n\n")
 }

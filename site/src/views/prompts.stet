@@ -1,6 +1,7 @@
 // The strip above the facade, which offers the next thing to check.
 import icons { Icon }
 import ../desk
+import ../rules/building { Spot }
 import ../rules/checklist { Step, prompts_for }
 import ../rules/note_checks { Note, dismissal_of }
 import ../rules/ropes { slide }
@@ -16,7 +17,7 @@ fn take_step(step: Step) {
     :show_line(:plan, _) => editor.open(:plan)
     :show_line(:order, number) => selection.show_line(:order, number)
     :show_line(:log, number) => selection.show_line(:log, number)
-    :show_window(spot) => selection.select_window(spot)
+    :show_windows(spots) => show_next_window(spots)
     :check_notes(notes) => show_next(notes)
   }
 }
@@ -26,6 +27,11 @@ fn show_next(notes: [Note]) {
   shown = notes.find_last_where(note => selection.is_line(note.side, note.line)) else -1
   next = notes[(shown + 1) % notes.size]
   selection.show_line(next.side, next.line_number)
+}
+
+fn show_next_window(spots: [Spot]) {
+  shown = spots.find_where(spot => spot == selection.window) else -1
+  selection.select_window(spots[(shown + 1) % spots.size])
 }
 
 pub view Prompts() {
@@ -62,7 +68,7 @@ pub view Prompts() {
       <Icon name={icons.clipboard_paste}/>
       <Message headline="Paste both lists to begin." detail="They stay in this browser."/>
     } else {
-      drops = desk.review.return_drops().size.with_noun("drop", "drops")
+      drops = desk.review.return_drops(desk.building).size.with_noun("drop", "drops")
       <Icon name={icons.circle_check}/>
       <Message
         headline="Nothing more to check."

@@ -7,12 +7,14 @@ header, h2, h3, p { margin: 0 }
 .result p { font-size: 0.85rem }
 .to-bill { background: light-dark(#d5f7f0, #123d39) }
 .return-visit { background: var(--return-visit) }
+.out-of-reach { background: var(--destructive-soft) }
 ul { margin: 10px 0 0; padding: 0; list-style: none }
 li { margin: 0; padding: 6px 0; border-top: 1px solid #a5603c44; font: 0.85rem var(--font-pasted) }
 .flag { margin-right: -8px; padding: 2px 8px; border-radius: 1em; background: var(--glass); color: var(--mark) }
 
 @media screen {
   .offices { max-height: 32.5rem }
+  .out-of-reach ul { max-height: 14rem; overflow-y: auto }
 }
 
 /* On a phone the rows become cards, which need no frame. */

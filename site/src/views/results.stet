@@ -8,6 +8,7 @@ import ../rules/statement { caveats, office_rows, return_lines, summary }
 import ../rules/wording { count_windows }
 
 live tally = desk.settled_review.tally
+live planned = desk.settled_review.return_visit(desk.building)
 live warnings = caveats(desk.lists, desk.settled_review, desk.adjustments)
 
 action copy_summary() {
@@ -32,7 +33,7 @@ pub view Results() {
     </header>
     for warning in @warnings { <p class="alert warning">{warning}</p> }
     <div class="body">
-      <div class="stack"><Bill/><ReturnVisit/></div>
+      <div class="stack"><Bill/><ReturnVisit/><OutOfReach/></div>
       <Offices/>
     </div>
   </section>
@@ -47,21 +48,42 @@ view Bill() {
 }
 
 view ReturnVisit() {
-  live lines = return_lines(desk.settled_review, desk.building)
+  live lines = return_lines(@planned, desk.building)
+  live missed = count_windows(@tally.missed.size)
 
   <div class="result return-visit">
     <h3>"Return visit"</h3>
     if @lines.is_empty() {
       <strong>"No drops"</strong>
-      <p>"There are no missed windows to go back for."</p>
+      if @planned.out_of_reach.is_empty() {
+        <p>"There are no missed windows to go back for."</p>
+      } else {
+        <p>"No drop reaches the {@missed} missed."</p>
+      }
     } else {
       <strong>{@lines.size.with_noun("drop", "drops")}</strong>
-      <p>"The fewest that will catch the {count_windows(@tally.missed.size)} missed."</p>
+      caught = @tally.missed.size - @planned.out_of_reach.size
+      <p>
+        "The fewest that will catch {if caught < @tally.missed.size { "{caught} of " } else { "" }}the {@missed} missed."
+      </p>
       <ul>
         for line in @lines { <li>{line}</li> }
       </ul>
     }
   </div>
+}
+
+view OutOfReach() {
+  if not @planned.out_of_reach.is_empty() {
+    <div class="result out-of-reach">
+      <h3>"Out of reach"</h3>
+      <strong>{count_windows(@planned.out_of_reach.size)}</strong>
+      <p>"Each stays missed until it's excused."</p>
+      <ul tabindex="0" aria-label="Windows out of reach">
+        for i, spot in @planned.out_of_reach key i { <li>{desk.building.label(spot)}</li> }
+      </ul>
+    </div>
+  }
 }
 
 view Offices() {

@@ -1,5 +1,6 @@
 import test_tabs { BrowserTab, css }
-import ../page_helpers { open_job, open_marlowe, window_at }
+import ../page_helpers { open_job, open_marlowe, open_pasted, totals, window_at }
+import ../rules/job { Pasted }
 
 with test_tabs
 
@@ -99,4 +100,48 @@ test "a skip's reason is offered for its window, and only the note after it is u
   expect tab.is_visible("The crew wrote “Sam”.")
   tab.press_in(window_at(7, 4), "enter")
   expect tab.value("Reason") == "window open"
+}
+
+const short_rigged = "Floors 1-2: Acme 1-7\nDrops 1-2: columns 1-6"
+
+test "windows that no drop reaches are listed apart from the visit, as shown, copied and printed" {
+  tab = open_pasted(Pasted { plan: short_rigged, order: "Floors 1-2", log: "Drop 1: all" })
+  expect totals(tab).starts_with("6 to bill, 14 ordered, 6 cleaned, 8 missed")
+  expect tab.is_visible("The fewest that will catch 6 of the 8 windows missed.")
+  tab.click("Copy as text")
+  expect (tab.copied() else "").ends_with(
+    "Return visit\nDrop 2: floors 2–1\n\nOut of reach\nFloor 2, column 7\nFloor 1, column 7"
+  )
+
+  for is_printing in [false, true] {
+    tab.set_printing(is_printing)
+    expect tab.texts(css(".return-visit li")) == ["Drop 2: floors 2–1"]
+    expect tab.texts(css(".out-of-reach :is(h3, li)"))
+      == ["Out of reach", "Floor 2, column 7", "Floor 1, column 7"]
+  }
+}
+
+test "one prompt leads to each window that's out of reach, until they're all excused" {
+  set_time_limit(120s)
+  tab = open_pasted(Pasted { plan: short_rigged, order: "Floors 1-2", log: "Drops 1-2: all" })
+  expect totals(tab).starts_with("12 to bill, 14 ordered, 12 cleaned, 2 missed")
+  expect tab.texts(css(".returns, .return-visit p"))
+    == ["0 return drops", "No drop reaches the 2 windows missed."]
+  expect tab.texts(css(".prompts p"))
+    == ["2 missed windows are out of reach. No drop reaches column 7."]
+  expect not tab.is_visible("Next thing to check")
+  for floor in [2, 1, 2] {
+    tab.click("Show me")
+    expect tab.texts(css(".inspector .place")) == ["Floor {floor}, column 7"]
+  }
+
+  for headline in ["1 missed window is out of reach.", "Nothing more to check."] {
+    tab.click("Show me")
+    tab.type("Reason", "No anchor")
+    tab.click("Excuse")
+    expect tab.texts(css(".prompts strong")) == [headline]
+  }
+
+  expect tab.count(css(".out-of-reach")) == 0
+  expect tab.is_visible("There are no missed windows to go back for.")
 }

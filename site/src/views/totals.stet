@@ -4,7 +4,7 @@ import ../rules/tally { Status }
 import ./glass { Glass }
 
 pub view Totals() {
-  live drops = desk.review.return_drops().size
+  live drops = desk.review.return_drops(desk.building).size
 
   <section class="totals" aria-label="Totals">
     <div class="answers">
