@@ -12,14 +12,14 @@ const usual_reasons: List<Text> = [
   "Window left open", "Tenant declined", "No safe access", "Damaged glass",
 ]
 
-type Scope = window | office | drop
+data Scope { key name: Text, label: Text, windows: List<Spot> }
 
 var typed: Text? = none
-var chosen_scope = Scope.window
+var chosen_scope = "window"
 
 fn reset() {
   @typed = none
-  @chosen_scope = :window
+  @chosen_scope = "window"
 }
 
 task reset_for_each_window {
@@ -28,33 +28,45 @@ task reset_for_each_window {
   reset()
 }
 
-fn missed_in(scope: Scope, spot: Spot) -> List<Spot> {
+// The first is the window by itself.
+fn scopes_around(spot: Spot) -> List<Scope> {
   office = desk.building.office_name(spot)
-  desk.tally.missed.keys().filter(other => match scope {
-    :window => other == spot
-    :office => other.floor == spot.floor and desk.building.office_name(other) == office
-    :drop => other.column == spot.column
-  })
+  var wider: List<Scope> = [
+    missed(
+      "in this office",
+      it => it.floor == spot.floor and desk.building.office_name(it) == office,
+    ),
+  ]
+
+  drops = desk.building.drops().filter(drop => drop.reaches(spot.column))
+  if drops.is_empty() {
+    wider.push(missed("in this column", it => it.column == spot.column))
+  }
+
+  for drop in drops {
+    place = if drops.size == 1 { "on this drop" } else { "on drop {drop.number}" }
+    wider.push(missed(place, it => drop.reaches(it.column)))
+  }
+
+  alone: List<Scope> = [Scope { name: "window", label: "Just this window", windows: [spot] }]
+  alone + wider.filter(scope => scope.windows.size > 1)
 }
 
-fn describe(scope: Scope, count: Int) -> Text {
-  match scope {
-    :window => "Just this window"
-    :office => "{count} missed in this office"
-    :drop => "{count} missed on this drop"
-  }
+fn missed(place: Str, is_there: fn(Spot) -> Bool) -> Scope {
+  windows = desk.tally.missed.keys().filter(is_there)
+  Scope { name: place, label: "{windows.size} missed {place}", windows }
 }
 
 pub view ExcuseForm(spot: Spot) {
   live text = @typed else desk.review.skip_note(spot) else ""
-  live scopes = Scope.all.filter(it => it == :window or missed_in(it, spot).size > 1)
-  live scope = if @scopes.has(@chosen_scope) { @chosen_scope } else { Scope.window }
+  live scopes = scopes_around(spot)
+  live scope = @scopes.first_where(it => it.name == @chosen_scope) else @scopes[0]
   live reason = Reason.of(unicode.trim(@text))
   live known = Set.of(desk.tally.excused.map((_, used) => "{used}") + usual_reasons).keys()
 
   fn excuse() {
     if @reason is none { return }
-    desk.adjust(:excuse(missed_in(@scope, spot), @reason))
+    desk.adjust(:excuse(@scope.windows, @reason))
     reset()
   }
 
@@ -72,9 +84,9 @@ pub view ExcuseForm(spot: Spot) {
         view row(option) { {option} }
       </Combobox>
     </div>
-    <select aria-label="Windows to excuse" value={@scope} on.change={@chosen_scope = value}>
+    <select aria-label="Windows to excuse" value={@scope.name} on.change={@chosen_scope = value}>
       for option in @scopes {
-        <option value={option.name}>{describe(option, missed_in(option, spot).size)}</option>
+        <option value={option.name}>{option.label}</option>
       }
     </select>
     <button disabled={@reason is none}>"Excuse"</button>

@@ -1,5 +1,7 @@
-import test_tabs
-import ../page_helpers { bill, drawing, open_job, open_quay, totals, window_at }
+import test_tabs { css }
+import ../page_helpers { bill, drawing, open_job, open_pasted, open_quay, totals, window_at }
+import ../rules/helpers { small_job }
+import ../rules/job { Pasted }
 
 with test_tabs
 
@@ -66,4 +68,39 @@ test "a skip's reason is offered for just the window that it names, which moves 
 
     tab.press_in("Drop noted as 2", "right")
   }
+}
+
+test "all that's missed on a listed drop is excused in one step, or in a column that has none" {
+  set_time_limit(120s)
+  job = small_job("Floors 1-2", "")
+  tab = open_pasted(Pasted { ..job, plan: "{job.plan}\nDrop 1: columns 1-2\nDrop 7: columns 2-4" })
+  for (column, scope, row) in [
+    (1, "4 missed on this drop", "eemmm"),
+    (2, "6 missed on drop 7", "meeem"),
+    (5, "2 missed in this column", "mmmme"),
+  ] {
+    tab.press_in(window_at(1, column), "enter")
+    tab.type("Reason", "Scaffold")
+    tab.type("Windows to excuse", scope)
+    tab.click("Excuse")
+    expect drawing(tab)[2] == row and drawing(tab)[3] == row
+    tab.click("Undo")
+  }
+}
+
+test "an excuse stays with its window when the drops change, and is called by its column" {
+  set_time_limit(120s)
+  tab = open_job("Floor 1", "")
+  tab.press_in(window_at(1, 4), "enter")
+  tab.type("Reason", "Scaffold")
+  tab.click("Excuse")
+  tab.click("Building")
+  tab.type("Pasted text", "{small_job("", "").plan}\nDrop 4: columns 1-2")
+  tab.click("Use this building")
+  expect drawing(tab)[3] == "mmmem"
+  expect tab.name_of(window_at(1, 4)) == "Floor 1, column 4: Excused"
+  expect tab.texts(css(".inspector .place, #adjustments small"))
+    == ["Floor 1, column 4", "Floor 1, column 4"]
+  tab.click("Copy as text")
+  expect (tab.copied() else "").contains("Excused\nFloor 1, column 4: Scaffold")
 }
