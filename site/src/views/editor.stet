@@ -7,8 +7,9 @@ import ../rules/building { Building }
 import ../rules/documents { Document, Problem }
 import ../rules/job { Edit, Job, Pasted }
 import ../rules/lists { read_lists }
-import ./geometry { height_of, place_of, width_of }
+import ./geometry { place_of }
 import ./glass { Glass }
+import ./layout { Frame, lay_out }
 import ./scenery { Scenery }
 
 var open_document: Document? = none
@@ -144,14 +145,14 @@ view Guide(document: Document, building: Building) {
   </dl>
 }
 
+// This is the size that editor.css gives it.
+const preview_frame = Frame { width: 320.0, height: 208.0 }
+
 view Preview(building: Building) {
-  <svg
-    class="preview"
-    viewBox="0 0 {width_of(building)} {height_of(building)}"
-    role="img"
-    aria-label="Preview"
-  >
-    <Scenery building={building}/>
+  live layout = lay_out(building, [], preview_frame)
+
+  <svg class="preview" viewBox={@layout.view_box()} role="img" aria-label="Preview">
+    <Scenery building={building} layout={@layout}/>
     for i, spot in building.windows() key i {
       <g transform={place_of(spot, building)}><Glass status={:unlisted}/></g>
     }

@@ -1,9 +1,9 @@
 // The drawing of the building, with both lists laid over it.
-import extra/zoomable { Zoomable }
+import extra/zoomable { Zoom, Zoomable }
 import ../desk
 import ../rules/building { Spot }
 import ../selection
-import ./geometry { height_of, place_of, width_of }
+import ./geometry { place_of }
 import ./glass { Glass }
 import ./rigging { RopeLines, RopeTags }
 import ./scenery { Scenery }
@@ -16,12 +16,15 @@ live tab_stop: Spot? = if selection.window is some(spot) {
 }
 
 pub view Facade() {
-  (width, height) = (width_of(desk.building), height_of(desk.building))
+  var zoom = Zoom.new()
+  live scale = @zoom.scale
 
   <div class="facade">
-    <Zoomable label="Facade" fills={true}>
-      <svg viewBox="0 0 {width} {height}" role="group" aria-label="Windows">
-        <Scenery building={desk.building}><RopeLines/></Scenery>
+    <Zoomable label="Facade" fills={true} zoom={edit @zoom}>
+      <svg viewBox={rigging.fitted.view_box()} role="group" aria-label="Windows">
+        <Scenery building={desk.building} layout={rigging.fitted} zoom={@scale}>
+          <RopeLines/>
+        </Scenery>
         for spot in desk.building.windows() key (spot.floor, spot.column) {
           <FacadeWindow spot={spot}/>
         }

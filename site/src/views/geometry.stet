@@ -4,7 +4,6 @@ import ../rules/building { Building, Drop, Spot }
 pub const column_width = 48
 pub const row_height = 48
 pub const sky_height = 84
-const street_height = 40
 const side_margin = 12
 
 // There's a spare column on each side, for a rope that was noted past the edge.
@@ -24,8 +23,6 @@ pub fn top_of(floor: Int, building: Building) -> Int {
 pub fn street_level(building: Building) -> Int { sky_height + building.floors.size * row_height }
 
 pub fn width_of(building: Building) -> Int { left_of(building.column_count + 2) + side_margin }
-
-pub fn height_of(building: Building) -> Int { street_level(building) + street_height }
 
 // The transform that puts a pane of glass in its place.
 pub fn place_of(spot: Spot, building: Building) -> Text {

@@ -8,7 +8,7 @@
 .face { fill: var(--face); stroke: #27405c; stroke-width: 1.2 }
 .tag:hover .face, .tag:focus-visible .face { stroke: light-dark(#27405c, #ffe14d); stroke-width: 3 }
 .tag path { fill: none; stroke: var(--ink); stroke-width: 1.5; stroke-linecap: round; opacity: 0.6 }
-.tag text { fill: var(--ink); font-size: 13px; font-weight: 700; text-anchor: middle }
+.tag text { fill: var(--ink); font-weight: 700; text-anchor: middle }
 
 @media (prefers-reduced-motion: no-preference) {
   .rope, .tag { transition: translate 0.14s ease-out }

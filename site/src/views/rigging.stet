@@ -2,16 +2,20 @@
 import ../desk
 import ../rules/building { Drop }
 import ../rules/ropes { Rope, can_slide, ropes_of, slide }
-import ./geometry { anchor_of, column_width, middle_of, top_of }
+import ./geometry { anchor_of, middle_of, top_of }
+import ./layout { Extent, Frame, extent_at, free_lane, lay_out, level_of, type_size }
 
-const tag_level = 54
-const tag_spacing = 26
+// The least room that the drawing has on a screen of 1440 by 900, which is under a long prompt.
+const frame = Frame { width: 780.0, height: 540.0 }
 
 // This is past either end of the widest facade.
 const farthest_pull = 10_000
 
 // Ropes are grouped as they were before a drag, so the one that's held never merges with another.
 live ropes = ropes_of(desk.settled_review.strips)
+live stacked = @ropes.sorted_by(rope => (anchor_of(rope.drop), rope.noted_drop))
+pub live fitted = lay_out(desk.building, @stacked, frame)
+live rail_level = level_of(0, @fitted.size)
 live numbers = desk.building.drops().map(drop => drop.number)
 
 // After either of these, the tag may never hear that the pointer has let go.
@@ -29,13 +33,13 @@ pub view RopeLines() {
       class="rope"
       class.slid={strip.is_slid()}
       style.translate="{anchor_of(strip.drop)}px"
-      d="M0 {tag_level}V{top_of(lowest, desk.building) + 12}"
+      d="M0 {@rail_level}V{top_of(lowest, desk.building) + 12}"
     />
   }
 }
 
 pub view RopeTags() {
-  <path class="rail" d="M{middle_of(0)} {tag_level}H{middle_of(desk.building.column_count + 1)}"/>
+  <path class="rail" d="M{middle_of(0)} {@rail_level}H{middle_of(desk.building.column_count + 1)}"/>
   for rope in @ropes key (rope.strips[0].line_number, rope.noted_drop) { <Tag rope={rope}/> }
 }
 
@@ -43,11 +47,18 @@ fn shown_drop(rope: Rope) -> Drop {
   desk.review.strips.first_where(strip => strip.id == rope.strips[0].id)?.drop else rope.drop
 }
 
-// Tags over the same column are stacked, and closer together if there are many.
-fn level_of(rope: Rope, drop: Drop) -> Int {
-  stack = @ropes.filter(other => other.drop == drop and other != rope)
-  below = stack.count(other => rope.drop != drop or other.noted_drop < rope.noted_drop)
-  tag_level - below * min(tag_spacing, 42 / max(stack.size, 1))
+// A tag that's being dragged goes wherever the others leave room.
+fn lane_of(rope: Rope, drop: Drop) -> Int {
+  var others = List<(Extent, Int)>()
+  for at, other in @stacked {
+    if other.noted_drop != rope.noted_drop or other.drop != rope.drop {
+      others.push((extent_at(anchor_of(other.drop), @fitted.tag_width), @fitted.tag_lanes[at]))
+    } else if drop == rope.drop {
+      return @fitted.tag_lanes[at]
+    }
+  }
+
+  free_lane(extent_at(anchor_of(drop), @fitted.tag_width), others)
 }
 
 // How many drops over a rope lands, if it's pulled this far to the right in the drawing's units.
@@ -59,8 +70,8 @@ fn distance_to_nearest(from: Drop, pulled: F64) -> Int {
   distances.min_by(it => ((anchor_of(drops[start + it]) - aim).abs(), it.abs())) else 0
 }
 
-// Where the pointer took hold, and how wide a column is on the screen.
-data Grip { x: F64, column: F64 }
+// Where the pointer took hold, and how many pixels each of the drawing's units takes.
+data Grip { x: F64, scale: F64 }
 
 view Tag(rope: Rope) {
   var grip: Grip? = none
@@ -70,14 +81,14 @@ view Tag(rope: Rope) {
     // The picture would otherwise take this for the start of a pan.
     event.stop_propagation()
     if event.button != 0 or desk.is_trying { return }
-    @grip = Grip { x: event.client_x, column: event.width }
+    @grip = Grip { x: event.client_x, scale: event.width / @fitted.tag_width }
     desk.try_out(slide(rope.strips, 0, desk.building))
   }
 
   fn pull(event: PointerEvent) {
     held = @grip else return
     if not desk.is_trying { return }
-    pulled = (event.client_x - held.x) / held.column * F64(column_width)
+    pulled = (event.client_x - held.x) / held.scale
     desk.try_out(slide(rope.strips, distance_to_nearest(rope.drop, pulled), desk.building))
   }
 
@@ -97,7 +108,8 @@ view Tag(rope: Rope) {
   <g
     class="tag"
     class.slid={@drop.number != rope.noted_drop}
-    style.translate="{anchor_of(@drop)}px {level_of(rope, @drop)}px"
+    style.translate="{anchor_of(@drop)}px {level_of(lane_of(rope, @drop), @fitted.size)}px"
+    style.font-size="{type_size * @fitted.size}px"
     role="slider"
     tabindex="0"
     aria-label="Drop noted as {rope.noted_drop}"
@@ -113,9 +125,16 @@ view Tag(rope: Rope) {
     on.keydown.left={nudge(event, -1)}
     on.keydown.right={nudge(event, 1)}
   >
-    <rect class="reach" x={-column_width / 2} y="-13" width={column_width} height={tag_spacing}/>
-    <rect class="face" x="-21" y="-11" width="42" height="22" rx="11"/>
-    <path d="M-13-3l-3 3 3 3M13-3l3 3-3 3"/>
-    <text y="4.5">"{rope.noted_drop}"</text>
+    <g transform="scale({@fitted.size})">
+      width = @fitted.tag_width / @fitted.size
+      <rect class="reach" x={-width / 2.0} y="-12.5" width={width} height="25"/>
+      if @fitted.has_arrows {
+        <rect class="face" x="-21" y="-11" width="42" height="22" rx="11"/>
+        <path d="M-13-3l-3 3 3 3M13-3l3 3-3 3"/>
+      } else {
+        <rect class="face" x={0.5 - width / 2.0} y="-10" width={width - 1.0} height="20" rx="5"/>
+      }
+    </g>
+    <text y="0.35em">"{rope.noted_drop}"</text>
   </g>
 }

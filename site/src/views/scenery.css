@@ -14,7 +14,7 @@
   stroke-width: 2;
 }
 
-text { text-anchor: middle; font-size: 14px; font-weight: 700 }
+text { text-anchor: middle; font-weight: 700 }
 .drop-number { fill: #fff }
 .floor-number { fill: light-dark(#27405c, #c6d0ee) }
 

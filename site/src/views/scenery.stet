@@ -2,15 +2,17 @@
 import unicode
 import ../rules/building { Building, Office, floor_label }
 import ./geometry { column_width, left_of, middle_of, row_height, street_level, top_of, width_of }
+import ./layout { Layout, numbered_columns, numbered_floors, type_size }
 
 // The children are drawn over the walls, but under the offices' names.
-pub view Scenery(building: Building, children: view()) {
+pub view Scenery(building: Building, layout: Layout, zoom: F64 = 1.0, children: view()) {
   live tenants = Set.of(building.offices.map(office => office.name))
 
   <g aria-hidden="true">
     <Sky width={width_of(building)}/>
     <g transform="translate(0 {street_level(building)})"><Street building={building}/></g>
     for floor in building.floors { <Storey building={building} floor={floor}/> }
+    <Numbers building={building} size={max(layout.size / zoom, 1.0)}/>
     for i, office in building.offices key i {
       <rect
         class="paint-{(@tenants.position(office.name) else 0) % 5}"
@@ -38,6 +40,27 @@ fn frontage(office: Office) -> Int {
   (office.last_column - office.first_column + 1) * column_width
 }
 
+view Numbers(building: Building, size: F64) {
+  baseline = F64(street_level(building)) + 14.0 + 15.0 * size
+
+  <g style.font-size="{type_size * size}px">
+    for floor in numbered_floors(building, size) {
+      <text
+        class="floor-number"
+        x={51.0 - 25.0 * size}
+        y={top_of(floor, building) + 20}
+        dy="0.36em"
+      >
+        {floor_label(floor)}
+      </text>
+    }
+    <text class="drop-number" x={F64(middle_of(1)) - 54.0 * size} y={baseline}>"Drop"</text>
+    for column in numbered_columns(building, size) {
+      <text class="drop-number" x={middle_of(column)} y={baseline}>"{column}"</text>
+    }
+  </g>
+}
+
 view Sky(width: Int) {
   <circle class="sun" cx={width - 84} cy="132" r="30"/>
   for i, (x, y) in [(64, 128), (width - 170, 166), (-130, 70), (width + 60, 80)] key i {
@@ -57,10 +80,6 @@ view Street(building: Building) {
   }
   <rect class="road" x="-9000" y="0" width="26000" height="9000"/>
   <rect class="pavement" x="-9000" y="0" width="26000" height="8"/>
-  <text class="drop-number" x={middle_of(0) - 6} y="29">"Drop"</text>
-  for drop in 1..=building.column_count {
-    <text class="drop-number" x={middle_of(drop)} y="29">"{drop}"</text>
-  }
   <g transform="translate({middle_of(building.column_count + 1) + 6} 0)">
     <rect class="trunk" x="-2.5" y="-30" width="5" height="30"/>
     <path class="leaves" d="M-10-22a13 13 0 0 1-5-24a15 15 0 0 1 30 0a13 13 0 0 1-5 24z"/>
@@ -75,7 +94,6 @@ view Storey(building: Building, floor: Int) {
   <g transform="translate(0 {top_of(floor, building)})">
     <rect class="wall" x={left - 5} y="0" width={right - left + 10} height={row_height}/>
     <rect class="cornice" x={left - 9} y="-4" width={right - left + 18} height="5" rx="2"/>
-    <text class="floor-number" x="26" y="25">{floor_label(floor)}</text>
     if floor == building.floors.last() {
       // A gap between offices at street level is taken for the way in.
       for i in 1..offices.size {
