@@ -55,7 +55,7 @@ pub fn Document.examples(self, building: Building) -> List<(Text, Text)> {
         "Drops 1-3: columns 1-9",
         "Drops that share columns equally. With none listed, each column is a drop",
       ),
-      ("Drop 4: columns 9-12", "One drop and its reach, which may overlap another's"),
+      ("Drop 4: columns 9-12", "One drop and its reach, which may overlap"),
     ]
     :order => [
       ("Floor 7: Orchid, 702", "Offices, by number or part of a name"),

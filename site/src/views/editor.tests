@@ -144,3 +144,12 @@ test "last month's adjustments can be cleared with a paste, and one Undo brings 
   expect tab.texts(css(".action")) == ["Slid from drop 8 to 9", "Excused: window left open"]
   expect tab.texts(css(".list-pane .words")) == ["Floor 7: Orchid", "Drops 5-7: 7"]
 }
+
+test "the building's examples show how to list drops, and its preview shows them as they're typed" {
+  tab = open_job("", "")
+  tab.click("Building")
+  expect tab.is_visible("Drops 1-3: columns 1-9") and tab.count(css(".preview .bar")) == 0
+  tab.type("Pasted text", "Drops 4-5: columns 1-4\n1: 1-4\nDrop 6: column 5")
+  expect tab.texts(css(".preview .bar + text")) == ["4", "5"]
+  expect tab.texts(css(".problems li")) == ["Line 3: This building has no column 5."]
+}

@@ -1,7 +1,9 @@
 // Sizes the drawing's numbers and tags so that they can be read, and makes room for them.
-import ../rules/building { Building }
+import ../rules/building { Building, Drop }
 import ../rules/ropes { Rope }
-import ./geometry { anchor_of, column_width, row_height, sky_height, street_level, width_of }
+import ./geometry {
+  anchor_of, column_width, left_of, row_height, sky_height, street_level, width_of,
+}
 
 // Where the drawing is to be shown, in pixels.
 pub data Frame { width: F64, height: F64 }
@@ -9,6 +11,7 @@ pub data Frame { width: F64, height: F64 }
 // These are in the drawing's units, before they're enlarged.
 pub const type_size = 13.0
 const tag_spacing = 26.0
+const bar_spacing = 21.0
 const digit_width = 9.0
 const full_tag_width = 47.0
 
@@ -23,6 +26,8 @@ pub data Layout {
   has_arrows: Bool,
   // For each rope, how far its tag is stacked above the rail.
   tag_lanes: List<Int>,
+  // For each listed drop, how far down the street its bar is.
+  bar_lanes: List<Int>,
   left: F64,
   top: F64,
   right: F64,
@@ -49,6 +54,10 @@ fn layout_at(size: F64, building: Building, ropes: [Rope]) -> Layout {
     digits < 3 and drops.all(drop => F64(drop.last_column - drop.first_column + 1) >= size)
   tag_width = size * if has_arrows { full_tag_width } else { width_for(max(digits, 2)) }
   tag_lanes = lanes_of(ropes.map(rope => extent_at(anchor_of(rope.drop), tag_width)))
+  bar_lanes = lanes_of(building.listed_drops.map(drop => {
+    (bar, number) = (bar_of(drop), extent_at(anchor_of(drop), size * width_for(digits)))
+    Extent { left: min(bar.left, number.left), right: max(bar.right, number.right) }
+  }))
 
   // There's a spare lane for a tag that's being dragged, and room for the zoom's buttons.
   highest_lane = (tag_lanes.max() else 0) + 2
@@ -58,10 +67,11 @@ fn layout_at(size: F64, building: Building, ropes: [Rope]) -> Layout {
     tag_width,
     has_arrows,
     tag_lanes,
+    bar_lanes,
     left: -84.0 * growth,
     top: min(0.0, level_of(highest_lane, size)),
     right: F64(width_of(building)) + 24.0 * growth,
-    bottom: F64(street_level(building)) + 20.0 + 20.0 * size,
+    bottom: bar_top((bar_lanes.max() else -1) + 1, size, building),
   }
 }
 
@@ -75,6 +85,18 @@ pub fn Layout.view_box(self) -> Text { "{@left} {@top} {@right - @left} {@bottom
 // The middle of the tags in one lane.
 pub fn level_of(lane: Int, size: F64) -> F64 {
   F64(sky_height) - 16.0 - size * (14.0 + tag_spacing * F64(lane))
+}
+
+// The bars are in the street, under the columns' numbers.
+pub fn bar_top(lane: Int, size: F64, building: Building) -> F64 {
+  F64(street_level(building)) + 20.0 + size * (20.0 + bar_spacing * F64(lane))
+}
+
+pub fn bar_of(drop: Drop) -> Extent {
+  Extent {
+    left: F64(left_of(drop.first_column) + 3),
+    right: F64(left_of(drop.last_column + 1) - 3),
+  }
 }
 
 fn digits_in(number: Int) -> Int { "{number}".size }
@@ -112,7 +134,7 @@ pub fn numbered_floors(building: Building, size: F64) -> List<Int> {
 }
 
 pub fn numbered_columns(building: Building, size: F64) -> List<Int> {
-  width = size * (width_for(digits_in(building.column_count)) + 1.0)
+  width = size * width_for(digits_in(building.column_count))
   spaced_out(List.filled_by(building.column_count, at => at + 1), width / F64(column_width))
 }
 

@@ -1,10 +1,10 @@
 import test_tabs { BrowserTab, css }
-import ../page_helpers { open_job, open_pasted, window_at }
+import ../page_helpers { open_job, open_pasted, totals, window_at }
 import ../rules/job { Pasted }
 
 with test_tabs
 
-const numbers = ".facade :is(.floor-number, .drop-number, .tag text)"
+const numbers = ".facade :is(.floor-number, .column-number, .drop-number, .tag text)"
 
 fn expect_apart(tab: BrowserTab, selector: Str) {
   (picture, boxes) = (tab.bounding_box(css(".facade")), tab.bounding_boxes(css(selector)))
@@ -79,4 +79,37 @@ test "no tag hides another, however many share a drop, even during a drag" {
   tab.hover(window_at(4, 3))
   expect tab.count(css(".tag[aria-valuenow='3']")) == 5
   expect_apart(tab, ".tag")
+}
+
+test "a tower that's rigged three across is billed from its ropes, and can be read without zooming" {
+  set_time_limit(120s)
+  tab = open_on_laptop("{tower}\nDrops 1-8: columns 1-24", tower_order, tower_log)
+  expect totals(tab)
+    == "710 to bill, 713 ordered, 710 cleaned, 3 missed, 0 excused, 31 extra, 0 logged twice"
+  expect tab.texts(css(".return-visit li")) == ["Drop 2: floor 17"]
+  expect tab.texts(css(".drop-number")).join(" ") == "Drop 1 2 3 4 5 6 7 8"
+  expect tab.count(css(".column-number")) == 1 + 24
+  expect type_of(tab, ".facade g:has(> .bar)") >= 9.0
+  expect_legible(tab)
+}
+
+test "each drop's bar spans just its columns, logged or not, and none hides another" {
+  set_time_limit(120s)
+  drops: List<(Int, Int, Int)> = [(30, 1, 4), (1, 2, 7), (2, 4, 5), (150, 4, 5), (7, 9, 9)]
+  listed = drops.map(((number, first, last)) => "Drop {number}: columns {first}-{last}")
+  tab = open_on_laptop("Floors 1-3: 1-10\n{listed.join("\n")}", "Floor 1", "Drops 1, 2, 150: all")
+  expect tab.texts(css(".drop-number")).join(" ") == "Drop 30 1 2 150 7"
+  expect tab.texts(css(".column-number")).join(" ") == "Column 1 2 3 4 5 6 7 8 9 10"
+  expect tab.attribute("Drop noted as 150", "aria-valuetext") == "Drop 150, columns 4 to 5"
+  (bars, labels) = (tab.bounding_boxes(css(".bar")), tab.bounding_boxes(css(".bar + text")))
+  for column in 1..=10 {
+    pane = tab.bounding_box(css("#window-1-{column} .pane"))
+    for at, (_, first, last) in drops {
+      expect (bars[at].x < pane.x < bars[at].x + bars[at].width) == (first <= column <= last)
+      expect bars[at].overlaps(labels[at])
+    }
+  }
+
+  expect_apart(tab, ".bar")
+  expect_legible(tab)
 }

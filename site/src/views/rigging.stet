@@ -61,6 +61,13 @@ fn lane_of(rope: Rope, drop: Drop) -> Int {
   free_lane(extent_at(anchor_of(drop), @fitted.tag_width), others)
 }
 
+// The bars that show this are hidden from a screen reader.
+fn describe_reach(drop: Drop) -> Text? {
+  if not desk.building.lists_drops() { return none }
+  (first, last) = (drop.first_column, drop.last_column)
+  "Drop {drop.number}, {if first == last { "column {first}" } else { "columns {first} to {last}" }}"
+}
+
 // How many drops over a rope lands, if it's pulled this far to the right in the drawing's units.
 fn distance_to_nearest(from: Drop, pulled: F64) -> Int {
   drops = desk.building.drops()
@@ -116,6 +123,7 @@ view Tag(rope: Rope) {
     aria-valuemin={@numbers.min()}
     aria-valuemax={@numbers.max()}
     aria-valuenow={@drop.number}
+    aria-valuetext={describe_reach(@drop)}
     // Browsers ignore touch-action inside an SVG, and would take the drag for a scroll.
     on.touchstart.prevent={}
     on.pointerdown={take_hold(event)}

@@ -15,7 +15,8 @@
 }
 
 text { text-anchor: middle; font-weight: 700 }
-.drop-number { fill: #fff }
+.drop-number, .column-number { fill: #fff }
+.bar { fill: #0b7a75; stroke: #9fe8de; stroke-width: 0.08em }
 .floor-number { fill: light-dark(#27405c, #c6d0ee) }
 
 .office {

@@ -1,8 +1,10 @@
 // The parts of the drawing that only the building's plan changes.
 import unicode
 import ../rules/building { Building, Office, floor_label }
-import ./geometry { column_width, left_of, middle_of, row_height, street_level, top_of, width_of }
-import ./layout { Layout, numbered_columns, numbered_floors, type_size }
+import ./geometry {
+  anchor_of, column_width, left_of, middle_of, row_height, street_level, top_of, width_of,
+}
+import ./layout { Layout, bar_of, bar_top, numbered_columns, numbered_floors, type_size }
 
 // The children are drawn over the walls, but under the offices' names.
 pub view Scenery(building: Building, layout: Layout, zoom: F64 = 1.0, children: view()) {
@@ -13,6 +15,7 @@ pub view Scenery(building: Building, layout: Layout, zoom: F64 = 1.0, children: 
     <g transform="translate(0 {street_level(building)})"><Street building={building}/></g>
     for floor in building.floors { <Storey building={building} floor={floor}/> }
     <Numbers building={building} size={max(layout.size / zoom, 1.0)}/>
+    if building.lists_drops() { <Reaches building={building} layout={layout}/> }
     for i, office in building.offices key i {
       <rect
         class="paint-{(@tenants.position(office.name) else 0) % 5}"
@@ -42,6 +45,7 @@ fn frontage(office: Office) -> Int {
 
 view Numbers(building: Building, size: F64) {
   baseline = F64(street_level(building)) + 14.0 + 15.0 * size
+  kind: Literal = if building.lists_drops() { "column-number" } else { "drop-number" }
 
   <g style.font-size="{type_size * size}px">
     for floor in numbered_floors(building, size) {
@@ -54,9 +58,35 @@ view Numbers(building: Building, size: F64) {
         {floor_label(floor)}
       </text>
     }
-    <text class="drop-number" x={F64(middle_of(1)) - 54.0 * size} y={baseline}>"Drop"</text>
+    <text class={kind} x={caption_middle(size)} y={baseline}>
+      if building.lists_drops() { "Column" } else { "Drop" }
+    </text>
     for column in numbered_columns(building, size) {
-      <text class="drop-number" x={middle_of(column)} y={baseline}>"{column}"</text>
+      <text class={kind} x={middle_of(column)} y={baseline}>"{column}"</text>
+    }
+  </g>
+}
+
+fn caption_middle(size: F64) -> F64 { F64(middle_of(1)) - 54.0 * size }
+
+view Reaches(building: Building, layout: Layout) {
+  size = layout.size
+
+  <g style.font-size="{type_size * size}px">
+    <text class="drop-number" x={caption_middle(size)} y={bar_top(0, size, building)} dy="1em">
+      "Drop"
+    </text>
+    for at, drop in building.listed_drops key drop.number {
+      (bar, top) = (bar_of(drop), bar_top(layout.bar_lanes[at], size, building))
+      <rect
+        class="bar"
+        x={bar.left}
+        y={top}
+        width={bar.right - bar.left}
+        height={17.0 * size}
+        rx={4.0 * size}
+      />
+      <text class="drop-number" x={anchor_of(drop)} y={top} dy="1em">"{drop.number}"</text>
     }
   </g>
 }
