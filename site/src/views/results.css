@@ -14,10 +14,39 @@ li { margin: 0; padding: 6px 0; border-top: 1px solid #a5603c44; font: 0.85rem v
 
 @media screen {
   .offices { max-height: 32.5rem }
-  .out-of-reach ul { max-height: 14rem; overflow-y: auto }
+  .out-of-reach ul { max-height: 15rem; overflow-y: auto }
 }
 
-/* On a phone the rows become cards, which need no frame. */
+/* On a phone an office and its floor take one row, and its counts another. */
+@media (width < 44rem) {
+  .offices { margin: 0; padding: 0 }
+  .offices :global(:is(table, thead, tbody)) { display: block; width: 100% !important; min-width: 0 !important }
+  .offices :global(thead) { position: sticky; top: 0; z-index: 1; background: var(--card) }
+
+  .offices :global(tr) {
+    display: grid;
+    grid-template-columns: repeat(5, minmax(0, 1fr));
+    padding: 6px 0;
+    border-bottom: 1px solid var(--border);
+  }
+
+  .offices :global(:is(th, td)) {
+    width: auto !important;
+    min-width: 0;
+    max-width: none !important;
+    height: auto;
+    padding: 1px 8px 1px 0;
+    border: 0;
+    box-shadow: none;
+    white-space: nowrap;
+  }
+
+  .offices :global(:is(th, td):first-child) { grid-column: span 4; overflow: hidden; font-weight: 600; text-overflow: ellipsis }
+  .offices :global(td:nth-child(2))::before { content: "Floor "; color: var(--muted-foreground); font-size: 0.72rem }
+  .offices :global(th button) { gap: 0; max-width: none; margin: 0; padding-inline: 0; font-size: 0.72rem }
+  .offices :global(th svg) { width: 10px }
+}
+
 @media (width >= 44rem) {
   .offices { margin: 0; padding: 0; border: 1px solid var(--border); border-radius: 12px }
   .offices :global(:is(th, td):first-child) { padding-inline-start: 16px }

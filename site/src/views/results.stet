@@ -103,6 +103,7 @@ view Offices() {
     class="offices"
     table={@table}
     label="Windows by office"
+    cards={false}
     empty="Neither list has any windows yet."
   >
     view cell(row, field) {

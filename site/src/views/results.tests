@@ -145,3 +145,27 @@ test "one prompt leads to each window that's out of reach, until they're all exc
   expect tab.count(css(".out-of-reach")) == 0
   expect tab.is_visible("There are no missed windows to go back for.")
 }
+
+test "on a phone each office takes two rows, with its counts under their headings" {
+  set_time_limit(120s)
+  plan =
+    "Floors 1-32: West 1-11, Stairs 12, The Long-Established Partnership of Finch and Rowe 13-24"
+  tab = open_pasted(Pasted {
+    plan: plan + each("", "\nDrops 1-8: columns 1-24"),
+    order: "Floors 2-32: all except stairs",
+    log: "Drop 1: 32-2",
+  })
+
+  tab.resize(390, 800)
+  expect not tab.overflows_horizontally(css("html, .offices, .offices th, .offices td + td"))
+  headings = tab.bounding_boxes(css(".offices th"))
+  for cells in tab.bounding_boxes(css(".offices tr:has(td + td) td")).chunks(7) {
+    expect cells.all(cell => cell.height < 30.0)
+    expect cells[1].y == cells[0].y and cells[2..].all(cell => cell.y == cells[2].y)
+    expect cells.map(cell => cell.x) == headings.map(heading => heading.x)
+  }
+
+  tab.scroll_by(css(".offices"), 0.0, 9000.0)
+  expect tab.texts(css(".offices tr:has(td + td)")).last()
+    == "The Long-Established Partnership of Finch and Rowe 2 12 0 12 0 0"
+}
