@@ -8,7 +8,7 @@ import ./tokens { Token, tokens_as_written }
 // One trip down the rope. Its floors stay as they were written, since "all" means other floors
 // once it has been slid to a taller drop.
 pub data Descent {
-  noted_drop: Int,
+  noted_drop: Drop,
   floors: List<Span>,
   skips: List<Span>,
   // The windows that the skip names, counted from the drop's left. With none, it takes them all.
@@ -18,13 +18,65 @@ pub data Descent {
   notes: List<Text>,
 }
 
+// Whether a descent that's made at this drop cleans a window at this spot.
+pub spec fn cleans(descent: Descent, drop: Drop, spot: Spot, building: Building) -> Bool {
+  building.has_window(spot)
+    and drop.first_column <= spot.column <= drop.last_column
+    and is_among(spot.floor, descent.floors)
+    and not (is_among(spot.floor, descent.skips)
+      and is_taken(
+        descent.skipped_places,
+        building.windows_between(spot.floor, drop.first_column, spot.column),
+        building.windows_between(spot.floor, drop.first_column, drop.last_column),
+      ))
+}
+
+// A skip takes the windows that it names, or them all if it names none, or one that isn't there.
+spec fn is_taken(places: [Span], place: Int, count: Int) -> Bool {
+  places.is_empty()
+    or (any span in places { span.high is some(high) and high > count })
+    or is_among(place, places)
+}
+
+spec fn is_among(number: Int, spans: [Span]) -> Bool {
+  any span in spans {
+    not (span.low is some(low) and number < low) and not (span.high is some(high) and number > high)
+  }
+}
+
 // What the descent logs if it was made at this drop. Floors that are given by number are logged
 // even where the drop has no window, which is a sign that the drop is wrong.
 pub fn Descent.logged_at(self, drop: Drop, building: Building) -> List<Spot> {
-  building.floors.flat_map(floor => @logged_on(floor, drop, building))
+  claim every spot: Spot {
+    (result.has(spot) and building.has_window(spot)) == cleans(self, drop, spot, building)
+  }
+
+  claim result.all_distinct(spot => spot)
+
+  var spots = List<Spot>()
+  for at, floor in building.floors {
+    invariant spots.all_distinct(spot => spot)
+    invariant every spot in spots { building.floors[..at].has(spot.floor) }
+    invariant every spot: Spot {
+      (spots.has(spot) and building.has_window(spot))
+        == (building.floors[..at].has(spot.floor) and cleans(self, drop, spot, building))
+    }
+
+    spots.append(@logged_on(floor, drop, building))
+  }
+
+  spots
 }
 
 fn Descent.logged_on(self, floor: Int, drop: Drop, building: Building) -> List<Spot> {
+  claim every spot: Spot {
+    (result.has(spot) and building.has_window(spot))
+      == (spot.floor == floor and cleans(self, drop, spot, building))
+  }
+
+  claim every spot in result { spot.floor == floor }
+  claim result.all_distinct(spot => spot)
+
   if not @floors.any(span => span.has(floor)) { return [] }
   windows = building.windows_at(floor, drop)
   if not windows.is_empty() {
@@ -51,13 +103,15 @@ fn Descent.skips_window(self, window: Spot, row: [Spot]) -> Bool {
     return true
   }
 
-  place = row.count(spot => spot.column <= window.column)
-  @skipped_places.any(span => span.has(place))
+  row.find(window) is some(at) and @skipped_places.any(span => span.has(at + 1))
 }
 
 pub fn read_log_line(line: Str, building: Building) -> List<Descent> {
   // A drop that one line repeats is one descent, so it has one slide and isn't logged twice.
-  claim if succeeds { result.all_distinct(descent => descent.noted_drop) }
+  claim if succeeds { result.all_distinct(descent => descent.noted_drop.number) }
+  claim if succeeds {
+    every descent in result { building.has_drop(descent.noted_drop) }
+  }
 
   tokens = tokens_as_written(line)
   check_notes(tokens)
@@ -104,8 +158,11 @@ fn is_part_of_date(token: Token) -> Bool {
   token.kind is :calendar | :number | :colon | :comma | :through | :pause or token.text is "/" | "."
 }
 
-fn read_drops(edit phrase: Phrase, building: Building) -> List<Int> {
-  claim if succeeds { result.all_distinct(drop => drop) }
+fn read_drops(edit phrase: Phrase, building: Building) -> List<Drop> {
+  claim if succeeds { result.all_distinct(drop => drop.number) }
+  claim if succeeds {
+    every drop in result { building.has_drop(drop) }
+  }
 
   tokens = phrase.rest().list()
   spans = phrase.heading(:drop)
@@ -123,24 +180,19 @@ fn read_drops(edit phrase: Phrase, building: Building) -> List<Int> {
     }
   }
 
-  var drops = Set<Int>()
+  var numbers = Set<Int>()
   for span in spans {
     [first, last] = span.ends() else fail Unreadable { why: "Give the drops by number." }
-    check_drop(last, building)
-    for drop in first..=last {
-      check_drop(drop, building)
-      drops.add(drop)
-    }
+    _ = drop_numbered(last, building)
+    for number in first..=last { numbers.add(number) }
   }
 
   phrase.pass([:colon, :pause, :comma])
-  drops.keys()
+  numbers.keys().map(number => drop_numbered(number, building))
 }
 
-fn check_drop(number: Int, building: Building) {
-  if building.drop(number) is none {
-    fail Unreadable { why: "This building has no drop {number}." }
-  }
+fn drop_numbered(number: Int, building: Building) -> Drop {
+  building.drop(number) else fail Unreadable { why: "This building has no drop {number}." }
 }
 
 fn may_run_into_floors(heading: [Token], after: Phrase) -> Bool {
@@ -252,8 +304,11 @@ fn lists_floors(tokens: [Token]) -> Bool {
   first is some(token) and token.kind != :leaving_out
 }
 
-fn check_skips_arent_drops(skips: [Span], drops: [Int]) {
-  number = skips.flat_map(span => span.ends()).first_where(end => drops.has(end)) else return
+fn check_skips_arent_drops(skips: [Span], drops: [Drop]) {
+  number = skips
+      .flat_map(span => span.ends())
+      .first_where(end => drops.any(drop => drop.number == end))
+    else return
   fail Unreadable {
     why: "{number} could be a floor or a drop. Write “floor {number}”, or list just the drops that were done.",
   }

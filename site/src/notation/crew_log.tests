@@ -6,9 +6,7 @@ import ./plan { read_plan }
 fn tower() -> Building { read_plan("1-3: 1-3\n5-6: 2-3").building }
 
 fn spots_logged(line: Str, building: Building) -> List<Spot> {
-  read_log_line(line, building).flat_map(it => {
-    it.logged_at(building.drop(it.noted_drop) else panic("It's a drop."), building)
-  })
+  read_log_line(line, building).flat_map(it => it.logged_at(it.noted_drop, building))
 }
 
 // Writes each spot as its column and then its floor, so 25 is column 2, floor 5.
@@ -132,7 +130,7 @@ expect logged_on_marlowe("Drops 5-6: 9-1 done").size == 18
 expect logged_on_marlowe("Drops 1-3, 5-7 done").size == 48
 
 fn drops_in(line: Str) -> List<Int> {
-  read_log_line(line, marlowe).map(it => it.noted_drop).sorted()
+  read_log_line(line, marlowe).map(it => it.noted_drop.number).sorted()
 }
 
 test "drops with a comma among them are read just if they rise, or a colon follows" {

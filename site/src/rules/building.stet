@@ -27,7 +27,23 @@ pub data Drop { number: Int, first_column: Int, last_column: Int }
 pub fn Drop.reaches(self, column: Int) -> Bool { @first_column <= column <= @last_column }
 
 pub fn Drop.spots_on(self, floor: Int) -> List<Spot> {
-  List.filled_by(@last_column - @first_column + 1, i => Spot { floor, column: @first_column + i })
+  claim every spot: Spot {
+    result.has(spot) == (spot.floor == floor and @first_column <= spot.column <= @last_column)
+  }
+
+  claim result.all_distinct(spot => spot)
+
+  var spots = List<Spot>()
+  for column in @first_column..=@last_column {
+    invariant spots.all_distinct(spot => spot)
+    invariant every spot: Spot {
+      spots.has(spot) == (spot.floor == floor and @first_column <= spot.column < column)
+    }
+
+    spots.push(Spot { floor, column })
+  }
+
+  spots
 }
 
 pub type Building {
@@ -98,7 +114,48 @@ pub fn Building.windows(self) -> List<Spot> { @offices.flat_map(office => office
 
 // From the left.
 pub fn Building.windows_at(self, floor: Int, drop: Drop) -> List<Spot> {
-  drop.spots_on(floor).filter(spot => @has_window(spot))
+  claim every spot: Spot {
+    result.has(spot)
+      == (@has_window(spot)
+        and spot.floor == floor
+        and drop.first_column <= spot.column <= drop.last_column)
+  }
+
+  claim result.all_distinct(spot => spot)
+  claim result.size == @windows_between(floor, drop.first_column, drop.last_column)
+  claim every at, spot in result {
+    @windows_between(floor, drop.first_column, spot.column) == at + 1
+  }
+
+  var windows = List<Spot>()
+  for column in drop.first_column..=drop.last_column {
+    invariant windows.all_distinct(spot => spot)
+    invariant every spot: Spot {
+      windows.has(spot)
+        == (@has_window(spot) and spot.floor == floor and drop.first_column <= spot.column < column)
+    }
+
+    invariant windows.size == @windows_between(floor, drop.first_column, column - 1)
+    invariant every at, spot in windows {
+      @windows_between(floor, drop.first_column, spot.column) == at + 1
+    }
+
+    if @has_window(Spot { floor, column }) { windows.push(Spot { floor, column }) }
+  }
+
+  windows
+}
+
+// How many windows a floor has from one column to another.
+pub spec fn Building.windows_between(self, floor: Int, first: Int, last: Int) -> Int {
+  decreases last - first + 1
+
+  if last < first { return 0 }
+  is_window = any spot: Spot {
+    spot.floor == floor and spot.column == last and @has_window(spot)
+  }
+
+  @windows_between(floor, first, last - 1) + Int(is_window)
 }
 
 pub fn Building.office_name(self, spot: Spot) -> Text? { @office_names.get(spot) }
@@ -108,10 +165,30 @@ pub fn Building.ground_floor(self) -> Int {
   if @floors.has(0) { 0 } else { 1 }
 }
 
-// Everywhere that a rope can hang, from the left. With none listed, each column is a drop, and
-// there's one just past either edge, since an end drop can be noted one column over too.
+// With none listed, each column is a drop. There's then one just past either edge, since an end
+// drop can be noted one column over too.
+pub spec fn Building.has_drop(self, drop: Drop) -> Bool {
+  if not @listed_drops.is_empty() { return @listed_drops.has(drop) }
+  0 <= drop.number <= @column_count + 1
+    and drop.first_column == drop.number
+    and drop.last_column == drop.number
+}
+
+// Everywhere that a rope can hang, from the left.
 pub fn Building.drops(self) -> List<Drop> {
-  if @lists_drops() { @listed_drops } else { List.filled_by(@column_count + 2, column_drop) }
+  claim every drop: Drop { result.has(drop) == @has_drop(drop) }
+
+  if @lists_drops() { return @listed_drops }
+  var drops = List<Drop>()
+  for column in 0..=@column_count + 1 {
+    invariant every drop: Drop {
+      drops.has(drop) == (0 <= drop.number < column and drop == column_drop(drop.number))
+    }
+
+    drops.push(column_drop(column))
+  }
+
+  drops
 }
 
 fn column_drop(column: Int) -> Drop {
@@ -119,9 +196,9 @@ fn column_drop(column: Int) -> Drop {
 }
 
 pub fn Building.drop(self, number: Int) -> Drop? {
-  claim if result is some(drop) { drop.number == number and @drops().has(drop) }
+  claim if result is some(drop) { drop.number == number and @has_drop(drop) }
   claim if result is none {
-    every drop in @drops() { drop.number != number }
+    every drop: Drop { not @has_drop(drop) or drop.number != number }
   }
 
   if @lists_drops() {

@@ -35,8 +35,24 @@ pub fn plan_visit(missed: [Spot], drops: [Drop]) -> Visit {
   // The crew is never sent down a drop that has nothing to clean.
   claim every stop in result.stops { not stop.windows.is_empty() }
 
+  chosen = drops_to_catch(missed, drops)
   var stops = List<Stop>(), left = missed.list()
-  for drop in drops_to_catch(missed, drops) {
+  for done, drop in chosen {
+    invariant stops.size == done and every at in 0..done { stops[at].drop == chosen[at] }
+    invariant every spot: Spot {
+      left.has(spot)
+        == (missed.has(spot) and every at in 0..done { not chosen[at].reaches(spot.column) })
+    }
+
+    invariant every at in 0..done {
+      every spot: Spot {
+        stops[at].windows.has(spot)
+          == (missed.has(spot)
+            and chosen[at].reaches(spot.column)
+            and every earlier in 0..at { not chosen[earlier].reaches(spot.column) })
+      }
+    }
+
     stops.push(Stop { drop, windows: left.filter(spot => drop.reaches(spot.column)) })
     left = left.filter(spot => not drop.reaches(spot.column))
   }
@@ -88,8 +104,30 @@ fn pick_drops(missed: [Spot], drops: [Drop]) -> List<Pick> {
     }
   }
 
+  columns = Set.of(missed.map(spot => spot.column)).keys().sorted()
+  prove every spot in missed { columns.has(spot.column) }
   var picks = List<Pick>()
-  for column in Set.of(missed.map(spot => spot.column)).keys().sorted() {
+  for at, column in columns {
+    invariant every pick in picks {
+      columns[..at].has(pick.column) and drops.has(pick.drop) and pick.drop.reaches(pick.column)
+    }
+
+    invariant every pick in picks {
+      every drop in drops {
+        not drop.reaches(pick.column) or drop.last_column <= pick.drop.last_column
+      }
+    }
+
+    invariant every done in columns[..at] {
+      (every drop in drops { not drop.reaches(done) })
+        or any pick in picks { pick.drop.reaches(done) }
+    }
+
+    invariant every later in 0..picks.size {
+      every earlier in 0..later { picks[earlier].drop.last_column < picks[later].column }
+    }
+
+    prove every pick in picks { pick.column <= column }
     if picks.any(pick => pick.drop.reaches(column)) { continue }
     drop = drops.filter(it => it.reaches(column)).max_by(it => it.last_column) else continue
     picks.push(Pick { drop, column })
@@ -102,4 +140,31 @@ pub proof fn no_visit_has_fewer_drops(missed: [Spot], drops: [Drop], other_visit
   require every drop in other_visit { drops.has(drop) }
   require every spot in missed { not is_reached(spot, drops) or is_reached(spot, other_visit) }
   claim drops_to_catch(missed, drops).size <= other_visit.size
+
+  // The other visit needs a different drop for each column that a drop was picked for.
+  picks = pick_drops(missed, drops)
+  prove every pick in picks {
+    any drop in other_visit { drop.reaches(pick.column) }
+  }
+
+  pigeonhole(picks, pick => drop_for(pick, other_visit), other_visit)
+}
+
+spec fn drop_for(pick: Pick, visit: [Drop]) -> Drop {
+  visit.first_where(drop => drop.reaches(pick.column)) else pick.drop
+}
+
+// A visit that catches as many windows must catch the same ones, since no others can be reached.
+pub proof fn catching_as_many_catches_all(missed: [Spot], drops: [Drop], visit: [Drop]) {
+  require every drop in visit { drops.has(drop) }
+
+  spec caught = missed.count(spot => is_reached(spot, visit))
+  spec reachable = missed.count(spot => is_reached(spot, drops))
+  claim caught <= reachable
+  claim caught < reachable
+    or every spot in missed { not is_reached(spot, drops) or is_reached(spot, visit) }
+
+  if not missed.is_empty() {
+    catching_as_many_catches_all(missed[..missed.size - 1], drops, visit)
+  }
 }

@@ -1,11 +1,14 @@
 // Lays the log over the order, with the owner's adjustments.
-import ../notation/crew_log { Descent }
-import ../notation/phrase { Span }
+import ../notation/crew_log { Descent, cleans }
+import ../notation/lines { Line }
 import ./adjustments { Adjustments, DescentId }
 import ./building { Building, Drop, Spot }
 import ./lists { Lists }
-import ./return_visit { Visit, drops_to_catch, is_reached, no_visit_has_fewer_drops, plan_visit }
-import ./tally { Pass, Tally, is_logged }
+import ./return_visit {
+  Visit, catching_as_many_catches_all, drops_to_catch, is_reached, no_visit_has_fewer_drops,
+  plan_visit,
+}
+import ./tally { Pass, Tally, is_logged, is_logged_twice }
 
 // A descent in its place on the facade. Its strays are its whole width on each floor that it logs
 // where there's no window.
@@ -17,29 +20,6 @@ pub data Strip {
   windows: List<Spot> = [],
   strays: List<Spot> = [],
   skipped: Set<Spot> = Set(),
-}
-
-// Whether a descent that's made at this drop cleans a window at this spot.
-spec fn cleans(descent: Descent, drop: Drop, spot: Spot, building: Building) -> Bool {
-  building.has_window(spot)
-    and drop.first_column <= spot.column <= drop.last_column
-    and is_among(spot.floor, descent.floors)
-    and not (is_among(spot.floor, descent.skips)
-      and is_taken(descent.skipped_places, drop, spot, building))
-}
-
-// A skip takes the windows that it names, or them all if it names none, or one that isn't there.
-spec fn is_taken(places: [Span], drop: Drop, spot: Spot, building: Building) -> Bool {
-  row = building.windows_at(spot.floor, drop)
-  places.is_empty()
-    or (any span in places { span.high is some(high) and high > row.size })
-    or is_among(row.count(other => other.column <= spot.column), places)
-}
-
-spec fn is_among(number: Int, spans: [Span]) -> Bool {
-  any span in spans {
-    not (span.low is some(low) and number < low) and not (span.high is some(high) and number > high)
-  }
 }
 
 pub fn Strip.hung_at(self, drop: Drop, building: Building) -> Strip {
@@ -67,7 +47,7 @@ pub type Review { pub readonly strips: List<Strip>, pub readonly tally: Tally }
     (@tally.cleaned.has(spot) or @tally.extra.has(spot)) == is_logged(spot, passes_of(@strips))
   }
   claim every spot: Spot {
-    @tally.logged_twice.has(spot) == (any drop: Int { passes_over(@strips, drop, spot) > 1 })
+    @tally.logged_twice.has(spot) == is_logged_twice(spot, passes_of(@strips))
   }
 
 pub fn passes_of(strips: [Strip]) -> List<Pass> {
@@ -80,9 +60,7 @@ pub fn passes_of(strips: [Strip]) -> List<Pass> {
   strips.flat_map(strip => strip.windows.map(spot => Pass { drop: strip.drop.number, spot }))
 }
 
-spec fn passes_over(strips: [Strip], drop: Int, spot: Spot) -> Int {
-  passes_of(strips).count(it => it == Pass { drop, spot })
-}
+spec fn times_made(pass: Pass, strips: [Strip]) -> Int { passes_of(strips).count(it => it == pass) }
 
 pub fn reconcile(lists: Lists, adjustments: Adjustments) -> Review {
   // Whatever has been adjusted, a window is counted just if some line of the order asks for it,
@@ -111,9 +89,8 @@ pub fn reconcile(lists: Lists, adjustments: Adjustments) -> Review {
 
   // Each hangs where it was noted, unless its own slide moves it, and cleans what its line says.
   claim every strip in result.strips {
-    strip.id.noted_drop == strip.descent.noted_drop
-      and strip.drop.number == drop_of(strip.id, adjustments.slides, lists.building)
-      and lists.building.drops().has(strip.drop)
+    strip.id.noted_drop == strip.descent.noted_drop.number
+      and hangs_rightly(strip, adjustments.slides, lists.building)
   }
 
   claim every strip in result.strips {
@@ -144,35 +121,61 @@ pub fn reconcile(lists: Lists, adjustments: Adjustments) -> Review {
   Review { strips, tally: Tally(ordered, passes_of(strips), adjustments.excuses) }
 }
 
-spec fn drop_of(id: DescentId, slides: Map<DescentId, Int>, building: Building) -> Int {
-  if slides.get(id) is some(number) and building.drops().any(drop => drop.number == number) {
-    number
+spec fn hangs_rightly(strip: Strip, slides: Map<DescentId, Int>, building: Building) -> Bool {
+  if slides.get(strip.id) is some(number)
+      and (any drop: Drop { building.has_drop(drop) and drop.number == number }) {
+    strip.drop.number == number and building.has_drop(strip.drop)
   } else {
-    id.noted_drop
+    strip.drop == strip.descent.noted_drop
   }
 }
 
-fn hang_strips(lists: Lists, slides: Map<DescentId, Int>) -> List<Strip> {
-  lists.log.flat_map(line => line.items().map(descent => {
-    id = DescentId { line: line.id, noted_drop: descent.noted_drop }
-    slid_to = slides.get(id) else id.noted_drop
-
-    // The building may have lost that drop since the slide.
-    strip_at(id, line.number, descent, lists.building.drop(slid_to), lists.building)
-  }))
+spec fn is_laid_rightly(strip: Strip, slides: Map<DescentId, Int>, building: Building) -> Bool {
+  strip.id.noted_drop == strip.descent.noted_drop.number
+    and hangs_rightly(strip, slides, building)
+    and strip.windows.all_distinct(spot => spot)
+    and every spot: Spot {
+      strip.windows.has(spot) == cleans(strip.descent, strip.drop, spot, building)
+    }
 }
 
-// The descent hangs where it was noted, unless it has been slid.
-pub fn strip_at(
-  id: DescentId,
-  line_number: Int,
+fn hang_strips(lists: Lists, slides: Map<DescentId, Int>) -> List<Strip> {
+  claim every strip in result { is_laid_rightly(strip, slides, lists.building) }
+  claim result.map(strip => (strip.line_number, strip.id.line, strip.descent))
+    == lists.log.flat_map(line => line.understood().map(descent => (line.number, line.id, descent)))
+
+  var strips = List<Strip>()
+  for at, line in lists.log {
+    invariant every strip in strips { is_laid_rightly(strip, slides, lists.building) }
+    invariant strips.map(strip => (strip.line_number, strip.id.line, strip.descent))
+      == lists.log[..at].flat_map(it => it.understood().map(descent => (it.number, it.id, descent)))
+
+    hung = line.items().map(descent => hang(descent, line, slides, lists.building))
+    prove hung.map(strip => (strip.line_number, strip.id.line, strip.descent))
+      == line.understood().map(descent => (line.number, line.id, descent))
+    strips.append(hung)
+  }
+
+  strips
+}
+
+fn hang(
   descent: Descent,
-  slid_to: Drop?,
+  line: Line<Descent>,
+  slides: Map<DescentId, Int>,
   building: Building,
 ) -> Strip {
-  drop =
-    slid_to else building.drop(id.noted_drop) else panic("A line with no such drop isn't read.")
-  Strip { id, line_number, descent, drop }.hung_at(drop, building)
+  claim is_laid_rightly(result, slides, building)
+  claim result.line_number == line.number
+    and result.id.line == line.id
+    and result.descent == descent
+
+  id = DescentId { line: line.id, noted_drop: descent.noted_drop.number }
+
+  // The building may have lost that drop since the slide.
+  slid_to: Drop? = if slides.get(id) is some(number) { building.drop(number) } else { none }
+  drop = slid_to else descent.noted_drop
+  Strip { id, line_number: line.number, descent, drop }.hung_at(drop, building)
 }
 
 pub fn Review.strips_on(self, line_number: Int) -> List<Strip> {
@@ -187,14 +190,9 @@ pub fn Review.skip_note(self, spot: Spot) -> Text? {
 
 // The most times that any one drop has cleaned each window.
 pub fn Review.times_logged(self) -> Map<Spot, Int> {
-  claim every spot: Spot {
-    every drop: Int {
-      passes_over(@strips, drop, spot) <= (result.get(spot) else 0)
-    }
-  }
-
+  claim every pass: Pass { times_made(pass, @strips) <= (result.get(pass.spot) else 0) }
   claim every spot, times in result {
-    any drop: Int { passes_over(@strips, drop, spot) == times }
+    any pass: Pass { pass.spot == spot and times_made(pass, @strips) == times }
   }
 
   // The drawing marks a repeat on just the windows that the totals count as logged twice.
@@ -202,8 +200,17 @@ pub fn Review.times_logged(self) -> Map<Spot, Int> {
     ((result.get(spot) else 0) > 1) == @tally.logged_twice.has(spot)
   }
 
+  counts = @pass_counts()
   var most = Map<Spot, Int>()
-  for pass, times in @pass_counts() {
+  for pass, times in counts {
+    invariant every spot, count in most {
+      count > 0 and any other: Pass { other.spot == spot and counts.get(other) == count }
+    }
+
+    invariant every other, count in counts {
+      _rest.has(other) or count <= (most.get(other.spot) else 0)
+    }
+
     if times > (most.get(pass.spot) else 0) { most[pass.spot] = times }
   }
 
@@ -211,6 +218,8 @@ pub fn Review.times_logged(self) -> Map<Spot, Int> {
 }
 
 pub fn Review.pass_counts(self) -> Map<Pass, Int> {
+  claim every pass: Pass { (result.get(pass) else 0) == times_made(pass, @strips) }
+
   var counts = Map<Pass, Int>()
   for pass in passes_of(@strips) { counts.increment(pass) }
   counts
@@ -247,13 +256,19 @@ pub fn Review.return_visit(self, building: Building) -> Visit {
   plan_visit(@tally.missed.keys(), building.drops())
 }
 
+// No visit with fewer drops catches as many of the missed windows.
 pub proof fn return_drops_are_fewest(review: Review, building: Building, other_visit: [Drop]) {
-  require every drop in other_visit { building.drops().has(drop) }
-  require every spot in review.tally.missed {
+  require every drop in other_visit { building.has_drop(drop) }
+
+  spec missed = review.tally.missed.keys()
+  claim other_visit.size >= review.return_drops(building).size
+    or missed.count(spot => is_reached(spot, other_visit))
+      < missed.count(spot => is_reached(spot, building.drops()))
+
+  catching_as_many_catches_all(missed, building.drops(), other_visit)
+  if every spot in missed {
     not is_reached(spot, building.drops()) or is_reached(spot, other_visit)
+  } {
+    no_visit_has_fewer_drops(missed, building.drops(), other_visit)
   }
-
-  claim review.return_drops(building).size <= other_visit.size
-
-  no_visit_has_fewer_drops(review.tally.missed.keys(), building.drops(), other_visit)
 }

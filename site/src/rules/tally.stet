@@ -10,6 +10,11 @@ pub spec fn is_logged(spot: Spot, passes: [Pass]) -> Bool {
   any pass in passes { pass.spot == spot }
 }
 
+// Neighbors overlap on purpose, so it takes two passes from one drop.
+pub spec fn is_logged_twice(spot: Spot, passes: [Pass]) -> Bool {
+  any pass in passes { pass.spot == spot and passes.count(it => it == pass) > 1 }
+}
+
 pub type Tally {
   pub readonly ordered: Set<Spot>,
   pub readonly cleaned: Set<Spot>,
@@ -41,18 +46,22 @@ pub fn Tally.new(ordered: [Spot], logged: [Pass], excuses: Map<Spot, Reason>) ->
     result.extra.has(spot) == (is_logged(spot, logged) and not ordered.has(spot))
   }
 
-  // Neighbors overlap on purpose, so it takes two passes from one drop.
   claim every spot: Spot {
-    result.logged_twice.has(spot)
-      == (any drop: Int { logged.count(it => it == Pass { drop, spot }) > 1 })
+    result.logged_twice.has(spot) == is_logged_twice(spot, logged)
   }
 
   claim every spot, reason in result.excused { excuses.get(spot) == reason }
   claim every spot in result.missed { not excuses.has(spot) }
 
-  (wanted, done) = (Set.of(ordered), Set.of(logged.map(pass => pass.spot)))
+  (wanted, done) = (Set.of(ordered), spots_of(logged))
   var cleaned = Set<Spot>(), missed = Set<Spot>(), excused = Map<Spot, Reason>()
   for spot in wanted {
+    invariant every other in cleaned { done.has(other) }
+    invariant every other in missed { not done.has(other) and not excuses.has(other) }
+    invariant every other, reason in excused {
+      not done.has(other) and excuses.get(other) == reason
+    }
+
     invariant cleaned.size + missed.size + excused.size + _rest.size() == wanted.size
     invariant every other: Spot {
       (cleaned.has(other) or missed.has(other) or excused.has(other))
@@ -68,27 +77,39 @@ pub fn Tally.new(ordered: [Spot], logged: [Pass], excuses: Map<Spot, Reason>) ->
     }
   }
 
+  prove every spot: Spot { cleaned.has(spot) == (wanted.has(spot) and done.has(spot)) }
   extra = done.difference(wanted)
-  Tally { ordered: wanted, cleaned, missed, excused, extra, logged_twice: repeats(logged) }
+  logged_twice = spots_of(repeats(logged).keys())
+  Tally { ordered: wanted, cleaned, missed, excused, extra, logged_twice }
 }
 
-fn repeats(passes: [Pass]) -> Set<Spot> {
-  claim every spot: Spot {
-    result.has(spot) == (any drop: Int { passes.count(it => it == Pass { drop, spot }) > 1 })
+fn spots_of(passes: [Pass]) -> Set<Spot> {
+  claim every spot: Spot { result.has(spot) == is_logged(spot, passes) }
+
+  var spots = Set<Spot>()
+  for at, pass in passes {
+    invariant every spot: Spot { spots.has(spot) == is_logged(spot, passes[..at]) }
+
+    spots.add(pass.spot)
   }
 
-  var seen = Set<Pass>(), repeated = Set<Spot>()
+  spots
+}
+
+fn repeats(passes: [Pass]) -> Set<Pass> {
+  claim every pass: Pass { result.has(pass) == (passes.count(it => it == pass) > 1) }
+
+  var seen = Set<Pass>(), repeated = Set<Pass>()
   for at, pass in passes {
     invariant every other: Pass {
       seen.has(other) == (passes[..at].count(it => it == other) > 0)
     }
 
-    invariant every spot: Spot {
-      repeated.has(spot)
-        == (any drop: Int { passes[..at].count(it => it == Pass { drop, spot }) > 1 })
+    invariant every other: Pass {
+      repeated.has(other) == (passes[..at].count(it => it == other) > 1)
     }
 
-    if not seen.add(pass) { repeated.add(pass.spot) }
+    if not seen.add(pass) { repeated.add(pass) }
   }
 
   repeated

@@ -6,7 +6,7 @@ import ../notation/crew_log { read_log_line }
 import ../notation/lines { Fix, LineId }
 import ../notation/order { read_order_line }
 import ../rules/adjustments { DescentId, Side }
-import ../rules/review { Strip, strip_at }
+import ../rules/review { Strip }
 import ../rules/ropes { can_slide, slide }
 import ../rules/wording { describe_fix, describe_order, describe_strip }
 
@@ -68,8 +68,9 @@ fn meaning(side: Side, line: LineId, words: Str) -> Text {
   }
 
   strips = read_log_line(words, building).map(descent => {
-    id = DescentId { line, noted_drop: descent.noted_drop }
-    strip_at(id, 0, descent, none, building)
+    drop = descent.noted_drop
+    id = DescentId { line, noted_drop: drop.number }
+    Strip { id, line_number: 0, descent, drop }.hung_at(drop, building)
   })
 
   strips.map(strip => describe_strip(strip, building)).join(". ")
