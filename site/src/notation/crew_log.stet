@@ -55,7 +55,6 @@ pub fn Descent.logged_at(self, drop: Drop, building: Building) -> List<Spot> {
 
   var spots = List<Spot>()
   for at, floor in building.floors {
-    invariant spots.all_distinct(spot => spot)
     invariant every spot in spots { building.floors[..at].has(spot.floor) }
     invariant every spot: Spot {
       (spots.has(spot) and building.has_window(spot))

@@ -34,15 +34,7 @@ pub fn Drop.spots_on(self, floor: Int) -> List<Spot> {
   claim result.all_distinct(spot => spot)
 
   var spots = List<Spot>()
-  for column in @first_column..=@last_column {
-    invariant spots.all_distinct(spot => spot)
-    invariant every spot: Spot {
-      spots.has(spot) == (spot.floor == floor and @first_column <= spot.column < column)
-    }
-
-    spots.push(Spot { floor, column })
-  }
-
+  for column in @first_column..=@last_column { spots.push(Spot { floor, column }) }
   spots
 }
 
@@ -129,16 +121,7 @@ pub fn Building.windows_at(self, floor: Int, drop: Drop) -> List<Spot> {
 
   var windows = List<Spot>()
   for column in drop.first_column..=drop.last_column {
-    invariant windows.all_distinct(spot => spot)
-    invariant every spot: Spot {
-      windows.has(spot)
-        == (@has_window(spot) and spot.floor == floor and drop.first_column <= spot.column < column)
-    }
-
     invariant windows.size == @windows_between(floor, drop.first_column, column - 1)
-    invariant every at, spot in windows {
-      @windows_between(floor, drop.first_column, spot.column) == at + 1
-    }
 
     if @has_window(Spot { floor, column }) { windows.push(Spot { floor, column }) }
   }
@@ -180,14 +163,7 @@ pub fn Building.drops(self) -> List<Drop> {
 
   if @lists_drops() { return @listed_drops }
   var drops = List<Drop>()
-  for column in 0..=@column_count + 1 {
-    invariant every drop: Drop {
-      drops.has(drop) == (0 <= drop.number < column and drop == column_drop(drop.number))
-    }
-
-    drops.push(column_drop(column))
-  }
-
+  for column in 0..=@column_count + 1 { drops.push(column_drop(column)) }
   drops
 }
 

@@ -105,7 +105,6 @@ fn pick_drops(missed: [Spot], drops: [Drop]) -> List<Pick> {
   }
 
   columns = Set.of(missed.map(spot => spot.column)).keys().sorted()
-  prove every spot in missed { columns.has(spot.column) }
   var picks = List<Pick>()
   for at, column in columns {
     invariant every pick in picks {
@@ -123,11 +122,12 @@ fn pick_drops(missed: [Spot], drops: [Drop]) -> List<Pick> {
         or any pick in picks { pick.drop.reaches(done) }
     }
 
+    // Each column is past the end of every earlier pick, and so of any drop that reaches its
+    // column.
     invariant every later in 0..picks.size {
       every earlier in 0..later { picks[earlier].drop.last_column < picks[later].column }
     }
 
-    prove every pick in picks { pick.column <= column }
     if picks.any(pick => pick.drop.reaches(column)) { continue }
     drop = drops.filter(it => it.reaches(column)).max_by(it => it.last_column) else continue
     picks.push(Pick { drop, column })

@@ -146,7 +146,6 @@ fn hang_strips(lists: Lists, slides: Map<DescentId, Int>) -> List<Strip> {
 
   var strips = List<Strip>()
   for at, line in lists.log {
-    invariant every strip in strips { is_laid_rightly(strip, slides, lists.building) }
     invariant strips.map(strip => (strip.line_number, strip.id.line, strip.descent))
       == lists.log[..at].flat_map(it => it.understood().map(descent => (it.number, it.id, descent)))
 

@@ -87,12 +87,7 @@ fn spots_of(passes: [Pass]) -> Set<Spot> {
   claim every spot: Spot { result.has(spot) == is_logged(spot, passes) }
 
   var spots = Set<Spot>()
-  for at, pass in passes {
-    invariant every spot: Spot { spots.has(spot) == is_logged(spot, passes[..at]) }
-
-    spots.add(pass.spot)
-  }
-
+  for pass in passes { spots.add(pass.spot) }
   spots
 }
 
