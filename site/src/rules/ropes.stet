@@ -12,6 +12,8 @@ pub fn ropes_of(strips: [Strip]) -> List<Rope> {
 
 // The distance is a number of drops, and a negative one is to the left.
 pub fn slide(strips: [Strip], distance: Int, building: Building) -> Change {
+  // A tag that's only pressed mustn't erase a slide whose drop is unlisted for now.
+  if distance == 0 { return :slide([]) }
   :slide(strips.map(strip => (strip.id, destination(strip, distance, building).number)))
 }
 
