@@ -1,5 +1,6 @@
 import test_tabs { css, open_tab }
-import ./page_helpers { open_job, window_at }
+import ./page_helpers { open_job, open_pasted, window_at }
+import ./rules/job { Pasted }
 
 with test_tabs
 
@@ -22,6 +23,17 @@ test "a saved job that's damaged isn't passed off as the sample" {
 test "clicking and typing at random breaks nothing" {
   set_time_limit(120s)
   tab = open_job("Floors 1-2\nHello", "D2 all skip 1 (open)\nD6 2-1\nD2 all\nlunch")
+  tab.run_random_steps(80)
+}
+
+test "clicking and typing at random breaks nothing where drops are listed" {
+  set_time_limit(120s)
+  tab = open_pasted(Pasted {
+    plan: "Drop 9: columns 1-3\nDrop 2: columns 3-4\nDrop 4: columns 3-4\n1-2: Acme 1-5\n3: 4-5",
+    order: "Floors 1-3",
+    log: "D9 3-1 skip 1 window 2 (open)\nD9 all\nD4 2\nD5 all",
+  })
+
   tab.run_random_steps(80)
 }
 

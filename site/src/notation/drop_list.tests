@@ -81,3 +81,16 @@ test "a window is called by its column just if a drop is listed" {
   expect read_plan(text).building.label(Spot { floor: 0, column: 8 }) == "Floor G, {name} 8"
   expect problems_in(text)[0] == "2 Floor 2, {name} 12 is already part of another office."
 }
+
+const pieces: List<Text> = [
+  "1", "2", "12", "13", "99999999999", "G", "roof", ":", "-", ",", "and", "columns", "from", "(",
+]
+
+test "whatever a line says, it lists drops that are inside the facade, or none" (picks: List<u8>) {
+  words = picks.first_items(6).map(pick => pieces[Int(pick) % pieces.size]).join(" ")
+  for line in ["Drops {words}", "Drops {words}: columns 1-12", "Drop 1: columns {words}"] {
+    plan = read_plan("{facade}\n{line}")
+    expect plan.building.lists_drops() == (plan.lines[1].problem() is none)
+    expect plan.building.listed_drops.all(it => 1 <= it.first_column <= it.last_column <= 12)
+  }
+}
