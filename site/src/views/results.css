@@ -64,4 +64,7 @@ li { margin: 0; padding: 6px 0; border-top: 1px solid #a5603c44; font: 0.85rem v
 @media print {
   .card { padding: 0; border: 0 }
   button { display: none }
+
+  /* On paper a heading's sorting arrow comes after it, and would push it off its numbers. */
+  .offices :global(th svg) { display: none }
 }

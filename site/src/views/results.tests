@@ -72,6 +72,26 @@ test "the counts are evenly spaced, however wide the screen is" {
   }
 }
 
+fn right_edges(tab: BrowserTab, selector: Str) -> List<F64> {
+  tab.bounding_boxes(css(".offices {selector}")).map(box => box.x + box.width)
+}
+
+test "in print, each heading ends where its numbers do" {
+  set_time_limit(120s)
+  tab = open_job("Floor 1: Acme", "Drops 1-3: 1")
+  tab.set_printing(true)
+  for width in [690, 720, 1040] {
+    tab.resize(width, 900)
+
+    // Only a zero has a box of its own, but every count is as far from the end of its cell.
+    cells = right_edges(tab, "td:nth-child(n + 3)")
+    inset = cells[2] - right_edges(tab, "td .muted")[0]
+    headings = right_edges(tab, "th:nth-child(n + 3) span")
+    expect headings.size == 5
+    for at, heading in headings { expect (cells[at] - inset - heading).abs() <= 1.0 }
+  }
+}
+
 test "the statement counts the prompts for notes that are left, as shown, copied and printed" {
   set_time_limit(120s)
   tab = open_job("Floor 1 (hold)\nHello", "D1 1 (Sam)\nD2 1 (sam)")
