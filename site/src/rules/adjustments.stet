@@ -18,6 +18,8 @@ pub data Adjustments {
   order_fixes: Map<LineId, Fix> = Map(),
   log_fixes: Map<LineId, Fix> = Map(),
   dismissals: Set<Dismissal> = Set(),
+  // Each of these is billed for as long as it's an extra.
+  extras_to_bill: Set<Spot> = Set(),
 }
 
 pub Adjustments is Json
@@ -26,7 +28,12 @@ pub fn Adjustments.count(self) -> Int {
   // No kind of adjustment can outlast a paste unannounced.
   claim (result == 0) == (self == Adjustments {})
 
-  @slides.size + @excuses.size + @order_fixes.size + @log_fixes.size + @dismissals.size
+  @slides.size
+    + @excuses.size
+    + @order_fixes.size
+    + @log_fixes.size
+    + @dismissals.size
+    + @extras_to_bill.size
 }
 
 pub type Side = order | log
@@ -36,6 +43,8 @@ pub Side is Json
 pub type Change =
   | slide(List<(DescentId, Int)>)
   | excuse(List<Spot>, Reason?)
+  | bill(List<Spot>)
+  | unbill(Spot)
   | fix(Side, LineId, Fix?)
   | dismiss(Dismissal)
   | ask_again(Dismissal)
@@ -49,6 +58,9 @@ pub spec fn Adjustments.follows(self, earlier: Adjustments, change: Change) -> B
   })
     and (every spot: Spot {
       @excuses.get(spot) == excuse_after(change, spot, earlier.excuses.get(spot))
+    })
+    and (every spot: Spot {
+      @extras_to_bill.has(spot) == is_chosen_after(change, spot, earlier.extras_to_bill.has(spot))
     })
     and (every dismissal: Dismissal {
       @dismissals.has(dismissal)
@@ -73,6 +85,10 @@ spec fn moved(moves: [(DescentId, Int)], id: DescentId, earlier: Int?) -> Int? {
 
 spec fn excuse_after(change: Change, spot: Spot, earlier: Reason?) -> Reason? {
   if change is :excuse(spots, reason) and spots.has(spot) { reason } else { earlier }
+}
+
+spec fn is_chosen_after(change: Change, spot: Spot, earlier: Bool) -> Bool {
+  (change is :bill(spots) and spots.has(spot)) or (earlier and change != :unbill(spot))
 }
 
 spec fn fix_after(change: Change, side: Side, id: LineId, earlier: Fix?) -> Fix? {
@@ -109,6 +125,8 @@ pub fn Adjustments.apply(edit self, change: Change) {
 
       set_or_remove(edit @excuses, spot, reason)
     }
+    :bill(spots) => @extras_to_bill.extend(spots)
+    :unbill(spot) => @extras_to_bill.swap_remove(spot)
     :fix(:order, id, fix) => set_or_remove(edit @order_fixes, id, fix)
     :fix(:log, id, fix) => set_or_remove(edit @log_fixes, id, fix)
     :dismiss(dismissal) => @dismissals.add(dismissal)

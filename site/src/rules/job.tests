@@ -62,5 +62,13 @@ test "a job that was saved before notes could be dismissed still opens, with its
     + `"excuses":[[{"floor":1,"drop":3},"Gulls"]],`
     + `"order_fixes":[[{"words":"one","repeat":0},{"read_as":"L1"}]],`
     + `"log_fixes":[[{"words":"lunch","repeat":0},"set_aside"]]`
-  expect json.encode(json.decode<Job>(saved + `}}`)) == saved + `,"dismissals":[]}}`
+  expect json.encode(json.decode<Job>(saved + `}}`))
+    == saved + `,"dismissals":[],"extras_to_bill":[]}}`
+}
+
+test "a job that was saved before extras could be billed still opens, with none billed" {
+  saved = `{"pasted":{"name":"Mill","plan":"1: 1-3","order":"","log":"D1 1 (Sam)"},`
+    + `"adjustments":{"slides":[],"excuses":[],"order_fixes":[],"log_fixes":[],`
+    + `"dismissals":[{"side":"log","note":"Sam","lines":[{"words":"D1 1 (Sam)","repeat":0}]}]`
+  expect json.encode(json.decode<Job>(saved + `}}`)) == saved + `,"extras_to_bill":[]}}`
 }

@@ -6,7 +6,8 @@ import ./note_checks { notes_to_check }
 import ./review { Review }
 import ./wording { describe_fix }
 
-// An adjustment falls out of use if its line is edited, or its window is no longer missed.
+// An adjustment falls out of use if its line is edited, or its window is no longer missed, or
+// no longer extra.
 pub data Entry { subject: Text, action: Text, is_in_use: Bool, removal: Change }
 
 pub fn entries(adjustments: Adjustments, lists: Lists, review: Review) -> List<Entry> {
@@ -24,6 +25,13 @@ pub fn entries(adjustments: Adjustments, lists: Lists, review: Review) -> List<E
     removal: :excuse([spot], none),
   })
 
+  extras = adjustments.extras_to_bill.map(spot => Entry {
+    subject: lists.building.label(spot),
+    action: "Billed as an extra",
+    is_in_use: review.tally.billed_extra.has(spot),
+    removal: :unbill(spot),
+  })
+
   notes = notes_to_check(lists, review)
   dismissals = adjustments.dismissals.keys().map(dismissal => Entry {
     subject: dismissal.lines.map(line => line.words).join(" · "),
@@ -33,7 +41,8 @@ pub fn entries(adjustments: Adjustments, lists: Lists, review: Review) -> List<E
   })
 
   order_fixes = fix_entries(:order, adjustments.order_fixes, lists.order)
-  slides + excuses + order_fixes + fix_entries(:log, adjustments.log_fixes, lists.log) + dismissals
+  log_fixes = fix_entries(:log, adjustments.log_fixes, lists.log)
+  slides + excuses + extras + order_fixes + log_fixes + dismissals
 }
 
 fn fix_entries<T>(side: Side, fixes: Map<LineId, Fix>, lines: [Line<T>]) -> List<Entry> {

@@ -64,7 +64,7 @@ spec fn times_made(pass: Pass, strips: [Strip]) -> Int { passes_of(strips).count
 
 pub fn reconcile(lists: Lists, adjustments: Adjustments) -> Review {
   // Whatever has been adjusted, a window is counted just if some line of the order asks for it,
-  // and billed just if some descent passes over it too.
+  // and cleaned just if some descent passes over it too.
   claim every spot: Spot {
     result.tally.ordered.has(spot) == (any line in lists.order { line.items().has(spot) })
   }
@@ -116,9 +116,21 @@ pub fn reconcile(lists: Lists, adjustments: Adjustments) -> Review {
 
   claim every spot, reason in result.tally.excused { adjustments.excuses.get(spot) == reason }
 
+  // An extra is billed just if the owner chose that window.
+  claim every spot: Spot {
+    result.tally.billed_extra.has(spot)
+      == (adjustments.extras_to_bill.has(spot) and result.tally.extra.has(spot))
+  }
+
+  // Whatever she chose, the manager isn't billed for a window that no descent cleans, or twice.
+  claim every spot in result.tally.billed_extra {
+    not result.tally.cleaned.has(spot) and any strip in result.strips { strip.windows.has(spot) }
+  }
+
   strips = hang_strips(lists, adjustments.slides)
   ordered = lists.order.flat_map(line => line.items())
-  Review { strips, tally: Tally(ordered, passes_of(strips), adjustments.excuses) }
+  tally = Tally(ordered, passes_of(strips), adjustments.excuses, adjustments.extras_to_bill)
+  Review { strips, tally }
 }
 
 spec fn hangs_rightly(strip: Strip, slides: Map<DescentId, Int>, building: Building) -> Bool {

@@ -68,6 +68,7 @@ test "a job on listed drops is counted as it was meant, and no visit is shorter"
   trips: List<Trip>,
   unordered: List<(Floor, Column)>,
   excuses: List<(Floor, Column)>,
+  chosen: List<(Floor, Column)>,
 ) {
   written = more_rigs + [first_rig]
   for count in [0, 2, 6] {
@@ -76,11 +77,12 @@ test "a job on listed drops is counted as it was meant, and no visit is shorter"
       trips.first_items(count),
       unordered.first_items(20).map(((floor, column)) => Spot { floor, column }),
       excuses.first_items(3).map(((floor, column)) => Spot { floor, column }),
+      chosen.map(((floor, column)) => Spot { floor, column }),
     )
   }
 }
 
-fn check_job(written: [Rig], trips: [Trip], unordered: [Spot], excused: [Spot]) {
+fn check_job(written: [Rig], trips: [Trip], unordered: [Spot], excused: [Spot], chosen: [Spot]) {
   var rigs = List<Rig>(), plan: Text = facade
   for rig in written {
     if not rigs.any(it => it.number == rig.number) { rigs.push(rig) }
@@ -97,6 +99,7 @@ fn check_job(written: [Rig], trips: [Trip], unordered: [Spot], excused: [Spot]) 
 
   as_noted = reconcile(lists, Adjustments {})
   var adjustments = Adjustments {}.after(:excuse(excused, "Scaffold")), hung = List<(Trip, Rig)>()
+  adjustments.apply(:bill(chosen))
   for at, trip in trips {
     (noted, strips) = (Int(trip.rig) % rigs.size, as_noted.strips_on(at + 1))
     slid = rigs.get(noted + trip.nudge)
@@ -113,7 +116,7 @@ fn check_job(written: [Rig], trips: [Trip], unordered: [Spot], excused: [Spot]) 
     times = rigs.map(rig => cleaners.count(it => it.1 == rig)).max() else 0
     expect (times_logged.get(spot) else 0) == times and tally.logged_twice.has(spot) == (times > 1)
     expect tally.extra.has(spot) == (times > 0 and not ordered.has(spot))
-    if ordered.has(spot) and times > 0 { billed += 1 }
+    if (ordered.has(spot) or chosen.has(spot)) and times > 0 { billed += 1 }
     if ordered.has(spot) and times == 0 and not excused.has(spot) { missed.push(spot) }
   }
 

@@ -21,6 +21,7 @@ pub type Tally {
   pub readonly missed: Set<Spot>,
   pub readonly excused: Map<Spot, Reason>,
   pub readonly extra: Set<Spot>,
+  pub readonly billed_extra: Set<Spot>,
   pub readonly logged_twice: Set<Spot>,
 }
   // Every ordered window is counted once, as cleaned, missed or excused, and no other window is.
@@ -30,13 +31,19 @@ pub type Tally {
   claim every spot in @cleaned { not @missed.has(spot) and not @excused.has(spot) }
   claim every spot in @missed { not @excused.has(spot) }
   claim @ordered.size == @cleaned.size + @missed.size + @excused.size
-  // An extra wasn't ordered, so it's never billed.
+  // An extra wasn't ordered, so one that's billed is never billed as cleaned too.
   claim every spot in @extra { not @ordered.has(spot) }
+  claim every spot in @billed_extra { @extra.has(spot) }
   // A window that's marked as logged twice is never also missed or excused.
   claim every spot in @logged_twice { @cleaned.has(spot) or @extra.has(spot) }
 
 // Either list may name a window any number of times.
-pub fn Tally.new(ordered: [Spot], logged: [Pass], excuses: Map<Spot, Reason>) -> Tally {
+pub fn Tally.new(
+  ordered: [Spot],
+  logged: [Pass],
+  excuses: Map<Spot, Reason>,
+  extras_to_bill: Set<Spot>,
+) -> Tally {
   claim every spot: Spot { result.ordered.has(spot) == ordered.has(spot) }
   claim every spot: Spot {
     result.cleaned.has(spot) == (ordered.has(spot) and is_logged(spot, logged))
@@ -44,6 +51,10 @@ pub fn Tally.new(ordered: [Spot], logged: [Pass], excuses: Map<Spot, Reason>) ->
 
   claim every spot: Spot {
     result.extra.has(spot) == (is_logged(spot, logged) and not ordered.has(spot))
+  }
+
+  claim every spot: Spot {
+    result.billed_extra.has(spot) == (result.extra.has(spot) and extras_to_bill.has(spot))
   }
 
   claim every spot: Spot {
@@ -79,8 +90,9 @@ pub fn Tally.new(ordered: [Spot], logged: [Pass], excuses: Map<Spot, Reason>) ->
 
   prove every spot: Spot { cleaned.has(spot) == (wanted.has(spot) and done.has(spot)) }
   extra = done.difference(wanted)
+  billed_extra = extra.intersection(extras_to_bill)
   logged_twice = spots_of(repeats(logged).keys())
-  Tally { ordered: wanted, cleaned, missed, excused, extra, logged_twice }
+  Tally { ordered: wanted, cleaned, missed, excused, extra, billed_extra, logged_twice }
 }
 
 fn spots_of(passes: [Pass]) -> Set<Spot> {
@@ -111,10 +123,11 @@ fn repeats(passes: [Pass]) -> Set<Pass> {
 }
 
 pub fn Tally.to_bill(self) -> Int {
-  // The manager never pays for more than was ordered, nor for what was missed or excused.
-  claim result == @ordered.size - @missed.size - @excused.size
+  // Apart from the billed extras, the manager never pays for more than was ordered, nor for what
+  // was missed or excused.
+  claim result == @ordered.size - @missed.size - @excused.size + @billed_extra.size
 
-  @cleaned.size
+  @cleaned.size + @billed_extra.size
 }
 
 // Two logs that name the same windows give the same bill, however often each names them, and
@@ -124,15 +137,19 @@ pub proof fn cleaning_twice_bills_once(
   log: [Pass],
   other_log: [Pass],
   excuses: Map<Spot, Reason>,
+  extras_to_bill: Set<Spot>,
 ) {
   require every spot: Spot { is_logged(spot, log) == is_logged(spot, other_log) }
-  claim Tally(ordered, log, excuses).to_bill() == Tally(ordered, other_log, excuses).to_bill()
+
+  spec tally = Tally(ordered, log, excuses, extras_to_bill)
+  spec other = Tally(ordered, other_log, excuses, extras_to_bill)
+  claim tally.to_bill() == other.to_bill()
 
   // Each bill's windows are all on the other, so neither can be the longer.
-  billed = Tally(ordered, log, excuses).cleaned.keys()
-  other_billed = Tally(ordered, other_log, excuses).cleaned.keys()
-  pigeonhole(billed, spot => spot, other_billed)
-  pigeonhole(other_billed, spot => spot, billed)
+  pigeonhole(tally.cleaned.keys(), spot => spot, other.cleaned.keys())
+  pigeonhole(other.cleaned.keys(), spot => spot, tally.cleaned.keys())
+  pigeonhole(tally.billed_extra.keys(), spot => spot, other.billed_extra.keys())
+  pigeonhole(other.billed_extra.keys(), spot => spot, tally.billed_extra.keys())
 }
 
 pub table Status | label: Str {

@@ -8,7 +8,7 @@ pub view AdjustmentList() {
     <h2>"Your adjustments"</h2>
     if @entries.is_empty() {
       <p class="muted">
-        "Slides, excuses, readings and dismissed notes will be listed here. None of them changes the text that you pasted."
+        "Slides, excuses, billed extras, readings and dismissed notes will be listed here. None of them changes the text that you pasted."
       </p>
     } else {
       <ul class="list">
