@@ -1,5 +1,8 @@
 import json
 import test_tabs { BrowserTab, css, open_tab }
+import extra/undo { History }
+import ./rules/adjustments { Adjustments }
+import ./rules/building { Spot }
 import ./rules/helpers { quay_house, small_job }
 import ./rules/job { Job, Pasted }
 import ./sample
@@ -15,9 +18,14 @@ pub fn open_quay(order: Str, log: Str) -> BrowserTab {
   open_pasted(Pasted { plan: quay_house, order, log })
 }
 
-pub fn open_pasted(pasted: Pasted) -> BrowserTab {
+pub fn open_pasted(pasted: Pasted) -> BrowserTab { open_billed(pasted, []) }
+
+// Opens a job in which these windows, each a floor and a column, were chosen to bill.
+pub fn open_billed(pasted: Pasted, chosen: [(Int, Int)]) -> BrowserTab {
+  var job = Job(pasted), history = History<Adjustments>.new()
+  job.adjust(edit history, :bill(chosen.map(((floor, column)) => Spot { floor, column })))
   tab = open_tab("/")
-  tab.store(:local, "job", json.encode(Job(pasted)))
+  tab.store(:local, "job", json.encode(job))
   tab.reload()
   tab
 }

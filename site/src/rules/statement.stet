@@ -1,7 +1,7 @@
 // The result, by office for the manager and by drop for the crew.
 import fields { Fields }
 import ./adjustments { Adjustments }
-import ./building { Building, floor_label }
+import ./building { Building, Spot, floor_label }
 import ./lists { Lists }
 import ./note_checks { unchecked_notes }
 import ./return_visit { Visit }
@@ -37,6 +37,34 @@ pub fn office_rows(tally: Tally, building: Building) -> List<OfficeRow> {
   rows.filter(row => row.ordered > 0 or row.extra > 0)
 }
 
+pub fn billed_extra_lines(tally: Tally, building: Building) -> List<Text> {
+  claim result == billed_extras(tally).map(spot => describe_window(spot, building))
+
+  // The manager can account for the whole bill.
+  claim tally.cleaned.size + result.size == tally.to_bill()
+
+  billed_extras(tally).map(spot => describe_window(spot, building))
+}
+
+fn billed_extras(tally: Tally) -> List<Spot> {
+  // Every extra that's billed is named once, and no other window is.
+  claim every spot: Spot { result.has(spot) == tally.billed_extra.has(spot) }
+  claim result.all_distinct(spot => spot)
+
+  // They go from the top left.
+  claim every at in 1..result.size {
+    result[at - 1].floor > result[at].floor
+      or (result[at - 1].floor == result[at].floor and result[at - 1].column < result[at].column)
+  }
+
+  tally.billed_extra.keys().sorted_by(spot => (-spot.floor, spot.column))
+}
+
+fn describe_window(spot: Spot, building: Building) -> Text {
+  office = building.office_name(spot) else ""
+  if office.is_empty() { building.label(spot) } else { "{building.label(spot)}: {office}" }
+}
+
 // These are in the log's own notation, so they can be added to it once they're done.
 pub fn return_lines(visit: Visit, building: Building) -> List<Text> {
   visit.stops.map(stop => "Drop {stop.drop.number}: {floors_of(stop.windows, building)}")
@@ -58,10 +86,11 @@ pub fn caveats(lists: Lists, review: Review, adjustments: Adjustments) -> List<T
 
 pub fn summary(name: Str, lists: Lists, review: Review, adjustments: Adjustments) -> Text {
   tally = review.tally
+  billed = if tally.billed_extra.is_empty() { "" } else { " ({tally.billed_extra.size} billed)" }
   counts = """
     To bill: {count_windows(tally.to_bill())}
     {tally.ordered.size} ordered = {tally.cleaned.size} cleaned + {tally.missed.size} missed + {tally.excused.size} excused
-    {tally.extra.size} extra, {tally.logged_twice.size} logged twice
+    {tally.extra.size} extra{billed}, {tally.logged_twice.size} logged twice
     """
   visit = review.return_visit(lists.building)
   ordered_rows = office_rows(tally, lists.building).filter(row => row.ordered > 0)
@@ -71,6 +100,7 @@ pub fn summary(name: Str, lists: Lists, review: Review, adjustments: Adjustments
     caveats(lists, review, adjustments).join("\n"),
     counts,
     section("Cleaned", ordered_rows.map(describe_row)),
+    section("Extras billed", billed_extra_lines(tally, lists.building)),
     section(
       "Excused",
       tally.excused.map((spot, reason) => "{lists.building.label(spot)}: {reason}"),

@@ -6,6 +6,7 @@ header, h2, h3, p { margin: 0 }
 .result strong { font: 700 2.3rem/1.25 var(--font-heading) }
 .result p { font-size: 0.85rem }
 .to-bill { background: light-dark(#d5f7f0, #123d39) }
+.billed-extras { background: light-dark(#efe4ff, #33245a); overflow-wrap: anywhere }
 .return-visit { background: var(--return-visit) }
 .out-of-reach { background: var(--destructive-soft) }
 ul { margin: 10px 0 0; padding: 0; list-style: none }
@@ -14,7 +15,7 @@ li { margin: 0; padding: 6px 0; border-top: 1px solid #a5603c44; font: 0.85rem v
 
 @media screen {
   .offices { max-height: 32.5rem }
-  .out-of-reach ul { max-height: 15rem; overflow-y: auto }
+  .billed-extras ul, .out-of-reach ul { max-height: 15rem; overflow-y: auto }
 }
 
 /* On a phone an office and its floor take one row, and its counts another. */
@@ -64,6 +65,11 @@ li { margin: 0; padding: 6px 0; border-top: 1px solid #a5603c44; font: 0.85rem v
 @media print {
   .card { padding: 0; border: 0 }
   button { display: none }
+
+  /* A long list goes below the other results, and runs on over the sheets. */
+  .billed-extras { order: 1; grid-column: 1 / -1; break-inside: auto }
+  .billed-extras ul { columns: 18rem }
+  .billed-extras li { break-inside: avoid }
 
   /* On paper a heading's sorting arrow comes after it, and would push it off its numbers. */
   .offices :global(th svg) { display: none }

@@ -4,7 +4,7 @@ import extra/data_table { column }
 import widgets/toasts
 import ../desk
 import ../rules/building { floor_label }
-import ../rules/statement { caveats, office_rows, return_lines, summary }
+import ../rules/statement { billed_extra_lines, caveats, office_rows, return_lines, summary }
 import ../rules/wording { count_windows }
 
 live tally = desk.settled_review.tally
@@ -33,7 +33,7 @@ pub view Results() {
     </header>
     for warning in @warnings { <p class="alert warning">{warning}</p> }
     <div class="body">
-      <div class="stack"><Bill/><ReturnVisit/><OutOfReach/></div>
+      <div class="stack"><Bill/><BilledExtras/><ReturnVisit/><OutOfReach/></div>
       <Offices/>
     </div>
   </section>
@@ -43,8 +43,27 @@ view Bill() {
   <div class="result to-bill">
     <h3>"To bill"</h3>
     <strong>{count_windows(@tally.to_bill())}</strong>
-    <p>"Each was ordered and cleaned. Extras and repeats aren't billed."</p>
+    if @tally.billed_extra.is_empty() {
+      <p>"Each was ordered and cleaned. Extras and repeats aren't billed."</p>
+    } else {
+      extras = @tally.billed_extra.size.with_noun("agreed extra", "agreed extras")
+      <p>"{@tally.cleaned.size} ordered and cleaned, plus {extras}. Each is billed once."</p>
+    }
   </div>
+}
+
+view BilledExtras() {
+  live lines = billed_extra_lines(@tally, desk.building)
+
+  if not @lines.is_empty() {
+    <div class="result billed-extras">
+      <h3>"Extras billed"</h3>
+      <strong>{count_windows(@lines.size)}</strong>
+      <ul tabindex="0" aria-label="Extras billed">
+        for line in @lines { <li>{line}</li> }
+      </ul>
+    </div>
+  }
 }
 
 view ReturnVisit() {

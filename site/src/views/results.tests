@@ -1,6 +1,7 @@
 import test_tabs { BrowserTab, css }
-import ../page_helpers { open_job, open_marlowe, open_pasted, totals, window_at }
+import ../page_helpers { open_billed, open_job, open_marlowe, open_pasted, totals, window_at }
 import ../rules/job { Pasted }
+import ../sample
 
 with test_tabs
 
@@ -188,4 +189,55 @@ test "on a phone each office takes two rows, with its counts under their heading
   tab.scroll_by(css(".offices"), 0.0, 9000.0)
   expect tab.texts(css(".offices tr:has(td + td)")).last()
     == "The Long-Established Partnership of Finch and Rowe 2 12 0 12 0 0"
+}
+
+fn copied_statement(tab: BrowserTab) -> Text {
+  tab.click("Copy as text")
+  tab.copied() else panic("Nothing was copied.")
+}
+
+test "billing an extra adds just that to the statement" {
+  set_time_limit(120s)
+  tab = open_billed(sample.marlowe_house, [(0, 10)])
+  expect tab.texts(css(".to-bill :is(strong, p)"))
+    == ["81 windows", "80 ordered and cleaned, plus 1 agreed extra. Each is billed once."]
+  expect not tab.screen().contains("n't billed")
+  billed = copied_statement(tab)
+  expect billed.contains(
+    "To bill: 81 windows\n96 ordered = 80 cleaned + 16 missed + 0 excused\n10 extra (1 billed), 2 logged twice\n"
+  )
+
+  tab.click("Remove")
+  expect tab.count(css(".billed-extras")) == 0 and tab.screen().contains("n't billed")
+  plain = copied_statement(tab)
+  expect plain.contains("\n10 extra, 2 logged twice\n") and not plain.contains("Extras billed")
+  expect billed
+    == plain
+      .replace("To bill: 80", "To bill: 81")
+      .replace("10 extra", "10 extra (1 billed)")
+      .replace("Return visit", "Extras billed\nFloor G, drop 10: Bloom Florist\n\nReturn visit")
+}
+
+test "the statement names just the extras that it bills, from the top left, as shown, copied and printed" {
+  set_time_limit(120s)
+  plan = "Floor 10: 1-10\nFloor 9: Acme 1-9, Bolt 10\nG: Café 1-10"
+  pasted = Pasted { plan, order: "G: window 2", log: "Drops 2, 9, 10: all" }
+
+  // The last three are ordered, not cleaned, and not a window.
+  tab = open_billed(pasted, [(0, 9), (9, 10), (10, 10), (9, 2), (0, 2), (9, 1), (5, 2)])
+  named: List<Text> = [
+    "Floor 10, drop 10",
+    "Floor 9, drop 2: Acme",
+    "Floor 9, drop 10: Bolt",
+    "Floor G, drop 9: Café",
+  ]
+  expect copied_statement(tab).ends_with("\n\nExtras billed\n{named.join("\n")}")
+  expect tab.texts(css("#adjustments li:has(.badge) small"))
+    == ["Floor G, drop 2", "Floor 9, drop 1", "Floor 5, drop 2"]
+  for is_printing in [false, true] {
+    tab.set_printing(is_printing)
+    expect tab.texts(css(".to-bill strong, .billed-extras :is(h3, strong)"))
+      == ["5 windows", "Extras billed", "4 windows"]
+    expect tab.texts(css(".billed-extras li")) == named
+  }
 }
