@@ -16,6 +16,7 @@
 [data-status="missed"] { --glass: #e8413c; --mark: #fff }
 [data-status="excused"] { --glass: #5d6f93; --mark: #fff }
 [data-status="extra"] { --glass: #9459e8; --mark: #fff }
+[data-status="billed_extra"] { --glass: #d3b3ff; --mark: #43148f }
 [data-status="twice"] { --glass: #ffc533; --mark: #543a00 }
 [data-status="unlisted"] { --glass: light-dark(#dde7ec, #2b3448); --mark: transparent }
 

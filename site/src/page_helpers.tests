@@ -50,6 +50,7 @@ fn letter_at(tab: BrowserTab, floor: Int, drop: Int) -> Text {
     "missed" => "m"
     "excused" => "e"
     "extra" => "x"
+    "billed_extra" => "b"
     "unlisted" => "."
     else => "?"
   }

@@ -132,14 +132,20 @@ test "a job that's written out in any spelling is counted as it was meant" (
   requests: List<Request>,
   trips: List<Trip>,
   excuses: List<(Floor, Drop)>,
+  billings: List<(Floor, Drop)>,
 ) {
   // With only a few lines, one that's misread isn't covered up by the others.
   for count in 1..=8 {
-    check_job(requests.first_items(count), trips.first_items(count), excuses)
+    check_job(requests.first_items(count), trips.first_items(count), excuses, billings)
   }
 }
 
-fn check_job(requests: [Request], trips: [Trip], excuses: [(Floor, Drop)]) {
+fn check_job(
+  requests: [Request],
+  trips: [Trip],
+  excuses: [(Floor, Drop)],
+  billings: [(Floor, Drop)],
+) {
   order = requests.map(request => request.written()).join("\n")
   log = trips.map(trip => trip.written()).join("\n")
   lists = read_lists(Job(Pasted { plan, order, log }))
@@ -150,7 +156,8 @@ fn check_job(requests: [Request], trips: [Trip], excuses: [(Floor, Drop)]) {
   expect lists.log.filter(line => line.problem() is not none).map(line => line.text) == []
 
   excused = excuses.map(((floor, drop)) => Spot { floor, column: drop })
-  var adjustments = Adjustments {}.after(:excuse(excused, "Scaffold"))
+  chosen = billings.map(((floor, drop)) => Spot { floor, column: drop })
+  var adjustments = Adjustments {}.after(:excuse(excused, "Scaffold")).after(:bill(chosen))
   for at, trip in trips {
     distance = Int(trip.slid_to else continue) - trip.drop
     adjustments.apply(slide(as_noted.strips_on(at + 1), distance, lists.building))
@@ -163,7 +170,12 @@ fn check_job(requests: [Request], trips: [Trip], excuses: [(Floor, Drop)]) {
     for floor in 0..=5 {
       spot = Spot { floor, column: drop }
       times = trips.count(trip => trip.cleans(floor, drop))
-      status = status_of(requests.any(it => it.orders(floor, drop)), times > 0, excused.has(spot))
+      status = status_of(
+        requests.any(it => it.orders(floor, drop)),
+        times > 0,
+        excused.has(spot),
+        chosen.has(spot),
+      )
       expect review.tally.status(spot) == status
       expect (times_logged.get(spot) else 0) == times
       expect lists.building.windows().count(it => it == spot)
@@ -173,7 +185,7 @@ fn check_job(requests: [Request], trips: [Trip], excuses: [(Floor, Drop)]) {
     }
   }
 
-  expect review.tally.to_bill() == statuses.count(it => it == :cleaned)
+  expect review.tally.to_bill() == statuses.count(it => it is :cleaned | :billed_extra)
   expect review.return_drops(lists.building) == return_drops
 
   rows = office_rows(review.tally, lists.building)
@@ -181,7 +193,7 @@ fn check_job(requests: [Request], trips: [Trip], excuses: [(Floor, Drop)]) {
   expect rows.sum(row => row.cleaned) == statuses.count(it => it == :cleaned)
   expect rows.sum(row => row.missed) == statuses.count(it => it == :missed)
   expect rows.sum(row => row.excused) == statuses.count(it => it == :excused)
-  expect rows.sum(row => row.extra) == statuses.count(it => it == :extra)
+  expect rows.sum(row => row.extra) == statuses.count(it => it is :extra | :billed_extra)
 
   // A crew that follows the return visit's lines cleans the missed windows, and no others.
   visit = return_lines(review.return_visit(lists.building), lists.building).join("\n")
@@ -189,10 +201,11 @@ fn check_job(requests: [Request], trips: [Trip], excuses: [(Floor, Drop)]) {
   expect caught == review.tally.missed
 }
 
-table status_of(is_ordered: Bool, is_logged: Bool, is_excused: Bool) -> Status {
-  true  | true  | _     => :cleaned
-  true  | false | true  => :excused
-  true  | false | false => :missed
-  false | true  | _     => :extra
-  false | false | _     => :unlisted
+table status_of(is_ordered: Bool, is_logged: Bool, is_excused: Bool, is_chosen: Bool) -> Status {
+  true  | true  | _     | _     => :cleaned
+  true  | false | true  | _     => :excused
+  true  | false | false | _     => :missed
+  false | true  | _     | true  => :billed_extra
+  false | true  | _     | false => :extra
+  false | false | _     | _     => :unlisted
 }

@@ -157,6 +157,7 @@ pub table Status | label: Str {
   missed         | "Missed"
   excused        | "Excused"
   extra          | "Extra"
+  billed_extra   | "Extra, billed"
   unlisted       | "Not ordered"
 }
 
@@ -165,11 +166,13 @@ pub fn Tally.status(self, spot: Spot) -> Status {
   claim (result == :cleaned) == @cleaned.has(spot)
   claim (result == :missed) == @missed.has(spot)
   claim (result == :excused) == @excused.has(spot)
-  claim (result == :extra) == @extra.has(spot)
+  claim (result is :extra | :billed_extra) == @extra.has(spot)
+  claim (result == :billed_extra) == @billed_extra.has(spot)
   claim (result == :unlisted) == not (@ordered.has(spot) or @extra.has(spot))
 
   if @cleaned.has(spot) { return :cleaned }
   if @missed.has(spot) { return :missed }
   if @excused.has(spot) { return :excused }
+  if @billed_extra.has(spot) { return :billed_extra }
   if @extra.has(spot) { :extra } else { :unlisted }
 }

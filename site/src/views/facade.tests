@@ -1,5 +1,6 @@
 import test_tabs { css, open_tab }
-import ../page_helpers { drawing, open_job, open_pasted }
+import ../page_helpers { drawing, open_billed, open_job, open_pasted, window_at }
+import ../rules/helpers { small_job }
 import ../rules/job { Pasted }
 
 with test_tabs
@@ -9,6 +10,16 @@ test "each window is drawn with its status" {
   expect drawing(tab) == [" cmmm", " X...", "cCm..", "....."]
   expect tab.name_of(css("#window-2-2")) == "Floor 2, drop 2: Cleaned, logged 2 times"
   expect tab.count(css(".stray")) == 1
+}
+
+test "a billed extra has a mark and a name of its own, and says so when it's selected" {
+  tab = open_billed(small_job("Floor 1", "Drop 2: all\nDrop 2: 4"), [(4, 2), (3, 2)])
+  expect drawing(tab) == [" B...", " b...", ".x...", "mcmmm"]
+  marks = [3, 2, 1].map(floor => tab.attribute(css("#window-{floor}-2 .mark"), "d"))
+  expect Set.of(marks).size == 3
+  expect tab.name_of(window_at(3, 2)) == "Floor 3, drop 2: Extra, billed"
+  tab.click(window_at(3, 2))
+  expect tab.texts(css(".verdict")) == ["Extra: not ordered, but billed as agreed."]
 }
 
 test "higher floors are drawn higher, and drops go from the left" {

@@ -58,6 +58,7 @@ fn verdict(spot: Spot, times: Int) -> Text {
     :missed => "Missed: ordered, but not logged as cleaned."
     :excused => "Excused: {desk.tally.excused[spot]}"
     :extra => "Extra: not ordered, so it isn't billed."
+    :billed_extra => "Extra: not ordered, but billed as agreed."
     :unlisted => "Neither ordered nor cleaned."
   }
 }

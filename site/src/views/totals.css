@@ -15,6 +15,7 @@ strong { font-size: 1.4rem; font-variant-numeric: tabular-nums }
 .sum { gap: 6px 16px }
 .figure { gap: 10px }
 .figure svg { width: 30px; overflow: visible }
+.figure span svg { display: inline; width: 1.5em; margin-inline: 1px 4px; vertical-align: -0.15em }
 .sign { color: var(--muted-foreground); font-size: 1.2rem }
 
 .answers { display: flex; gap: 6px }

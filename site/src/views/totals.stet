@@ -5,6 +5,7 @@ import ./glass { Glass }
 
 pub view Totals() {
   live drops = desk.review.return_drops(desk.building).size
+  live billed = desk.tally.billed_extra.size
 
   <section class="totals" aria-label="Totals">
     <div class="answers">
@@ -23,7 +24,9 @@ pub view Totals() {
       <Figure status={:excused} count={desk.tally.excused.size} label="excused"/>
     </div>
     <div class="sum">
-      <Figure status={:extra} count={desk.tally.extra.size} label="extra"/>
+      <Figure status={:extra} count={desk.tally.extra.size} label="extra">
+        if @billed > 0 { " ("<Key status={:billed_extra}/>"{@billed} billed)" }
+      </Figure>
       <Figure
         status={:cleaned}
         times_logged={2}
@@ -34,11 +37,21 @@ pub view Totals() {
   </section>
 }
 
-view Figure(status: Status, count: Int, label: Str, times_logged: Int = 0) {
+view Figure(
+  status: Status,
+  count: Int,
+  label: Str,
+  times_logged: Int = 0,
+  children: view() = view() {},
+) {
   <p class="figure">
-    <svg viewBox="0 0 34 24" aria-hidden="true">
-      <Glass status={status} times_logged={times_logged}/>
-    </svg>
-    <span><strong>"{count}"</strong>" {label}"</span>
+    <Key status={status} times_logged={times_logged}/>
+    <span><strong>"{count}"</strong>" {label}" children()</span>
   </p>
+}
+
+view Key(status: Status, times_logged: Int = 0) {
+  <svg viewBox="0 0 34 24" aria-hidden="true">
+    <Glass status={status} times_logged={times_logged}/>
+  </svg>
 }
