@@ -2,6 +2,7 @@
 import ../desk
 import ../rules/building { Spot }
 import ../selection
+import ./bill_form { BillForm }
 import ./excuse_form { ExcuseForm }
 import ./glass { Glass }
 
@@ -15,6 +16,7 @@ pub view Inspector() {
       if desk.tally.excused.has(spot) {
         <button on.click={desk.adjust(:excuse([spot], none))}>"Count as missed"</button>
       }
+      if desk.tally.extra.has(spot) { <BillForm spot={spot}/> }
     } else {
       <p class="invitation">
         "Select a window to light up its lines, or a line to light up its windows."

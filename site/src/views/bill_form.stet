@@ -1,0 +1,40 @@
+// Bills an extra, or all those of its office, or takes one back.
+import ../desk
+import ../rules/building { Spot }
+import ../rules/extras { unbilled_extras_in }
+
+type Scope = window | office
+
+// Each button takes the other's place, so the second click of a double would reverse the first.
+pub view BillForm(spot: Spot) {
+  <div class="billing">
+    if desk.tally.billed_extra.has(spot) {
+      <button on.click={if event.click_count < 2 { desk.adjust(:unbill(spot)) }}>
+        "Don't bill it"
+      </button>
+    } else {
+      <Offer key={desk.building.label(spot)} spot={spot}/>
+    }
+  </div>
+}
+
+view Offer(spot: Spot) {
+  var chosen = Scope.window
+  live office = desk.building.office_name(spot) else ""
+  live in_office = unbilled_extras_in(@office, desk.tally, desk.building)
+  live scope = if @in_office.size > 1 { @chosen } else { Scope.window }
+
+  fn bill() {
+    desk.adjust(:bill(if @scope == :office { @in_office } else { [spot] }))
+  }
+
+  <select aria-label="Extras to bill" value={@scope} on.change={@chosen = value}>
+    <option value="window">"Just this window"</option>
+    if @in_office.size > 1 {
+      <option value="office">"All {@in_office.size} extras in {@office}"</option>
+    }
+  </select>
+  <button on.click={if event.click_count < 2 { bill() }}>
+    "Bill it"
+  </button>
+}
