@@ -2,8 +2,17 @@
 import ../desk
 import ../rules/building { Spot }
 import ../rules/extras { unbilled_extras_in }
+import ../selection
 
 type Scope = window | office
+
+var chosen = Scope.window
+
+task reset_for_each_window {
+  restart on selection.window
+
+  @chosen = :window
+}
 
 // Each button takes the other's place, so the second click of a double would reverse the first.
 pub view BillForm(spot: Spot) {
@@ -13,19 +22,19 @@ pub view BillForm(spot: Spot) {
         "Don't bill it"
       </button>
     } else {
-      <Offer key={desk.building.label(spot)} spot={spot}/>
+      <Offer spot={spot}/>
     }
   </div>
 }
 
 view Offer(spot: Spot) {
-  var chosen = Scope.window
   live office = desk.building.office_name(spot) else ""
   live in_office = unbilled_extras_in(@office, desk.tally, desk.building)
   live scope = if @in_office.size > 1 { @chosen } else { Scope.window }
 
   fn bill() {
     desk.adjust(:bill(if @scope == :office { @in_office } else { [spot] }))
+    @chosen = :window
   }
 
   <select aria-label="Extras to bill" value={@scope} on.change={@chosen = value}>

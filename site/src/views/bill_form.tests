@@ -126,6 +126,15 @@ test "choosing a whole office doesn't follow to the next window, or outlast its 
   expect drawing(tab) == [" b...", " x...", ".x...", ".x..."]
 }
 
+test "the choice of a whole office outlasts a change of layout" {
+  tab = open_job("", "Drop 2: all")
+  tab.click(window_at(4, 2))
+  tab.type("Extras to bill", "All 2 extras in Cove")
+  tab.resize(390, 800)
+  tab.click("Bill it")
+  expect bill(tab) == "2 to bill"
+}
+
 test "a double click on either button is one press" {
   tab = open_job("", "Drop 2: 1")
   tab.click(window_at(1, 2))

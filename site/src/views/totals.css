@@ -15,7 +15,8 @@ strong { font-size: 1.4rem; font-variant-numeric: tabular-nums }
 .sum { gap: 6px 16px }
 .figure { gap: 10px }
 .figure svg { width: 30px; overflow: visible }
-.figure span svg { display: inline; width: 1.5em; margin-inline: 1px 4px; vertical-align: -0.15em }
+.billed { white-space: nowrap }
+.figure .billed svg { display: inline; width: 1.5em; margin-inline: 1px 4px; vertical-align: -0.15em }
 .sign { color: var(--muted-foreground); font-size: 1.2rem }
 
 .answers { display: flex; gap: 6px }
@@ -36,5 +37,6 @@ strong { font-size: 1.4rem; font-variant-numeric: tabular-nums }
   .totals { gap: 0; padding: 8px }
   .answers { width: 100%; margin-bottom: 6px }
   .sum { display: grid; grid-template-columns: 1fr 1fr; gap: 0 8px; width: 100%; padding-left: 6px }
+  .figure:has(.billed) { white-space: normal }
   .sign { display: none }
 }

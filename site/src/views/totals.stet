@@ -25,7 +25,9 @@ pub view Totals() {
     </div>
     <div class="sum">
       <Figure status={:extra} count={desk.tally.extra.size} label="extra">
-        if @billed > 0 { " ("<Key status={:billed_extra}/>"{@billed} billed)" }
+        if @billed > 0 {
+          " " <span class="billed">"("<Key status={:billed_extra}/>"{@billed} billed)"</span>
+        }
       </Figure>
       <Figure
         status={:cleaned}
