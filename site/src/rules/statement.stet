@@ -38,7 +38,10 @@ pub fn office_rows(tally: Tally, building: Building) -> List<OfficeRow> {
 }
 
 pub fn billed_extra_lines(tally: Tally, building: Building) -> List<Text> {
-  claim result == billed_extras(tally).map(spot => describe_window(spot, building))
+  claim every spot in tally.billed_extra { result.has(describe_window(spot, building)) }
+  claim every line in result {
+    any spot in tally.billed_extra { line == describe_window(spot, building) }
+  }
 
   // The manager can account for the whole bill.
   claim tally.cleaned.size + result.size == tally.to_bill()

@@ -2,12 +2,12 @@
 import ../rules/tally { Status }
 
 table mark_of(status: Status) -> Str {
-  :cleaned  => "M11 12.5l4 4 8-9"
-  :missed   => "M12.5 7.5l9 9m0-9l-9 9"
-  :excused  => "M11 12h12"
-  :extra    => "M17 6.5v11M11.5 12h11"
+  :cleaned      => "M11 12.5l4 4 8-9"
+  :missed       => "M12.5 7.5l9 9m0-9l-9 9"
+  :excused      => "M11 12h12"
+  :extra        => "M17 6.5v11M11.5 12h11"
   :billed_extra => "M9 8v9M4.5 12.5h9M17.5 13l4 4 8-9"
-  :unlisted => "M0 0"
+  :unlisted     => "M0 0"
 }
 
 pub view Glass(status: Status, times_logged: Int = 0) {
