@@ -1,4 +1,4 @@
-import ../rules/helpers { codes }
+import ../rules/helpers { codes, tally_of }
 import ../sample
 import ./plan { read_plan }
 
@@ -365,3 +365,17 @@ test "only a skip of one floor names windows, and no floor can follow them" {
 
 expect logged_on_rigged("Drop 1: 2 window 1") fails Unreadable { .. }
 expect logged_on_marlowe("Drop 5: all, skip 7 window 1") fails Unreadable { .. }
+
+// Gives how many of a block's 36 windows are billed, and how many are missed.
+fn billed_and_missed(log: Str) -> (Int, Int) {
+  tally = tally_of("Floors 1-9: Acme 1-4", "Floors 1-9", log: log)
+  (tally.to_bill(), tally.missed.size)
+}
+
+test billed_and_missed {
+  "Drops 1-4: L9 - L1"           => (36, 0)
+  "Drops 1-4: floor 9 – floor 1" => (36, 0)
+  "Drops 1-4: 9 -- 1"            => (36, 0)
+  "Drops 1-4: all, skip L6 - L3" => (20, 16)
+  "Drops 1-4: L9, L1"            => (8, 28)
+}

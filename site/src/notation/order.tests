@@ -708,3 +708,14 @@ test "several dots between floors, windows or offices aren't taken for a comma" 
 expect marlowe_count(each("Floor 7... 701", "Floor 7... Orchid...", "701... 1-4")) == 4
 
 expect count_unread("7: Sun Life 1-4", "Please clean Sun") == 1
+
+test marlowe_count {
+  "Suite 401 - Suite 403"                     => 12
+  "Suite 401-Suite 403"                       => 12
+  "Floor 4: all except suite 401 - suite 403" => 3
+}
+
+test drops_named {
+  "2A 1-2, 2B 3-4, 2C 5-6", "L1: 2A - 2C" => none
+  "2A 1-2, 2B 3-4, 2C 5-6", "L1: 2A, 2C"  => [1, 2, 5, 6]
+}

@@ -18,10 +18,14 @@ pub fn lists_of(plan: Str, order: Str, log: Str) -> Lists {
   read_lists(Job(Pasted { plan, order, log }))
 }
 
-// Counts two lists on Marlowe House, with no adjustments.
-pub fn marlowe_tally(order: Str, log: Str = "") -> Tally {
-  job = Job(Pasted { ..sample.marlowe_house, order, log })
+// Counts two lists, with no adjustments.
+pub fn tally_of(plan: Str, order: Str, log: Str = "") -> Tally {
+  job = Job(Pasted { plan, order, log })
   reconcile(read_lists(job), job.adjustments).tally
+}
+
+pub fn marlowe_tally(order: Str, log: Str = "") -> Tally {
+  tally_of(sample.marlowe_house.plan, order, log: log)
 }
 
 // Writes each spot as its column and then its floor, so 24 is column 2, floor 4.
