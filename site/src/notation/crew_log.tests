@@ -379,3 +379,30 @@ test billed_and_missed {
   "Drops 1-4: all, skip L6 - L3" => (20, 16)
   "Drops 1-4: L9, L1"            => (8, 28)
 }
+
+test "a range of floors has all of its floors, however its ends and its middle are spelled" {
+  (a, b) = each((8, 3), (3, 8), (5, 0))
+  first = each("{a}", "L{a}", "floor {a}", "floors {a}", "the {a}th", "fl. {a}")
+  every_floor = List.filled_by(10, floor => floor)
+  inside = every_floor.filter(floor => min(a, b) <= floor <= max(a, b))
+  ways: List<(Text, List<Int>)> = [
+    ("Drop 10: ", inside),
+    ("D10 - ", inside),
+    ("Drop 10: all, skip ", every_floor.filter(floor => not inside.has(floor))),
+  ]
+  for (start, floors) in ways {
+    for middle in [
+      "-", " - ", "- ", " -", " – ", "--", " -- ", " - - ", " --> ", " to ", " - to ",
+    ] {
+      for word in ["", "L", "floor ", "level ", "the "] {
+        line = "{start}{first}{middle}{word}{if b == 0 { " G" } else { "{b}" }}"
+        expect (line, logged_on_marlowe(line)) == (line, floors.map(floor => 100 + floor))
+      }
+    }
+  }
+}
+
+test "a dash after the drops doesn't make a range of a drop and a floor" {
+  floors = each("- L9 - L1", "- floors 9-1", "-- 9-1", "-- 9 -- 1")
+  expect logged_on_marlowe("Drops 5 & 6 {floors}") == logged_on_marlowe("Drops 5-6: 9-1")
+}

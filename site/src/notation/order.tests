@@ -719,3 +719,59 @@ test drops_named {
   "2A 1-2, 2B 3-4, 2C 5-6", "L1: 2A - 2C" => none
   "2A 1-2, 2B 3-4, 2C 5-6", "L1: 2A, 2C"  => [1, 2, 5, 6]
 }
+
+const dashes: List<Text> = ["-", " - ", "- ", " -", " – ", "--", " -- ", " - - "]
+
+test "a range of suites has all of its offices, however its ends and its middle are spelled" {
+  (a, b) = each((401, 403), (403, 401))
+  inside = codes(on_floors(4, 4).filter(spot => spot.column != 8 and spot.column <= 13))
+  for first in ["", "Suite ", "suites ", "Room #"] {
+    for middle in dashes + [" to ", " thru "] {
+      for second in ["", "Suite ", "rm. "] {
+        range = "{first}{a}{middle}{second}{b}"
+        for line in [range, "Floor 4: {range}"] {
+          expect (line, reading(line, marlowe)) == (line, some(inside))
+        }
+
+        line = "Floor 4: all except {range}"
+        expect (line, reading(line, marlowe)) == (line, some([84, 144, 154]))
+      }
+    }
+  }
+}
+
+test "a range of offices is never read as just its two ends, whatever they're called" {
+  (offices, firsts, lasts) = each(
+    ("2A 1, 2B 2, 2C 3", "2A|Suite 2A|A", "2C|Suite 2C|C"),
+    ("2D 1, 2E 2, 2F 3", "2D|Suite 2D", "2F|Suite 2F"),
+    ("Unit A 1, Unit B 2, Unit C 3", "Unit A|A", "Unit C|C"),
+    ("201 Acme 1, 202 Bolt 2, 203 Cove 3", "201|201 Acme|Acme|Acme 201", "203|203 Cove|Cove"),
+    ("Acme 201 1, Bolt 202 2, Cove 203 3", "201|Acme 201", "203|Suite 203|Cove 203"),
+    ("201 Acme 1, 202 Bolt 2, 203 Acme 3", "201|201 Acme|201 - Acme", "203|203 Acme"),
+  )
+  building = read_plan("1: {offices}, Dune 4").building
+  for middle in dashes + [" to "] {
+    for first in firsts.split('|') {
+      for last in lasts.split('|') {
+        line = "Floor 1: {first}{middle}{last}"
+        expect (line, reading(line, building)) is not (_, some([11, 31]))
+        expect (line, reading(line.replace(":", " except"), building)) is not (_, some([21, 41]))
+      }
+    }
+  }
+}
+
+test "the order has a range of floors whole or not at all, however it's spelled" {
+  (first, last) =
+    (each("3", "L3", "floor 3", "floors 3", "the 3rd floor"), each("6", "L6", "6th floor"))
+  inside = codes(on_floors(3, 6))
+  outside = codes(on_floors(1, 2) + on_floors(7, 9))
+  for middle in dashes + [" to "] {
+    for (line, wanted) in [
+      ("{first}{middle}{last}: all", inside),
+      ("Floors 1-9 except {first}{middle}{last}", outside),
+    ] {
+      expect (line, reading(line, marlowe) else wanted) == (line, wanted)
+    }
+  }
+}
