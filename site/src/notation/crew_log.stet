@@ -317,7 +317,7 @@ fn read_floors(edit phrase: Phrase, building: Building) -> List<Span> {
   var spans = List<Span>()
   phrase.pass([:floor])
   while phrase.sees_level() or phrase.sees(:starting) {
-    span = phrase.span()
+    span = phrase.span(is_among_floors: true)
     spans.push(span)
 
     // "9 floors" is a count, and so is the 3 in "3 floors 9-7".

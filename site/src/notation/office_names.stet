@@ -61,12 +61,29 @@ pub fn Directory.mention(self, tokens: [Token]) -> Mention? {
   }
 }
 
+// Takes a mention and what follows it. "2A - 2C" may mean the offices between those too.
+pub fn Directory.check_next(self, first: Mention, after: [Token]) {
+  gap = after.find_where(token => token.kind != :colon and not token.is_dash()) else return
+  if not after[..gap].any(token => token.is_dash()) { return }
+  second = @match_at(after[gap..]) else return
+  others = second.entries.map(entry => entry.office)
+  if others == first.offices or not (first.has_name or second.has_name) { return }
+
+  // In "Acme - 2" the 2 may be Acme's window, even though it's Bolt's number.
+  if second.bare_number is some(bare) and has_window_numbered(first.offices, bare) {
+    fail office_or_window
+  }
+
+  one = first.offices.first_where(office => not others.has(office)) else first.offices[0]
+  other = others.first_where(office => not first.offices.has(office)) else others[0]
+  fail Unreadable {
+    why: "{one.name} and {other.name} are different offices. If both are meant, put a comma between them.",
+  }
+}
+
 // Every office that these tokens might begin by naming, of however many tenants.
 pub fn Directory.offices_at(self, tokens: [Token]) -> List<Office> {
-  if @longest_match(tokens) is some(found) { return found.entries.map(entry => entry.office) }
-  if tokens.first()?.kind != :office { return [] }
-  announced = @longest_match(tokens[1..]) else return []
-  announced.entries.map(entry => entry.office)
+  (@match_at(tokens) else return []).entries.map(entry => entry.office)
 }
 
 // As "Acme (east)" and "Acme (west)" do, which are otherwise one tenant.
@@ -89,6 +106,13 @@ fn Match.new(entries: List<Entry>, words: [Token], is_whole: Bool = false) -> Ma
   has_name = words.any(it => it.kind is not :number | :office | :through | :pause)
   bare_number: Int? = if has_name { none } else { words[0].text.to_int() }
   Match { entries, length: words.size, has_name, bare_number, is_whole }
+}
+
+// This passes over a word such as "suite", if that's no part of the name.
+fn Directory.match_at(self, tokens: [Token]) -> Match? {
+  if @longest_match(tokens) is some(found) { return found }
+  if tokens.first()?.kind != :office { return none }
+  Match { ..try @longest_match(tokens[1..]), bare_number: none }
 }
 
 fn Directory.longest_match(self, tokens: [Token]) -> Match? {
@@ -142,7 +166,8 @@ fn Directory.number_with_name(self, first: Match, tokens: [Token]) -> Match? {
 
   // In "Acme 1, 3-4" the 1 may be a window, even though it's Acme's number.
   bare_number: Int? = if is_announced { none } else { number.bare_number }
-  if first.has_name and bare_number is some(bare) and has_window_numbered(named, bare) {
+  offices = named.map(entry => entry.office)
+  if first.has_name and bare_number is some(bare) and has_window_numbered(offices, bare) {
     fail office_or_window
   }
 
@@ -150,25 +175,32 @@ fn Directory.number_with_name(self, first: Match, tokens: [Token]) -> Match? {
   Match { entries, length, has_name: true, bare_number }
 }
 
-fn has_window_numbered(entries: [Entry], number: Int) -> Bool {
-  windows = entries.flat_map(entry => entry.office.windows())
+fn has_window_numbered(offices: [Office], number: Int) -> Bool {
+  windows = offices.flat_map(office => office.windows())
   windows.group_by(spot => spot.floor).any((_, row) => number <= row.size)
 }
 
-// "701-703" is a range of offices if both ends are offices' numbers.
+// "701-703" and "Suite 701 - Suite 703" are ranges of offices if both ends are offices' numbers.
 fn Directory.numbered_range(self, tokens: [Token]) -> Match? {
-  start = if tokens.first()?.kind == :office { 1 } else { 0 }
-  [from, dash, to, ..] = tokens[start..] else return none
-  if dash.kind is not :through | :pause { return none }
-  (a, b) = (try from.text.to_int(), try to.text.to_int())
+  var phrase = Phrase(tokens)
+  a = try read_suite_number(edit phrase)
+  if not phrase.pass([:through, :pause]) { return none }
+  b = try read_suite_number(edit phrase)
   if @numbered(a, a).is_empty() or @numbered(b, b).is_empty() { return none }
   Match {
     entries: @numbered(min(a, b), max(a, b)),
-    length: start + 3,
+    length: tokens.size - phrase.rest().size,
     has_name: false,
     bare_number: tokens[0].text.to_int(),
     is_range: true,
   }
+}
+
+fn read_suite_number(edit phrase: Phrase) -> Int? {
+  if phrase.sees(:office) { phrase.advance(1) }
+  number = try phrase.number_ahead()
+  phrase.advance(1)
+  number
 }
 
 fn Directory.numbered(self, low: Int, high: Int) -> List<Entry> {

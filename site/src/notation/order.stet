@@ -282,6 +282,7 @@ fn Reader.office(edit self) -> Mention? {
 
   if not is_announced { @check_is_office(mention) }
   @phrase.advance(mention.length)
+  @directory.check_next(mention, @phrase.rest())
   mention
 }
 

@@ -100,12 +100,13 @@ fn Phrase.level(edit self) -> Level {
   level
 }
 
-// Reads "7", or a range in either direction such as "9-2" or "from roof down to 4".
-pub fn Phrase.span(edit self, pause_joins: Bool = true) -> Span {
+// Reads "7", or a range in either direction such as "9-2" or "from roof down to 4". "9 -- 2" and
+// "9 - L2" are ranges only in a list of floors, since elsewhere the 9 may be a drop.
+pub fn Phrase.span(edit self, pause_joins: Bool = true, is_among_floors: Bool = false) -> Span {
   needs_range = @pass([:starting])
   first = @level()
   is_paused = @sees(:pause) and (@sees_level(ahead: 1) or @sees(:through, ahead: 1))
-  if @sees(:through) or (pause_joins and is_paused) {
+  if @sees(:through) or (pause_joins and is_paused) or (is_among_floors and @sees_dash_to_floor()) {
     @pass([:through, :pause])
     return span_between(first, @level())
   }
@@ -115,6 +116,11 @@ pub fn Phrase.span(edit self, pause_joins: Bool = true) -> Span {
     :ground if not needs_range => Span { low: @ground_floor, high: @ground_floor }
     else => fail @surprise("the other end of the range")
   }
+}
+
+fn Phrase.sees_dash_to_floor(self) -> Bool {
+  end = @rest().find_where(token => not token.is_dash()) else return false
+  end > 0 and @sees_level(ahead: if @sees(:floor, ahead: end) { end + 1 } else { end })
 }
 
 fn span_between(first: Level, second: Level) -> Span {

@@ -32,6 +32,9 @@ pub fn Token.is_letter(self) -> Bool { @text.bytes is ['a'..='z'] }
 // The word is of the kind `drop`, but means something else in a building that lists its drops.
 pub fn Token.says_column(self) -> Bool { @kind == :drop and @text.starts_with("col") }
 
+// Or a word that stands for one, such as "to".
+pub fn Token.is_dash(self) -> Bool { @kind is :through | :pause }
+
 pub fn Token.is_passed_over(self) -> Bool { @kind is :filler | :note }
 
 pub fn Token.is_space(self) -> Bool { @kind == :filler and is_space_at(@text.char_list(), 0) }
