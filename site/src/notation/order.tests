@@ -775,3 +775,16 @@ test "the order has a range of floors whole or not at all, however it's spelled"
     }
   }
 }
+
+test marlowe_count {
+  "Suite 701 - Tidewater"             => none
+  "Suite 701: Tidewater"              => none
+  "Suite 701 Northwind"               => none
+  "Floor 4: Pixel Dental"             => none
+  "Floor 7: all except 701 Tidewater" => none
+  "Suite 701 - Orchid"                => 4
+  "Suite 701 - Orchid - windows 1-2"  => 2
+  "701, Tidewater"                    => 8
+  "Floor 7: Orchid & Tidewater"       => 8
+  "Suites 701 702"                    => 8
+}
