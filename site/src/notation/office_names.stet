@@ -61,13 +61,21 @@ pub fn Directory.mention(self, tokens: [Token]) -> Mention? {
   }
 }
 
-// Takes a mention and what follows it. "2A - 2C" may mean the offices between those too.
-pub fn Directory.check_next(self, first: Mention, after: [Token]) {
+// Takes a mention and the tokens that begin with it, and fails if it runs into another office.
+// "701 - Tidewater" may be one office that's misnamed, and "2A - 2C" may be three.
+pub fn Directory.check_is_apart(self, first: Mention, tokens: [Token]) {
+  after = tokens[first.length..]
   gap = after.find_where(token => token.kind != :colon and not token.is_dash()) else return
-  if not after[..gap].any(token => token.is_dash()) { return }
-  second = @match_at(after[gap..]) else return
+  if after[gap].kind is :comma | :also { return }
+  single = @match_at(after[gap..]) else return
+  second = @number_with_name(single, after[gap..]) else single
   others = second.entries.map(entry => entry.office)
   if others == first.offices or not (first.has_name or second.has_name) { return }
+  if is_number_alone(tokens[..first.length])
+      and is_number_alone(after[gap..gap + second.length])
+      and not after[..gap].any(token => token.is_dash()) {
+    return
+  }
 
   // In "Acme - 2" the 2 may be Acme's window, even though it's Bolt's number.
   if second.bare_number is some(bare) and has_window_numbered(first.offices, bare) {
@@ -79,6 +87,12 @@ pub fn Directory.check_next(self, first: Mention, after: [Token]) {
   fail Unreadable {
     why: "{one.name} and {other.name} are different offices. If both are meant, put a comma between them.",
   }
+}
+
+// As "701", "2A" and "Unit A" are.
+fn is_number_alone(words: [Token]) -> Bool {
+  words[0].kind is :number | :office
+    and words.all(it => it.kind is :number | :office or it.is_letter())
 }
 
 // Every office that these tokens might begin by naming, of however many tenants.
@@ -112,7 +126,8 @@ fn Match.new(entries: List<Entry>, words: [Token], is_whole: Bool = false) -> Ma
 fn Directory.match_at(self, tokens: [Token]) -> Match? {
   if @longest_match(tokens) is some(found) { return found }
   if tokens.first()?.kind != :office { return none }
-  Match { ..try @longest_match(tokens[1..]), bare_number: none }
+  announced = try @longest_match(tokens[1..])
+  Match { ..announced, length: announced.length + 1, bare_number: none }
 }
 
 fn Directory.longest_match(self, tokens: [Token]) -> Match? {

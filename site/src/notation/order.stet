@@ -93,6 +93,7 @@ fn starts_with_suite(tokens: [Token], building: Building) -> Bool {
   directory = Directory(building.offices)
   words = Phrase(directory.with_names_kept(tokens)).rest().list()
   mention = directory.mention(words) else return false
+  directory.check_is_apart(mention, words)
   suite < mention.length and words[suite..mention.length].any(it => it.kind == :number)
 }
 
@@ -281,8 +282,8 @@ fn Reader.office(edit self) -> Mention? {
   }
 
   if not is_announced { @check_is_office(mention) }
+  @directory.check_is_apart(mention, @phrase.rest())
   @phrase.advance(mention.length)
-  @directory.check_next(mention, @phrase.rest())
   mention
 }
 
