@@ -838,3 +838,16 @@ test drops_named {
   "2A 1, 3B 2", "L1: 2B"                               => none
   "101 Acme Labs 1, 102 Bolt 2", "L1: Labs Acme"       => [1]
 }
+
+fn two_acmes_count(line: Str) -> Int? {
+  reading(
+    line,
+    read_plan("Floor 1: Acme 1-3, Acme Labs 4-6\nFloor 2: Acme Labs 1-6").building,
+  )?.size
+}
+
+test two_acmes_count {
+  "Floor 2: Acme"    => none
+  "Floors 1-2: Acme" => 3
+  "Floor 2: Labs"    => 6
+}
