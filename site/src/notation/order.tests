@@ -851,3 +851,31 @@ test two_acmes_count {
   "Floors 1-2: Acme" => 3
   "Floor 2: Labs"    => 6
 }
+
+test "an office's whole name never means another tenant, on a floor where it isn't" {
+  (name, number) = (each(awkward_names), each("", "101 "))
+  for other in awkward_names.filter(it => it != name) {
+    building = read_plan("1: {number}{name} drops 1-2\n2: 201 {other} drops 1-2, Bolt 3").building
+    expect reading("Floor 2: {other}", building) == [12, 22]
+
+    // A name such as Clean is nothing but a word of the notation, where it's no office's.
+    if name is "Clean" | "Office" { continue }
+    for line in ["Floor 2: {name}", "Floor 2: Bolt, {name}", "Floor 2: all except {name}"] {
+      expect (other, line, reading(line, building)) == (other, line, none)
+    }
+  }
+}
+
+test "an office is still known by its number, if that's all of an office's name on another floor" {
+  number = each("2", "Suite 2", "2A", "Unit A")
+  building = read_plan("1: {number} drops 1-2\n2: {number} Bolt 1-2, Cove 3").building
+  expect reading("Floor 2: {if number == "2" { "Suite 2" } else { number }}", building) == [12, 22]
+}
+
+test "neither a number nor an “and” makes a tenant on another floor into others" {
+  building =
+    read_plan("1: Acme 1, Finch & Rowe 2\n2: 201 Acme Labs 1, Finch Ltd 2, Rowe Ltd 3").building
+  expect reading("Floor 2: {each("201 - Acme", "Acme, Suite 201", "Finch & Rowe")}", building)
+    is none
+  expect reading("Floor 2: 201 - Labs, Finch, Rowe", building) == [12, 22, 32]
+}
