@@ -1,8 +1,8 @@
 // Finds which offices a manager means, from a whole name or any part of one.
 import unicode
-import ../rules/building { Office }
+import ../rules/building { Office, floor_label }
 import ./phrase { Phrase, Unreadable }
-import ./tokens { Token, tokens_as_written }
+import ./tokens { Token, every_token, tokens_as_written }
 import ./whole_names { is_name_word, keep_names, whole_names_of }
 
 // One tenant may have several runs of windows. `length` is how many tokens named them. A bare
@@ -23,10 +23,31 @@ pub const office_or_window = Unreadable {
 
 type Entry { office: Office, name: List<Token>, whole_names: List<List<Token>>, notes: List<Text> }
 
-pub type Directory { entries: List<Entry> }
+// It has the offices on some floors, but knows the whole names on every floor.
+pub type Directory { entries: List<Entry>, everywhere: Frozen<WholeNames> }
+
+type WholeNames {
+  owners: Map<List<Token>, Office> = Map(),
+  // Those such as Mr Clean, which would lose a word if they weren't kept.
+  with_fillers: Set<List<Token>> = Set(),
+}
 
 pub fn Directory.new(offices: [Office]) -> Directory {
-  Directory { entries: offices.map(office => Entry(office)) }
+  entries = offices.map(office => Entry(office))
+  var names = WholeNames {}
+  for entry in entries {
+    has_filler = every_token(entry.office.name).any(token => token.is_filler_word())
+    for name in entry.whole_names {
+      names.owners[name] = entry.office
+      if has_filler and name.size > 1 { names.with_fillers.add(name) }
+    }
+  }
+
+  Directory { entries, everywhere: Frozen.of(names) }
+}
+
+pub fn Directory.on(self, floors: [Int]) -> Directory {
+  Directory { entries: @entries.filter(it => floors.has(it.office.floor)), everywhere: @everywhere }
 }
 
 fn Entry.new(office: Office) -> Entry {
@@ -37,12 +58,15 @@ fn Entry.new(office: Office) -> Entry {
 }
 
 pub fn Directory.with_names_kept(self, written: [Token]) -> List<Token> {
-  keep_names(written, @entries.flat_map(entry => entry.whole_names))
+  keep_names(
+    written,
+    @entries.flat_map(entry => entry.whole_names) + @everywhere.with_fillers.keys(),
+  )
 }
 
 // Returns the offices that these tokens begin by naming, if they name any.
 pub fn Directory.mention(self, tokens: [Token]) -> Mention? {
-  single = try @longest_match(tokens)
+  single = try @checked_match(tokens)
   found = @number_with_name(single, tokens) else single
   first = found.entries[0]
   if not (found.is_range or found.is_whole)
@@ -163,12 +187,34 @@ fn Entry.shared_with(self, tokens: [Token]) -> Int {
   max(plain, shared_length(@whole_names.first() else return plain, tokens))
 }
 
+// Fails if the tokens begin with the whole name of an office on another floor. So "Acme" isn't
+// taken for part of Acme Labs, nor "Skip Hire" for an order to skip.
+fn Directory.checked_match(self, tokens: [Token]) -> Match? {
+  found = @longest_match(tokens)
+  shortest = match found {
+    some(part)
+      if not part.is_whole and part.has_name and not is_number_alone(tokens[..part.length]) =>
+        part.length
+    none if tokens.first()?.kind is some(:everything | :leaving_out) => 2
+    else => return found
+  }
+
+  for length in shortest..=tokens.size {
+    office = @everywhere.owners.get(tokens[..length].list()) else continue
+    fail Unreadable {
+      why: "{office.name} is on floor {floor_label(office.floor)}. For another office, give its whole name.",
+    }
+  }
+
+  found
+}
+
 // "701 - Orchid" and "Orchid, Suite 701" each name one office, once.
 fn Directory.number_with_name(self, first: Match, tokens: [Token]) -> Match? {
   var rest = Phrase(tokens[first.length..])
   rest.pass([:comma, :colon, :pause, :through])
   is_announced = rest.sees(:office) and @longest_match(rest.rest()) is none and rest.pass([:office])
-  second = try @longest_match(rest.rest())
+  second = try @checked_match(rest.rest())
   if first.has_name == second.has_name { return none }
   name = if first.has_name { first } else { second }
   number = if first.has_name { second } else { first }

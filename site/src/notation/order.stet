@@ -7,13 +7,23 @@ import ./phrase { Phrase, Unreadable, floors_in }
 import ./tokens { Token, tokenize, tokens_as_written }
 
 // Returns each window that the line orders, once.
-pub fn read_order_line(line: Str, building: Building, next_line: Str = "") -> List<Spot> {
+pub fn read_order_line(line: Str, building: Building) -> List<Spot> {
+  read_order_line_with(line, "", building, Directory(building.offices))
+}
+
+// A list's lines share the building's directory, which is slow to make.
+pub fn read_order_line_with(
+  line: Str,
+  next_line: Str,
+  building: Building,
+  directory: Directory,
+) -> List<Spot> {
   tokens = tokens_as_written(line)
   check_notes(tokens)
   check_for_windows_in_notes(tokens, building.column_count)
   check_for_fraction(line, "Give an office and then its windows, as in “Acme windows 1-2”.")
   check_for_dots(tokens, token => is_suite_number(token, building))
-  var reader = Reader.after_floors(tokens, building)
+  var reader = Reader.after_floors(tokens, building, directory)
   if reader.phrase.is_over() and reader.is_continued_by(next_line) {
     fail Unreadable {
       why: "This could be the whole floor, or a heading for the lines below. Add “all”, or set it aside.",
@@ -68,12 +78,12 @@ const floor_or_window = Unreadable {
 data Item { extent: Extent, spots: List<Spot> }
 type Extent = floors | part_of_floor | office | part_of_office
 
-fn Reader.after_floors(tokens: [Token], building: Building) -> Reader {
+fn Reader.after_floors(tokens: [Token], building: Building, all_offices: Directory) -> Reader {
   var phrase = Phrase(tokens, ground_floor: building.ground_floor())
-  has_floors = not starts_with_suite(tokens, building)
+  has_floors = not starts_with_suite(tokens, building, all_offices)
   floors = if has_floors { read_floors(edit phrase, building) } else { building.floors }
   offices = building.offices.filter(office => floors.has(office.floor))
-  directory = Directory(offices)
+  directory = all_offices.on(floors)
   written = directory.with_names_kept(tokens[phrase.place_in(tokens)..])
   phrase.replace_rest(written)
 
@@ -83,14 +93,13 @@ fn Reader.after_floors(tokens: [Token], building: Building) -> Reader {
 }
 
 // "Suite 701" says enough without a floor, and so does "Orchid, Suite 701".
-fn starts_with_suite(tokens: [Token], building: Building) -> Bool {
+fn starts_with_suite(tokens: [Token], building: Building, directory: Directory) -> Bool {
   phrase = Phrase(tokens)
   suite = phrase.rest().find_where(it => it.kind == :office or is_suite_number(it, building))
     else return false
 
   if suite == 0 { return true }
   if phrase.sees(:floor) or phrase.sees_level() { return false }
-  directory = Directory(building.offices)
   words = Phrase(directory.with_names_kept(tokens)).rest().list()
   mention = directory.mention(words) else return false
   directory.check_is_apart(mention, words)

@@ -1,7 +1,8 @@
 // The pasted texts, once they've been read.
 import ../notation/crew_log { Descent, read_log_line }
 import ../notation/lines { Line, read_lines }
-import ../notation/order { read_order_line }
+import ../notation/office_names { Directory }
+import ../notation/order { read_order_line_with }
 import ../notation/plan { read_plan }
 import ./building { Building, Office, Spot }
 import ./job { Job }
@@ -21,8 +22,9 @@ pub fn read_lists(job: Job) -> Lists {
 
   plan = read_plan(job.pasted.plan)
   building = plan.building
+  directory = Directory(building.offices)
   order = read_lines(job.pasted.order, job.adjustments.order_fixes, (line, next) => {
-    read_order_line(line, building, next_line: next)
+    read_order_line_with(line, next, building, directory)
   })
 
   log = read_lines(job.pasted.log, job.adjustments.log_fixes, (line, _) => {
