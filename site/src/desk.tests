@@ -1,6 +1,8 @@
 import json
 import test_tabs { BrowserTab, css, open_tab }
-import ./page_helpers { bill, drawing, open_job, paste_list, window_at }
+import ./page_helpers {
+  bill, drawing, open_job, open_marlowe, open_pasted, paste_list, totals, window_at,
+}
 import ./rules/helpers { small_job }
 
 with test_tabs
@@ -163,4 +165,47 @@ test "an adjustment that another tab makes during an edit is counted, cleared an
   expect saved_job(tab) == Job(before.pasted)
   tab.click("Undo")
   expect saved_job(tab) == before
+}
+
+fn read_line_as(tab: BrowserTab, number: Int, wording: Str) {
+  tab.click(css("#line-order-{number} button", text: "Read it as…"))
+  tab.type("Read it as", wording)
+  tab.click("Use this reading")
+}
+
+fn lapsed(tab: BrowserTab) -> List<Text> { tab.texts(css("#adjustments li:has(.badge) .action")) }
+
+test "a reading doesn't pass to another line with the same words when its own is deleted" {
+  set_time_limit(120s)
+  tab = open_marlowe("Floor 7\nall except stairs\nFloor 2\nall except stairs", "Drops 1-15: all")
+  for (number, floor) in [(1, 7), (3, 2)] {
+    tab.click(css("#line-order-{number} button", text: "Set aside"))
+    read_line_as(tab, number + 1, "Floor {floor}: all except stairs")
+  }
+
+  expect bill(tab) == "22 to bill"
+  paste_list(tab, "order", "Floor 2\nall except stairs")
+  expect bill(tab) == "0 to bill"
+  tab.reload()
+  expect bill(tab) == "0 to bill" and tab.texts(css("#line-order-1 .fix")) == ["Set aside"]
+  expect tab.texts(css(".unreadable .words")) == ["all except stairs"]
+  expect lapsed(tab)
+    == ["Set aside", "Read as “Floor 7: all except stairs”", "Read as “Floor 2: all except stairs”"]
+
+  read_line_as(tab, 2, "Floor 2: all except stairs")
+  expect bill(tab) == "14 to bill"
+}
+
+test "a slide outlasts a new line with the same words, and doesn't pass to it when it's corrected" {
+  set_time_limit(120s)
+  first = "Drops 1-3: all\nDrop 5: all\nDrop 6: all"
+  tab = open_pasted(Pasted { plan: "Floors 1-4: Acme 1-6", order: "Floors 1-4", log: first })
+  tab.click(css("#line-log-2 .line"))
+  tab.click("Slide left")
+  expect bill(tab) == "20 to bill"
+  paste_list(tab, "log", "{first}\nDrop 5: all")
+  expect bill(tab) == "24 to bill" and lapsed(tab).is_empty()
+  paste_list(tab, "log", "Drops 1-3: all\nDrop 4: all\nDrop 6: all\nDrop 5: all")
+  expect bill(tab) == "24 to bill" and totals(tab).contains("0 logged twice")
+  expect lapsed(tab) == ["Slid from drop 5 to 4"]
 }
