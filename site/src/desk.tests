@@ -112,6 +112,10 @@ test "no step in a tab that has missed a save changes a text that it wasn't aske
   expect saved_job(tab).adjustments.slides.is_empty() == (step != :adjust)
 }
 
+fn is_unadjusted(tab: BrowserTab, texts: Pasted) -> Bool {
+  saved_job(tab).pasted == texts and saved_job(tab).adjustments == Adjustments {}
+}
+
 test "either list's editor counts every kind of adjustment, and clears them only when it's told to" {
   set_time_limit(120s)
   tab = open_with_each_adjustment()
@@ -137,7 +141,7 @@ test "either list's editor counts every kind of adjustment, and clears them only
     Pasted { ..before.pasted, order: "# February" }
   }
 
-  expect saved_job(tab) == Job(texts)
+  expect is_unadjusted(tab, texts)
 
   tab.click("Undo")
   expect saved_job(tab).pasted == texts and saved_job(tab).adjustments == before.adjustments
@@ -146,7 +150,7 @@ test "either list's editor counts every kind of adjustment, and clears them only
   tab.click("Cancel")
 
   tab.click("Redo")
-  expect saved_job(tab) == Job(texts)
+  expect is_unadjusted(tab, texts)
   tab.click("Paste or edit the {noun}")
   expect not tab.is_visible("Clear them")
 }

@@ -3,9 +3,43 @@ import json { Json }
 import ./phrase { Unreadable, is_day_heading, is_remark }
 
 // A line is known by its words and by how many lines above it have the same ones. So an adjustment
-// stays with its line when others are added or removed.
-pub data LineId { words: Text, repeat: Int }
+// stays with its line when others are added or removed. It's also known by the paste that it dates
+// from, unless the job began with it, so it never has the id of a line that has gone.
+pub data LineId { words: Text, repeat: Int, paste: Int? = none }
 pub LineId is Json
+
+// Which paste each of a list's lines dates from, by its words and its repeat.
+pub type Origins { pub readonly paste_count: Int = 0, pastes: Map<(Text, Int), Int> = Map() }
+  claim every _, paste in @pastes { paste <= @paste_count }
+
+pub Origins is Json
+
+pub fn Origins.new() -> Origins { Origins {} }
+
+pub fn Origins.id_of(self, words: Str, repeat: Int) -> LineId {
+  LineId { words, repeat, paste: @pastes.get((words, repeat)) }
+}
+
+// If a paste leaves fewer lines with some words, there's no telling which one went. So all that are
+// left count as new.
+pub fn Origins.note_paste(edit self, before: Str, after: Str) {
+  if before == after { return }
+  (had, has) = (count_wordings(before), count_wordings(after))
+  @paste_count += 1
+  @pastes.retain(((words, repeat), _) => repeat < (has.get(words) else 0))
+  for words, count in has {
+    earlier = had.get(words) else 0
+    for repeat in (if earlier <= count { earlier } else { 0 })..count {
+      @pastes[(words, repeat)] = @paste_count
+    }
+  }
+}
+
+fn count_wordings(text: Str) -> Map<Text, Int> {
+  var counts = Map<Text, Int>()
+  for line in text.lines() { counts.increment(line.trim()) }
+  counts
+}
 
 // What the owner has decided about a line that can't be read.
 pub type Fix = read_as(Text) | set_aside
@@ -35,6 +69,7 @@ pub fn Line.problem(self) -> Text? {
 // `read_line` is given a line, and the next one that isn't a remark.
 pub fn read_lines<T: Owned>(
   text: Str,
+  origins: Origins,
   fixes: Map<LineId, Fix>,
   read_line: fn(Str, Str) -> List<T> fails Unreadable,
 ) -> List<Line<T>> {
@@ -56,7 +91,7 @@ pub fn read_lines<T: Owned>(
   for at, line in written {
     invariant every kept in lines { kept.id.repeat < (seen.get(kept.id.words) else 0) }
 
-    id = LineId { words: line.trim(), repeat: seen.get(line.trim()) else 0 }
+    id = origins.id_of(line.trim(), seen.get(line.trim()) else 0)
     seen.increment(line.trim())
 
     // A fix never overrules a line that can be read, so it can't take a window off the order.

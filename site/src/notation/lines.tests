@@ -1,5 +1,5 @@
 fn read_numbers(text: Str, fixes: List<(LineId, Fix)> = []) -> List<Line<Int>> {
-  read_lines(text, Map.of_pairs(fixes), (line, _) => [
+  read_lines(text, Origins(), Map.of_pairs(fixes), (line, _) => [
     line.to_int() else fail Unreadable { why: "No." },
   ])
 }
@@ -24,5 +24,5 @@ test "a fix applies to just its own line, and only while that can't be read" {
 
 test "a reading that the owner has given is used, even if it looks like a date" {
   fixes = Map.of_pairs([(LineId { words: "7 May", repeat: 0 }, Fix.read_as("7 May"))])
-  expect read_lines("7 May", fixes, (_, _) => [7])[0].items() == [7]
+  expect read_lines("7 May", Origins(), fixes, (_, _) => [7])[0].items() == [7]
 }

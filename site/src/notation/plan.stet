@@ -2,7 +2,7 @@
 // list its drops.
 import ../rules/building { Building, Office }
 import ./drop_list { is_drop_list, list_drops }
-import ./lines { Line, read_lines }
+import ./lines { Line, Origins, read_lines }
 import ./phrase { Phrase, Span, Unreadable }
 import ./tokens { Token, every_token, tokenize }
 
@@ -35,7 +35,7 @@ pub fn read_plan(text: Str) -> Plan {
 
 fn read_facade(text: Str, named_by: Building) -> Plan {
   var building = Building()
-  lines = read_lines(text, Map(), (line, _) => {
+  lines = read_lines(text, Origins(), Map(), (line, _) => {
     offices: List<Office> = if is_drop_list(line) { [] } else { read_offices(line) }
     building.add(offices) catch overlap {
       fail Unreadable { why: "{named_by.label(overlap.spot)} is already part of another office." }

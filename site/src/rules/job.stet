@@ -1,6 +1,7 @@
 // All that's saved about one job, and the only ways to adjust it.
 import json { Json }
 import extra/undo { History }
+import ../notation/lines { Origins }
 import ./adjustments { Adjustments, Change }
 
 part proofs/job
@@ -27,7 +28,13 @@ pub fn Edit.clashes_with(self, in_use: Pasted) -> Bool {
   @applied_to(in_use) != other.applied_to(@after)
 }
 
-pub type Job { pub readonly pasted: Pasted, pub readonly adjustments: Adjustments = Adjustments {} }
+pub type Job {
+  pub readonly pasted: Pasted,
+  pub readonly adjustments: Adjustments = Adjustments {},
+  // These aren't among the adjustments, so that Undo can't hand one to another line.
+  pub readonly order_origins: Origins = Origins(),
+  pub readonly log_origins: Origins = Origins(),
+}
   // Only pasting changes the pasted text, whatever methods are added.
   claim every method except [paste] { @pasted == old @pasted }
 
@@ -38,6 +45,8 @@ pub fn Job.new(pasted: Pasted) -> Job { Job { pasted } }
 pub fn Job.paste(edit self, pasted: Pasted) {
   claim @pasted == pasted and identical(@adjustments, old @adjustments)
 
+  @order_origins.note_paste(@pasted.order, pasted.order)
+  @log_origins.note_paste(@pasted.log, pasted.log)
   @pasted = pasted
 }
 

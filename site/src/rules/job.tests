@@ -56,6 +56,9 @@ test "a job is read back from its saved form with every adjustment" (
   expect json.decode<Job>(json.encode(job)) == job
 }
 
+const no_pastes =
+  `"order_origins":{"paste_count":0,"pastes":[]},"log_origins":{"paste_count":0,"pastes":[]}}`
+
 test "a job that was saved before notes could be dismissed still opens, with its adjustments" {
   saved = `{"pasted":{"name":"Mill","plan":"1: 1-3","order":"one","log":"D1 1\nlunch"},`
     + `"adjustments":{"slides":[[{"line":{"words":"D1 1","repeat":0},"noted_drop":1},2]],`
@@ -63,12 +66,12 @@ test "a job that was saved before notes could be dismissed still opens, with its
     + `"order_fixes":[[{"words":"one","repeat":0},{"read_as":"L1"}]],`
     + `"log_fixes":[[{"words":"lunch","repeat":0},"set_aside"]]`
   expect json.encode(json.decode<Job>(saved + `}}`))
-    == saved + `,"dismissals":[],"extras_to_bill":[]}}`
+    == saved + `,"dismissals":[],"extras_to_bill":[]},` + no_pastes
 }
 
 test "a job that was saved before extras could be billed still opens, with none billed" {
   saved = `{"pasted":{"name":"Mill","plan":"1: 1-3","order":"","log":"D1 1 (Sam)"},`
     + `"adjustments":{"slides":[],"excuses":[],"order_fixes":[],"log_fixes":[],`
     + `"dismissals":[{"side":"log","note":"Sam","lines":[{"words":"D1 1 (Sam)","repeat":0}]}]`
-  expect json.encode(json.decode<Job>(saved + `}}`)) == saved + `,"extras_to_bill":[]}}`
+  expect json.encode(json.decode<Job>(saved + `}}`)) == saved + `,"extras_to_bill":[]},` + no_pastes
 }

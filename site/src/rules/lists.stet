@@ -23,11 +23,14 @@ pub fn read_lists(job: Job) -> Lists {
   plan = read_plan(job.pasted.plan)
   building = plan.building
   directory = Directory(building.offices)
-  order = read_lines(job.pasted.order, job.adjustments.order_fixes, (line, next) => {
-    read_order_line_with(line, next, building, directory)
-  })
+  order = read_lines(
+    job.pasted.order,
+    job.order_origins,
+    job.adjustments.order_fixes,
+    (line, next) => { read_order_line_with(line, next, building, directory) },
+  )
 
-  log = read_lines(job.pasted.log, job.adjustments.log_fixes, (line, _) => {
+  log = read_lines(job.pasted.log, job.log_origins, job.adjustments.log_fixes, (line, _) => {
     read_log_line(line, building)
   })
 
