@@ -406,3 +406,39 @@ test "a dash after the drops doesn't make a range of a drop and a floor" {
   floors = each("- L9 - L1", "- floors 9-1", "-- 9-1", "-- 9 -- 1")
   expect logged_on_marlowe("Drops 5 & 6 {floors}") == logged_on_marlowe("Drops 5-6: 9-1")
 }
+
+fn billed_on_wide_drops(line: Str) -> (Int, Bool) {
+  plan = "Floors 1-9: Acme 1-12\nDrops 1-4: columns 1-12"
+  tally = tally_of(plan, "Floors 1-9", log: "Drops 1, 3, 4: all\n{line}")
+  (tally.to_bill(), is_read(line, read_plan(plan).building))
+}
+
+fn is_read(line: Str, building: Building) -> Bool {
+  _ = read_log_line(line, building) catch _ { return false }
+  true
+}
+
+test billed_on_wide_drops {
+  "Drop 2: all, missed 1 window on the 7th"  => (81, false)
+  "Drop 2: all, missed 2 windows on 7 and 3" => (81, false)
+  "Drop 2: all, skip 2nd window on 7"        => (81, false)
+  "Drop 2: all, skip 7 window 2"             => (107, true)
+}
+
+// Gives none for a line that can't be read.
+fn billed_on_eight_drops(line: Str) -> Int? {
+  plan = "Floors 1-9: Acme 1-8"
+  if not is_read(line, read_plan(plan).building) { return none }
+  tally_of(plan, "Floors 1-9", log: line).to_bill()
+}
+
+test billed_on_eight_drops {
+  "D1-3, 5-7 done"      => none
+  "Drop 5 6 7 done"     => none
+  "Drops 1-3, 5-7 done" => 54
+  "D1-3, 5-7: done"     => 54
+  "D1-3: 5-7"           => 9
+  "D1-3, 9-1 done"      => 27
+  "Drop 1, 2-9"         => 8
+  "Drop 5 9 8 7"        => 3
+}
