@@ -442,3 +442,52 @@ test billed_on_eight_drops {
   "Drop 1, 2-9"         => 8
   "Drop 5 9 8 7"        => 3
 }
+
+test "a skip's windows are read only if no word stands between “window” and their numbers" {
+  word = each("on", "in", "of", "the", "on the", "only", "at", "from", "on floor", "(open) on")
+  for start in ["all, skip 1", "all windows, missed 2", "3-1 except the 2nd"] {
+    for windows in [
+      "window _ 3", "pane _ 3rd", "windows _ 1-2", "windows _ 1 and 3", "windows 1 _ 3",
+    ] {
+      line = "Drop 1: {start} {windows.replace("_", word)}"
+      expect (line, is_read(line, rigged)) == (line, false)
+      expect is_read("Drop 1: {start} {windows.replace("_", "")} please", rigged)
+    }
+  }
+}
+
+test "rising numbers that may all be drops are never logged as floors" {
+  start = each("D", "Drop ", "drop #", "Col ", "Drops ", "Tue 9 Jan D")
+  ways: List<(Text, List<Int>)> = [
+    ("1-3, 5-7", [1, 2, 3, 5, 6, 7]),
+    ("1 to 2; 4 to 5", [1, 2, 4, 5]),
+    ("1-2, 4-5, 7", [1, 2, 4, 5, 7]),
+    ("1-2, 4 - 5", [1, 2, 4, 5]),
+    ("1 & 3-4, 6-7", [1, 3, 4, 6, 7]),
+    ("5 6", [5, 6]),
+    ("5 6 7", [5, 6, 7]),
+    ("2  #4 #9", [2, 4, 9]),
+  ]
+  for (numbers, drops) in ways {
+    for end in ["", " done", ", done", " ✓ (Ria)", " done, skip floor 1"] {
+      line = "{start}{numbers}{end}"
+      expect (line, drops_in(line) catch _ { drops }) == (line, drops)
+    }
+  }
+}
+
+test "a line that may run from its drops into its floors asks for a colon" {
+  line = each("D1-3, 5-7 done", "Drop 5 6 7 done")
+  why = "It logs {drops_in(line).size}." catch problem { problem.why }
+  expect why.starts_with("Those could be drops or floors. Put a colon after the drops.")
+}
+
+test "rising numbers after the drops are floors if anything says so" {
+  floors =
+    each(": 6 7", "\t6 7", " floors 6 7", ", floors 6-7", " L6 L7", " 6-7", " on 6 7", " done 6 7")
+  for drops in ["Drop 5", "D4-5"] {
+    expect logged_on_marlowe("{drops}{floors}") == logged_on_marlowe("{drops}: 7-6")
+  }
+}
+
+expect logged_on_marlowe("Drop 5 9 to roof") == [59]
