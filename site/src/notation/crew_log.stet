@@ -1,6 +1,8 @@
 // Reads a line of the crew's log, such as "Drop 4: roof to 1, skip 6 (window open)".
 import ../rules/building { Building, Drop, Spot }
-import ./fillers { check_for_dots, check_for_fraction, check_for_reversal }
+import ./fillers {
+  check_for_dots, check_for_fraction, check_for_reversal, check_for_word_before_windows,
+}
 import ./notes { check_notes, notes_in }
 import ./phrase { Phrase, Span, Unreadable, floors_in, needs_colon }
 import ./tokens { Token, tokens_as_written }
@@ -117,13 +119,13 @@ pub fn read_log_line(line: Str, building: Building) -> List<Descent> {
   check_for_fraction(line, "Give the floors, as in “9-4”.")
   var phrase = Phrase(tokens, ground_floor: building.ground_floor())
   pass_date(edit phrase)
-  drops = read_drops(edit phrase, building)
+  drops = read_drops(edit phrase, tokens, building)
   check_for_dots(tokens[phrase.place_in(tokens)..], _ => false)
   is_about_floors = speaks_of_floors(phrase.rest())
   floors = read_cleaned_floors(edit phrase, building)
   skips = read_skips(edit phrase, building, floors)
   skipped_places: List<Span> = if building.lists_drops() {
-    read_places(edit phrase, skips)
+    read_places(edit phrase, tokens, skips)
   } else {
     []
   }
@@ -157,7 +159,7 @@ fn is_part_of_date(token: Token) -> Bool {
   token.kind is :calendar | :number | :colon | :comma | :through | :pause or token.text is "/" | "."
 }
 
-fn read_drops(edit phrase: Phrase, building: Building) -> List<Drop> {
+fn read_drops(edit phrase: Phrase, written: [Token], building: Building) -> List<Drop> {
   claim if succeeds { result.all_distinct(drop => drop.number) }
   claim if succeeds {
     every drop in result { building.has_drop(drop) }
@@ -179,6 +181,7 @@ fn read_drops(edit phrase: Phrase, building: Building) -> List<Drop> {
     }
   }
 
+  check_floors_arent_drops(heading, written[phrase.place_in(written)..])
   var numbers = Set<Int>()
   for span in spans {
     [first, last] = span.ends() else fail Unreadable { why: "Give the drops by number." }
@@ -214,6 +217,28 @@ fn may_run_into_floors(heading: [Token], after: Phrase) -> Bool {
 
   // In "Drop 2, 3 done" the 3 could be either.
   after.sees(:comma) and after.sees(:number, ahead: 1) and not after.sees(:through, ahead: 2)
+}
+
+// In "D1-3, 5-7 done" and "Drop 5 6 7 done", every number may be a drop's.
+fn check_floors_arent_drops(heading: [Token], written: [Token]) {
+  skip = written.find_where(token => token.kind == :leaving_out) else written.size
+  after = written[..skip].filter(it => not it.is_space() and it.kind != :note and it.text != "#")
+  last = after.find_last_where(token => token.kind == :number) else return
+  if not is_rising(heading.list() + after.filter(token => token.kind == :number)) { return }
+
+  // "9 to roof" and "9-G" are floors, but "roof to ground" may follow a list of drops.
+  if after.any(token => token.kind == :roof) != after.any(token => token.kind == :ground) { return }
+
+  if heading.any(token => token.is_dash())
+      and Phrase(after).rest().map(it => it.kind) is [:comma, :number, ..] {
+    fail needs_colon(:drop)
+  }
+
+  if heading.count(it => it.kind == :number) == 1 and after[..last].all(it => it.kind == :number) {
+    fail Unreadable {
+      why: "{needs_colon(:drop).why} If there are several, put commas between them.",
+    }
+  }
 }
 
 fn is_rising(heading: [Token]) -> Bool {
@@ -267,7 +292,7 @@ fn read_skips(edit phrase: Phrase, building: Building, cleaned: [Span]) -> List<
 }
 
 // Reads the end of "skip 7 window 2", "skip 7 windows 1-2" or "skip 7 windows 1 and 3".
-fn read_places(edit phrase: Phrase, skips: [Span]) -> List<Span> {
+fn read_places(edit phrase: Phrase, written: [Token], skips: [Span]) -> List<Span> {
   if skips.is_empty() or not phrase.sees(:window) { return [] }
   if skips.size > 1 or not skips[0].is_single() {
     fail Unreadable { why: "Only a skip of one floor can name windows, as in “skip 7 window 2”." }
@@ -275,6 +300,7 @@ fn read_places(edit phrase: Phrase, skips: [Span]) -> List<Span> {
 
   is_plural = phrase.sees_plural(:window)
   phrase.advance(1)
+  check_for_word_before_windows(written[phrase.place_in(written)..])
   are_numbers = phrase.rest().all(it => it.kind is :number | :through | :pause | :comma | :also)
   var places: List<Span> = [phrase.span()]
 

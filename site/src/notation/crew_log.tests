@@ -469,7 +469,7 @@ test "rising numbers that may all be drops are never logged as floors" {
     ("2  #4 #9", [2, 4, 9]),
   ]
   for (numbers, drops) in ways {
-    for end in ["", " done", ", done", " ✓ (Ria)", " done, skip floor 1"] {
+    for end in ["", " done", ", done", " ✓ (Ria)", " roof to ground", " done, skip floor 1"] {
       line = "{start}{numbers}{end}"
       expect (line, drops_in(line) catch _ { drops }) == (line, drops)
     }
@@ -490,4 +490,4 @@ test "rising numbers after the drops are floors if anything says so" {
   }
 }
 
-expect logged_on_marlowe("Drop 5 9 to roof") == [59]
+expect logged_on_marlowe("Drop 5 9 to roof") == [59] and logged_on_marlowe("Drop 5 9-G").size == 10

@@ -32,6 +32,16 @@ pub fn check_for_reversal(written: [Token]) {
   }
 }
 
+// Takes what follows a skip's "window". Without its "on the", "missed 1 window on the 7th" would be
+// the seventh window of floor 1.
+pub fn check_for_word_before_windows(written: [Token]) {
+  last = written.find_last_where(token => token.kind == :number) else return
+  word = written[..last].first_where(token => token.is_filler_word()) else return
+  fail Unreadable {
+    why: "With “{word.text}” there, it isn't clear which number is the floor. Write it as in “skip 7 window 2”.",
+  }
+}
+
 // "9... 1" may be every floor from 9 to 1.
 pub fn check_for_dots(written: [Token], is_suite: fn(Token) -> Bool) {
   var last: Token? = none, gap = ""

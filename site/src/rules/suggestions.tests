@@ -16,7 +16,7 @@ fn suggested(order: Str, log: Str, drops: Str = "") -> List<(List<Int>, Int, Int
 }
 
 test "an extra drop beside a missed one is slid over, with all of its lines" {
-  expect suggested("Floors 3-4: window 1", "D3 4\nD3 3") == [([1, 2], -1, 4)]
+  expect suggested("Floors 3-4: window 1", "D3: 4\nD3 3") == [([1, 2], -1, 4)]
 }
 
 test "of two drops with the same number, the later is slid" {

@@ -38,9 +38,9 @@ test "following the prompts settles the sample" {
 }
 
 test "a prompt can be passed over, and comes round again" {
-  tab = open_job("Hello", "D1 3")
+  tab = open_job("Hello", "D1: 3")
   tab.click("Next thing to check")
-  expect prompt(tab) == "Drop 1 is logged where there's no window. D1 3"
+  expect prompt(tab) == "Drop 1 is logged where there's no window. D1: 3"
   tab.click("Next thing to check")
   expect prompt(tab) == "Line 1 of the order can't be read. Hello"
 }

@@ -13,7 +13,7 @@ test "a window that's ordered twice and cleaned twice is billed once" {
 }
 
 test "the totals say how many extras are billed, and one that's cleaned twice is billed once" {
-  tab = open_billed(small_job("Floors 1-2", "D2 all\nD3 3-1\nD2 3"), [(3, 2), (4, 2), (4, 3)])
+  tab = open_billed(small_job("Floors 1-2", "D2 all\nD3 3-1\nD2: 3"), [(3, 2), (4, 2), (4, 3)])
   expect totals(tab)
     == "6 to bill, 10 ordered, 4 cleaned, 6 missed, 0 excused, 3 extra (2 billed), 1 logged twice"
   expect tab.texts(css(".returns")) == ["3 return drops"]
