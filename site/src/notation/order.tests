@@ -1,4 +1,4 @@
-import ../rules/helpers { codes, marlowe_tally }
+import ../rules/helpers { codes, marlowe_tally, tally_of }
 import ../rules/job { Job, Pasted }
 import ../rules/lists { read_lists }
 import ../sample
@@ -879,3 +879,19 @@ test "neither a number nor an “and” makes a tenant on another floor into oth
     is none
   expect reading("Floor 2: 201 - Labs, Finch, Rowe", building) == [12, 22, 32]
 }
+
+const gym_house = """
+  Floor 3: 301 Acme 1-3, 350 Bolt 4-6, 380 Cove 7-9
+  Floor 5: 501 Fitness 360 1-4, 502 Dune 5-9
+  """
+
+test "a number in a tenant's name isn't a suite's" {
+  tally = tally_of(gym_house, "Suites 301-380", log: "Drops 1-9: all")
+  expect tally.to_bill() == 9 and tally.extra.size == 9
+  expect tally_of(gym_house, "Floors 3-5 except suites 350-380", log: "Drops 1-9: all").to_bill()
+    == 12
+  expect reading("Suite 360", read_plan(gym_house).building) is none
+  expect tally_of(gym_house, "Floor 5: Fitness 360").ordered.size == 4
+}
+
+expect tally_of("Floor 5: Acme 501 1-4, Bolt 502 5-8", "Suites 501-502").ordered.size == 8
