@@ -895,3 +895,39 @@ test "a number in a tenant's name isn't a suite's" {
 }
 
 expect tally_of("Floor 5: Acme 501 1-4, Bolt 502 5-8", "Suites 501-502").ordered.size == 8
+
+test "an office that begins with its number is ordered by that one, whatever others its name has" {
+  (word, gap) = (each("", "Suite ", "Room #"), each(" ", " - "))
+  tenant = each("Fitness _", "_ Fitness", "Studio _ West", "_-Eleven", "Suite _ Design", "A_")
+  suites: List<Int> = [210, 220, 230, 240]
+  for number in [200, 210, 215, 220, 240] {
+    name = tenant.replace("_", "{number}")
+    plan = "1: 210 Acme 1, 220 Bolt 2, {word}230{gap}{name} column 3, 240 Cove 4"
+    building = read_plan(plan).building
+    expect reading("Floor 1: {name}", building) == [31]
+    expect reading("Suite 230 - {name}", building) == [31]
+    for low in suites + [number] {
+      for high in (suites + [number]).filter(it => it >= low) {
+        line = if low == high { "Suite {low}" } else { "Suites {low}-{high}" }
+        inside = [1, 2, 3, 4].filter(column => low <= suites[column - 1] <= high)
+        wanted: List<Int>? = if suites.has(low) and suites.has(high) {
+          inside.map(it => it * 10 + 1)
+        } else {
+          none
+        }
+
+        expect (plan, line, reading(line, building)) == (plan, line, wanted)
+      }
+    }
+  }
+}
+
+// Tenants can differ by just a number in their names, and an office can be several suites.
+test drops_named {
+  "501 Studio 54 1-2, 502 Studio 60 3-4", "L1: Studio"     => none
+  "501 Studio 54 1-2, 502 Studio 60 3-4", "L1: Studio 60"  => [3, 4]
+  "501 24 Fitness 1-2, 502 360 Fitness 3-4", "L1: Fitness" => none
+  "501 Studio 54 1-2, 502 Studio 54 3-4", "L1: Studio"     => [1, 2, 3, 4]
+  "101-102 Acme 1, 103 Bolt 2, 104 Cove 3", "102-103"      => [1, 2]
+  "Units 103 & 104 Acme 1, 105 Bolt 2", "Unit 104"         => [1]
+}
