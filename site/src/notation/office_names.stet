@@ -3,7 +3,7 @@ import unicode
 import ../rules/building { Office, floor_label }
 import ./phrase { Phrase, Unreadable }
 import ./tokens { Token, every_token, tokens_as_written }
-import ./whole_names { is_name_word, keep_names, whole_names_of }
+import ./whole_names { end_of_first_number, is_name_word, keep_names, whole_names_of }
 
 // One tenant may have several runs of windows. `length` is how many tokens named them. A bare
 // number is an office's number with no word such as "suite" before it, so it may mean something
@@ -21,7 +21,15 @@ pub const office_or_window = Unreadable {
   why: "That number could be an office or a window. Put either word before it.",
 }
 
-type Entry { office: Office, name: List<Token>, whole_names: List<List<Token>>, notes: List<Text> }
+// The tenant is the name without the office's own numbers.
+type Entry {
+  office: Office,
+  name: List<Token>,
+  numbers: List<Int>,
+  tenant: List<Token>,
+  whole_names: List<List<Token>>,
+  notes: List<Text>,
+}
 
 // It has the offices on some floors, but knows the whole names on every floor.
 pub type Directory { entries: List<Entry>, everywhere: Frozen<WholeNames> }
@@ -54,7 +62,10 @@ fn Entry.new(office: Office) -> Entry {
   tokens = tokens_as_written(office.name)
   notes = tokens.filter(token => token.kind == :note).map(note => unicode.lower(note.text))
   name = tokens.filter(token => not token.is_passed_over())
-  Entry { office, name, whole_names: whole_names_of(tokens), notes }
+  end = end_of_first_number(name) else name.size
+  numbers = name[..end].filter_map(token => token.text.to_int())
+  tenant = name[..end].filter(token => token.kind != :number) + name[end..].list()
+  Entry { office, name, numbers, tenant, whole_names: whole_names_of(tokens), notes }
 }
 
 pub fn Directory.with_names_kept(self, written: [Token]) -> List<Token> {
@@ -70,7 +81,7 @@ pub fn Directory.mention(self, tokens: [Token]) -> Mention? {
   found = @number_with_name(single, tokens) else single
   first = found.entries[0]
   if not (found.is_range or found.is_whole)
-      and found.entries.first_where(it => tenant(it.name) != tenant(first.name)) is some(other) {
+      and found.entries.first_where(it => it.tenant != first.tenant) is some(other) {
     fail Unreadable { why: "That could be {first.office.name} or {other.office.name}." }
   }
 
@@ -183,8 +194,8 @@ fn Directory.partial_match(self, tokens: [Token]) -> Match? {
 
 // The "Clean" of "Mr Clean Express" is among the tokens only if there's a Mr Clean too.
 fn Entry.shared_with(self, tokens: [Token]) -> Int {
-  plain = shared_length(@name, tokens)
-  max(plain, shared_length(@whole_names.first() else return plain, tokens))
+  plain = shared_length(@name, @numbers, tokens)
+  max(plain, shared_length(@whole_names.first() else return plain, @numbers, tokens))
 }
 
 // Fails if the tokens begin with the whole name of an office on another floor. So "Acme" isn't
@@ -220,7 +231,7 @@ fn Directory.number_with_name(self, first: Match, tokens: [Token]) -> Match? {
   number = if first.has_name { second } else { first }
 
   // If an office is called just Studio, then "301, Studio" doesn't mean 301 Kite Studio alone.
-  in_full = name.entries.filter(entry => tenant(entry.name).size == name.length)
+  in_full = name.entries.filter(entry => entry.tenant.size == name.length)
   named = if in_full.is_empty() { name.entries } else { in_full }
   entries = number.entries.filter(entry => named.has(entry))
   if entries.is_empty() or (number.is_range and entries != number.entries) { return none }
@@ -265,24 +276,24 @@ fn read_suite_number(edit phrase: Phrase) -> Int? {
 }
 
 fn Directory.numbered(self, low: Int, high: Int) -> List<Entry> {
-  @entries.filter(entry => {
-    entry.name.any(token => token.text.to_int() is some(number) and low <= number <= high)
-  })
+  @entries.filter(entry => entry.numbers.any(number => low <= number <= high))
 }
 
 // Counts how many of the first tokens appear together somewhere in the name. The notation's own
-// words don't name an office by themselves, so "all" isn't All Saints.
-fn shared_length(name: [Token], tokens: [Token]) -> Int {
+// words don't name an office by themselves, so "all" isn't All Saints, and nor does a number that
+// isn't the office's own.
+fn shared_length(name: [Token], numbers: [Int], tokens: [Token]) -> Int {
   var longest = 0
   for start in 0..name.size {
     shared = name[start..].common_prefix(tokens)
     is_lettered = shared is [noun, letter, ..] and noun.kind == :office and letter.is_letter()
-    if is_lettered or shared.any(token => is_name_word(token) or token.kind == :number) {
+    if is_lettered
+        or shared.any(
+          token => is_name_word(token) or (token.text.to_int() is some(n) and numbers.has(n))
+        ) {
       longest = max(longest, shared.size)
     }
   }
 
   longest
 }
-
-fn tenant(name: [Token]) -> List<Token> { name.filter(token => token.kind != :number) }

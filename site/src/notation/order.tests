@@ -905,7 +905,11 @@ test "an office that begins with its number is ordered by that one, whatever oth
     plan = "1: 210 Acme 1, 220 Bolt 2, {word}230{gap}{name} column 3, 240 Cove 4"
     building = read_plan(plan).building
     expect reading("Floor 1: {name}", building) == [31]
-    expect reading("Suite 230 - {name}", building) == [31]
+
+    // "Suite 230 - 210 Fitness" may begin with a range.
+    may_be_range = suites.has(number) and (tenant.starts_with("_") or tenant.starts_with("Suite"))
+    with_name = reading("Suite 230 - {name}", building)
+    expect with_name == [31] or (may_be_range and with_name is none)
     for low in suites + [number] {
       for high in (suites + [number]).filter(it => it >= low) {
         line = if low == high { "Suite {low}" } else { "Suites {low}-{high}" }

@@ -14,11 +14,23 @@ pub fn whole_names_of(written: [Token]) -> List<List<Token>> {
 
 fn is_spelled(token: Token) -> Bool { token.is_filler_word() or not token.is_passed_over() }
 
+// Where the number ends, if the name begins with one. Any later number is part of the tenant's name,
+// unless the office is several, as "101-102 Acme" and "Units 3 & 4" are.
+pub fn end_of_first_number(name: [Token]) -> Int? {
+  var last = try name.find_where(token => token.kind != :office and not token.is_dash())
+  if name[last].kind != :number { return none }
+  while name[last..] is [number, joint, next, ..]
+      and (joint.kind is :through | :also or joint.text == "/")
+      and (next.text.to_int() else 0) > (number.text.to_int() else 0) {
+    last += 2
+  }
+
+  last + 1
+}
+
 // A small number at the end, as in "Studio 2", is part of the name.
 fn without_number(words: [Token]) -> [Token] {
-  start =
-    words.find_where(it => it.kind is not :office | :number | :through | :pause) else words.size
-  if words[..start].find_last_where(it => it.kind == :number) is some(at) { return words[at + 1..] }
+  if end_of_first_number(words) is some(end) { return words[end..] }
   [.., before, last] = words else return words
   if last.kind != :number { return words }
   if before.kind == :office { return words[..words.size - 2] }
