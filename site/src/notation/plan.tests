@@ -91,3 +91,5 @@ test "drops with no name are refused after a named office, and read before one" 
     expect problems_in("1: 9{gap}{bare}{gap}{named}").is_empty()
   }
 }
+
+expect offices_in("Ground: 1-5, and 8-12") == ["0||1|5", "0||8|12"]
