@@ -93,3 +93,13 @@ test "drops with no name are refused after a named office, and read before one" 
 }
 
 expect offices_in("Ground: 1-5, and 8-12") == ["0||1|5", "0||8|12"]
+
+test "an “and” before bare columns changes nothing, however it's spelled" {
+  (before, columns) = (each("1-5", "1, 3-4", "Acme 1-5"), each("8", "8-12", "columns 8 to 12"))
+  for joint in [", and ", "; AND ", ", & ", ", + "] {
+    for after in ["", ", Bolt 13"] {
+      expect offices_in("G: {before}{joint}{columns}{after}")
+        == offices_in("G: {before}, {columns}{after}")
+    }
+  }
+}
