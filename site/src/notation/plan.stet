@@ -59,7 +59,7 @@ fn read_offices(line: Str) -> List<Office> {
   for entry in entries.split_in(separators) {
     if entry.is_blank() { continue }
     (name, first_column, last_column) = read_entry(entry.trim())
-    if offices.last() is some(earlier) and is_unnamed(name) and not is_unnamed(earlier.name) {
+    if offices.last() is some(earlier) and name.is_empty() and not earlier.name.is_empty() {
       columns = if first_column == last_column {
         "{first_column}"
       } else {
@@ -79,9 +79,6 @@ fn read_offices(line: Str) -> List<Office> {
   if offices.is_empty() { fail Unreadable { why: "This floor has no offices." } }
   offices
 }
-
-// The "and" of "Acme 1-3, and 5-6" is no name.
-fn is_unnamed(name: Str) -> Bool { every_token(name).all(token => token.text == "and") }
 
 fn read_floors(heading: Str) -> List<Int> {
   var phrase = Phrase(tokenize(heading))
@@ -114,6 +111,8 @@ fn read_entry(entry: Str) -> (Text, Int, Int) {
       }
     }
 
+    // The "and" of "1-3, and 5-6" is no name.
+    if every_token(name).all(token => token.text == "and") { return ("", first, last) }
     return (name, first, last)
   }
 
