@@ -14,8 +14,8 @@ pub fn whole_names_of(written: [Token]) -> List<List<Token>> {
 
 fn is_spelled(token: Token) -> Bool { token.is_filler_word() or not token.is_passed_over() }
 
-// Where the number ends, if the name begins with one. Any later number is part of the tenant's name,
-// unless the office is several, as "101-102 Acme" and "Units 3 & 4" are.
+// Where the number ends, if the name begins with one. Any later number is part of the tenant's
+// name, unless the office is several, as "101-102 Acme" and "Units 3 & 4" are.
 pub fn end_of_first_number(name: [Token]) -> Int? {
   var last = try name.find_where(token => token.kind != :office and not token.is_dash())
   if name[last].kind != :number { return none }

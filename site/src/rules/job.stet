@@ -37,6 +37,10 @@ pub type Job {
 }
   // Only pasting changes the pasted text, whatever methods are added.
   claim every method except [paste] { @pasted == old @pasted }
+  // Nor does any other change which line is which.
+  claim every method except [paste] {
+    @order_origins == old @order_origins and @log_origins == old @log_origins
+  }
 
 pub Job is Json
 
@@ -44,6 +48,10 @@ pub fn Job.new(pasted: Pasted) -> Job { Job { pasted } }
 
 pub fn Job.paste(edit self, pasted: Pasted) {
   claim @pasted == pasted and identical(@adjustments, old @adjustments)
+
+  // No slide or fix passes to another line because its own was deleted or corrected.
+  claim @order_origins.follows(old @order_origins, old @pasted.order, pasted.order)
+  claim @log_origins.follows(old @log_origins, old @pasted.log, pasted.log)
 
   @order_origins.note_paste(@pasted.order, pasted.order)
   @log_origins.note_paste(@pasted.log, pasted.log)

@@ -19,6 +19,8 @@ pub fn read_lists(job: Job) -> Lists {
   claim result.log.size == job.pasted.log.lines().size
   claim every i in 0..result.order.size { result.order[i].text == job.pasted.order.lines()[i] }
   claim every i in 0..result.log.size { result.log[i].text == job.pasted.log.lines()[i] }
+  claim every line in result.order { job.order_origins.has_line(job.pasted.order, line.id) }
+  claim every line in result.log { job.log_origins.has_line(job.pasted.log, line.id) }
 
   plan = read_plan(job.pasted.plan)
   building = plan.building
