@@ -157,10 +157,7 @@ fn hang_strips(lists: Lists, slides: Map<DescentId, Int>) -> List<Strip> {
     == lists.log.flat_map(line => line.understood().map(descent => (line.number, line.id, descent)))
 
   var strips = List<Strip>()
-  for at, line in lists.log {
-    invariant strips.map(strip => (strip.line_number, strip.id.line, strip.descent))
-      == lists.log[..at].flat_map(it => it.understood().map(descent => (it.number, it.id, descent)))
-
+  for line in lists.log {
     hung = line.items().map(descent => hang(descent, line, slides, lists.building))
     prove hung.map(strip => (strip.line_number, strip.id.line, strip.descent))
       == line.understood().map(descent => (line.number, line.id, descent))
