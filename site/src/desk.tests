@@ -1,7 +1,8 @@
 import json
 import test_tabs { BrowserTab, css, open_tab }
 import ./page_helpers {
-  bill, drawing, open_job, open_marlowe, open_pasted, paste_list, totals, window_at,
+  bill, drawing, open_editor, open_job, open_marlowe, open_pasted, paste_text, read_line_as, totals,
+  use_text, window_at,
 }
 import ./rules/helpers { small_job }
 
@@ -31,9 +32,7 @@ fn open_with_each_adjustment() -> BrowserTab {
   tab.type("Reason", "Scaffold")
   tab.click("Excuse")
   tab.click(css("#list-log button", text: "Set aside"))
-  tab.click("Read it as…")
-  tab.type("Read it as", "Floor 2: Bolt")
-  tab.click("Use this reading")
+  read_line_as(tab, "order", 2, "Floor 2: Bolt")
   tab
 }
 
@@ -58,9 +57,7 @@ test "each kind of adjustment is undone and redone in turn, and outlasts a reloa
 test "undoing past an edit of the text keeps the edit, and is saved" {
   set_time_limit(120s)
   tab = open_with_each_adjustment()
-  tab.click("Paste or edit the log")
-  tab.type("Pasted text", "{log.join("\n")}\nD5 1")
-  tab.click("Use this log")
+  paste_text(tab, "log", "{log.join("\n")}\nD5 1")
   for _ in 0..4 { tab.click("Undo") }
   tab.reload()
   expect tab.texts(css("#list-log .words")) == log + ["D5 1"]
@@ -97,9 +94,7 @@ test "no step in a tab that has missed a save changes a text that it wasn't aske
     :redo => tab.click("Redo")
     :paste => {
       expected.log = "D5 1"
-      tab.click("Paste or edit the log")
-      tab.type("Pasted text", expected.log)
-      tab.click("Use this log")
+      paste_text(tab, "log", expected.log)
     }
     :new_job => {
       expected = Pasted { name: expected.name, plan: expected.plan }
@@ -119,22 +114,21 @@ fn is_unadjusted(tab: BrowserTab, texts: Pasted) -> Bool {
 test "either list's editor counts every kind of adjustment, and clears them only when it's told to" {
   set_time_limit(120s)
   tab = open_with_each_adjustment()
-  paste_list(tab, "log", "D2 1 (Sam)")
+  paste_text(tab, "log", "D2 1 (Sam)")
   tab.click("Count as written")
   before = saved_job(tab)
 
   noun = each("order", "log")
-  tab.click("Paste or edit the {noun}")
+  open_editor(tab, noun)
   expect tab.is_visible("5 adjustments will carry over.")
   tab.click("Clear them")
   tab.click("Cancel")
-  paste_list(tab, noun, "# Corrected")
+  paste_text(tab, noun, "# Corrected")
   expect saved_job(tab).adjustments == before.adjustments
 
-  tab.click("Paste or edit the {noun}")
+  open_editor(tab, noun)
   tab.click("Clear them")
-  tab.type("Pasted text", "# February")
-  tab.click("Use this {noun}")
+  use_text(tab, noun, "# February")
   texts = if noun == "log" {
     Pasted { ..before.pasted, log: "# February" }
   } else {
@@ -145,13 +139,13 @@ test "either list's editor counts every kind of adjustment, and clears them only
 
   tab.click("Undo")
   expect saved_job(tab).pasted == texts and saved_job(tab).adjustments == before.adjustments
-  tab.click("Building")
+  open_editor(tab, "building")
   expect not tab.is_visible("Clear them")
   tab.click("Cancel")
 
   tab.click("Redo")
   expect is_unadjusted(tab, texts)
-  tab.click("Paste or edit the {noun}")
+  open_editor(tab, noun)
   expect not tab.is_visible("Clear them")
 }
 
@@ -159,7 +153,7 @@ test "an adjustment that another tab makes during an edit is counted, cleared an
   set_time_limit(120s)
   tab = open_job("Floor 1", "D1 1\nlunch")
   tab.click("Set aside")
-  tab.click("Paste or edit the log")
+  open_editor(tab, "log")
   expect tab.is_visible("1 adjustment will carry over.")
   tab.click("Clear them")
   open_tab("/").press_in("Drop noted as 1", "right")
@@ -171,12 +165,6 @@ test "an adjustment that another tab makes during an edit is counted, cleared an
   expect saved_job(tab) == before
 }
 
-fn read_line_as(tab: BrowserTab, number: Int, wording: Str) {
-  tab.click(css("#line-order-{number} button", text: "Read it as…"))
-  tab.type("Read it as", wording)
-  tab.click("Use this reading")
-}
-
 fn lapsed(tab: BrowserTab) -> List<Text> { tab.texts(css("#adjustments li:has(.badge) .action")) }
 
 test "a reading doesn't pass to another line with the same words when its own is deleted" {
@@ -184,11 +172,11 @@ test "a reading doesn't pass to another line with the same words when its own is
   tab = open_marlowe("Floor 7\nall except stairs\nFloor 2\nall except stairs", "Drops 1-15: all")
   for (number, floor) in [(1, 7), (3, 2)] {
     tab.click(css("#line-order-{number} button", text: "Set aside"))
-    read_line_as(tab, number + 1, "Floor {floor}: all except stairs")
+    read_line_as(tab, "order", number + 1, "Floor {floor}: all except stairs")
   }
 
   expect bill(tab) == "22 to bill"
-  paste_list(tab, "order", "Floor 2\nall except stairs")
+  paste_text(tab, "order", "Floor 2\nall except stairs")
   expect bill(tab) == "0 to bill"
   tab.reload()
   expect bill(tab) == "0 to bill" and tab.texts(css("#line-order-1 .fix")) == ["Set aside"]
@@ -196,7 +184,7 @@ test "a reading doesn't pass to another line with the same words when its own is
   expect lapsed(tab)
     == ["Set aside", "Read as “Floor 7: all except stairs”", "Read as “Floor 2: all except stairs”"]
 
-  read_line_as(tab, 2, "Floor 2: all except stairs")
+  read_line_as(tab, "order", 2, "Floor 2: all except stairs")
   expect bill(tab) == "14 to bill"
 }
 
@@ -207,9 +195,9 @@ test "a slide outlasts a new line with the same words, and doesn't pass to it wh
   tab.click(css("#line-log-2 .line"))
   tab.click("Slide left")
   expect bill(tab) == "20 to bill"
-  paste_list(tab, "log", "{first}\nDrop 5: all")
+  paste_text(tab, "log", "{first}\nDrop 5: all")
   expect bill(tab) == "24 to bill" and lapsed(tab).is_empty()
-  paste_list(tab, "log", "Drops 1-3: all\nDrop 4: all\nDrop 6: all\nDrop 5: all")
+  paste_text(tab, "log", "Drops 1-3: all\nDrop 4: all\nDrop 6: all\nDrop 5: all")
   expect bill(tab) == "24 to bill" and totals(tab).contains("0 logged twice")
   expect lapsed(tab) == ["Slid from drop 5 to 4"]
 }

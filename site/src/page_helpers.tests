@@ -30,10 +30,26 @@ pub fn open_billed(pasted: Pasted, chosen: [(Int, Int)]) -> BrowserTab {
   tab
 }
 
-pub fn paste_list(tab: BrowserTab, noun: Str, text: Str) {
-  tab.click("Paste or edit the {noun}")
+// The noun is "building", "order" or "log".
+pub fn paste_text(tab: BrowserTab, noun: Str, text: Str) {
+  open_editor(tab, noun)
+  use_text(tab, noun, text)
+}
+
+// These are the halves of a paste, for a test that opens the editor another way or stops in it.
+pub fn open_editor(tab: BrowserTab, noun: Str) {
+  if noun == "building" { tab.click("Building") } else { tab.click("Paste or edit the {noun}") }
+}
+
+pub fn use_text(tab: BrowserTab, noun: Str, text: Str) {
   tab.type("Pasted text", text)
   tab.click("Use this {noun}")
+}
+
+pub fn read_line_as(tab: BrowserTab, noun: Str, line_number: Int, wording: Str) {
+  tab.click(css("#line-{noun}-{line_number} button", text: "Read it as…"))
+  tab.type("Read it as", wording)
+  tab.click("Use this reading")
 }
 
 // Reads the small building's drawing back, a floor at a time from the top. A capital is a window

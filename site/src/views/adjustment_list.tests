@@ -1,5 +1,5 @@
 import test_tabs { BrowserTab, css, in_row }
-import ../page_helpers { drawing, open_job, window_at }
+import ../page_helpers { drawing, open_job, paste_text, window_at }
 
 with test_tabs
 
@@ -28,9 +28,7 @@ test "after a reload, each adjustment can still be removed by itself" {
 test "an adjustment that a new log has overtaken says so" {
   tab = open_adjusted()
   expect tab.count(css("#adjustments .badge")) == 0
-  tab.click("Paste or edit the log")
-  tab.type("Pasted text", "D4 1")
-  tab.click("Use this log")
+  paste_text(tab, "log", "D4 1")
   expect tab.texts(css("li:has(.badge) .action")) == ["Slid from drop 1 to 2", "Excused: Scaffold"]
   expect drawing(tab)[3] == "mmmcm"
 }

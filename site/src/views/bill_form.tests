@@ -1,6 +1,7 @@
 import test_tabs { BrowserTab, css, open_tab }
 import ../page_helpers {
-  bill, drawing, open_job, open_pasted, open_quay, paste_list, totals, window_at,
+  bill, drawing, open_editor, open_job, open_pasted, open_quay, paste_text, totals, use_text,
+  window_at,
 }
 import ../rules/job { Pasted }
 
@@ -66,12 +67,11 @@ test "billed extras carry over unless they're cleared, and a later extra isn't b
   expect bill(tab) == "30 to bill"
   bill_all(tab, 3, 7, "All 3 extras in Stairs")
   expect bill(tab) == "33 to bill"
-  tab.click("Paste or edit the log")
+  open_editor(tab, "log")
   expect tab.is_visible("3 adjustments will carry over.")
   is_cleared = each(false, true)
   if is_cleared { tab.click("Clear them") }
-  tab.type("Pasted text", "{log}\nDrop 3: 1")
-  tab.click("Use this log")
+  use_text(tab, "log", "{log}\nDrop 3: 1")
   (count, billed) = if is_cleared { (32, "") } else { (35, " (3 billed)") }
   expect totals(tab)
     == "{count} to bill, 44 ordered, 32 cleaned, 12 missed, 0 excused, 4 extra{billed}, 0 logged twice"
@@ -154,7 +154,7 @@ test "a choice stays with its window, and applies only while that's an extra" {
   expect tab.texts(css("li:has(.badge) .action")) == ["Billed as an extra"]
   tab.press_in("Drop noted as 2", "left")
   expect drawing(tab)[3] == ".b..." and tab.count(css("#adjustments .badge")) == 0
-  paste_list(tab, "order", "Floor 1")
+  paste_text(tab, "order", "Floor 1")
   expect drawing(tab)[3] == "mcmmm" and bill(tab) == "1 to bill"
   expect tab.count(css(".billed-extras, .billing")) == 0
 }

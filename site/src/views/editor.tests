@@ -1,25 +1,22 @@
 import test_tabs { BrowserTab, css, open_tab }
-import ../page_helpers { bill, open_job, paste_list, totals, window_at }
+import ../page_helpers { bill, open_editor, open_job, paste_text, totals, use_text, window_at }
 
 with test_tabs
-
-fn paste(tab: BrowserTab, opener: Str, noun: Str, text: Str) {
-  tab.click(opener)
-  tab.type("Pasted text", text)
-  tab.click("Use this {noun}")
-}
 
 test "a job at a new building goes from nothing to a bill, and outlasts a reload" {
   tab = open_tab("/")
   tab.click("New job")
   tab.click("At another building")
   expect bill(tab) == "0 to bill"
-  paste(tab, "Describe the building", "building", "Floors 1-3: Acme 1-2, Bolt 3")
-  paste(tab, "Paste the order", "order", "  Floors 2-3: Acme\n\n???")
-  paste(tab, "Paste the log", "log", "Drops 2-3: all")
+  tab.click("Describe the building")
+  use_text(tab, "building", "Floors 1-3: Acme 1-2, Bolt 3")
+  tab.click("Paste the order")
+  use_text(tab, "order", "  Floors 2-3: Acme\n\n???")
+  tab.click("Paste the log")
+  use_text(tab, "log", "Drops 2-3: all")
   tab.reload()
   expect bill(tab) == "2 to bill" and tab.count(css(".window")) == 9
-  tab.click("Paste or edit the order")
+  open_editor(tab, "order")
   expect tab.value("Pasted text") == "  Floors 2-3: Acme\n\n???"
   tab.click("Clear")
   expect tab.value("Pasted text") == "" and tab.is_focused("Pasted text")
@@ -27,7 +24,7 @@ test "a job at a new building goes from nothing to a bill, and outlasts a reload
 
 test "the plan is previewed and checked as it's typed, and isn't discarded unasked" {
   tab = open_job("Floor 1", "D1 1")
-  tab.click("Building")
+  open_editor(tab, "building")
   tab.type("Pasted text", "1: Acme 1-3\n2:")
   expect tab.count(css(".preview .pane")) == 3
   expect tab.texts(css(".problems li")) == ["Line 2: This floor has no offices."]
@@ -42,7 +39,7 @@ test "the plan is previewed and checked as it's typed, and isn't discarded unask
 test "a slide outlasts an edit of other lines, but not a new job" {
   tab = open_job("Floor 1: window 2", "D1 1")
   tab.press_in("Drop noted as 1", "right")
-  paste(tab, "Paste or edit the log", "log", "D5 all\nD1 1")
+  paste_text(tab, "log", "D5 all\nD1 1")
   expect bill(tab) == "1 to bill"
 
   tab.click("New job")
@@ -52,8 +49,10 @@ test "a slide outlasts an edit of other lines, but not a new job" {
   tab.click("New job")
   tab.click("At this building")
   tab.click("Start over")
-  paste(tab, "Paste the order", "order", "Floor 1: window 2")
-  paste(tab, "Paste the log", "log", "D1 1")
+  tab.click("Paste the order")
+  use_text(tab, "order", "Floor 1: window 2")
+  tab.click("Paste the log")
+  use_text(tab, "log", "D1 1")
   expect bill(tab) == "0 to bill" and tab.is_disabled("Undo")
 }
 
@@ -61,7 +60,7 @@ test "the selected window can be taken out of the building" {
   tab = open_job("Floor 4", "")
   tab.press_in(window_at(4, 5), "enter")
   expect tab.count(css(".verdict")) == 1
-  paste(tab, "Building", "building", "1: 1-2")
+  paste_text(tab, "building", "1: 1-2")
   expect tab.count(css(".verdict")) == 0
   expect tab.is_visible("Not counted. This building has no floor 4.")
 }
@@ -69,8 +68,8 @@ test "the selected window can be taken out of the building" {
 test "an editor that was left open doesn't put back the log that another tab has added to" {
   set_time_limit(120s)
   tab = open_job("Floor 1", "D1 1")
-  tab.click("Paste or edit the log")
-  paste(open_tab("/"), "Paste or edit the log", "log", "D1 1\nD2 1")
+  open_editor(tab, "log")
+  paste_text(open_tab("/"), "log", "D1 1\nD2 1")
   tab.click("Use this log")
   expect bill(tab) == "2 to bill"
 }
@@ -113,11 +112,11 @@ fn saved_edits(tab: BrowserTab) -> List<Text> {
 test "the browser asks before a reload, just while the editor has changes to lose" {
   set_time_limit(120s)
   tab = open_job("", "")
-  paste(tab, "Building", "building", "1: Acme 1-3")
-  tab.click("Building")
+  paste_text(tab, "building", "1: Acme 1-3")
+  open_editor(tab, "building")
   tab.reload()
   expect tab.browser_messages().is_empty()
-  tab.click("Building")
+  open_editor(tab, "building")
   tab.type("Pasted text", "1: Acme 1-9")
   tab.reload()
   expect tab.browser_messages() == ["Leave site?"]
@@ -129,9 +128,9 @@ test "last month's adjustments can be cleared with a paste, and one Undo brings 
   tab.click("Slide it")
   tab.press_in(window_at(7, 4), "enter")
   tab.click("Excuse")
-  paste_list(tab, "order", "Floor 7: Orchid")
+  paste_text(tab, "order", "Floor 7: Orchid")
 
-  tab.click("Paste or edit the log")
+  open_editor(tab, "log")
   expect tab.is_visible("2 adjustments will carry over.") and not tab.is_checked("Clear them")
   tab.type("Pasted text", "Drops 5-7: 7")
   tab.click("Clear them")
@@ -147,7 +146,7 @@ test "last month's adjustments can be cleared with a paste, and one Undo brings 
 
 test "the building's examples show how to list drops, and its preview shows them as they're typed" {
   tab = open_job("", "")
-  tab.click("Building")
+  open_editor(tab, "building")
   expect tab.is_visible("Drops 1-3: columns 1-9") and tab.count(css(".preview .bar")) == 0
   tab.type("Pasted text", "Drops 4-5: columns 1-4\n1: 1-4\nDrop 6: column 5")
   expect tab.texts(css(".preview .bar + text")) == ["4", "5"]

@@ -1,5 +1,7 @@
 import test_tabs { css }
-import ../page_helpers { bill, drawing, open_job, open_pasted, open_quay, totals, window_at }
+import ../page_helpers {
+  bill, drawing, open_job, open_pasted, open_quay, paste_text, totals, window_at,
+}
 import ../rules/helpers { small_job }
 import ../rules/job { Pasted }
 
@@ -94,9 +96,7 @@ test "an excuse stays with its window when the drops change, and is called by it
   tab.press_in(window_at(1, 4), "enter")
   tab.type("Reason", "Scaffold")
   tab.click("Excuse")
-  tab.click("Building")
-  tab.type("Pasted text", "{small_job("", "").plan}\nDrop 4: columns 1-2")
-  tab.click("Use this building")
+  paste_text(tab, "building", "{small_job("", "").plan}\nDrop 4: columns 1-2")
   expect drawing(tab)[3] == "mmmem"
   expect tab.name_of(window_at(1, 4)) == "Floor 1, column 4: Excused"
   expect tab.texts(css(".inspector .place, #adjustments small"))

@@ -1,17 +1,13 @@
 import test_tabs { BrowserTab, css, open_tab }
-import ../page_helpers { bill, open_job, open_marlowe, open_pasted, open_quay, paste_list, totals }
+import ../page_helpers {
+  bill, open_job, open_marlowe, open_pasted, open_quay, paste_text, read_line_as, totals,
+}
 import ../rules/job { Pasted }
 import ../sample { marlowe_house }
 
 with test_tabs
 
 fn prompt(tab: BrowserTab) -> Text { tab.texts(css(".prompts strong, .prompts p span")).join(" ") }
-
-fn reword(tab: BrowserTab, line: Str, words: Str) {
-  tab.click(css("{line} button", text: "Read it as…"))
-  tab.type("Read it as", words)
-  tab.click("Use this reading")
-}
 
 test "following the prompts settles the sample" {
   tab = open_tab("/")
@@ -21,10 +17,10 @@ test "following the prompts settles the sample" {
   expect bill(tab) == "88 to bill"
 
   expect prompt(tab) == "Line 9 of the order can't be read. and the florist's two by the door"
-  reword(tab, "#line-order-9", "Ground: florist 1-2")
+  read_line_as(tab, "order", 9, "Ground: florist 1-2")
   tab.click("Show me")
   expect tab.texts(css(".line[aria-pressed=true] .words")) == ["Drop 14: six, five, 3-1"]
-  reword(tab, "#line-log-15", "Drop 14: 6, 5, 3-1")
+  read_line_as(tab, "log", 15, "Drop 14: 6, 5, 3-1")
 
   expect prompt(tab) == "Line 6 of the log has a note. The crew wrote “rain stopped us”."
   tab.click("Count as written")
@@ -117,12 +113,12 @@ test "a dismissed note is asked about afresh on a new line, or an edited one" {
   tab.double_click("Count as written")
   expect tab.texts("Next thing to check") == ["2 of 2"] and tab.count(css(".action")) == 1
 
-  paste_list(tab, "log", "{log}\nDrop 7: 7 (Sam)")
+  paste_text(tab, "log", "{log}\nDrop 7: 7 (Sam)")
   expect bill(tab) == "4 to bill" and tab.count(css("#adjustments .badge")) == 0
   tab.click("Next thing to check")
   expect prompt(tab) == "Line 4 of the log has a note. The crew wrote “Sam”."
 
-  paste_list(tab, "log", "Drop 4: 8-7 (Sam)")
+  paste_text(tab, "log", "Drop 4: 8-7 (Sam)")
   expect tab.texts(css("#adjustments .badge")) == ["No longer applies"]
 }
 

@@ -1,5 +1,5 @@
 import test_tabs { BrowserTab, css, open_tab }
-import ../page_helpers { bill, drawing, open_job, open_quay, window_at }
+import ../page_helpers { bill, drawing, open_job, open_quay, paste_text, window_at }
 import ../rules/helpers { quay_house }
 
 with test_tabs
@@ -120,19 +120,13 @@ test "a tag is dragged to the nearest listed drop, and no further than the end o
   expect tab.is_disabled("Slide right") and tab.is_enabled("Slide left")
 }
 
-fn describe_building(tab: BrowserTab, plan: Str) {
-  tab.click("Building")
-  tab.type("Pasted text", plan)
-  tab.click("Use this building")
-}
-
 test "a slide waits while its drop is unlisted, even if its tag is clicked meanwhile" {
   set_time_limit(120s)
   tab = open_quay("Floors 1-4: Bolt", "Drop 2: all")
   tab.press_in(tag, "right")
-  describe_building(tab, "{quay_house.lines()[0]}\nDrops 1-2: columns 1-6")
+  paste_text(tab, "building", "{quay_house.lines()[0]}\nDrops 1-2: columns 1-6")
   tab.click(tag)
   expect bill(tab) == "0 to bill" and tab.texts(css("#adjustments .badge")) == ["No longer applies"]
-  describe_building(tab, quay_house)
+  paste_text(tab, "building", quay_house)
   expect bill(tab) == "8 to bill"
 }
