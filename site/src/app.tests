@@ -1,8 +1,42 @@
 import test_tabs { css, open_tab }
-import ./page_helpers { open_job, open_pasted, window_at }
+import ./page_helpers { open_job, open_pasted, prompt, totals, use_text, window_at }
 import ./rules/job { Pasted }
 
 with test_tabs
+
+// README.md shows this job.
+test "a small job goes from three pastes to its statement" {
+  set_time_limit(120s)
+  tab = open_tab("/")
+  for label in ["New job", "At another building", "Describe the building"] { tab.click(label) }
+  use_text(tab, "building", "Floors 1-3: Acme 1-4, Stairs 5, Bolt 6-8")
+  tab.click("Paste the order")
+  use_text(tab, "order", "Floors 1-3 except stairs")
+  tab.click("Paste the log")
+  use_text(tab, "log", "Drops 1-6: all\nDrop 7: all, skip 2 (window open)")
+  expect totals(tab)
+    == "17 to bill, 21 ordered, 17 cleaned, 4 missed, 0 excused, 3 extra, 0 logged twice"
+  expect tab.texts(css(".return-visit li")) == ["Drop 7: floor 2", "Drop 8: floors 3–1"]
+  expect prompt(tab) == "Floor 2, drop 7 was skipped. The crew wrote “window open”."
+  tab.click("Copy as text")
+  expect tab.copied() == """
+    To bill: 17 windows
+    21 ordered = 17 cleaned + 4 missed + 0 excused
+    3 extra, 0 logged twice
+
+    Cleaned
+    Floor 3, Acme: 4 of 4
+    Floor 3, Bolt: 2 of 3
+    Floor 2, Acme: 4 of 4
+    Floor 2, Bolt: 1 of 3
+    Floor 1, Acme: 4 of 4
+    Floor 1, Bolt: 2 of 3
+
+    Return visit
+    Drop 7: floor 2
+    Drop 8: floors 3–1
+    """
+}
 
 test "the page fits a phone, where a tap shows a window's lines" {
   tab = open_tab("/")

@@ -201,3 +201,18 @@ test "a slide outlasts a new line with the same words, and doesn't pass to it wh
   expect bill(tab) == "24 to bill" and totals(tab).contains("0 logged twice")
   expect lapsed(tab) == ["Slid from drop 5 to 4"]
 }
+
+test "a slide stays lapsed when its line is deleted and pasted back, and is offered again" {
+  set_time_limit(120s)
+  tab = open_tab("/")
+  tab.click("Slide it")
+  expect bill(tab) == "88 to bill"
+  paste_text(tab, "log", sample.marlowe_house.log.replace("Drop 8: 9-4, 2-1\n", ""))
+  paste_text(tab, "log", sample.marlowe_house.log)
+  expect bill(tab) == "80 to bill" and lapsed(tab) == ["Slid from drop 8 to 9"]
+  expect tab.texts(css("#adjustments .badge")) == ["No longer applies"]
+  tab.click("Slide it")
+  expect bill(tab) == "88 to bill" and lapsed(tab).size == 1
+  expect tab.texts(css("#adjustments .action"))
+    == ["Slid from drop 8 to 9", "Slid from drop 8 to 9"]
+}

@@ -78,4 +78,9 @@ pub fn totals(tab: BrowserTab) -> Text { tab.texts(css(".bill, .figure > span"))
 
 pub fn bill(tab: BrowserTab) -> Text { tab.texts(css(".bill")).join("") }
 
+// What the strip above the drawing says.
+pub fn prompt(tab: BrowserTab) -> Text {
+  tab.texts(css(".prompts strong, .prompts p span")).join(" ")
+}
+
 pub fn window_at(floor: Int, drop: Int) -> Text { css("#window-{floor}-{drop}") }

@@ -482,6 +482,40 @@ test "a line that may run from its drops into its floors asks for a colon" {
   expect why.starts_with("Those could be drops or floors. Put a colon after the drops.")
 }
 
+test "each way to confuse drops with floors is refused with its own advice" {
+  write_it = "Those could be drops or floors. Write it as in “Drops 5-7 done” or “Drop 5: 9-1”."
+  cases: List<(Text, Text)> = [
+    ("Drop 9-1 done", write_it),
+    ("Drop 5 done, 6 done", write_it),
+    (
+      "Drop 5 6 7 done",
+      "Those could be drops or floors. Put a colon after the drops. If there are several, put commas between them.",
+    ),
+    ("Drops 5 6 7 done", "Say which drops, as in “drops 3, 4” or “drop 3”."),
+    (
+      "Drops 5-7 all except 6",
+      "6 could be a floor or a drop. Write “floor 6”, or list just the drops that were done.",
+    ),
+  ]
+  (line, why) = each(cases)
+  expect refusal(line, marlowe) == why
+}
+
+test "where drops are listed, a column is the fault to be named only if the numbers merely rise" {
+  for line in ["Col 1 2 3 done", "Col 1-2, 4-5 done"] {
+    expect refusal(line, rigged).starts_with("A column isn't a drop in this building.")
+  }
+
+  for line in ["Cols 2, 1 done", "Col 2-1 done", "Col 1 done, 2 done"] {
+    expect refusal(line, rigged).starts_with("Those could be drops or floors.")
+  }
+}
+
+fn refusal(line: Str, building: Building) -> Text {
+  spots = spots_logged(line, building) catch it { return it.why }
+  "It logged {spots.size}."
+}
+
 test "rising numbers after the drops are floors if anything says so" {
   floors =
     each(": 6 7", "\t6 7", " floors 6 7", ", floors 6-7", " L6 L7", " 6-7", " on 6 7", " done 6 7")

@@ -794,6 +794,41 @@ fn refusal(line: Str, building: Building) -> Text {
   "It ordered {spots.size}."
 }
 
+test "what's left out is refused with a reason that says what to write" {
+  cases: List<(Text, Text)> = [
+    (
+      "Floor 7: Orchid except Tidewater",
+      "This leaves out windows that it doesn't order in the first place.",
+    ),
+    ("Floors 5-7 except 2", "This line doesn't order floor 2. For a window, write “window” first."),
+    (
+      "Floors 5-6: Northwind except 6",
+      "That number could be a floor or a window. Put either word before it.",
+    ),
+    (
+      "Floors 5-7 except stairs on floor 6",
+      "Put commas between what's left out. To leave out part of a floor, give it its own line.",
+    ),
+  ]
+  (line, why) = each(cases)
+  expect refusal(line, marlowe) == why
+}
+
+test "a name that begins with “skip” is an office on its own floor, and is refused on another" {
+  building =
+    read_plan("Floor 1: Skip Hire 1-2, Bolt 3-4\nFloor 2: Cove 1-2, Hire Shop 3-4").building
+  expect reading("Floor 1: Skip Hire", building) == [11, 21]
+  expect refusal("Floor 2: Skip Hire", building)
+    == "Skip Hire is on floor 1. For another office, give its whole name."
+  expect reading("Floor 2: all except Hire Shop", building) == [12, 22]
+}
+
+test "in a building with no G, the ground floor is floor 1" {
+  building = read_plan("Floors 1-3: Acme 1-4").building
+  expect reading("Ground floor: all", building) == [11, 21, 31, 41]
+  expect reading("Floors 1-3 except ground", building) == [12, 13, 22, 23, 32, 33, 42, 43]
+}
+
 // Each is one of floor 4's offices, and the ways to name it by its number and otherwise.
 const fourth_floor: List<(Text, List<Text>, List<Text>)> = [
   ("401 Juniper Dental", ["401", "Suite 401"], ["Juniper", "Dental", "401 Juniper Dental"]),

@@ -1,13 +1,12 @@
 import test_tabs { BrowserTab, css, open_tab }
 import ../page_helpers {
-  bill, open_job, open_marlowe, open_pasted, open_quay, paste_text, read_line_as, totals,
+  bill, open_job, open_marlowe, open_pasted, open_quay, paste_text, prompt, read_line_as, totals,
+  use_text,
 }
 import ../rules/job { Pasted }
 import ../sample { marlowe_house }
 
 with test_tabs
-
-fn prompt(tab: BrowserTab) -> Text { tab.texts(css(".prompts strong, .prompts p span")).join(" ") }
 
 test "following the prompts settles the sample" {
   tab = open_tab("/")
@@ -39,6 +38,22 @@ test "a prompt can be passed over, and comes round again" {
   expect prompt(tab) == "Drop 1 is logged where there's no window. D1: 3"
   tab.click("Next thing to check")
   expect prompt(tab) == "Line 1 of the order can't be read. Hello"
+}
+
+test "a line of the building that can't be read has a prompt, which opens its editor" {
+  set_time_limit(120s)
+  plan = "Floors 1-3: Acme 1-4\nFloor 4 Bolt 1-4"
+  tab = open_pasted(Pasted { plan, order: "Floors 1-3", log: "Drops 1-4: all" })
+  expect bill(tab) == "12 to bill"
+  expect prompt(tab) == "Line 2 of the building can't be read. Floor 4 Bolt 1-4"
+  expect tab.texts(css("#statement .alert"))
+    == ["1 line couldn't be read, so these counts may change."]
+  tab.click("Show me")
+  expect tab.value("Pasted text") == plan
+  use_text(tab, "building", plan.replace("Floor 4", "Floor 4:"))
+  expect totals(tab)
+    == "12 to bill, 12 ordered, 12 cleaned, 0 missed, 0 excused, 4 extra, 0 logged twice"
+  expect prompt(tab).starts_with("Nothing more to check.")
 }
 
 test "a double click accepts only the slide that was on show" {
