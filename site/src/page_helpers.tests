@@ -55,11 +55,11 @@ pub fn read_line_as(tab: BrowserTab, noun: Str, line_number: Int, wording: Str) 
 // Reads the small building's drawing back, a floor at a time from the top. A capital is a window
 // that's marked as logged twice.
 pub fn drawing(tab: BrowserTab) -> List<Text> {
-  [4, 3, 2, 1].map(floor => [1, 2, 3, 4, 5].map(drop => letter_at(tab, floor, drop)).join(""))
+  [4, 3, 2, 1].map(floor => [1, 2, 3, 4, 5].map(column => letter_at(tab, floor, column)).join(""))
 }
 
-fn letter_at(tab: BrowserTab, floor: Int, drop: Int) -> Text {
-  id = "#window-{floor}-{drop}"
+fn letter_at(tab: BrowserTab, floor: Int, column: Int) -> Text {
+  id = "#window-{floor}-{column}"
   if tab.count(css(id)) == 0 { return " " }
   letter = match tab.attribute(css("{id} > g:first-of-type"), "data-status") else "" {
     "cleaned" => "c"
@@ -83,4 +83,4 @@ pub fn prompt(tab: BrowserTab) -> Text {
   tab.texts(css(".prompts strong, .prompts p span")).join(" ")
 }
 
-pub fn window_at(floor: Int, drop: Int) -> Text { css("#window-{floor}-{drop}") }
+pub fn window_at(floor: Int, column: Int) -> Text { css("#window-{floor}-{column}") }

@@ -590,7 +590,7 @@ test marlowe_count {
   "Floors 5-7: stairs, Orchid except floor 6 and 701" => 2
 }
 
-// Northwind's eighth window is at drop 10, past the stairs, and the floor's is at drop 9.
+// Northwind's eighth window is in column 10, past the stairs, and the floor's is in column 9.
 test "after a floor that's left out, windows still count within the office that's ordered" {
   left_out = each("floor 6 and windows 1-8", "windows 1-8 and the 6th floor")
   expect reading("Floors 5-6: Northwind except {left_out}", marlowe) == [115, 125, 135, 145]
@@ -635,11 +635,11 @@ test "an office's whole name means that office, whatever its neighbor is called"
   }
 }
 
-fn drops_named(offices: Str, line: Str) -> List<Int>? {
+fn columns_named(offices: Str, line: Str) -> List<Int>? {
   (try reading(line, read_plan("1: {offices}").building)).map(code => code / 10)
 }
 
-test drops_named {
+test columns_named {
   "Acme 1, Labs 2, Acme Labs 3", "L1: Acme Labs"               => [3]
   "Acme 1, Acme Labs Europe 2", "L1: Acme Labs"                => [2]
   "Finch 1, Finch & Rowe Legal 2", "L1: Finch & Rowe"          => [2]
@@ -715,7 +715,7 @@ test marlowe_count {
   "Floor 4: all except suite 401 - suite 403" => 3
 }
 
-test drops_named {
+test columns_named {
   "2A 1-2, 2B 3-4, 2C 5-6", "L1: 2A - 2C" => none
   "2A 1-2, 2B 3-4, 2C 5-6", "L1: 2A, 2C"  => [1, 2, 5, 6]
 }
@@ -867,7 +867,7 @@ test "a number beside the wrong name is refused with both, on a line with no flo
 }
 
 // A letter may be part of an office's number.
-test drops_named {
+test columns_named {
   "2A 1, 2B 2, 2C 3", "L1: 2A 2C"                      => [1, 3]
   "Unit A 1, Unit B 2, Unit C 3", "L1: Unit A\tUnit C" => [1, 3]
   "2A 1, 3B 2", "L1: 2B"                               => none
@@ -962,7 +962,7 @@ test "an office that begins with its number is ordered by that one, whatever oth
 }
 
 // Tenants can differ by just a number in their names, and an office can be several suites.
-test drops_named {
+test columns_named {
   "501 Studio 54 1-2, 502 Studio 60 3-4", "L1: Studio"     => none
   "501 Studio 54 1-2, 502 Studio 60 3-4", "L1: Studio 60"  => [3, 4]
   "501 24 Fitness 1-2, 502 360 Fitness 3-4", "L1: Fitness" => none

@@ -51,7 +51,7 @@ test "a line that's read has every window that it gives, however its offices are
 
 expect offices_in("2: Stairs 1 # was 4").is_empty()
 
-test "numbers that aren't like drops stay in a name" {
+test "numbers that aren't like columns stay in a name" {
   name = each("Suites 1-2", "Units 3 & 4", "101-102 Acme", "24/7 Gym", "7-Eleven", "1 - Acme")
   expect offices_in("1: {name} 5-6") == ["1|{name}|5|6"]
 }
@@ -77,7 +77,7 @@ expect problems_in("Floor 1: Acme 1-3, 5-6") == [
 
 expect offices_in("Floor 1: Acme 1-3\nFloor 1: 5-6") == ["1|Acme|1|3", "1||5|6"]
 
-test "drops with no name are refused after a named office, and read before one" {
+test "columns with no name are refused after a named office, and read before one" {
   (named, gap) = (each("Acme 1-3", "101 1", "Acme 1, Stairs 2"), each(", ", "; "))
   for bare in ["5", "5-6", "6 to 5", "drops 5-6", "- 5"] {
     for line in [

@@ -11,7 +11,9 @@ import ./statement { office_rows, return_lines }
 import ./tally { Status }
 
 type Floor = Int where 0 <= it <= 4 and it != 3
-type Drop = Int where 0 <= it <= 7
+
+// No drops are listed, so each column is the drop with its number.
+type Column = Int where 0 <= it <= 7
 type Place = Int where 1 <= it <= 5
 
 // There's no floor 3, the ground floor has a gap, and Cove is on both sides of the stairs.
@@ -22,7 +24,7 @@ const plan = """
   G: 100 Café 1-2, 100 Café 5-6
   """
 
-table Tenant | words: Str    | suite: Int | floor: Int | drops: [Int] {
+table Tenant | words: Str    | suite: Int | floor: Int | columns: [Int] {
   cove       | "Cove"        | 201        | 2          | [1, 2, 4, 5, 6]
   acme       | "Acme & Sons" | 101        | 1          | [1, 2, 3, 4]
   bolt       | "bolt"        | 102        | 1          | [5, 6]
@@ -30,8 +32,8 @@ table Tenant | words: Str    | suite: Int | floor: Int | drops: [Int] {
   cafe       | "CAFÉ"        | 100        | 0          | [1, 2, 5, 6]
 }
 
-fn is_window(floor: Int, drop: Int) -> Bool {
-  (floor, drop) == (2, 3) or Tenant.all.any(it => it.floor == floor and it.drops.has(drop))
+fn is_window(floor: Int, column: Int) -> Bool {
+  (floor, column) == (2, 3) or Tenant.all.any(it => it.floor == floor and it.columns.has(column))
 }
 
 // Some of a tenant's windows, counted from its left.
@@ -44,14 +46,14 @@ type Request =
   | all_floors_but(Floor)
   | nonsense
 
-data Trip { drop: Drop, floors: (Floor, Floor)?, skip: Floor?, slid_to: Drop? }
+data Trip { column: Column, floors: (Floor, Floor)?, skip: Floor?, slid_to: Column? }
 
 fn is_between(n: Int, a: Int, b: Int) -> Bool { a <= n <= b or b <= n <= a }
 
-fn Tenant.fitted(self, place: Place) -> Int { min(Int(place), @drops.size) }
+fn Tenant.fitted(self, place: Place) -> Int { min(Int(place), @columns.size) }
 
-fn Tenant.has(self, part: Part, floor: Int, drop: Int) -> Bool {
-  place = 1 + (@drops.find(drop) else return false)
+fn Tenant.has(self, part: Part, floor: Int, column: Int) -> Bool {
+  place = 1 + (@columns.find(column) else return false)
   floor == @floor and match part {
     :all => true
     :one(a) => place == @fitted(a)
@@ -60,20 +62,20 @@ fn Tenant.has(self, part: Part, floor: Int, drop: Int) -> Bool {
   }
 }
 
-fn Request.orders(self, floor: Int, drop: Int) -> Bool {
-  is_window(floor, drop) and match self {
-    :office(tenant, part) => tenant.has(part, floor, drop)
-    :floor_without(tenant, part) => floor == tenant.floor and not tenant.has(part, floor, drop)
+fn Request.orders(self, floor: Int, column: Int) -> Bool {
+  is_window(floor, column) and match self {
+    :office(tenant, part) => tenant.has(part, floor, column)
+    :floor_without(tenant, part) => floor == tenant.floor and not tenant.has(part, floor, column)
     :floors(a, b) => is_between(floor, a, b)
     :all_floors_but(left_out) => floor != left_out
     :nonsense => false
   }
 }
 
-fn Trip.cleans(self, floor: Int, drop: Int) -> Bool {
+fn Trip.cleans(self, floor: Int, column: Int) -> Bool {
   if @floors is some((a, b)) and not is_between(floor, a, b) { return false }
   if @skip is some(skipped) and skipped == floor { return false }
-  is_window(floor, drop) and drop == (@slid_to else @drop)
+  is_window(floor, column) and column == (@slid_to else @column)
 }
 
 // Picks one of the spellings, which have "|" between them.
@@ -115,7 +117,7 @@ fn Request.written(self) -> Text {
 }
 
 fn Trip.written(self) -> Text {
-  var line = any_of("|Tue |4 Jan 9:30 |* ") + any_of("Drop |D|drop #|Col ") + "{@drop}{mark()}"
+  var line = any_of("|Tue |4 Jan 9:30 |* ") + any_of("Drop |D|drop #|Col ") + "{@column}{mark()}"
   line += match @floors {
     none => any_of("all|done|roof to ground|all floors done")
     some((a, b)) => "{any_of("|floors |from ")}{a}{through()}{level(b)}{any_of("| done| (windy)")}"
@@ -131,8 +133,8 @@ fn Trip.written(self) -> Text {
 test "a job that's written out in any spelling is counted as it was meant" (
   requests: List<Request>,
   trips: List<Trip>,
-  excuses: List<(Floor, Drop)>,
-  billings: List<(Floor, Drop)>,
+  excuses: List<(Floor, Column)>,
+  billings: List<(Floor, Column)>,
 ) {
   // With only a few lines, one that's misread isn't covered up by the others.
   for count in 1..=8 {
@@ -143,8 +145,8 @@ test "a job that's written out in any spelling is counted as it was meant" (
 fn check_job(
   requests: [Request],
   trips: [Trip],
-  excuses: [(Floor, Drop)],
-  billings: [(Floor, Drop)],
+  excuses: [(Floor, Column)],
+  billings: [(Floor, Column)],
 ) {
   order = requests.map(request => request.written()).join("\n")
   log = trips.map(trip => trip.written()).join("\n")
@@ -155,23 +157,23 @@ fn check_job(
   expect unread.map(line => line.text) == []
   expect lists.log.filter(line => line.problem() is not none).map(line => line.text) == []
 
-  excused = excuses.map(((floor, drop)) => Spot { floor, column: drop })
-  chosen = billings.map(((floor, drop)) => Spot { floor, column: drop })
+  excused = excuses.map(((floor, column)) => Spot { floor, column })
+  chosen = billings.map(((floor, column)) => Spot { floor, column })
   var adjustments = Adjustments {}.after(:excuse(excused, "Scaffold")).after(:bill(chosen))
   for at, trip in trips {
-    distance = Int(trip.slid_to else continue) - trip.drop
+    distance = Int(trip.slid_to else continue) - trip.column
     adjustments.apply(slide(as_noted.strips_on(at + 1), distance, lists.building))
   }
 
   review = reconcile(lists, adjustments)
   times_logged = review.times_logged()
   var statuses = List<Status>(), return_drops = List<Int>()
-  for drop in 0..=7 {
+  for column in 0..=7 {
     for floor in 0..=5 {
-      spot = Spot { floor, column: drop }
-      times = trips.count(trip => trip.cleans(floor, drop))
+      spot = Spot { floor, column }
+      times = trips.count(trip => trip.cleans(floor, column))
       status = status_of(
-        requests.any(it => it.orders(floor, drop)),
+        requests.any(it => it.orders(floor, column)),
         times > 0,
         excused.has(spot),
         chosen.has(spot),
@@ -179,9 +181,9 @@ fn check_job(
       expect review.tally.status(spot) == status
       expect (times_logged.get(spot) else 0) == times
       expect lists.building.windows().count(it => it == spot)
-        == if is_window(floor, drop) { 1 } else { 0 }
+        == if is_window(floor, column) { 1 } else { 0 }
       statuses.push(status)
-      if status == :missed and not return_drops.has(drop) { return_drops.push(drop) }
+      if status == :missed and not return_drops.has(column) { return_drops.push(column) }
     }
   }
 

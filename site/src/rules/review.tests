@@ -50,14 +50,14 @@ test "lists that are written out and read back match a plain count" (
   asked: List<(Floor, Column)>,
   done: List<(Floor, Column)>,
 ) {
-  order = asked.map(((floor, drop)) => "Floor {floor}: window {drop}").join("\n")
-  log = done.map(((floor, drop)) => "Drop {drop}: {floor}").join("\n")
+  order = asked.map(((floor, column)) => "Floor {floor}: window {column}").join("\n")
+  log = done.map(((floor, column)) => "Drop {column}: {floor}").join("\n")
   tally = reconcile(small_lists(order, log), Adjustments {}).tally
   for floor in 1..=2 {
-    for drop in 1..=5 {
-      spot = Spot { floor, column: drop }
-      is_asked = asked.any(it => it.0 == floor and it.1 == drop)
-      times = done.count(it => it.0 == floor and it.1 == drop)
+    for column in 1..=5 {
+      spot = Spot { floor, column }
+      is_asked = asked.any(it => it.0 == floor and it.1 == column)
+      times = done.count(it => it.0 == floor and it.1 == column)
       expect tally.cleaned.has(spot) == (is_asked and times > 0)
       expect tally.missed.has(spot) == (is_asked and times == 0)
       expect tally.extra.has(spot) == (not is_asked and times > 0)

@@ -51,8 +51,8 @@ test "an office's extras are billed together, and taken back one at a time" {
 test "no other kind of window can be billed" {
   set_time_limit(120s)
   tab = open_tab("/")
-  for (floor, drop) in [(9, 5), (0, 1), (7, 4)] {
-    tab.click(window_at(floor, drop))
+  for (floor, column) in [(9, 5), (0, 1), (7, 4)] {
+    tab.click(window_at(floor, column))
     expect tab.count(css(".billing")) == 0
   }
 

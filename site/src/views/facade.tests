@@ -22,7 +22,7 @@ test "a billed extra has a mark and a name of its own, and says so when it's sel
   expect tab.texts(css(".verdict")) == ["Extra: not ordered, but billed as agreed."]
 }
 
-test "higher floors are drawn higher, and drops go from the left" {
+test "higher floors are drawn higher, and columns go from the left" {
   tab = open_job("", "")
   expect tab.attribute(css("#window-4-2"), "transform") == "translate(115 90)"
   expect tab.attribute(css("#window-1-5"), "transform") == "translate(259 234)"
@@ -37,7 +37,7 @@ test "a tower whose log can't be read is drawn whole, as missed" {
   expect tab.texts(css("#list-log .unreadable .words")) == [log]
 }
 
-// Between them, these have every floor and every drop that a building can, with gaps and without.
+// Between them, these have every floor and every column that a building can, with gaps and without.
 test "every ordered window is drawn with its status, inside the picture and apart from the others" {
   set_time_limit(240s)
   shapes: List<(List<Int>, List<Int>)> = [
@@ -45,9 +45,9 @@ test "every ordered window is drawn with its status, inside the picture and apar
     ([7], List.filled_by(150, at => at + 1)),
     ([0, 12, 14, 99, 200], [1, 2, 17, 100, 150]),
   ]
-  (floors, drops) = each(shapes)
+  (floors, columns) = each(shapes)
   heading = "Floors {floors.map(floor => "{floor}").join(", ")}"
-  offices = drops.map(drop => "{if drop < 3 { "" } else { "West" }} drop {drop}").join(", ")
+  offices = columns.map(column => "{if column < 3 { "" } else { "West" }} drop {column}").join(", ")
   tab = open_pasted(Pasted {
     plan: "{heading}: {offices}",
     order: heading,
@@ -55,14 +55,14 @@ test "every ordered window is drawn with its status, inside the picture and apar
   })
 
   for floor in floors {
-    for drop in drops {
-      status = if drop == 1 and floor == floors[0] { "cleaned" } else { "missed" }
-      expect tab.is_visible(css("#window-{floor}-{drop} [data-status={status}] .pane"))
+    for column in columns {
+      status = if column == 1 and floor == floors[0] { "cleaned" } else { "missed" }
+      expect tab.is_visible(css("#window-{floor}-{column} [data-status={status}] .pane"))
     }
   }
 
   (picture, panes) = (tab.bounding_box(css(".facade")), tab.bounding_boxes(css(".window .pane")))
-  expect panes.size == floors.size * drops.size
+  expect panes.size == floors.size * columns.size
   for at, pane in panes {
     expect picture.x <= pane.x < pane.x + pane.width <= picture.x + picture.width
     expect picture.y <= pane.y < pane.y + pane.height <= picture.y + picture.height

@@ -14,11 +14,11 @@ fn open_misnoted() -> BrowserTab {
   tab
 }
 
-fn pull_to(tab: BrowserTab, drop: Int) {
+fn pull_to(tab: BrowserTab, column: Int) {
   tab.hover(tag)
   tab.pointer_down()
   tab.hover(window_at(4, 5))
-  tab.hover(window_at(4, drop))
+  tab.hover(window_at(4, column))
 }
 
 test "mismatches clear during a drag, which is one step to undo and leaves the text alone" {
