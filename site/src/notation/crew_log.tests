@@ -1,3 +1,4 @@
+import ../rules/building { Spot }
 import ../rules/helpers { codes, tally_of }
 import ../sample
 import ./plan { read_plan }

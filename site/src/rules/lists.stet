@@ -1,10 +1,11 @@
 // The pasted texts, once they've been read.
-import ../notation/crew_log { Descent, read_log_line }
+import ../notation/crew_log { read_log_line }
 import ../notation/lines { Line, read_lines }
 import ../notation/office_names { Directory }
 import ../notation/order { read_order_line_with }
 import ../notation/plan { read_plan }
 import ./building { Building, Office, Spot }
+import ./descent { Descent }
 import ./job { Job }
 
 pub data Lists {

@@ -1,11 +1,11 @@
 // A note never changes a count, so the owner has to see each one before she bills.
 import unicode
-import ../notation/crew_log { Descent }
 import ../notation/lines { Line, LineId }
 import ../notation/notes { notes_in, numbers_in }
 import ../notation/tokens { tokenize }
 import ./adjustments { Adjustments, Dismissal, Side }
 import ./building { Building, Spot }
+import ./descent { Descent }
 import ./lists { Lists }
 import ./review { Review, reconcile }
 

@@ -1,8 +1,8 @@
 // Lays the log over the order, with the owner's adjustments.
-import ../notation/crew_log { Descent, cleans }
 import ../notation/lines { Line }
 import ./adjustments { Adjustments, DescentId }
 import ./building { Building, Drop, Spot }
+import ./descent { Descent, cleans }
 import ./lists { Lists }
 import ./return_visit {
   Visit, catching_as_many_catches_all, drops_to_catch, is_reached, no_visit_has_fewer_drops,
