@@ -1,11 +1,12 @@
 // Reads a line of the crew's log, such as "Drop 4: roof to 1, skip 6 (window open)".
 import ../rules/building { Building, Drop }
 import ../rules/descent { Descent }
+import ./drops_or_floors { Split, lists_floors }
 import ./fillers {
   check_for_dots, check_for_fraction, check_for_reversal, check_for_word_before_windows,
 }
 import ./notes { check_notes, notes_in }
-import ./phrase { Phrase, Span, Unreadable, floors_in, needs_colon }
+import ./phrase { Phrase, Span, Unreadable, floors_in }
 import ./tokens { Token, tokens_as_written }
 
 pub fn read_log_line(line: Str, building: Building) -> List<Descent> {
@@ -66,23 +67,17 @@ fn read_drops(edit phrase: Phrase, written: [Token], building: Building) -> List
     every drop in result { building.has_drop(drop) }
   }
 
-  tokens = phrase.rest().list()
+  (tokens, is_plural) = (phrase.rest().list(), phrase.sees_plural(:drop))
   spans = phrase.heading(:drop)
-  heading = tokens[..tokens.size - phrase.rest().size]
-  if may_run_into_floors(heading, phrase) { fail needs_colon(:drop) }
-  if may_be_one_drop(heading, phrase) or may_be_more_drops(phrase) {
-    fail Unreadable {
-      why: "Those could be drops or floors. Write it as in “Drops 5-7 done” or “Drop 5: 9-1”.",
-    }
+  split = Split {
+    drops: tokens[..tokens.size - phrase.rest().size],
+    is_plural,
+    after: phrase,
+    written_after: written[phrase.place_in(written)..],
   }
 
-  if building.lists_drops() and heading[0].says_column() {
-    fail Unreadable {
-      why: "A column isn't a drop in this building. Start with the drop's number, as in “Drop 3: 9-1”.",
-    }
-  }
+  if problem_with(split, building) is some(problem) { fail problem }
 
-  check_floors_arent_drops(heading, written[phrase.place_in(written)..])
   var numbers = Set<Int>()
   for span in spans {
     [first, last] = span.ends() else fail Unreadable { why: "Give the drops by number." }
@@ -94,74 +89,22 @@ fn read_drops(edit phrase: Phrase, written: [Token], building: Building) -> List
   numbers.keys().map(number => drop_numbered(number, building))
 }
 
-fn drop_numbered(number: Int, building: Building) -> Drop {
-  building.drop(number) else fail Unreadable { why: "This building has no drop {number}." }
-}
+fn problem_with(split: Split, building: Building) -> Unreadable? {
+  doubt = split.doubt()
+  calls_it_a_column = building.lists_drops() and split.drops[0].says_column()
 
-fn may_run_into_floors(heading: [Token], after: Phrase) -> Bool {
-  if after.sees(:colon) { return false }
-
-  // "Drops 1-3, 5-7" rises all the way, but "Drops 5-6, 9-1" and "Drops 5-6, 9-G" don't.
-  if heading.any(token => token.kind == :comma) and not is_rising(heading) { return true }
-
-  // Either dash in "Drops 5 & 6 - 9 - 1" may be the range's.
-  if heading.any(token => token.kind == :pause)
-      and after.sees(:pause)
-      and after.sees_level(ahead: 1) {
-    is_range = after.sees(:through, ahead: 2)
-      or (after.sees(:pause, ahead: 2) and after.sees_level(ahead: 3))
-    if not is_range { return true }
-  }
-
-  // "Drop 5 down to 3" may say how far the rope went.
-  if not heading[0].text.ends_with("s") and heading.any(it => it.text == "down") { return true }
-
-  // In "Drop 2, 3 done" the 3 could be either.
-  after.sees(:comma) and after.sees(:number, ahead: 1) and not after.sees(:through, ahead: 2)
-}
-
-// In "D1-3, 5-7 done" and "Drop 5 6 7 done", every number may be a drop's.
-fn check_floors_arent_drops(heading: [Token], written: [Token]) {
-  skip = written.find_where(token => token.kind == :leaving_out) else written.size
-  after = written[..skip].filter(it => not it.is_space() and it.kind != :note and it.text != "#")
-  last = after.find_last_where(token => token.kind == :number) else return
-  if not is_rising(heading.list() + after.filter(token => token.kind == :number)) { return }
-
-  // "9 to roof" and "9-G" are floors, but "roof to ground" may follow a list of drops.
-  if after.any(token => token.kind == :roof) != after.any(token => token.kind == :ground) { return }
-
-  if heading.any(token => token.is_dash())
-      and Phrase(after).rest().map(it => it.kind) is [:comma, :number, ..] {
-    fail needs_colon(:drop)
-  }
-
-  if heading.count(it => it.kind == :number) == 1 and after[..last].all(it => it.kind == :number) {
-    fail Unreadable {
-      why: "{needs_colon(:drop).why} If there are several, put commas between them.",
+  // A line is given one reason, and this one comes before a doubt over numbers that merely rise.
+  if calls_it_a_column and doubt is none | some(:rises_after_comma | :rises_after_spaces) {
+    return Unreadable {
+      why: "A column isn't a drop in this building. Start with the drop's number, as in “Drop 3: 9-1”.",
     }
   }
+
+  doubt?.advice()
 }
 
-fn is_rising(heading: [Token]) -> Bool {
-  numbers = heading.filter_map(it => if it.kind == :ground { 0 } else { it.text.to_int() })
-  numbers.is_sorted() and Set.of(numbers).size == numbers.size
-}
-
-// "Drop 5, 9-1: done" and "Drop 9-1 done" give no other floors, so the 9-1 is probably floors.
-fn may_be_one_drop(heading: [Token], after: Phrase) -> Bool {
-  if heading[0].text.ends_with("s") or is_rising(heading) or lists_floors(after.rest()) {
-    return false
-  }
-
-  heading.any(it => it.kind is :comma | :pause or (it.kind == :through and not after.sees(:colon)))
-}
-
-// "Drop 5 done, 6 done" says the same of 6 as it does of 5.
-fn may_be_more_drops(after: Phrase) -> Bool {
-  [first, second, ..] =
-    after.rest().filter(it => it.kind is not :colon | :pause | :comma) else return false
-
-  first.kind == :done and second.kind == :number and after.rest().count(it => it == first) > 1
+fn drop_numbered(number: Int, building: Building) -> Drop {
+  building.drop(number) else fail Unreadable { why: "This building has no drop {number}." }
 }
 
 fn read_cleaned_floors(edit phrase: Phrase, building: Building) -> List<Span> {
@@ -223,11 +166,6 @@ fn read_places(edit phrase: Phrase, written: [Token], skips: [Span]) -> List<Spa
 // "9-1 except 6" and "all except floor 6" do, but "all except 6" doesn't.
 fn speaks_of_floors(tokens: [Token]) -> Bool {
   lists_floors(tokens) or tokens.any(token => token.kind is :floor | :roof | :ground)
-}
-
-fn lists_floors(tokens: [Token]) -> Bool {
-  first = tokens.first_where(it => it.kind is :number | :roof | :ground | :leaving_out)
-  first is some(token) and token.kind != :leaving_out
 }
 
 fn check_skips_arent_drops(skips: [Span], drops: [Drop]) {
