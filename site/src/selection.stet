@@ -1,6 +1,6 @@
 // The window or the line that's selected, and what that lights up.
 import ./desk
-import ./notation/lines { LineId }
+import ./notation/origins { LineId }
 import ./rules/adjustments { Side }
 import ./rules/building { Spot }
 import ./screen

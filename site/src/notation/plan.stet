@@ -2,7 +2,8 @@
 // list its drops.
 import ../rules/building { Building, Office }
 import ./drop_list { is_drop_list, list_drops }
-import ./lines { Line, Origins, read_lines }
+import ./lines { Line, read_lines }
+import ./origins { Origins }
 import ./phrase { Phrase, Span, Unreadable }
 import ./tokens { Token, every_token, tokenize }
 

@@ -1,6 +1,7 @@
 // The owner's decisions, which are kept beside the pasted text and never written into it.
 import json { Json }
-import ../notation/lines { Fix, LineId }
+import ../notation/lines { Fix }
+import ../notation/origins { LineId }
 import ./building { Spot }
 import ./tally { Reason }
 

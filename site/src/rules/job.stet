@@ -1,7 +1,7 @@
 // All that's saved about one job, and the only ways to adjust it.
 import json { Json }
 import extra/undo { History }
-import ../notation/lines { Origins }
+import ../notation/origins { Origins }
 import ./adjustments { Adjustments, Change }
 
 part proofs/job

@@ -1,5 +1,5 @@
 import json
-import ../notation/lines { LineId }
+import ../notation/origins { LineId }
 import ./adjustments { DescentId }
 
 test "any adjustments can be undone a step at a time, and redone" (

@@ -1,5 +1,6 @@
 // Lists the adjustments in words, so that none affects the bill unseen.
-import ../notation/lines { Fix, Line, LineId }
+import ../notation/lines { Fix, Line }
+import ../notation/origins { LineId }
 import ./adjustments { Adjustments, Change, Side }
 import ./lists { Lists }
 import ./note_checks { notes_to_check }

@@ -1,7 +1,8 @@
 // A note never changes a count, so the owner has to see each one before she bills.
 import unicode
-import ../notation/lines { Line, LineId }
+import ../notation/lines { Line }
 import ../notation/notes { notes_in, numbers_in }
+import ../notation/origins { LineId }
 import ../notation/tokens { tokenize }
 import ./adjustments { Adjustments, Dismissal, Side }
 import ./building { Building, Spot }

@@ -3,8 +3,9 @@ import icons { Icon }
 import widgets/dialog { Dialog }
 import ../desk
 import ../notation/crew_log { read_log_line }
-import ../notation/lines { Fix, LineId }
+import ../notation/lines { Fix }
 import ../notation/order { read_order_line }
+import ../notation/origins { LineId }
 import ../rules/adjustments { DescentId, Side }
 import ../rules/review { Strip }
 import ../rules/ropes { can_slide, slide }
