@@ -1,13 +1,25 @@
 // Follows a list's lines through pastes, so that an adjustment stays with its own line.
 import json { Json }
 
-// A line is known by its words and by how many lines above it have the same ones. So an adjustment
-// stays with its line when others are added or removed. It's also known by the paste that it dates
-// from, unless the job began with it, so it never has the id of a line that has gone.
+// A line's words, and how many lines above it have the same ones. That stays the same when other
+// lines are added or removed, but once the line has gone, another may be the same occurrence.
+pub type Occurrence {
+  pub readonly words: Text,
+  pub readonly repeat: Int,
+  // Nothing sets this. It's here because the saved form has the field, and can't lose it.
+  unused: Int? = none,
+}
+
+pub Occurrence is Json { unused as "paste" }
+
+// An occurrence, and the paste that it dates from, unless the job began with it. So a line never
+// has the id of one that has gone.
 pub data LineId { words: Text, repeat: Int, paste: Int? = none }
 pub LineId is Json
 
-// Which paste each of a list's lines dates from, by its words and its repeat.
+pub fn LineId.occurrence(self) -> Occurrence { Occurrence { words: @words, repeat: @repeat } }
+
+// Which paste each of a list's lines dates from. Saved jobs have each occurrence here as a pair.
 pub type Origins { pub readonly paste_count: Int = 0, pastes: Map<(Text, Int), Int> = Map() }
   claim every _, paste in @pastes { paste <= @paste_count }
 

@@ -1,15 +1,16 @@
 // The owner's decisions, which are kept beside the pasted text and never written into it.
 import json { Json }
 import ../notation/lines { Fix }
-import ../notation/origins { LineId }
+import ../notation/origins { LineId, Occurrence }
 import ./building { Spot }
 import ./tally { Reason }
 
 pub data DescentId { line: LineId, noted_drop: Int }
 pub DescentId is Json
 
-// These lines count as they're written, although each has this note.
-pub data Dismissal { side: Side, note: Text, lines: List<LineId> }
+// These lines count as they're written, although each has this note. That changes no count, so it
+// belongs to their words, whichever paste brought them.
+pub data Dismissal { side: Side, note: Text, lines: List<Occurrence> }
 pub Dismissal is Json
 
 pub data Adjustments {

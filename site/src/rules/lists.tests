@@ -173,3 +173,12 @@ fn waiting_notes(job: Job) -> List<List<Note>> {
   lists = read_lists(job)
   unchecked_notes(lists, reconcile(lists, job.adjustments), job.adjustments)
 }
+
+test "a saved dismissal covers its line, whichever paste the line dates from" {
+  saved = `{"pasted":{"name":"Mill","plan":"1: 1-5","order":"","log":"D1: 1 (Sam)"},`
+    + `"adjustments":{"dismissals":[{"side":"log","note":"Sam",`
+    + `"lines":[{"words":"D1: 1 (Sam)","repeat":0}]}]},`
+    + `"log_origins":{"paste_count":2,"pastes":[[["D1: 1 (Sam)",0],2]]}}`
+  job = json.decode<Job>(saved)
+  expect read_lists(job).log[0].id.paste == 2 and waiting_notes(job).is_empty()
+}

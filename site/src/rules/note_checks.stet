@@ -25,11 +25,8 @@ pub fn unchecked_notes(lists: Lists, review: Review, adjustments: Adjustments) -
     .values()
 }
 
-// A dismissal changes no count, and belongs to a line's words whichever paste brought them.
-fn Note.wording(self) -> LineId { LineId { ..@line, paste: none } }
-
 pub fn dismissal_of(group: [Note]) -> Dismissal {
-  lines = Set.of(group.map(note => note.wording())).keys()
+  lines = Set.of(group.map(note => note.line.occurrence())).keys()
   Dismissal { side: group[0].side, note: group[0].text, lines }
 }
 
@@ -39,7 +36,7 @@ pub fn Note.is_dismissed(self, adjustments: Adjustments) -> Bool {
 
 pub fn Note.is_dismissed_by(self, dismissal: Dismissal) -> Bool {
   @side == dismissal.side
-    and dismissal.lines.has(@wording())
+    and dismissal.lines.has(@line.occurrence())
     and words_of(@text) == words_of(dismissal.note)
 }
 

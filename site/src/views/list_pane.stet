@@ -11,7 +11,7 @@ import ./line_tools { FixTools, SlideTools }
 
 pub view OrderPane() {
   <ListPane document={:order} subtitle="By floor and office">
-    for line in desk.lists.order key (line.id.words, line.id.repeat) {
+    for line in desk.lists.order key line.id.occurrence() {
       <LineRow side={:order} line={line}>
         if line.reading is :understood(spots) {
           <small>{describe_order(spots, desk.building)}</small>
@@ -23,7 +23,7 @@ pub view OrderPane() {
 
 pub view LogPane() {
   <ListPane document={:log} subtitle="By drop, from the roof down">
-    for line in desk.lists.log key (line.id.words, line.id.repeat) {
+    for line in desk.lists.log key line.id.occurrence() {
       <LineRow side={:log} line={line}>
         for strip in desk.review.strips_on(line.number) key strip.id.noted_drop {
           <small class.adjusted={strip.is_slid()} class.warning={strip.is_astray()}>
