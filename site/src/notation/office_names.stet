@@ -1,21 +1,31 @@
 // Finds which offices a manager means, from a whole name or any part of one.
 import unicode
-import ../rules/building { Office, floor_label }
+import ../rules/building { Office, Spot, floor_label }
 import ./phrase { Phrase, Unreadable }
 import ./tokens { Token, every_token, tokens_as_written }
 import ./whole_names { end_of_first_number, is_name_word, keep_names, whole_names_of }
 
-// One tenant may have several runs of windows. `length` is how many tokens named them. A bare
-// number is an office's number with no word such as "suite" before it, so it may mean something
-// else.
-pub data Mention {
-  offices: List<Office>,
-  length: Int,
-  has_name: Bool,
-  bare_number: Int?,
-  is_range: Bool,
-  is_whole: Bool,
+// The offices that some tokens begin by naming. One tenant may have several runs of windows.
+pub type Mention {
+  entries: List<Entry>,
+  // How many tokens named them.
+  pub readonly length: Int,
+  pub readonly has_name: Bool,
+  // An office's number with no word such as "suite" before it, so it may mean something else.
+  pub readonly bare_number: Int?,
+  pub readonly is_range: Bool = false,
+  pub readonly is_whole: Bool = false,
 }
+
+fn Mention.new(entries: List<Entry>, words: [Token], is_whole: Bool = false) -> Mention {
+  has_name = words.any(it => it.kind is not :number | :office | :through | :pause)
+  bare_number: Int? = if has_name { none } else { words[0].text.to_int() }
+  Mention { entries, length: words.size, has_name, bare_number, is_whole }
+}
+
+pub fn Mention.offices(self) -> List<Office> { @entries.map(entry => entry.office) }
+
+pub fn Mention.windows(self) -> List<Spot> { @entries.flat_map(entry => entry.office.windows()) }
 
 pub const office_or_window = Unreadable {
   why: "That number could be an office or a window. Put either word before it.",
@@ -85,15 +95,7 @@ pub fn Directory.mention(self, tokens: [Token]) -> Mention? {
     fail Unreadable { why: "That could be {first.office.name} or {other.office.name}." }
   }
 
-  offices = found.entries.map(entry => entry.office)
-  Mention {
-    offices,
-    length: found.length,
-    has_name: found.has_name,
-    bare_number: found.bare_number,
-    is_range: found.is_range,
-    is_whole: found.is_whole,
-  }
+  found
 }
 
 // Takes a mention and the tokens that begin with it, and fails if it runs into another office.
@@ -104,8 +106,8 @@ pub fn Directory.check_is_apart(self, first: Mention, tokens: [Token]) {
   if after[gap].kind is :comma | :also { return }
   single = @match_at(after[gap..]) else return
   second = @number_with_name(single, after[gap..]) else single
-  others = second.entries.map(entry => entry.office)
-  if others == first.offices or not (first.has_name or second.has_name) { return }
+  (offices, others) = (first.offices(), second.offices())
+  if others == offices or not (first.has_name or second.has_name) { return }
   if is_number_alone(tokens[..first.length])
       and is_number_alone(after[gap..gap + second.length])
       and not after[..gap].any(token => token.is_dash()) {
@@ -113,12 +115,12 @@ pub fn Directory.check_is_apart(self, first: Mention, tokens: [Token]) {
   }
 
   // In "Acme - 2" the 2 may be Acme's window, even though it's Bolt's number.
-  if second.bare_number is some(bare) and has_window_numbered(first.offices, bare) {
+  if second.bare_number is some(bare) and has_window_numbered(offices, bare) {
     fail office_or_window
   }
 
-  one = first.offices.first_where(office => not others.has(office)) else first.offices[0]
-  other = others.first_where(office => not first.offices.has(office)) else others[0]
+  one = offices.first_where(office => not others.has(office)) else offices[0]
+  other = others.first_where(office => not offices.has(office)) else others[0]
   fail Unreadable {
     why: "{one.name} and {other.name} are different offices. If both are meant, put a comma between them.",
   }
@@ -132,7 +134,7 @@ fn is_number_alone(words: [Token]) -> Bool {
 
 // Every office that these tokens might begin by naming, of however many tenants.
 pub fn Directory.offices_at(self, tokens: [Token]) -> List<Office> {
-  (@match_at(tokens) else return []).entries.map(entry => entry.office)
+  (@match_at(tokens) else return []).offices()
 }
 
 // As "Acme (east)" and "Acme (west)" do, which are otherwise one tenant.
@@ -141,31 +143,15 @@ pub fn Directory.has_names_that_differ_by(self, note: Str) -> Bool {
   noted.any(one => @entries.any(other => other.name == one.name and other.notes != one.notes))
 }
 
-// A Mention that may still fit more than one tenant.
-type Match {
-  entries: List<Entry>,
-  length: Int,
-  has_name: Bool,
-  bare_number: Int?,
-  is_range: Bool = false,
-  is_whole: Bool = false,
-}
-
-fn Match.new(entries: List<Entry>, words: [Token], is_whole: Bool = false) -> Match {
-  has_name = words.any(it => it.kind is not :number | :office | :through | :pause)
-  bare_number: Int? = if has_name { none } else { words[0].text.to_int() }
-  Match { entries, length: words.size, has_name, bare_number, is_whole }
-}
-
 // This passes over a word such as "suite", if that's no part of the name.
-fn Directory.match_at(self, tokens: [Token]) -> Match? {
+fn Directory.match_at(self, tokens: [Token]) -> Mention? {
   if @longest_match(tokens) is some(found) { return found }
   if tokens.first()?.kind != :office { return none }
   announced = try @longest_match(tokens[1..])
-  Match { ..announced, length: announced.length + 1, bare_number: none }
+  Mention { ..announced, length: announced.length + 1, bare_number: none }
 }
 
-fn Directory.longest_match(self, tokens: [Token]) -> Match? {
+fn Directory.longest_match(self, tokens: [Token]) -> Mention? {
   longest_whole = @whole_match(tokens)
   if @numbered_range(tokens) is some(range) and range.length > (longest_whole?.length else 0) {
     return range
@@ -180,16 +166,16 @@ fn Directory.longest_match(self, tokens: [Token]) -> Match? {
   if @whole_match(tokens[whole.length + more..]) is none { part } else { whole }
 }
 
-fn Directory.whole_match(self, tokens: [Token]) -> Match? {
+fn Directory.whole_match(self, tokens: [Token]) -> Mention? {
   fitting = @entries.flat_map(entry => entry.whole_names.filter(name => tokens.starts_with(name)))
   name = try fitting.max_by(it => it.size)
-  Match(@entries.filter(entry => entry.whole_names.has(name)), name, is_whole: true)
+  Mention(@entries.filter(entry => entry.whole_names.has(name)), name, is_whole: true)
 }
 
-fn Directory.partial_match(self, tokens: [Token]) -> Match? {
+fn Directory.partial_match(self, tokens: [Token]) -> Mention? {
   length = try @entries.map(entry => entry.shared_with(tokens)).max()
   if length == 0 { return none }
-  Match(@entries.filter(entry => entry.shared_with(tokens) == length), tokens[..length])
+  Mention(@entries.filter(entry => entry.shared_with(tokens) == length), tokens[..length])
 }
 
 // The "Clean" of "Mr Clean Express" is among the tokens only if there's a Mr Clean too.
@@ -200,7 +186,7 @@ fn Entry.shared_with(self, tokens: [Token]) -> Int {
 
 // Fails if the tokens begin with the whole name of an office on another floor. So "Acme" isn't
 // taken for part of Acme Labs, nor "Skip Hire" for an order to skip.
-fn Directory.checked_match(self, tokens: [Token]) -> Match? {
+fn Directory.checked_match(self, tokens: [Token]) -> Mention? {
   found = @longest_match(tokens)
   shortest = match found {
     some(part)
@@ -221,7 +207,7 @@ fn Directory.checked_match(self, tokens: [Token]) -> Match? {
 }
 
 // "701 - Orchid" and "Orchid, Suite 701" each name one office, once.
-fn Directory.number_with_name(self, first: Match, tokens: [Token]) -> Match? {
+fn Directory.number_with_name(self, first: Mention, tokens: [Token]) -> Mention? {
   var rest = Phrase(tokens[first.length..])
   rest.pass([:comma, :colon, :pause, :through])
   is_announced = rest.sees(:office) and @longest_match(rest.rest()) is none and rest.pass([:office])
@@ -244,7 +230,7 @@ fn Directory.number_with_name(self, first: Match, tokens: [Token]) -> Match? {
   }
 
   length = tokens.size - rest.rest().size + second.length
-  Match { entries, length, has_name: true, bare_number }
+  Mention { entries, length, has_name: true, bare_number }
 }
 
 fn has_window_numbered(offices: [Office], number: Int) -> Bool {
@@ -253,13 +239,13 @@ fn has_window_numbered(offices: [Office], number: Int) -> Bool {
 }
 
 // "701-703" and "Suite 701 - Suite 703" are ranges of offices if both ends are offices' numbers.
-fn Directory.numbered_range(self, tokens: [Token]) -> Match? {
+fn Directory.numbered_range(self, tokens: [Token]) -> Mention? {
   var phrase = Phrase(tokens)
   a = try read_suite_number(edit phrase)
   if not phrase.pass([:through, :pause]) { return none }
   b = try read_suite_number(edit phrase)
   if @numbered(a, a).is_empty() or @numbered(b, b).is_empty() { return none }
-  Match {
+  Mention {
     entries: @numbered(min(a, b), max(a, b)),
     length: tokens.size - phrase.rest().size,
     has_name: false,

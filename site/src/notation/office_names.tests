@@ -10,7 +10,7 @@ const names: List<Text> = [
 fn named_by(text: Str) -> List<Text> {
   offices = names.map(name => Office { name, floor: 7, first_column: 1, last_column: 1 })
   mention = Directory(offices).mention(tokenize(text)) else return []
-  mention.offices.map(office => office.name)
+  mention.offices().map(office => office.name)
 }
 
 expect named_by(each("701", "finch", "FINCH AND ROWE", "Rowe Legal")) == ["701 Finch & Rowe Legal"]

@@ -183,7 +183,7 @@ fn Reader.item(edit self) -> Item {
   if @office() is some(mention) {
     @named_last = mention
     if @windows_after_office() is some(spots) { return Item { extent: :part_of_office, spots } }
-    return Item { extent: :office, spots: mention.offices.flat_map(office => office.windows()) }
+    return Item { extent: :office, spots: mention.windows() }
   }
 
   extent: Extent = if @named_last is none { :part_of_floor } else { :part_of_office }
@@ -446,8 +446,6 @@ fn Reader.sees_window_number(self, ahead: Int = 0) -> Bool {
 
 // The windows that numbers refer to at this point, a floor at a time and from the left.
 fn Reader.rows(self) -> List<List<Spot>> {
-  (@named_last?.offices else @offices)
-    .flat_map(office => office.windows())
-    .group_by(spot => spot.floor)
-    .values()
+  windows = @named_last?.windows() else @offices.flat_map(office => office.windows())
+  windows.group_by(spot => spot.floor).values()
 }
