@@ -85,9 +85,12 @@ pub fn Directory.with_names_kept(self, written: [Token]) -> List<Token> {
   )
 }
 
-// Returns the offices that these tokens begin by naming, if they name any.
+// Returns the offices that these tokens begin by naming, if they name any. It's for words that will
+// be counted, so it fails if they may mean another tenant.
 pub fn Directory.mention(self, tokens: [Token]) -> Mention? {
-  single = try @checked_match(tokens)
+  longest = @longest_match(tokens)
+  @check_isnt_on_another_floor(tokens, longest)
+  single = try longest
   found = @number_with_name(single, tokens) else single
   first = found.entries[0]
   if not (found.is_range or found.is_whole)
@@ -98,13 +101,42 @@ pub fn Directory.mention(self, tokens: [Token]) -> Mention? {
   found
 }
 
+// This is for a look at words that aren't being counted, such as a note or what comes next. So it
+// refuses nothing, and may have several tenants.
+fn Directory.possible_mention(self, tokens: [Token]) -> Mention? {
+  if @announcement(tokens) == 0 { return @longest_match(tokens) }
+
+  // A look passes just one such word, so it sees no office in "office suite 701".
+  announced = try @longest_match(tokens[1..])
+  Mention { ..announced, length: announced.length + 1, bare_number: none }
+}
+
+// Moves past any words that only announce an office, and says whether there were some.
+pub fn Directory.pass_announcement(self, edit phrase: Phrase) -> Bool {
+  length = @announcement(phrase.rest())
+  phrase.advance(length)
+  length > 0
+}
+
+// Counts the words that only announce an office, as the first of "Suite 701" does. There are none
+// if they begin its name, as in "Unit A", or a range.
+fn Directory.announcement(self, tokens: [Token]) -> Int {
+  length = suite_words(tokens)
+  if length > 0 and @longest_match(tokens) is none { length } else { 0 }
+}
+
+// Counts the words such as "suite" that the tokens begin with.
+fn suite_words(tokens: [Token]) -> Int {
+  tokens.find_where(token => token.kind != :office) else tokens.size
+}
+
 // Takes a mention and the tokens that begin with it, and fails if it runs into another office.
 // "701 - Tidewater" may be one office that's misnamed, and "2A - 2C" may be three.
 pub fn Directory.check_is_apart(self, first: Mention, tokens: [Token]) {
   after = tokens[first.length..]
   gap = after.find_where(token => token.kind != :colon and not token.is_dash()) else return
   if after[gap].kind is :comma | :also { return }
-  single = @match_at(after[gap..]) else return
+  single = @possible_mention(after[gap..]) else return
   second = @number_with_name(single, after[gap..]) else single
   (offices, others) = (first.offices(), second.offices())
   if others == offices or not (first.has_name or second.has_name) { return }
@@ -134,7 +166,7 @@ fn is_number_alone(words: [Token]) -> Bool {
 
 // Every office that these tokens might begin by naming, of however many tenants.
 pub fn Directory.offices_at(self, tokens: [Token]) -> List<Office> {
-  (@match_at(tokens) else return []).offices()
+  (@possible_mention(tokens) else return []).offices()
 }
 
 // As "Acme (east)" and "Acme (west)" do, which are otherwise one tenant.
@@ -143,14 +175,7 @@ pub fn Directory.has_names_that_differ_by(self, note: Str) -> Bool {
   noted.any(one => @entries.any(other => other.name == one.name and other.notes != one.notes))
 }
 
-// This passes over a word such as "suite", if that's no part of the name.
-fn Directory.match_at(self, tokens: [Token]) -> Mention? {
-  if @longest_match(tokens) is some(found) { return found }
-  if tokens.first()?.kind != :office { return none }
-  announced = try @longest_match(tokens[1..])
-  Mention { ..announced, length: announced.length + 1, bare_number: none }
-}
-
+// The whole name, part of a name or range that fits the most tokens.
 fn Directory.longest_match(self, tokens: [Token]) -> Mention? {
   longest_whole = @whole_match(tokens)
   if @numbered_range(tokens) is some(range) and range.length > (longest_whole?.length else 0) {
@@ -184,16 +209,19 @@ fn Entry.shared_with(self, tokens: [Token]) -> Int {
   max(plain, shared_length(@whole_names.first() else return plain, @numbers, tokens))
 }
 
-// Fails if the tokens begin with the whole name of an office on another floor. So "Acme" isn't
-// taken for part of Acme Labs, nor "Skip Hire" for an order to skip.
-fn Directory.checked_match(self, tokens: [Token]) -> Mention? {
-  found = @longest_match(tokens)
-  shortest = match found {
+// A word such as "skip" or "all" is the notation's own by itself, so it takes another to be a name.
+const shortest_name_with_keyword = 2
+
+// Takes the tokens and their longest match, and fails if they begin with the whole name of an
+// office on another floor. So "Acme" isn't taken for part of Acme Labs, nor "Skip Hire" for an
+// order to skip.
+fn Directory.check_isnt_on_another_floor(self, tokens: [Token], longest: Mention?) {
+  shortest = match longest {
     some(part)
       if not part.is_whole and part.has_name and not is_number_alone(tokens[..part.length]) =>
         part.length
-    none if tokens.first()?.kind is some(:everything | :leaving_out) => 2
-    else => return found
+    none if tokens.first()?.kind is some(:everything | :leaving_out) => shortest_name_with_keyword
+    else => return
   }
 
   for length in shortest..=tokens.size {
@@ -202,16 +230,16 @@ fn Directory.checked_match(self, tokens: [Token]) -> Mention? {
       why: "{office.name} is on floor {floor_label(office.floor)}. For another office, give its whole name.",
     }
   }
-
-  found
 }
 
 // "701 - Orchid" and "Orchid, Suite 701" each name one office, once.
 fn Directory.number_with_name(self, first: Mention, tokens: [Token]) -> Mention? {
   var rest = Phrase(tokens[first.length..])
   rest.pass([:comma, :colon, :pause, :through])
-  is_announced = rest.sees(:office) and @longest_match(rest.rest()) is none and rest.pass([:office])
-  second = try @checked_match(rest.rest())
+  is_announced = @pass_announcement(edit rest)
+  longest = @longest_match(rest.rest())
+  @check_isnt_on_another_floor(rest.rest(), longest)
+  second = try longest
   if first.has_name == second.has_name { return none }
   name = if first.has_name { first } else { second }
   number = if first.has_name { second } else { first }
@@ -241,9 +269,9 @@ fn has_window_numbered(offices: [Office], number: Int) -> Bool {
 // "701-703" and "Suite 701 - Suite 703" are ranges of offices if both ends are offices' numbers.
 fn Directory.numbered_range(self, tokens: [Token]) -> Mention? {
   var phrase = Phrase(tokens)
-  a = try read_suite_number(edit phrase)
+  a = try read_end_of_range(edit phrase)
   if not phrase.pass([:through, :pause]) { return none }
-  b = try read_suite_number(edit phrase)
+  b = try read_end_of_range(edit phrase)
   if @numbered(a, a).is_empty() or @numbered(b, b).is_empty() { return none }
   Mention {
     entries: @numbered(min(a, b), max(a, b)),
@@ -254,10 +282,11 @@ fn Directory.numbered_range(self, tokens: [Token]) -> Mention? {
   }
 }
 
-fn read_suite_number(edit phrase: Phrase) -> Int? {
-  if phrase.sees(:office) { phrase.advance(1) }
-  number = try phrase.number_ahead()
-  phrase.advance(1)
+// An end is a number, with at most one word such as "suite".
+fn read_end_of_range(edit phrase: Phrase) -> Int? {
+  words = min(1, suite_words(phrase.rest()))
+  number = try phrase.number_ahead(ahead: words)
+  phrase.advance(words + 1)
   number
 }
 

@@ -281,7 +281,7 @@ fn Reader.check_floor_is_apart(self) {
 }
 
 fn Reader.office(edit self) -> Mention? {
-  is_announced = @mention() is none and @phrase.pass([:office])
+  is_announced = @directory.pass_announcement(edit @phrase)
   mention = @mention() else {
     if is_announced or not (@phrase.sees(:window) or @phrase.sees(:number)) {
       fail @unknown_office()
