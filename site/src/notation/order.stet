@@ -6,17 +6,13 @@ import ./office_names { Directory, Mention, office_or_window }
 import ./phrase { Phrase, Unreadable, floors_in }
 import ./tokens { Token, tokenize, tokens_as_written }
 
-// Returns each window that the line orders, once.
-pub fn read_order_line(line: Str, building: Building) -> List<Spot> {
-  read_order_line_with(line, "", building, Directory(building.offices))
-}
-
-// A list's lines share the building's directory, which is slow to make.
-pub fn read_order_line_with(
+// Returns each window that the line orders, once. The directory is the building's, and is slow to
+// make, so a list's lines share it. The next line shows whether a floor by itself is a heading.
+pub fn read_order_line(
   line: Str,
-  next_line: Str,
   building: Building,
   directory: Directory,
+  next_line: Str = "",
 ) -> List<Spot> {
   tokens = tokens_as_written(line)
   check_notes(tokens)

@@ -11,9 +11,13 @@ const layout = """
   G: Café 1-2, Shop 5-6
   """
 
+fn windows_ordered(line: Str, building: Building) -> List<Spot> {
+  read_order_line(line, building, Directory(building.offices))
+}
+
 // Writes each window as its floor and then its column, so 24 is floor 2, column 4.
 fn ordered(line: Str) -> List<Int> {
-  read_order_line(line, read_plan(layout).building)
+  windows_ordered(line, read_plan(layout).building)
     .map(spot => spot.floor * 10 + spot.column)
     .sorted()
 }
@@ -109,7 +113,7 @@ const pieces: List<Text> = [
 test "whatever a line says, it orders only windows that the building has" (picks: List<u8>) {
   line = "Floor 2 " + picks.first_items(6).map(pick => pieces[Int(pick) % pieces.size]).join(" ")
   building = read_plan(layout).building
-  spots = read_order_line(line, building) catch _ { return }
+  spots = windows_ordered(line, building) catch _ { return }
   expect spots.all(spot => building.has_window(spot))
 }
 
@@ -133,7 +137,7 @@ const marlowe = read_plan(sample.marlowe_house.plan).building
 
 // Gives none for a line that can't be read.
 fn reading(line: Str, building: Building) -> List<Int>? {
-  codes(read_order_line(line, building) catch _ { return none })
+  codes(windows_ordered(line, building) catch _ { return none })
 }
 
 test "an office's number and name together order just what either would alone" {
@@ -539,7 +543,7 @@ const northwind = read_plan("Floors 10-20: Northwind 1-15").building
 
 test "a floor can be left out of a tenant's floors, if it's called a floor" {
   line = "Floors 10-20: Northwind except {each("floor 13", "the 13th floor")}"
-  spots = read_order_line(line, northwind)
+  spots = windows_ordered(line, northwind)
   expect spots.size == 150 and spots.all(spot => spot.floor != 13)
   expect reading("Floors 10-20: Northwind except 13", northwind) is none
 }
@@ -790,7 +794,7 @@ test marlowe_count {
 }
 
 fn refusal(line: Str, building: Building) -> Text {
-  spots = read_order_line(line, building) catch it { return it.why }
+  spots = windows_ordered(line, building) catch it { return it.why }
   "It ordered {spots.size}."
 }
 

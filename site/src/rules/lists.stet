@@ -2,7 +2,7 @@
 import ../notation/crew_log { read_log_line }
 import ../notation/lines { Line, read_lines }
 import ../notation/office_names { Directory }
-import ../notation/order { read_order_line_with }
+import ../notation/order { read_order_line }
 import ../notation/plan { read_plan }
 import ./building { Building, Office, Spot }
 import ./descent { Descent }
@@ -30,7 +30,7 @@ pub fn read_lists(job: Job) -> Lists {
     job.pasted.order,
     job.order_origins,
     job.adjustments.order_fixes,
-    (line, next) => { read_order_line_with(line, next, building, directory) },
+    (line, next) => { read_order_line(line, building, directory, next_line: next) },
   )
 
   log = read_lines(job.pasted.log, job.log_origins, job.adjustments.log_fixes, (line, _) => {

@@ -4,6 +4,7 @@ import widgets/dialog { Dialog }
 import ../desk
 import ../notation/crew_log { read_log_line }
 import ../notation/lines { Fix }
+import ../notation/office_names { Directory }
 import ../notation/order { read_order_line }
 import ../notation/origins { LineId }
 import ../rules/adjustments { DescentId, Side }
@@ -65,7 +66,8 @@ view RewordingDialog(side: Side, id: LineId, on.close) {
 fn meaning(side: Side, line: LineId, words: Str) -> Text {
   building = desk.building
   if side == :order {
-    return describe_order(read_order_line(words, building), building)
+    spots = read_order_line(words, building, Directory(building.offices))
+    return describe_order(spots, building)
   }
 
   strips = read_log_line(words, building).map(descent => {
