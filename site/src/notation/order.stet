@@ -1,10 +1,11 @@
 // Reads a line of the manager's order, such as "Floors 3-4: all except the stairs".
-import ../rules/building { Building, Office, Spot, floor_label }
+import ../rules/building { Building, Spot, floor_label }
 import ./fillers { check_for_dots, check_for_fraction, check_for_reversal }
 import ./notes { check_for_offices_in_notes, check_for_windows_in_notes, check_notes }
 import ./office_names { Directory, Mention, office_or_window }
+import ./order/floors { Area, check_isnt_heading, is_suite_number, read_area }
 import ./phrase { Phrase, Unreadable, floors_in }
-import ./tokens { Token, tokenize, tokens_as_written }
+import ./tokens { Token, tokens_as_written }
 
 // Returns each window that the line orders, once. The directory is the building's, and is slow to
 // make, so a list's lines share it. The next line shows whether a floor by itself is a heading.
@@ -19,19 +20,20 @@ pub fn read_order_line(
   check_for_windows_in_notes(tokens, building.column_count)
   check_for_fraction(line, "Give an office and then its windows, as in “Acme windows 1-2”.")
   check_for_dots(tokens, token => is_suite_number(token, building))
-  var reader = Reader.after_floors(tokens, building, directory)
-  if reader.phrase.is_over() and reader.is_continued_by(next_line) {
-    fail Unreadable {
-      why: "This could be the whole floor, or a heading for the lines below. Add “all”, or set it aside.",
-    }
-  }
 
-  if reader.has_floors { reader.check_number_after_floors() }
+  var phrase = Phrase(tokens, ground_floor: building.ground_floor())
+  area = read_area(edit phrase, tokens, building, directory)
+  written = area.directory.with_names_kept(tokens[phrase.place_in(tokens)..])
+  phrase.replace_rest(written)
+  check_isnt_heading(edit phrase, area, next_line)
+
+  var reader = Reader { phrase, area }
+  if area.has_floors { reader.check_number_after_floors(written) }
   named = reader.windows()
-  var wanted = Set.of(named else reader.offices.flat_map(office => office.windows()))
+  var wanted = Set.of(named else area.windows())
   if reader.phrase.pass([:leaving_out]) {
     reader.start_leaving_out(wanted.keys(), is_whole_floors: named is none)
-    check_for_reversal(reader.written)
+    check_for_reversal(written)
     unwanted = Set.of(reader.windows() else fail reader.phrase.surprise("what to leave out"))
     if not reader.phrase.is_over() { fail reader.phrase.surprise("the end of the line") }
     if not wanted.has_all(unwanted) {
@@ -41,22 +43,17 @@ pub fn read_order_line(
     wanted = wanted.difference(unwanted)
   }
 
-  check_for_offices_in_notes(tokens, reader.directory, wanted, is_whole_floors: named is none)
+  check_for_offices_in_notes(tokens, area.directory, wanted, is_whole_floors: named is none)
   wanted.keys()
 }
 
 type Reader {
-  // What follows the line's floors, with its spaces and words such as "of".
-  written: List<Token>,
   phrase: Phrase,
-  building: read Building,
-  has_floors: Bool,
-  floors: List<Int>,
-  // The offices on the line's floors.
-  offices: List<Office>,
-  directory: Directory,
+  area: read Area,
   // Windows are numbered within the office that was named last, or else along the whole floor.
   named_last: Mention? = none,
+  // The floors that can be left out.
+  floors: List<Int> = [],
   // These two are what the line had come to at its "except".
   ordered: List<Spot> = [],
   ordered_last: Mention? = none,
@@ -74,64 +71,15 @@ const floor_or_window = Unreadable {
 data Item { extent: Extent, spots: List<Spot> }
 type Extent = floors | part_of_floor | office | part_of_office
 
-fn Reader.after_floors(tokens: [Token], building: Building, all_offices: Directory) -> Reader {
-  var phrase = Phrase(tokens, ground_floor: building.ground_floor())
-  has_floors = not starts_with_suite(tokens, building, all_offices)
-  floors = if has_floors { read_floors(edit phrase, building) } else { building.floors }
-  offices = building.offices.filter(office => floors.has(office.floor))
-  directory = all_offices.on(floors)
-  written = directory.with_names_kept(tokens[phrase.place_in(tokens)..])
-  phrase.replace_rest(written)
-
-  // This may be a heading over a list of offices, so it isn't taken for the whole floor.
-  if phrase.pass([:colon, :pause]) and phrase.is_over() { fail phrase.surprise("offices or “all”") }
-  Reader { written, phrase, building, has_floors, floors, directory, offices }
-}
-
-// "Suite 701" says enough without a floor, and so does "Orchid, Suite 701".
-fn starts_with_suite(tokens: [Token], building: Building, directory: Directory) -> Bool {
-  phrase = Phrase(tokens)
-  suite = phrase.rest().find_where(it => it.kind == :office or is_suite_number(it, building))
-    else return false
-
-  if suite == 0 { return true }
-  if phrase.sees(:floor) or phrase.sees_level() { return false }
-  words = Phrase(directory.with_names_kept(tokens)).rest().list()
-  mention = directory.mention(words) else return false
-  directory.check_is_apart(mention, words)
-  suite < mention.length and words[suite..mention.length].any(it => it.kind == :number)
-}
-
-fn is_suite_number(token: Token, building: Building) -> Bool {
-  (token.text.to_int() else 0) > max(99, building.floors.first() else 0)
-}
-
-fn read_floors(edit phrase: Phrase, building: Building) -> List<Int> {
-  if not (phrase.sees(:floor) or phrase.sees_level()) {
-    fail Unreadable { why: "Start with a floor, as in “Floor 3: all”." }
-  }
-
-  // "Floor 7 - 701: all" isn't floors 7 to 701.
-  has_suite = phrase.rest().get(3) is some(token) and is_suite_number(token, building)
-  floors = floors_in(phrase.heading(:floor, colon_joins: not has_suite), building)
-  if (phrase.sees(:comma) or phrase.sees(:pause))
-      and phrase.number_ahead(ahead: 1) is some(number)
-      and building.floors.has(number) {
-    fail Unreadable { why: "{number} could be a floor or a window. Put a colon after the floors." }
-  }
-
-  floors
-}
-
 // "Floors 1-3 5-7" may be six floors, and "Floor 7: 9" may be nine windows.
-fn Reader.check_number_after_floors(edit self) {
-  next = @written.first_where(token => token.kind != :note and not token.is_space())
+fn Reader.check_number_after_floors(edit self, written: [Token]) {
+  next = written.first_where(token => token.kind != :note and not token.is_space())
   has_only_space = @phrase.sees_level(ahead: -1) and next?.kind == :number
 
   @phrase.pass([:comma, :colon, :pause])
   number = @phrase.number_ahead() else return
   mention = @mention()
-  is_office = mention is some(found) and (found.has_name or not @building.floors.has(number))
+  is_office = mention is some(found) and (found.has_name or not @area.building.floors.has(number))
   if has_only_space and not is_office {
     fail Unreadable {
       why: "{number} could be a floor or a window. Put a comma between floors, or a colon before windows.",
@@ -141,18 +89,13 @@ fn Reader.check_number_after_floors(edit self) {
   if mention is none { @check_for_count() }
 }
 
-// Whether that line has no floor of its own, and says which of this line's windows are meant.
-fn Reader.is_continued_by(self, next_line: Str) -> Bool {
-  var next = Phrase(tokenize(next_line))
-  if next.sees(:floor) { return false }
-  if next.sees_level() and not is_suite_number(next.rest()[0], @building) { return false }
-  if not @directory.offices_at(next.rest()).is_empty() { return true }
-  next.pass([:everything, :comma])
-  next.sees(:window) or next.sees(:leaving_out)
-}
-
 fn Reader.start_leaving_out(edit self, ordered: List<Spot>, is_whole_floors: Bool) {
-  if not @has_floors { @floors = Set.of(ordered.map(spot => spot.floor)).keys() }
+  @floors = if @area.has_floors {
+    @area.floors
+  } else {
+    Set.of(ordered.map(spot => spot.floor)).keys()
+  }
+
   @ordered = ordered
   @ordered_last = @named_last
   @can_leave_out_floors = @floors.size > 1
@@ -201,7 +144,7 @@ fn Reader.is_at_stop(self) -> Bool {
   @phrase.is_over() or (@phrase.sees(:leaving_out) and @mention() is none)
 }
 
-fn Reader.mention(self) -> Mention? { @directory.mention(@phrase.rest()) }
+fn Reader.mention(self) -> Mention? { @area.directory.mention(@phrase.rest()) }
 
 // Moves past "all windows" or "the whole floor", which mean the same as saying nothing.
 fn Reader.pass_everything(edit self) {
@@ -246,7 +189,7 @@ fn Reader.left_out_floors(edit self) -> List<Spot> {
   while @sees_floor() {
     if @sees_list_of_floors() { @takes_numbers_for_floors = true }
     is_one = @phrase.sees(:floor) and not @phrase.sees_plural(:floor)
-    floors.append(floors_in([@phrase.span(pause_joins: not is_one)], @building))
+    floors.append(floors_in([@phrase.span(pause_joins: not is_one)], @area.building))
     if floors.size == 1 and @phrase.sees_plural(:floor) {
       fail Unreadable { why: "That says how many floors, but not which." }
     }
@@ -277,17 +220,17 @@ fn Reader.check_floor_is_apart(self) {
 }
 
 fn Reader.office(edit self) -> Mention? {
-  is_announced = @directory.pass_announcement(edit @phrase)
+  is_announced = @area.directory.pass_announcement(edit @phrase)
   mention = @mention() else {
     if is_announced or not (@phrase.sees(:window) or @phrase.sees(:number)) {
-      fail @unknown_office()
+      fail @area.unknown_office(@phrase)
     }
 
     return none
   }
 
   if not is_announced { @check_is_office(mention) }
-  @directory.check_is_apart(mention, @phrase.rest())
+  @area.directory.check_is_apart(mention, @phrase.rest())
   @phrase.advance(mention.length)
   mention
 }
@@ -311,13 +254,6 @@ fn Reader.check_is_office(self, mention: Mention) {
     @named_last is none and (@phrase.rest().size == 1 or @phrase.sees(:leaving_out, ahead: 1))
   if mention.is_whole and is_alone { return }
   if mention.bare_number is not none and @sees_window_number() { fail office_or_window }
-}
-
-fn Reader.unknown_office(self) -> Unreadable {
-  word = @phrase.rest().first() else return @phrase.surprise("an office")
-  names = Set.of(@offices.map(office => office.name).filter(name => not name.is_empty())).keys()
-  choices = if 1 <= names.size <= 6 { " Try {names.join(", ")}." } else { "" }
-  Unreadable { why: "No office there is called “{word.text}”.{choices}" }
 }
 
 // Reads the windows that are numbered after an office's name, if any are.
@@ -365,7 +301,7 @@ fn Reader.check_for_count(self) {
 
 // Reads "windows 1-3, 5".
 fn Reader.numbered_windows(edit self, has_label: Bool = false) -> List<Spot> {
-  if not @has_floors and @named_last is none { fail @unknown_office() }
+  if not @area.has_floors and @named_last is none { fail @area.unknown_office(@phrase) }
   if @named_last is some(mention) and mention.is_range {
     fail Unreadable {
       why: "It isn't clear which of those offices' windows are meant. Give each its own.",
@@ -423,7 +359,7 @@ fn Reader.gap_in_window_list(self) -> Int? {
 fn Reader.window_range(edit self, is_announced: Bool) -> List<Spot> {
   if not @phrase.sees(:number) { fail @phrase.surprise("a window's number") }
   [first, last] = @phrase.span().ends() else fail Unreadable { why: "Give the windows by number." }
-  may_mean_floors = @can_leave_out_floors and @has_floors and not is_announced
+  may_mean_floors = @can_leave_out_floors and @area.has_floors and not is_announced
   if may_mean_floors and (@floors.has(first) or @floors.has(last)) { fail floor_or_window }
 
   @rows().flat_map(row => {
@@ -442,6 +378,6 @@ fn Reader.sees_window_number(self, ahead: Int = 0) -> Bool {
 
 // The windows that numbers refer to at this point, a floor at a time and from the left.
 fn Reader.rows(self) -> List<List<Spot>> {
-  windows = @named_last?.windows() else @offices.flat_map(office => office.windows())
+  windows = @named_last?.windows() else @area.windows()
   windows.group_by(spot => spot.floor).values()
 }
