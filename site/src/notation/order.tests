@@ -2,6 +2,7 @@ import ../rules/helpers { codes, marlowe_tally, tally_of }
 import ../rules/job { Job, Pasted }
 import ../rules/lists { read_lists }
 import ../sample
+import ./phrase { Unreadable }
 import ./plan { read_plan }
 
 const layout = """
