@@ -2,7 +2,6 @@ import ../rules/helpers { codes, marlowe_tally, tally_of }
 import ../rules/job { Job, Pasted }
 import ../rules/lists { read_lists }
 import ../sample
-import ./phrase { Unreadable }
 import ./plan { read_plan }
 
 const layout = """
@@ -16,17 +15,7 @@ fn windows_ordered(line: Str, building: Building) -> List<Spot> {
   read_order_line(line, building, Directory(building.offices))
 }
 
-// Writes each window as its floor and then its column, so 24 is floor 2, column 4.
-fn ordered(line: Str) -> List<Int> {
-  windows_ordered(line, read_plan(layout).building)
-    .map(spot => spot.floor * 10 + spot.column)
-    .sorted()
-}
-
-fn problem(line: Str) -> Text {
-  spots = ordered(line) catch it { return it.why }
-  "It ordered {spots.size}."
-}
+const small = read_plan(layout).building
 
 test "a whole floor can be ordered in many ways" {
   line = each(
@@ -36,7 +25,7 @@ test "a whole floor can be ordered in many ways" {
     "2nd floor: the whole floor",
     "- Fl. 2 all windows",
   )
-  expect ordered(line) == [21, 22, 23, 24, 25, 26]
+  expect reading(line, small) == [12, 22, 32, 42, 52, 62]
 }
 
 test "an office can be ordered by its number or any part of its name" {
@@ -48,25 +37,25 @@ test "an office can be ordered by its number or any part of its name" {
     "202: all",
     "Floor 2: all of suite 202",
   )
-  expect ordered(line) == [24, 25, 26]
+  expect reading(line, small) == [42, 52, 62]
 }
 
 test "windows count from the left of the office that's named, or else of the floor" {
-  expect ordered("Floor 2: All Saints, windows 1 and 3") == [24, 26]
-  expect ordered("Floor 2: Finch and Rowe window 2, 202") == [22, 24, 25, 26]
-  expect ordered("Floor 1: Northwind windows 2-3") == [12, 14]
-  expect ordered("Floor 3: windows 1, 2") == [32, 33]
-  expect ordered("Ground floor: 2-3") == [2, 5]
+  expect reading("Floor 2: All Saints, windows 1 and 3", small) == [42, 62]
+  expect reading("Floor 2: Finch and Rowe window 2, 202", small) == [22, 42, 52, 62]
+  expect reading("Floor 1: Northwind windows 2-3", small) == [21, 41]
+  expect reading("Floor 3: windows 1, 2", small) == [23, 33]
+  expect reading("Ground floor: 2-3", small) == [20, 50]
 }
 
 test "a line can cover several floors, and leave things out" {
-  expect ordered("Floors 1-2: all except stairs, Northwind") == [21, 22, 24, 25, 26]
-  expect ordered("Floors 1 & 2: stairs") == [13, 23]
-  expect ordered("Floor 2: 202 but not window 2") == [24, 26]
-  expect ordered("Suites 201, 301") == [21, 22, 32, 33]
+  expect reading("Floors 1-2: all except stairs, Northwind", small) == [12, 22, 42, 52, 62]
+  expect reading("Floors 1 & 2: stairs", small) == [31, 32]
+  expect reading("Floor 2: 202 but not window 2", small) == [42, 62]
+  expect reading("Suites 201, 301", small) == [12, 22, 23, 33]
 }
 
-expect ordered("G: CAFÉ, café") == [1, 2]
+expect reading("G: CAFÉ, café", small) == [10, 20]
 
 test "a line that could mean two things isn't guessed at" {
   line = each(
@@ -95,15 +84,15 @@ test "a line that could mean two things isn't guessed at" {
     "Floor 2: windows 2 to top",
     "Nobody, Suite 201",
   )
-  expect ordered(line) fails Unreadable { .. }
+  expect reading(line, small) is none
 }
 
-expect problem("Floor 4: all") == "This building has no floor 4."
-expect problem("Hi Dana,") == "Start with a floor, as in “Floor 3: all”."
-expect problem("G: Bakery") == "No office there is called “bakery”. Try Café, Shop."
-expect problem("G: Shop window 3") == "The windows there are numbered from 1 to 2."
+expect refusal("Floor 4: all", small) == "This building has no floor 4."
+expect refusal("Hi Dana,", small) == "Start with a floor, as in “Floor 3: all”."
+expect refusal("G: Bakery", small) == "No office there is called “bakery”. Try Café, Shop."
+expect refusal("G: Shop window 3", small) == "The windows there are numbered from 1 to 2."
 
-expect problem("G: Shop - 2")
+expect refusal("G: Shop - 2", small)
   == "2 could be how many windows, or which one. Write “window 2”, a range or “all”."
 
 const pieces: List<Text> = [
@@ -113,9 +102,8 @@ const pieces: List<Text> = [
 
 test "whatever a line says, it orders only windows that the building has" (picks: List<u8>) {
   line = "Floor 2 " + picks.first_items(6).map(pick => pieces[Int(pick) % pieces.size]).join(" ")
-  building = read_plan(layout).building
-  spots = windows_ordered(line, building) catch _ { return }
-  expect spots.all(spot => building.has_window(spot))
+  spots = windows_ordered(line, small) catch _ { return }
+  expect spots.all(spot => small.has_window(spot))
 }
 
 test "an office that's given by number and name is named once" {
@@ -135,6 +123,11 @@ expect codes(marlowe_tally("Floor 7: all except 701 - Orchid Health - window 1")
 expect marlowe_tally("Floor 7: 701, Tidewater windows 1-2").ordered.size == 6
 
 const marlowe = read_plan(sample.marlowe_house.plan).building
+
+fn refusal(line: Str, building: Building) -> Text {
+  spots = windows_ordered(line, building) catch it { return it.why }
+  "It ordered {spots.size}."
+}
 
 // Gives none for a line that can't be read.
 fn reading(line: Str, building: Building) -> List<Int>? {
@@ -691,10 +684,10 @@ test "one bare number after the floors is never a window, and a range or a list 
 expect marlowe_count("7th floor 1-3") == 3 and marlowe_count("7th floor 3") is none
 expect reading("Floor 1 2 Bolt", annex) == [51, 61]
 
-expect problem("Floor 2: 5")
+expect refusal("Floor 2: 5", small)
   == "5 could be how many windows, or which one. Write “window 5”, a range or “all”."
 
-expect problem("Floors G-1 2-3")
+expect refusal("Floors G-1 2-3", small)
   == "2 could be a floor or a window. Put a comma between floors, or a colon before windows."
 
 test "several dots between floors, windows or offices aren't taken for a comma" {
@@ -792,11 +785,6 @@ test marlowe_count {
   "701, Tidewater"                    => 8
   "Floor 7: Orchid & Tidewater"       => 8
   "Suites 701 702"                    => 8
-}
-
-fn refusal(line: Str, building: Building) -> Text {
-  spots = windows_ordered(line, building) catch it { return it.why }
-  "It ordered {spots.size}."
 }
 
 test "what's left out is refused with a reason that says what to write" {
