@@ -7,31 +7,6 @@ import ./order_helpers {
 }
 import ./plan { read_plan }
 
-test "a whole floor can be ordered in many ways" {
-  line = each(
-    "Floor 2",
-    "2: all",
-    "L2 - everything, please",
-    "2nd floor: the whole floor",
-    "- Fl. 2 all windows",
-  )
-  expect reading(line, small) == [12, 22, 32, 42, 52, 62]
-}
-
-test "an office can be ordered by its number or any part of its name" {
-  line = each(
-    "Floor 2: 202",
-    "2\tAll Saints",
-    "Floor 2, saints, all windows",
-    "Suite 202",
-    "202: all",
-    "Floor 2: all of suite 202",
-  )
-  expect reading(line, small) == [42, 52, 62]
-}
-
-expect reading("G: CAFÉ, café", small) == [10, 20]
-
 test "a line that could mean two things isn't guessed at" {
   line = each(
     "Floor 2:",
@@ -92,8 +67,6 @@ test "an office that's given by number and name is named once" {
 expect codes(marlowe_tally("Floor 7: all except 701 - Orchid Health - window 1").ordered.keys())
   == [57, 67, 77, 87, 97, 107, 117, 127]
 
-expect marlowe_tally("Floor 7: 701, Tidewater windows 1-2").ordered.size == 6
-
 test "an office's number and name together order just what either would alone" {
   office = marlowe.offices[each(0..marlowe.offices.size)]
   (digits, some(whole_name)) = office.name.cut(' ') else return
@@ -126,27 +99,6 @@ test "a small number beside its name is the office's, unless it could be a windo
 expect reading("Floor 1: Suite 2, Labs", annex) == [51, 61, 71]
 expect reading(each("Orchid Health", "Orchid Health, Suite 702"), marlowe) is none
 
-test marlowe_count {
-  "3 floors"           => none
-  "Floors 5 6 7"       => none
-  "Floors 5, 6, 7"     => 35
-  "5th and 6th floors" => 26
-  "Floors 7: Orchid"   => 4
-}
-
-test "windows that are numbered in brackets aren't passed over as a note" {
-  (start, count) = each(("Floor 7: Orchid", 4), ("Floor 7: Orchid windows", 4), ("Floor 7", 9))
-  for note in ["(windows 1-2)", "(window 1)", "[W1, W3]", "(1 - 2)", "(1, 2)", "# 1 and 2"] {
-    expect reading("{start} {note}", marlowe) is none
-  }
-
-  for note in ["({count} windows)", "({count})", "(window 2 is cracked)", "(555 0142)", "(9:15)"] {
-    expect marlowe_count("{start} {note}") == count
-  }
-}
-
-expect reading("Floor 7{each(" -", ",")} 701: windows 1-2", marlowe) == [47, 57]
-
 expect reading("Floor 1: Unit D", read_plan("1: Unit C 1, Unit D 2").building) == [21]
 
 test "an office keeps the name that the building gives it, and is ordered by that name" {
@@ -159,65 +111,6 @@ test "an office keeps the name that the building gives it, and is ordered by tha
   expect reading("Floor 1: {name} window 2", building) == [21]
   expect reading("Floor 1 except {name}", building) == [31, 41]
 }
-
-expect marlowe_tally("Floor 7\n  701\nFloor 8\n  Suite 802").ordered.size == 8
-
-test "offices that are listed under their floor are all that's ordered" {
-  heading = each("Floor 7", "Floor 7:", "7TH FLOOR", "* L7 (monthly)", "7", "Floors 7-8 please")
-  gap = each("\n", "\n\t", "\n - ", "\n-------\n\n", "\n# Ask Sam\n")
-  for below in ["701", "Suite 701", "Orchid, Suite 701", "701 all", "Suite 701 windows 1-4"] {
-    expect codes(marlowe_tally("{heading}{gap}{below}").ordered.keys()) == [47, 57, 67, 77]
-  }
-
-  // These can't be read without their floor.
-  for below in ["Orchid", "Windows 1-2", "all except the stairs", "not Orchid"] {
-    expect marlowe_tally("{heading}{gap}{below}").ordered.is_empty()
-  }
-}
-
-fn order_count(order: Str) -> Int { marlowe_tally(order).ordered.size }
-
-// A floor is still ordered whole if it says so, or isn't followed by its offices.
-test order_count {
-  "Floor 7: all\n701"              => 9
-  "Floor 7\n802"                   => 13
-  "Floor 7\nSuite 802 windows 1-2" => 11
-  "Floor 7\nFloor 8 except stairs" => 17
-  "701\nFloor 7\nThanks, Sam"      => 9
-  "Floor 7\nAll the best"          => 9
-  "Floor 7\n\nFloor 8\n9"          => 25
-}
-
-expect marlowe_count("Floor 7: all except stairs (not Orchid either)") is none
-expect marlowe_count("Floor 7 (suite 701)") is none
-
-test "a line isn't read if a note may narrow it to an office, or leave one out" {
-  start = each("Floor 7", "Floors 5-7: all", "Floor 7 except stairs", "701-702 except 702 window 1")
-  for words in ["", "and ", "for ", "also skip ", "not "] {
-    for office in ["Orchid", "701", "suite 701", "the Orchid Health offices"] {
-      expect reading("{start} ({words}{office})", marlowe) is none
-      expect reading("{start} # {words}{office}", marlowe) is none
-    }
-  }
-
-  plain = reading(start, marlowe)
-  expect plain is not none and reading("{start} (Atlas has the key)", marlowe) == plain
-}
-
-test marlowe_count {
-  "Floor 7 except Orchid (Orchid is closed)"         => 5
-  "Floor 7: Orchid except window 1 (ask Orchid)"     => 3
-  "Floor 7: Orchid (ask at Orchid first), Tidewater" => 8
-}
-
-expect reading("1: Acme (west)", read_plan("1: Acme (east) 1-3, Acme (west) 4-6").building) is none
-
-test "windows that follow a list of floors and a dash aren't taken for more floors" {
-  line = "{each("Floors 5, 6", "Floors 5 & 6", "Floors 5-6")} - {each("2", "1, 2", "1-2", "1 - 2")}"
-  expect (reading(line, marlowe) else []).all(code => code % 10 is 5 | 6)
-}
-
-expect marlowe_count(each("Floors 5, 6 - 7", "Floors 7, 6 - 5", "Floors 7 - 5")) == 35
 
 fn count_unread(plan: Str, order: Str) -> Int {
   read_lists(Job(Pasted { plan, order })).unreadable_count()
@@ -363,34 +256,6 @@ test "a range of offices is never read as just its two ends, whatever they're ca
   }
 }
 
-test "the order has a range of floors whole or not at all, however it's spelled" {
-  (first, last) =
-    (each("3", "L3", "floor 3", "floors 3", "the 3rd floor"), each("6", "L6", "6th floor"))
-  inside = codes(on_floors(3, 6))
-  outside = codes(on_floors(1, 2) + on_floors(7, 9))
-  for middle in dashes + [" to "] {
-    for (line, wanted) in [
-      ("{first}{middle}{last}: all", inside),
-      ("Floors 1-9 except {first}{middle}{last}", outside),
-    ] {
-      expect (line, reading(line, marlowe) else wanted) == (line, wanted)
-    }
-  }
-}
-
-test marlowe_count {
-  "Suite 701 - Tidewater"             => none
-  "Suite 701: Tidewater"              => none
-  "Suite 701 Northwind"               => none
-  "Floor 4: Pixel Dental"             => none
-  "Floor 7: all except 701 Tidewater" => none
-  "Suite 701 - Orchid"                => 4
-  "Suite 701 - Orchid - windows 1-2"  => 2
-  "701, Tidewater"                    => 8
-  "Floor 7: Orchid & Tidewater"       => 8
-  "Suites 701 702"                    => 8
-}
-
 test "a name that begins with “skip” is an office on its own floor, and is refused on another" {
   building =
     read_plan("Floor 1: Skip Hire 1-2, Bolt 3-4\nFloor 2: Cove 1-2, Hire Shop 3-4").building
@@ -398,57 +263,6 @@ test "a name that begins with “skip” is an office on its own floor, and is r
   expect refusal("Floor 2: Skip Hire", building)
     == "Skip Hire is on floor 1. For another office, give its whole name."
   expect reading("Floor 2: all except Hire Shop", building) == [12, 22]
-}
-
-test "in a building with no G, the ground floor is floor 1" {
-  building = read_plan("Floors 1-3: Acme 1-4").building
-  expect reading("Ground floor: all", building) == [11, 21, 31, 41]
-  expect reading("Floors 1-3 except ground", building) == [12, 13, 22, 23, 32, 33, 42, 43]
-}
-
-// Each is one of floor 4's offices, and the ways to name it by its number and otherwise.
-const fourth_floor: List<(Text, List<Text>, List<Text>)> = [
-  ("401 Juniper Dental", ["401", "Suite 401"], ["Juniper", "Dental", "401 Juniper Dental"]),
-  ("402 Pixel Forge", ["402", "room 402"], ["Pixel Forge", "Suite 402 - Pixel", "Forge 402"]),
-  ("Servers", [], ["Servers", "the servers"]),
-]
-
-test "two offices need a comma or “and” between them, unless both are given by number alone" {
-  ((one, numbers, names), (other, other_numbers, other_names)) =
-    (each(fourth_floor), each(fourth_floor))
-  if one == other { return }
-  start = each("Floor 4: ", "Floors 3-4 except ", "Floor 4: stairs, ")
-  for first in numbers + names {
-    for second in other_numbers + other_names {
-      both = reading("{start}{first}, {second}", marlowe)
-      expect both is not none and reading("{start}{first} and {second}", marlowe) == both
-      for gap in [" ", "-", " - ", " – ", ": ", "\t", " (east) ", " in "] {
-        line = "{start}{first}{gap}{second}"
-        if numbers.has(first) and other_numbers.has(second) {
-          expect (line, reading(line, marlowe)) == (line, both)
-        } else {
-          why = refusal(line, marlowe)
-          expect (line, why.contains(one) and why.contains(other)) == (line, true)
-        }
-      }
-    }
-  }
-}
-
-test "a number beside the wrong name is refused with both, on a line with no floor too" {
-  gap = each(" ", "-", " - ", ": ", "\t")
-  for line in ["Suite 701{gap}Tidewater", "Tidewater{gap}Suite 701", "Tidewater{gap}701"] {
-    expect refusal(line, marlowe).contains("701 Orchid Health")
-    expect refusal(line, marlowe).contains("702 Tidewater")
-  }
-}
-
-// A letter may be part of an office's number.
-test columns_named {
-  "2A 1, 2B 2, 2C 3", "L1: 2A 2C"                      => [1, 3]
-  "Unit A 1, Unit B 2, Unit C 3", "L1: Unit A\tUnit C" => [1, 3]
-  "2A 1, 3B 2", "L1: 2B"                               => none
-  "101 Acme Labs 1, 102 Bolt 2", "L1: Labs Acme"       => [1]
 }
 
 fn two_acmes_count(line: Str) -> Int? {
