@@ -1,8 +1,7 @@
+// These are of the floors that a line cleans. The rest are in drops_or_floors.tests and
+// log_skips.tests.
 import ../rules/helpers { tally_of }
-import ./log_helpers {
-  drops_in, is_read, logged, logged_on_marlowe, logged_on_rigged, marlowe, rigged, tower,
-}
-import ./plan { read_plan }
+import ./log_helpers { logged, logged_on_marlowe, logged_on_rigged }
 
 test "a whole drop can be logged in many ways" {
   line = each(
@@ -26,17 +25,26 @@ expect logged("Drops 1 & 3: top to 3") == [13, 36, 35, 33]
 expect logged("Drop 2: 6-3, 3-2") == [26, 25, 23, 22]
 expect logged("Drop 2: G") == [21]
 
-test "skipped floors aren't logged, and the crew's reason is kept" {
-  line = "Drop 2 (Ria): all, skip 5 and 2-1 (Blind down)"
-  expect logged(line) == [26, 23]
-  expect read_log_line(line, tower())[0].skip_note == "Blind down"
-  expect logged("Drop 2: 6-5, 2-1 but not 3") == [26, 25, 22, 21]
-}
-
 test "numbered floors are logged even where there's no window, but “all” isn't" {
   expect logged("Drop 1: 5-3") == [15, 13]
   expect logged("Drop 4: 2-1") == [42, 41]
   expect logged("Drop 4: all").is_empty()
+}
+
+test logged_on_rigged {
+  "Drop 1: all"         => [11, 12, 21, 31, 32]
+  "Drop 1: 2"           => [12, 32]
+  "Drop 1: 3"           => [13, 23, 33]
+  "Drop 4: 3-1, skip 2" => [31, 41, 43]
+}
+
+test "a line can't be read if it names a drop that isn't listed, or calls one a column" {
+  (line, drop) = each(("Drop 3", 3), ("Drops 2-4", 3), ("Drops 1, 5", 5), ("Drop 0", 0))
+  expect logged_on_rigged("{line}: all") fails Unreadable {
+    why: "This building has no drop {drop}.",
+  }
+
+  expect logged_on_rigged(each("Col 1: all", "Tue columns 1-2 done")) fails Unreadable { .. }
 }
 
 test "a line that could mean two things isn't guessed at" {
@@ -71,200 +79,6 @@ test "whatever a line says, it logs no window twice" (picks: List<u8>) {
   spots = logged(line) catch _ { return }
   expect Set.of(spots).size == spots.size
 }
-
-expect logged_on_marlowe("Drop 5: 6 of 9 done") fails Unreadable {
-  why: "“6 of 9” says how many, but not which. Give the floors, as in “9-4”.",
-}
-
-expect logged_on_marlowe("Drop 10: all but the bottom 2") fails Unreadable {
-  why: "“Bottom 2” says how many floors, but not which. Give their numbers, as in “2-1”.",
-}
-
-expect logged_on_marlowe("Drop 10: 9 to bottom").size == 10
-
-test "a number that says how many floors is never logged as one that says which" {
-  start = each("Drop 10:", "Tue 5th of Jan D10 cleaned", "Drop 10: 9,", "Drops 10-11: all but")
-  n = each(1..=9)
-  counts: List<Text> = [
-    "{n} of 9", "{n} OF the 9 floors", "{n} out of 9", "{n} floors of 9", "{n} done of 9",
-    "{n} (windy) of 9", "bottom {n}", "the bottom {n} floors", "the top {n}", "{n} floors",
-    "{n} floors 9-7",
-  ]
-  for count in counts {
-    expect logged_on_marlowe("{start} {count}") fails Unreadable { .. }
-  }
-
-  for places in [
-    "{n} and 9",
-    "{n} 9",
-    "{n} to bottom",
-    "bottom, {n}",
-    "G {n}",
-    "floor {n} floor 9",
-    "{n} (day 1 of 2)",
-  ] {
-    expect logged_on_marlowe("{start} {places}") succeeds
-  }
-}
-
-test "what was cleaned after “but” or “skip” isn't taken for what was skipped" {
-  ending = each("done but only 9-5", "9-1, but 4 only", "all, skip 4, clean 3")
-  expect logged_on_marlowe("Drop 5: {ending}") fails Unreadable { .. }
-}
-
-expect logged_on_marlowe(each("Drop 5: 3-1, missed only 2", "Drop 5: only 3-1 but 2")) == [51, 53]
-
-expect drops_in("Drops 1-15 done, skip 8") fails Unreadable { .. }
-
-test "a bare number that's left out of whole drops is a floor only if it isn't one of them" {
-  (drops, n) = (each("Drops 5-7", "D5-7:", "Tue cols 5, 6 and 7"), each(1..=9))
-  without_floor = logged_on_marlowe("{drops} all").filter(code => code % 10 != n)
-  for word in [" except", ", skip", " but not"] {
-    for clear in ["all floors{word}", "9-G{word}", "done{word} floor", "roof to ground{word}"] {
-      expect logged_on_marlowe("{drops} {clear} {n}") == without_floor
-    }
-
-    for line in ["{drops} all{word} {n}", "{drops} done{word} {n} (wind)"] {
-      if 5 <= n <= 7 {
-        expect logged_on_marlowe(line) fails Unreadable { .. }
-      } else {
-        expect logged_on_marlowe(line) == without_floor
-      }
-    }
-  }
-}
-
-expect logged_on_marlowe("Drop 5 all except 5").size == 9
-
-expect logged_on_marlowe("Drop 5: 9-6 done, 5 skipped (locked) 4-1") fails Unreadable { .. }
-expect logged_on_marlowe("Drop 5: 9-1 (wasn't done)") fails Unreadable { .. }
-
-test "a floor isn't logged if “skipped” is beside it, on either side" {
-  word = each("skipped", "missed")
-  for before in ["9-6, ", "9-6 done, ", "9-6 done. ", "9-6 and "] {
-    for after in ["", " 4-1", ", 4-1", ". 4-1", ": 4-1", " (locked) 4-1", " 4-1 done"] {
-      for skip in ["5 {word}", "floor 5 {word}", "{word} 5"] {
-        line = "Drop 5: {before}{skip}{after}"
-        expect (line, logged_on_marlowe(line).has(55) catch _ { false }) == (line, false)
-      }
-    }
-  }
-
-  for floors in ["9-6, {word} 5", "9-6 done {word} 5", "9-5 {word} 5"] {
-    expect logged_on_marlowe("Drop 5: {floors}") == [56, 57, 58, 59]
-  }
-}
-
-test "a note that says “not” makes its line unreadable, however that's spelled" {
-  verb = each("is are was were has have had do does did could would should".words().list())
-  for ending in [" not", "n't", "n’t", "nt", "N'T"] {
-    expect logged_on_marlowe("Drop 5: 9-1 ({verb}{ending} done)") fails Unreadable { .. }
-    expect logged_on_marlowe("Drop 5: 9-1, skip 4 ({verb}{ending} done)").size == 8
-  }
-}
-
-expect read_log_line("Drop 4: 8-1, skip 7 (window open) # Sam", marlowe)[0].skip_note
-  == "window open"
-
-test "a skip's reason is the first note after it, and every other note is an ordinary one" {
-  notes: List<Text> = ["", "open", "Sam"]
-  (before, first, second, third) = (each(notes), each(notes), each(notes), each(notes))
-  after = [first, second, third].filter(note => note != "")
-  for word in ["skip", "except floor", "but not"] {
-    line = "Drops 4-5 ({before}): 8-1 {word} 7 ({first}) [{second}] # {third}"
-    for descent in read_log_line(line, marlowe) {
-      expect descent.skip_note == (after.first() else "")
-      expect descent.notes
-        == [before].filter(note => note != "") + after[min(1, after.size)..].list()
-    }
-  }
-}
-
-expect logged_on_marlowe("Drop 5: 9... 1") fails Unreadable {
-  why: "Those dots could be a range or a list. Write “9-1” or “9, 1”.",
-}
-
-test "several dots between floors are refused, however the floors are written" {
-  (high, low) = (
-    each("9", "9-7", "9, 8", "floor 9", "the 9th floor", "all, skip 9"),
-    each("1", "3-1", "L1", "G", "the ground"),
-  )
-  for dots in [
-    "..", ".. ", "... ", " ... ", " . . . ", "..... ", ", ..., ", "... (wet) ", "…", " … ",
-  ] {
-    line = "Drop 5: {high}{dots}{low}"
-    why = "It logs {logged_on_marlowe(line).size}." catch problem { problem.why }
-    expect (line, why.starts_with("Those dots could be a range or a list.")) == (line, true)
-  }
-}
-
-expect logged_on_marlowe(
-  each("Drop 5... 9, 1", "Drop 5: 9. 1...", "D5: fl. 9. Fl. 1", "4 Jan... 9:30 D5: 9, 1 (2... 3)")
-) == [51, 59]
-
-test logged_on_rigged {
-  "Drop 1: all"         => [11, 12, 21, 31, 32]
-  "Drop 1: 2"           => [12, 32]
-  "Drop 1: 3"           => [13, 23, 33]
-  "Drop 4: 3-1, skip 2" => [31, 41, 43]
-}
-
-test "a line can't be read if it names a drop that isn't listed, or calls one a column" {
-  (line, drop) = each(("Drop 3", 3), ("Drops 2-4", 3), ("Drops 1, 5", 5), ("Drop 0", 0))
-  expect logged_on_rigged("{line}: all") fails Unreadable {
-    why: "This building has no drop {drop}.",
-  }
-
-  expect logged_on_rigged(each("Col 1: all", "Tue columns 1-2 done")) fails Unreadable { .. }
-}
-
-// Floor 1 has three windows in drop 1, and floor 2 has two, in columns 1 and 3.
-test "a skip's windows are counted along its floor from the drop's left, or else it takes them all" {
-  cases: List<(Text, List<Int>)> = [
-    ("1", [12, 32]),
-    ("1 window 2", [11, 12, 31, 32]),
-    ("floor 1, pane #2 (open)", [11, 12, 31, 32]),
-    ("1 windows 1-2", [12, 31, 32]),
-    ("1 W3 to 2", [11, 12, 32]),
-    ("1 windows 1 and 3", [12, 21, 32]),
-    ("1 windows 3, 1", [12, 21, 32]),
-    ("1 window 4", [12, 32]),
-    ("1 windows 2-4", [12, 32]),
-    ("2 window 2", [11, 12, 21, 31]),
-    ("2 window 3", [11, 21, 31]),
-  ]
-  (skip, cleaned) = each(cases)
-  expect logged_on_rigged("Drop 1: all, skip {skip}") == cleaned
-}
-
-expect logged_on_rigged("Drop 2: 1, skip 1 window 1") == [51, 61]
-expect logged_on_rigged("Drop 1: 3, skip 3 window 1").is_empty()
-
-test "only a skip of one floor names windows, and no floor can follow them" {
-  skip = each(
-    "3, 2 window 1",
-    "2-1 window 1",
-    "2 to roof window 1",
-    "window 1",
-    "2 window",
-    "2 windows",
-    "2 windows 2",
-    "2 window 0",
-    "2 window G",
-    "2 windows 1 to roof",
-    "2 window 1, 3",
-    "2 windows 1-2, 3",
-    "2 windows 1, floor 3",
-    "2 windows 1, 2, 3",
-    "2 window 1, 1 window 2",
-    "2 window 1 of 3",
-    "2 windows 1... 3",
-  )
-  expect logged_on_rigged("Drop 1: all, skip {skip}") fails Unreadable { .. }
-}
-
-expect logged_on_rigged("Drop 1: 2 window 1") fails Unreadable { .. }
-expect logged_on_marlowe("Drop 5: all, skip 7 window 1") fails Unreadable { .. }
 
 // Gives how many of a block's 36 windows are billed, and how many are missed.
 fn billed_and_missed(log: Str) -> (Int, Int) {
@@ -302,28 +116,67 @@ test "a range of floors has all of its floors, however its ends and its middle a
   }
 }
 
-fn billed_on_wide_drops(line: Str) -> (Int, Bool) {
-  plan = "Floors 1-9: Acme 1-12\nDrops 1-4: columns 1-12"
-  tally = tally_of(plan, "Floors 1-9", log: "Drops 1, 3, 4: all\n{line}")
-  (tally.to_bill(), is_read(line, read_plan(plan).building))
+expect logged_on_marlowe("Drop 5: 6 of 9 done") fails Unreadable {
+  why: "“6 of 9” says how many, but not which. Give the floors, as in “9-4”.",
 }
 
-test billed_on_wide_drops {
-  "Drop 2: all, missed 1 window on the 7th"  => (81, false)
-  "Drop 2: all, missed 2 windows on 7 and 3" => (81, false)
-  "Drop 2: all, skip 2nd window on 7"        => (81, false)
-  "Drop 2: all, skip 7 window 2"             => (107, true)
+expect logged_on_marlowe("Drop 10: all but the bottom 2") fails Unreadable {
+  why: "“Bottom 2” says how many floors, but not which. Give their numbers, as in “2-1”.",
 }
 
-test "a skip's windows are read only if no word stands between “window” and their numbers" {
-  word = each("on", "in", "of", "the", "on the", "only", "at", "from", "on floor", "(open) on")
-  for start in ["all, skip 1", "all windows, missed 2", "3-1 except the 2nd"] {
-    for windows in [
-      "window _ 3", "pane _ 3rd", "windows _ 1-2", "windows _ 1 and 3", "windows 1 _ 3",
-    ] {
-      line = "Drop 1: {start} {windows.replace("_", word)}"
-      expect (line, is_read(line, rigged)) == (line, false)
-      expect is_read("Drop 1: {start} {windows.replace("_", "")} please", rigged)
-    }
+expect logged_on_marlowe("Drop 10: 9 to bottom").size == 10
+
+test "a number that says how many floors is never logged as one that says which" {
+  start = each("Drop 10:", "Tue 5th of Jan D10 cleaned", "Drop 10: 9,", "Drops 10-11: all but")
+  n = each(1..=9)
+  counts: List<Text> = [
+    "{n} of 9", "{n} OF the 9 floors", "{n} out of 9", "{n} floors of 9", "{n} done of 9",
+    "{n} (windy) of 9", "bottom {n}", "the bottom {n} floors", "the top {n}", "{n} floors",
+    "{n} floors 9-7",
+  ]
+  for count in counts {
+    expect logged_on_marlowe("{start} {count}") fails Unreadable { .. }
+  }
+
+  for places in [
+    "{n} and 9",
+    "{n} 9",
+    "{n} to bottom",
+    "bottom, {n}",
+    "G {n}",
+    "floor {n} floor 9",
+    "{n} (day 1 of 2)",
+  ] {
+    expect logged_on_marlowe("{start} {places}") succeeds
+  }
+}
+
+expect logged_on_marlowe("Drop 5: 9... 1") fails Unreadable {
+  why: "Those dots could be a range or a list. Write “9-1” or “9, 1”.",
+}
+
+test "several dots between floors are refused, however the floors are written" {
+  (high, low) = (
+    each("9", "9-7", "9, 8", "floor 9", "the 9th floor", "all, skip 9"),
+    each("1", "3-1", "L1", "G", "the ground"),
+  )
+  for dots in [
+    "..", ".. ", "... ", " ... ", " . . . ", "..... ", ", ..., ", "... (wet) ", "…", " … ",
+  ] {
+    line = "Drop 5: {high}{dots}{low}"
+    why = "It logs {logged_on_marlowe(line).size}." catch problem { problem.why }
+    expect (line, why.starts_with("Those dots could be a range or a list.")) == (line, true)
+  }
+}
+
+expect logged_on_marlowe(
+  each("Drop 5... 9, 1", "Drop 5: 9. 1...", "D5: fl. 9. Fl. 1", "4 Jan... 9:30 D5: 9, 1 (2... 3)")
+) == [51, 59]
+
+test "a note that says “not” makes its line unreadable, however that's spelled" {
+  verb = each("is are was were has have had do does did could would should".words().list())
+  for ending in [" not", "n't", "n’t", "nt", "N'T"] {
+    expect logged_on_marlowe("Drop 5: 9-1 ({verb}{ending} done)") fails Unreadable { .. }
+    expect logged_on_marlowe("Drop 5: 9-1, skip 4 ({verb}{ending} done)").size == 8
   }
 }
