@@ -1,5 +1,6 @@
 import ../desk
 import ../rules/ledger
+import ./clicks { is_first_click }
 
 live entries = ledger.entries(desk.adjustments, desk.lists, desk.settled_review)
 
@@ -16,10 +17,9 @@ pub view AdjustmentList() {
           <li>
             <div><span class="action">{entry.action}</span><small>{entry.subject}</small></div>
             if not entry.is_in_use { <span class="badge">"No longer applies"</span> }
-            // The next row moves under the pointer, so a double click would remove that too.
             <button
               class="small ghost"
-              on.click={if event.click_count < 2 { desk.adjust(entry.removal) }}
+              on.click={if is_first_click(event) { desk.adjust(entry.removal) }}
             >
               "Remove"
             </button>

@@ -32,3 +32,10 @@ test "an adjustment that a new log has overtaken says so" {
   expect tab.texts(css("li:has(.badge) .action")) == ["Slid from drop 1 to 2", "Excused: Scaffold"]
   expect drawing(tab)[3] == "mmmcm"
 }
+
+test "a double click removes just one adjustment" {
+  set_time_limit(120s)
+  tab = open_adjusted()
+  tab.double_click(in_row("D1 1", "Remove"))
+  expect tab.texts(css(".action")) == ["Excused: Scaffold", "Set aside"]
+}

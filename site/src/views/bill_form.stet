@@ -3,6 +3,7 @@ import ../desk
 import ../rules/building { Spot }
 import ../rules/extras { unbilled_extras_in }
 import ../selection
+import ./clicks { is_first_click }
 
 type Scope = window | office
 
@@ -14,11 +15,10 @@ task reset_for_each_window {
   @chosen = :window
 }
 
-// Each button takes the other's place, so the second click of a double would reverse the first.
 pub view BillForm(spot: Spot) {
   <div class="billing">
     if desk.tally.billed_extra.has(spot) {
-      <button on.click={if event.click_count < 2 { desk.adjust(:unbill(spot)) }}>
+      <button on.click={if is_first_click(event) { desk.adjust(:unbill(spot)) }}>
         "Don't bill it"
       </button>
     } else {
@@ -43,7 +43,7 @@ view Offer(spot: Spot) {
       <option value="office">"All {@in_office.size} extras in {@office}"</option>
     }
   </select>
-  <button on.click={if event.click_count < 2 { bill() }}>
+  <button on.click={if is_first_click(event) { bill() }}>
     "Bill it"
   </button>
 }

@@ -7,6 +7,7 @@ import ../rules/note_checks { Note, dismissal_of }
 import ../rules/ropes { slide }
 import ../rules/wording { count_windows }
 import ../selection
+import ./clicks { is_first_click }
 import ./editor
 
 live checks = prompts_for(desk.lists, desk.settled_review, desk.adjustments)
@@ -43,17 +44,16 @@ pub view Prompts() {
       <Icon name={icons.lightbulb}/>
       <Message headline={prompt.headline} detail={prompt.detail}/>
       <div class="row">
-        // The second click of a double would otherwise accept the next slide or note unread.
         <button
           class="primary small"
-          on.click={if event.click_count < 2 { take_step(prompt.step) }}
+          on.click={if is_first_click(event) { take_step(prompt.step) }}
         >
           if prompt.step is :slide(_) { "Slide it" } else { "Show me" }
         </button>
         if prompt.step is :check_notes(notes) {
           <button
             class="small"
-            on.click={if event.click_count < 2 { desk.adjust(:dismiss(dismissal_of(notes))) }}
+            on.click={if is_first_click(event) { desk.adjust(:dismiss(dismissal_of(notes))) }}
           >
             "Count as written"
           </button>
