@@ -4,8 +4,7 @@ import ../rules/building { Spot }
 import ../rules/extras { unbilled_extras_in }
 import ../selection
 import ./clicks { is_first_click }
-
-type Scope = window | office
+import ./scopes { Choice, Scope, ScopeSelect, choice_of, choices_around }
 
 var chosen = Scope.window
 
@@ -27,22 +26,21 @@ pub view BillForm(spot: Spot) {
   </div>
 }
 
+fn whole_office(spot: Spot) -> Choice {
+  office = desk.building.office_name(spot) else ""
+  windows = unbilled_extras_in(office, desk.tally, desk.building)
+  Choice { scope: :office, label: "All {windows.size} extras in {office}", windows }
+}
+
 view Offer(spot: Spot) {
-  live office = desk.building.office_name(spot) else ""
-  live in_office = unbilled_extras_in(@office, desk.tally, desk.building)
-  live scope = if @in_office.size > 1 { @chosen } else { Scope.window }
+  live choices = choices_around(spot, [whole_office(spot)])
 
   fn bill() {
-    desk.adjust(:bill(if @scope == :office { @in_office } else { [spot] }))
+    desk.adjust(:bill(choice_of(@chosen, @choices).windows))
     @chosen = :window
   }
 
-  <select aria-label="Extras to bill" value={@scope} on.change={@chosen = value}>
-    <option value="window">"Just this window"</option>
-    if @in_office.size > 1 {
-      <option value="office">"All {@in_office.size} extras in {@office}"</option>
-    }
-  </select>
+  <ScopeSelect class="scope" aria-label="Extras to bill" choices={@choices} chosen={edit @chosen}/>
   <button on.click={if is_first_click(event) { bill() }}>
     "Bill it"
   </button>

@@ -7,19 +7,18 @@ import ../desk
 import ../rules/building { Spot }
 import ../rules/tally { Reason }
 import ../selection
+import ./scopes { Choice, Scope, ScopeSelect, choice_of, choices_around }
 
 const usual_reasons: List<Text> = [
   "Window left open", "Tenant declined", "No safe access", "Damaged glass",
 ]
 
-data Scope { key name: Text, label: Text, windows: List<Spot> }
-
 var typed: Text? = none
-var chosen_scope = "window"
+var chosen = Scope.window
 
 fn reset() {
   @typed = none
-  @chosen_scope = "window"
+  @chosen = :window
 }
 
 task reset_for_each_window {
@@ -28,45 +27,41 @@ task reset_for_each_window {
   reset()
 }
 
-// The first is the window by itself.
-fn scopes_around(spot: Spot) -> List<Scope> {
+fn missed_along_with(spot: Spot) -> List<Choice> {
   office = desk.building.office_name(spot)
-  var wider: List<Scope> = [
+  var wider: List<Choice> = [
     missed(
+      :office,
       "in this office",
       it => it.floor == spot.floor and desk.building.office_name(it) == office,
     ),
   ]
 
-  drops = desk.building.drops().filter(drop => drop.reaches(spot.column))
-  if drops.is_empty() {
-    wider.push(missed("in this column", it => it.column == spot.column))
+  match desk.building.drops().filter(drop => drop.reaches(spot.column)) {
+    [] => wider.push(missed(:column, "in this column", it => it.column == spot.column))
+    [drop] => wider.push(missed(:only_drop, "on this drop", it => drop.reaches(it.column)))
+    drops => for drop in drops {
+      wider.push(missed(:drop(drop.number), "on drop {drop.number}", it => drop.reaches(it.column)))
+    }
   }
 
-  for drop in drops {
-    place = if drops.size == 1 { "on this drop" } else { "on drop {drop.number}" }
-    wider.push(missed(place, it => drop.reaches(it.column)))
-  }
-
-  alone: List<Scope> = [Scope { name: "window", label: "Just this window", windows: [spot] }]
-  alone + wider.filter(scope => scope.windows.size > 1)
+  wider
 }
 
-fn missed(place: Str, is_there: fn(Spot) -> Bool) -> Scope {
+fn missed(scope: Scope, place: Str, is_there: fn(Spot) -> Bool) -> Choice {
   windows = desk.tally.missed.keys().filter(is_there)
-  Scope { name: place, label: "{windows.size} missed {place}", windows }
+  Choice { scope, label: "{windows.size} missed {place}", windows }
 }
 
 pub view ExcuseForm(spot: Spot) {
   live text = @typed else desk.review.skip_note(spot) else ""
-  live scopes = scopes_around(spot)
-  live scope = @scopes.first_where(it => it.name == @chosen_scope) else @scopes[0]
+  live choices = choices_around(spot, missed_along_with(spot))
   live reason = Reason.of(unicode.trim(@text))
   live known = Set.of(desk.tally.excused.map((_, used) => "{used}") + usual_reasons).keys()
 
   fn excuse() {
     if @reason is none { return }
-    desk.adjust(:excuse(@scope.windows, @reason))
+    desk.adjust(:excuse(choice_of(@chosen, @choices).windows, @reason))
     reset()
   }
 
@@ -84,11 +79,12 @@ pub view ExcuseForm(spot: Spot) {
         view row(option) { {option} }
       </Combobox>
     </div>
-    <select aria-label="Windows to excuse" value={@scope.name} on.change={@chosen_scope = value}>
-      for option in @scopes {
-        <option value={option.name}>{option.label}</option>
-      }
-    </select>
+    <ScopeSelect
+      class="scope"
+      aria-label="Windows to excuse"
+      choices={@choices}
+      chosen={edit @chosen}
+    />
     <button disabled={@reason is none}>"Excuse"</button>
   </form>
 }
